@@ -1,0 +1,15 @@
+# Notes
+
+## Open questions about the spec
+- **May the firmware write between steps?** The spec only promises reads. Here a record's bytes can be changed in place at any time, but new records, links and roots are refused until the collection is over.
+- **How finely should a move be cut up?** The spec pauses "between moves", so one step moves a whole record. The longest pause therefore grows with the largest record.
+- **Does a record's size include its overhead?** Here it does: four bytes of header, two for each link, and its contents, rounded up to a multiple of four.
+
+## Rules that must always hold
+1. A record that I can reach from a root survives a collection, with the same bytes, and its links and my roots lead to the same records as before.
+2. A read between any two steps gives me the record's true contents and links. If the record is gone, I'm told so, and never get another record's bytes.
+3. A collection needs only a fixed handful of words outside the heap, even when the heap is full.
+4. The records below the first hole never move.
+5. I get back exactly the dead records' sizes, as part of one unbroken free area.
+6. A collection always ends, and no step keeps me waiting for more than one record's move or one visit to the table.
+7. A call that's refused changes nothing.
