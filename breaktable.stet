@@ -17,12 +17,14 @@ pub type Ref { address: u16 }
 pub Ref is Equal
 
 pub type HeapError =
-  | full  // The free area is too small for the record.
+  | full          // The free area is too small for the record.
+  | no_such_link  // The record has fewer links than that, or the heap has fewer roots.
 
 HeapError is Shown {
   fn text(self) -> Text {
     match self {
       :full => "the heap's free area is too small for the record"
+      :no_such_link => "there's no link or root with that index"
     }
   }
 }
@@ -32,10 +34,14 @@ pub fn record_size(contents_size: Size, link_count: Size = 0) -> Int {
   layout.record_size(contents_size, link_count)
 }
 
-pub fn RecordHeap.new<n>() -> RecordHeap<n> {
+// Makes an empty heap. Its roots are stored inside it, and take `record_size(0, root_count)` bytes.
+pub fn RecordHeap.new<n>(root_count: Size) -> RecordHeap<n> {
   require n <= layout.max_heap_size, n % layout.word_size == 0
+  require record_size(0, root_count) <= n
 
-  RecordHeap { memory: [0; n], top: 0 }
+  var heap = RecordHeap<n> { memory: [0; n], top: record_size(0, root_count) }
+  layout.write_blank(edit heap.memory, layout.roots, 0, u16(root_count))
+  heap
 }
 
 // The size of the free area, which runs from the last record to the end of the heap.
@@ -52,10 +58,11 @@ pub fn RecordHeap.allocate<n>(edit self, size: Size, link_count: Size = 0) -> Re
   Ref { address: u16(record) }
 }
 
-// Makes a record with a copy of these contents.
-pub fn RecordHeap.add<n>(edit self, contents: [u8]) -> Ref fails HeapError {
-  record = @allocate(contents.size)
+// Makes a record with a copy of these contents, and with these links.
+pub fn RecordHeap.add<n>(edit self, contents: [u8], links: [Ref?] = []) -> Ref fails HeapError {
+  record = @allocate(contents.size, links.size)
   @contents(record).copy_from(contents)
+  for index, target in links { @set_link(record, index, target) }
   record
 }
 
@@ -63,4 +70,39 @@ pub fn RecordHeap.add<n>(edit self, contents: [u8]) -> Ref fails HeapError {
 pub fn RecordHeap.contents<n>(self, record: Ref) -> edit [u8] {
   start = layout.contents_start(@memory, record.address)
   @memory[start..start + layout.contents_size(@memory, record.address)]
+}
+
+pub fn RecordHeap.link_count<n>(self, record: Ref) -> Size {
+  layout.link_count(@memory, record.address)
+}
+
+pub fn RecordHeap.link<n>(self, record: Ref, index: Int) -> Ref? fails HeapError {
+  @read_link(record.address, index)
+}
+
+pub fn RecordHeap.set_link<n>(edit self, record: Ref, index: Int, target: Ref?) fails HeapError {
+  @write_link(record.address, index, target)
+}
+
+pub fn RecordHeap.root<n>(self, index: Int) -> Ref? fails HeapError {
+  @read_link(layout.roots, index)
+}
+
+pub fn RecordHeap.set_root<n>(edit self, index: Int, target: Ref?) fails HeapError {
+  @write_link(layout.roots, index, target)
+}
+
+fn RecordHeap.read_link<n>(self, record: Address, index: Int) -> Ref? {
+  target = @memory.load_le16(@slot(record, index))
+  if target == layout.no_record { none } else { Ref { address: target } }
+}
+
+fn RecordHeap.write_link<n>(edit self, record: Address, index: Int, target: Ref?) {
+  slot = @slot(record, index)
+  @memory.store_le16(slot, target?.address else layout.no_record)
+}
+
+fn RecordHeap.slot<n>(self, record: Address, index: Int) -> Address {
+  if not (0 <= index < layout.link_count(@memory, record)) { fail HeapError.no_such_link }
+  layout.link_slot(record, index)
 }

@@ -9,30 +9,57 @@ test record_size {
 }
 
 test "records of different lengths keep their own contents" {
-  var heap = RecordHeap<64>.new()
+  var heap = RecordHeap<64>.new(root_count: 2)
   reading = heap.add("4.5")
   empty = heap.add("")
   alarm = heap.add("door open")
   expect heap.contents(reading) == "4.5" and heap.contents(alarm) == "door open"
   expect heap.contents(empty).is_empty()
-  expect heap.free_size() == 64 - 8 - 4 - 16
+  expect heap.free_size() == 64 - 8 - 8 - 4 - 16
 }
 
 test "a record can be filled in place" {
-  var heap = RecordHeap<64>.new()
+  var heap = RecordHeap<64>.new(root_count: 2)
   report = heap.allocate(3)
   heap.contents(report)[1] = 7
   expect heap.contents(report) == [0, 7, 0]
 }
 
 test "a heap can be filled to its last byte, and no further" {
-  var heap = RecordHeap<64>.new()
+  var heap = RecordHeap<64>.new(root_count: 2)
   empty = heap
-  expect heap.allocate(61) fails :full
+  expect heap.allocate(53) fails :full
   expect heap.allocate(1 << 56, link_count: 1 << 56) fails :full
   expect heap == empty
 
-  _ = heap.allocate(60)
+  _ = heap.allocate(52)
   expect heap.free_size() == 0
   expect heap.add("") fails :full
+}
+
+test "roots and links lead to the records that they were set to" {
+  var heap = RecordHeap<64>.new(root_count: 2)
+  reading = heap.add("9.1")
+  alarm = heap.add("too warm", links: [none, reading])
+  heap.set_root(1, alarm)
+  expect heap.root(0) is none and heap.root(1) == alarm
+  expect heap.link_count(alarm) == 2 and heap.link_count(reading) == 0
+  expect heap.link(alarm, 0) is none and heap.link(alarm, 1) == reading
+
+  heap.set_link(alarm, 0, alarm)
+  heap.set_link(alarm, 1, none)
+  expect heap.link(alarm, 0) == alarm and heap.link(alarm, 1) is none
+  expect heap.contents(alarm) == "too warm"
+}
+
+test "a link or a root that doesn't exist is refused" {
+  var heap = RecordHeap<64>.new(root_count: 2)
+  record = heap.allocate(8, link_count: 2)
+  before = heap
+  index = each(Int.min_value(), -1, 2, Int.max_value())
+  expect heap.link(record, index) fails :no_such_link
+  expect heap.set_link(record, index, record) fails :no_such_link
+  expect heap.root(index) fails :no_such_link
+  expect heap.set_root(index, record) fails :no_such_link
+  expect heap == before
 }

@@ -18,15 +18,19 @@ pub const max_heap_size = 1 << 16
 // A position in the heap, in bytes. The end of the heap is one too.
 pub type Address = Int where 0 <= it <= max_heap_size
 
+// The roots are the links of a record at the bottom of the heap. Nothing can link to that record,
+// so in a link its address stands for none.
+pub const roots = 0
+pub const no_record = 0
+
 pub fn record_size(contents_size: Size, link_count: Size) -> Int {
   (header_size + link_size * link_count + contents_size + word_size - 1) & ~(word_size - 1)
 }
 
 pub fn tag_of(record: Address) -> Int { record + 2 }
 
-pub fn link_slot(record: Address, index: u16) -> Int {
-  record + header_size + link_size * Int(index)
-}
+// A slot is the place where one link is stored.
+pub fn link_slot(record: Address, index: Size) -> Int { record + header_size + link_size * index }
 
 pub fn contents_size(memory: [u8], record: Address) -> u16 { memory.load_le16(record) }
 
