@@ -29,6 +29,8 @@ pub fn record_size(contents_size: Size, link_count: Size) -> Int {
 
 pub fn tag_of(record: Address) -> Int { record + 2 }
 
+pub fn record_with_tag(tag: Address) -> Int { tag - 2 }
+
 // A slot is the place where one link is stored.
 pub fn link_slot(record: Address, index: Size) -> Int { record + header_size + link_size * index }
 
@@ -39,6 +41,14 @@ pub fn link_count(memory: [u8], record: Address) -> u16 { memory.load_le16(tag_o
 // The contents start where the links end.
 pub fn contents_start(memory: [u8], record: Address) -> Int {
   link_slot(record, link_count(memory, record))
+}
+
+pub fn is_marked(memory: [u8], record: Address) -> Bool {
+  (memory.load_le16(tag_of(record)) & 1) == 1
+}
+
+pub fn mark(edit memory: [u8], record: Address) {
+  memory.store_le16(tag_of(record), memory.load_le16(tag_of(record)) | 1)
 }
 
 // Writes an unmarked record whose contents are zeros and whose links lead nowhere.

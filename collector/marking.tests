@@ -1,0 +1,42 @@
+import ./plain { Record }
+
+type Count = Int where 0 <= it <= 30
+
+// Marks a heap, and checks every link before each step and every byte at the end.
+fn check_marking(records: [Record]) {
+  starts = plain.addresses(records)
+  var memory = plain.image(records), steps = 0
+  var marker = start(edit memory)
+  loop {
+    for position, record in records {
+      for index, link in record.links {
+        expect marker.true_link(memory, starts[position] + 4 + 2 * index) == starts[link]
+      }
+    }
+
+    steps += 1
+    if marker.step(edit memory) { break }
+  }
+
+  expect memory == plain.image(records, marks: plain.reachable(records))
+  expect steps <= records.sum(record => record.links.size + 1)
+}
+
+test "just the reachable records are marked, and every link reads true meanwhile" (
+  seed: Int,
+  count: Count,
+) {
+  check_marking(plain.random_records(seed, count))
+}
+
+test "every way of linking three records is marked properly" {
+  for choice in 0..4.pow(6) {
+    links = List.filled_by(6, digit => choice / 4.pow(digit) % 4)
+    check_marking([
+      Record { contents: [], links: [links[0]] },
+      Record { contents: [1, 1], links: [links[1], links[2]] },
+      Record { contents: [], links: [links[3]] },
+      Record { contents: [255], links: [links[4], links[5]] },
+    ])
+  }
+}
