@@ -43,12 +43,20 @@ pub fn contents_start(memory: [u8], record: Address) -> Int {
   link_slot(record, link_count(memory, record))
 }
 
+pub fn size_at(memory: [u8], record: Address) -> Int {
+  record_size(contents_size(memory, record), link_count(memory, record))
+}
+
 pub fn is_marked(memory: [u8], record: Address) -> Bool {
   (memory.load_le16(tag_of(record)) & 1) == 1
 }
 
 pub fn mark(edit memory: [u8], record: Address) {
   memory.store_le16(tag_of(record), memory.load_le16(tag_of(record)) | 1)
+}
+
+pub fn unmark(edit memory: [u8], record: Address) {
+  memory.store_le16(tag_of(record), memory.load_le16(tag_of(record)) & ~1)
 }
 
 // Writes an unmarked record whose contents are zeros and whose links lead nowhere.

@@ -62,3 +62,28 @@ pub fn image(records: [Record], marks: [Bool] = []) -> List<u8> {
 
   memory
 }
+
+// Returns the records that a collection leaves, with their links renumbered.
+pub fn survivors(records: [Record]) -> List<Record> {
+  is_live = reachable(records)
+  var kept = List<Record>()
+  for position, record in records {
+    if not is_live[position] { continue }
+    links = record.links.map(link => is_live[..link].count(live => live))
+    kept.push(Record { contents: record.contents, links })
+  }
+
+  kept
+}
+
+// Returns each record's address after a collection, or none if it's dead.
+pub fn new_addresses(records: [Record]) -> List<Int?> {
+  is_live = reachable(records)
+  var moved = List<Int?>(), next = 0
+  for position, record in records {
+    moved.push(if is_live[position] { next } else { none })
+    if is_live[position] { next += record.size() }
+  }
+
+  moved
+}

@@ -1,0 +1,79 @@
+// The table of old addresses and shifts, which is kept in the space that the dead records left
+// (Haddon and Waite).
+//
+// Each hole has one entry, which gives the old address of the hole's end and how far the records
+// after it move down. An entry takes a word and a hole is at least a word, so the table always
+// fits, even in a heap that was full.
+//
+//     | records that have been packed | table | free | records that haven't been looked at |
+import ../layout { Address, word_size }
+
+// The old address is in the high half, so entries compare as their old addresses do. Both halves
+// count words, since the end of the largest heap wouldn't fit in 16 bits as bytes.
+type Entry = u32
+
+const entry_size = 4
+
+fn make_entry(old_address: Address, shift: Address) -> Entry {
+  (u32(old_address / word_size) << 16) | u32(shift / word_size)
+}
+
+fn old_address_of(entry: Entry) -> Int { Int(entry >> 16) * word_size }
+
+fn shift_of(entry: Entry) -> Int { Int(entry & 0xffff) * word_size }
+
+fn new_address_of(entry: Entry) -> Int { old_address_of(entry) - shift_of(entry) }
+
+// The table starts where the packed records end.
+pub type BreakTable { pub readonly start: Address, end: Address }
+
+pub fn empty() -> BreakTable { BreakTable { start: 0, end: 0 } }
+
+pub fn BreakTable.count(self) -> Int { (@end - @start) / entry_size }
+
+fn BreakTable.entry(self, memory: [u8], index: Int) -> Entry {
+  memory.load_le32(@start + index * entry_size)
+}
+
+// Notes that the next record is dead. This may overwrite it.
+pub fn BreakTable.add_hole(edit self, edit memory: [u8], record: Address, size: Address) {
+  // The table hasn't rolled since a dead neighbor was added, so that one's entry is still last.
+  widens_hole = @end > @start and old_address_of(memory.load_le32(@end - entry_size)) == record
+  if not widens_hole { @end += entry_size }
+  memory.store_le32(@end - entry_size, make_entry(record + size, record + size - @start))
+}
+
+// Moves the next record down to the table's start. Each entry that's in its way goes to the table's
+// end, so the cost depends only on the record's size, and the entries lose their order.
+pub fn BreakTable.roll_past(edit self, edit memory: [u8], record: Address, size: Address) {
+  // Below the first hole, a record is already in its place.
+  if record > @start {
+    for offset in 0..size by word_size {
+      // The table may reach right up to the record, so the word is read before an entry lands on
+      // it.
+      word = memory.load_le32(record + offset)
+      memory.store_le32(@end + offset, memory.load_le32(@start + offset))
+      memory.store_le32(@start + offset, word)
+    }
+  }
+
+  @start += size
+  @end += size
+}
+
+// Returns where a record that the table has passed is now, or none if it was in a hole. The entries
+// may be in any order.
+pub fn BreakTable.locate(self, memory: [u8], old_address: Address) -> Address? {
+  // The record's run of neighbors now ends where the next run starts.
+  var shift = 0, run_end: Int = @start
+  for index in 0..@count() {
+    entry = @entry(memory, index)
+    if old_address_of(entry) <= old_address {
+      shift = max(shift, shift_of(entry))
+    } else {
+      run_end = min(run_end, new_address_of(entry))
+    }
+  }
+
+  if old_address - shift < run_end { old_address - shift } else { none }
+}

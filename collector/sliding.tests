@@ -1,0 +1,50 @@
+import ./plain { Record }
+
+type Count = Int where 0 <= it <= 30
+
+// Slides a full heap, and after each step looks for every record.
+fn check_sliding(records: [Record]) {
+  is_live = plain.reachable(records)
+  before = plain.addresses(records)
+  after = plain.new_addresses(records)
+  unmarked = plain.image(records)
+  var memory = plain.image(records, marks: is_live), slider = start()
+  for latest in 0..records.size {
+    expect slider.step(edit memory, unmarked.size) == (latest == records.size - 1)
+    for position in 0..records.size {
+      found = slider.locate(memory, before[position])
+      if not is_live[position] {
+        expect found is none
+      } else if position > latest {
+        expect found == before[position]
+      } else {
+        expect found == after[position]
+        address = found else panic("the record is live")
+        expect memory[address..].starts_with(unmarked[before[position]..before[position + 1]])
+      }
+    }
+  }
+
+  holes = is_live.chunks_by(live => live).count(run => not run[0])
+  expect slider.table.count() == holes
+  expect slider.table.start == plain.survivors(records).sum(record => record.size())
+}
+
+test "each record is found whole after every move" (seed: Int, count: Count) {
+  check_sliding(plain.random_records(seed, count))
+}
+
+// The smallest dead records leave holes that their entries fill completely.
+test "every pattern of six short records, live or dead, slides properly" {
+  for choice in 0..4.pow(6) {
+    var records: List<Record> = [Record { contents: [], links: [] }]
+    for position in 1..=6 {
+      kind = choice / 4.pow(position - 1) % 4
+      contents = List.filled_by(if kind < 2 { 0 } else { 7 }, at => u8(16 * position + at))
+      records.push(Record { contents, links: [] })
+      if kind % 2 == 0 { records[0].links.push(position) }
+    }
+
+    check_sliding(records)
+  }
+}
