@@ -10,7 +10,7 @@ import ../layout { Address, word_size }
 
 // The old address is in the high half, so entries compare as their old addresses do. Both halves
 // count words, since the end of the largest heap wouldn't fit in 16 bits as bytes.
-type Entry = u32
+pub type Entry = u32
 
 const entry_size = 4
 
@@ -31,8 +31,12 @@ pub fn empty() -> BreakTable { BreakTable { start: 0, end: 0 } }
 
 pub fn BreakTable.count(self) -> Int { (@end - @start) / entry_size }
 
-fn BreakTable.entry(self, memory: [u8], index: Int) -> Entry {
+pub fn BreakTable.entry(self, memory: [u8], index: Int) -> Entry {
   memory.load_le32(@start + index * entry_size)
+}
+
+pub fn BreakTable.set_entry(self, edit memory: [u8], index: Int, entry: Entry) {
+  memory.store_le32(@start + index * entry_size, entry)
 }
 
 // Notes that the next record is dead. This may overwrite it.
