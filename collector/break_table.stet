@@ -81,3 +81,27 @@ pub fn BreakTable.locate(self, memory: [u8], old_address: Address) -> Address? {
 
   if old_address - shift < run_end { old_address - shift } else { none }
 }
+
+// The table has to be sorted, and the record live.
+pub fn BreakTable.to_new_address(self, memory: [u8], old_address: Address) -> Address {
+  old_address - @last_shift(memory, entry => old_address_of(entry) <= old_address)
+}
+
+// The reverse of to_new_address. Records keep their order, so the table is sorted this way too.
+pub fn BreakTable.to_old_address(self, memory: [u8], new_address: Address) -> Address {
+  new_address + @last_shift(memory, entry => new_address_of(entry) <= new_address)
+}
+
+// Searches by halves for the last entry that applies, and returns its shift, or 0 if none does.
+fn BreakTable.last_shift(self, memory: [u8], applies: fn(Entry) -> Bool) -> Int {
+  if @count() == 0 or not applies(@entry(memory, 0)) { return 0 }
+
+  var found = 0, remaining = @count()
+  while remaining > 1 {
+    half = remaining / 2
+    found += half * Int(applies(@entry(memory, found + half)))
+    remaining -= half
+  }
+
+  shift_of(@entry(memory, found))
+}
