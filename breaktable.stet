@@ -1,7 +1,11 @@
 // A heap of records for a device with a few kilobytes, and none to spare for collecting them.
+//
+// A collection keeps the records that the roots lead to, and slides them together. It records its
+// moves inside the holes that it's closing, so it works even when the heap is full.
 
 pub module
 
+import ./collector/collector
 import ./layout { Address }
 
 // A heap of n bytes. They're stored in the value itself, so it needs no allocator.
@@ -9,22 +13,31 @@ pub type RecordHeap<n> {
   memory: [u8; n],
   // The records end here, and the free area begins.
   top: Address,
+  // The number of collections that have finished.
+  generation: Int = 0,
 }
 
-// Names a record. Use it only with the heap that it came from.
-pub type Ref { address: u16 }
+// Names a record until the next collection finishes. After that, find the record again from a root.
+// Nothing ties a Ref to one heap, so use it only with the heap that it came from.
+pub type Ref { address: u16, generation: Int }
 
 pub Ref is Equal
 
+// What a collection leaves. The free area is unbroken, and runs to the end of the heap.
+pub data Summary { recovered: Size, free_start: Size, free_size: Size }
+
+// A call that fails with one of these has changed nothing.
 pub type HeapError =
   | full          // The free area is too small for the record.
   | no_such_link  // The record has fewer links than that, or the heap has fewer roots.
+  | stale         // A collection has finished since the Ref was made.
 
 HeapError is Shown {
   fn text(self) -> Text {
     match self {
       :full => "the heap's free area is too small for the record"
       :no_such_link => "there's no link or root with that index"
+      :stale => "the reference is from before the last collection"
     }
   }
 }
@@ -55,33 +68,43 @@ pub fn RecordHeap.allocate<n>(edit self, size: Size, link_count: Size = 0) -> Re
   record = @top
   layout.write_blank(edit @memory, record, u16(size), u16(link_count))
   @top += needed
-  Ref { address: u16(record) }
+  Ref { address: u16(record), generation: @generation }
 }
 
 // Makes a record with a copy of these contents, and with these links.
 pub fn RecordHeap.add<n>(edit self, contents: [u8], links: [Ref?] = []) -> Ref fails HeapError {
+  // Nothing may fail once the record is made.
+  for target in links { _ = @link_to(target) }
+
   record = @allocate(contents.size, links.size)
   @contents(record).copy_from(contents)
-  for index, target in links { @set_link(record, index, target) }
+  for index, target in links { @write_link(record.address, index, target) }
   record
 }
 
 // Returns the record's own bytes and not a copy, so they can also be changed in place.
-pub fn RecordHeap.contents<n>(self, record: Ref) -> edit [u8] {
-  start = layout.contents_start(@memory, record.address)
-  @memory[start..start + layout.contents_size(@memory, record.address)]
+pub fn RecordHeap.contents<n>(self, record: Ref) -> edit [u8] fails HeapError {
+  address = @address(record)
+  start = layout.contents_start(@memory, address)
+  @memory[start..start + layout.contents_size(@memory, address)]
 }
 
-pub fn RecordHeap.link_count<n>(self, record: Ref) -> Size {
-  layout.link_count(@memory, record.address)
+// Where the record is now, in bytes from the start of the heap.
+pub fn RecordHeap.address<n>(self, record: Ref) -> Size fails HeapError {
+  if record.generation != @generation { fail HeapError.stale }
+  record.address
+}
+
+pub fn RecordHeap.link_count<n>(self, record: Ref) -> Size fails HeapError {
+  layout.link_count(@memory, @address(record))
 }
 
 pub fn RecordHeap.link<n>(self, record: Ref, index: Int) -> Ref? fails HeapError {
-  @read_link(record.address, index)
+  @read_link(@address(record), index)
 }
 
 pub fn RecordHeap.set_link<n>(edit self, record: Ref, index: Int, target: Ref?) fails HeapError {
-  @write_link(record.address, index, target)
+  @write_link(@address(record), index, target)
 }
 
 pub fn RecordHeap.root<n>(self, index: Int) -> Ref? fails HeapError {
@@ -92,14 +115,31 @@ pub fn RecordHeap.set_root<n>(edit self, index: Int, target: Ref?) fails HeapErr
   @write_link(layout.roots, index, target)
 }
 
+// Drops every record that the roots don't lead to, and packs the rest.
+pub fn RecordHeap.collect<n>(edit self) -> Summary {
+  @finish(collector.collect(edit @memory, @top))
+}
+
+fn RecordHeap.finish<n>(edit self, new_top: Address) -> Summary {
+  recovered = @top - new_top
+  @top = new_top
+  @generation += 1
+  Summary { recovered, free_start: new_top, free_size: @free_size() }
+}
+
 fn RecordHeap.read_link<n>(self, record: Address, index: Int) -> Ref? {
   target = @memory.load_le16(@slot(record, index))
-  if target == layout.no_record { none } else { Ref { address: target } }
+  if target == layout.no_record { none } else { Ref { address: target, generation: @generation } }
 }
 
 fn RecordHeap.write_link<n>(edit self, record: Address, index: Int, target: Ref?) {
   slot = @slot(record, index)
-  @memory.store_le16(slot, target?.address else layout.no_record)
+  link = @link_to(target)
+  @memory.store_le16(slot, link)
+}
+
+fn RecordHeap.link_to<n>(self, target: Ref?) -> u16 {
+  if target is some(record) { u16(@address(record)) } else { layout.no_record }
 }
 
 fn RecordHeap.slot<n>(self, record: Address, index: Int) -> Address {

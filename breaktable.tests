@@ -63,3 +63,59 @@ test "a link or a root that doesn't exist is refused" {
   expect heap.set_root(index, record) fails :no_such_link
   expect heap == before
 }
+
+fn RecordHeap.rooted<n>(self, index: Int) -> Ref { @root(index) else panic("the root is set") }
+
+test "a full heap gives back its dead records as one free area" {
+  var heap = RecordHeap<64>.new(root_count: 2)
+  heap.set_root(0, heap.add("setup"))                       // 12 bytes
+  _ = heap.add("sent")                                      // 8
+  reading = heap.add("9.1")                                 // 8
+  _ = heap.add("")                                          // 4
+  heap.set_root(1, heap.add("too warm", links: [reading]))  // 16
+  _ = heap.add("old")                                       // 8
+  expect heap.free_size() == 0
+
+  expect heap.collect() == Summary { recovered: 20, free_start: 44, free_size: 20 }
+  expect heap.address(heap.rooted(0)) == 8 and heap.contents(heap.rooted(0)) == "setup"
+  expect heap.address(heap.rooted(1)) == 28 and heap.contents(heap.rooted(1)) == "too warm"
+  expect heap.link(heap.rooted(1), 0) is some(moved) and heap.contents(moved) == "9.1"
+
+  // The table was in this space, and none of it shows through.
+  report = heap.allocate(14, link_count: 1)
+  expect heap.contents(report) == [0; 14] and heap.link(report, 0) is none
+  expect heap.free_size() == 0
+}
+
+test "a ring of records is kept while a root leads to it, and dropped afterward" {
+  var heap = RecordHeap<64>.new(root_count: 1)
+  first = heap.allocate(2, link_count: 1)
+  heap.set_link(first, 0, heap.add("b", links: [first]))
+  heap.set_root(0, first)
+  expect heap.collect().recovered == 0
+  heap.set_root(0, none)
+  expect heap.collect() == Summary { recovered: 16, free_start: 8, free_size: 56 }
+}
+
+test "the smallest heap can be collected" {
+  var heap = RecordHeap<4>.new(root_count: 0)
+  expect heap.collect() == Summary { recovered: 0, free_start: 4, free_size: 0 }
+}
+
+test "a Ref from before a collection isn't mistaken for the record that took its place" {
+  var heap = RecordHeap<64>.new(root_count: 1)
+  dropped = heap.add("old", links: [none])
+  heap.set_root(0, heap.add("new", links: [none]))
+  _ = heap.collect()
+
+  before = heap
+  kept = heap.rooted(0)
+  expect heap.contents(dropped) fails :stale
+  expect heap.link(dropped, 0) fails :stale
+  expect heap.link_count(dropped) fails :stale
+  expect heap.set_link(dropped, 0, kept) fails :stale
+  expect heap.set_link(kept, 0, dropped) fails :stale
+  expect heap.set_root(0, dropped) fails :stale
+  expect heap.add("x", links: [kept, dropped]) fails :stale
+  expect heap == before
+}
