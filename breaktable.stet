@@ -1,11 +1,12 @@
 // A heap of records for a device with a few kilobytes, and none to spare for collecting them.
 //
 // A collection keeps the records that the roots lead to, and slides them together. It records its
-// moves inside the holes that it's closing, so it works even when the heap is full.
+// moves inside the holes that it's closing, so it works even when the heap is full. It can be
+// run a step at a time, and every record can be read between the steps.
 
 pub module
 
-import ./collector/collector
+import ./collector/collector { Collector }
 import ./layout { Address }
 
 // A heap of n bytes. They're stored in the value itself, so it needs no allocator.
@@ -15,6 +16,7 @@ pub type RecordHeap<n> {
   top: Address,
   // The number of collections that have finished.
   generation: Int = 0,
+  collector: Collector = :idle,
 }
 
 // Names a record until the next collection finishes. After that, find the record again from a root.
@@ -26,11 +28,16 @@ pub Ref is Equal
 // What a collection leaves. The free area is unbroken, and runs to the end of the heap.
 pub data Summary { recovered: Size, free_start: Size, free_size: Size }
 
+// What `step` returns. It's idle if no collection was under way.
+pub type Progress = idle | paused | finished(Summary)
+
 // A call that fails with one of these has changed nothing.
 pub type HeapError =
   | full          // The free area is too small for the record.
   | no_such_link  // The record has fewer links than that, or the heap has fewer roots.
   | stale         // A collection has finished since the Ref was made.
+  | dead          // The collection that's under way has found that no root leads to the record.
+  | collecting    // Records, links and roots can't be added or set until the collection finishes.
 
 HeapError is Shown {
   fn text(self) -> Text {
@@ -38,6 +45,8 @@ HeapError is Shown {
       :full => "the heap's free area is too small for the record"
       :no_such_link => "there's no link or root with that index"
       :stale => "the reference is from before the last collection"
+      :dead => "the record wasn't reachable, and is being collected"
+      :collecting => "a collection is under way"
     }
   }
 }
@@ -62,6 +71,7 @@ pub fn RecordHeap.free_size<n>(self) -> Size { n - @top }
 
 // Makes a record whose contents are zeros, for filling in place, and whose links lead nowhere.
 pub fn RecordHeap.allocate<n>(edit self, size: Size, link_count: Size = 0) -> Ref fails HeapError {
+  if @is_collecting() { fail HeapError.collecting }
   needed = record_size(size, link_count)
   if needed > @free_size() { fail HeapError.full }
 
@@ -82,7 +92,8 @@ pub fn RecordHeap.add<n>(edit self, contents: [u8], links: [Ref?] = []) -> Ref f
   record
 }
 
-// Returns the record's own bytes and not a copy, so they can also be changed in place.
+// Returns the record's own bytes and not a copy, so they can also be changed in place, even
+// between a collection's steps.
 pub fn RecordHeap.contents<n>(self, record: Ref) -> edit [u8] fails HeapError {
   address = @address(record)
   start = layout.contents_start(@memory, address)
@@ -92,7 +103,7 @@ pub fn RecordHeap.contents<n>(self, record: Ref) -> edit [u8] fails HeapError {
 // Where the record is now, in bytes from the start of the heap.
 pub fn RecordHeap.address<n>(self, record: Ref) -> Size fails HeapError {
   if record.generation != @generation { fail HeapError.stale }
-  record.address
+  @collector.locate(@memory, record.address) else fail HeapError.dead
 }
 
 pub fn RecordHeap.link_count<n>(self, record: Ref) -> Size fails HeapError {
@@ -115,9 +126,30 @@ pub fn RecordHeap.set_root<n>(edit self, index: Int, target: Ref?) fails HeapErr
   @write_link(layout.roots, index, target)
 }
 
-// Drops every record that the roots don't lead to, and packs the rest.
+// Drops every record that the roots don't lead to, and packs the rest. If a collection is already
+// under way, this finishes that one.
 pub fn RecordHeap.collect<n>(edit self) -> Summary {
-  @finish(collector.collect(edit @memory, @top))
+  @start_collection()
+  loop {
+    if @step(Int.max_value()) is :finished(summary) { return summary }
+  }
+}
+
+// Starts a collection for `step` to carry out, unless one is already under way.
+pub fn RecordHeap.start_collection<n>(edit self) {
+  if not @is_collecting() { @collector = collector.start(edit @memory) }
+}
+
+pub fn RecordHeap.is_collecting<n>(self) -> Bool { @collector is not :idle }
+
+// Takes up to `count` steps of the collection. A step follows one link, moves one record, sifts one
+// entry of the table or corrects one link.
+pub fn RecordHeap.step<n>(edit self, count: Int = 1) -> Progress {
+  require count > 0
+
+  if not @is_collecting() { return :idle }
+  new_top = @collector.advance(edit @memory, @top, count) else return :paused
+  :finished(@finish(new_top))
 }
 
 fn RecordHeap.finish<n>(edit self, new_top: Address) -> Summary {
@@ -128,11 +160,12 @@ fn RecordHeap.finish<n>(edit self, new_top: Address) -> Summary {
 }
 
 fn RecordHeap.read_link<n>(self, record: Address, index: Int) -> Ref? {
-  target = @memory.load_le16(@slot(record, index))
+  target = u16(@collector.old_link(@memory, @slot(record, index)))
   if target == layout.no_record { none } else { Ref { address: target, generation: @generation } }
 }
 
 fn RecordHeap.write_link<n>(edit self, record: Address, index: Int, target: Ref?) {
+  if @is_collecting() { fail HeapError.collecting }
   slot = @slot(record, index)
   link = @link_to(target)
   @memory.store_le16(slot, link)

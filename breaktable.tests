@@ -119,3 +119,71 @@ test "a Ref from before a collection isn't mistaken for the record that took its
   expect heap.add("x", links: [kept, dropped]) fails :stale
   expect heap == before
 }
+
+test "an alarm can be read and acknowledged between steps, wherever it is" {
+  var heap = RecordHeap<64>.new(root_count: 1)
+  _ = heap.add("sent")
+  reading = heap.add("9.1")
+  _ = heap.add("")
+  alarm = heap.add("-too warm", links: [reading])
+  heap.set_root(0, alarm)
+
+  heap.start_collection()
+  var places = List<Int>(), steps: u8 = 0
+  while heap.step() is :paused {
+    expect heap.root(0) == alarm and heap.link(alarm, 0) == reading
+    expect heap.contents(alarm)[1..] == "too warm" and heap.contents(reading) == "9.1"
+    places.push_unique(heap.address(alarm))
+    steps += 1
+    heap.contents(alarm)[0] = steps
+  }
+
+  expect places == [28, 16]
+  expect heap.contents(heap.rooted(0))[0] == steps
+  expect heap.contents(alarm) fails :stale
+}
+
+test "a dead record reads true until marking is over, and is then reported dead" {
+  var heap = RecordHeap<64>.new(root_count: 1)
+  dropped = heap.add("old")
+  heap.set_root(0, heap.add("new"))
+  heap.start_collection()
+  while heap.collector is :marking(_) {
+    expect heap.contents(dropped) == "old"
+    _ = heap.step()
+  }
+
+  while heap.is_collecting() {
+    expect heap.contents(dropped) fails :dead
+    _ = heap.step()
+  }
+}
+
+test "records, links and roots are left alone until the collection finishes" {
+  var heap = RecordHeap<64>.new(root_count: 1)
+  _ = heap.add("old")
+  record = heap.add("new", links: [none])
+  heap.set_root(0, record)
+  heap.start_collection()
+  while heap.is_collecting() {
+    before = heap
+    expect heap.allocate(0) fails :collecting
+    expect heap.add("x") fails :collecting
+    expect heap.set_link(record, 0, record) fails :collecting
+    expect heap.set_root(0, none) fails :collecting
+    heap.start_collection()
+    expect heap == before
+
+    var hurried = copy heap
+    expect hurried.collect() == Summary { recovered: 8, free_start: 20, free_size: 44 }
+    _ = heap.step()
+  }
+}
+
+test "a step with no collection under way does nothing" {
+  var heap = RecordHeap<64>.new(root_count: 1)
+  _ = heap.add("unreachable")
+  before = heap
+  expect heap.step() == :idle
+  expect heap == before
+}

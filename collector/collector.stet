@@ -1,19 +1,74 @@
-// Runs a collection's four phases in order.
+// Runs a collection's four phases in order, and reads the heap while they're paused.
+//
+// Until the collection is over, callers name each record by the address that it had at the start.
 import ../layout { Address }
-import ./correcting
-import ./marking
-import ./sliding
-import ./sorting
+import ./correcting { Corrector }
+import ./marking { Marker }
+import ./sliding { Slider }
+import ./sorting { Sorter }
 
-// Collects the records below `top`, and returns where the live ones now end.
-pub fn collect(edit memory: [u8], top: Address) -> Address {
-  var marker = marking.start(edit memory)
-  while not marker.step(edit memory) {}
-  var slider = sliding.start()
-  while not slider.step(edit memory, top) {}
-  var sorter = sorting.start(slider.table)
-  while not sorter.step(edit memory) {}
-  var corrector = correcting.start(sorter.table)
-  while not corrector.step(edit memory) {}
-  corrector.table.start
+// This is all that a collection keeps outside the heap.
+pub type Collector =
+  | idle
+  | marking(Marker)
+  | sliding(Slider)
+  | sorting(Sorter)
+  | correcting(Corrector)
+
+pub fn start(edit memory: [u8]) -> Collector { :marking(marking.start(edit memory)) }
+
+// Takes up to this many steps on the records below `top`. If that ends the collection, it returns
+// where the live records now end.
+pub fn Collector.advance(edit self, edit memory: [u8], top: Address, steps: Int) -> Address? {
+  var steps_left = steps
+  if edit self is :marking(marker) and repeat(edit steps_left, () => marker.step(edit memory)) {
+    self = :sliding(sliding.start())
+  }
+
+  if edit self is :sliding(slider)
+      and repeat(edit steps_left, () => slider.step(edit memory, top)) {
+    self = :sorting(sorting.start(slider.table))
+  }
+
+  if edit self is :sorting(sorter) and repeat(edit steps_left, () => sorter.step(edit memory)) {
+    self = :correcting(correcting.start(sorter.table))
+  }
+
+  if edit self is :correcting(corrector)
+      and repeat(edit steps_left, () => corrector.step(edit memory)) {
+    new_top = corrector.table.start
+    self = :idle
+    return new_top
+  }
+
+  none
+}
+
+// Returns true if a phase finishes before the steps run out.
+fn repeat(edit steps_left: Int, step: fn() -> Bool) -> Bool {
+  while steps_left > 0 {
+    steps_left -= 1
+    if step() { return true }
+  }
+
+  false
+}
+
+// Returns where a record is now, or none if it has been found to be dead.
+pub fn Collector.locate(self, memory: [u8], old_address: Address) -> Address? {
+  match self {
+    :idle | :marking(_) => old_address
+    :sliding(slider) => slider.locate(memory, old_address)
+    :sorting(sorter) => sorter.table.locate(memory, old_address)
+    :correcting(corrector) => corrector.table.locate(memory, old_address)
+  }
+}
+
+// Given where a slot is now, returns the link that it had when the collection started.
+pub fn Collector.old_link(self, memory: [u8], slot: Address) -> Address {
+  match self {
+    :idle | :sliding(_) | :sorting(_) => memory.load_le16(slot)
+    :marking(marker) => marker.true_link(memory, slot)
+    :correcting(corrector) => corrector.old_link(memory, slot)
+  }
 }
