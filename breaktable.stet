@@ -7,11 +7,11 @@
 pub module
 
 import ./collector/collector { Collector }
-import ./layout { Address }
+import ./layout { Address, Memory }
 
 // A heap of n bytes. They're stored in the value itself, so it needs no allocator.
 pub type RecordHeap<n> {
-  memory: [u8; n],
+  memory: Memory<n>,
   // The records end here, and the free area begins.
   top: Address,
   // The number of collections that have finished.
@@ -61,8 +61,8 @@ pub fn RecordHeap.new<n>(root_count: Size) -> RecordHeap<n> {
   require n <= layout.max_heap_size, n % layout.word_size == 0
   require record_size(0, root_count) <= n
 
-  var heap = RecordHeap<n> { memory: [0; n], top: record_size(0, root_count) }
-  layout.write_blank(edit heap.memory, layout.roots, 0, u16(root_count))
+  var heap = RecordHeap<n> { memory: Memory { bytes: [0; n] }, top: record_size(0, root_count) }
+  heap.memory.write_blank(layout.roots, 0, u16(root_count))
   heap
 }
 
@@ -76,7 +76,7 @@ pub fn RecordHeap.allocate<n>(edit self, size: Size, link_count: Size = 0) -> Re
   if needed > @free_size() { fail HeapError.full }
 
   record = @top
-  layout.write_blank(edit @memory, record, u16(size), u16(link_count))
+  @memory.write_blank(record, u16(size), u16(link_count))
   @top += needed
   Ref { address: u16(record), generation: @generation }
 }
@@ -96,8 +96,8 @@ pub fn RecordHeap.add<n>(edit self, contents: [u8], links: [Ref?] = []) -> Ref f
 // between a collection's steps.
 pub fn RecordHeap.contents<n>(self, record: Ref) -> edit [u8] fails HeapError {
   address = @address(record)
-  start = layout.contents_start(@memory, address)
-  @memory[start..start + layout.contents_size(@memory, address)]
+  start = @memory.contents_start(address)
+  @memory.bytes[start..start + @memory.contents_size(address)]
 }
 
 // Where the record is now, in bytes from the start of the heap.
@@ -107,7 +107,7 @@ pub fn RecordHeap.address<n>(self, record: Ref) -> Size fails HeapError {
 }
 
 pub fn RecordHeap.link_count<n>(self, record: Ref) -> Size fails HeapError {
-  layout.link_count(@memory, @address(record))
+  @memory.link_count(@address(record))
 }
 
 pub fn RecordHeap.link<n>(self, record: Ref, index: Int) -> Ref? fails HeapError {
@@ -168,7 +168,7 @@ fn RecordHeap.write_link<n>(edit self, record: Address, index: Int, target: Ref?
   if @is_collecting() { fail HeapError.collecting }
   slot = @slot(record, index)
   link = @link_to(target)
-  @memory.store_le16(slot, link)
+  @memory.store16(slot, link)
 }
 
 fn RecordHeap.link_to<n>(self, target: Ref?) -> u16 {
@@ -176,6 +176,6 @@ fn RecordHeap.link_to<n>(self, target: Ref?) -> u16 {
 }
 
 fn RecordHeap.slot<n>(self, record: Address, index: Int) -> Address {
-  if not (0 <= index < layout.link_count(@memory, record)) { fail HeapError.no_such_link }
+  if not (0 <= index < @memory.link_count(record)) { fail HeapError.no_such_link }
   layout.link_slot(record, index)
 }

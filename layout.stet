@@ -34,34 +34,44 @@ pub fn record_with_tag(tag: Address) -> Int { tag - 2 }
 // A slot is the place where one link is stored.
 pub fn link_slot(record: Address, index: Size) -> Int { record + header_size + link_size * index }
 
-pub fn contents_size(memory: [u8], record: Address) -> u16 { memory.load_le16(record) }
+// A heap's bytes. They have a type of their own because the collector trusts them to be records, so
+// they must never come from outside.
+pub type Memory<n> { pub bytes: [u8; n] }
 
-pub fn link_count(memory: [u8], record: Address) -> u16 { memory.load_le16(tag_of(record)) >> 1 }
+pub fn Memory.load16<n>(self, at: Int) -> u16 { @bytes.load_le16(at) }
+
+pub fn Memory.store16<n>(edit self, at: Int, value: u16) { @bytes.store_le16(at, value) }
+
+pub fn Memory.load32<n>(self, at: Int) -> u32 { @bytes.load_le32(at) }
+
+pub fn Memory.store32<n>(edit self, at: Int, value: u32) { @bytes.store_le32(at, value) }
+
+pub fn Memory.contents_size<n>(self, record: Address) -> u16 { @load16(record) }
+
+pub fn Memory.link_count<n>(self, record: Address) -> u16 { @load16(tag_of(record)) >> 1 }
 
 // The contents start where the links end.
-pub fn contents_start(memory: [u8], record: Address) -> Int {
-  link_slot(record, link_count(memory, record))
+pub fn Memory.contents_start<n>(self, record: Address) -> Int {
+  link_slot(record, @link_count(record))
 }
 
-pub fn size_at(memory: [u8], record: Address) -> Int {
-  record_size(contents_size(memory, record), link_count(memory, record))
+pub fn Memory.size_at<n>(self, record: Address) -> Int {
+  record_size(@contents_size(record), @link_count(record))
 }
 
-pub fn is_marked(memory: [u8], record: Address) -> Bool {
-  (memory.load_le16(tag_of(record)) & 1) == 1
+pub fn Memory.is_marked<n>(self, record: Address) -> Bool { (@load16(tag_of(record)) & 1) == 1 }
+
+pub fn Memory.mark<n>(edit self, record: Address) {
+  @store16(tag_of(record), @load16(tag_of(record)) | 1)
 }
 
-pub fn mark(edit memory: [u8], record: Address) {
-  memory.store_le16(tag_of(record), memory.load_le16(tag_of(record)) | 1)
-}
-
-pub fn unmark(edit memory: [u8], record: Address) {
-  memory.store_le16(tag_of(record), memory.load_le16(tag_of(record)) & ~1)
+pub fn Memory.unmark<n>(edit self, record: Address) {
+  @store16(tag_of(record), @load16(tag_of(record)) & ~1)
 }
 
 // Writes an unmarked record whose contents are zeros and whose links lead nowhere.
-pub fn write_blank(edit memory: [u8], record: Address, contents_size: u16, link_count: u16) {
-  memory[record..record + record_size(contents_size, link_count)].fill(0)
-  memory.store_le16(record, contents_size)
-  memory.store_le16(tag_of(record), link_count << 1)
+pub fn Memory.write_blank<n>(edit self, record: Address, contents_size: u16, link_count: u16) {
+  @bytes[record..record + record_size(contents_size, link_count)].fill(0)
+  @store16(record, contents_size)
+  @store16(tag_of(record), link_count << 1)
 }

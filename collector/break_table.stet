@@ -6,7 +6,7 @@
 // fits, even in a heap that was full.
 //
 //     | records that have been packed | table | free | records that haven't been looked at |
-import ../layout { Address, word_size }
+import ../layout { Address, Memory, word_size }
 
 // The old address is in the high half, so entries compare as their old addresses do. Both halves
 // count words, since the end of the largest heap wouldn't fit in 16 bits as bytes.
@@ -31,33 +31,33 @@ pub fn empty() -> BreakTable { BreakTable { start: 0, end: 0 } }
 
 pub fn BreakTable.count(self) -> Int { (@end - @start) / entry_size }
 
-pub fn BreakTable.entry(self, memory: [u8], index: Int) -> Entry {
-  memory.load_le32(@start + index * entry_size)
+pub fn BreakTable.entry<n>(self, memory: Memory<n>, index: Int) -> Entry {
+  memory.load32(@start + index * entry_size)
 }
 
-pub fn BreakTable.set_entry(self, edit memory: [u8], index: Int, entry: Entry) {
-  memory.store_le32(@start + index * entry_size, entry)
+pub fn BreakTable.set_entry<n>(self, edit memory: Memory<n>, index: Int, entry: Entry) {
+  memory.store32(@start + index * entry_size, entry)
 }
 
 // Notes that the next record is dead. This may overwrite it.
-pub fn BreakTable.add_hole(edit self, edit memory: [u8], record: Address, size: Address) {
+pub fn BreakTable.add_hole<n>(edit self, edit memory: Memory<n>, record: Address, size: Address) {
   // The table hasn't rolled since a dead neighbor was added, so that one's entry is still last.
-  widens_hole = @end > @start and old_address_of(memory.load_le32(@end - entry_size)) == record
+  widens_hole = @end > @start and old_address_of(memory.load32(@end - entry_size)) == record
   if not widens_hole { @end += entry_size }
-  memory.store_le32(@end - entry_size, make_entry(record + size, record + size - @start))
+  memory.store32(@end - entry_size, make_entry(record + size, record + size - @start))
 }
 
 // Moves the next record down to the table's start. Each entry that's in its way goes to the table's
 // end, so the cost depends only on the record's size, and the entries lose their order.
-pub fn BreakTable.roll_past(edit self, edit memory: [u8], record: Address, size: Address) {
+pub fn BreakTable.roll_past<n>(edit self, edit memory: Memory<n>, record: Address, size: Address) {
   // Below the first hole, a record is already in its place.
   if record > @start {
     for offset in 0..size by word_size {
       // The table may reach right up to the record, so the word is read before an entry lands on
       // it.
-      word = memory.load_le32(record + offset)
-      memory.store_le32(@end + offset, memory.load_le32(@start + offset))
-      memory.store_le32(@start + offset, word)
+      word = memory.load32(record + offset)
+      memory.store32(@end + offset, memory.load32(@start + offset))
+      memory.store32(@start + offset, word)
     }
   }
 
@@ -67,7 +67,7 @@ pub fn BreakTable.roll_past(edit self, edit memory: [u8], record: Address, size:
 
 // Returns where a record that the table has passed is now, or none if it was in a hole. The entries
 // may be in any order.
-pub fn BreakTable.locate(self, memory: [u8], old_address: Address) -> Address? {
+pub fn BreakTable.locate<n>(self, memory: Memory<n>, old_address: Address) -> Address? {
   // The record's run of neighbors now ends where the next run starts.
   var shift = 0, run_end: Int = @start
   for index in 0..@count() {
@@ -83,17 +83,17 @@ pub fn BreakTable.locate(self, memory: [u8], old_address: Address) -> Address? {
 }
 
 // The table has to be sorted, and the record live.
-pub fn BreakTable.to_new_address(self, memory: [u8], old_address: Address) -> Address {
+pub fn BreakTable.to_new_address<n>(self, memory: Memory<n>, old_address: Address) -> Address {
   old_address - @last_shift(memory, entry => old_address_of(entry) <= old_address)
 }
 
 // The reverse of to_new_address. Records keep their order, so the table is sorted this way too.
-pub fn BreakTable.to_old_address(self, memory: [u8], new_address: Address) -> Address {
+pub fn BreakTable.to_old_address<n>(self, memory: Memory<n>, new_address: Address) -> Address {
   new_address + @last_shift(memory, entry => new_address_of(entry) <= new_address)
 }
 
 // Searches by halves for the last entry that applies, and returns its shift, or 0 if none does.
-fn BreakTable.last_shift(self, memory: [u8], applies: fn(Entry) -> Bool) -> Int {
+fn BreakTable.last_shift<n>(self, memory: Memory<n>, applies: fn(Entry) -> Bool) -> Int {
   if @count() == 0 or not applies(@entry(memory, 0)) { return 0 }
 
   var found = 0, remaining = @count()

@@ -1,7 +1,7 @@
 // Runs a collection's four phases in order, and reads the heap while they're paused.
 //
 // Until the collection is over, callers name each record by the address that it had at the start.
-import ../layout { Address }
+import ../layout { Address, Memory }
 import ./correcting { Corrector }
 import ./marking { Marker }
 import ./sliding { Slider }
@@ -15,11 +15,16 @@ pub type Collector =
   | sorting(Sorter)
   | correcting(Corrector)
 
-pub fn start(edit memory: [u8]) -> Collector { :marking(marking.start(edit memory)) }
+pub fn start<n>(edit memory: Memory<n>) -> Collector { :marking(marking.start(edit memory)) }
 
 // Takes up to this many steps on the records below `top`. If that ends the collection, it returns
 // where the live records now end.
-pub fn Collector.advance(edit self, edit memory: [u8], top: Address, steps: Int) -> Address? {
+pub fn Collector.advance<n>(
+  edit self,
+  edit memory: Memory<n>,
+  top: Address,
+  steps: Int,
+) -> Address? {
   var steps_left = steps
   if edit self is :marking(marker) and repeat(edit steps_left, () => marker.step(edit memory)) {
     self = :sliding(sliding.start())
@@ -55,7 +60,7 @@ fn repeat(edit steps_left: Int, step: fn() -> Bool) -> Bool {
 }
 
 // Returns where a record is now, or none if it has been found to be dead.
-pub fn Collector.locate(self, memory: [u8], old_address: Address) -> Address? {
+pub fn Collector.locate<n>(self, memory: Memory<n>, old_address: Address) -> Address? {
   match self {
     :idle | :marking(_) => old_address
     :sliding(slider) => slider.locate(memory, old_address)
@@ -65,9 +70,9 @@ pub fn Collector.locate(self, memory: [u8], old_address: Address) -> Address? {
 }
 
 // Given where a slot is now, returns the link that it had when the collection started.
-pub fn Collector.old_link(self, memory: [u8], slot: Address) -> Address {
+pub fn Collector.old_link<n>(self, memory: Memory<n>, slot: Address) -> Address {
   match self {
-    :idle | :sliding(_) | :sorting(_) => memory.load_le16(slot)
+    :idle | :sliding(_) | :sorting(_) => memory.load16(slot)
     :marking(marker) => marker.true_link(memory, slot)
     :correcting(corrector) => corrector.old_link(memory, slot)
   }

@@ -1,5 +1,5 @@
 // Changes every link in the packed records from an old address to a new one, by the sorted table.
-import ../layout { Address, link_size }
+import ../layout { Address, Memory, link_size }
 import ./break_table { BreakTable }
 
 pub type Corrector {
@@ -16,24 +16,24 @@ pub fn start(table: BreakTable) -> Corrector {
 }
 
 // Corrects one link, or goes on to the next record. Returns true once every link is correct.
-pub fn Corrector.step(edit self, edit memory: [u8]) -> Bool {
+pub fn Corrector.step<n>(edit self, edit memory: Memory<n>) -> Bool {
   if @next_slot < @links_end {
     // An empty link has the address of the roots, which never move, so it stays empty.
-    target = @table.to_new_address(memory, memory.load_le16(@next_slot))
-    memory.store_le16(@next_slot, u16(target))
+    target = @table.to_new_address(memory, memory.load16(@next_slot))
+    memory.store16(@next_slot, u16(target))
     @next_slot += link_size
   } else {
     record = @next_record
     @next_slot = layout.link_slot(record, 0)
-    @links_end = layout.contents_start(memory, record)
-    @next_record += layout.size_at(memory, record)
+    @links_end = memory.contents_start(record)
+    @next_record += memory.size_at(record)
   }
 
   @next_slot == @links_end and @next_record == @table.start
 }
 
 // Returns the old address that a slot had, even if it has been corrected.
-pub fn Corrector.old_link(self, memory: [u8], slot: Address) -> Address {
-  target = memory.load_le16(slot)
+pub fn Corrector.old_link<n>(self, memory: Memory<n>, slot: Address) -> Address {
+  target = memory.load16(slot)
   if slot < @next_slot { @table.to_old_address(memory, target) } else { target }
 }

@@ -1,11 +1,12 @@
 import ./plain { Record }
+import ./samples { memory_with }
 
 type Count = Int where 0 <= it <= 30
 
 // Marks a heap, and checks every link before each step and every byte at the end.
 fn check_marking(records: [Record]) {
   starts = plain.addresses(records)
-  var memory = plain.image(records), steps = 0
+  var memory = memory_with(plain.image(records)), steps = 0
   var marker = start(edit memory)
   loop {
     for position, record in records {
@@ -18,7 +19,7 @@ fn check_marking(records: [Record]) {
     if marker.step(edit memory) { break }
   }
 
-  expect memory == plain.image(records, marks: plain.reachable(records))
+  expect memory == memory_with(plain.image(records, marks: plain.reachable(records)))
   expect steps <= records.sum(record => record.links.size + 1)
 }
 

@@ -1,6 +1,6 @@
 // Slides the marked records down over the dead ones, and clears their marks. Their links still
 // have the old addresses afterward.
-import ../layout { Address }
+import ../layout { Address, Memory }
 import ./break_table { BreakTable }
 
 pub type Slider {
@@ -12,11 +12,11 @@ pub type Slider {
 pub fn start() -> Slider { Slider { next_record: 0, table: break_table.empty() } }
 
 // Moves one record, or adds it to a hole. Returns true if it was the last one below `top`.
-pub fn Slider.step(edit self, edit memory: [u8], top: Address) -> Bool {
+pub fn Slider.step<n>(edit self, edit memory: Memory<n>, top: Address) -> Bool {
   record = @next_record
-  size = layout.size_at(memory, record)
-  if layout.is_marked(memory, record) {
-    layout.unmark(edit memory, record)
+  size = memory.size_at(record)
+  if memory.is_marked(record) {
+    memory.unmark(record)
     @table.roll_past(edit memory, record, size)
   } else {
     @table.add_hole(edit memory, record, size)
@@ -27,7 +27,7 @@ pub fn Slider.step(edit self, edit memory: [u8], top: Address) -> Bool {
 }
 
 // Returns where a record is now, or none if it's dead.
-pub fn Slider.locate(self, memory: [u8], old_address: Address) -> Address? {
+pub fn Slider.locate<n>(self, memory: Memory<n>, old_address: Address) -> Address? {
   if old_address < @next_record { return @table.locate(memory, old_address) }
-  if layout.is_marked(memory, old_address) { old_address } else { none }
+  if memory.is_marked(old_address) { old_address } else { none }
 }

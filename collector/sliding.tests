@@ -1,14 +1,15 @@
 import ./plain { Record }
+import ./samples { memory_with }
 
 type Count = Int where 0 <= it <= 30
 
-// Slides a full heap, and after each step looks for every record.
+// Slides a heap, and after each step looks for every record.
 fn check_sliding(records: [Record]) {
   is_live = plain.reachable(records)
   before = plain.addresses(records)
   after = plain.new_addresses(records)
   unmarked = plain.image(records)
-  var memory = plain.image(records, marks: is_live), slider = start()
+  var memory = memory_with(plain.image(records, marks: is_live)), slider = start()
   for latest in 0..records.size {
     expect slider.step(edit memory, unmarked.size) == (latest == records.size - 1)
     for position in 0..records.size {
@@ -20,10 +21,12 @@ fn check_sliding(records: [Record]) {
       } else {
         expect found == after[position]
         address = found else panic("the record is live")
-        expect memory[address..].starts_with(unmarked[before[position]..before[position + 1]])
+        expect memory.bytes[address..].starts_with(unmarked[before[position]..before[position + 1]])
       }
     }
   }
+
+  expect memory.bytes[unmarked.size..] == memory_with([]).bytes[unmarked.size..]
 
   holes = is_live.chunks_by(live => live).count(run => not run[0])
   expect slider.table.count() == holes

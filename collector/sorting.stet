@@ -1,5 +1,6 @@
 // Sorts the break table in place by old address. It's a heapsort, which needs no stack and has no
 // slow cases. Between steps the table has each of its entries exactly once, so reads can use it.
+import ../layout { Memory }
 import ./break_table { BreakTable, Entry }
 
 pub type Sorter {
@@ -15,7 +16,7 @@ pub fn start(table: BreakTable) -> Sorter {
 }
 
 // Sifts one entry down the tree. Returns true once the table is sorted.
-pub fn Sorter.step(edit self, edit memory: [u8]) -> Bool {
+pub fn Sorter.step<n>(edit self, edit memory: Memory<n>) -> Bool {
   if @unsifted > 0 {
     @unsifted -= 1
     @sift_down(edit memory, @unsifted, @table.entry(memory, @unsifted))
@@ -30,7 +31,7 @@ pub fn Sorter.step(edit self, edit memory: [u8]) -> Bool {
 }
 
 // Puts an entry into the gap at `top` or below it, and moves greater ones up.
-fn Sorter.sift_down(self, edit memory: [u8], top: u16, entry: Entry) {
+fn Sorter.sift_down<n>(self, edit memory: Memory<n>, top: u16, entry: Entry) {
   var gap = Int(top)
   while 2 * gap + 1 < @unsorted {
     var child = 2 * gap + 1

@@ -1,19 +1,20 @@
 import ./break_table
+import ./samples { SampleMemory, memory_with }
 
-fn entries_of(table: BreakTable, memory: [u8]) -> List<Entry> {
+fn entries_of(table: BreakTable, memory: SampleMemory) -> List<Entry> {
   List.filled_by(table.count(), index => table.entry(memory, index))
 }
 
 fn check_sorting(entries: [Entry]) {
   // Alternate live and dead words make a table of the right size, to hold these entries.
-  var memory = List.filled(8 * entries.size + 4, u8(0xee)), table = break_table.empty()
+  var memory = memory_with([]), table = break_table.empty()
   for index in 0..entries.size {
     table.roll_past(edit memory, 8 * index, 4)
     table.add_hole(edit memory, 8 * index + 4, 4)
   }
 
   for index, entry in entries { table.set_entry(edit memory, index, entry) }
-  before = memory
+  before = memory.bytes
 
   var sorter = start(table), steps = 1
   while not sorter.step(edit memory) {
@@ -25,10 +26,14 @@ fn check_sorting(entries: [Entry]) {
   expect steps <= 1 + 3 * entries.size / 2
 
   end = table.start + 4 * entries.size
-  expect memory[..table.start] == before[..table.start] and memory[end..] == before[end..]
+  expect memory.bytes[..table.start] == before[..table.start]
+    and memory.bytes[end..] == before[end..]
 }
 
-test "sorting loses no entry at any step, and touches nothing else" (entries: List<Entry>) {
+// No more than this fit in the sample memory.
+type Entries = List<Entry> where it.size <= 1024
+
+test "sorting loses no entry at any step, and touches nothing else" (entries: Entries) {
   check_sorting(entries)
 }
 
