@@ -36,7 +36,7 @@ pub fn link_slot(record: Address, index: Size) -> Int { record + header_size + l
 
 // A heap's bytes. They have a type of their own because the collector trusts them to be records, so
 // they must never come from outside.
-pub type Memory<n> { pub bytes: [u8; n] }
+pub type Memory<n> { pub bytes: [u8; n] } where word_size <= n <= max_heap_size
 
 pub fn Memory.load16<n>(self, at: Int) -> u16 { @bytes.load_le16(at) }
 
