@@ -67,19 +67,20 @@ pub fn BreakTable.roll_past<n>(edit self, edit memory: Memory<n>, record: Addres
 
 // Returns where a record that the table has passed is now, or none if it was in a hole. The entries
 // may be in any order.
-pub fn BreakTable.locate<n>(self, memory: Memory<n>, old_address: Address) -> Address? {
-  // The record's run of neighbors now ends where the next run starts.
-  var shift = 0, run_end: Int = @start
-  for index in 0..@count() {
-    entry = @entry(memory, index)
-    if old_address_of(entry) <= old_address {
-      shift = max(shift, shift_of(entry))
-    } else {
-      run_end = min(run_end, new_address_of(entry))
-    }
+pub simd fn BreakTable.locate<n>(self, memory: Memory<n>, old_address: Address) -> Address? {
+  // An urgent read waits for this loop, so it's kept in words and free of branches, to vectorize.
+  entries = memory.bytes[@start..@end]
+  word = i32(old_address / word_size)
+  var shift: i32 = 0, next_run = i32(@start / word_size)
+  for index in 0..entries.size / entry_size {
+    entry = entries.load_le32(index * entry_size)
+    (hole_end, hole_shift) = (i32(entry >> 16), i32(entry & 0xffff))
+    shift = max(shift, if hole_end <= word { hole_shift } else { 0 })
+    next_run = min(next_run, if hole_end <= word { i32.max_value() } else { hole_end - hole_shift })
   }
 
-  if old_address - shift < run_end { old_address - shift } else { none }
+  // A record that was in a hole would land on the next run of live records.
+  if word - shift < next_run { Int(word - shift) * word_size } else { none }
 }
 
 // The table has to be sorted, and the record live.

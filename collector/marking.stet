@@ -14,6 +14,8 @@ pub type Marker {
   cursor: Address,
   // The reversed slot that led to the cursor's record.
   parent: Address,
+  // Where the reversed root leads. An urgent read starts at a root, and this spares it a search.
+  root_target: Address = layout.no_record,
 }
 
 pub fn start<n>(edit memory: Memory<n>) -> Marker {
@@ -35,6 +37,7 @@ pub fn Marker.step<n>(edit self, edit memory: Memory<n>) -> Bool {
     // This also passes over an empty link, which has the address of the roots.
     @cursor -= link_size
   } else {
+    if @parent == no_slot { @root_target = value }
     memory.mark(value)
     memory.store16(@cursor, u16(@parent + 1))
     @parent = @cursor
@@ -48,6 +51,7 @@ pub fn Marker.step<n>(edit self, edit memory: Memory<n>) -> Bool {
 pub fn Marker.true_link<n>(self, memory: Memory<n>, slot: Address) -> Address {
   value = memory.load16(slot)
   if not is_odd(value) { return value }
+  if slot_before(memory, slot) == no_slot { return @root_target }
 
   // The link led to the record that comes after this slot on the path down to the cursor.
   var place = @cursor, parent = @parent
