@@ -8,6 +8,7 @@ table Load | title: Str                 | shortest: Int | longest: Int {
   logger   | "mixed records, half dead" | 2             | 40
   holes    | "tiny records, most holes" | 0             | 0
   reports  | "long records, tiny holes" | 200           | 600
+  outbox   | "long records, half dead"  | 200           | 600
 }
 
 fn full_heap<n>(load: Load, seed: Int) -> RecordHeap<n> {
@@ -17,10 +18,10 @@ fn full_heap<n>(load: Load, seed: Int) -> RecordHeap<n> {
     if is_live {
       heap.set_root(0, heap.add(rng.bytes(size), [heap.root(0)]) catch :full { break })
     } else {
-      _ = heap.allocate(if load is :logger { size } else { 0 }) catch :full { break }
+      _ = heap.allocate(if load is :logger | :outbox { size } else { 0 }) catch :full { break }
     }
 
-    is_live = if load is :logger { rng.chance(0.5) } else { not is_live }
+    is_live = if load is :logger | :outbox { rng.chance(0.5) } else { not is_live }
   }
 
   heap

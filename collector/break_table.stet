@@ -14,6 +14,9 @@ pub type Entry = u32
 
 const entry_size = 4
 
+// A record that's shorter than this moves faster a word at a time than as a block.
+const long_record_size = 64
+
 fn make_entry(old_address: Address, shift: Address) -> Entry {
   (u32(old_address / word_size) << 16) | u32(shift / word_size)
 }
@@ -48,10 +51,15 @@ pub fn BreakTable.add_hole<n>(edit self, edit memory: Memory<n>, record: Address
 }
 
 // Moves the next record down to the table's start. Each entry that's in its way goes to the table's
-// end, so the cost depends only on the record's size, and the entries lose their order.
+// end, so the cost depends only on the record's size, and the entries lose their order. A record
+// below the first hole is already in its place, and isn't touched.
 pub fn BreakTable.roll_past<n>(edit self, edit memory: Memory<n>, record: Address, size: Address) {
-  // Below the first hole, a record is already in its place.
-  if record > @start {
+  table_size = @end - @start
+  if size >= long_record_size and record - @end >= size {
+    // There's enough free space that the entries can get out of the way all at once.
+    memory.bytes.copy_items(@start, @start + max(size, table_size), min(size, table_size))
+    memory.bytes.copy_items(record, @start, size)
+  } else if record > @start {
     for offset in 0..size by word_size {
       // The table may reach right up to the record, so the word is read before an entry lands on
       // it.

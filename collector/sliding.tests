@@ -51,3 +51,21 @@ test "every pattern of six short records, live or dead, slides properly" {
     check_sliding(records)
   }
 }
+
+// These are on each side of the sizes at which a record starts to move as a block.
+test "a long record passes a shorter or longer table, with just enough room or too little" {
+  hole_count = each(1, 15, 16, 17, 18, 40)
+  size = each(60, 64, 68)
+  free = size + each(-4, 0, 4)
+
+  var records: List<Record> = [Record { contents: [], links: [] }]
+  for hole in 1..=hole_count {
+    is_last = hole == hole_count
+    records.push(Record { contents: List.filled(if is_last { free } else { 0 }, 0xdd), links: [] })
+    records[0].links.push(records.size)
+    contents = List.filled_by(if is_last { size - 4 } else { 1 }, at => u8(hole + at))
+    records.push(Record { contents, links: [] })
+  }
+
+  check_sliding(records)
+}
