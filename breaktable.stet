@@ -71,6 +71,10 @@ pub fn RecordHeap.free_size<n>(self) -> Size { n - @top }
 
 // Makes a record whose contents are zeros, for filling in place, and whose links lead nowhere.
 pub fn RecordHeap.allocate<n>(edit self, size: Size, link_count: Size = 0) -> Ref fails HeapError {
+  claim fails
+    == ((old self).is_collecting() or record_size(size, link_count) > (old self).free_size())
+  claim if fails { self == old self } else { @top == old @top + record_size(size, link_count) }
+
   if @is_collecting() { fail HeapError.collecting }
   needed = record_size(size, link_count)
   if needed > @free_size() { fail HeapError.full }
@@ -83,6 +87,8 @@ pub fn RecordHeap.allocate<n>(edit self, size: Size, link_count: Size = 0) -> Re
 
 // Makes a record with a copy of these contents, and with these links.
 pub fn RecordHeap.add<n>(edit self, contents: [u8], links: [Ref?] = []) -> Ref fails HeapError {
+  claim if fails { self == old self }
+
   // Nothing may fail once the record is made.
   for target in links { _ = @link_to(target) }
 
@@ -115,6 +121,8 @@ pub fn RecordHeap.link<n>(self, record: Ref, index: Int) -> Ref? fails HeapError
 }
 
 pub fn RecordHeap.set_link<n>(edit self, record: Ref, index: Int, target: Ref?) fails HeapError {
+  claim if fails { self == old self }
+
   @write_link(@address(record), index, target)
 }
 
@@ -123,6 +131,8 @@ pub fn RecordHeap.root<n>(self, index: Int) -> Ref? fails HeapError {
 }
 
 pub fn RecordHeap.set_root<n>(edit self, index: Int, target: Ref?) fails HeapError {
+  claim if fails { self == old self }
+
   @write_link(layout.roots, index, target)
 }
 
@@ -146,6 +156,13 @@ pub fn RecordHeap.is_collecting<n>(self) -> Bool { @collector is not :idle }
 // entry of the table or corrects one link.
 pub fn RecordHeap.step<n>(edit self, count: Int = 1) -> Progress {
   require count > 0
+
+  claim never allocates
+  claim if result is :finished(summary) {
+    summary.recovered == @free_size() - (old self).free_size()
+      and summary.free_size == @free_size()
+      and summary.free_start + summary.free_size == n
+  }
 
   if not @is_collecting() { return :idle }
   new_top = @collector.advance(edit @memory, @top, count) else return :paused

@@ -1,3 +1,5 @@
+import bytes
+
 test record_size {
   0, 0 => 4
   1, 0 => 8
@@ -186,4 +188,9 @@ test "a step with no collection under way does nothing" {
   before = heap
   expect heap.step() == :idle
   expect heap == before
+}
+
+// memory_size counts an allocator's rounding too, so it's only exact enough for a small heap.
+test "a heap keeps eight words beside its bytes" {
+  expect bytes.memory_size(RecordHeap<64>.new(root_count: 1)) == bytes.memory_size([u8(0); 64 + 64])
 }

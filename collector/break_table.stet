@@ -29,6 +29,7 @@ fn new_address_of(entry: Entry) -> Int { old_address_of(entry) - shift_of(entry)
 
 // The table starts where the packed records end.
 pub type BreakTable { pub readonly start: Address, end: Address }
+  claim @start <= @end and (@end - @start) % entry_size == 0
 
 pub fn empty() -> BreakTable { BreakTable { start: 0, end: 0 } }
 
@@ -44,6 +45,13 @@ pub fn BreakTable.set_entry<n>(self, edit memory: Memory<n>, index: Int, entry: 
 
 // Notes that the next record is dead. This may overwrite it.
 pub fn BreakTable.add_hole<n>(edit self, edit memory: Memory<n>, record: Address, size: Address) {
+  require @end <= record, size >= entry_size
+
+  // No live record is touched.
+  claim every at in 0..n {
+    if at < @start or at >= record + size { memory.bytes[at] == (old memory).bytes[at] }
+  }
+
   // The table hasn't rolled since a dead neighbor was added, so that one's entry is still last.
   widens_hole = @end > @start and old_address_of(memory.load32(@end - entry_size)) == record
   if not widens_hole { @end += entry_size }
@@ -54,6 +62,19 @@ pub fn BreakTable.add_hole<n>(edit self, edit memory: Memory<n>, record: Address
 // end, so the cost depends only on the record's size, and the entries lose their order. A record
 // below the first hole is already in its place, and isn't touched.
 pub fn BreakTable.roll_past<n>(edit self, edit memory: Memory<n>, record: Address, size: Address) {
+  require @end <= record, record + size <= n, size % word_size == 0
+
+  // The record arrives whole, and no other record is touched.
+  claim every offset in 0..size {
+    memory.bytes[old @start + offset] == (old memory).bytes[record + offset]
+  }
+
+  claim every at in 0..n {
+    if at < old @start or at >= record + size { memory.bytes[at] == (old memory).bytes[at] }
+  }
+
+  claim if record == old @start { memory == old memory }
+
   table_size = @end - @start
   if size >= long_record_size and record - @end >= size {
     // There's enough free space that the entries can get out of the way all at once.
