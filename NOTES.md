@@ -13,3 +13,13 @@
 5. I get back exactly the dead records' sizes, as part of one unbroken free area.
 6. A collection always ends, and no step keeps me waiting for more than one record's move or one visit to the table.
 7. A call that's refused changes nothing.
+
+## Other rules
+- `step(count)` with a count below 1 is a caller's mistake, and panics. So does `new` with a size that isn't allowed, or with more roots than fit.
+- The roots take `record_size(0, root_count)` bytes at the bottom of the heap.
+- Every finished collection makes all Refs stale, even those of records that didn't move.
+- Records keep their order, so the oldest are lowest.
+- A dead record's bytes aren't erased by a collection, but a new record never shows them.
+- `free_size()` doesn't grow until the collection finishes.
+- `start_collection()` does nothing while a collection is under way.
+- A link or a root whose index is out of range fails with `:no_such_link`.

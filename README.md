@@ -1,2 +1,71 @@
 # breaktable
-A compacting heap for a device with a few kilobytes, and none to spare for collecting them.
+A compacting heap for a device with a few kilobytes, and none to spare for collecting them. A collection marks the records that your roots lead to and slides them down, rolling a table of old addresses and shifts through the holes that it's closing. It then sorts that table in place and corrects every link. You can run it a step at a time, read any record between the steps, and get one unbroken free area at the end.
+
+Add it to a program with `stet add PATH/TO/THIS/FOLDER local/breaktable`.
+
+```stet
+import local/breaktable { RecordHeap }
+
+const latest_alarm = 0
+
+fn main() {
+  var heap = RecordHeap<4096>.new(root_count: 1)
+  _ = heap.add("a report that has been sent")  // No root leads to this, so it's dead.
+  reading = heap.add("9.1 C")
+  heap.set_root(latest_alarm, heap.add("too warm", links: [reading]))
+
+  var alarms_read = 0
+  heap.start_collection()
+  while heap.step() is :paused {
+    if heap.root(latest_alarm) is some(alarm) and heap.contents(alarm) == "too warm" {
+      alarms_read += 1
+    }
+  }
+
+  // This prints "14 reads, 4060 bytes free".
+  Console.print("{alarms_read} reads, {heap.free_size()} bytes free")
+}
+```
+
+demo/main.stet is a larger example: two days of a vaccine refrigerator's logger, in 2 KB.
+
+## Calls
+A record has some bytes, and some links to other records. A `Ref` names a record **until the next collection finishes**. After that it fails with `:stale`, and you find the record again from a root. Use a Ref only with the heap that it came from, since that isn't checked.
+
+| Call | What it does |
+|-|-|
+| `RecordHeap<n>.new(root_count)` | Makes a heap of n bytes, where n is a multiple of 4, up to 65,536. |
+| `add(contents, links)` | Makes a record. It fails with `:full` if there's no room, and never starts a collection by itself. |
+| `allocate(size, link_count)` | Makes a record of zeros, to fill in place. |
+| `contents(ref)` | Lends the record's bytes, to read or change. |
+| `link(ref, i)`, `set_link(ref, i, target)`, `link_count(ref)` | Read and set a record's links, which may be none. |
+| `root(i)`, `set_root(i, target)` | Read and set the roots. |
+| `start_collection()`, `step(count)`, `is_collecting()` | Collect in steps. `step` returns `:paused`, `:finished(summary)` or `:idle`. |
+| `collect()` | Collects all at once, or finishes the collection that's under way. |
+| `free_size()`, `address(ref)` | Say how much is free, and where a record is now. |
+| `breaktable.record_size(size, link_count)` | Gives what a record takes: 4 bytes, 2 for each link, and its contents, rounded up to a multiple of 4. |
+
+During a collection, every read works and contents can be changed. Adding a record or setting a link or a root fails with `:collecting`. Once marking is over, reading an unreachable record fails with `:dead`.
+
+## Costs
+The roots, the marks, the marker's path and the table are all inside the heap. Beside its n bytes, a heap keeps eight 64-bit words. Nothing recurses, and on x86-64 a step takes about 250 bytes of stack, whatever the heap's size.
+
+A step follows one link, moves one record, sifts one entry of the table or corrects one link. A read between steps may scan the table once. During marking, reading a link that's being followed walks back along the marker's path, unless it's a root.
+
+These times are from bench/main.stet, on an x86-64 server. Stet has no target for a microcontroller yet.
+
+| A full heap | Collecting 4 KB | A paused read in 4 KB | Collecting 64 KB |
+|-|-:|-:|-:|
+| Records of 2 to 40 bytes, half of them dead | 4 µs | 20 ns | 140 µs |
+| Empty records, every other one dead | 30 µs | 40 ns | 750 µs |
+| Records of 200 to 600 bytes, half of them dead | 0.3 µs | 13 ns | 9 µs |
+
+## What's proved
+These are proved for heaps of 4,096 and 65,536 bytes, and for calls that don't panic.
+- No call allocates memory.
+- One move delivers the record's bytes intact. Neither a move nor a new table entry changes the records that have been packed or those that are still to come, and a move with no hole below it changes nothing.
+- An `add`, `allocate`, `set_link` or `set_root` that's refused changes nothing.
+- A finished step's summary gives the free area's true size, and how much it grew.
+
+## What's only tested
+The collection as a whole is only tested: that it ends without a panic, keeps just the reachable records, corrects every link, leaves the records below the first hole where they were, recovers exactly the dead records' sizes, and answers every read truly between steps. The tests compare it with a plain collector after every step, on generated heaps, and on thousands of small cases of marking, sliding and sorting. Full heaps of 64 KB are compared every few thousand steps. Indexes and sums that aren't proved are checked at run time.
