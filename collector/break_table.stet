@@ -82,8 +82,15 @@ pub fn BreakTable.roll_past<n>(edit self, edit memory: Memory<n>, record: Addres
     memory.bytes.copy_items(record, @start, size)
   } else if record > @start {
     for offset in 0..size by word_size {
-      // The table may reach right up to the record, so the word is read before an entry lands on
-      // it.
+      invariant every at in 0..offset {
+        memory.bytes[@start + at] == (old memory).bytes[record + at]
+      }
+
+      invariant every at in 0..n {
+        if at < @start or at >= record + offset { memory.bytes[at] == (old memory).bytes[at] }
+      }
+
+      // The table may reach right up to the record, so read the word before an entry lands on it.
       word = memory.load32(record + offset)
       memory.store32(@end + offset, memory.load32(@start + offset))
       memory.store32(@start + offset, word)
