@@ -61,7 +61,7 @@ These times are from bench/main.stet, on an x86-64 server. Stet has no target fo
 | Records of 200 to 600 bytes, half of them dead | 0.3 µs | 13 ns | 9 µs |
 
 ## What's proved
-These are proved for heaps of 4,096 and 65,536 bytes, and for calls that don't panic.
+These are proved for heaps of 2,048, 4,096 and 65,536 bytes, and for calls that don't panic.
 - No call allocates memory.
 - One move delivers the record's bytes intact. Neither a move nor a new table entry changes the records that have been packed or those that are still to come, and a move with no hole below it changes nothing.
 - An `add`, `allocate`, `set_link` or `set_root` that's refused changes nothing.

@@ -1,6 +1,8 @@
 // This file is only here for its proofs. Generic code is checked at the sizes that it's called
-// with, so it makes every call on a typical heap and on the largest.
+// with, so it makes every call on the demo's heap, a typical one and the largest.
 import ./breaktable { RecordHeap }
+
+pub fn use_demo_heap() { use_every_call<2048>() }
 
 pub fn use_typical_heap() { use_every_call<4096>() }
 
