@@ -6,8 +6,13 @@
 
 pub module
 
+must only panic explicitly
+
 import ./collector/collector { Collector }
-import ./layout { Address, Memory }
+import ./layout { Address, Memory, damaged, to_address, to_link }
+
+// No collection takes more steps than this, for each byte of the heap.
+const most_steps_per_byte = 2
 
 // A heap of n bytes. They're stored in the value itself, so it needs no allocator.
 pub type RecordHeap<n> {
@@ -17,7 +22,7 @@ pub type RecordHeap<n> {
   // The number of collections that have finished.
   generation: Int = 0,
   collector: Collector = :idle,
-}
+} where top <= n
 
 // Names a record until the next collection finishes. After that, find the record again from a root.
 // Nothing ties a Ref to one heap, so use it only with the heap that it came from.
@@ -93,7 +98,9 @@ pub fn RecordHeap.add<n>(edit self, contents: [u8], links: [Ref?] = []) -> Ref f
   for target in links { _ = @link_to(target) }
 
   record = @allocate(contents.size, links.size)
-  @contents(record).copy_from(contents)
+  edit space = @contents(record)
+  if space.size != contents.size { damaged() }
+  space.copy_from(contents)
   for index, target in links { @write_link(record.address, index, target) }
   record
 }
@@ -103,7 +110,9 @@ pub fn RecordHeap.add<n>(edit self, contents: [u8], links: [Ref?] = []) -> Ref f
 pub fn RecordHeap.contents<n>(self, record: Ref) -> edit [u8] fails HeapError {
   address = @address(record)
   start = @memory.contents_start(address)
-  @memory.bytes[start..start + @memory.contents_size(address)]
+  end = start + @memory.contents_size(address)
+  if end > n { damaged() }
+  @memory.bytes[start..end]
 }
 
 // Where the record is now, in bytes from the start of the heap.
@@ -139,10 +148,11 @@ pub fn RecordHeap.set_root<n>(edit self, index: Int, target: Ref?) fails HeapErr
 // Drops every record that the roots don't lead to, and packs the rest. If a collection is already
 // under way, this finishes that one.
 pub fn RecordHeap.collect<n>(edit self) -> Summary {
+  claim terminates
+
   @start_collection()
-  loop {
-    if @step(Int.max_value()) is :finished(summary) { return summary }
-  }
+  :finished(summary) = @step(most_steps_per_byte * n) else damaged()
+  summary
 }
 
 // Starts a collection for `step` to carry out, unless one is already under way.
@@ -170,14 +180,17 @@ pub fn RecordHeap.step<n>(edit self, count: Int = 1) -> Progress {
 }
 
 fn RecordHeap.finish<n>(edit self, new_top: Address) -> Summary {
+  if new_top > @top { damaged() }
   recovered = @top - new_top
   @top = new_top
-  @generation += 1
+  @generation = @generation.checked_add(1) else out_of_generations()
   Summary { recovered, free_start: new_top, free_size: @free_size() }
 }
 
+fn out_of_generations() -> never { panic("the heap has been collected 2^63 times") }
+
 fn RecordHeap.read_link<n>(self, record: Address, index: Int) -> Ref? {
-  target = u16(@collector.old_link(@memory, @slot(record, index)))
+  target = to_link(@collector.old_link(@memory, @slot(record, index)))
   if target == layout.no_record { none } else { Ref { address: target, generation: @generation } }
 }
 
@@ -189,10 +202,10 @@ fn RecordHeap.write_link<n>(edit self, record: Address, index: Int, target: Ref?
 }
 
 fn RecordHeap.link_to<n>(self, target: Ref?) -> u16 {
-  if target is some(record) { u16(@address(record)) } else { layout.no_record }
+  if target is some(record) { to_link(@address(record)) } else { layout.no_record }
 }
 
 fn RecordHeap.slot<n>(self, record: Address, index: Int) -> Address {
   if not (0 <= index < @memory.link_count(record)) { fail HeapError.no_such_link }
-  layout.link_slot(record, index)
+  to_address(layout.link_slot(record, index))
 }

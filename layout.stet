@@ -18,6 +18,14 @@ pub const max_heap_size = 1 << 16
 // A position in the heap, in bytes. The end of the heap is one too.
 pub type Address = Int where 0 <= it <= max_heap_size
 
+// Only a Ref that came from another heap can lead here. Every index and sum that such a Ref could
+// put out of range is tested, and stops here if it is.
+pub fn damaged() -> never { panic("the heap was damaged by a Ref from another heap") }
+
+pub inline fn to_address(position: Int) -> Address { Address.of(position) else damaged() }
+
+pub inline fn to_link(position: Int) -> u16 { u16.of(position) else damaged() }
+
 // The roots are the links of a record at the bottom of the heap. Nothing can link to that record,
 // so in a link its address stands for none.
 pub const roots = 0
@@ -38,13 +46,25 @@ pub fn link_slot(record: Address, index: Size) -> Int { record + header_size + l
 // they must never come from outside.
 pub type Memory<n> { pub bytes: [u8; n] } where word_size <= n <= max_heap_size
 
-pub fn Memory.load16<n>(self, at: Int) -> u16 { @bytes.load_le16(at) }
+pub fn Memory.load16<n>(self, at: Int) -> u16 {
+  if not (0 <= at <= n - 2) { damaged() }
+  @bytes.load_le16(at)
+}
 
-pub fn Memory.store16<n>(edit self, at: Int, value: u16) { @bytes.store_le16(at, value) }
+pub fn Memory.store16<n>(edit self, at: Int, value: u16) {
+  if not (0 <= at <= n - 2) { damaged() }
+  @bytes.store_le16(at, value)
+}
 
-pub fn Memory.load32<n>(self, at: Int) -> u32 { @bytes.load_le32(at) }
+pub fn Memory.load32<n>(self, at: Int) -> u32 {
+  if not (0 <= at <= n - 4) { damaged() }
+  @bytes.load_le32(at)
+}
 
-pub fn Memory.store32<n>(edit self, at: Int, value: u32) { @bytes.store_le32(at, value) }
+pub fn Memory.store32<n>(edit self, at: Int, value: u32) {
+  if not (0 <= at <= n - 4) { damaged() }
+  @bytes.store_le32(at, value)
+}
 
 pub fn Memory.contents_size<n>(self, record: Address) -> u16 { @load16(record) }
 
@@ -71,6 +91,8 @@ pub fn Memory.unmark<n>(edit self, record: Address) {
 
 // Writes an unmarked record whose contents are zeros and whose links lead nowhere.
 pub fn Memory.write_blank<n>(edit self, record: Address, contents_size: u16, link_count: u16) {
+  require record + record_size(contents_size, link_count) <= n
+
   @bytes[record..record + record_size(contents_size, link_count)].fill(0)
   @store16(record, contents_size)
   @store16(tag_of(record), link_count << 1)

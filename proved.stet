@@ -10,6 +10,7 @@ pub fn use_largest_heap() { use_every_call<65536>() }
 
 fn use_every_call<n>() {
   claim never allocates
+  claim terminates
 
   var heap = RecordHeap<n>.new(root_count: 1)
   record = heap.allocate(1, link_count: 1)

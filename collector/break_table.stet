@@ -6,7 +6,7 @@
 // fits, even in a heap that was full.
 //
 //     | records that have been packed | table | free | records that haven't been looked at |
-import ../layout { Address, Memory, word_size }
+import ../layout { Address, Memory, damaged, to_address, word_size }
 
 // The old address is in the high half, so entries compare as their old addresses do. Both halves
 // count words, since the end of the largest heap wouldn't fit in 16 bits as bytes.
@@ -28,29 +28,31 @@ fn shift_of(entry: Entry) -> Int { Int(entry & 0xffff) * word_size }
 fn new_address_of(entry: Entry) -> Int { old_address_of(entry) - shift_of(entry) }
 
 // The table starts where the packed records end.
-pub type BreakTable { pub readonly start: Address, end: Address }
-  claim @start <= @end and (@end - @start) % entry_size == 0
+pub type BreakTable { pub readonly start: Address, end: Address } where start <= end
+  claim (@end - @start) % entry_size == 0
 
 pub fn empty() -> BreakTable { BreakTable { start: 0, end: 0 } }
 
 pub fn BreakTable.count(self) -> Int { (@end - @start) / entry_size }
 
-pub fn BreakTable.entry<n>(self, memory: Memory<n>, index: Int) -> Entry {
+pub fn BreakTable.entry<n>(self, memory: Memory<n>, index: Size) -> Entry {
   memory.load32(@start + index * entry_size)
 }
 
-pub fn BreakTable.set_entry<n>(self, edit memory: Memory<n>, index: Int, entry: Entry) {
+pub fn BreakTable.set_entry<n>(self, edit memory: Memory<n>, index: Size, entry: Entry) {
   memory.store32(@start + index * entry_size, entry)
 }
 
 // Notes that the next record is dead. This may overwrite it.
 pub fn BreakTable.add_hole<n>(edit self, edit memory: Memory<n>, record: Address, size: Address) {
-  require @end <= record, size >= entry_size
+  require size >= entry_size
 
   // No live record is touched.
   claim every at in 0..n {
     if at < @start or at >= record + size { memory.bytes[at] == (old memory).bytes[at] }
   }
+
+  if @end > record or record + size > n { damaged() }
 
   // The table hasn't rolled since a dead neighbor was added, so that one's entry is still last.
   widens_hole = @end > @start and old_address_of(memory.load32(@end - entry_size)) == record
@@ -62,7 +64,7 @@ pub fn BreakTable.add_hole<n>(edit self, edit memory: Memory<n>, record: Address
 // end, so the cost depends only on the record's size, and the entries lose their order. A record
 // below the first hole is already in its place, and isn't touched.
 pub fn BreakTable.roll_past<n>(edit self, edit memory: Memory<n>, record: Address, size: Address) {
-  require @end <= record, record + size <= n, size % word_size == 0
+  require size % word_size == 0
 
   // The record arrives whole, and no other record is touched.
   claim every offset in 0..size {
@@ -74,6 +76,8 @@ pub fn BreakTable.roll_past<n>(edit self, edit memory: Memory<n>, record: Addres
   }
 
   claim if record == old @start { memory == old memory }
+
+  if @end > record or record + size > n { damaged() }
 
   table_size = @end - @start
   if size >= long_record_size and record - @end >= size {
@@ -97,13 +101,15 @@ pub fn BreakTable.roll_past<n>(edit self, edit memory: Memory<n>, record: Addres
     }
   }
 
-  @start += size
   @end += size
+  @start += size
 }
 
 // Returns where a record that the table has passed is now, or none if it was in a hole. The entries
 // may be in any order.
 pub simd fn BreakTable.locate<n>(self, memory: Memory<n>, old_address: Address) -> Address? {
+  if @end > n { damaged() }
+
   // An urgent read waits for this loop, so it's kept in words and free of branches, to vectorize.
   entries = memory.bytes[@start..@end]
   word = i32(old_address / word_size)
@@ -116,21 +122,21 @@ pub simd fn BreakTable.locate<n>(self, memory: Memory<n>, old_address: Address) 
   }
 
   // A record that was in a hole would land on the next run of live records.
-  if word - shift < next_run { Int(word - shift) * word_size } else { none }
+  if word - shift < next_run { to_address(Int(word - shift) * word_size) } else { none }
 }
 
 // The table has to be sorted, and the record live.
 pub fn BreakTable.to_new_address<n>(self, memory: Memory<n>, old_address: Address) -> Address {
-  old_address - @last_shift(memory, entry => old_address_of(entry) <= old_address)
+  to_address(old_address - @last_shift(memory, entry => old_address_of(entry) <= old_address))
 }
 
 // The reverse of to_new_address. Records keep their order, so the table is sorted this way too.
 pub fn BreakTable.to_old_address<n>(self, memory: Memory<n>, new_address: Address) -> Address {
-  new_address + @last_shift(memory, entry => new_address_of(entry) <= new_address)
+  to_address(new_address + @last_shift(memory, entry => new_address_of(entry) <= new_address))
 }
 
 // Searches by halves for the last entry that applies, and returns its shift, or 0 if none does.
-fn BreakTable.last_shift<n>(self, memory: Memory<n>, applies: fn(Entry) -> Bool) -> Int {
+fn BreakTable.last_shift<n>(self, memory: Memory<n>, applies: fn(Entry) -> Bool) -> Size {
   if @count() == 0 or not applies(@entry(memory, 0)) { return 0 }
 
   var found = 0, remaining = @count()

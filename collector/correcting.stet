@@ -1,5 +1,5 @@
 // Changes every link in the packed records from an old address to a new one, by the sorted table.
-import ../layout { Address, Memory, link_size }
+import ../layout { Address, Memory, link_size, to_address, to_link }
 import ./break_table { BreakTable }
 
 pub type Corrector {
@@ -20,13 +20,13 @@ pub fn Corrector.step<n>(edit self, edit memory: Memory<n>) -> Bool {
   if @next_slot < @links_end {
     // An empty link has the address of the roots, which never move, so it stays empty.
     target = @table.to_new_address(memory, memory.load16(@next_slot))
-    memory.store16(@next_slot, u16(target))
+    memory.store16(@next_slot, to_link(target))
     @next_slot += link_size
   } else {
     record = @next_record
-    @next_slot = layout.link_slot(record, 0)
-    @links_end = memory.contents_start(record)
-    @next_record += memory.size_at(record)
+    @next_slot = to_address(layout.link_slot(record, 0))
+    @links_end = to_address(memory.contents_start(record))
+    @next_record = to_address(record + memory.size_at(record))
   }
 
   @next_slot == @links_end and @next_record == @table.start

@@ -4,7 +4,7 @@
 // A reversed link holds the address of the slot that was followed before it, plus 1. A record's
 // slots are visited from the last to the first, and so end at its tag. The tag of a marked record
 // is odd and a link is even, so no record needs a counter of how far its visit has come.
-import ../layout { Address, Memory, link_size }
+import ../layout { Address, Memory, damaged, link_size, to_address, to_link }
 
 // The roots' header is here, so this is no slot's address.
 const no_slot = 0
@@ -31,15 +31,15 @@ pub fn Marker.step<n>(edit self, edit memory: Memory<n>) -> Bool {
     if @parent == no_slot { return true }
     slot = @parent
     @parent = slot_before(memory, slot)
-    memory.store16(slot, u16(layout.record_with_tag(@cursor)))
-    @cursor = slot - link_size
+    memory.store16(slot, to_link(layout.record_with_tag(@cursor)))
+    @cursor = to_address(slot - link_size)
   } else if memory.is_marked(value) {
     // This also passes over an empty link, which has the address of the roots.
-    @cursor -= link_size
+    @cursor = to_address(@cursor - link_size)
   } else {
     if @parent == no_slot { @root_target = value }
     memory.mark(value)
-    memory.store16(@cursor, u16(@parent + 1))
+    memory.store16(@cursor, to_link(@parent + 1))
     @parent = @cursor
     @cursor = last_slot(memory, value)
   }
@@ -54,23 +54,26 @@ pub fn Marker.true_link<n>(self, memory: Memory<n>, slot: Address) -> Address {
   if slot_before(memory, slot) == no_slot { return @root_target }
 
   // The link led to the record that comes after this slot on the path down to the cursor.
-  var place = @cursor, parent = @parent
+  var place = Int(@cursor), parent = @parent, slots_left = n / link_size
   while parent != slot {
+    // A path passes no slot twice, but a damaged one could be a ring.
+    if slots_left == 0 { damaged() }
+    slots_left -= 1
     place = parent - link_size
     parent = slot_before(memory, parent)
   }
 
   while not is_odd(memory.load16(place)) { place -= link_size }
-  layout.record_with_tag(place)
+  to_address(layout.record_with_tag(place))
 }
 
 // If the record has no links, this is its tag.
-fn last_slot<n>(memory: Memory<n>, record: Address) -> Int {
-  memory.contents_start(record) - link_size
+fn last_slot<n>(memory: Memory<n>, record: Address) -> Address {
+  to_address(memory.contents_start(record) - link_size)
 }
 
-fn slot_before<n>(memory: Memory<n>, reversed_slot: Address) -> Int {
-  Int(memory.load16(reversed_slot)) - 1
+fn slot_before<n>(memory: Memory<n>, reversed_slot: Address) -> Address {
+  to_address(Int(memory.load16(reversed_slot)) - 1)
 }
 
 fn is_odd(value: u16) -> Bool { (value & 1) == 1 }

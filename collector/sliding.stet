@@ -1,6 +1,6 @@
 // Slides the marked records down over the dead ones, and clears their marks. Their links still
 // have the old addresses afterward.
-import ../layout { Address, Memory }
+import ../layout { Address, Memory, to_address }
 import ./break_table { BreakTable }
 
 pub type Slider {
@@ -14,7 +14,7 @@ pub fn start() -> Slider { Slider { next_record: 0, table: break_table.empty() }
 // Moves one record, or adds it to a hole. Returns true if it was the last one below `top`.
 pub fn Slider.step<n>(edit self, edit memory: Memory<n>, top: Address) -> Bool {
   record = @next_record
-  size = memory.size_at(record)
+  size = to_address(memory.size_at(record))
   if memory.is_marked(record) {
     memory.unmark(record)
     @table.roll_past(edit memory, record, size)
@@ -22,7 +22,7 @@ pub fn Slider.step<n>(edit self, edit memory: Memory<n>, top: Address) -> Bool {
     @table.add_hole(edit memory, record, size)
   }
 
-  @next_record += size
+  @next_record = to_address(record + size)
   @next_record == top
 }
 
