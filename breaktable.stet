@@ -8,7 +8,12 @@ pub module
 
 must only panic explicitly
 
+import cost
 import ./collector/collector { Collector }
+import ./collector/correcting { Corrector }
+import ./collector/marking { Marker }
+import ./collector/sliding { Slider }
+import ./collector/sorting { Sorter }
 import ./layout { Address, Memory, damaged, to_address, to_link }
 
 // No collection takes more steps than this, for each byte of the heap.
@@ -168,6 +173,15 @@ pub fn RecordHeap.step<n>(edit self, count: Int = 1) -> Progress {
   require count > 0
 
   claim never allocates
+
+  // It takes no more steps than it's asked to, and does nothing else that takes long.
+  claim Marker.step.calls.size
+      + Slider.step.calls.size
+      + Sorter.step.calls.size
+      + Corrector.step.calls.size
+    <= count
+  claim cost.steps() <= count * (n / layout.word_size + 17)
+
   claim if result is :finished(summary) {
     summary.recovered == @free_size() - (old self).free_size()
       and summary.free_size == @free_size()

@@ -6,6 +6,7 @@
 // fits, even in a heap that was full.
 //
 //     | records that have been packed | table | free | records that haven't been looked at |
+import cost
 import ../layout { Address, Memory, damaged, to_address, word_size }
 
 // The old address is in the high half, so entries compare as their old addresses do. Both halves
@@ -108,6 +109,8 @@ pub fn BreakTable.roll_past<n>(edit self, edit memory: Memory<n>, record: Addres
 // Returns where a record that the table has passed is now, or none if it was in a hole. The entries
 // may be in any order.
 pub simd fn BreakTable.locate<n>(self, memory: Memory<n>, old_address: Address) -> Address? {
+  claim cost.steps() <= @count()
+
   if @end > n { damaged() }
 
   // An urgent read waits for this loop, so it's kept in words and free of branches, to vectorize.
@@ -137,10 +140,17 @@ pub fn BreakTable.to_old_address<n>(self, memory: Memory<n>, new_address: Addres
 
 // Searches by halves for the last entry that applies, and returns its shift, or 0 if none does.
 fn BreakTable.last_shift<n>(self, memory: Memory<n>, applies: fn(Entry) -> Bool) -> Size {
+  claim cost.steps() <= 16
+
   if @count() == 0 or not applies(@entry(memory, 0)) { return 0 }
 
   var found = 0, remaining = @count()
+  spec var halvings_left = 16
   while remaining > 1 {
+    invariant halvings_left >= 0 and remaining <= 1 << halvings_left
+    decreases halvings_left
+
+    spec halvings_left -= 1
     half = remaining / 2
     found += half * Int(applies(@entry(memory, found + half)))
     remaining -= half

@@ -1,6 +1,7 @@
 // Runs a collection's four phases in order, and reads the heap while they're paused.
 //
 // Until the collection is over, callers name each record by the address that it had at the start.
+import cost
 import ../layout { Address, Memory }
 import ./correcting { Corrector }
 import ./marking { Marker }
@@ -25,6 +26,14 @@ pub fn Collector.advance<n>(
   top: Address,
   steps: Int,
 ) -> Address? {
+  require steps > 0
+  claim Marker.step.calls.size
+      + Slider.step.calls.size
+      + Sorter.step.calls.size
+      + Corrector.step.calls.size
+    <= steps
+  claim cost.steps() <= steps * (n / layout.word_size + 17)
+
   var steps_left = steps
   if edit self is :marking(marker) and repeat(edit steps_left, () => marker.step(edit memory)) {
     self = :sliding(sliding.start())

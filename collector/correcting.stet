@@ -1,4 +1,5 @@
 // Changes every link in the packed records from an old address to a new one, by the sorted table.
+import cost
 import ../layout { Address, Memory, link_size, to_address, to_link }
 import ./break_table { BreakTable }
 
@@ -17,6 +18,8 @@ pub fn start(table: BreakTable) -> Corrector {
 
 // Corrects one link, or goes on to the next record. Returns true once every link is correct.
 pub fn Corrector.step<n>(edit self, edit memory: Memory<n>) -> Bool {
+  claim cost.steps() <= 16
+
   if @next_slot < @links_end {
     // An empty link has the address of the roots, which never move, so it stays empty.
     target = @table.to_new_address(memory, memory.load16(@next_slot))

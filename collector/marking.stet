@@ -4,6 +4,7 @@
 // A reversed link holds the address of the slot that was followed before it, plus 1. A record's
 // slots are visited from the last to the first, and so end at its tag. The tag of a marked record
 // is odd and a link is even, so no record needs a counter of how far its visit has come.
+import cost
 import ../layout { Address, Memory, damaged, link_size, to_address, to_link }
 
 // The roots' header is here, so this is no slot's address.
@@ -26,6 +27,8 @@ pub fn start<n>(edit memory: Memory<n>) -> Marker {
 // Visits one link, or goes back along one. Returns true once every reachable record is marked, and
 // by then every link has been put back.
 pub fn Marker.step<n>(edit self, edit memory: Memory<n>) -> Bool {
+  claim cost.steps() == 0
+
   value = memory.load16(@cursor)
   if is_odd(value) {
     if @parent == no_slot { return true }
@@ -49,6 +52,11 @@ pub fn Marker.step<n>(edit self, edit memory: Memory<n>) -> Bool {
 
 // Returns the link that belongs in a slot, even while it's reversed.
 pub fn Marker.true_link<n>(self, memory: Memory<n>, slot: Address) -> Address {
+  // The first link on the path is a root, and reading it needs no walk.
+  claim if memory.load16(slot) == no_slot + 1 or not is_odd(memory.load16(slot)) {
+    cost.steps() == 0
+  }
+
   value = memory.load16(slot)
   if not is_odd(value) { return value }
   if slot_before(memory, slot) == no_slot { return @root_target }

@@ -1,5 +1,6 @@
 // Slides the marked records down over the dead ones, and clears their marks. Their links still
 // have the old addresses afterward.
+import cost
 import ../layout { Address, Memory, to_address }
 import ./break_table { BreakTable }
 
@@ -13,6 +14,9 @@ pub fn start() -> Slider { Slider { next_record: 0, table: break_table.empty() }
 
 // Moves one record, or adds it to a hole. Returns true if it was the last one below `top`.
 pub fn Slider.step<n>(edit self, edit memory: Memory<n>, top: Address) -> Bool {
+  claim cost.steps() <= (old memory).size_at(old @next_record) / layout.word_size
+  claim cost.steps() <= n / layout.word_size
+
   record = @next_record
   size = to_address(memory.size_at(record))
   if memory.is_marked(record) {

@@ -1,5 +1,6 @@
 // Sorts the break table in place by old address. It's a heapsort, which needs no stack and has no
 // slow cases. Between steps the table has each of its entries exactly once, so reads can use it.
+import cost
 import ../layout { Memory }
 import ./break_table { BreakTable, Entry }
 
@@ -17,6 +18,8 @@ pub fn start(table: BreakTable) -> Sorter {
 
 // Sifts one entry down the tree. Returns true once the table is sorted.
 pub fn Sorter.step<n>(edit self, edit memory: Memory<n>) -> Bool {
+  claim cost.steps() <= 16
+
   if @unsifted > 0 {
     @unsifted -= 1
     @sift_down(edit memory, @unsifted, @table.entry(memory, @unsifted))
@@ -32,8 +35,15 @@ pub fn Sorter.step<n>(edit self, edit memory: Memory<n>) -> Bool {
 
 // Puts an entry into the gap at `top` or below it, and moves greater ones up.
 fn Sorter.sift_down<n>(self, edit memory: Memory<n>, top: u16, entry: Entry) {
+  claim cost.steps() <= 16
+
   var gap = Int(top)
+  spec var depth = 0
   while 2 * gap + 1 < @unsorted {
+    invariant 0 <= depth <= 16 and gap + 1 >= 1 << depth
+    decreases 16 - depth
+
+    spec depth += 1
     var child = 2 * gap + 1
     if child + 1 < @unsorted {
       child += Int(@table.entry(memory, child + 1) > @table.entry(memory, child))
