@@ -7,6 +7,8 @@
 //
 // A header has no room for a forwarding address, which is why collection needs a break table.
 
+import ./stored { byte, differ_within, half, is_blank }
+
 // Records start and end on word boundaries, so even the smallest hole can hold a table entry.
 pub const word_size = 4
 pub const header_size = 4
@@ -32,6 +34,8 @@ pub const roots = 0
 pub const no_record = 0
 
 pub fn record_size(contents_size: Size, link_count: Size) -> Int {
+  claim result == (4 + 2 * link_count + contents_size + 3) / 4 * 4
+
   (header_size + link_size * link_count + contents_size + word_size - 1) & ~(word_size - 1)
 }
 
@@ -47,11 +51,15 @@ pub fn link_slot(record: Address, index: Size) -> Int { record + header_size + l
 pub type Memory<n> { pub bytes: [u8; n] } where word_size <= n <= max_heap_size
 
 pub fn Memory.load16<n>(self, at: Int) -> u16 {
+  claim result == half(@bytes, at)
+
   if not (0 <= at <= n - 2) { damaged() }
   @bytes.load_le16(at)
 }
 
 pub fn Memory.store16<n>(edit self, at: Int, value: u16) {
+  claim half(@bytes, at) == value and differ_within(old @bytes, @bytes, at, at + 2)
+
   if not (0 <= at <= n - 2) { damaged() }
   @bytes.store_le16(at, value)
 }
@@ -92,6 +100,8 @@ pub fn Memory.unmark<n>(edit self, record: Address) {
 // Writes an unmarked record whose contents are zeros and whose links lead nowhere.
 pub fn Memory.write_blank<n>(edit self, record: Address, contents_size: u16, link_count: u16) {
   require record + record_size(contents_size, link_count) <= n
+  claim is_blank(@bytes, record, contents_size, link_count)
+  claim differ_within(old @bytes, @bytes, record, record + record_size(contents_size, link_count))
 
   @bytes[record..record + record_size(contents_size, link_count)].fill(0)
   @store16(record, contents_size)

@@ -1,0 +1,188 @@
+// What a heap holds, in the words that the claims use. None of this is compiled, and it calls none
+// of the real code.
+
+part proofs/model
+
+// A record is known by its number, which is the order that it was made in. It keeps that number
+// wherever it moves, and even after a collection has dropped it. Record 0 holds the roots.
+// Each link is the number of its target, or 0 for none.
+pub spec data Record { contents_size: Int, links: List<Int>, is_dropped: Bool = false }
+
+pub spec data Graph { records: List<Record> }
+
+// contents[i] is the contents of record i.
+pub spec data Model { graph: Graph, contents: List<List<u8>> }
+
+pub spec fn Graph.count(self) -> Int { @records.size }
+
+pub spec fn Graph.has(self, i: Int) -> Bool {
+  opaque
+
+  claim if result { 0 <= i < @count() }
+
+  0 <= i < @count() and not @records[i].is_dropped
+}
+
+pub spec fn Graph.contents_size(self, i: Int) -> Int {
+  opaque
+
+  claim result >= 0
+
+  if @has(i) { max(@records[i].contents_size, 0) } else { 0 }
+}
+
+pub spec fn Graph.link_count(self, i: Int) -> Int {
+  opaque
+
+  claim result >= 0 and (@has(i) or result == 0)
+
+  if @has(i) { @records[i].links.size } else { 0 }
+}
+
+pub spec fn Graph.link(self, i: Int, k: Int) -> Int {
+  opaque
+  if 0 <= k < @link_count(i) { @records[i].links[k] } else { 0 }
+}
+
+// The roots are there, and no link dangles.
+pub spec fn Graph.is_valid(self) -> Bool {
+  opaque
+
+  claim if result { @has(0) }
+
+  @has(0) and every i in 0..@count() {
+    every k in 0..@link_count(i) { @has(@link(i, k)) }
+  }
+}
+
+// Four bytes, two for each link, and the contents, rounded up to a multiple of four.
+pub spec fn Graph.size(self, i: Int) -> Int {
+  opaque
+
+  claim result % 4 == 0
+  claim if @has(i) {
+    0 <= result - (4 + 2 * @link_count(i) + @contents_size(i)) < 4
+  } else {
+    result == 0
+  }
+
+  if @has(i) { (4 + 2 * @link_count(i) + @contents_size(i) + 3) / 4 * 4 } else { 0 }
+}
+
+// Between collections, the records lie end to end.
+pub spec fn Graph.address(self, i: Int) -> Int {
+  opaque
+
+  claim result >= 0 and result % 4 == 0
+
+  if i <= 0 { 0 } else { @address(i - 1) + @size(i - 1) }
+}
+
+pub spec fn Graph.top(self) -> Int { @address(@count()) }
+
+// The number of the record that starts at this address, or -1 if none does.
+pub spec fn Graph.number_at(self, address: Int) -> Int {
+  opaque
+
+  claim result == -1 or (@has(result) and @address(result) == address)
+  claim every i in 0..@count() {
+    if @has(i) and @address(i) == address { result == i }
+  }
+
+  range_list(0, @count()).find_where(i => @has(i) and @address(i) == address) else -1
+}
+
+// A new heap has only its roots, which lead nowhere.
+pub spec fn with_roots(root_count: Size) -> Model { empty().with_blank(0, root_count) }
+
+pub spec fn empty() -> Model { Model { graph: Graph { records: [] }, contents: [] } }
+
+pub spec fn Model.with_record(self, contents: [u8], links: [Int]) -> Model {
+  Model { graph: @graph.with_record(contents.size, links), contents: @contents + [contents] }
+}
+
+pub spec fn Graph.with_record(self, contents_size: Int, links: [Int]) -> Graph {
+  opaque
+  Graph { records: @records + [Record { contents_size, links }] }
+}
+
+// Adds a record of zeros, whose links lead nowhere.
+pub spec fn Model.with_blank(self, contents_size: Size, link_count: Size) -> Model {
+  @with_record(repeated_byte(0, contents_size), no_links(link_count))
+}
+
+pub spec fn no_links(count: Size) -> [Int] {
+  opaque
+
+  claim result.size == count and every link in result { link == 0 }
+
+  range_list(0, count).map(_ => 0)
+}
+
+pub spec fn Model.with_link(self, i: Int, k: Int, target: Int) -> Model {
+  Model { ..self, graph: @graph.with_link(i, k, target) }
+}
+
+pub spec fn Graph.with_link(self, i: Int, k: Int, target: Int) -> Graph {
+  opaque
+  if not (0 <= k < @link_count(i)) { return self }
+  linked = Record { ..@records[i], links: @records[i].links.with_item_at(k, target) }
+  Graph { records: @records.with_item_at(i, linked) }
+}
+
+// Record i has the same size, and the same number of links, in both.
+pub spec fn has_same_shape(a: Graph, b: Graph, i: Int) -> Bool {
+  a.has(i) == b.has(i)
+    and a.contents_size(i) == b.contents_size(i)
+    and a.link_count(i) == b.link_count(i)
+    and a.size(i) == b.size(i)
+}
+
+pub spec fn Model.with_contents(self, i: Int, contents: [u8]) -> Model {
+  if 0 <= i < @contents.size {
+    Model { ..self, contents: @contents.with_item_at(i, contents) }
+  } else {
+    self
+  }
+}
+
+// A set of records, by their numbers.
+pub spec data Group { members: List<Bool> }
+
+pub spec fn Group.has(self, i: Int) -> Bool { 0 <= i < @members.size and @members[i] }
+
+// The group has the roots, and no link leads out of it.
+pub spec fn Graph.is_closed(self, group: Group) -> Bool {
+  opaque
+  group.has(0) and every i in 0..@count() {
+    every k in 0..@link_count(i) {
+      if group.has(i) { group.has(@link(i, k)) }
+    }
+  }
+}
+
+// The roots lead to a record if it's in every closed group.
+pub spec fn Graph.is_live(self, i: Int) -> Bool {
+  opaque
+
+  claim if result { @has(i) }
+
+  @has(i) and every group: Group {
+    if @is_closed(group) { group.has(i) }
+  }
+}
+
+// After a collection, the live records lie end to end.
+pub spec fn Graph.new_address(self, i: Int) -> Int {
+  opaque
+
+  claim 0 <= result <= @address(i) and result % 4 == 0
+
+  if i <= 0 {
+    0
+  } else {
+    @new_address(i - 1) + if @is_live(i - 1) { @size(i - 1) } else { 0 }
+  }
+}
+
+pub spec fn Graph.new_top(self) -> Int { @new_address(@count()) }

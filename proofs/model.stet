@@ -1,0 +1,95 @@
+// Facts about the model that the other proofs use.
+
+part of model
+
+pub proof fn with_link_changes_one_link(graph: Graph, i: Int, k: Int, target: Int) {
+  spec linked = graph.with_link(i, k, target)
+
+  require graph.is_valid(), 0 <= k < graph.link_count(i), graph.has(target)
+
+  claim linked.count() == graph.count()
+  claim every j in 0..graph.count() { has_same_shape(linked, graph, j) }
+  claim every j in 0..graph.count() {
+    every m in 0..graph.link_count(j) {
+      linked.link(j, m) == if j == i and m == k { target } else { graph.link(j, m) }
+    }
+  }
+
+  claim every j in 0..=graph.count() { linked.address(j) == graph.address(j) } by {
+    same_addresses(linked, graph, graph.count())
+  }
+
+  claim linked.is_valid()
+}
+
+pub proof fn addresses_rise(graph: Graph, i: Int, j: Int) {
+  require 0 <= i < j
+
+  about graph.address(i), graph.address(j)
+  claim graph.address(i) + graph.size(i) <= graph.address(j)
+}
+
+pub proof fn new_addresses_rise(graph: Graph, i: Int, j: Int) {
+  require 0 <= i < j
+
+  about graph.new_address(i), graph.new_address(j)
+  claim graph.new_address(i) + (if graph.is_live(i) { graph.size(i) } else { 0 })
+    <= graph.new_address(j)
+  claim graph.address(i) - graph.new_address(i) + (if graph.is_live(i) { 0 } else { graph.size(i) })
+    <= graph.address(j) - graph.new_address(j)
+}
+
+pub proof fn same_addresses(a: Graph, b: Graph, count: Int) {
+  require every i in 0..count { a.size(i) == b.size(i) }
+  claim every i in 0..=count { a.address(i) == b.address(i) }
+}
+
+pub proof fn with_record_adds_one(graph: Graph, contents_size: Int, links: [Int]) {
+  spec grown = graph.with_record(contents_size, links)
+  spec last = graph.count()
+
+  require contents_size >= 0
+
+  claim grown.count() == last + 1 and grown.has(last)
+  claim grown.contents_size(last) == contents_size and grown.link_count(last) == links.size
+  claim every k in 0..links.size { grown.link(last, k) == links[k] }
+  claim every j in 0..last { has_same_shape(grown, graph, j) }
+  claim every j in 0..last {
+    every k in 0..graph.link_count(j) { grown.link(j, k) == graph.link(j, k) }
+  }
+
+  claim every j in 0..=last { grown.address(j) == graph.address(j) } by {
+    same_addresses(grown, graph, last)
+  }
+
+  claim grown.top() == graph.top() + grown.size(last)
+}
+
+pub proof fn roots_are_first(graph: Graph) {
+  about graph.is_valid()
+  claim graph.address(0) == 0 and graph.new_address(0) == 0
+}
+
+pub proof fn records_end_by_top(graph: Graph, i: Int) {
+  require graph.has(i)
+
+  about graph.has(i), graph.address(i)
+  claim graph.address(i) + graph.size(i) <= graph.top()
+}
+
+pub proof fn link_has_target(graph: Graph, i: Int, k: Int) {
+  require graph.is_valid(), 0 <= k < graph.link_count(i)
+
+  about graph.is_valid(), graph.link(i, k)
+  claim graph.has(graph.link(i, k))
+}
+
+pub proof fn roots_are_live(graph: Graph) {
+  require graph.has(0)
+  claim graph.is_live(0)
+}
+
+pub proof fn links_are_live(graph: Graph, i: Int, k: Int) {
+  require graph.is_valid(), graph.is_live(i), 0 <= k < graph.link_count(i)
+  claim graph.is_live(graph.link(i, k))
+}

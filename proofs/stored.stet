@@ -1,0 +1,98 @@
+// How a write to the bytes changes the model that they hold.
+
+part of stored
+
+pub proof fn half_is_kept(before: [u8], after: [u8], from: Int, to: Int, at: Int) {
+  require differ_within(before, after, from, to), at + 2 <= from or at >= to
+
+  about differ_within(before, after, from, to), half(after, at)
+  claim half(after, at) == half(before, at)
+}
+
+pub proof fn byte_is_kept(before: [u8], after: [u8], from: Int, to: Int, at: Int) {
+  require differ_within(before, after, from, to), at < from or at >= to
+
+  about differ_within(before, after, from, to), byte(after, at)
+  claim byte(after, at) == byte(before, at)
+}
+
+pub proof fn link_is_set(model: Model, before: [u8], after: [u8], i: Int, k: Int, target: Int) {
+  spec slot = model.graph.address(i) + 4 + 2 * k
+
+  require holds(model, before), 0 <= k < model.graph.link_count(i), model.graph.has(target)
+  require differ_within(before, after, slot, slot + 2),
+    half(after, slot) == model.graph.address(target)
+
+  claim holds(model.with_link(i, k, target), after)
+
+  spec linked = model.with_link(i, k, target)
+  with_link_changes_one_link(model.graph, i, k, target)
+  prove fits(linked.graph, after)
+  prove is_at_rest(linked.graph, after)
+  prove has_contents(linked, 0, after)
+}
+
+pub proof fn blank_is_added(
+  model: Model,
+  before: [u8],
+  after: [u8],
+  contents_size: Size,
+  link_count: Size,
+) {
+  spec grown = model.with_blank(contents_size, link_count)
+  spec top = model.graph.top()
+  spec end = top + (4 + 2 * link_count + contents_size + 3) / 4 * 4
+
+  require holds(model, before) or (model.graph.count() == 0 and model.contents.size == 0)
+  require end <= before.size <= 65536, differ_within(before, after, top, end)
+  require is_blank(after, top, contents_size, link_count)
+
+  claim holds(grown, after) and grown.graph.top() == end
+
+  spec last = model.graph.count()
+  with_record_adds_one(model.graph, contents_size, no_links(link_count))
+  prove grown.graph.top() == end
+  prove fits(grown.graph, after)
+  prove every k in 0..link_count { half(after, top + 4 + 2 * k) == 0 } by {
+    zeros_make_zero(after, top + 4 + 2 * k)
+  }
+
+  prove has_old_links(grown.graph, last, after, top)
+  prove every i in 0..last {
+    if model.graph.has(i) {
+      has_header(grown.graph, i, after, grown.graph.address(i), false)
+    }
+  }
+
+  prove every i in 0..last {
+    if model.graph.has(i) { has_old_links(grown.graph, i, after, grown.graph.address(i)) }
+  }
+
+  prove is_at_rest(grown.graph, after)
+  prove has_contents(grown, 0, after)
+}
+
+proof fn zeros_make_zero(bytes: [u8], at: Int) {
+  claim if byte(bytes, at) == 0 and byte(bytes, at + 1) == 0 { half(bytes, at) == 0 }
+}
+
+pub proof fn contents_are_rewritten(
+  model: Model,
+  passed: Int,
+  i: Int,
+  before: [u8],
+  after: [u8],
+  contents: [u8],
+) {
+  require has_contents(model, passed, before),
+    is_rewritten(model.graph, passed, i, before, after, contents)
+  claim has_contents(model.with_contents(i, contents), passed, after)
+}
+
+pub proof fn holds_rewritten(model: Model, i: Int, before: [u8], after: [u8], contents: [u8]) {
+  require holds(model, before), is_rewritten(model.graph, 0, i, before, after, contents)
+  claim holds(model.with_contents(i, contents), after)
+
+  contents_are_rewritten(model, 0, i, before, after, contents)
+  prove is_at_rest(model.graph, after)
+}

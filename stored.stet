@@ -1,0 +1,105 @@
+// What it means for a heap's bytes to hold a model. This describes the layout again, so that a slip
+// in layout.stet can't change the claims too.
+
+part proofs/stored
+
+import ./model { Graph, Model, no_links, with_link_changes_one_link, with_record_adds_one }
+
+pub spec fn half(bytes: [u8], at: Int) -> Int {
+  opaque
+
+  claim 0 <= result < 65536
+
+  if 0 <= at <= bytes.size - 2 { Int(bytes[at]) + 256 * Int(bytes[at + 1]) } else { 0 }
+}
+
+pub spec fn byte(bytes: [u8], at: Int) -> Int {
+  if 0 <= at < bytes.size { bytes[at] } else { 0 }
+}
+
+// Nothing outside from..to differs.
+pub spec fn differ_within(before: [u8], after: [u8], from: Int, to: Int) -> Bool {
+  opaque
+
+  claim if result { before.size == after.size }
+
+  before.size == after.size and every at in 0..before.size {
+    if at < from or at >= to { after[at] == before[at] }
+  }
+}
+
+// A collection has dealt with the records whose old addresses are below `passed`. The dead ones
+// among those are gone, and the live ones are at their new addresses.
+pub spec fn is_kept(graph: Graph, passed: Int, i: Int) -> Bool {
+  graph.has(i) and (graph.address(i) >= passed or graph.is_live(i))
+}
+
+pub spec fn place(graph: Graph, passed: Int, i: Int) -> Int {
+  if graph.address(i) >= passed { graph.address(i) } else { graph.new_address(i) }
+}
+
+// The bytes from `at` are a record of zeros, whose links lead nowhere.
+pub spec fn is_blank(bytes: [u8], at: Int, contents_size: Int, link_count: Int) -> Bool {
+  half(bytes, at) == contents_size
+    and half(bytes, at + 2) == 2 * link_count
+    and every zero in at + 4..at + 4 + 2 * link_count + contents_size { byte(bytes, zero) == 0 }
+}
+
+pub spec fn has_header(graph: Graph, i: Int, bytes: [u8], at: Int, is_marked: Bool) -> Bool {
+  half(bytes, at) == graph.contents_size(i)
+    and half(bytes, at + 2) == 2 * graph.link_count(i) + Int(is_marked)
+}
+
+// The links have the addresses that their targets had before any collection began.
+pub spec fn has_old_links(graph: Graph, i: Int, bytes: [u8], at: Int) -> Bool {
+  every k in 0..graph.link_count(i) {
+    half(bytes, at + 4 + 2 * k) == graph.address(graph.link(i, k))
+  }
+}
+
+pub spec fn has_contents(model: Model, passed: Int, bytes: [u8]) -> Bool {
+  opaque
+  model.contents.size == model.graph.count() and every i in 0..model.graph.count() {
+    if is_kept(model.graph, passed, i) {
+      start = place(model.graph, passed, i) + 4 + 2 * model.graph.link_count(i)
+      model.contents[i].size == model.graph.contents_size(i)
+        and every k in 0..model.contents[i].size { byte(bytes, start + k) == model.contents[i][k] }
+    }
+  }
+}
+
+pub spec fn fits(graph: Graph, bytes: [u8]) -> Bool {
+  graph.is_valid() and graph.top() <= bytes.size <= 65536
+}
+
+// The headers and links of a heap that isn't being collected.
+pub spec fn is_at_rest(graph: Graph, bytes: [u8]) -> Bool {
+  opaque
+  every i in 0..graph.count() {
+    if graph.has(i) {
+      has_header(graph, i, bytes, graph.address(i), false)
+        and has_old_links(graph, i, bytes, graph.address(i))
+    }
+  }
+}
+
+pub spec fn holds(model: Model, bytes: [u8]) -> Bool {
+  opaque
+  fits(model.graph, bytes) and is_at_rest(model.graph, bytes) and has_contents(model, 0, bytes)
+}
+
+// `after` is `before` with other contents in record i.
+pub spec fn is_rewritten(
+  graph: Graph,
+  passed: Int,
+  i: Int,
+  before: [u8],
+  after: [u8],
+  contents: [u8],
+) -> Bool {
+  start = place(graph, passed, i) + 4 + 2 * graph.link_count(i)
+  is_kept(graph, passed, i)
+    and contents.size == graph.contents_size(i)
+    and differ_within(before, after, start, start + contents.size)
+    and every k in 0..contents.size { byte(after, start + k) == contents[k] }
+}
