@@ -7,7 +7,7 @@
 //
 // A header has no room for a forwarding address, which is why collection needs a break table.
 
-import ./stored { byte, differ_within, half, is_blank }
+import ./stored { byte, differ_within, half, is_blank, with_half, with_mark }
 
 // Records start and end on word boundaries, so even the smallest hole can hold a table entry.
 pub const word_size = 4
@@ -58,7 +58,7 @@ pub fn Memory.load16<n>(self, at: Int) -> u16 {
 }
 
 pub fn Memory.store16<n>(edit self, at: Int, value: u16) {
-  claim half(@bytes, at) == value and differ_within(old @bytes, @bytes, at, at + 2)
+  claim @bytes == with_half(old @bytes, at, value)
 
   if not (0 <= at <= n - 2) { damaged() }
   @bytes.store_le16(at, value)
@@ -90,6 +90,8 @@ pub fn Memory.size_at<n>(self, record: Address) -> Int {
 pub fn Memory.is_marked<n>(self, record: Address) -> Bool { (@load16(tag_of(record)) & 1) == 1 }
 
 pub fn Memory.mark<n>(edit self, record: Address) {
+  claim @bytes == with_mark(old @bytes, record)
+
   @store16(tag_of(record), @load16(tag_of(record)) | 1)
 }
 

@@ -28,6 +28,20 @@ pub spec fn differ_within(before: [u8], after: [u8], from: Int, to: Int) -> Bool
   }
 }
 
+pub spec fn with_half(bytes: [u8], at: Int, value: Int) -> [u8] {
+  opaque
+
+  claim differ_within(bytes, result, at, at + 2)
+  claim if 0 <= at <= bytes.size - 2 and 0 <= value < 65536 { half(result, at) == value }
+
+  if not (0 <= at <= bytes.size - 2 and 0 <= value < 65536) { return bytes }
+  bytes.with_item_at(at, u8(value % 256)).with_item_at(at + 1, u8(value / 256))
+}
+
+pub spec fn with_mark(bytes: [u8], record: Int) -> [u8] {
+  with_half(bytes, record + 2, half(bytes, record + 2) / 2 * 2 + 1)
+}
+
 // A collection has dealt with the records whose old addresses are below `passed`. The dead ones
 // among those are gone, and the live ones are at their new addresses.
 pub spec fn is_kept(graph: Graph, passed: Int, i: Int) -> Bool {
@@ -70,6 +84,19 @@ pub spec fn has_contents(model: Model, passed: Int, bytes: [u8]) -> Bool {
 
 pub spec fn fits(graph: Graph, bytes: [u8]) -> Bool {
   graph.is_valid() and graph.top() <= bytes.size <= 65536
+}
+
+// Every record that's kept has its sizes and contents in its place, whatever its mark and links
+// are.
+pub spec fn is_readable(model: Model, passed: Int, bytes: [u8]) -> Bool {
+  opaque
+  graph = model.graph
+  fits(graph, bytes) and has_contents(model, passed, bytes) and every i in 0..graph.count() {
+    if is_kept(graph, passed, i) {
+      half(bytes, place(graph, passed, i)) == graph.contents_size(i)
+        and half(bytes, place(graph, passed, i) + 2) / 2 == graph.link_count(i)
+    }
+  }
 }
 
 // The headers and links of a heap that isn't being collected.

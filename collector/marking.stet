@@ -4,7 +4,12 @@
 // A reversed link holds the address of the slot that was followed before it, plus 1. A record's
 // slots are visited from the last to the first, and so end at its tag. The tag of a marked record
 // is odd and a link is even, so no record needs a counter of how far its visit has come.
+
+part proofs/marking
+
 import cost
+import ../model { Model }
+import ../stored { half, holds }
 import ../layout { Address, Memory, damaged, link_size, to_address, to_link }
 
 // The roots' header is here, so this is no slot's address.
@@ -20,6 +25,14 @@ pub type Marker {
 }
 
 pub fn start<n>(edit memory: Memory<n>) -> Marker {
+  claim every model: Model {
+    if holds(model, (old memory).bytes) { result.holds(model, memory.bytes, model.graph.top() / 2) }
+  } by {
+    starts_well(model, (old memory).bytes, result, memory.bytes)
+  }
+
+  claim if any model: Model { holds(model, (old memory).bytes) } { damaged never called }
+
   memory.mark(layout.roots)
   Marker { cursor: last_slot(memory, layout.roots), parent: no_slot }
 }
@@ -28,6 +41,26 @@ pub fn start<n>(edit memory: Memory<n>) -> Marker {
 // by then every link has been put back.
 pub fn Marker.step<n>(edit self, edit memory: Memory<n>) -> Bool {
   claim cost.steps() == 0
+  claim if (old self).can_step((old memory).bytes) { damaged never called }
+  claim result == (half((old memory).bytes, old @cursor) % 2 == 1 and old @parent == no_slot)
+  claim if result {
+    memory == old memory
+  } else {
+    (old self).steps_to((old memory).bytes, self, memory.bytes)
+  }
+
+  claim every model: Model {
+    every steps: Int {
+      if (old self).holds(model, (old memory).bytes, steps) {
+        if result { is_done(model, memory.bytes) } else { @holds(model, memory.bytes, steps - 1) }
+      }
+    }
+  } by {
+    marker_can_step(model, steps, old self, (old memory).bytes)
+    if not result {
+      steps_well(model, steps, old self, (old memory).bytes, self, memory.bytes)
+    }
+  }
 
   value = memory.load16(@cursor)
   if is_odd(value) {
@@ -52,6 +85,10 @@ pub fn Marker.step<n>(edit self, edit memory: Memory<n>) -> Bool {
 
 // Returns the link that belongs in a slot, even while it's reversed.
 pub fn Marker.true_link<n>(self, memory: Memory<n>, slot: Address) -> Address {
+  spec found = @found_link(memory.bytes, slot)
+  claim if found >= 0 { result == found }
+  claim if found >= 0 { damaged never called }
+
   // The first link on the path is a root, and reading it needs no walk.
   claim if memory.load16(slot) == no_slot + 1 or not is_odd(memory.load16(slot)) {
     cost.steps() == 0
@@ -63,7 +100,11 @@ pub fn Marker.true_link<n>(self, memory: Memory<n>, slot: Address) -> Address {
 
   // The link led to the record that comes after this slot on the path down to the cursor.
   var place = Int(@cursor), parent = @parent, slots_left = n / link_size
+  spec goal = climb(memory.bytes, slot, place, parent, slots_left)
+  prove found == record_around(memory.bytes, goal)
   while parent != slot {
+    invariant slots_left >= 0 and climb(memory.bytes, slot, place, parent, slots_left) == goal
+
     // A path passes no slot twice, but a damaged one could be a ring.
     if slots_left == 0 { damaged() }
     slots_left -= 1
@@ -71,7 +112,12 @@ pub fn Marker.true_link<n>(self, memory: Memory<n>, slot: Address) -> Address {
     parent = slot_before(memory, parent)
   }
 
-  while not is_odd(memory.load16(place)) { place -= link_size }
+  while not is_odd(memory.load16(place)) {
+    invariant found == record_around(memory.bytes, place) or found < 0
+
+    place -= link_size
+  }
+
   to_address(layout.record_with_tag(place))
 }
 

@@ -96,3 +96,13 @@ pub proof fn holds_rewritten(model: Model, i: Int, before: [u8], after: [u8], co
   contents_are_rewritten(model, 0, i, before, after, contents)
   prove is_at_rest(model.graph, after)
 }
+
+// A write to one record's tag or links leaves every record's contents alone.
+pub proof fn write_is_apart(model: Model, passed: Int, bytes: [u8], i: Int, at: Int, value: Int) {
+  spec start = place(model.graph, passed, i)
+
+  require has_contents(model, passed, bytes), is_kept(model.graph, passed, i)
+  require start <= at <= start + 2 + 2 * model.graph.link_count(i)
+
+  claim has_contents(model, passed, with_half(bytes, at, value))
+}
