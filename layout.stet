@@ -7,7 +7,7 @@
 //
 // A header has no room for a forwarding address, which is why collection needs a break table.
 
-import ./stored { byte, differ_within, half, is_blank, with_half, with_mark }
+import ./stored { byte, differ_within, half, is_blank, with_half, with_mark, word_at }
 
 // Records start and end on word boundaries, so even the smallest hole can hold a table entry.
 pub const word_size = 4
@@ -65,11 +65,15 @@ pub fn Memory.store16<n>(edit self, at: Int, value: u16) {
 }
 
 pub fn Memory.load32<n>(self, at: Int) -> u32 {
+  claim result == word_at(@bytes, at)
+
   if not (0 <= at <= n - 4) { damaged() }
   @bytes.load_le32(at)
 }
 
 pub fn Memory.store32<n>(edit self, at: Int, value: u32) {
+  claim word_at(@bytes, at) == value and differ_within(old @bytes, @bytes, at, at + 4)
+
   if not (0 <= at <= n - 4) { damaged() }
   @bytes.store_le32(at, value)
 }

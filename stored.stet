@@ -13,6 +13,11 @@ pub spec fn half(bytes: [u8], at: Int) -> Int {
   if 0 <= at <= bytes.size - 2 { Int(bytes[at]) + 256 * Int(bytes[at + 1]) } else { 0 }
 }
 
+pub spec fn word_at(bytes: [u8], at: Int) -> u32 {
+  opaque
+  u32(half(bytes, at) + 65536 * half(bytes, at + 2))
+}
+
 pub spec fn byte(bytes: [u8], at: Int) -> Int {
   if 0 <= at < bytes.size { bytes[at] } else { 0 }
 }

@@ -6,6 +6,9 @@
 // fits, even in a heap that was full.
 //
 //     | records that have been packed | table | free | records that haven't been looked at |
+
+part proofs/break_table
+
 import cost
 import ../layout { Address, Memory, damaged, to_address, word_size }
 
@@ -22,9 +25,17 @@ fn make_entry(old_address: Address, shift: Address) -> Entry {
   (u32(old_address / word_size) << 16) | u32(shift / word_size)
 }
 
-fn old_address_of(entry: Entry) -> Int { Int(entry >> 16) * word_size }
+fn old_address_of(entry: Entry) -> Int {
+  claim result == end_of_hole(entry)
 
-fn shift_of(entry: Entry) -> Int { Int(entry & 0xffff) * word_size }
+  Int(entry >> 16) * word_size
+}
+
+fn shift_of(entry: Entry) -> Int {
+  claim result == shift_after(entry)
+
+  Int(entry & 0xffff) * word_size
+}
 
 fn new_address_of(entry: Entry) -> Int { old_address_of(entry) - shift_of(entry) }
 
@@ -109,7 +120,13 @@ pub fn BreakTable.roll_past<n>(edit self, edit memory: Memory<n>, record: Addres
 // Returns where a record that the table has passed is now, or none if it was in a hole. The entries
 // may be in any order.
 pub simd fn BreakTable.locate<n>(self, memory: Memory<n>, old_address: Address) -> Address? {
+  spec all = @entries(memory.bytes)
+  spec is_aligned = old_address % word_size == 0 and @start % word_size == 0
   claim cost.steps() <= @count()
+  claim if is_aligned { result == located(all, old_address, @start) }
+  claim if is_aligned and @end <= n and (located(all, old_address, @start) else 0) >= 0 {
+    damaged never called
+  }
 
   if @end > n { damaged() }
 
@@ -118,7 +135,13 @@ pub simd fn BreakTable.locate<n>(self, memory: Memory<n>, old_address: Address) 
   word = i32(old_address / word_size)
   var shift: i32 = 0, next_run = i32(@start / word_size)
   for index in 0..entries.size / entry_size {
+    invariant word_size * shift == greatest_shift(all[..index], old_address, false)
+    invariant if is_aligned {
+      word_size * next_run == first_run(all[..index], old_address, @start)
+    }
+
     entry = entries.load_le32(index * entry_size)
+    prove entry == all[index]
     (hole_end, hole_shift) = (i32(entry >> 16), i32(entry & 0xffff))
     shift = max(shift, if hole_end <= word { hole_shift } else { 0 })
     next_run = min(next_run, if hole_end <= word { i32.max_value() } else { hole_end - hole_shift })
@@ -130,17 +153,44 @@ pub simd fn BreakTable.locate<n>(self, memory: Memory<n>, old_address: Address) 
 
 // The table has to be sorted, and the record live.
 pub fn BreakTable.to_new_address<n>(self, memory: Memory<n>, old_address: Address) -> Address {
+  spec expected = old_address - greatest_shift(@entries(memory.bytes), old_address, false)
+  claim if is_rising(@entries(memory.bytes)) { result == expected }
+  claim if is_rising(@entries(memory.bytes)) and @end <= n and expected >= 0 {
+    damaged never called
+  }
+
   to_address(old_address - @last_shift(memory, entry => old_address_of(entry) <= old_address))
 }
 
 // The reverse of to_new_address. Records keep their order, so the table is sorted this way too.
 pub fn BreakTable.to_old_address<n>(self, memory: Memory<n>, new_address: Address) -> Address {
+  spec expected = new_address + greatest_shift(@entries(memory.bytes), new_address, true)
+  claim if is_rising(@entries(memory.bytes)) { result == expected }
+  claim if is_rising(@entries(memory.bytes)) and @end <= n and expected <= n {
+    damaged never called
+  }
+
   to_address(new_address + @last_shift(memory, entry => new_address_of(entry) <= new_address))
 }
 
 // Searches by halves for the last entry that applies, and returns its shift, or 0 if none does.
 fn BreakTable.last_shift<n>(self, memory: Memory<n>, applies: fn(Entry) -> Bool) -> Size {
+  spec all = @entries(memory.bytes)
+  spec is_split = every j in 0..all.size {
+    every i in 0..j {
+      if applies(all[j]) { applies(all[i]) }
+    }
+  }
+
   claim cost.steps() <= 16
+  claim if @end <= n { damaged never called }
+  claim if is_split {
+    (result == 0 and every entry in all { not applies(entry) }) or any last in 0..all.size {
+      result == shift_after(all[last])
+        and applies(all[last])
+        and every later in last + 1..all.size { not applies(all[later]) }
+    }
+  }
 
   if @count() == 0 or not applies(@entry(memory, 0)) { return 0 }
 
@@ -148,6 +198,14 @@ fn BreakTable.last_shift<n>(self, memory: Memory<n>, applies: fn(Entry) -> Bool)
   spec var halvings_left = 16
   while remaining > 1 {
     invariant halvings_left >= 0 and remaining <= 1 << halvings_left
+    invariant remaining >= 1
+      and found >= 0
+      and found + remaining <= all.size
+      and applies(all[found])
+    invariant if is_split {
+      every later in found + remaining..all.size { not applies(all[later]) }
+    }
+
     decreases halvings_left
 
     spec halvings_left -= 1

@@ -9,6 +9,13 @@ pub proof fn half_is_kept(before: [u8], after: [u8], from: Int, to: Int, at: Int
   claim half(after, at) == half(before, at)
 }
 
+pub proof fn word_is_kept(before: [u8], after: [u8], from: Int, to: Int, at: Int) {
+  require differ_within(before, after, from, to), at + 4 <= from or at >= to
+
+  about differ_within(before, after, from, to), word_at(after, at)
+  claim word_at(after, at) == word_at(before, at)
+}
+
 pub proof fn byte_is_kept(before: [u8], after: [u8], from: Int, to: Int, at: Int) {
   require differ_within(before, after, from, to), at < from or at >= to
 
