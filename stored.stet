@@ -33,6 +33,12 @@ pub spec fn differ_within(before: [u8], after: [u8], from: Int, to: Int) -> Bool
   }
 }
 
+// The `size` bytes that were at `from` are now at `to`.
+pub spec fn is_moved(before: [u8], after: [u8], from: Int, to: Int, size: Int) -> Bool {
+  opaque
+  every at in to..to + size { byte(after, at) == byte(before, at - to + from) }
+}
+
 pub spec fn with_half(bytes: [u8], at: Int, value: Int) -> [u8] {
   opaque
 

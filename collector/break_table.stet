@@ -7,7 +7,7 @@
 //
 //     | records that have been packed | table | free | records that haven't been looked at |
 
-part proofs/break_table
+part proofs/break_table, proofs/rolling
 
 import cost
 import ../layout { Address, Memory, damaged, to_address, word_size }
@@ -22,6 +22,8 @@ const entry_size = 4
 const long_record_size = 64
 
 fn make_entry(old_address: Address, shift: Address) -> Entry {
+  claim end_of_hole(result) == old_address / 4 * 4 and shift_after(result) == shift / 4 * 4
+
   (u32(old_address / word_size) << 16) | u32(shift / word_size)
 }
 
@@ -64,6 +66,21 @@ pub fn BreakTable.add_hole<n>(edit self, edit memory: Memory<n>, record: Address
     if at < @start or at >= record + size { memory.bytes[at] == (old memory).bytes[at] }
   }
 
+  // The table always fits, and gains an entry for the hole.
+  spec before = (old memory).bytes
+  claim if old @end <= record and record + size <= n { damaged never called }
+  claim @start == old @start and @end <= record + size
+  claim differ_within(before, memory.bytes, @start, record + size)
+  claim if record % word_size == 0 and size % word_size == 0 and @start % word_size == 0 {
+    has_hole_added(
+      (old self).entries(before),
+      @entries(memory.bytes),
+      record,
+      record + size,
+      @start,
+    )
+  }
+
   if @end > record or record + size > n { damaged() }
 
   // The table hasn't rolled since a dead neighbor was added, so that one's entry is still last.
@@ -89,13 +106,35 @@ pub fn BreakTable.roll_past<n>(edit self, edit memory: Memory<n>, record: Addres
 
   claim if record == old @start { memory == old memory }
 
+  // The table always fits, and loses no entry.
+  spec before = (old memory).bytes
+  claim if old @end <= record and record + size <= n { damaged never called }
+  claim @start == old @start + size and @end == old @end + size
+  claim is_permutation(@entries(memory.bytes), (old self).entries(before))
+  claim is_moved(before, memory.bytes, record, old @start, size)
+  claim differ_within(before, memory.bytes, old @start, record + size)
+
   if @end > record or record + size > n { damaged() }
 
   table_size = @end - @start
   if size >= long_record_size and record - @end >= size {
     // There's enough free space that the entries can get out of the way all at once.
     memory.bytes.copy_items(@start, @start + max(size, table_size), min(size, table_size))
+    spec cleared = memory.bytes
     memory.bytes.copy_items(record, @start, size)
+    proof {
+      prove is_moved(before, cleared, @start, @start + max(size, table_size), min(size, table_size))
+      prove differ_within(before, cleared, @start + max(size, table_size), @end + size)
+      prove differ_within(cleared, memory.bytes, @start, @start + size)
+      rolls_entries(
+        before,
+        memory.bytes,
+        @start,
+        @start + size,
+        @count(),
+        min(size, table_size) / 4,
+      )
+    }
   } else if record > @start {
     for offset in 0..size by word_size {
       invariant every at in 0..offset {
@@ -106,10 +145,25 @@ pub fn BreakTable.roll_past<n>(edit self, edit memory: Memory<n>, record: Addres
         if at < @start or at >= record + offset { memory.bytes[at] == (old memory).bytes[at] }
       }
 
+      invariant is_permutation(
+        entries_at(memory.bytes, @start + offset, @count()),
+        @entries(before),
+      )
+
+      spec earlier = memory.bytes
+
       // The table may reach right up to the record, so read the word before an entry lands on it.
       word = memory.load32(record + offset)
       memory.store32(@end + offset, memory.load32(@start + offset))
       memory.store32(@start + offset, word)
+      proof rolls_entries(
+        earlier,
+        memory.bytes,
+        @start + offset,
+        @start + offset + 4,
+        @count(),
+        min(1, @count()),
+      )
     }
   }
 

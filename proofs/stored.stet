@@ -113,3 +113,29 @@ pub proof fn write_is_apart(model: Model, passed: Int, bytes: [u8], i: Int, at: 
 
   claim has_contents(model, passed, with_half(bytes, at, value))
 }
+
+pub proof fn byte_is_moved(before: [u8], after: [u8], from: Int, to: Int, size: Int, at: Int) {
+  require is_moved(before, after, from, to, size), to <= at < to + size
+
+  about is_moved(before, after, from, to, size), byte(after, at)
+  claim byte(after, at) == byte(before, at - to + from)
+}
+
+pub proof fn half_is_moved(before: [u8], after: [u8], from: Int, to: Int, size: Int, at: Int) {
+  require is_moved(before, after, from, to, size), to <= at <= to + size - 2
+  require 0 <= from <= before.size - size, 0 <= to <= after.size - size
+
+  about is_moved(before, after, from, to, size), half(after, at)
+  claim half(after, at) == half(before, at - to + from)
+
+  byte_is_moved(before, after, from, to, size, at)
+  byte_is_moved(before, after, from, to, size, at + 1)
+}
+
+pub proof fn word_is_moved(before: [u8], after: [u8], from: Int, to: Int, size: Int, at: Int) {
+  require is_moved(before, after, from, to, size), to <= at <= to + size - 4
+  require 0 <= from <= before.size - size, 0 <= to <= after.size - size
+
+  about is_moved(before, after, from, to, size), word_at(after, at)
+  claim word_at(after, at) == word_at(before, at - to + from)
+}

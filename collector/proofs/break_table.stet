@@ -3,7 +3,7 @@
 part of break_table
 
 import ../../model { Graph }
-import ../../stored { differ_within, word_at }
+import ../../stored { differ_within, is_moved, word_at }
 
 // These read an entry as the code does, but in plain arithmetic.
 pub spec fn end_of_hole(entry: Entry) -> Int {

@@ -1,0 +1,165 @@
+// Why the table stays true as it gains entries, rolls and is sorted.
+
+part of break_table
+
+// The table fits below the records that are still to come, and describes the rest.
+pub spec fn BreakTable.holds(self, graph: Graph, passed: Int, bytes: [u8]) -> Bool {
+  @end <= passed and describes(@entries(bytes), graph, passed, @start)
+}
+
+pub proof fn entries_are_kept(
+  before: [u8],
+  after: [u8],
+  from: Int,
+  to: Int,
+  start: Int,
+  count: Int,
+) {
+  require differ_within(before, after, from, to), start + 4 * count <= from or start >= to
+  claim entries_at(after, start, count) == entries_at(before, start, count)
+}
+
+// The first `moved` entries have gone to the end.
+proof fn rolls_entries(
+  before: [u8],
+  after: [u8],
+  start: Int,
+  new_start: Int,
+  count: Int,
+  moved: Int,
+) {
+  require 0 <= moved <= count
+  require every index in 0..count - moved {
+    word_at(after, new_start + 4 * index) == word_at(before, start + 4 * (index + moved))
+  }
+
+  require every index in 0..moved {
+    word_at(after, new_start + 4 * (count - moved + index)) == word_at(before, start + 4 * index)
+  }
+
+  claim is_permutation(entries_at(after, new_start, count), entries_at(before, start, count))
+
+  spec was = entries_at(before, start, count)
+  prove entries_at(after, new_start, count) == was[moved..] + was[..moved]
+  prove was == was[..moved] + was[moved..]
+}
+
+pub proof fn order_is_ignored(
+  entries: [Entry],
+  shuffled: [Entry],
+  graph: Graph,
+  passed: Int,
+  packed: Int,
+) {
+  require describes(entries, graph, passed, packed), is_permutation(shuffled, entries)
+  claim describes(shuffled, graph, passed, packed)
+
+  prove every entry in entries { shuffled.has(entry) }
+  prove every entry in shuffled { entries.has(entry) }
+  prove has_shift(shuffled, passed, passed - packed)
+  prove every i in 0..graph.count() {
+    if has_shift(entries, graph.address(i), graph.address(i) - graph.new_address(i)) {
+      has_shift(shuffled, graph.address(i), graph.address(i) - graph.new_address(i))
+    }
+  }
+
+  prove every i in 0..graph.count() {
+    if has_run(entries, graph.address(i), graph.new_address(i)) {
+      has_run(shuffled, graph.address(i), graph.new_address(i))
+    }
+  }
+}
+
+pub proof fn empty_table_is_true(graph: Graph, entries: [Entry]) {
+  require graph.is_valid(), entries.size == 0
+  claim describes(entries, graph, 0, 0)
+
+  prove graph.address(0) == 0 and graph.new_address(0) == 0
+  prove is_boundary(graph, 0, 0)
+}
+
+proof fn next_boundary(graph: Graph, i: Int) {
+  require graph.has(i)
+  claim is_boundary(
+    graph,
+    graph.address(i) + graph.size(i),
+    graph.new_address(i) + if graph.is_live(i) { graph.size(i) } else { 0 },
+  )
+
+  prove graph.address(i + 1) == graph.address(i) + graph.size(i)
+  prove graph.new_address(i + 1)
+    == graph.new_address(i) + if graph.is_live(i) { graph.size(i) } else { 0 }
+}
+
+pub proof fn live_record_is_passed(entries: [Entry], graph: Graph, i: Int) {
+  spec passed = graph.address(i) + graph.size(i)
+  spec packed = graph.new_address(i) + graph.size(i)
+
+  require graph.is_live(i), describes(entries, graph, graph.address(i), graph.new_address(i))
+
+  claim describes(entries, graph, passed, packed)
+
+  next_boundary(graph, i)
+  prove has_shift(entries, graph.address(i), graph.address(i) - graph.new_address(i))
+  prove has_shift(entries, passed, passed - packed)
+}
+
+// `grown` ends with an entry for this hole, which may take the place of the one for its neighbor.
+pub spec fn has_hole_added(
+  entries: [Entry],
+  grown: [Entry],
+  record: Int,
+  end: Int,
+  packed: Int,
+) -> Bool {
+  opaque
+  grown.last() is some(added)
+    and end_of_hole(added) == end
+    and shift_after(added) == end - packed
+    and (every index in 0..grown.size - 1 {
+      index < entries.size and grown[index] == entries[index]
+    })
+    and (grown.size == entries.size + 1
+      or (grown.size == entries.size and end_of_hole(entries[entries.size - 1]) == record))
+}
+
+pub proof fn dead_record_is_passed(entries: [Entry], grown: [Entry], graph: Graph, i: Int) {
+  spec record = graph.address(i)
+  spec passed = record + graph.size(i)
+  spec packed = graph.new_address(i)
+
+  require graph.has(i), not graph.is_live(i), describes(entries, graph, record, packed)
+  require has_hole_added(entries, grown, record, passed, packed)
+
+  claim describes(grown, graph, passed, packed)
+
+  next_boundary(graph, i)
+  prove grown.size > 0
+  spec added = grown[grown.size - 1]
+  prove end_of_hole(added) == passed and shift_after(added) == passed - packed
+  prove every entry in entries { is_true(graph, entry) and end_of_hole(entry) <= record }
+  prove every index, entry in entries {
+    (index < grown.size and grown[index] == entry)
+      or (end_of_hole(entry) == record and run_start(entry, true) == packed)
+  } by {
+    if end_of_hole(entry) == record {
+      boundaries_rise(graph, record, packed, record, run_start(entry, true))
+      boundaries_rise(graph, record, run_start(entry, true), record, packed)
+    }
+  }
+
+  prove every entry in grown { is_true(graph, entry) and end_of_hole(entry) <= passed }
+  prove has_shift(grown, passed, passed - packed) and has_run(grown, record, packed)
+  prove every j in 0..graph.count() {
+    if graph.address(j) < record
+        and has_shift(entries, graph.address(j), graph.address(j) - graph.new_address(j)) {
+      has_shift(grown, graph.address(j), graph.address(j) - graph.new_address(j))
+    }
+  }
+
+  prove every j in 0..graph.count() {
+    if has_run(entries, graph.address(j), graph.new_address(j)) {
+      has_run(grown, graph.address(j), graph.new_address(j))
+    }
+  }
+}
