@@ -100,6 +100,8 @@ pub fn Memory.mark<n>(edit self, record: Address) {
 }
 
 pub fn Memory.unmark<n>(edit self, record: Address) {
+  claim @bytes == with_half(old @bytes, record + 2, half(old @bytes, record + 2) / 2 * 2)
+
   @store16(tag_of(record), @load16(tag_of(record)) & ~1)
 }
 

@@ -178,9 +178,7 @@ pub simd fn BreakTable.locate<n>(self, memory: Memory<n>, old_address: Address) 
   spec is_aligned = old_address % word_size == 0 and @start % word_size == 0
   claim cost.steps() <= @count()
   claim if is_aligned { result == located(all, old_address, @start) }
-  claim if is_aligned and @end <= n and (located(all, old_address, @start) else 0) >= 0 {
-    damaged never called
-  }
+  claim if @can_locate(memory.bytes, old_address) { damaged never called }
 
   if @end > n { damaged() }
 

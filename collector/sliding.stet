@@ -1,7 +1,11 @@
 // Slides the marked records down over the dead ones, and clears their marks. Their links still
 // have the old addresses afterward.
+
+part proofs/sliding
+
 import cost
-import ../layout { Address, Memory, to_address }
+import ../model { Model }
+import ../layout { Address, Memory, damaged, to_address }
 import ./break_table { BreakTable }
 
 pub type Slider {
@@ -16,6 +20,20 @@ pub fn start() -> Slider { Slider { next_record: 0, table: break_table.empty() }
 pub fn Slider.step<n>(edit self, edit memory: Memory<n>, top: Address) -> Bool {
   claim cost.steps() <= (old memory).size_at(old @next_record) / layout.word_size
   claim cost.steps() <= n / layout.word_size
+
+  spec before = (old memory).bytes
+  claim if (old self).can_step(before) { damaged never called }
+  claim @passed() >= (old self).passed() + layout.word_size and result == (@passed() == top)
+  claim every model: Model {
+    if (old self).holds(model, before) { is_slid(model, @passed(), @table, memory.bytes) }
+  } by {
+    next_record_is_whole(model, old self, before)
+    if model.graph.is_live(model.graph.number_at(old @next_record)) {
+      moves_well(model, old self, before, self, memory.bytes)
+    } else {
+      drops_well(model, old self, before, self, memory.bytes)
+    }
+  }
 
   record = @next_record
   size = to_address(memory.size_at(record))
@@ -32,6 +50,36 @@ pub fn Slider.step<n>(edit self, edit memory: Memory<n>, top: Address) -> Bool {
 
 // Returns where a record is now, or none if it's dead.
 pub fn Slider.locate<n>(self, memory: Memory<n>, old_address: Address) -> Address? {
+  claim every model: Model {
+    i = model.graph.number_at(old_address)
+    if @holds(model, memory.bytes) and i >= 0 {
+      result == if model.graph.is_live(i) { some(place(model.graph, @passed(), i)) } else { none }
+    }
+  } by {
+    slid_heap_is_readable(model, @passed(), @table, memory.bytes)
+    if old_address < @next_record {
+      passed_record_is_located(model, @passed(), @table, memory.bytes, old_address)
+    }
+  }
+
+  claim if any model: Model {
+    @holds(model, memory.bytes) and model.graph.number_at(old_address) >= 0
+  } {
+    damaged never called
+  }
+
+  prove every model: Model {
+    if @holds(model, memory.bytes) and model.graph.number_at(old_address) >= 0 {
+      old_address + 4 <= n
+        and (old_address >= @next_record or @table.can_locate(memory.bytes, old_address))
+    }
+  } by {
+    slid_heap_is_readable(model, @passed(), @table, memory.bytes)
+    if old_address < @next_record {
+      passed_record_is_located(model, @passed(), @table, memory.bytes, old_address)
+    }
+  }
+
   if old_address < @next_record { return @table.locate(memory, old_address) }
   if memory.is_marked(old_address) { old_address } else { none }
 }

@@ -149,6 +149,13 @@ pub spec fn located(entries: [Entry], address: Int, packed: Int) -> Int? {
   if moved < first_run(entries, address, packed) { moved } else { none }
 }
 
+pub spec fn BreakTable.can_locate(self, bytes: [u8], address: Int) -> Bool {
+  address % 4 == 0
+    and @start % 4 == 0
+    and @end <= bytes.size
+    and (located(@entries(bytes), address, @start) else 0) >= 0
+}
+
 pub proof fn shift_is_found(entries: [Entry], graph: Graph, passed: Int, packed: Int, i: Int) {
   spec shift = graph.address(i) - graph.new_address(i)
 
