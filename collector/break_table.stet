@@ -50,10 +50,18 @@ pub fn empty() -> BreakTable { BreakTable { start: 0, end: 0 } }
 pub fn BreakTable.count(self) -> Int { (@end - @start) / entry_size }
 
 pub fn BreakTable.entry<n>(self, memory: Memory<n>, index: Size) -> Entry {
+  claim if index < @count() { result == @entries(memory.bytes)[index] }
+
   memory.load32(@start + index * entry_size)
 }
 
 pub fn BreakTable.set_entry<n>(self, edit memory: Memory<n>, index: Size, entry: Entry) {
+  spec before = (old memory).bytes
+  claim if index < @count() {
+    @entries(memory.bytes) == @entries(before).with_item_at(index, entry)
+      and differ_within(before, memory.bytes, @start, @end)
+  }
+
   memory.store32(@start + index * entry_size, entry)
 }
 

@@ -1,7 +1,11 @@
 // Sorts the break table in place by old address. It's a heapsort, which needs no stack and has no
 // slow cases. Between steps the table has each of its entries exactly once, so reads can use it.
+
+part proofs/sorting
+
 import cost
-import ../layout { Memory }
+import ../model { Model }
+import ../layout { Memory, damaged }
 import ./break_table { BreakTable, Entry }
 
 pub type Sorter {
@@ -13,6 +17,8 @@ pub type Sorter {
 }
 
 pub fn start(table: BreakTable) -> Sorter {
+  claim result.table == table and result.is_new()
+
   Sorter { table, unsifted: u16(table.count() / 2), unsorted: u16(table.count()) }
 }
 
@@ -20,11 +26,32 @@ pub fn start(table: BreakTable) -> Sorter {
 pub fn Sorter.step<n>(edit self, edit memory: Memory<n>) -> Bool {
   claim cost.steps() <= 16
 
+  spec before = (old memory).bytes
+  claim @table == old @table
+    and result == (@unsorted <= 1)
+    and (result or @steps_left() < (old self).steps_left())
+  claim if (old self).can_step(before) { damaged never called }
+  claim if (old self).can_step(before) {
+    @can_step(memory.bytes)
+      and differ_within(before, memory.bytes, @table.start, @table.stop())
+      and is_permutation(@table.entries(memory.bytes), @table.entries(before))
+      and if (old self).is_partly_sorted(before) { @is_partly_sorted(memory.bytes) }
+  }
+
+  claim every model: Model {
+    if (old self).holds(model, before) {
+      if result { is_done(model, @table, memory.bytes) } else { @holds(model, memory.bytes) }
+    }
+  } by {
+    sorts_well(model, old self, before, self, memory.bytes)
+  }
+
   if @unsifted > 0 {
     @unsifted -= 1
     @sift_down(edit memory, @unsifted, @table.entry(memory, @unsifted))
   } else if @unsorted > 1 {
     @unsorted -= 1
+    proof if @unsorted < @table.count() { greatest_is_settled(@table.entries(before), @unsorted) }
     displaced = @table.entry(memory, @unsorted)
     @table.set_entry(edit memory, @unsorted, @table.entry(memory, 0))
     @sift_down(edit memory, 0, displaced)
@@ -37,10 +64,30 @@ pub fn Sorter.step<n>(edit self, edit memory: Memory<n>) -> Bool {
 fn Sorter.sift_down<n>(self, edit memory: Memory<n>, top: u16, entry: Entry) {
   claim cost.steps() <= 16
 
+  spec before = (old memory).bytes
+  spec is_safe = top < @unsorted <= @table.count() and @table.stop() <= n
+  spec was_tree = is_tree(@table.entries(before), top + 1, @unsorted)
+  spec given = filled(@table.entries(before), top, entry)
+  claim if is_safe { damaged never called }
+  claim if is_safe {
+    differ_within(before, memory.bytes, @table.start, @table.stop())
+      and is_reordered(given, @table.entries(memory.bytes), @unsorted)
+      and if was_tree { is_tree(@table.entries(memory.bytes), top, @unsorted) }
+  }
+
   var gap = Int(top)
   spec var depth = 0
   while 2 * gap + 1 < @unsorted {
     invariant 0 <= depth <= 16 and gap + 1 >= 1 << depth
+
+    spec now = filled(@table.entries(memory.bytes), gap, entry)
+
+    invariant if is_safe {
+      gap < @unsorted and differ_within(before, memory.bytes, @table.start, @table.stop())
+    }
+
+    invariant if is_safe { is_reordered(given, now, @unsorted) }
+    invariant if is_safe and was_tree { is_sifting(now, top, gap, @unsorted) }
     decreases 16 - depth
 
     spec depth += 1
@@ -51,6 +98,10 @@ fn Sorter.sift_down<n>(self, edit memory: Memory<n>, top: u16, entry: Entry) {
 
     greater = @table.entry(memory, child)
     if greater <= entry { break }
+    proof if is_safe {
+      gap_goes_down(@table.entries(memory.bytes), entry, top, gap, child, @unsorted)
+    }
+
     @table.set_entry(edit memory, gap, greater)
     gap = child
   }

@@ -264,3 +264,28 @@ pub proof fn passed_record_is_located(
   slid_heap_is_readable(model, passed, table, bytes)
   record_is_located(table.entries(bytes), graph, passed, table.start, i)
 }
+
+pub proof fn table_is_reordered(model: Model, table: BreakTable, before: [u8], after: [u8]) {
+  spec graph = model.graph
+
+  require is_slid(model, graph.top(), table, before),
+    differ_within(before, after, table.start, table.stop())
+  require is_permutation(table.entries(after), table.entries(before))
+
+  claim is_slid(model, graph.top(), table, after)
+
+  order_is_ignored(table.entries(before), table.entries(after), graph, graph.top(), table.start)
+  prove is_boundary(graph, graph.top(), table.start) and has_contents(model, graph.top(), before)
+  prove every i in 0..graph.count() {
+    if is_kept(graph, graph.top(), i) {
+      place(graph, graph.top(), i) + graph.size(i) <= table.start
+    }
+  }
+
+  prove has_contents(model, graph.top(), after)
+  prove every i in 0..graph.count() {
+    if is_kept(graph, graph.top(), i) { is_in_place(graph, graph.top(), after, i) }
+  } by {
+    prove is_in_place(graph, graph.top(), before, i)
+  }
+}
