@@ -186,3 +186,17 @@ pub spec fn Graph.new_address(self, i: Int) -> Int {
 }
 
 pub spec fn Graph.new_top(self) -> Int { @new_address(@count()) }
+
+// A collection drops the records that aren't live, and changes nothing else.
+pub spec fn Model.collected(self) -> Model { Model { ..self, graph: @graph.collected() } }
+
+pub spec fn Graph.collected(self) -> Graph {
+  opaque
+
+  claim result.count() == @count()
+
+  Graph {
+    records: range_list(0, @count())
+      .map(i => Record { ..@records[i], is_dropped: not @is_live(i) }),
+  }
+}

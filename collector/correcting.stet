@@ -1,6 +1,10 @@
 // Changes every link in the packed records from an old address to a new one, by the sorted table.
+
+part proofs/correcting
+
 import cost
-import ../layout { Address, Memory, link_size, to_address, to_link }
+import ../model { Model }
+import ../layout { Address, Memory, damaged, link_size, to_address, to_link }
 import ./break_table { BreakTable }
 
 pub type Corrector {
@@ -13,12 +17,34 @@ pub type Corrector {
 }
 
 pub fn start(table: BreakTable) -> Corrector {
+  claim result.table == table and result.is_new()
+
   Corrector { table, next_slot: 0, links_end: 0, next_record: 0 }
 }
 
 // Corrects one link, or goes on to the next record. Returns true once every link is correct.
 pub fn Corrector.step<n>(edit self, edit memory: Memory<n>) -> Bool {
   claim cost.steps() <= 16
+
+  spec before = (old memory).bytes
+  claim if (old self).can_step(before) { damaged never called }
+  claim if (old self).can_step(before) {
+    (old self).steps_to(before, self, memory.bytes) and result == @is_done()
+  }
+
+  claim every model: Model {
+    if (old self).holds(model, before) {
+      if result {
+        stored.holds(model.collected(), memory.bytes)
+          and @table.start == model.graph.collected().top()
+      } else {
+        @holds(model, memory.bytes) and @steps_left() < (old self).steps_left()
+      }
+    }
+  } by {
+    corrector_steps_well(model, old self, before, self, memory.bytes)
+    if result { ends_well(model, self, memory.bytes) }
+  }
 
   if @next_slot < @links_end {
     // An empty link has the address of the roots, which never move, so it stays empty.
@@ -37,6 +63,10 @@ pub fn Corrector.step<n>(edit self, edit memory: Memory<n>) -> Bool {
 
 // Returns the old address that a slot had, even if it has been corrected.
 pub fn Corrector.old_link<n>(self, memory: Memory<n>, slot: Address) -> Address {
+  spec found = @found_link(memory.bytes, slot)
+  claim if found >= 0 { result == found }
+  claim if found >= 0 { damaged never called }
+
   target = memory.load16(slot)
   if slot < @next_slot { @table.to_old_address(memory, target) } else { target }
 }

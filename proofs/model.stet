@@ -93,3 +93,51 @@ pub proof fn links_are_live(graph: Graph, i: Int, k: Int) {
   require graph.is_valid(), graph.is_live(i), 0 <= k < graph.link_count(i)
   claim graph.is_live(graph.link(i, k))
 }
+
+proof fn collected_record(graph: Graph, i: Int) {
+  spec collected = graph.collected()
+  claim collected.has(i) == graph.is_live(i)
+  claim if graph.is_live(i) { has_same_shape(collected, graph, i) }
+  claim every k in 0..collected.link_count(i) { collected.link(i, k) == graph.link(i, k) }
+}
+
+proof fn collected_address(graph: Graph, i: Int) {
+  decreases max(i, 0)
+  claim graph.collected().address(i) == graph.new_address(i)
+
+  if i > 0 {
+    collected_address(graph, i - 1)
+    collected_record(graph, i - 1)
+  }
+}
+
+pub proof fn collected_keeps_live_records(graph: Graph) {
+  spec collected = graph.collected()
+
+  require graph.is_valid()
+
+  claim every i in 0..graph.count() { collected.has(i) == graph.is_live(i) } by {
+    collected_record(graph, i)
+  }
+
+  claim every i in 0..graph.count() {
+    if graph.is_live(i) { has_same_shape(collected, graph, i) }
+  } by {
+    collected_record(graph, i)
+  }
+
+  claim every i in 0..graph.count() {
+    every k in 0..collected.link_count(i) {
+      collected.link(i, k) == graph.link(i, k) and graph.is_live(graph.link(i, k))
+    }
+  } by {
+    collected_record(graph, i)
+    links_are_live(graph, i, k)
+  }
+
+  claim every i in 0..=graph.count() { collected.address(i) == graph.new_address(i) } by {
+    collected_address(graph, i)
+  }
+
+  claim collected.is_valid() by { roots_are_live(graph) }
+}

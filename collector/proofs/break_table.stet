@@ -97,7 +97,7 @@ pub proof fn boundary_is_beside(graph: Graph, from: Int, to: Int, i: Int) {
   }
 }
 
-proof fn boundaries_rise(graph: Graph, from: Int, to: Int, later_from: Int, later_to: Int) {
+pub proof fn boundaries_rise(graph: Graph, from: Int, to: Int, later_from: Int, later_to: Int) {
   require is_boundary(graph, from, to), is_boundary(graph, later_from, later_to), from <= later_from
   claim to <= later_to and from - to <= later_from - later_to
 }
