@@ -180,7 +180,7 @@ pub fn RecordHeap.step<n>(edit self, count: Int = 1) -> Progress {
       + Sorter.step.calls.size
       + Corrector.step.calls.size
     <= count
-  claim cost.steps() <= count * (n / layout.word_size + 17)
+  claim cost.steps() <= count * collector.step_cost(n)
 
   claim if result is :finished(summary) {
     summary.recovered == @free_size() - (old self).free_size()

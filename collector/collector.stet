@@ -1,8 +1,13 @@
 // Runs a collection's four phases in order, and reads the heap while they're paused.
 //
 // Until the collection is over, callers name each record by the address that it had at the start.
+
+part proofs/collector
+
 import cost
-import ../layout { Address, Memory }
+import ../model { Model }
+import ../stored
+import ../layout { Address, Memory, damaged }
 import ./correcting { Corrector }
 import ./marking { Marker }
 import ./sliding { Slider }
@@ -16,7 +21,18 @@ pub type Collector =
   | sorting(Sorter)
   | correcting(Corrector)
 
-pub fn start<n>(edit memory: Memory<n>) -> Collector { :marking(marking.start(edit memory)) }
+pub fn start<n>(edit memory: Memory<n>) -> Collector {
+  claim result is :marking(_)
+  claim every model: Model {
+    if stored.holds(model, (old memory).bytes) {
+      result.holds(model, model.graph.top(), memory.bytes)
+    }
+  }
+
+  claim if any model: Model { stored.holds(model, (old memory).bytes) } { damaged never called }
+
+  :marking(marking.start(edit memory))
+}
 
 // Takes up to this many steps on the records below `top`. If that ends the collection, it returns
 // where the live records now end.
@@ -32,40 +48,178 @@ pub fn Collector.advance<n>(
       + Sorter.step.calls.size
       + Corrector.step.calls.size
     <= steps
-  claim cost.steps() <= steps * (n / layout.word_size + 17)
+  claim cost.steps() <= steps * step_cost(n)
+
+  spec before = (old memory).bytes
+  claim if (old self).is_sound(top, before) { damaged never called }
+  claim (self is :idle) == (old self is :idle or result is not none)
+  claim if result is some(end) {
+    (old self).ends_with(memory.bytes, end, before, top)
+  } else {
+    self is :idle or @follows(memory.bytes, old self, before, top, steps)
+  }
 
   var steps_left = steps
-  if edit self is :marking(marker) and repeat(edit steps_left, () => marker.step(edit memory)) {
-    self = :sliding(sliding.start())
+  spec first = snapshot(self, before, steps_left)
+  @mark(edit memory, top, edit steps_left)
+  spec marked = snapshot(self, memory.bytes, steps_left)
+  @slide(edit memory, top, edit steps_left)
+  spec slid = snapshot(self, memory.bytes, steps_left)
+  proof keeps_following(first, marked, slid, top)
+  @sort(edit memory, top, edit steps_left)
+  spec sorted = snapshot(self, memory.bytes, steps_left)
+  proof keeps_following(first, slid, sorted, top)
+  new_top = @correct(edit memory, top, edit steps_left)
+  proof {
+    if new_top is some(end) { ends_after(first, sorted, top, memory.bytes, end) }
+    if new_top is none {
+      keeps_following(first, sorted, snapshot(self, memory.bytes, steps_left), top)
+    }
   }
 
-  if edit self is :sliding(slider)
-      and repeat(edit steps_left, () => slider.step(edit memory, top)) {
-    self = :sorting(sorting.start(slider.table))
+  new_top
+}
+
+// Each of these takes steps if it's that phase's turn, and starts the next phase if it finishes.
+fn Collector.mark<n>(edit self, edit memory: Memory<n>, top: Address, edit steps_left: Int) {
+  require steps_left >= 0
+  claim 0 <= steps_left <= old steps_left
+  claim Marker.step.calls.size <= old steps_left - steps_left
+  claim cost.steps() <= (old steps_left - steps_left) * step_cost(n)
+  claim if old self is :marking(_) {
+    self is :sliding(_) or (self is :marking(_) and steps_left == 0)
+  } else {
+    self == old self
   }
 
-  if edit self is :sorting(sorter) and repeat(edit steps_left, () => sorter.step(edit memory)) {
-    self = :correcting(correcting.start(sorter.table))
+  spec before = (old memory).bytes
+  claim if (old self).is_sound(top, before) { damaged never called }
+  claim @follows(memory.bytes, old self, before, top, old steps_left - steps_left)
+
+  if edit self is :marking(marker) {
+    while steps_left > 0 {
+      invariant Collector.marking(marker)
+        .follows(memory.bytes, old self, before, top, old steps_left - steps_left)
+      invariant if (old self).is_sound(top, before) { damaged never called }
+
+      proof step_is_safe(:marking(marker), top, memory.bytes)
+      steps_left -= 1
+      if marker.step(edit memory) {
+        self = :sliding(sliding.start())
+        proof hands_over(self, memory.bytes)
+        return
+      }
+    }
+  }
+}
+
+fn Collector.slide<n>(edit self, edit memory: Memory<n>, top: Address, edit steps_left: Int) {
+  require steps_left >= 0
+  claim 0 <= steps_left <= old steps_left
+  claim Slider.step.calls.size <= old steps_left - steps_left
+  claim cost.steps() <= (old steps_left - steps_left) * step_cost(n)
+  claim if old self is :sliding(_) {
+    self is :sorting(_) or (self is :sliding(_) and steps_left == 0)
+  } else {
+    self == old self
   }
 
-  if edit self is :correcting(corrector)
-      and repeat(edit steps_left, () => corrector.step(edit memory)) {
-    new_top = corrector.table.start
-    self = :idle
-    return new_top
+  spec before = (old memory).bytes
+  claim if (old self).is_sound(top, before) { damaged never called }
+  claim @follows(memory.bytes, old self, before, top, old steps_left - steps_left)
+
+  if edit self is :sliding(slider) {
+    while steps_left > 0 {
+      invariant Collector.sliding(slider)
+        .follows(memory.bytes, old self, before, top, old steps_left - steps_left)
+      invariant if (old self).is_sound(top, before) { damaged never called }
+
+      proof step_is_safe(:sliding(slider), top, memory.bytes)
+      steps_left -= 1
+      if slider.step(edit memory, top) {
+        self = :sorting(sorting.start(slider.table))
+        proof hands_over(self, memory.bytes)
+        return
+      }
+    }
+  }
+}
+
+fn Collector.sort<n>(edit self, edit memory: Memory<n>, top: Address, edit steps_left: Int) {
+  require steps_left >= 0
+  claim 0 <= steps_left <= old steps_left
+  claim Sorter.step.calls.size <= old steps_left - steps_left
+  claim cost.steps() <= (old steps_left - steps_left) * step_cost(n)
+  claim if old self is :sorting(_) {
+    self is :correcting(_) or (self is :sorting(_) and steps_left == 0)
+  } else {
+    self == old self
+  }
+
+  spec before = (old memory).bytes
+  claim if (old self).is_sound(top, before) { damaged never called }
+  claim @follows(memory.bytes, old self, before, top, old steps_left - steps_left)
+
+  if edit self is :sorting(sorter) {
+    while steps_left > 0 {
+      invariant Collector.sorting(sorter)
+        .follows(memory.bytes, old self, before, top, old steps_left - steps_left)
+      invariant if (old self).is_sound(top, before) { damaged never called }
+
+      proof step_is_safe(:sorting(sorter), top, memory.bytes)
+      steps_left -= 1
+      if sorter.step(edit memory) {
+        self = :correcting(correcting.start(sorter.table))
+        proof hands_over(self, memory.bytes)
+        return
+      }
+    }
+  }
+}
+
+fn Collector.correct<n>(
+  edit self,
+  edit memory: Memory<n>,
+  top: Address,
+  edit steps_left: Int,
+) -> Address? {
+  require steps_left >= 0
+  claim 0 <= steps_left <= old steps_left
+  claim Corrector.step.calls.size <= old steps_left - steps_left
+  claim cost.steps() <= (old steps_left - steps_left) * step_cost(n)
+  claim if old self is :correcting(_) {
+    self is :idle or (self is :correcting(_) and steps_left == 0)
+  } else {
+    self == old self
+  }
+
+  claim (result is not none) == (self is :idle and old self is not :idle)
+
+  spec before = (old memory).bytes
+  claim if (old self).is_sound(top, before) { damaged never called }
+  claim if result is some(new_top) {
+    (old self).ends_with(memory.bytes, new_top, before, top)
+  } else {
+    @follows(memory.bytes, old self, before, top, old steps_left - steps_left)
+  }
+
+  if edit self is :correcting(corrector) {
+    while steps_left > 0 {
+      invariant Collector.correcting(corrector)
+        .follows(memory.bytes, old self, before, top, old steps_left - steps_left)
+      invariant if (old self).is_sound(top, before) { damaged never called }
+
+      proof step_is_safe(:correcting(corrector), top, memory.bytes)
+      steps_left -= 1
+      if corrector.step(edit memory) {
+        new_top = corrector.table.start
+        self = :idle
+        return new_top
+      }
+    }
   }
 
   none
-}
-
-// Returns true if a phase finishes before the steps run out.
-fn repeat(edit steps_left: Int, step: fn() -> Bool) -> Bool {
-  while steps_left > 0 {
-    steps_left -= 1
-    if step() { return true }
-  }
-
-  false
 }
 
 // Returns where a record is now, or none if it has been found to be dead.

@@ -716,3 +716,12 @@ pub proof fn marker_can_read(model: Model, steps: Int, marker: Marker, bytes: [u
     }
   }
 }
+
+pub proof fn marker_has_steps(model: Model, steps: Int, marker: Marker, bytes: [u8]) {
+  require marker.holds(model, bytes, steps)
+
+  about marker.holds(model, bytes, steps)
+  claim steps > 0
+
+  marker_can_step(model, steps, marker, bytes)
+}

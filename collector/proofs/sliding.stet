@@ -40,16 +40,17 @@ pub spec fn is_slid(model: Model, passed: Int, table: BreakTable, bytes: [u8]) -
 
 pub spec fn Slider.passed(self) -> Int { @next_record }
 
+pub spec fn Slider.is_new(self) -> Bool {
+  @next_record == 0 and @table.start == 0 and @table.stop() == 0
+}
+
 // Sliding is under way on this model.
 pub spec fn Slider.holds(self, model: Model, bytes: [u8]) -> Bool {
   is_slid(model, @next_record, @table, bytes) and @next_record < model.graph.top()
 }
 
 pub proof fn slider_starts_well(model: Model, bytes: [u8], slider: Slider) {
-  require marking.is_done(model, bytes),
-    slider.passed() == 0,
-    slider.table.start == 0,
-    slider.table.stop() == 0
+  require marking.is_done(model, bytes), slider.is_new()
   claim slider.holds(model, bytes)
 
   prove fits(model.graph, bytes) and model.graph.has(0) and model.graph.address(0) == 0

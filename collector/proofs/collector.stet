@@ -1,0 +1,201 @@
+// How the four phases' proofs join up.
+
+part of collector
+
+// The steps that the phases from sliding, sorting and correcting on may take, for records that end
+// at `top`.
+spec fn steps_to_slide(top: Int) -> Int { top / 4 + steps_to_sort(top) }
+
+spec fn steps_to_sort(top: Int) -> Int { top / 2 + steps_to_correct(top) }
+
+spec fn steps_to_correct(top: Int) -> Int { top / 2 }
+
+// The bytes hold this model, and any collection that's under way will end within this many steps.
+pub spec fn Collector.ends_within(self, model: Model, top: Int, bytes: [u8], steps: Int) -> Bool {
+  opaque
+
+  claim if result { top == model.graph.top() and steps > 0 }
+
+  top == model.graph.top() and steps > 0 and match self {
+    :idle => stored.holds(model, bytes)
+    :marking(marker) => marker.holds(model, bytes, steps - steps_to_slide(top))
+    :sliding(slider) =>
+      slider.holds(model, bytes) and (top - slider.passed()) / 4 + steps_to_sort(top) <= steps
+    :sorting(sorter) =>
+      sorter.holds(model, bytes) and sorter.steps_left() + steps_to_correct(top) <= steps
+    :correcting(corrector) => corrector.holds(model, bytes) and corrector.steps_left() <= steps
+  }
+}
+
+pub proof fn more_steps_are_enough(
+  collector: Collector,
+  model: Model,
+  top: Int,
+  bytes: [u8],
+  steps: Int,
+  more: Int,
+) {
+  require collector.ends_within(model, top, bytes, steps), steps <= more
+  claim collector.ends_within(model, top, bytes, more)
+}
+
+// The bytes hold this model. No collection takes more than two steps for each of them.
+pub spec fn Collector.holds(self, model: Model, top: Int, bytes: [u8]) -> Bool {
+  @ends_within(model, top, bytes, 2 * bytes.size)
+}
+
+pub spec fn Collector.is_sound(self, top: Int, bytes: [u8]) -> Bool {
+  opaque
+  any model: Model { @holds(model, top, bytes) }
+}
+
+// Since it was `earlier`, the collection has come this many steps closer to its end.
+pub spec fn Collector.follows(
+  self,
+  bytes: [u8],
+  earlier: Collector,
+  before: [u8],
+  top: Int,
+  taken: Int,
+) -> Bool {
+  opaque
+  every model: Model {
+    every limit: Size {
+      if earlier.ends_within(model, top, before, limit) {
+        @ends_within(model, top, bytes, limit - taken)
+      }
+    }
+  }
+}
+
+proof fn stays_sound(
+  later: Collector,
+  bytes: [u8],
+  earlier: Collector,
+  before: [u8],
+  top: Int,
+  taken: Int,
+) {
+  require later.follows(bytes, earlier, before, top, taken),
+    taken >= 0,
+    bytes.size == before.size,
+    bytes.size <= 65536
+
+  about later.follows(bytes, earlier, before, top, taken)
+  claim if earlier.is_sound(top, before) { later.is_sound(top, bytes) }
+
+  prove every model: Model {
+    if earlier.holds(model, top, before) { later.holds(model, top, bytes) }
+  } by {
+    more_steps_are_enough(later, model, top, bytes, 2 * bytes.size - taken, 2 * bytes.size)
+  }
+}
+
+// The bytes hold what a collection of this model leaves, which ends at `new_top`.
+pub spec fn is_collected(model: Model, bytes: [u8], new_top: Int) -> Bool {
+  stored.holds(model.collected(), bytes) and new_top == model.graph.collected().top()
+}
+
+spec fn Collector.can_step(self, bytes: [u8]) -> Bool {
+  match self {
+    :idle => true
+    :marking(marker) => marker.can_step(bytes)
+    :sliding(slider) => slider.can_step(bytes)
+    :sorting(sorter) => sorter.can_step(bytes)
+    :correcting(corrector) => corrector.can_step(bytes)
+  }
+}
+
+proof fn step_is_safe(collector: Collector, top: Int, bytes: [u8]) {
+  claim if collector.is_sound(top, bytes) { collector.can_step(bytes) }
+
+  prove every model: Model {
+    if collector.holds(model, top, bytes) { collector.can_step(bytes) }
+  } by {
+    if collector is :marking(marker) {
+      marking.marker_can_step(model, 2 * bytes.size - steps_to_slide(top), marker, bytes)
+    }
+
+    if collector is :sliding(slider) { sliding.slider_can_step(model, slider, bytes) }
+    if collector is :correcting(corrector) {
+      correcting.corrector_steps_well(model, corrector, bytes, corrector, bytes)
+    }
+  }
+}
+
+// Each phase can start from what the one before it leaves.
+proof fn hands_over(collector: Collector, bytes: [u8]) {
+  claim every model: Model {
+    top = model.graph.top()
+    match collector {
+      :idle | :marking(_) => true
+      :sliding(slider) => if marking.is_done(model, bytes) and slider.is_new() {
+        slider.holds(model, bytes)
+      }
+      :sorting(sorter) => if sliding.is_slid(model, top, sorter.table, bytes) and sorter.is_new() {
+        sorter.holds(model, bytes) and sorter.steps_left() <= top / 2
+      }
+      :correcting(corrector) => if sorting.is_done(model, corrector.table, bytes)
+          and corrector.is_new() {
+        corrector.holds(model, bytes) and corrector.steps_left() <= top / 2
+      }
+    }
+  } by {
+    if collector is :sliding(slider) and marking.is_done(model, bytes) and slider.is_new() {
+      sliding.slider_starts_well(model, bytes, slider)
+    }
+
+    if collector is :sorting(sorter)
+        and sliding.is_slid(model, model.graph.top(), sorter.table, bytes)
+        and sorter.is_new() {
+      sorting.sorter_starts_well(model, sorter, bytes)
+    }
+
+    if collector is :correcting(corrector)
+        and sorting.is_done(model, corrector.table, bytes)
+        and corrector.is_new() {
+      correcting.corrector_starts_well(model, corrector, bytes)
+    }
+  }
+}
+
+// The collection that was under way in `before` has left these bytes.
+pub spec fn Collector.ends_with(self, bytes: [u8], new_top: Int, before: [u8], top: Int) -> Bool {
+  opaque
+  every model: Model {
+    every limit: Size {
+      if @ends_within(model, top, before, limit) { is_collected(model, bytes, new_top) }
+    }
+  }
+}
+
+// The most loop iterations in one step: a move of the largest record, or a search of the table.
+pub spec fn step_cost(heap_size: Int) -> Int { heap_size / 4 + 17 }
+
+// A point in a call of `advance`.
+spec data Snapshot { collector: Collector, bytes: List<u8>, steps_left: Int }
+
+spec fn snapshot(collector: Collector, bytes: [u8], steps_left: Int) -> Snapshot {
+  Snapshot { collector, bytes, steps_left }
+}
+
+spec fn Snapshot.leads_to(self, later: Snapshot, top: Int) -> Bool {
+  later.steps_left <= @steps_left
+    and later.collector.follows(
+      later.bytes,
+      @collector,
+      @bytes,
+      top,
+      @steps_left - later.steps_left,
+    )
+}
+
+proof fn keeps_following(first: Snapshot, middle: Snapshot, last: Snapshot, top: Int) {
+  require first.leads_to(middle, top), middle.leads_to(last, top)
+  claim first.leads_to(last, top)
+}
+
+proof fn ends_after(first: Snapshot, middle: Snapshot, top: Int, bytes: [u8], new_top: Int) {
+  require first.leads_to(middle, top), middle.collector.ends_with(bytes, new_top, middle.bytes, top)
+  claim first.collector.ends_with(bytes, new_top, first.bytes, top)
+}
