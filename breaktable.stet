@@ -8,6 +8,8 @@ pub module
 
 must only panic explicitly
 
+part proofs/breaktable
+
 import cost
 import ./collector/collector { Collector }
 import ./collector/correcting { Corrector }
@@ -15,6 +17,7 @@ import ./collector/marking { Marker }
 import ./collector/sliding { Slider }
 import ./collector/sorting { Sorter }
 import ./layout { Address, Memory, damaged, to_address, to_link }
+import ./model as models { Model }
 
 // No collection takes more steps than this, for each byte of the heap.
 const most_steps_per_byte = 2
@@ -59,6 +62,45 @@ HeapError is Shown {
       :collecting => "a collection is under way"
     }
   }
+}
+
+// The claims below are in terms of a Model, which says what records a heap holds. A new heap holds
+// one, and each call says which it holds afterward, provided that its Refs are the heap's own.
+// While a collection is under way, the heap goes on holding the model that it started with.
+pub spec fn RecordHeap.holds<n>(self, model: Model) -> Bool {
+  @collector.holds(model, @top, @memory.bytes)
+}
+
+pub spec fn RecordHeap.is_stale<n>(self, target: Ref?) -> Bool {
+  target is some(record) and record.generation != @generation
+}
+
+// The number of the record that a Ref names, or 0 for none. It's -1 if the Ref is stale, or if it
+// came from another heap and names no record in this one.
+pub spec fn RecordHeap.number<n>(self, model: Model, target: Ref?) -> Int {
+  record = target else return 0
+  i = model.graph.number_at(record.address)
+  if @is_stale(record) or i <= 0 { -1 } else { i }
+}
+
+pub spec fn RecordHeap.is_sound<n>(self) -> Bool {
+  any model: Model { @holds(model) }
+}
+
+// The heap is sound, and this Ref is no stranger to it.
+pub spec fn RecordHeap.accepts<n>(self, target: Ref?) -> Bool {
+  any model: Model { @holds(model) and @knows(model, target) }
+}
+
+pub spec fn RecordHeap.knows<n>(self, model: Model, target: Ref?) -> Bool {
+  @is_stale(target) or @number(model, target) >= 0
+}
+
+// A live record can always be read, and a dead one can until a collection has finished marking.
+pub spec fn RecordHeap.can_read<n>(self, model: Model, i: Int) -> Bool {
+  claim if model.graph.is_live(i) or (model.graph.has(i) and not @is_collecting()) { result }
+
+  @collector.can_read(model.graph, i)
 }
 
 // The bytes that a record takes in a heap, including its header, links and padding.
@@ -113,24 +155,100 @@ pub fn RecordHeap.add<n>(edit self, contents: [u8], links: [Ref?] = []) -> Ref f
 // Returns the record's own bytes and not a copy, so they can also be changed in place, even
 // between a collection's steps.
 pub fn RecordHeap.contents<n>(self, record: Ref) -> edit [u8] fails HeapError {
+  (start, end) = @find_contents(record)
+  @memory.bytes[start..end]
+}
+
+// A function that lends a place can't have claims, so those of `contents` are here and in
+// proved.stet.
+fn RecordHeap.find_contents<n>(self, record: Ref) -> (Address, Address) {
+  claim if succeeds { result.0 <= result.1 <= n }
+  claim if @accepts(record) { damaged never called }
+  claim if @is_stale(record) { fails HeapError.stale }
+  claim every model: Model {
+    i = @number(model, record)
+    if @holds(model) and i > 0 {
+      if @can_read(model, i) {
+        succeeds
+          and result.0 == @collector.place(model.graph, i) + 4 + 2 * model.graph.link_count(i)
+          and result.1 == result.0 + model.graph.contents_size(i)
+          and @memory.bytes[result.0..result.1] == model.contents_of(i)
+      } else {
+        fails HeapError.dead
+      }
+    }
+  } by {
+    if @holds(model) and @can_read(model, @number(model, record)) {
+      record_is_whole(self, model, @number(model, record))
+    }
+  }
+
+  proof records_are_whole(self, record, 0)
   address = @address(record)
   start = @memory.contents_start(address)
   end = start + @memory.contents_size(address)
   if end > n { damaged() }
-  @memory.bytes[start..end]
+  (start, end)
 }
 
 // Where the record is now, in bytes from the start of the heap.
 pub fn RecordHeap.address<n>(self, record: Ref) -> Size fails HeapError {
+  claim if @accepts(record) { damaged never called }
+  claim if @is_stale(record) { fails :stale }
+  claim every model: Model {
+    i = @number(model, record)
+    if @holds(model) and i > 0 {
+      if @can_read(model, i) {
+        succeeds and result == @collector.place(model.graph, i)
+      } else {
+        fails :dead
+      }
+    }
+  }
+
   if record.generation != @generation { fail HeapError.stale }
   @collector.locate(@memory, record.address) else fail HeapError.dead
 }
 
 pub fn RecordHeap.link_count<n>(self, record: Ref) -> Size fails HeapError {
+  claim if @accepts(record) { damaged never called }
+  claim if @is_stale(record) { fails :stale }
+  claim every model: Model {
+    i = @number(model, record)
+    if @holds(model) and i > 0 {
+      if @can_read(model, i) {
+        succeeds and result == model.graph.link_count(i)
+      } else {
+        fails :dead
+      }
+    }
+  }
+
+  proof records_are_whole(self, record, 0)
   @memory.link_count(@address(record))
 }
 
 pub fn RecordHeap.link<n>(self, record: Ref, index: Int) -> Ref? fails HeapError {
+  claim if @accepts(record) { damaged never called }
+  claim if @is_stale(record) { fails :stale }
+  claim every model: Model {
+    i = @number(model, record)
+    if @holds(model) and i > 0 {
+      if not @can_read(model, i) {
+        fails :dead
+      } else if 0 <= index < model.graph.link_count(i) {
+        succeeds and @number(model, result) == model.graph.link(i, index)
+      } else {
+        fails :no_such_link
+      }
+    }
+  } by {
+    if @holds(model) and @can_read(model, @number(model, record)) {
+      link_is_true(self, model, @number(model, record), index)
+    }
+  }
+
+  proof records_are_whole(self, record, index)
   @read_link(@address(record), index)
 }
 
@@ -141,6 +259,24 @@ pub fn RecordHeap.set_link<n>(edit self, record: Ref, index: Int, target: Ref?) 
 }
 
 pub fn RecordHeap.root<n>(self, index: Int) -> Ref? fails HeapError {
+  claim if @is_sound() { damaged never called }
+  claim every model: Model {
+    if @holds(model) {
+      if 0 <= index < model.graph.link_count(0) {
+        succeeds and @number(model, result) == model.graph.link(0, index)
+      } else {
+        fails :no_such_link
+      }
+    }
+  } by {
+    roots_are_whole(self, model)
+    link_is_true(self, model, 0, index)
+  }
+
+  // It never walks the marker's path. At worst, it searches the sorted table by halves.
+  claim if @is_sound() { cost.steps() <= 16 }
+
+  proof roots_are_at_hand(self, index)
   @read_link(layout.roots, index)
 }
 
@@ -204,6 +340,18 @@ fn RecordHeap.finish<n>(edit self, new_top: Address) -> Summary {
 fn out_of_generations() -> never { panic("the heap has been collected 2^63 times") }
 
 fn RecordHeap.read_link<n>(self, record: Address, index: Int) -> Ref? {
+  spec has_link = 0 <= index < half(@memory.bytes, record + 2) / 2
+  claim if @has_links_at(record, index) { damaged never called }
+  claim if not has_link {
+    fails HeapError.no_such_link
+  } else {
+    succeeds and if @has_links_at(record, index) { @is_link_at(record, index, result) }
+  }
+
+  claim if not has_link or @collector.is_at_hand(@memory.bytes, record + 4 + 2 * index) {
+    cost.steps() <= 16
+  }
+
   target = to_link(@collector.old_link(@memory, @slot(record, index)))
   if target == layout.no_record { none } else { Ref { address: target, generation: @generation } }
 }

@@ -1,6 +1,8 @@
 // What a heap holds, in the words that the claims use. None of this is compiled, and it calls none
 // of the real code.
 
+pub module
+
 part proofs/model
 
 // A record is known by its number, which is the order that it was made in. It keeps that number
@@ -12,6 +14,10 @@ pub spec data Graph { records: List<Record> }
 
 // contents[i] is the contents of record i.
 pub spec data Model { graph: Graph, contents: List<List<u8>> }
+
+pub spec fn Model.contents_of(self, i: Int) -> [u8] {
+  if 0 <= i < @contents.size { @contents[i] } else { [] }
+}
 
 pub spec fn Graph.count(self) -> Int { @records.size }
 

@@ -1,24 +1,71 @@
 // This file is only here for its proofs. Generic code is checked at the sizes that it's called
 // with, so it makes every call on the demo's heap, a typical one and the largest.
-import ./breaktable { RecordHeap }
+import ./breaktable { RecordHeap, Ref }
+import ./layout { damaged }
+import ./model { Model }
 
-pub fn use_demo_heap() { use_every_call<2048>() }
+// Any call that a user can make, with any arguments.
+pub type Call =
+  | new(Size)
+  | allocate(Size, Size)
+  | add(List<u8>, List<Ref?>)
+  | contents(Ref)
+  | address(Ref)
+  | link_count(Ref)
+  | link(Ref, Int)
+  | set_link(Ref, Int, Ref?)
+  | root(Int)
+  | set_root(Int, Ref?)
+  | start_collection
+  | step(Int)
+  | collect
+  | ask
 
-pub fn use_typical_heap() { use_every_call<4096>() }
+pub fn use_demo_heap(edit heap: RecordHeap<2048>, call: Call) { use_heap(edit heap, call) }
 
-pub fn use_largest_heap() { use_every_call<65536>() }
+pub fn use_typical_heap(edit heap: RecordHeap<4096>, call: Call) { use_heap(edit heap, call) }
 
-fn use_every_call<n>() {
+pub fn use_largest_heap(edit heap: RecordHeap<65536>, call: Call) { use_heap(edit heap, call) }
+
+fn use_heap<n>(edit heap: RecordHeap<n>, call: Call) {
   claim never allocates
   claim terminates
+  claim never panics except [damaged, breaktable.out_of_generations]
 
-  var heap = RecordHeap<n>.new(root_count: 1)
-  record = heap.allocate(1, link_count: 1)
-  heap.set_link(record, 0, heap.add("reading"))
-  heap.set_root(0, record)
-  heap.start_collection()
-  _ = heap.step()
-  _ = (heap.root(0), heap.link(record, 0), heap.link_count(record), heap.address(record))
-  _ = (heap.contents(record), heap.is_collecting(), heap.free_size())
-  _ = heap.collect()
+  match call {
+    :new(root_count) => if breaktable.record_size(0, root_count) <= n {
+      heap = RecordHeap<n>.new(root_count)
+    }
+    :allocate(size, link_count) => _ = heap.allocate(size, link_count)
+    :add(contents, links) => _ = heap.add(contents, links)
+    :contents(record) => _ = read_contents(heap, record)
+    :address(record) => _ = heap.address(record)
+    :link_count(record) => _ = heap.link_count(record)
+    :link(record, index) => _ = heap.link(record, index)
+    :set_link(record, index, target) => heap.set_link(record, index, target)
+    :root(index) => _ = heap.root(index)
+    :set_root(index, target) => heap.set_root(index, target)
+    :start_collection => heap.start_collection()
+    :step(count) => if count > 0 { _ = heap.step(count) }
+    :collect => _ = heap.collect()
+    :ask => _ = (heap.is_collecting(), heap.free_size())
+  }
+}
+
+// A read gives the record's true contents, or says that it's gone.
+fn read_contents<n>(heap: RecordHeap<n>, record: Ref) -> [u8] {
+  claim if heap.accepts(record) { damaged never called }
+  claim if heap.is_stale(record) { fails :stale }
+  claim every model: Model {
+    i = heap.number(model, record)
+    if heap.holds(model) and i > 0 {
+      if heap.can_read(model, i) {
+        succeeds and result == model.contents_of(i)
+      } else {
+        fails :dead
+      }
+    }
+  }
+
+  heap.contents(record)
 }

@@ -2,12 +2,13 @@
 //
 // Until the collection is over, callers name each record by the address that it had at the start.
 
-part proofs/collector
+part proofs/collector, proofs/reading
 
 import cost
 import ../model { Model }
 import ../stored
 import ../layout { Address, Memory, damaged }
+import ./break_table
 import ./correcting { Corrector }
 import ./marking { Marker }
 import ./sliding { Slider }
@@ -224,6 +225,27 @@ fn Collector.correct<n>(
 
 // Returns where a record is now, or none if it has been found to be dead.
 pub fn Collector.locate<n>(self, memory: Memory<n>, old_address: Address) -> Address? {
+  claim every model: Model {
+    i = model.graph.number_at(old_address)
+    if @holds(model, model.graph.top(), memory.bytes) and i >= 0 {
+      result == if @can_read(model.graph, i) { some(@place(model.graph, i)) } else { none }
+    }
+  }
+
+  claim if any model: Model {
+    @holds(model, model.graph.top(), memory.bytes) and model.graph.number_at(old_address) >= 0
+  } {
+    damaged never called
+  }
+
+  prove every model: Model {
+    if @holds(model, model.graph.top(), memory.bytes) and model.graph.number_at(old_address) >= 0 {
+      @table_has(model.graph, memory.bytes, old_address)
+    }
+  } by {
+    table_locates(self, model, model.graph.top(), memory.bytes, old_address)
+  }
+
   match self {
     :idle | :marking(_) => old_address
     :sliding(slider) => slider.locate(memory, old_address)
@@ -234,6 +256,11 @@ pub fn Collector.locate<n>(self, memory: Memory<n>, old_address: Address) -> Add
 
 // Given where a slot is now, returns the link that it had when the collection started.
 pub fn Collector.old_link<n>(self, memory: Memory<n>, slot: Address) -> Address {
+  spec found = @found_link(memory.bytes, slot)
+  claim if found >= 0 { result == found }
+  claim if found >= 0 { damaged never called }
+  claim if @is_at_hand(memory.bytes, slot) { cost.steps() <= 16 }
+
   match self {
     :idle | :sliding(_) | :sorting(_) => memory.load16(slot)
     :marking(marker) => marker.true_link(memory, slot)

@@ -1,0 +1,141 @@
+// Why a read is true in every phase.
+
+part of collector
+
+import ../../model { Graph }
+import ../../stored { half, is_readable, place }
+
+// The records whose old addresses are below this have been moved or dropped.
+pub spec fn Collector.passed(self, top: Int) -> Int {
+  match self {
+    :idle | :marking(_) => 0
+    :sliding(slider) => slider.passed()
+    :sorting(_) | :correcting(_) => top
+  }
+}
+
+// A dead record can be read until marking is over.
+pub spec fn Collector.can_read(self, graph: Graph, i: Int) -> Bool {
+  graph.is_live(i) or (graph.has(i) and self is :idle | :marking(_))
+}
+
+pub spec fn Collector.place(self, graph: Graph, i: Int) -> Int {
+  place(graph, @passed(graph.top()), i)
+}
+
+pub proof fn heap_is_readable(collector: Collector, model: Model, top: Int, bytes: [u8]) {
+  require collector.holds(model, top, bytes)
+  claim is_readable(model, collector.passed(top), bytes)
+
+  if collector is :marking(marker) {
+    marking.marker_can_read(model, 2 * bytes.size - steps_to_slide(top), marker, bytes)
+  }
+
+  if collector is :sliding(slider) {
+    sliding.slid_heap_is_readable(model, slider.passed(), slider.table, bytes)
+  }
+
+  if collector is :sorting(sorter) {
+    sliding.slid_heap_is_readable(model, top, sorter.table, bytes)
+  }
+
+  if collector is :correcting(corrector) { correcting.corrector_can_read(model, corrector, bytes) }
+}
+
+// Once sliding is over, the table says where every record is.
+spec fn Collector.finished_table(self) -> break_table.BreakTable? {
+  match self {
+    :idle | :marking(_) | :sliding(_) => none
+    :sorting(sorter) => sorter.table
+    :correcting(corrector) => corrector.table
+  }
+}
+
+spec fn Collector.table_has(self, graph: Graph, bytes: [u8], address: Int) -> Bool {
+  i = graph.number_at(address)
+  table = @finished_table() else return true
+  address < graph.top()
+    and table.can_locate(bytes, address)
+    and break_table.located(table.entries(bytes), address, table.start)
+      == if graph.is_live(i) { some(graph.new_address(i)) } else { none }
+}
+
+proof fn table_locates(collector: Collector, model: Model, top: Int, bytes: [u8], address: Int) {
+  spec graph = model.graph
+  spec i = graph.number_at(address)
+
+  require collector.holds(model, top, bytes), i >= 0
+
+  claim collector.table_has(graph, bytes, address)
+
+  if collector is :sorting(sorter) {
+    sliding.passed_record_is_located(model, top, sorter.table, bytes, address)
+  }
+
+  if collector is :correcting(corrector) {
+    correcting.corrector_can_read(model, corrector, bytes)
+    prove stored.fits(graph, bytes)
+    break_table.record_is_located(
+      corrector.table.entries(bytes),
+      graph,
+      top,
+      corrector.table.start,
+      i,
+    )
+  }
+}
+
+// What `old_link` returns, or -1 if it would find the heap damaged.
+pub spec fn Collector.found_link(self, bytes: [u8], slot: Int) -> Int {
+  opaque
+  match self {
+    :idle | :sliding(_) | :sorting(_) => if 0 <= slot <= bytes.size - 2 {
+      half(bytes, slot)
+    } else {
+      -1
+    }
+    :marking(marker) => marker.found_link(bytes, slot)
+    :correcting(corrector) => corrector.found_link(bytes, slot)
+  }
+}
+
+// Reading this slot needs no walk along the marker's path.
+pub spec fn Collector.is_at_hand(self, bytes: [u8], slot: Int) -> Bool {
+  self is not :marking(_) or half(bytes, slot) == 1 or half(bytes, slot) % 2 == 0
+}
+
+pub proof fn link_is_found(
+  collector: Collector,
+  model: Model,
+  top: Int,
+  bytes: [u8],
+  i: Int,
+  k: Int,
+) {
+  spec graph = model.graph
+  spec slot = collector.place(graph, i) + 4 + 2 * k
+
+  require collector.holds(model, top, bytes),
+    collector.can_read(graph, i),
+    0 <= k < graph.link_count(i)
+
+  claim collector.found_link(bytes, slot) == graph.address(graph.link(i, k))
+  claim if i == 0 { collector.is_at_hand(bytes, slot) }
+
+  heap_is_readable(collector, model, top, bytes)
+  prove stored.fits(graph, bytes) and slot + 2 <= bytes.size
+  if collector is :idle { prove stored.is_at_rest(graph, bytes) }
+  if collector is :marking(marker) {
+    marking.marker_can_read(model, 2 * bytes.size - steps_to_slide(top), marker, bytes)
+  }
+
+  if collector is :sliding(slider) {
+    sliding.slid_heap_is_readable(model, slider.passed(), slider.table, bytes)
+  }
+
+  if collector is :sorting(sorter) {
+    sliding.slid_heap_is_readable(model, top, sorter.table, bytes)
+  }
+
+  if collector is :correcting(corrector) { correcting.corrector_can_read(model, corrector, bytes) }
+}
