@@ -71,6 +71,29 @@ pub spec fn RecordHeap.holds<n>(self, model: Model) -> Bool {
   @collector.holds(model, @top, @memory.bytes)
 }
 
+// The heap holds this model, and any collection that's under way will end within this many steps.
+pub spec fn RecordHeap.ends_within<n>(self, model: Model, steps: Int) -> Bool {
+  claim if steps == most_steps_per_byte * n { result == @holds(model) }
+
+  @collector.ends_within(model, @top, @memory.bytes, steps)
+}
+
+// Since it was `earlier`, the heap has dropped just the dead records of the model that it held, and
+// packed the rest. Their sizes have been added to the free area, and every earlier Ref is stale.
+pub spec fn RecordHeap.has_collected<n>(
+  self,
+  earlier: RecordHeap<n>,
+  model: Model,
+  summary: Summary,
+) -> Bool {
+  @holds(model.collected())
+    and not @is_collecting()
+    and @generation == earlier.generation + 1
+    and summary.recovered == model.graph.dead_size()
+    and summary.free_start == model.graph.collected().top()
+    and summary.free_start + summary.free_size == n
+}
+
 pub spec fn RecordHeap.is_stale<n>(self, target: Ref?) -> Bool {
   target is some(record) and record.generation != @generation
 }
@@ -206,6 +229,21 @@ pub fn RecordHeap.address<n>(self, record: Ref) -> Size fails HeapError {
     }
   }
 
+  // A record is at its old address until it's at its new one. Below the first hole, it never moves.
+  claim every model: Model {
+    i = @number(model, record)
+    if @holds(model) and i > 0 and succeeds {
+      result == model.graph.address(i)
+        or (@is_collecting()
+          and not model.graph.is_below_first_hole(i)
+          and result == model.graph.new_address(i))
+    }
+  } by {
+    if model.graph.is_below_first_hole(@number(model, record)) {
+      models.nothing_moves_below_first_hole(model.graph, @number(model, record))
+    }
+  }
+
   if record.generation != @generation { fail HeapError.stale }
   @collector.locate(@memory, record.address) else fail HeapError.dead
 }
@@ -289,7 +327,10 @@ pub fn RecordHeap.set_root<n>(edit self, index: Int, target: Ref?) fails HeapErr
 // Drops every record that the roots don't lead to, and packs the rest. If a collection is already
 // under way, this finishes that one.
 pub fn RecordHeap.collect<n>(edit self) -> Summary {
-  claim terminates
+  claim if (old self).is_sound() { damaged never called }
+  claim every model: Model {
+    if (old self).holds(model) { @has_collected(old self, model, result) }
+  }
 
   @start_collection()
   :finished(summary) = @step(most_steps_per_byte * n) else damaged()
@@ -298,6 +339,12 @@ pub fn RecordHeap.collect<n>(edit self) -> Summary {
 
 // Starts a collection for `step` to carry out, unless one is already under way.
 pub fn RecordHeap.start_collection<n>(edit self) {
+  claim @is_collecting() and @generation == old @generation
+  claim if (old self).is_sound() { damaged never called }
+  claim every model: Model {
+    if (old self).holds(model) { @holds(model) }
+  }
+
   if not @is_collecting() { @collector = collector.start(edit @memory) }
 }
 
@@ -324,8 +371,33 @@ pub fn RecordHeap.step<n>(edit self, count: Int = 1) -> Progress {
       and summary.free_start + summary.free_size == n
   }
 
+  claim if (old self).is_sound() { damaged never called }
+  claim (result is :idle) == not (old self).is_collecting()
+    and (result is :paused) == @is_collecting()
+  claim every model: Model {
+    if (old self).holds(model) {
+      if result is :finished(summary) {
+        @has_collected(old self, model, summary)
+      } else {
+        @holds(model) and @generation == old @generation
+      }
+    }
+  } by {
+    models.dead_size_is_recovered(model.graph)
+  }
+
+  // Each step brings the end closer, and `ends_within` needs at least one step to be left.
+  claim every model: Model {
+    every steps: Size {
+      if (old self).ends_within(model, steps) and result is :paused {
+        steps > count and @ends_within(model, steps - count)
+      }
+    }
+  }
+
   if not @is_collecting() { return :idle }
   new_top = @collector.advance(edit @memory, @top, count) else return :paused
+  proof top_only_falls(old self, @memory.bytes, new_top)
   :finished(@finish(new_top))
 }
 

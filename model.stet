@@ -206,3 +206,13 @@ pub spec fn Graph.collected(self) -> Graph {
       .map(i => Record { ..@records[i], is_dropped: not @is_live(i) }),
   }
 }
+
+// The sizes of the records that a collection drops.
+pub spec fn Graph.dead_size(self) -> Int {
+  range_list(0, @count()).sum(i => if @is_live(i) { 0 } else { @size(i) })
+}
+
+// No record at or below this one is dead.
+pub spec fn Graph.is_below_first_hole(self, i: Int) -> Bool {
+  i >= 0 and every j in 0..=i { @is_live(j) or not @has(j) }
+}

@@ -115,3 +115,14 @@ proof fn roots_are_at_hand<n>(heap: RecordHeap<n>, index: Int) {
     link_is_true(heap, model, 0, index)
   }
 }
+
+proof fn top_only_falls<n>(heap: RecordHeap<n>, bytes: [u8], new_top: Int) {
+  require heap.collector.ends_with(bytes, new_top, heap.memory.bytes, heap.top)
+  claim every model: Model {
+    if heap.holds(model) {
+      collector.is_collected(model, bytes, new_top) and new_top <= heap.top
+    }
+  } by {
+    models.dead_size_is_recovered(model.graph)
+  }
+}

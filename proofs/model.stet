@@ -141,3 +141,26 @@ pub proof fn collected_keeps_live_records(graph: Graph) {
 
   claim collected.is_valid() by { roots_are_live(graph) }
 }
+
+proof fn shift_is_dead_size(graph: Graph, count: Int) {
+  require count >= 0
+  claim graph.address(count) - graph.new_address(count)
+    == range_list(0, count).sum(i => if graph.is_live(i) { 0 } else { graph.size(i) })
+}
+
+pub proof fn dead_size_is_recovered(graph: Graph) {
+  claim graph.top() - graph.collected().top() == graph.dead_size() and graph.dead_size() >= 0
+
+  collected_address(graph, graph.count())
+  shift_is_dead_size(graph, graph.count())
+}
+
+pub proof fn nothing_moves_below_first_hole(graph: Graph, i: Int) {
+  require graph.is_below_first_hole(i)
+  decreases i
+  claim graph.new_address(i) == graph.address(i)
+    and graph.collected().address(i) == graph.address(i)
+
+  collected_address(graph, i)
+  if i > 0 { nothing_moves_below_first_hole(graph, i - 1) }
+}

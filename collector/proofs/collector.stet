@@ -68,7 +68,7 @@ pub spec fn Collector.follows(
   }
 }
 
-proof fn stays_sound(
+pub proof fn stays_sound(
   later: Collector,
   bytes: [u8],
   earlier: Collector,
@@ -83,6 +83,9 @@ proof fn stays_sound(
 
   about later.follows(bytes, earlier, before, top, taken)
   claim if earlier.is_sound(top, before) { later.is_sound(top, bytes) }
+  claim every model: Model {
+    if earlier.holds(model, top, before) { later.holds(model, top, bytes) }
+  }
 
   prove every model: Model {
     if earlier.holds(model, top, before) { later.holds(model, top, bytes) }
