@@ -78,6 +78,21 @@ pub spec fn RecordHeap.ends_within<n>(self, model: Model, steps: Int) -> Bool {
   @collector.ends_within(model, @top, @memory.bytes, steps)
 }
 
+// The heap held `model` when it was `earlier`, and now holds `changed`. Every Ref still names the
+// same record.
+pub spec fn RecordHeap.has_become<n>(
+  self,
+  earlier: RecordHeap<n>,
+  model: Model,
+  changed: Model,
+) -> Bool {
+  @holds(changed) and @generation == earlier.generation and every i in 0..model.graph.count() {
+    if model.graph.has(i) {
+      changed.graph.has(i) and changed.graph.address(i) == model.graph.address(i)
+    }
+  }
+}
+
 // Since it was `earlier`, the heap has dropped just the dead records of the model that it held, and
 // packed the rest. Their sizes have been added to the free area, and every earlier Ref is stale.
 pub spec fn RecordHeap.has_collected<n>(

@@ -10,6 +10,7 @@ pub type Call =
   | allocate(Size, Size)
   | add(List<u8>, List<Ref?>)
   | contents(Ref)
+  | write_contents(Ref, List<u8>)
   | address(Ref)
   | link_count(Ref)
   | link(Ref, Int)
@@ -39,6 +40,7 @@ fn use_heap<n>(edit heap: RecordHeap<n>, call: Call) {
     :allocate(size, link_count) => _ = heap.allocate(size, link_count)
     :add(contents, links) => _ = heap.add(contents, links)
     :contents(record) => _ = read_contents(heap, record)
+    :write_contents(record, contents) => write_contents(edit heap, record, contents)
     :address(record) => _ = heap.address(record)
     :link_count(record) => _ = heap.link_count(record)
     :link(record, index) => _ = heap.link(record, index)
@@ -69,3 +71,36 @@ fn read_contents<n>(heap: RecordHeap<n>, record: Ref) -> [u8] {
 
   heap.contents(record)
 }
+
+// A write in place changes just that record's contents, and doesn't hold up a collection.
+fn write_contents<n>(edit heap: RecordHeap<n>, record: Ref, contents: [u8]) {
+  claim every model: Model {
+    i = (old heap).number(model, record)
+    if (old heap).holds(model) and i > 0 and succeeds {
+      heap.has_become(old heap, model, model.with_contents(i, contents))
+    }
+  } by {
+    breaktable.rewrite_changes_one_record(old heap, heap, record, contents, model, 0)
+  }
+
+  claim every model: Model {
+    every steps: Size {
+      i = (old heap).number(model, record)
+      if (old heap).holds(model) and (old heap).ends_within(model, steps) and i > 0 and succeeds {
+        heap.ends_within(model.with_contents(i, contents), steps)
+      }
+    }
+  } by {
+    breaktable.rewrite_changes_one_record(old heap, heap, record, contents, model, steps)
+  }
+
+  edit space = heap.contents(record)
+  if space.size != contents.size { fail WrongSize {} }
+  space.copy_from(contents)
+  prove every model: Model {
+    i = (old heap).number(model, record)
+    if (old heap).holds(model) and i > 0 { heap.is_rewrite_of(old heap, model, i, contents) }
+  }
+}
+
+pub type WrongSize {}

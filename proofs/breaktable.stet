@@ -126,3 +126,56 @@ proof fn top_only_falls<n>(heap: RecordHeap<n>, bytes: [u8], new_top: Int) {
     models.dead_size_is_recovered(model.graph)
   }
 }
+
+// The heap is `earlier`, with these bytes written over the contents of record i.
+pub spec fn RecordHeap.is_rewrite_of<n>(
+  self,
+  earlier: RecordHeap<n>,
+  model: Model,
+  i: Int,
+  contents: [u8],
+) -> Bool {
+  start = earlier.collector.place(model.graph, i) + 4 + 2 * model.graph.link_count(i)
+  earlier.can_read(model, i)
+    and contents.size == model.graph.contents_size(i)
+    and @top == earlier.top
+    and @generation == earlier.generation
+    and @collector == earlier.collector
+    and stored.differ_within(earlier.memory.bytes, @memory.bytes, start, start + contents.size)
+    and every k in 0..contents.size { byte(@memory.bytes, start + k) == contents[k] }
+}
+
+pub proof fn rewrite_changes_one_record<n>(
+  earlier: RecordHeap<n>,
+  heap: RecordHeap<n>,
+  record: Ref,
+  contents: [u8],
+  model: Model,
+  steps: Int,
+) {
+  spec i = earlier.number(model, record)
+
+  require heap.is_rewrite_of(earlier, model, i, contents), earlier.holds(model), i > 0
+
+  claim heap.has_become(earlier, model, model.with_contents(i, contents))
+  claim if earlier.ends_within(model, steps) {
+    heap.ends_within(model.with_contents(i, contents), steps)
+  }
+
+  spec (before, after) = (earlier.memory.bytes, heap.memory.bytes)
+  collector.contents_can_change(
+    earlier.collector,
+    model,
+    earlier.top,
+    2 * n,
+    i,
+    before,
+    after,
+    contents,
+  )
+  if earlier.ends_within(model, steps) {
+    collector.contents_can_change(
+      earlier.collector, model, earlier.top, steps, i, before, after, contents,
+    )
+  }
+}

@@ -139,3 +139,23 @@ pub proof fn word_is_moved(before: [u8], after: [u8], from: Int, to: Int, size: 
   about is_moved(before, after, from, to, size), word_at(after, at)
   claim word_at(after, at) == word_at(before, at - to + from)
 }
+
+// New contents in one record leave every header and link alone.
+pub proof fn rewrite_is_apart(
+  graph: Graph,
+  passed: Int,
+  i: Int,
+  before: [u8],
+  after: [u8],
+  contents: [u8],
+  j: Int,
+) {
+  spec at = place(graph, passed, j)
+
+  require is_rewritten(graph, passed, i, before, after, contents), is_kept(graph, passed, j)
+
+  claim half(after, at) == half(before, at) and half(after, at + 2) == half(before, at + 2)
+  claim every k in 0..graph.link_count(j) {
+    half(after, at + 4 + 2 * k) == half(before, at + 4 + 2 * k)
+  }
+}

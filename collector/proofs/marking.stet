@@ -725,3 +725,32 @@ pub proof fn marker_has_steps(model: Model, steps: Int, marker: Marker, bytes: [
 
   marker_can_step(model, steps, marker, bytes)
 }
+
+pub proof fn marker_allows_rewrite(
+  model: Model,
+  steps: Int,
+  marker: Marker,
+  i: Int,
+  before: [u8],
+  after: [u8],
+  contents: [u8],
+) {
+  spec graph = model.graph
+  spec edited = model.with_contents(i, contents)
+
+  require marker.holds(model, before, steps),
+    stored.is_rewritten(graph, 0, i, before, after, contents)
+
+  claim marker.holds(edited, after, steps)
+
+  prove every trail: Trail {
+    if marker.is_on(trail, model, before) { marker.is_on(trail, edited, after) }
+  } by {
+    prove has_contents(model, 0, before)
+      and trail.has_headers(graph, before)
+      and trail.has_links(graph, before)
+    stored.contents_are_rewritten(model, 0, i, before, after, contents)
+    prove trail.has_headers(graph, after)
+    prove trail.has_links(graph, after)
+  }
+}

@@ -139,3 +139,52 @@ pub proof fn link_is_found(
 
   if collector is :correcting(corrector) { correcting.corrector_can_read(model, corrector, bytes) }
 }
+
+// A record's contents can be changed in any phase.
+pub proof fn contents_can_change(
+  collector: Collector,
+  model: Model,
+  top: Int,
+  steps: Int,
+  i: Int,
+  before: [u8],
+  after: [u8],
+  contents: [u8],
+) {
+  require collector.ends_within(model, top, before, steps)
+  require stored.is_rewritten(model.graph, collector.passed(top), i, before, after, contents)
+  claim collector.ends_within(model.with_contents(i, contents), top, after, steps)
+
+  if collector is :idle { stored.holds_rewritten(model, i, before, after, contents) }
+  if collector is :marking(marker) {
+    marking.marker_allows_rewrite(
+      model,
+      steps - steps_to_slide(top),
+      marker,
+      i,
+      before,
+      after,
+      contents,
+    )
+  }
+
+  if collector is :sliding(slider) {
+    sliding.slid_heap_allows_rewrite(
+      model,
+      slider.passed(),
+      slider.table,
+      i,
+      before,
+      after,
+      contents,
+    )
+  }
+
+  if collector is :sorting(sorter) {
+    sliding.slid_heap_allows_rewrite(model, top, sorter.table, i, before, after, contents)
+  }
+
+  if collector is :correcting(corrector) {
+    correcting.corrector_allows_rewrite(model, corrector, i, before, after, contents)
+  }
+}

@@ -290,3 +290,41 @@ pub proof fn table_is_reordered(model: Model, table: BreakTable, before: [u8], a
     prove is_in_place(graph, graph.top(), before, i)
   }
 }
+
+pub proof fn slid_heap_allows_rewrite(
+  model: Model,
+  passed: Int,
+  table: BreakTable,
+  i: Int,
+  before: [u8],
+  after: [u8],
+  contents: [u8],
+) {
+  spec graph = model.graph
+  spec start = place(graph, passed, i) + 4 + 2 * graph.link_count(i)
+
+  require is_slid(model, passed, table, before),
+    stored.is_rewritten(graph, passed, i, before, after, contents)
+
+  claim is_slid(model.with_contents(i, contents), passed, table, after)
+    and table.entries(after) == table.entries(before)
+
+  prove table.holds(graph, passed, before)
+    and is_boundary(graph, passed, table.start)
+    and has_contents(model, passed, before)
+  break_table.entries_are_kept(
+    before,
+    after,
+    start,
+    start + contents.size,
+    table.start,
+    table.count(),
+  )
+  stored.contents_are_rewritten(model, passed, i, before, after, contents)
+  prove every j in 0..graph.count() {
+    if is_kept(graph, passed, j) { is_in_place(graph, passed, after, j) }
+  } by {
+    prove is_in_place(graph, passed, before, j)
+    stored.rewrite_is_apart(graph, passed, i, before, after, contents, j)
+  }
+}
