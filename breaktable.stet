@@ -150,20 +150,41 @@ pub fn record_size(contents_size: Size, link_count: Size = 0) -> Int {
 pub fn RecordHeap.new<n>(root_count: Size) -> RecordHeap<n> {
   require n <= layout.max_heap_size, n % layout.word_size == 0
   require record_size(0, root_count) <= n
+  claim result.holds(models.with_roots(root_count)) and not result.is_collecting()
+  claim damaged never called
 
   var heap = RecordHeap<n> { memory: Memory { bytes: [0; n] }, top: record_size(0, root_count) }
+  spec zeros = heap.memory.bytes
   heap.memory.write_blank(layout.roots, 0, u16(root_count))
+  proof stored.blank_is_added(models.empty(), zeros, heap.memory.bytes, 0, root_count)
   heap
 }
 
 // The size of the free area, which runs from the last record to the end of the heap.
-pub fn RecordHeap.free_size<n>(self) -> Size { n - @top }
+pub fn RecordHeap.free_size<n>(self) -> Size {
+  claim every model: Model {
+    if @holds(model) { result == n - model.graph.top() }
+  }
+
+  n - @top
+}
 
 // Makes a record whose contents are zeros, for filling in place, and whose links lead nowhere.
 pub fn RecordHeap.allocate<n>(edit self, size: Size, link_count: Size = 0) -> Ref fails HeapError {
   claim fails
     == ((old self).is_collecting() or record_size(size, link_count) > (old self).free_size())
   claim if fails { self == old self } else { @top == old @top + record_size(size, link_count) }
+  claim damaged never called
+  claim every model: Model {
+    grown = model.with_blank(size, link_count)
+    if (old self).holds(model) and succeeds {
+      @has_become(old self, model, grown) and @number(grown, result) == model.graph.count()
+    }
+  } by {
+    if (old self).holds(model) and succeeds {
+      blank_is_added(old self, self, model, size, link_count)
+    }
+  }
 
   if @is_collecting() { fail HeapError.collecting }
   needed = record_size(size, link_count)
@@ -307,6 +328,22 @@ pub fn RecordHeap.link<n>(self, record: Ref, index: Int) -> Ref? fails HeapError
 
 pub fn RecordHeap.set_link<n>(edit self, record: Ref, index: Int, target: Ref?) fails HeapError {
   claim if fails { self == old self }
+  claim if any model: Model {
+    (old self).holds(model) and (old self).knows(model, record) and (old self).knows(model, target)
+  } {
+    damaged never called
+  }
+
+  claim if (old self).is_stale(record) { fails HeapError.stale }
+  claim if (old self).is_stale(target) { fails }
+  claim every model: Model {
+    i = (old self).number(model, record)
+    j = (old self).number(model, target)
+    if (old self).holds(model) and i > 0 and j >= 0 {
+      succeeds == (not (old self).is_collecting() and 0 <= index < model.graph.link_count(i))
+        and if succeeds { @has_become(old self, model, model.with_link(i, index, j)) }
+    }
+  }
 
   @write_link(@address(record), index, target)
 }
@@ -335,7 +372,17 @@ pub fn RecordHeap.root<n>(self, index: Int) -> Ref? fails HeapError {
 
 pub fn RecordHeap.set_root<n>(edit self, index: Int, target: Ref?) fails HeapError {
   claim if fails { self == old self }
+  claim if (old self).accepts(target) { damaged never called }
+  claim if (old self).is_stale(target) { fails }
+  claim every model: Model {
+    j = (old self).number(model, target)
+    if (old self).holds(model) and j >= 0 {
+      succeeds == (not (old self).is_collecting() and 0 <= index < model.graph.link_count(0))
+        and if succeeds { @has_become(old self, model, model.with_link(0, index, j)) }
+    }
+  }
 
+  proof roots_are_at_zero(self)
   @write_link(layout.roots, index, target)
 }
 
@@ -444,6 +491,41 @@ fn RecordHeap.read_link<n>(self, record: Address, index: Int) -> Ref? {
 }
 
 fn RecordHeap.write_link<n>(edit self, record: Address, index: Int, target: Ref?) {
+  claim if fails { self == old self }
+  claim if (old self).is_collecting() { fails HeapError.collecting }
+  claim if (old self).is_collecting() or any model: Model {
+    (old self).holds(model)
+      and model.graph.number_at(record) >= 0
+      and (old self).knows(model, target)
+  } {
+    damaged never called
+  }
+
+  claim if (old self).is_stale(target) { fails }
+  claim every model: Model {
+    i = model.graph.number_at(record)
+    j = (old self).number(model, target)
+    if (old self).holds(model) and i >= 0 and j >= 0 {
+      succeeds == (not (old self).is_collecting() and 0 <= index < model.graph.link_count(i))
+        and if succeeds { @has_become(old self, model, model.with_link(i, index, j)) }
+    }
+  } by {
+    if succeeds
+        and (old self).holds(model)
+        and model.graph.number_at(record) >= 0
+        and (old self).number(model, target) >= 0 {
+      link_is_written(
+        old self,
+        self,
+        model,
+        model.graph.number_at(record),
+        index,
+        (old self).number(model, target),
+      )
+    }
+  }
+
+  proof resting_records_are_whole(self, record)
   if @is_collecting() { fail HeapError.collecting }
   slot = @slot(record, index)
   link = @link_to(target)
@@ -451,6 +533,17 @@ fn RecordHeap.write_link<n>(edit self, record: Address, index: Int, target: Ref?
 }
 
 fn RecordHeap.link_to<n>(self, target: Ref?) -> u16 {
+  claim if @accepts(target) { damaged never called }
+  claim if @is_stale(target) { fails HeapError.stale }
+  claim every model: Model {
+    j = @number(model, target)
+    if @holds(model) and not @is_collecting() and j >= 0 {
+      succeeds and model.graph.has(j) and result == model.graph.address(j)
+    }
+  }
+
+  proof roots_are_at_zero(self)
+  proof if target is some(record) { records_are_whole(self, record, 0) }
   if target is some(record) { to_link(@address(record)) } else { layout.no_record }
 }
 

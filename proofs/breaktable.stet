@@ -179,3 +179,86 @@ pub proof fn rewrite_changes_one_record<n>(
     )
   }
 }
+
+proof fn resting_heap_holds<n>(heap: RecordHeap<n>, model: Model) {
+  require not heap.is_collecting()
+  claim heap.holds(model)
+    == (stored.holds(model, heap.memory.bytes) and heap.top == model.graph.top())
+}
+
+proof fn blank_is_added<n>(
+  earlier: RecordHeap<n>,
+  heap: RecordHeap<n>,
+  model: Model,
+  size: Size,
+  link_count: Size,
+) {
+  spec grown = model.with_blank(size, link_count)
+  spec (before, after) = (earlier.memory.bytes, heap.memory.bytes)
+
+  require earlier.holds(model),
+    not earlier.is_collecting(),
+    not heap.is_collecting(),
+    heap.generation == earlier.generation
+  require heap.top == earlier.top + (4 + 2 * link_count + size + 3) / 4 * 4
+  require stored.differ_within(before, after, earlier.top, heap.top),
+    stored.is_blank(after, earlier.top, size, link_count)
+
+  claim heap.has_become(earlier, model, grown)
+    and grown.graph.number_at(earlier.top) == model.graph.count() > 0
+
+  resting_heap_holds(earlier, model)
+  stored.blank_is_added(model, before, after, size, link_count)
+  models.with_record_adds_one(model.graph, size, models.no_links(link_count))
+  resting_heap_holds(heap, grown)
+}
+
+// What `write_link` does, when it succeeds.
+proof fn link_is_written<n>(
+  earlier: RecordHeap<n>,
+  heap: RecordHeap<n>,
+  model: Model,
+  i: Int,
+  index: Int,
+  target: Int,
+) {
+  spec graph = model.graph
+
+  require earlier.holds(model), not earlier.is_collecting(), not heap.is_collecting()
+  require heap.generation == earlier.generation, heap.top == earlier.top
+  require 0 <= index < graph.link_count(i), graph.has(target)
+  require heap.memory.bytes == stored.with_half(
+    earlier.memory.bytes,
+    graph.address(i) + 4 + 2 * index,
+    graph.address(target),
+  )
+
+  claim heap.has_become(earlier, model, model.with_link(i, index, target))
+
+  resting_heap_holds(earlier, model)
+  prove stored.fits(graph, earlier.memory.bytes)
+  stored.link_is_set(model, earlier.memory.bytes, heap.memory.bytes, i, index, target)
+  models.with_link_changes_one_link(graph, i, index, target)
+  resting_heap_holds(heap, model.with_link(i, index, target))
+}
+
+// Between collections, every record is whole at its address.
+proof fn resting_records_are_whole<n>(heap: RecordHeap<n>, record: Int) {
+  claim every model: Model {
+    i = model.graph.number_at(record)
+    if heap.holds(model) and not heap.is_collecting() and i >= 0 {
+      record + model.graph.size(i) <= n
+        and half(heap.memory.bytes, record + 2) / 2 == model.graph.link_count(i)
+    }
+  } by {
+    record_is_whole(heap, model, model.graph.number_at(record))
+  }
+}
+
+proof fn roots_are_at_zero<n>(heap: RecordHeap<n>) {
+  claim every model: Model {
+    if heap.holds(model) { model.graph.number_at(0) == 0 and model.graph.top() <= n }
+  } by {
+    roots_are_whole(heap, model)
+  }
+}
