@@ -121,6 +121,15 @@ pub spec fn RecordHeap.number<n>(self, model: Model, target: Ref?) -> Int {
   if @is_stale(record) or i <= 0 { -1 } else { i }
 }
 
+pub spec fn RecordHeap.numbers<n>(self, model: Model, links: [Ref?]) -> [Int] {
+  links.map(target => @number(model, target))
+}
+
+// The heap holds this model, and each of these Refs names one of its records or is none.
+pub spec fn RecordHeap.has_all<n>(self, model: Model, links: [Ref?]) -> Bool {
+  @holds(model) and every target in links { @number(model, target) >= 0 }
+}
+
 pub spec fn RecordHeap.is_sound<n>(self) -> Bool {
   any model: Model { @holds(model) }
 }
@@ -199,15 +208,70 @@ pub fn RecordHeap.allocate<n>(edit self, size: Size, link_count: Size = 0) -> Re
 // Makes a record with a copy of these contents, and with these links.
 pub fn RecordHeap.add<n>(edit self, contents: [u8], links: [Ref?] = []) -> Ref fails HeapError {
   claim if fails { self == old self }
+  spec earlier = old self
+  spec is_safe = any model: Model {
+    earlier.holds(model) and every target in links { earlier.knows(model, target) }
+  }
+
+  claim if is_safe { damaged never called }
+  claim if any target in links { earlier.is_stale(target) } { fails }
+  claim every model: Model {
+    grown = model.with_record(contents, earlier.numbers(model, links))
+    if earlier.has_all(model, links) {
+      succeeds
+          == (not earlier.is_collecting()
+            and record_size(contents.size, links.size) <= earlier.free_size())
+        and if succeeds {
+          @has_become(earlier, model, grown) and @number(grown, result) == model.graph.count()
+        }
+    }
+  } by {
+    if succeeds and earlier.has_all(model, links) {
+      record_is_added(earlier, self, model, result, contents, links)
+    }
+  }
 
   // Nothing may fail once the record is made.
-  for target in links { _ = @link_to(target) }
+  for index, target in links {
+    invariant every checked in links[..index] { not @is_stale(checked) }
+    invariant if is_safe { damaged never called }
+
+    _ = @link_to(target)
+  }
 
   record = @allocate(contents.size, links.size)
-  edit space = @contents(record)
-  if space.size != contents.size { damaged() }
-  space.copy_from(contents)
-  for index, target in links { @write_link(record.address, index, target) }
+  spec blank = self
+  proof blank_is_ready(earlier, contents.size, links.size)
+  (start, end) = @find_contents(record)
+  if end - start != contents.size { damaged() }
+  @memory.bytes[start..end].copy_from(contents)
+  prove every model: Model {
+    if earlier.holds(model) { @is_adding(earlier, model, record, contents, links, 0) }
+  } by {
+    contents_are_added(earlier, blank, self, model, record, contents, links)
+  }
+
+  for index, target in links {
+    invariant not @is_collecting() and @generation == earlier.generation
+    invariant if is_safe { damaged never called }
+    invariant every model: Model {
+      if earlier.has_all(model, links) {
+        @is_adding(earlier, model, record, contents, links, index)
+      }
+    }
+
+    spec between = self
+    proof next_links_are_ready(earlier, self, record, contents, links, index)
+    @write_link(record.address, index, target)
+    prove every model: Model {
+      if earlier.has_all(model, links) {
+        @is_adding(earlier, model, record, contents, links, index + 1)
+      }
+    } by {
+      next_link_is_added(earlier, between, self, model, record, contents, links, index)
+    }
+  }
+
   record
 }
 

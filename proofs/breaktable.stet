@@ -262,3 +262,143 @@ proof fn roots_are_at_zero<n>(heap: RecordHeap<n>) {
     roots_are_whole(heap, model)
   }
 }
+
+// The numbers of the first `done` links, followed by empty ones.
+spec fn RecordHeap.numbers_so_far<n>(self, model: Model, links: [Ref?], done: Int) -> [Int] {
+  opaque
+
+  claim result.size == links.size
+  claim every k in 0..links.size {
+    result[k] == if k < done { @number(model, links[k]) } else { 0 }
+  }
+
+  range_list(0, links.size).map(k => if k < done { @number(model, links[k]) } else { 0 })
+}
+
+// `add` has made its record, and has set this many of its links.
+spec fn RecordHeap.is_adding<n>(
+  self,
+  earlier: RecordHeap<n>,
+  model: Model,
+  record: Ref,
+  contents: [u8],
+  links: [Ref?],
+  done: Int,
+) -> Bool {
+  opaque
+  grown = model.with_record(contents, earlier.numbers_so_far(model, links, done))
+  @has_become(earlier, model, grown) and @number(grown, record) == model.graph.count()
+}
+
+proof fn contents_are_added<n>(
+  earlier: RecordHeap<n>,
+  blank: RecordHeap<n>,
+  heap: RecordHeap<n>,
+  model: Model,
+  record: Ref,
+  contents: [u8],
+  links: [Ref?],
+) {
+  require contents.size <= n, links.size <= n
+
+  spec grown = model.with_blank(contents.size, links.size)
+
+  require earlier.holds(model),
+    blank.has_become(earlier, model, grown),
+    blank.number(grown, record) == model.graph.count() > 0
+  require heap.is_rewrite_of(blank, grown, model.graph.count(), contents)
+
+  claim heap.is_adding(earlier, model, record, contents, links, 0)
+
+  collector.heap_is_readable(earlier.collector, model, earlier.top, earlier.memory.bytes)
+  prove stored.has_contents(model, earlier.collector.passed(earlier.top), earlier.memory.bytes)
+  rewrite_changes_one_record(blank, heap, record, contents, grown, 0)
+  models.blank_is_filled(model, contents, links.size)
+  prove earlier.numbers_so_far(model, links, 0) == models.no_links(links.size)
+}
+
+// The next link's target is still the record that it was, and the new record has room for it.
+proof fn next_links_are_ready<n>(
+  earlier: RecordHeap<n>,
+  heap: RecordHeap<n>,
+  record: Ref,
+  contents: [u8],
+  links: [Ref?],
+  done: Int,
+) {
+  require 0 <= done < links.size
+  claim every model: Model {
+    grown = model.with_record(contents, earlier.numbers_so_far(model, links, done))
+    if earlier.has_all(model, links)
+        and heap.is_adding(earlier, model, record, contents, links, done) {
+      heap.holds(grown)
+        and grown.graph.number_at(record.address) == model.graph.count()
+        and heap.number(grown, links[done]) == earlier.number(model, links[done]) >= 0
+        and grown.graph.link_count(model.graph.count()) == links.size
+    }
+  } by {
+    models.with_record_adds_one(
+      model.graph,
+      contents.size,
+      earlier.numbers_so_far(model, links, done),
+    )
+  }
+}
+
+proof fn blank_is_ready<n>(earlier: RecordHeap<n>, size: Size, link_count: Size) {
+  claim every model: Model {
+    grown = model.with_blank(size, link_count)
+    last = model.graph.count()
+    if earlier.holds(model) {
+      last > 0
+        and grown.graph.has(last)
+        and grown.graph.contents_size(last) == size
+        and grown.graph.link_count(last) == link_count
+    }
+  } by {
+    roots_are_whole(earlier, model)
+    models.with_record_adds_one(model.graph, size, models.no_links(link_count))
+  }
+}
+
+proof fn next_link_is_added<n>(
+  earlier: RecordHeap<n>,
+  between: RecordHeap<n>,
+  heap: RecordHeap<n>,
+  model: Model,
+  record: Ref,
+  contents: [u8],
+  links: [Ref?],
+  done: Int,
+) {
+  require 0 <= done < links.size
+
+  spec numbers = earlier.numbers_so_far(model, links, done)
+  spec grown = model.with_record(contents, numbers)
+  spec target = earlier.number(model, links[done])
+
+  require between.is_adding(earlier, model, record, contents, links, done)
+  require heap.has_become(between, grown, grown.with_link(model.graph.count(), done, target))
+
+  claim heap.is_adding(earlier, model, record, contents, links, done + 1)
+
+  models.last_record_is_linked(model, contents, numbers, done, target)
+  prove numbers.with_item_at(done, target) == earlier.numbers_so_far(model, links, done + 1)
+}
+
+proof fn record_is_added<n>(
+  earlier: RecordHeap<n>,
+  heap: RecordHeap<n>,
+  model: Model,
+  record: Ref,
+  contents: [u8],
+  links: [Ref?],
+) {
+  spec grown = model.with_record(contents, earlier.numbers(model, links))
+
+  require heap.is_adding(earlier, model, record, contents, links, links.size)
+
+  claim heap.has_become(earlier, model, grown) and heap.number(grown, record) == model.graph.count()
+
+  prove earlier.numbers_so_far(model, links, links.size) == earlier.numbers(model, links)
+}

@@ -164,3 +164,23 @@ pub proof fn nothing_moves_below_first_hole(graph: Graph, i: Int) {
   collected_address(graph, i)
   if i > 0 { nothing_moves_below_first_hole(graph, i - 1) }
 }
+
+pub proof fn blank_is_filled(model: Model, contents: [u8], link_count: Size) {
+  require model.contents.size == model.graph.count(), contents.size <= 65536
+  claim model.with_blank(contents.size, link_count).with_contents(model.graph.count(), contents)
+    == model.with_record(contents, no_links(link_count))
+}
+
+pub proof fn last_record_is_linked(
+  model: Model,
+  contents: [u8],
+  links: [Int],
+  k: Int,
+  target: Int,
+) {
+  require 0 <= k < links.size
+  claim model.with_record(contents, links).with_link(model.graph.count(), k, target)
+    == model.with_record(contents, links.with_item_at(k, target))
+
+  with_record_adds_one(model.graph, contents.size, links)
+}
