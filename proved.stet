@@ -21,6 +21,7 @@ pub type Call =
   | step(Int)
   | collect
   | ask
+  | read_alarm(Int, Int)
 
 pub fn use_demo_heap(edit heap: RecordHeap<2048>, call: Call) { use_heap(edit heap, call) }
 
@@ -51,6 +52,7 @@ fn use_heap<n>(edit heap: RecordHeap<n>, call: Call) {
     :step(count) => if count > 0 { _ = heap.step(count) }
     :collect => _ = heap.collect()
     :ask => _ = (heap.is_collecting(), heap.free_size())
+    :read_alarm(root, steps) => if steps > 0 { _ = alarm_reads_the_same(heap, root, steps) }
   }
 }
 
@@ -101,6 +103,21 @@ fn write_contents<n>(edit heap: RecordHeap<n>, record: Ref, contents: [u8]) {
     i = (old heap).number(model, record)
     if (old heap).holds(model) and i > 0 { heap.is_rewrite_of(old heap, model, i, contents) }
   }
+}
+
+// The harm that must never happen, said without the model: an alarm that a root leads to is lost or
+// reads differently, at some point in a collection or after it.
+fn alarm_reads_the_same<n>(heap: RecordHeap<n>, root: Int, steps: Int) -> Bool {
+  require steps > 0
+  claim if heap.is_sound() { succeeds and result }
+
+  proof breaktable.roots_survive(heap, root)
+  alarm = (heap.root(root) catch :no_such_link { none }) else return true
+  var later = copy heap
+  later.start_collection()
+  _ = later.step(steps)
+  found = later.root(root) else return false
+  read_contents(later, found) == read_contents(heap, alarm)
 }
 
 pub type WrongSize {}

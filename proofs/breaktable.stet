@@ -402,3 +402,22 @@ proof fn record_is_added<n>(
 
   prove earlier.numbers_so_far(model, links, links.size) == earlier.numbers(model, links)
 }
+
+// What a root leads to is live, and is the same record after a collection.
+pub proof fn roots_survive<n>(heap: RecordHeap<n>, index: Int) {
+  claim every model: Model {
+    graph = model.graph
+    if heap.holds(model) {
+      graph.collected().link_count(0) == graph.link_count(0)
+        and if 0 <= index < graph.link_count(0) {
+          graph.is_live(graph.link(0, index))
+            and graph.collected().has(graph.link(0, index))
+            and graph.collected().link(0, index) == graph.link(0, index)
+        }
+    }
+  } by {
+    roots_are_whole(heap, model)
+    models.roots_are_live(model.graph)
+    models.collected_keeps_live_records(model.graph)
+  }
+}

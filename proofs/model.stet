@@ -184,3 +184,17 @@ pub proof fn last_record_is_linked(
 
   with_record_adds_one(model.graph, contents.size, links)
 }
+
+// A record that nothing else links to is dead, so `is_live` isn't just always true.
+pub proof fn unlinked_record_is_dead(graph: Graph, i: Int) {
+  require graph.is_valid(), i > 0
+  require every j in 0..graph.count() {
+    every k in 0..graph.link_count(j) { j == i or graph.link(j, k) != i }
+  }
+
+  claim not graph.is_live(i)
+
+  spec others = Group { members: range_list(0, graph.count()).map(j => j != i) }
+  prove every j in 0..graph.count() { others.has(j) == (j != i) }
+  prove graph.is_closed(others) and not others.has(i)
+}
