@@ -163,9 +163,7 @@ pub fn RecordHeap.new<n>(root_count: Size) -> RecordHeap<n> {
   claim damaged never called
 
   var heap = RecordHeap<n> { memory: Memory { bytes: [0; n] }, top: record_size(0, root_count) }
-  spec zeros = heap.memory.bytes
   heap.memory.write_blank(layout.roots, 0, u16(root_count))
-  proof stored.blank_is_added(models.empty(), zeros, heap.memory.bytes, 0, root_count)
   heap
 }
 
@@ -339,6 +337,7 @@ pub fn RecordHeap.address<n>(self, record: Ref) -> Size fails HeapError {
           and result == model.graph.new_address(i))
     }
   } by {
+    // There, its two addresses are the same.
     if model.graph.is_below_first_hole(@number(model, record)) {
       models.nothing_moves_below_first_hole(model.graph, @number(model, record))
     }
@@ -423,7 +422,6 @@ pub fn RecordHeap.root<n>(self, index: Int) -> Ref? fails HeapError {
       }
     }
   } by {
-    roots_are_whole(self, model)
     link_is_true(self, model, 0, index)
   }
 
@@ -446,7 +444,6 @@ pub fn RecordHeap.set_root<n>(edit self, index: Int, target: Ref?) fails HeapErr
     }
   }
 
-  proof roots_are_at_zero(self)
   @write_link(layout.roots, index, target)
 }
 
@@ -523,7 +520,6 @@ pub fn RecordHeap.step<n>(edit self, count: Int = 1) -> Progress {
 
   if not @is_collecting() { return :idle }
   new_top = @collector.advance(edit @memory, @top, count) else return :paused
-  proof top_only_falls(old self, @memory.bytes, new_top)
   :finished(@finish(new_top))
 }
 

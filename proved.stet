@@ -99,10 +99,6 @@ fn write_contents<n>(edit heap: RecordHeap<n>, record: Ref, contents: [u8]) {
   edit space = heap.contents(record)
   if space.size != contents.size { fail WrongSize {} }
   space.copy_from(contents)
-  prove every model: Model {
-    i = (old heap).number(model, record)
-    if (old heap).holds(model) and i > 0 { heap.is_rewrite_of(old heap, model, i, contents) }
-  }
 }
 
 // The harm that must never happen, said without the model: an alarm that a root leads to is lost or

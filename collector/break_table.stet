@@ -128,12 +128,8 @@ pub fn BreakTable.roll_past<n>(edit self, edit memory: Memory<n>, record: Addres
   if size >= long_record_size and record - @end >= size {
     // There's enough free space that the entries can get out of the way all at once.
     memory.bytes.copy_items(@start, @start + max(size, table_size), min(size, table_size))
-    spec cleared = memory.bytes
     memory.bytes.copy_items(record, @start, size)
     proof {
-      prove is_moved(before, cleared, @start, @start + max(size, table_size), min(size, table_size))
-      prove differ_within(before, cleared, @start + max(size, table_size), @end + size)
-      prove differ_within(cleared, memory.bytes, @start, @start + size)
       rolls_entries(
         before,
         memory.bytes,

@@ -5,9 +5,9 @@
 part proofs/collector, proofs/reading
 
 import cost
+import ../layout { Address, Memory, damaged }
 import ../model { Model }
 import ../stored
-import ../layout { Address, Memory, damaged }
 import ./break_table
 import ./correcting { Corrector }
 import ./marking { Marker }
@@ -69,8 +69,12 @@ pub fn Collector.advance<n>(
   proof keeps_following(first, marked, slid, top)
   @sort(edit memory, top, edit steps_left)
   spec sorted = snapshot(self, memory.bytes, steps_left)
+
+  // The steps of the first three phases add up.
   proof keeps_following(first, slid, sorted, top)
   new_top = @correct(edit memory, top, edit steps_left)
+
+  // So do the last one's, whether or not it finishes.
   proof {
     if new_top is some(end) { ends_after(first, sorted, top, memory.bytes, end) }
     if new_top is none {
@@ -133,7 +137,6 @@ fn Collector.slide<n>(edit self, edit memory: Memory<n>, top: Address, edit step
     while steps_left > 0 {
       invariant Collector.sliding(slider)
         .follows(memory.bytes, old self, before, top, old steps_left - steps_left)
-      invariant if (old self).is_sound(top, before) { damaged never called }
 
       proof step_is_safe(:sliding(slider), top, memory.bytes)
       steps_left -= 1

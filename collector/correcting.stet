@@ -3,8 +3,8 @@
 part proofs/correcting
 
 import cost
-import ../model { Model }
 import ../layout { Address, Memory, damaged, link_size, to_address, to_link }
+import ../model { Model }
 import ./break_table { BreakTable }
 
 pub type Corrector {

@@ -8,9 +8,9 @@
 part proofs/marking
 
 import cost
+import ../layout { Address, Memory, damaged, link_size, to_address, to_link }
 import ../model { Model }
 import ../stored { half, holds }
-import ../layout { Address, Memory, damaged, link_size, to_address, to_link }
 
 // The roots' header is here, so this is no slot's address.
 const no_slot = 0

@@ -4,8 +4,8 @@
 part proofs/sliding
 
 import cost
-import ../model { Model }
 import ../layout { Address, Memory, damaged, to_address }
+import ../model { Model }
 import ./break_table { BreakTable }
 
 pub type Slider {
@@ -72,11 +72,6 @@ pub fn Slider.locate<n>(self, memory: Memory<n>, old_address: Address) -> Addres
     if @holds(model, memory.bytes) and model.graph.number_at(old_address) >= 0 {
       old_address + 4 <= n
         and (old_address >= @next_record or @table.can_locate(memory.bytes, old_address))
-    }
-  } by {
-    slid_heap_is_readable(model, @passed(), @table, memory.bytes)
-    if old_address < @next_record {
-      passed_record_is_located(model, @passed(), @table, memory.bytes, old_address)
     }
   }
 

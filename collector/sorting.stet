@@ -4,8 +4,8 @@
 part proofs/sorting
 
 import cost
-import ../model { Model }
 import ../layout { Memory, damaged }
+import ../model { Model }
 import ./break_table { BreakTable, Entry }
 
 pub type Sorter {

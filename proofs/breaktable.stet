@@ -18,14 +18,6 @@ proof fn record_is_whole<n>(heap: RecordHeap<n>, model: Model, i: Int) {
   claim heap.memory.bytes[start..start + graph.contents_size(i)] == model.contents_of(i)
 
   collector.heap_is_readable(heap.collector, model, heap.top, heap.memory.bytes)
-  prove stored.fits(graph, heap.memory.bytes)
-    and stored.has_contents(model, heap.collector.passed(heap.top), heap.memory.bytes)
-  models.roots_are_live(graph)
-  prove graph.address(0) == 0 and graph.new_address(0) == 0 and at + graph.size(i) <= n
-  prove i < model.contents.size and model.contents[i].size == graph.contents_size(i)
-  prove every k in 0..graph.contents_size(i) {
-    byte(heap.memory.bytes, start + k) == model.contents[i][k]
-  }
 }
 
 proof fn roots_are_whole<n>(heap: RecordHeap<n>, model: Model) {
@@ -33,10 +25,6 @@ proof fn roots_are_whole<n>(heap: RecordHeap<n>, model: Model) {
   claim heap.can_read(model, 0)
     and heap.collector.place(model.graph, 0) == 0
     and stored.fits(model.graph, heap.memory.bytes)
-
-  collector.heap_is_readable(heap.collector, model, heap.top, heap.memory.bytes)
-  prove stored.fits(model.graph, heap.memory.bytes)
-  models.roots_are_live(model.graph)
 }
 
 // `read_link` can read any link of the record that's here.
@@ -76,7 +64,6 @@ proof fn link_is_true<n>(heap: RecordHeap<n>, model: Model, i: Int, index: Int) 
 
   record_is_whole(heap, model, i)
   roots_are_whole(heap, model)
-  prove graph.address(0) == 0
   if 0 <= index < graph.link_count(i) {
     collector.link_is_found(heap.collector, model, heap.top, heap.memory.bytes, i, index)
   }
@@ -111,19 +98,7 @@ proof fn roots_are_at_hand<n>(heap: RecordHeap<n>, index: Int) {
         }
     }
   } by {
-    roots_are_whole(heap, model)
     link_is_true(heap, model, 0, index)
-  }
-}
-
-proof fn top_only_falls<n>(heap: RecordHeap<n>, bytes: [u8], new_top: Int) {
-  require heap.collector.ends_with(bytes, new_top, heap.memory.bytes, heap.top)
-  claim every model: Model {
-    if heap.holds(model) {
-      collector.is_collected(model, bytes, new_top) and new_top <= heap.top
-    }
-  } by {
-    models.dead_size_is_recovered(model.graph)
   }
 }
 
@@ -180,12 +155,6 @@ pub proof fn rewrite_changes_one_record<n>(
   }
 }
 
-proof fn resting_heap_holds<n>(heap: RecordHeap<n>, model: Model) {
-  require not heap.is_collecting()
-  claim heap.holds(model)
-    == (stored.holds(model, heap.memory.bytes) and heap.top == model.graph.top())
-}
-
 proof fn blank_is_added<n>(
   earlier: RecordHeap<n>,
   heap: RecordHeap<n>,
@@ -207,10 +176,8 @@ proof fn blank_is_added<n>(
   claim heap.has_become(earlier, model, grown)
     and grown.graph.number_at(earlier.top) == model.graph.count() > 0
 
-  resting_heap_holds(earlier, model)
   stored.blank_is_added(model, before, after, size, link_count)
   models.with_record_adds_one(model.graph, size, models.no_links(link_count))
-  resting_heap_holds(heap, grown)
 }
 
 // What `write_link` does, when it succeeds.
@@ -235,11 +202,8 @@ proof fn link_is_written<n>(
 
   claim heap.has_become(earlier, model, model.with_link(i, index, target))
 
-  resting_heap_holds(earlier, model)
-  prove stored.fits(graph, earlier.memory.bytes)
   stored.link_is_set(model, earlier.memory.bytes, heap.memory.bytes, i, index, target)
   models.with_link_changes_one_link(graph, i, index, target)
-  resting_heap_holds(heap, model.with_link(i, index, target))
 }
 
 // Between collections, every record is whole at its address.
@@ -250,16 +214,12 @@ proof fn resting_records_are_whole<n>(heap: RecordHeap<n>, record: Int) {
       record + model.graph.size(i) <= n
         and half(heap.memory.bytes, record + 2) / 2 == model.graph.link_count(i)
     }
-  } by {
-    record_is_whole(heap, model, model.graph.number_at(record))
   }
 }
 
 proof fn roots_are_at_zero<n>(heap: RecordHeap<n>) {
   claim every model: Model {
     if heap.holds(model) { model.graph.number_at(0) == 0 and model.graph.top() <= n }
-  } by {
-    roots_are_whole(heap, model)
   }
 }
 
@@ -311,10 +271,7 @@ proof fn contents_are_added<n>(
   claim heap.is_adding(earlier, model, record, contents, links, 0)
 
   collector.heap_is_readable(earlier.collector, model, earlier.top, earlier.memory.bytes)
-  prove stored.has_contents(model, earlier.collector.passed(earlier.top), earlier.memory.bytes)
   rewrite_changes_one_record(blank, heap, record, contents, grown, 0)
-  models.blank_is_filled(model, contents, links.size)
-  prove earlier.numbers_so_far(model, links, 0) == models.no_links(links.size)
 }
 
 // The next link's target is still the record that it was, and the new record has room for it.
@@ -336,12 +293,6 @@ proof fn next_links_are_ready<n>(
         and heap.number(grown, links[done]) == earlier.number(model, links[done]) >= 0
         and grown.graph.link_count(model.graph.count()) == links.size
     }
-  } by {
-    models.with_record_adds_one(
-      model.graph,
-      contents.size,
-      earlier.numbers_so_far(model, links, done),
-    )
   }
 }
 
@@ -355,9 +306,6 @@ proof fn blank_is_ready<n>(earlier: RecordHeap<n>, size: Size, link_count: Size)
         and grown.graph.contents_size(last) == size
         and grown.graph.link_count(last) == link_count
     }
-  } by {
-    roots_are_whole(earlier, model)
-    models.with_record_adds_one(model.graph, size, models.no_links(link_count))
   }
 }
 

@@ -15,9 +15,7 @@ pub proof fn with_link_changes_one_link(graph: Graph, i: Int, k: Int, target: In
     }
   }
 
-  claim every j in 0..=graph.count() { linked.address(j) == graph.address(j) } by {
-    same_addresses(linked, graph, graph.count())
-  }
+  claim every j in 0..=graph.count() { linked.address(j) == graph.address(j) }
 
   claim linked.is_valid()
 }
@@ -39,11 +37,6 @@ pub proof fn new_addresses_rise(graph: Graph, i: Int, j: Int) {
     <= graph.address(j) - graph.new_address(j)
 }
 
-pub proof fn same_addresses(a: Graph, b: Graph, count: Int) {
-  require every i in 0..count { a.size(i) == b.size(i) }
-  claim every i in 0..=count { a.address(i) == b.address(i) }
-}
-
 pub proof fn with_record_adds_one(graph: Graph, contents_size: Int, links: [Int]) {
   spec grown = graph.with_record(contents_size, links)
   spec last = graph.count()
@@ -58,9 +51,7 @@ pub proof fn with_record_adds_one(graph: Graph, contents_size: Int, links: [Int]
     every k in 0..graph.link_count(j) { grown.link(j, k) == graph.link(j, k) }
   }
 
-  claim every j in 0..=last { grown.address(j) == graph.address(j) } by {
-    same_addresses(grown, graph, last)
-  }
+  claim every j in 0..=last { grown.address(j) == graph.address(j) }
 
   claim grown.top() == graph.top() + grown.size(last)
 }
@@ -116,30 +107,23 @@ pub proof fn collected_keeps_live_records(graph: Graph) {
 
   require graph.is_valid()
 
-  claim every i in 0..graph.count() { collected.has(i) == graph.is_live(i) } by {
-    collected_record(graph, i)
-  }
+  claim every i in 0..graph.count() { collected.has(i) == graph.is_live(i) }
 
   claim every i in 0..graph.count() {
     if graph.is_live(i) { has_same_shape(collected, graph, i) }
-  } by {
-    collected_record(graph, i)
   }
 
   claim every i in 0..graph.count() {
     every k in 0..collected.link_count(i) {
       collected.link(i, k) == graph.link(i, k) and graph.is_live(graph.link(i, k))
     }
-  } by {
-    collected_record(graph, i)
-    links_are_live(graph, i, k)
   }
 
   claim every i in 0..=graph.count() { collected.address(i) == graph.new_address(i) } by {
     collected_address(graph, i)
   }
 
-  claim collected.is_valid() by { roots_are_live(graph) }
+  claim collected.is_valid()
 }
 
 proof fn shift_is_dead_size(graph: Graph, count: Int) {
@@ -165,12 +149,6 @@ pub proof fn nothing_moves_below_first_hole(graph: Graph, i: Int) {
   if i > 0 { nothing_moves_below_first_hole(graph, i - 1) }
 }
 
-pub proof fn blank_is_filled(model: Model, contents: [u8], link_count: Size) {
-  require model.contents.size == model.graph.count(), contents.size <= 65536
-  claim model.with_blank(contents.size, link_count).with_contents(model.graph.count(), contents)
-    == model.with_record(contents, no_links(link_count))
-}
-
 pub proof fn last_record_is_linked(
   model: Model,
   contents: [u8],
@@ -181,8 +159,6 @@ pub proof fn last_record_is_linked(
   require 0 <= k < links.size
   claim model.with_record(contents, links).with_link(model.graph.count(), k, target)
     == model.with_record(contents, links.with_item_at(k, target))
-
-  with_record_adds_one(model.graph, contents.size, links)
 }
 
 // A record that nothing else links to is dead, so `is_live` isn't just always true.

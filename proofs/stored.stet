@@ -34,7 +34,6 @@ pub proof fn link_is_set(model: Model, before: [u8], after: [u8], i: Int, k: Int
 
   spec linked = model.with_link(i, k, target)
   with_link_changes_one_link(model.graph, i, k, target)
-  prove fits(linked.graph, after)
   prove is_at_rest(linked.graph, after)
   prove has_contents(linked, 0, after)
 }
@@ -60,27 +59,14 @@ pub proof fn blank_is_added(
   with_record_adds_one(model.graph, contents_size, no_links(link_count))
   prove grown.graph.top() == end
   prove fits(grown.graph, after)
-  prove every k in 0..link_count { half(after, top + 4 + 2 * k) == 0 } by {
-    zeros_make_zero(after, top + 4 + 2 * k)
-  }
 
   prove has_old_links(grown.graph, last, after, top)
-  prove every i in 0..last {
-    if model.graph.has(i) {
-      has_header(grown.graph, i, after, grown.graph.address(i), false)
-    }
-  }
 
   prove every i in 0..last {
     if model.graph.has(i) { has_old_links(grown.graph, i, after, grown.graph.address(i)) }
   }
 
-  prove is_at_rest(grown.graph, after)
   prove has_contents(grown, 0, after)
-}
-
-proof fn zeros_make_zero(bytes: [u8], at: Int) {
-  claim if byte(bytes, at) == 0 and byte(bytes, at + 1) == 0 { half(bytes, at) == 0 }
 }
 
 pub proof fn contents_are_rewritten(
@@ -99,9 +85,6 @@ pub proof fn contents_are_rewritten(
 pub proof fn holds_rewritten(model: Model, i: Int, before: [u8], after: [u8], contents: [u8]) {
   require holds(model, before), is_rewritten(model.graph, 0, i, before, after, contents)
   claim holds(model.with_contents(i, contents), after)
-
-  contents_are_rewritten(model, 0, i, before, after, contents)
-  prove is_at_rest(model.graph, after)
 }
 
 // A write to one record's tag or links leaves every record's contents alone.
@@ -127,9 +110,6 @@ pub proof fn half_is_moved(before: [u8], after: [u8], from: Int, to: Int, size: 
 
   about is_moved(before, after, from, to, size), half(after, at)
   claim half(after, at) == half(before, at - to + from)
-
-  byte_is_moved(before, after, from, to, size, at)
-  byte_is_moved(before, after, from, to, size, at + 1)
 }
 
 pub proof fn word_is_moved(before: [u8], after: [u8], from: Int, to: Int, size: Int, at: Int) {
@@ -138,24 +118,4 @@ pub proof fn word_is_moved(before: [u8], after: [u8], from: Int, to: Int, size: 
 
   about is_moved(before, after, from, to, size), word_at(after, at)
   claim word_at(after, at) == word_at(before, at - to + from)
-}
-
-// New contents in one record leave every header and link alone.
-pub proof fn rewrite_is_apart(
-  graph: Graph,
-  passed: Int,
-  i: Int,
-  before: [u8],
-  after: [u8],
-  contents: [u8],
-  j: Int,
-) {
-  spec at = place(graph, passed, j)
-
-  require is_rewritten(graph, passed, i, before, after, contents), is_kept(graph, passed, j)
-
-  claim half(after, at) == half(before, at) and half(after, at + 2) == half(before, at + 2)
-  claim every k in 0..graph.link_count(j) {
-    half(after, at + 4 + 2 * k) == half(before, at + 4 + 2 * k)
-  }
 }

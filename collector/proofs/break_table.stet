@@ -164,7 +164,6 @@ pub proof fn shift_is_found(entries: [Entry], graph: Graph, passed: Int, packed:
   claim greatest_shift(entries, graph.address(i), false) == shift
   claim greatest_shift(entries, graph.new_address(i), true) == shift
 
-  prove every entry in entries { is_true(graph, entry) }
   prove has_shift(entries, graph.address(i), shift)
 }
 
@@ -173,16 +172,11 @@ pub proof fn record_is_located(entries: [Entry], graph: Graph, passed: Int, pack
   claim located(entries, graph.address(i), packed)
     == if graph.is_live(i) { some(graph.new_address(i)) } else { none }
 
-  prove every entry in entries { is_true(graph, entry) }
-
   if graph.is_live(i) {
     shift_is_found(entries, graph, passed, packed, i)
-    prove first_run(entries, graph.address(i), packed) > graph.new_address(i)
   } else {
     prove has_run(entries, graph.address(i), graph.new_address(i))
     prove first_run(entries, graph.address(i), packed) <= graph.new_address(i)
-    prove greatest_shift(entries, graph.address(i), false)
-      <= graph.address(i) - graph.new_address(i)
   }
 }
 
@@ -205,24 +199,4 @@ pub proof fn sorted_table_rises(entries: [Entry], graph: Graph, passed: Int, pac
   }
 
   claim is_rising(entries)
-
-  prove every j in 0..entries.size {
-    every i in 0..j { end_of_hole(entries[i]) <= end_of_hole(entries[j]) }
-  }
-
-  prove every j in 0..entries.size {
-    every i in 0..j {
-      shift_after(entries[i]) <= shift_after(entries[j])
-        and run_start(entries[i], true) <= run_start(entries[j], true)
-    }
-  } by {
-    prove is_true(graph, entries[i]) and is_true(graph, entries[j])
-    boundaries_rise(
-      graph,
-      end_of_hole(entries[i]),
-      run_start(entries[i], true),
-      end_of_hole(entries[j]),
-      run_start(entries[j], true),
-    )
-  }
 }

@@ -87,6 +87,7 @@ pub proof fn stays_sound(
     if earlier.holds(model, top, before) { later.holds(model, top, bytes) }
   }
 
+  // What ends within fewer steps also ends within more.
   prove every model: Model {
     if earlier.holds(model, top, before) { later.holds(model, top, bytes) }
   } by {
@@ -144,10 +145,12 @@ proof fn hands_over(collector: Collector, bytes: [u8]) {
       }
     }
   } by {
+    // Sliding starts from the marks.
     if collector is :sliding(slider) and marking.is_done(model, bytes) and slider.is_new() {
       sliding.slider_starts_well(model, bytes, slider)
     }
 
+    // Sorting starts from the whole table.
     if collector is :sorting(sorter)
         and sliding.is_slid(model, model.graph.top(), sorter.table, bytes)
         and sorter.is_new() {

@@ -82,7 +82,6 @@ pub proof fn corrector_starts_well(model: Model, corrector: Corrector, bytes: [u
   sliding.slid_heap_is_readable(model, graph.top(), corrector.table, bytes)
   prove fits(graph, bytes) and has_contents(model, graph.top(), bytes)
   roots_are_live(graph)
-  prove is_boundary(graph, graph.top(), graph.new_top())
   break_table.boundaries_rise(
     graph,
     graph.top(),
@@ -90,17 +89,6 @@ pub proof fn corrector_starts_well(model: Model, corrector: Corrector, bytes: [u
     graph.top(),
     corrector.table.start,
   )
-  break_table.boundaries_rise(
-    graph,
-    graph.top(),
-    corrector.table.start,
-    graph.top(),
-    graph.new_top(),
-  )
-  prove graph.new_address(0) + graph.size(0) <= graph.new_top()
-  prove every i in 0..graph.count() {
-    if graph.is_live(i) { is_corrected(graph, 0, bytes, i) }
-  }
 }
 
 // The table turns a live record's old address into its new one, and back.
@@ -115,7 +103,6 @@ proof fn link_is_translated(model: Model, table: BreakTable, bytes: [u8], i: Int
   claim greatest_shift(table.entries(bytes), to, true) == from - to
   claim from < graph.top()
 
-  links_are_live(graph, i, k)
   shift_is_found(table.entries(bytes), graph, graph.top(), table.start, graph.link(i, k))
 }
 
@@ -239,8 +226,6 @@ proof fn goes_on_well(
     } by {
       prove is_corrected(graph, corrector.next_slot, bytes, j)
     }
-
-    prove next.is_in(graph, i) and next.is_in_a_record(graph)
   }
 }
 
@@ -262,7 +247,6 @@ pub proof fn corrector_steps_well(
 
   claim is_well
 
-  prove corrector.is_in_a_record(graph) and graph.is_valid()
   if corrector.is_new() { goes_on_well(model, corrector, before, next, after, 0) }
   prove every i in 0..graph.count() {
     if corrector.is_in(graph, i) { is_well }
@@ -270,7 +254,6 @@ pub proof fn corrector_steps_well(
     if corrector.next_slot < corrector.links_end {
       corrects_well(model, corrector, before, next, after, i)
     } else {
-      prove graph.new_address(i + 1) == corrector.next_record
       goes_on_well(model, corrector, before, next, after, i + 1)
     }
   }
@@ -285,23 +268,13 @@ proof fn ends_well(model: Model, corrector: Corrector, bytes: [u8]) {
 
   prove has_sorted_table(model, corrector.table, bytes) and corrector.is_in_a_record(graph)
   collected_keeps_live_records(graph)
-  prove every i in 0..graph.count() {
-    if graph.is_live(i) {
-      graph.new_address(i) + 4 + 2 * graph.link_count(i) <= corrector.next_slot
-    }
-  }
 
   prove every i in 0..graph.count() {
     if graph.is_live(i) {
       has_header(graph.collected(), i, bytes, graph.new_address(i), false)
         and has_old_links(graph.collected(), i, bytes, graph.new_address(i))
     }
-  } by {
-    prove is_corrected(graph, corrector.next_slot, bytes, i)
   }
-
-  prove is_at_rest(graph.collected(), bytes)
-  prove has_contents(model.collected(), 0, bytes)
 }
 
 // What `old_link` returns, or -1 if it would find the heap damaged.
@@ -360,15 +333,11 @@ pub proof fn corrector_allows_rewrite(
 
   claim corrector.holds(model.with_contents(i, contents), after)
 
-  prove has_sorted_table(model, table, before)
-    and graph.is_live(i)
-    and graph.new_address(i) + graph.size(i) <= table.start
   entries_are_kept(before, after, start, start + contents.size, table.start, table.count())
   stored.contents_are_rewritten(model, graph.top(), i, before, after, contents)
   prove every j in 0..graph.count() {
     if graph.is_live(j) { is_corrected(graph, corrector.next_slot, after, j) }
   } by {
     prove is_corrected(graph, corrector.next_slot, before, j)
-    stored.rewrite_is_apart(graph, graph.top(), i, before, after, contents, j)
   }
 }

@@ -294,16 +294,7 @@ proof fn cursor_is_in_record(model: Model, trail: Trail, marker: Marker, bytes: 
   claim trail.steps.sum() >= 1
 
   prove trail.is_path(graph) and trail.has_headers(graph, bytes) and trail.has_links(graph, bytes)
-  prove graph.has(i) and trail.depth(i) == trail.last()
   prove every j in 0..trail.steps.size { trail.steps[j] == trail.left(j) }
-  prove every left in trail.steps { left >= 0 }
-  if k >= 0 {
-    prove half(bytes, graph.address(i) + 4 + 2 * k) == graph.address(graph.link(i, k))
-  }
-
-  if trail.last() > 0 {
-    slot_is_reversed(model, trail, marker, bytes, trail.last() - 1)
-  }
 }
 
 proof fn slot_is_reversed(model: Model, trail: Trail, marker: Marker, bytes: [u8], depth: Int) {
@@ -318,8 +309,6 @@ proof fn slot_is_reversed(model: Model, trail: Trail, marker: Marker, bytes: [u8
   claim half(bytes, trail.way_back(graph, depth + 1)) == trail.way_back(graph, depth) + 1
 
   prove trail.is_path(graph) and trail.is_linked(graph) and trail.has_links(graph, bytes)
-  prove graph.has(i) and trail.depth(i) == depth and 0 <= k < graph.link_count(i)
-  prove trail.depth(graph.link(i, k)) == depth + 1
 }
 
 // What `step` does, unless marking is over.
@@ -357,9 +346,7 @@ proof fn passing_is_sound(graph: Graph, trail: Trail) {
   claim trail.passing().is_sound(graph)
 
   spec next = trail.passing()
-  prove next.is_path(graph)
   prove next.is_linked(graph)
-  prove next.is_thorough(graph)
 }
 
 proof fn entering_is_sound(graph: Graph, trail: Trail, target: Int) {
@@ -377,7 +364,6 @@ proof fn entering_is_sound(graph: Graph, trail: Trail, target: Int) {
   claim trail.entering(target).is_sound(graph)
 
   spec next = trail.entering(target)
-  links_are_live(graph, i, trail.left(i) - 2)
   prove next.is_path(graph)
   prove next.is_linked(graph)
   prove next.is_thorough(graph)
@@ -397,7 +383,6 @@ proof fn leaving_is_sound(graph: Graph, trail: Trail) {
 
   spec next = trail.leaving()
   prove next.is_path(graph)
-  prove next.is_linked(graph)
   prove next.is_thorough(graph)
 }
 
@@ -415,8 +400,6 @@ proof fn passes_well(model: Model, trail: Trail, marker: Marker, bytes: [u8], ne
   passing_is_sound(graph, trail)
   spec later = trail.passing()
   prove every d in 0..=trail.last() { later.way_back(graph, d) == trail.way_back(graph, d) }
-  prove later.has_headers(graph, bytes)
-  prove later.has_links(graph, bytes)
   prove next.is_on(later, model, bytes)
 }
 
@@ -446,7 +429,6 @@ proof fn enters_well(
   entering_is_sound(graph, trail, target)
   spec later = trail.entering(target)
   spec marked = with_mark(before, value)
-  write_is_apart(model, 0, before, target, value + 2, half(before, value + 2) + 1)
   write_is_apart(model, 0, marked, i, marker.cursor, marker.parent + 1)
   prove every d in 0..=trail.last() { later.way_back(graph, d) == trail.way_back(graph, d) }
   prove later.has_headers(graph, after)
@@ -521,18 +503,9 @@ proof fn ends_well(model: Model, trail: Trail, marker: Marker, bytes: [u8]) {
   claim is_done(model, bytes)
 
   cursor_is_in_record(model, trail, marker, bytes)
-  prove trail.is_sound(graph) and fits(graph, bytes) and has_contents(model, 0, bytes)
-  prove trail.has_headers(graph, bytes) and trail.has_links(graph, bytes)
   spec group = Group { members: range_list(0, graph.count()).map(i => trail.has_marked(i)) }
-  prove every i in 0..graph.count() { group.has(i) == trail.has_marked(i) }
-  prove every i in 0..graph.count() {
-    if trail.has_marked(i) { trail.left(i) <= 1 }
-  }
 
   prove graph.is_closed(group)
-  prove every i in 0..graph.count() {
-    if graph.has(i) { graph.is_live(i) == trail.has_marked(i) }
-  }
 }
 
 // Every place that `step` uses is inside the heap.
@@ -565,7 +538,6 @@ pub proof fn marker_can_step(model: Model, steps: Int, marker: Marker, bytes: [u
     }
   } by {
     cursor_is_in_record(model, trail, marker, bytes)
-    prove fits(model.graph, bytes) and marker.is_at(model.graph, trail)
     if trail.last() > 0 {
       slot_is_reversed(model, trail, marker, bytes, trail.last() - 1)
     }
@@ -619,12 +591,7 @@ proof fn finds_tag(model: Model, trail: Trail, marker: Marker, bytes: [u8], i: I
     and trail.is_path(graph)
     and trail.has_headers(graph, bytes)
     and trail.has_links(graph, bytes)
-  prove left <= graph.link_count(i) + 1
-  if left > 1 {
-    prove half(bytes, graph.address(i) + 4 + 2 * (left - 2))
-      == graph.address(graph.link(i, left - 2))
-    finds_tag(model, trail, marker, bytes, i, left - 1)
-  }
+  if left > 1 { finds_tag(model, trail, marker, bytes, i, left - 1) }
 }
 
 // The place that the visit has reached in the record at this depth.
@@ -659,7 +626,6 @@ proof fn climbs_path(
   if depth > goal {
     slot_is_reversed(model, trail, marker, bytes, depth - 1)
     slot_is_reversed(model, trail, marker, bytes, goal - 1)
-    prove trail.way_back(graph, depth) != trail.way_back(graph, goal)
     climbs_path(model, trail, marker, bytes, goal, depth - 1, slots_left - 1)
   }
 }
@@ -687,7 +653,6 @@ proof fn finds_link(model: Model, trail: Trail, marker: Marker, bytes: [u8], i: 
       cursor_is_in_record(model, trail, marker, bytes)
       climbs_path(model, trail, marker, bytes, depth + 1, trail.last(), bytes.size / 2)
       spec target = trail.at(depth + 1)
-      prove trail.depth(target) == depth + 1 and trail.left(target) >= 1
       finds_tag(model, trail, marker, bytes, target, trail.left(target))
     }
   }
@@ -745,12 +710,5 @@ pub proof fn marker_allows_rewrite(
 
   prove every trail: Trail {
     if marker.is_on(trail, model, before) { marker.is_on(trail, edited, after) }
-  } by {
-    prove has_contents(model, 0, before)
-      and trail.has_headers(graph, before)
-      and trail.has_links(graph, before)
-    stored.contents_are_rewritten(model, 0, i, before, after, contents)
-    prove trail.has_headers(graph, after)
-    prove trail.has_links(graph, after)
   }
 }

@@ -31,15 +31,9 @@ pub proof fn heap_is_readable(collector: Collector, model: Model, top: Int, byte
     marking.marker_can_read(model, 2 * bytes.size - steps_to_slide(top), marker, bytes)
   }
 
-  if collector is :sliding(slider) {
-    sliding.slid_heap_is_readable(model, slider.passed(), slider.table, bytes)
-  }
-
   if collector is :sorting(sorter) {
     sliding.slid_heap_is_readable(model, top, sorter.table, bytes)
   }
-
-  if collector is :correcting(corrector) { correcting.corrector_can_read(model, corrector, bytes) }
 }
 
 // Once sliding is over, the table says where every record is.
@@ -74,7 +68,6 @@ proof fn table_locates(collector: Collector, model: Model, top: Int, bytes: [u8]
 
   if collector is :correcting(corrector) {
     correcting.corrector_can_read(model, corrector, bytes)
-    prove stored.fits(graph, bytes)
     break_table.record_is_located(
       corrector.table.entries(bytes),
       graph,
@@ -123,7 +116,6 @@ pub proof fn link_is_found(
   claim if i == 0 { collector.is_at_hand(bytes, slot) }
 
   heap_is_readable(collector, model, top, bytes)
-  prove stored.fits(graph, bytes) and slot + 2 <= bytes.size
   if collector is :idle { prove stored.is_at_rest(graph, bytes) }
   if collector is :marking(marker) {
     marking.marker_can_read(model, 2 * bytes.size - steps_to_slide(top), marker, bytes)

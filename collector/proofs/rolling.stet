@@ -41,7 +41,6 @@ proof fn rolls_entries(
 
   spec was = entries_at(before, start, count)
   prove entries_at(after, new_start, count) == was[moved..] + was[..moved]
-  prove was == was[..moved] + was[moved..]
 }
 
 pub proof fn order_is_ignored(
@@ -54,9 +53,6 @@ pub proof fn order_is_ignored(
   require describes(entries, graph, passed, packed), is_permutation(shuffled, entries)
   claim describes(shuffled, graph, passed, packed)
 
-  prove every entry in entries { shuffled.has(entry) }
-  prove every entry in shuffled { entries.has(entry) }
-  prove has_shift(shuffled, passed, passed - packed)
   prove every i in 0..graph.count() {
     if has_shift(entries, graph.address(i), graph.address(i) - graph.new_address(i)) {
       has_shift(shuffled, graph.address(i), graph.address(i) - graph.new_address(i))
@@ -73,9 +69,6 @@ pub proof fn order_is_ignored(
 pub proof fn empty_table_is_true(graph: Graph, entries: [Entry]) {
   require graph.is_valid(), entries.size == 0
   claim describes(entries, graph, 0, 0)
-
-  prove graph.address(0) == 0 and graph.new_address(0) == 0
-  prove is_boundary(graph, 0, 0)
 }
 
 proof fn next_boundary(graph: Graph, i: Int) {
@@ -85,10 +78,6 @@ proof fn next_boundary(graph: Graph, i: Int) {
     graph.address(i) + graph.size(i),
     graph.new_address(i) + if graph.is_live(i) { graph.size(i) } else { 0 },
   )
-
-  prove graph.address(i + 1) == graph.address(i) + graph.size(i)
-  prove graph.new_address(i + 1)
-    == graph.new_address(i) + if graph.is_live(i) { graph.size(i) } else { 0 }
 }
 
 pub proof fn live_record_is_passed(entries: [Entry], graph: Graph, i: Int) {
@@ -98,10 +87,6 @@ pub proof fn live_record_is_passed(entries: [Entry], graph: Graph, i: Int) {
   require graph.is_live(i), describes(entries, graph, graph.address(i), graph.new_address(i))
 
   claim describes(entries, graph, passed, packed)
-
-  next_boundary(graph, i)
-  prove has_shift(entries, graph.address(i), graph.address(i) - graph.new_address(i))
-  prove has_shift(entries, passed, passed - packed)
 }
 
 // `grown` ends with an entry for this hole, which may take the place of the one for its neighbor.
@@ -134,22 +119,13 @@ pub proof fn dead_record_is_passed(entries: [Entry], grown: [Entry], graph: Grap
   claim describes(grown, graph, passed, packed)
 
   next_boundary(graph, i)
-  prove grown.size > 0
-  spec added = grown[grown.size - 1]
-  prove end_of_hole(added) == passed and shift_after(added) == passed - packed
-  prove every entry in entries { is_true(graph, entry) and end_of_hole(entry) <= record }
+
+  // An entry is only replaced if its hole ends at this record, and then the new one has its run.
   prove every index, entry in entries {
     (index < grown.size and grown[index] == entry)
       or (end_of_hole(entry) == record and run_start(entry, true) == packed)
-  } by {
-    if end_of_hole(entry) == record {
-      boundaries_rise(graph, record, packed, record, run_start(entry, true))
-      boundaries_rise(graph, record, run_start(entry, true), record, packed)
-    }
   }
 
-  prove every entry in grown { is_true(graph, entry) and end_of_hole(entry) <= passed }
-  prove has_shift(grown, passed, passed - packed) and has_run(grown, record, packed)
   prove every j in 0..graph.count() {
     if graph.address(j) < record
         and has_shift(entries, graph.address(j), graph.address(j) - graph.new_address(j)) {

@@ -52,26 +52,6 @@ pub spec fn Slider.holds(self, model: Model, bytes: [u8]) -> Bool {
 pub proof fn slider_starts_well(model: Model, bytes: [u8], slider: Slider) {
   require marking.is_done(model, bytes), slider.is_new()
   claim slider.holds(model, bytes)
-
-  prove fits(model.graph, bytes) and model.graph.has(0) and model.graph.address(0) == 0
-
-  empty_table_is_true(model.graph, slider.table.entries(bytes))
-}
-
-// Dropped records take no room, so a boundary below the top is the start of a record that's there.
-proof fn record_follows(graph: Graph, i: Int) {
-  spec next = graph.number_at(graph.address(i))
-
-  require 0 <= i <= graph.count(), graph.address(i) < graph.top()
-  decreases graph.count() - i
-
-  claim next >= 0 and graph.new_address(next) == graph.new_address(i)
-
-  if not graph.has(i) {
-    prove graph.address(i + 1) == graph.address(i)
-      and graph.new_address(i + 1) == graph.new_address(i)
-    record_follows(graph, i + 1)
-  }
 }
 
 proof fn next_record_is_whole(model: Model, slider: Slider, bytes: [u8]) {
@@ -87,27 +67,7 @@ proof fn next_record_is_whole(model: Model, slider: Slider, bytes: [u8]) {
   claim slider.table.holds(graph, record, bytes)
     and record + graph.size(i) <= graph.top() <= bytes.size
 
-  prove is_boundary(graph, record, slider.table.start)
-  prove every j in 0..=graph.count() {
-    if graph.address(j) == record { i >= 0 and graph.new_address(i) == graph.new_address(j) }
-  } by {
-    record_follows(graph, j)
-  }
-
   prove i >= 0 and graph.new_address(i) == slider.table.start
-  prove is_in_place(graph, record, bytes, i)
-}
-
-// Any other record that's kept is outside the bytes that dealing with record i may change.
-proof fn other_is_apart(graph: Graph, i: Int, j: Int) {
-  spec record = graph.address(i)
-  spec passed = record + graph.size(i)
-
-  require graph.has(i), is_kept(graph, passed, j), j != i
-
-  claim is_kept(graph, record, j) and (graph.address(j) >= record) == (graph.address(j) >= passed)
-  claim place(graph, passed, j) + graph.size(j) <= graph.new_address(i)
-    or place(graph, passed, j) >= passed
 }
 
 proof fn other_is_untouched(graph: Graph, before: [u8], after: [u8], i: Int, j: Int) {
@@ -121,8 +81,6 @@ proof fn other_is_untouched(graph: Graph, before: [u8], after: [u8], i: Int, j: 
 
   claim is_kept(graph, record, j)
   claim if is_in_place(graph, record, before, j) { is_in_place(graph, passed, after, j) }
-
-  other_is_apart(graph, i, j)
 }
 
 // What `step` does with a dead record.
@@ -183,15 +141,6 @@ proof fn moves_well(model: Model, slider: Slider, before: [u8], next: Slider, af
   claim is_slid(model, passed, next.table, after)
 
   next_record_is_whole(model, slider, before)
-  spec unmarked = with_half(before, record + 2, half(before, record + 2) - 1)
-  break_table.entries_are_kept(
-    before,
-    unmarked,
-    record + 2,
-    record + 4,
-    slider.table.start,
-    slider.table.count(),
-  )
   live_record_is_passed(slider.table.entries(before), graph, i)
   order_is_ignored(
     slider.table.entries(before),
@@ -202,7 +151,6 @@ proof fn moves_well(model: Model, slider: Slider, before: [u8], next: Slider, af
   )
   prove differ_within(before, after, slider.table.start, passed)
   prove has_contents(model, record, before) and is_in_place(graph, record, before, i)
-  prove is_in_place(graph, passed, after, i)
   prove has_contents(model, passed, after)
   prove every j in 0..graph.count() {
     if is_kept(graph, passed, j) { is_in_place(graph, passed, after, j) }
@@ -276,19 +224,6 @@ pub proof fn table_is_reordered(model: Model, table: BreakTable, before: [u8], a
   claim is_slid(model, graph.top(), table, after)
 
   order_is_ignored(table.entries(before), table.entries(after), graph, graph.top(), table.start)
-  prove is_boundary(graph, graph.top(), table.start) and has_contents(model, graph.top(), before)
-  prove every i in 0..graph.count() {
-    if is_kept(graph, graph.top(), i) {
-      place(graph, graph.top(), i) + graph.size(i) <= table.start
-    }
-  }
-
-  prove has_contents(model, graph.top(), after)
-  prove every i in 0..graph.count() {
-    if is_kept(graph, graph.top(), i) { is_in_place(graph, graph.top(), after, i) }
-  } by {
-    prove is_in_place(graph, graph.top(), before, i)
-  }
 }
 
 pub proof fn slid_heap_allows_rewrite(
@@ -309,9 +244,6 @@ pub proof fn slid_heap_allows_rewrite(
   claim is_slid(model.with_contents(i, contents), passed, table, after)
     and table.entries(after) == table.entries(before)
 
-  prove table.holds(graph, passed, before)
-    and is_boundary(graph, passed, table.start)
-    and has_contents(model, passed, before)
   break_table.entries_are_kept(
     before,
     after,
@@ -321,10 +253,4 @@ pub proof fn slid_heap_allows_rewrite(
     table.count(),
   )
   stored.contents_are_rewritten(model, passed, i, before, after, contents)
-  prove every j in 0..graph.count() {
-    if is_kept(graph, passed, j) { is_in_place(graph, passed, after, j) }
-  } by {
-    prove is_in_place(graph, passed, before, j)
-    stored.rewrite_is_apart(graph, passed, i, before, after, contents, j)
-  }
 }

@@ -132,7 +132,6 @@ proof fn sorts_well(model: Model, sorter: Sorter, before: [u8], next: Sorter, af
   claim if next.unsorted <= 1 { is_done(model, table, after) }
 
   sliding.table_is_reordered(model, table, before, after)
-  sliding.slid_heap_is_readable(model, model.graph.top(), table, after)
   if next.unsorted <= 1 {
     break_table.sorted_table_rises(
       table.entries(after),
@@ -150,7 +149,4 @@ pub spec fn Sorter.is_new(self) -> Bool {
 pub proof fn sorter_starts_well(model: Model, sorter: Sorter, bytes: [u8]) {
   require is_slid(model, model.graph.top(), sorter.table, bytes), sorter.is_new()
   claim sorter.holds(model, bytes) and sorter.steps_left() <= model.graph.top() / 2
-
-  sliding.slid_heap_is_readable(model, model.graph.top(), sorter.table, bytes)
-  prove model.graph.has(0) and model.graph.top() >= 4
 }
