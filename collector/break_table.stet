@@ -180,7 +180,7 @@ pub fn BreakTable.roll_past<n>(edit self, edit memory: Memory<n>, record: Addres
 pub simd fn BreakTable.locate<n>(self, memory: Memory<n>, old_address: Address) -> Address? {
   spec all = @entries(memory.bytes)
   spec is_aligned = old_address % word_size == 0 and @start % word_size == 0
-  claim cost.steps() <= @count()
+  claim cost.steps() <= min(@count(), n / entry_size)
   claim if is_aligned { result == located(all, old_address, @start) }
   claim if @can_locate(memory.bytes, old_address) { damaged never called }
 

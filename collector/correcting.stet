@@ -24,6 +24,7 @@ pub fn start(table: BreakTable) -> Corrector {
 
 // Corrects one link, or goes on to the next record. Returns true once every link is correct.
 pub fn Corrector.step<n>(edit self, edit memory: Memory<n>) -> Bool {
+  // One search by halves, of a table that has fewer than 2^16 entries.
   claim cost.steps() <= 16
 
   spec before = (old memory).bytes

@@ -24,6 +24,7 @@ pub fn start(table: BreakTable) -> Sorter {
 
 // Sifts one entry down the tree. Returns true once the table is sorted.
 pub fn Sorter.step<n>(edit self, edit memory: Memory<n>) -> Bool {
+  // One iteration for each level of the tree, whose counts have 16 bits.
   claim cost.steps() <= 16
 
   spec before = (old memory).bytes

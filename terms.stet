@@ -1,0 +1,94 @@
+// The words that the claims of a heap's calls use.
+//
+// A Model says what records a heap holds. A new heap holds one, and each call says which it holds
+// afterward, provided that its Refs are the heap's own.
+
+part of breaktable
+
+// While a collection is under way, the heap goes on holding the model that it started with.
+pub spec fn RecordHeap.holds<n>(self, model: Model) -> Bool {
+  @collector.holds(model, @top, @memory.bytes)
+}
+
+// The heap holds this model, and any collection that's under way will end within this many steps.
+pub spec fn RecordHeap.ends_within<n>(self, model: Model, steps: Int) -> Bool {
+  claim if steps == most_steps_per_byte * n { result == @holds(model) }
+
+  @collector.ends_within(model, @top, @memory.bytes, steps)
+}
+
+// The heap held `model` when it was `earlier`, and now holds `changed`. Every Ref still names the
+// same record, and no collection has started or finished.
+pub spec fn RecordHeap.has_become<n>(
+  self,
+  earlier: RecordHeap<n>,
+  model: Model,
+  changed: Model,
+) -> Bool {
+  @holds(changed)
+    and @generation == earlier.generation
+    and @is_collecting() == earlier.is_collecting()
+    and every i in 0..model.graph.count() {
+      if model.graph.has(i) {
+        changed.graph.has(i) and changed.graph.address(i) == model.graph.address(i)
+      }
+    }
+}
+
+// Since it was `earlier`, the heap has dropped just the dead records of the model that it held, and
+// packed the rest. Their sizes have been added to the free area, and every earlier Ref is stale.
+pub spec fn RecordHeap.has_collected<n>(
+  self,
+  earlier: RecordHeap<n>,
+  model: Model,
+  summary: Summary,
+) -> Bool {
+  @holds(model.collected())
+    and not @is_collecting()
+    and @generation == earlier.generation + 1
+    and summary.recovered == model.graph.dead_size()
+    and summary.free_start == model.graph.collected().top()
+    and summary.free_start + summary.free_size == n
+}
+
+pub spec fn RecordHeap.is_stale<n>(self, target: Ref?) -> Bool {
+  target is some(record) and record.generation != @generation
+}
+
+// The number of the record that a Ref names, or 0 for none. It's -1 if the Ref is stale, or if it
+// came from another heap and names no record in this one.
+pub spec fn RecordHeap.number<n>(self, model: Model, target: Ref?) -> Int {
+  record = target else return 0
+  i = model.graph.number_at(record.address)
+  if @is_stale(record) or i <= 0 { -1 } else { i }
+}
+
+pub spec fn RecordHeap.numbers<n>(self, model: Model, links: [Ref?]) -> [Int] {
+  links.map(target => @number(model, target))
+}
+
+// The heap holds this model, and each of these Refs names one of its records or is none.
+pub spec fn RecordHeap.has_all<n>(self, model: Model, links: [Ref?]) -> Bool {
+  @holds(model) and every target in links { @number(model, target) >= 0 }
+}
+
+// Every heap is sound until it's given a Ref from another one.
+pub spec fn RecordHeap.is_sound<n>(self) -> Bool {
+  any model: Model { @holds(model) }
+}
+
+// The heap is sound, and this Ref is no stranger to it.
+pub spec fn RecordHeap.accepts<n>(self, target: Ref?) -> Bool {
+  any model: Model { @holds(model) and @knows(model, target) }
+}
+
+pub spec fn RecordHeap.knows<n>(self, model: Model, target: Ref?) -> Bool {
+  @is_stale(target) or @number(model, target) >= 0
+}
+
+// A live record can always be read, and a dead one can until a collection has finished marking.
+pub spec fn RecordHeap.can_read<n>(self, model: Model, i: Int) -> Bool {
+  claim if model.graph.is_live(i) or (model.graph.has(i) and not @is_collecting()) { result }
+
+  @collector.can_read(model.graph, i)
+}
