@@ -4,6 +4,7 @@
 - **May the firmware write between steps?** The spec only promises reads. Here a record's bytes can be changed in place at any time, but new records, links and roots are refused until the collection is over.
 - **How finely should a move be cut up?** The spec pauses "between moves", so one step moves a whole record. The longest pause therefore grows with the largest record.
 - **Does a record's size include its overhead?** Here it does: four bytes of header, two for each link, and its contents, rounded up to a multiple of four.
+- **Should a Ref from another heap be refused?** It isn't, since telling a record's start from its contents would take a walk of the heap on each call, or spare room. The rules below are for Refs that are used with their own heap.
 
 ## Rules that must always hold
 1. A record that I can reach from a root survives a collection, with the same bytes, and its links and my roots lead to the same records as before.
@@ -16,6 +17,7 @@
 
 ## Other rules
 - `step(count)` with a count below 1 is a caller's mistake, and panics. So does `new` with a size that isn't allowed, or with more roots than fit.
+- If a Ref from another heap leads outside this one, or keeps `collect()` going for more than two steps for each byte of the heap, the call panics and says that the heap was damaged.
 - The roots take `record_size(0, root_count)` bytes at the bottom of the heap.
 - Every finished collection makes all Refs stale, even those of records that didn't move.
 - Records keep their order, so the oldest are lowest.

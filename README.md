@@ -30,7 +30,7 @@ fn main() {
 demo/main.stet is a larger example: two days of a vaccine refrigerator's logger, in 2 KB.
 
 ## Calls
-A record has some bytes, and some links to other records. A `Ref` names a record **until the next collection finishes**. After that it fails with `:stale`, and you find the record again from a root. Use a Ref only with the heap that it came from, since that isn't checked.
+A record has some bytes, and some links to other records. A `Ref` names a record **until the next collection finishes**. After that it fails with `:stale`, and you find the record again from a root. Use a Ref only with the heap that it came from, since that isn't checked. A copy of a heap shares only the Refs that were made before it was copied.
 
 | Call | What it does |
 |-|-|
@@ -48,7 +48,7 @@ A record has some bytes, and some links to other records. A `Ref` names a record
 During a collection, every read works and contents can be changed. Adding a record or setting a link or a root fails with `:collecting`. Once marking is over, reading an unreachable record fails with `:dead`.
 
 ## Costs
-The roots, the marks, the marker's path and the table are all inside the heap. Beside its n bytes, a heap keeps eight 64-bit words. Nothing recurses, and on x86-64 a step takes about 250 bytes of stack, whatever the heap's size.
+The roots, the marks, the marker's path and the table are all inside the heap. Beside its n bytes, a heap keeps eight 64-bit words. Nothing recurses, and on x86-64 a collection and its reads take under 512 bytes of stack, whatever the heap's size.
 
 A step follows one link, moves one record, sifts one entry of the table or corrects one link. A read between steps may scan the table once. During marking, reading a link that's being followed walks back along the marker's path, unless it's a root.
 
@@ -61,11 +61,28 @@ These times are from bench/main.stet, on an x86-64 server. Stet has no target fo
 | Records of 200 to 600 bytes, half of them dead | 0.3 µs | 13 ns | 9 µs |
 
 ## What's proved
-These are proved for heaps of 2,048, 4,096 and 65,536 bytes, and for calls that don't panic.
-- No call allocates memory.
-- One move delivers the record's bytes intact. Neither a move nor a new table entry changes the records that have been packed or those that are still to come, and a move with no hole below it changes nothing.
+These are proved for heaps of 2,048, 4,096 and 65,536 bytes. To add a size, add a line to proved.stet. The claims are on the calls in breaktable.stet and in proved.stet, and they compare the heap with the plain list of records in model.stet.
+
+**For any sequence of calls, as long as each Ref is used with its own heap:**
+- `add`, `allocate`, `set_link`, `set_root` and a write through `contents` change just what they're asked to. The first four succeed unless a Ref is stale, an index is out of range, there's no room or a collection is under way.
+- A collection keeps just the records that the roots lead to. They have the same contents, links and order as before, and lie end to end below one free area.
+- The recovered bytes equal the dead records' sizes.
+- Between any two steps, a reachable record's contents and links, and the roots, read true. Reading any other record either does too, or fails with `:dead` or `:stale`.
+- The records below the first hole have the same address before, during and after a collection.
+- A collection of an n-byte heap ends within 2n steps. The table always fits, even in a full heap.
+- No call panics, unless `new` is given a size or `step` a count that isn't allowed, or the heap has been collected 2^63 times.
+- Reading a root never walks the marker's path.
+
+**For every call, even with a Ref from another heap:**
+- It ends, allocates no memory, and stays inside the heap's bytes.
 - An `add`, `allocate`, `set_link` or `set_root` that's refused changes nothing.
-- A finished step's summary gives the free area's true size, and how much it grew.
+- `step(count)` takes at most `count` steps. A marking step has no loop, a sliding step loops at most once for each word of one record, and a sorting or correcting step loops at most 16 times. These limits count loop iterations and copied bytes, and not time.
 
 ## What's only tested
-The collection as a whole is only tested: that it ends without a panic, keeps just the reachable records, corrects every link, leaves the records below the first hole where they were, recovers exactly the dead records' sizes, and answers every read truly between steps. The tests compare it with a plain collector after every step, on generated heaps, and on thousands of small cases of marking, sliding and sorting. Full heaps of 64 KB are compared every few thousand steps. Indexes and sums that aren't proved are checked at run time.
+- **Other sizes of heap.** The tests use sizes from 4 bytes up. They compare the package with a plain collector after every step, on generated heaps and on thousands of small cases. Full heaps of 64 KB are compared every few thousand steps.
+- **The memory outside the heap.** Stet has no claim about the stack. test/stack.sh builds a collection and its reads for 2 KB and 64 KB, and fails if the compiler reports recursion or more than 512 bytes of stack. Another test checks the eight words.
+- **Which error** an `add`, `allocate`, `set_link` or `set_root` is refused with.
+- **That a step does exactly one thing,** so that a collection takes the number of steps that its records, links and holes call for.
+
+## What's checked at run time
+A Ref from another heap can't be detected, and may corrupt this one or read the wrong bytes. So each index and sum that it could put out of range is still tested, and the call panics if one is. That and the count of collections are the two panics that `stet add` reports.
