@@ -76,7 +76,7 @@ These are proved for heaps of 2,048, 4,096 and 65,536 bytes. To add a size, add 
 **For every call, even with a Ref from another heap:**
 - It ends, allocates no memory, and stays inside the heap's bytes.
 - An `add`, `allocate`, `set_link` or `set_root` that's refused changes nothing.
-- `step(count)` takes at most `count` steps. A marking step has no loop, a sliding step loops at most once for each word of one record, and a sorting or correcting step loops at most 16 times. These limits count loop iterations and copied bytes, and not time.
+- `step(count)` takes at most `count` steps. A step moves at most one record, or sifts one entry of the table, or changes one link. The claims count calls, and reads and writes of the heap, and say nothing about time.
 
 ## What's only tested
 - **Other sizes of heap.** The tests use sizes from 4 bytes up. They compare the package with a plain collector after every step, on generated heaps and on thousands of small cases. Full heaps of 64 KB are compared every few thousand steps.

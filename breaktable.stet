@@ -12,7 +12,7 @@ must only panic explicitly
 
 part terms, proofs/breaktable
 
-import cost
+import ./collector/break_table { BreakTable }
 import ./collector/collector { Collector }
 import ./collector/correcting { Corrector }
 import ./collector/marking { Marker }
@@ -232,7 +232,7 @@ fn RecordHeap.find_contents<n>(self, record: Ref) -> (Address, Address) {
 // Where the record is now, in bytes from the start of the heap.
 pub fn RecordHeap.address<n>(self, record: Ref) -> Size fails HeapError {
   // It scans the table at most once.
-  claim cost.steps() <= n / layout.word_size
+  claim BreakTable.locate.calls.size <= 1
 
   claim if @accepts(record) { damaged never called }
   claim if @is_stale(record) { fails :stale }
@@ -345,8 +345,11 @@ pub fn RecordHeap.root<n>(self, index: Int) -> Ref? fails HeapError {
     link_is_true(self, model, 0, index)
   }
 
-  // It never walks the marker's path. At worst, it searches the sorted table by halves.
-  claim if @is_sound() { cost.steps() <= 16 }
+  // It never walks the marker's path. It reads the roots' header and one slot, and may search
+  // the sorted table by halves.
+  claim if @is_sound() {
+    Memory.load16.calls.size <= 3 and Memory.load32.calls.size <= 18
+  }
 
   proof roots_are_at_hand(self, index)
   @read_link(layout.roots, index)
@@ -383,7 +386,7 @@ pub fn RecordHeap.collect<n>(edit self) -> Summary {
 // Starts a collection for `step` to carry out, unless one is already under way.
 pub fn RecordHeap.start_collection<n>(edit self) {
   claim @is_collecting() and @generation == old @generation
-  claim cost.steps() == 0
+  claim never uses Marker.step
   claim if (old self).is_sound() { damaged never called }
   claim every model: Model {
     if (old self).holds(model) { @holds(model) }
@@ -401,13 +404,14 @@ pub fn RecordHeap.step<n>(edit self, count: Int = 1) -> Progress {
 
   claim never allocates
 
-  // It takes no more steps than it's asked to, and does nothing else that takes long.
+  // It takes no more steps than it's asked to, and only they look at the records or the table.
   claim Marker.step.calls.size
       + Slider.step.calls.size
       + Sorter.step.calls.size
       + Corrector.step.calls.size
     <= count
-  claim cost.steps() <= count * collector.step_cost(n)
+  claim never uses Memory.load16 except [Marker.step, Slider.step, Corrector.step]
+  claim never uses Memory.load32 except [Slider.step, Sorter.step, Corrector.step]
 
   claim if result is :finished(summary) {
     summary.recovered == @free_size() - (old self).free_size()
@@ -464,7 +468,7 @@ fn RecordHeap.read_link<n>(self, record: Address, index: Int) -> Ref? {
   }
 
   claim if not has_link or @collector.is_at_hand(@memory.bytes, record + 4 + 2 * index) {
-    cost.steps() <= 16
+    Memory.load16.calls.size <= 3 and Memory.load32.calls.size <= 18
   }
 
   target = to_link(@collector.old_link(@memory, @slot(record, index)))

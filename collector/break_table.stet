@@ -9,7 +9,6 @@
 
 part proofs/break_table, proofs/rolling
 
-import cost
 import ../layout { Address, Memory, damaged, to_address, word_size }
 
 // The old address is in the high half, so entries compare as their old addresses do. Both halves
@@ -114,6 +113,9 @@ pub fn BreakTable.roll_past<n>(edit self, edit memory: Memory<n>, record: Addres
 
   claim if record == old @start { memory == old memory }
 
+  // The work depends only on the record's size, and not on the table's.
+  claim Memory.store32.calls.size <= size / 2
+
   // The table always fits, and loses no entry.
   spec before = (old memory).bytes
   claim if old @end <= record and record + size <= n { damaged never called }
@@ -154,6 +156,8 @@ pub fn BreakTable.roll_past<n>(edit self, edit memory: Memory<n>, record: Addres
         @entries(before),
       )
 
+      invariant Memory.store32.calls.size <= offset / 2
+
       spec earlier = memory.bytes
 
       // The table may reach right up to the record, so read the word before an entry lands on it.
@@ -180,7 +184,6 @@ pub fn BreakTable.roll_past<n>(edit self, edit memory: Memory<n>, record: Addres
 pub simd fn BreakTable.locate<n>(self, memory: Memory<n>, old_address: Address) -> Address? {
   spec all = @entries(memory.bytes)
   spec is_aligned = old_address % word_size == 0 and @start % word_size == 0
-  claim cost.steps() <= min(@count(), n / entry_size)
   claim if is_aligned { result == located(all, old_address, @start) }
   claim if @can_locate(memory.bytes, old_address) { damaged never called }
 
@@ -238,7 +241,7 @@ fn BreakTable.last_shift<n>(self, memory: Memory<n>, applies: fn(Entry) -> Bool)
     }
   }
 
-  claim cost.steps() <= 16
+  claim Memory.load32.calls.size <= 18
   claim if @end <= n { damaged never called }
   claim if is_split {
     (result == 0 and every entry in all { not applies(entry) }) or any last in 0..all.size {
@@ -262,6 +265,7 @@ fn BreakTable.last_shift<n>(self, memory: Memory<n>, applies: fn(Entry) -> Bool)
       every later in found + remaining..all.size { not applies(all[later]) }
     }
 
+    invariant Memory.load32.calls.size <= 17 - halvings_left
     decreases halvings_left
 
     spec halvings_left -= 1

@@ -4,7 +4,6 @@
 
 part proofs/collector, proofs/reading
 
-import cost
 import ../layout { Address, Memory, damaged }
 import ../model { Model }
 import ../stored
@@ -49,7 +48,6 @@ pub fn Collector.advance<n>(
       + Sorter.step.calls.size
       + Corrector.step.calls.size
     <= steps
-  claim cost.steps() <= steps * step_cost(n)
 
   spec before = (old memory).bytes
   claim if (old self).is_sound(top, before) { damaged never called }
@@ -90,7 +88,6 @@ fn Collector.mark<n>(edit self, edit memory: Memory<n>, top: Address, edit steps
   require steps_left >= 0
   claim 0 <= steps_left <= old steps_left
   claim Marker.step.calls.size <= old steps_left - steps_left
-  claim cost.steps() <= (old steps_left - steps_left) * step_cost(n)
   claim if old self is :marking(_) {
     self is :sliding(_) or (self is :marking(_) and steps_left == 0)
   } else {
@@ -122,7 +119,6 @@ fn Collector.slide<n>(edit self, edit memory: Memory<n>, top: Address, edit step
   require steps_left >= 0
   claim 0 <= steps_left <= old steps_left
   claim Slider.step.calls.size <= old steps_left - steps_left
-  claim cost.steps() <= (old steps_left - steps_left) * step_cost(n)
   claim if old self is :sliding(_) {
     self is :sorting(_) or (self is :sliding(_) and steps_left == 0)
   } else {
@@ -153,7 +149,6 @@ fn Collector.sort<n>(edit self, edit memory: Memory<n>, top: Address, edit steps
   require steps_left >= 0
   claim 0 <= steps_left <= old steps_left
   claim Sorter.step.calls.size <= old steps_left - steps_left
-  claim cost.steps() <= (old steps_left - steps_left) * step_cost(n)
   claim if old self is :sorting(_) {
     self is :correcting(_) or (self is :sorting(_) and steps_left == 0)
   } else {
@@ -190,7 +185,6 @@ fn Collector.correct<n>(
   require steps_left >= 0
   claim 0 <= steps_left <= old steps_left
   claim Corrector.step.calls.size <= old steps_left - steps_left
-  claim cost.steps() <= (old steps_left - steps_left) * step_cost(n)
   claim if old self is :correcting(_) {
     self is :idle or (self is :correcting(_) and steps_left == 0)
   } else {
@@ -262,7 +256,9 @@ pub fn Collector.old_link<n>(self, memory: Memory<n>, slot: Address) -> Address 
   spec found = @found_link(memory.bytes, slot)
   claim if found >= 0 { result == found }
   claim if found >= 0 { damaged never called }
-  claim if @is_at_hand(memory.bytes, slot) { cost.steps() <= 16 }
+  claim if @is_at_hand(memory.bytes, slot) {
+    Memory.load16.calls.size <= 2 and Memory.load32.calls.size <= 18
+  }
 
   match self {
     :idle | :sliding(_) | :sorting(_) => memory.load16(slot)

@@ -2,7 +2,6 @@
 
 part proofs/correcting
 
-import cost
 import ../layout { Address, Memory, damaged, link_size, to_address, to_link }
 import ../model { Model }
 import ./break_table { BreakTable }
@@ -24,8 +23,10 @@ pub fn start(table: BreakTable) -> Corrector {
 
 // Corrects one link, or goes on to the next record. Returns true once every link is correct.
 pub fn Corrector.step<n>(edit self, edit memory: Memory<n>) -> Bool {
-  // One search by halves, of a table that has fewer than 2^16 entries.
-  claim cost.steps() <= 16
+  // One link, and one search by halves, of a table that has fewer than 2^16 entries.
+  claim Memory.store16.calls.size <= 1
+    and Memory.load16.calls.size <= 3
+    and Memory.load32.calls.size <= 18
 
   spec before = (old memory).bytes
   claim if (old self).can_step(before) { damaged never called }

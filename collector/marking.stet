@@ -7,7 +7,6 @@
 
 part proofs/marking
 
-import cost
 import ../layout { Address, Memory, damaged, link_size, to_address, to_link }
 import ../model { Model }
 import ../stored { half, holds }
@@ -40,7 +39,7 @@ pub fn start<n>(edit memory: Memory<n>) -> Marker {
 // Visits one link, or goes back along one. Returns true once every reachable record is marked, and
 // by then every link has been put back.
 pub fn Marker.step<n>(edit self, edit memory: Memory<n>) -> Bool {
-  claim cost.steps() == 0
+  claim Memory.load16.calls.size <= 4 and Memory.store16.calls.size <= 2
   claim if (old self).can_step((old memory).bytes) { damaged never called }
   claim result == (half((old memory).bytes, old @cursor) % 2 == 1 and old @parent == no_slot)
   claim if result {
@@ -90,8 +89,8 @@ pub fn Marker.true_link<n>(self, memory: Memory<n>, slot: Address) -> Address {
   claim if found >= 0 { damaged never called }
 
   // The first link on the path is a root, and reading it needs no walk.
-  claim if memory.load16(slot) == no_slot + 1 or not is_odd(memory.load16(slot)) {
-    cost.steps() == 0
+  claim if half(memory.bytes, slot) == no_slot + 1 or half(memory.bytes, slot) % 2 == 0 {
+    Memory.load16.calls.size <= 2
   }
 
   value = memory.load16(slot)

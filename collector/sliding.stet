@@ -3,7 +3,6 @@
 
 part proofs/sliding
 
-import cost
 import ../layout { Address, Memory, damaged, to_address }
 import ../model { Model }
 import ./break_table { BreakTable }
@@ -18,8 +17,8 @@ pub fn start() -> Slider { Slider { next_record: 0, table: break_table.empty() }
 
 // Moves one record, or adds it to a hole. Returns true if it was the last one below `top`.
 pub fn Slider.step<n>(edit self, edit memory: Memory<n>, top: Address) -> Bool {
-  claim cost.steps() <= (old memory).size_at(old @next_record) / layout.word_size
-  claim cost.steps() <= n / layout.word_size
+  claim BreakTable.roll_past.calls.size + BreakTable.add_hole.calls.size <= 1
+  claim never uses Memory.load32 except [BreakTable.roll_past, BreakTable.add_hole]
 
   spec before = (old memory).bytes
   claim if (old self).can_step(before) { damaged never called }

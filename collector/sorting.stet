@@ -3,7 +3,6 @@
 
 part proofs/sorting
 
-import cost
 import ../layout { Memory, damaged }
 import ../model { Model }
 import ./break_table { BreakTable, Entry }
@@ -24,8 +23,8 @@ pub fn start(table: BreakTable) -> Sorter {
 
 // Sifts one entry down the tree. Returns true once the table is sorted.
 pub fn Sorter.step<n>(edit self, edit memory: Memory<n>) -> Bool {
-  // One iteration for each level of the tree, whose counts have 16 bits.
-  claim cost.steps() <= 16
+  // It moves at most one entry on each level of the tree, whose counts have 16 bits.
+  claim Memory.store32.calls.size <= 18 and Sorter.sift_down.calls.size <= 1
 
   spec before = (old memory).bytes
   claim @table == old @table
@@ -63,7 +62,7 @@ pub fn Sorter.step<n>(edit self, edit memory: Memory<n>) -> Bool {
 
 // Puts an entry into the gap at `top` or below it, and moves greater ones up.
 fn Sorter.sift_down<n>(self, edit memory: Memory<n>, top: u16, entry: Entry) {
-  claim cost.steps() <= 16
+  claim Memory.store32.calls.size <= 17
 
   spec before = (old memory).bytes
   spec is_safe = top < @unsorted <= @table.count() and @table.stop() <= n
@@ -89,6 +88,7 @@ fn Sorter.sift_down<n>(self, edit memory: Memory<n>, top: u16, entry: Entry) {
 
     invariant if is_safe { is_reordered(given, now, @unsorted) }
     invariant if is_safe and was_tree { is_sifting(now, top, gap, @unsorted) }
+    invariant Memory.store32.calls.size <= depth
     decreases 16 - depth
 
     spec depth += 1

@@ -175,9 +175,6 @@ pub spec fn Collector.ends_with(self, bytes: [u8], new_top: Int, before: [u8], t
   }
 }
 
-// The most loop iterations in one step: a move of the largest record, or a search of the table.
-pub spec fn step_cost(heap_size: Int) -> Int { heap_size / 4 + 17 }
-
 // A point in a call of `advance`.
 spec data Snapshot { collector: Collector, bytes: List<u8>, steps_left: Int }
 
