@@ -97,6 +97,10 @@ pub fn RecordHeap.allocate<n>(edit self, size: Size, link_count: Size = 0) -> Re
   claim fails
     == ((old self).is_collecting() or record_size(size, link_count) > (old self).free_size())
   claim if fails { self == old self } else { @top == old @top + record_size(size, link_count) }
+  claim if succeeds {
+    not @is_stale(result) and half(@memory.bytes, result.address + 2) == 2 * link_count
+  }
+
   claim damaged never called
   claim every model: Model {
     grown = model.with_blank(size, link_count)
@@ -168,6 +172,9 @@ pub fn RecordHeap.add<n>(edit self, contents: [u8], links: [Ref?] = []) -> Ref f
 
   for index, target in links {
     invariant not @is_collecting() and @generation == earlier.generation
+
+    // So the next link can't be refused.
+    invariant half(@memory.bytes, record.address + 2) == 2 * links.size
     invariant if is_safe { damaged never called }
     invariant every model: Model {
       if earlier.has_all(model, links) {
@@ -201,6 +208,10 @@ pub fn RecordHeap.contents<n>(self, record: Ref) -> edit [u8] fails HeapError {
 // proved.stet.
 fn RecordHeap.find_contents<n>(self, record: Ref) -> (Address, Address) {
   claim if succeeds { result.0 <= result.1 <= n }
+  claim if not @is_collecting() and not @is_stale(record) {
+    succeeds and result.0 == record.address + 4 + half(@memory.bytes, record.address + 2) / 2 * 2
+  }
+
   claim if @accepts(record) { damaged never called }
   claim if @is_stale(record) { fails HeapError.stale }
   claim every model: Model {
@@ -478,6 +489,16 @@ fn RecordHeap.read_link<n>(self, record: Address, index: Int) -> Ref? {
 fn RecordHeap.write_link<n>(edit self, record: Address, index: Int, target: Ref?) {
   claim if fails { self == old self }
   claim if (old self).is_collecting() { fails HeapError.collecting }
+  spec tag = half((old self).memory.bytes, record + 2)
+  claim half(@memory.bytes, record + 2) == tag
+    and @generation == old @generation
+    and @collector == old @collector
+  claim if not (old self).is_collecting()
+      and not (old self).is_stale(target)
+      and 0 <= index < tag / 2 {
+    succeeds
+  }
+
   claim if (old self).is_collecting() or any model: Model {
     (old self).holds(model)
       and model.graph.number_at(record) >= 0
@@ -519,7 +540,7 @@ fn RecordHeap.write_link<n>(edit self, record: Address, index: Int, target: Ref?
 
 fn RecordHeap.link_to<n>(self, target: Ref?) -> u16 {
   claim if @accepts(target) { damaged never called }
-  claim if @is_stale(target) { fails HeapError.stale }
+  claim if @is_stale(target) { fails HeapError.stale } else if not @is_collecting() { succeeds }
   claim every model: Model {
     j = @number(model, target)
     if @holds(model) and not @is_collecting() and j >= 0 {

@@ -91,7 +91,11 @@ pub fn Memory.size_at<n>(self, record: Address) -> Int {
   record_size(@contents_size(record), @link_count(record))
 }
 
-pub fn Memory.is_marked<n>(self, record: Address) -> Bool { (@load16(tag_of(record)) & 1) == 1 }
+pub fn Memory.is_marked<n>(self, record: Address) -> Bool {
+  claim result == (half(@bytes, record + 2) % 2 == 1)
+
+  (@load16(tag_of(record)) & 1) == 1
+}
 
 pub fn Memory.mark<n>(edit self, record: Address) {
   claim @bytes == with_mark(old @bytes, record)

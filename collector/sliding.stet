@@ -72,6 +72,12 @@ pub fn Slider.locate<n>(self, memory: Memory<n>, old_address: Address) -> Addres
       old_address + 4 <= n
         and (old_address >= @next_record or @table.can_locate(memory.bytes, old_address))
     }
+  } by {
+    // A record that's still to come is where it was, and the table has any other.
+    slid_heap_is_readable(model, @passed(), @table, memory.bytes)
+    if old_address < @next_record {
+      passed_record_is_located(model, @passed(), @table, memory.bytes, old_address)
+    }
   }
 
   if old_address < @next_record { return @table.locate(memory, old_address) }
