@@ -64,15 +64,17 @@ pub fn Collector.advance<n>(
   spec marked = snapshot(self, memory.bytes, steps_left)
   @slide(edit memory, top, edit steps_left)
   spec slid = snapshot(self, memory.bytes, steps_left)
+
+  // The steps of marking and sliding add up.
   proof keeps_following(first, marked, slid, top)
   @sort(edit memory, top, edit steps_left)
   spec sorted = snapshot(self, memory.bytes, steps_left)
 
-  // The steps of the first three phases add up.
+  // So do those of sorting.
   proof keeps_following(first, slid, sorted, top)
   new_top = @correct(edit memory, top, edit steps_left)
 
-  // So do the last one's, whether or not it finishes.
+  // And those of correcting, whether or not it finishes.
   proof {
     if new_top is some(end) { ends_after(first, sorted, top, memory.bytes, end) }
     if new_top is none {
@@ -102,7 +104,6 @@ fn Collector.mark<n>(edit self, edit memory: Memory<n>, top: Address, edit steps
     while steps_left > 0 {
       invariant Collector.marking(marker)
         .follows(memory.bytes, old self, before, top, old steps_left - steps_left)
-      invariant if (old self).is_sound(top, before) { damaged never called }
 
       proof step_is_safe(:marking(marker), top, memory.bytes)
       steps_left -= 1
@@ -163,7 +164,6 @@ fn Collector.sort<n>(edit self, edit memory: Memory<n>, top: Address, edit steps
     while steps_left > 0 {
       invariant Collector.sorting(sorter)
         .follows(memory.bytes, old self, before, top, old steps_left - steps_left)
-      invariant if (old self).is_sound(top, before) { damaged never called }
 
       proof step_is_safe(:sorting(sorter), top, memory.bytes)
       steps_left -= 1

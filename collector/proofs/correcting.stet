@@ -337,7 +337,5 @@ pub proof fn corrector_allows_rewrite(
   stored.contents_are_rewritten(model, graph.top(), i, before, after, contents)
   prove every j in 0..graph.count() {
     if graph.is_live(j) { is_corrected(graph, corrector.next_slot, after, j) }
-  } by {
-    prove is_corrected(graph, corrector.next_slot, before, j)
   }
 }

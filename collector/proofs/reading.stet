@@ -30,10 +30,6 @@ pub proof fn heap_is_readable(collector: Collector, model: Model, top: Int, byte
   if collector is :marking(marker) {
     marking.marker_can_read(model, 2 * bytes.size - steps_to_slide(top), marker, bytes)
   }
-
-  if collector is :sorting(sorter) {
-    sliding.slid_heap_is_readable(model, top, sorter.table, bytes)
-  }
 }
 
 // Once sliding is over, the table says where every record is.
@@ -61,10 +57,6 @@ proof fn table_locates(collector: Collector, model: Model, top: Int, bytes: [u8]
   require collector.holds(model, top, bytes), i >= 0
 
   claim collector.table_has(graph, bytes, address)
-
-  if collector is :sorting(sorter) {
-    sliding.passed_record_is_located(model, top, sorter.table, bytes, address)
-  }
 
   if collector is :correcting(corrector) {
     correcting.corrector_can_read(model, corrector, bytes)

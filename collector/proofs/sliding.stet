@@ -66,8 +66,6 @@ proof fn next_record_is_whole(model: Model, slider: Slider, bytes: [u8]) {
     and has_header(graph, i, bytes, record, graph.is_live(i))
   claim slider.table.holds(graph, record, bytes)
     and record + graph.size(i) <= graph.top() <= bytes.size
-
-  prove i >= 0 and graph.new_address(i) == slider.table.start
 }
 
 proof fn other_is_untouched(graph: Graph, before: [u8], after: [u8], i: Int, j: Int) {
@@ -113,8 +111,6 @@ proof fn drops_well(model: Model, slider: Slider, before: [u8], next: Slider, af
   prove has_contents(model, passed, after)
   prove every j in 0..graph.count() {
     if is_kept(graph, passed, j) { is_in_place(graph, passed, after, j) }
-  } by {
-    other_is_untouched(graph, before, after, i, j)
   }
 }
 
@@ -252,5 +248,4 @@ pub proof fn slid_heap_allows_rewrite(
     table.start,
     table.count(),
   )
-  stored.contents_are_rewritten(model, passed, i, before, after, contents)
 }
