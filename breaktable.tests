@@ -182,6 +182,25 @@ test "records, links and roots are left alone until the collection finishes" {
   }
 }
 
+test "a write during a collection is refused for that reason, whichever records it names" {
+  var heap = RecordHeap<64>.new(root_count: 1)
+  stale = heap.add("old", links: [none])
+  _ = heap.collect()
+  unrooted = heap.add("9.1", links: [none])
+  live = heap.add("new", links: [none])
+  heap.set_root(0, live)
+
+  record = each(live, unrooted, stale)
+  heap.start_collection()
+  while heap.is_collecting() {
+    expect heap.add("too warm", links: [record]) fails :collecting
+    expect heap.set_link(record, 0, live) fails :collecting
+    expect heap.set_link(live, 0, record) fails :collecting
+    expect heap.set_root(0, record) fails :collecting
+    _ = heap.step()
+  }
+}
+
 test "a step with no collection under way does nothing" {
   var heap = RecordHeap<64>.new(root_count: 1)
   _ = heap.add("unreachable")
