@@ -94,8 +94,14 @@ pub fn RecordHeap.free_size<n>(self) -> Size {
 
 // Makes a record whose contents are zeros, for filling in place, and whose links lead nowhere.
 pub fn RecordHeap.allocate<n>(edit self, size: Size, link_count: Size = 0) -> Ref fails HeapError {
-  claim fails
-    == ((old self).is_collecting() or record_size(size, link_count) > (old self).free_size())
+  claim if (old self).is_collecting() {
+    fails :collecting
+  } else if record_size(size, link_count) > (old self).free_size() {
+    fails :full
+  } else {
+    succeeds
+  }
+
   claim if fails { self == old self } else { @top == old @top + record_size(size, link_count) }
   claim if succeeds {
     not @is_stale(result) and half(@memory.bytes, result.address + 2) == 2 * link_count
@@ -133,7 +139,14 @@ pub fn RecordHeap.add<n>(edit self, contents: [u8], links: [Ref?] = []) -> Ref f
   }
 
   claim if is_safe { damaged never called }
-  claim if any target in links { earlier.is_stale(target) } { fails }
+  claim if earlier.is_collecting() {
+    fails :collecting and Collector.locate never called
+  } else if any target in links { earlier.is_stale(target) } {
+    fails :stale
+  } else {
+    succeeds or fails :full
+  }
+
   claim every model: Model {
     grown = model.with_record(contents, earlier.numbers(model, links))
     if earlier.has_all(model, links) {
@@ -328,8 +341,14 @@ pub fn RecordHeap.set_link<n>(edit self, record: Ref, index: Int, target: Ref?) 
     damaged never called
   }
 
-  claim if (old self).is_stale(record) { fails HeapError.stale }
-  claim if (old self).is_stale(target) { fails }
+  claim if (old self).is_collecting() {
+    fails :collecting
+  } else if (old self).is_stale(record) or (old self).is_stale(target) {
+    fails :stale
+  } else {
+    succeeds or fails :no_such_link
+  }
+
   claim every model: Model {
     i = (old self).number(model, record)
     j = (old self).number(model, target)
@@ -369,7 +388,14 @@ pub fn RecordHeap.root<n>(self, index: Int) -> Ref? fails HeapError {
 pub fn RecordHeap.set_root<n>(edit self, index: Int, target: Ref?) fails HeapError {
   claim if fails { self == old self }
   claim if (old self).accepts(target) { damaged never called }
-  claim if (old self).is_stale(target) { fails }
+  claim if (old self).is_collecting() {
+    fails :collecting
+  } else if (old self).is_stale(target) {
+    fails :stale
+  } else {
+    succeeds or fails :no_such_link
+  }
+
   claim every model: Model {
     j = (old self).number(model, target)
     if (old self).holds(model) and j >= 0 {
