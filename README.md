@@ -64,7 +64,7 @@ These times are from bench/main.stet, on an x86-64 server. Stet has no target fo
 These are proved for heaps of 2,048, 4,096 and 65,536 bytes. To add a size, add a line to proved.stet. The claims are on the calls in breaktable.stet and in proved.stet, and they compare the heap with the plain list of records in model.stet.
 
 **For any sequence of calls, as long as each Ref is used with its own heap:**
-- `add`, `allocate`, `set_link`, `set_root` and a write through `contents` change just what they're asked to. The first four succeed unless a Ref is stale, an index is out of range, there's no room or a collection is under way.
+- `add`, `allocate`, `set_link`, `set_root` and a write through `contents` change just what they're asked to. The first four fail with `:collecting` during a collection, or else with `:stale` if a Ref is, or else with `:full` or `:no_such_link` if there's no room or an index is out of range. Otherwise they succeed.
 - A collection keeps just the records that the roots lead to. They have the same contents, links and order as before, and lie end to end below one free area.
 - The recovered bytes equal the dead records' sizes.
 - Between any two steps, a reachable record's contents and links, and the roots, read true. Reading any other record either does too, or fails with `:dead` or `:stale`.
@@ -81,7 +81,6 @@ These are proved for heaps of 2,048, 4,096 and 65,536 bytes. To add a size, add 
 ## What's only tested
 - **Other sizes of heap.** The tests use sizes from 4 bytes up. They compare the package with a plain collector after every step, on generated heaps and on thousands of small cases. Full heaps of 64 KB are compared every few thousand steps.
 - **The memory outside the heap.** Stet has no claim about the stack. test/stack.sh builds a collection and its reads for 2 KB and 64 KB, and fails if the compiler reports recursion or more than 512 bytes of stack. Another test checks the eight words.
-- **Which error** an `add`, `allocate`, `set_link` or `set_root` is refused with.
 - **That a step does exactly one thing,** so that a collection takes the number of steps that its records, links and holes call for.
 
 ## What's checked at run time

@@ -163,6 +163,8 @@ pub fn RecordHeap.add<n>(edit self, contents: [u8], links: [Ref?] = []) -> Ref f
     }
   }
 
+  if @is_collecting() { fail HeapError.collecting }
+
   // Nothing may fail once the record is made.
   for index, target in links {
     invariant every checked in links[..index] { not @is_stale(checked) }
@@ -358,6 +360,7 @@ pub fn RecordHeap.set_link<n>(edit self, record: Ref, index: Int, target: Ref?) 
     }
   }
 
+  if @is_collecting() { fail HeapError.collecting }
   @write_link(@address(record), index, target)
 }
 
@@ -404,6 +407,7 @@ pub fn RecordHeap.set_root<n>(edit self, index: Int, target: Ref?) fails HeapErr
     }
   }
 
+  if @is_collecting() { fail HeapError.collecting }
   @write_link(layout.roots, index, target)
 }
 
@@ -513,19 +517,20 @@ fn RecordHeap.read_link<n>(self, record: Address, index: Int) -> Ref? {
 }
 
 fn RecordHeap.write_link<n>(edit self, record: Address, index: Int, target: Ref?) {
+  require not @is_collecting()
   claim if fails { self == old self }
-  claim if (old self).is_collecting() { fails HeapError.collecting }
+  claim if (old self).is_stale(target) {
+    fails HeapError.stale
+  } else {
+    succeeds or fails HeapError.no_such_link
+  }
+
   spec tag = half((old self).memory.bytes, record + 2)
   claim half(@memory.bytes, record + 2) == tag
     and @generation == old @generation
     and @collector == old @collector
-  claim if not (old self).is_collecting()
-      and not (old self).is_stale(target)
-      and 0 <= index < tag / 2 {
-    succeeds
-  }
-
-  claim if (old self).is_collecting() or any model: Model {
+  claim if not (old self).is_stale(target) and 0 <= index < tag / 2 { succeeds }
+  claim if any model: Model {
     (old self).holds(model)
       and model.graph.number_at(record) >= 0
       and (old self).knows(model, target)
@@ -533,12 +538,11 @@ fn RecordHeap.write_link<n>(edit self, record: Address, index: Int, target: Ref?
     damaged never called
   }
 
-  claim if (old self).is_stale(target) { fails }
   claim every model: Model {
     i = model.graph.number_at(record)
     j = (old self).number(model, target)
     if (old self).holds(model) and i >= 0 and j >= 0 {
-      succeeds == (not (old self).is_collecting() and 0 <= index < model.graph.link_count(i))
+      succeeds == (0 <= index < model.graph.link_count(i))
         and if succeeds { @has_become(old self, model, model.with_link(i, index, j)) }
     }
   } by {
@@ -558,10 +562,8 @@ fn RecordHeap.write_link<n>(edit self, record: Address, index: Int, target: Ref?
   }
 
   proof resting_records_are_whole(self, record)
-  if @is_collecting() { fail HeapError.collecting }
-  slot = @slot(record, index)
   link = @link_to(target)
-  @memory.store16(slot, link)
+  @memory.store16(@slot(record, index), link)
 }
 
 fn RecordHeap.link_to<n>(self, target: Ref?) -> u16 {
