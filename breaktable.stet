@@ -428,6 +428,9 @@ pub fn RecordHeap.collect<n>(edit self) -> Summary {
 pub fn RecordHeap.start_collection<n>(edit self) {
   claim @is_collecting() and @generation == old @generation
   claim never uses Marker.step
+
+  // Firmware may call this between any two steps, and that mustn't set the collection back.
+  claim if (old self).is_collecting() { self == old self }
   claim if (old self).is_sound() { damaged never called }
   claim every model: Model {
     if (old self).holds(model) { @holds(model) }
