@@ -76,6 +76,7 @@ pub fn RecordHeap.new<n>(root_count: Size) -> RecordHeap<n> {
   require n <= layout.max_heap_size, n % layout.word_size == 0
   require record_size(0, root_count) <= n
   claim result.holds(models.with_roots(root_count)) and not result.is_collecting()
+  claim result.collections() == 0
   claim damaged never called
 
   var heap = RecordHeap<n> { memory: Memory { bytes: [0; n] }, top: record_size(0, root_count) }
@@ -85,6 +86,7 @@ pub fn RecordHeap.new<n>(root_count: Size) -> RecordHeap<n> {
 
 // The size of the free area, which runs from the last record to the end of the heap.
 pub fn RecordHeap.free_size<n>(self) -> Size {
+  claim damaged never called
   claim every model: Model {
     if @holds(model) { result == n - model.graph.top() }
   }

@@ -33,6 +33,7 @@ fn use_heap<n>(edit heap: RecordHeap<n>, call: Call) {
   claim never allocates
   claim terminates
   claim never panics except [damaged, breaktable.out_of_generations]
+  claim if (old heap).collections() < Int.max_value() { breaktable.out_of_generations never called }
 
   match call {
     :new(root_count) => if breaktable.record_size(0, root_count) <= n {

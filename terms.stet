@@ -51,6 +51,9 @@ pub spec fn RecordHeap.has_collected<n>(
     and summary.free_start + summary.free_size == n
 }
 
+// The number of collections that have finished.
+pub spec fn RecordHeap.collections<n>(self) -> Int { @generation }
+
 pub spec fn RecordHeap.is_stale<n>(self, target: Ref?) -> Bool {
   target is some(record) and record.generation != @generation
 }
