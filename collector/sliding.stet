@@ -24,7 +24,11 @@ pub fn Slider.step<n>(edit self, edit memory: Memory<n>, top: Address) -> Bool {
   claim if (old self).can_step(before) { damaged never called }
   claim @passed() >= (old self).passed() + layout.word_size and result == (@passed() == top)
   claim every model: Model {
-    if (old self).holds(model, before) { is_slid(model, @passed(), @table, memory.bytes) }
+    // It passes just the next record, so no other can move.
+    size = model.graph.size(model.graph.number_at((old self).passed()))
+    if (old self).holds(model, before) {
+      @passed() == (old self).passed() + size and is_slid(model, @passed(), @table, memory.bytes)
+    }
   } by {
     next_record_is_whole(model, old self, before)
     if model.graph.is_live(model.graph.number_at(old @next_record)) {
