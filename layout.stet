@@ -78,6 +78,11 @@ pub fn Memory.store32<n>(edit self, at: Int, value: u32) {
   @bytes.store_le32(at, value)
 }
 
+// The two ranges may overlap. A claim can't name copy_items, so the limits on a step name this.
+pub inline fn Memory.move_block<n>(edit self, from: Int, to: Int, size: Int) {
+  @bytes.copy_items(from, to, size)
+}
+
 pub fn Memory.contents_size<n>(self, record: Address) -> u16 { @load16(record) }
 
 pub fn Memory.link_count<n>(self, record: Address) -> u16 { @load16(tag_of(record)) >> 1 }

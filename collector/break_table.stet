@@ -114,7 +114,8 @@ pub fn BreakTable.roll_past<n>(edit self, edit memory: Memory<n>, record: Addres
   claim if record == old @start { memory == old memory }
 
   // The work depends only on the record's size, and not on the table's.
-  claim Memory.store32.calls.size <= size / 2
+  claim Memory.store32.calls.size <= size / 2 and Memory.move_block.calls.size <= 2
+  claim before Memory.move_block(size: moved) { moved <= size }
 
   // The table always fits, and loses no entry.
   spec before = (old memory).bytes
@@ -129,8 +130,8 @@ pub fn BreakTable.roll_past<n>(edit self, edit memory: Memory<n>, record: Addres
   table_size = @end - @start
   if size >= long_record_size and record - @end >= size {
     // There's enough free space that the entries can get out of the way all at once.
-    memory.bytes.copy_items(@start, @start + max(size, table_size), min(size, table_size))
-    memory.bytes.copy_items(record, @start, size)
+    memory.move_block(@start, @start + max(size, table_size), min(size, table_size))
+    memory.move_block(record, @start, size)
     proof {
       rolls_entries(
         before,
