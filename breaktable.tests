@@ -209,7 +209,18 @@ test "a step with no collection under way does nothing" {
   expect heap == before
 }
 
-// memory_size counts an allocator's rounding too, so it's only exact enough for a small heap.
-test "a heap keeps eight words beside its bytes" {
-  expect bytes.memory_size(RecordHeap<64>.new(root_count: 1)) == bytes.memory_size([u8(0); 64 + 64])
+// memory_size rounds up as an allocator does, so this measures enough copies for one word to show.
+fn size_of_many<T: Owned + Copy>(value: T) -> Int {
+  bytes.memory_size(List.filled(1024, value)) else panic("it holds only numbers")
+}
+
+fn check_size<n>() {
+  size = size_of_many(RecordHeap<n>.new(root_count: 1))
+  expect size == size_of_many([u8(0); n + 64]) and size < size_of_many([u8(0); n + 72])
+}
+
+test "a heap keeps eight words beside its bytes, whatever its size" {
+  check_size<64>()
+  check_size<4096>()
+  check_size<65536>()
 }
