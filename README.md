@@ -30,7 +30,7 @@ fn main() {
 demo/main.stet is a larger example: two days of a vaccine refrigerator's logger, in 2 KB.
 
 ## Calls
-A record has some bytes, and some links to other records. A `Ref` names a record **until the next collection finishes**. After that it fails with `:stale`, and you find the record again from a root. Use a Ref only with the heap that it came from, since that isn't checked. A copy of a heap shares only the Refs that were made before it was copied.
+A record has some bytes, and some links to other records. A `Ref` names a record **until the next collection finishes**. After that it fails with `:stale`, and you find the record again from a root. Use a Ref only with the heap that it came from, since that isn't checked. A copy of a heap shares only the Refs that were made before it was copied. So if you replace a heap with a new one, or with a copy that you saved, drop your Refs and start again from the roots.
 
 | Call | What it does |
 |-|-|
@@ -52,9 +52,11 @@ The roots, the marks, the marker's path and the table are all inside the heap. B
 
 A step follows one link, moves one record, sifts one entry of the table or corrects one link. A read between steps may scan the table once. During marking, reading a link that's being followed walks back along the marker's path, unless it's a root.
 
+So reading a whole list in one pause can take time that grows with the square of its length. In a heap that's one long list, at the deepest point of marking, one link takes up to 2 µs in 4 KB and 30 µs in 64 KB, and the whole list 0.4 ms and 100 ms. Finish the collection before a long read.
+
 These times are from bench/main.stet, on an x86-64 server. Stet has no target for a microcontroller yet.
 
-| A full heap | Collecting 4 KB | A paused read in 4 KB | Collecting 64 KB |
+| A full heap | Collecting 4 KB | A typical paused read of a root's record in 4 KB | Collecting 64 KB |
 |-|-:|-:|-:|
 | Records of 2 to 40 bytes, half of them dead | 4 µs | 20 ns | 140 µs |
 | Empty records, every other one dead | 30 µs | 40 ns | 750 µs |
@@ -70,18 +72,21 @@ These are proved for heaps of 2,048, 4,096 and 65,536 bytes. To add a size, add 
 - Between any two steps, a reachable record's contents and links, and the roots, read true. Reading any other record either does too, or fails with `:dead` or `:stale`.
 - The records below the first hole have the same address before, during and after a collection.
 - A collection of an n-byte heap ends within 2n steps. The table always fits, even in a full heap.
-- No call panics, unless `new` is given a size or `step` a count that isn't allowed, or the heap has been collected 2^63 times.
+- A step moves at most one record, or sifts one entry of the table, or changes one link.
+- No call panics, unless it's given a size or a count that isn't allowed, or the heap has been collected 2^63 times.
 - Reading a root never walks the marker's path.
 
 **For every call, even with a Ref from another heap:**
 - It ends, allocates no memory, and stays inside the heap's bytes.
 - An `add`, `allocate`, `set_link` or `set_root` that's refused changes nothing.
-- `step(count)` takes at most `count` steps. A step moves at most one record, or sifts one entry of the table, or changes one link. The claims count calls, and reads and writes of the heap, and say nothing about time.
+- `step(count)` takes at most `count` steps.
+
+The limits on a step or a read count its calls, including the loads, stores and block moves of layout.stet. They say nothing about time, and would miss a loop that goes straight to the heap's bytes, as the scan of the table does.
 
 ## What's only tested
 - **Other sizes of heap.** The tests use sizes from 4 bytes up. They compare the package with a plain collector after every step, on generated heaps and on thousands of small cases. Full heaps of 64 KB are compared every few thousand steps.
-- **The memory outside the heap.** Stet has no claim about the stack. test/stack.sh builds a collection and its reads for 2 KB and 64 KB, and fails if the compiler reports recursion or more than 512 bytes of stack. Another test checks the eight words.
+- **The memory outside the heap.** Stet has no claim about the stack. test/stack.sh builds a collection and its reads for 2 KB and 64 KB, and fails if the compiler reports recursion or more than 512 bytes of stack. Another test checks the eight words, for 64 bytes, 4 KB and 64 KB.
 - **That a step does exactly one thing,** so that a collection takes the number of steps that its records, links and holes call for.
 
 ## What's checked at run time
-A Ref from another heap can't be detected, and may corrupt this one or read the wrong bytes. So each index and sum that it could put out of range is still tested, and the call panics if one is. That and the count of collections are the two panics that `stet add` reports.
+A Ref from another heap isn't detected, and may read the wrong bytes or corrupt this heap's live records, with no error. So each index and sum that it could put out of range is still tested, and the call panics if one is. That and the count of collections are the two panics that `stet add` reports.
