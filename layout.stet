@@ -79,7 +79,9 @@ pub fn Memory.store32<n>(edit self, at: Int, value: u32) {
 }
 
 // The two ranges may overlap. A claim can't name copy_items, so the limits on a step name this.
-pub inline fn Memory.move_block<n>(edit self, from: Int, to: Int, size: Int) {
+pub inline fn Memory.move_block<n>(edit self, from: Size, to: Size, size: Size) {
+  require from + size <= n, to + size <= n
+
   @bytes.copy_items(from, to, size)
 }
 
