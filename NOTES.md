@@ -4,10 +4,6 @@
 - **Should a Ref from another heap be refused?** It isn't, and the rules below are for Refs that are used with their own heap. One heap is enough to go wrong: if firmware clears its log with `heap = RecordHeap.new(…)` and then roots a Ref from before, the next collection can change a live alarm's bytes, with no error. There are two ways to refuse it:
   - `new` could take a number that tells heaps apart, and each Ref could carry it. That costs a comparison, but the firmware has to supply a fresh number, and it wouldn't catch a Ref from a copy.
   - Each call could walk the heap to check that a record starts there. That stops all corruption, but slows every call, including urgent reads, and a Ref could still name the wrong record.
-- **How long may an urgent read take?** The spec gives no limit. Here a read may scan the table or walk the marker's path, so a long list is slow to read during a pause (README.md has the times). Avoiding that would take room that grows with the heap.
-- **May the firmware write between steps?** The spec only promises reads. Here a record's bytes can be changed in place at any time, but new records, links and roots are refused until the collection is over.
-- **How finely should a move be cut up?** The spec pauses "between moves", so one step moves a whole record. The longest pause therefore grows with the largest record.
-- **Does a record's size include its overhead?** Here it does: four bytes of header, two for each link, and its contents, rounded up to a multiple of four.
 
 ## Rules that must always hold
 1. A record that I can reach from a root survives a collection, with the same bytes, and its links and my roots lead to the same records as before.
@@ -19,6 +15,10 @@
 7. A call that's refused changes nothing.
 
 ## Other rules
+- One urgent read may scan the table once, or walk the marker's path once.
+- A step moves a whole record, so the longest pause grows with the largest record.
+- A record's size includes its header, links and padding.
+- Adding a record, or setting a link or a root, is refused during a collection. A record's bytes can be changed in place at any time.
 - `step(count)` with a count below 1 is a caller's mistake, and panics. So does `new` with a size that isn't allowed, or with more roots than fit.
 - If a Ref from another heap leads outside this one, or keeps `collect()` going for more than two steps for each byte of the heap, the call panics and says that the heap was damaged.
 - The roots take `record_size(0, root_count)` bytes at the bottom of the heap.
