@@ -34,7 +34,7 @@ A record has some bytes, and some links to other records. A `Ref` names a record
 
 | Call | What it does |
 |-|-|
-| `RecordHeap<n>.new(root_count)` | Makes a heap of n bytes, where n is a multiple of 4, up to 65,536. |
+| `RecordHeap<n>.new(root_count, id)` | Makes a heap of n bytes, where n is a multiple of 4, up to 65,536. The id is from 0 to 65,535, and is 0 if it's left out. |
 | `add(contents, links)` | Makes a record. It fails with `:full` if there's no room, and never starts a collection by itself. |
 | `allocate(size, link_count)` | Makes a record of zeros, to fill in place. |
 | `contents(ref)` | Lends the record's bytes, to read or change. |
@@ -48,7 +48,7 @@ A record has some bytes, and some links to other records. A `Ref` names a record
 During a collection, every read works and contents can be changed. Adding a record or setting a link or a root fails with `:collecting`. Once marking is over, reading an unreachable record fails with `:dead`.
 
 ## Costs
-The roots, the marks, the marker's path and the table are all inside the heap. Beside its n bytes, a heap keeps eight 64-bit words. Nothing recurses, and on x86-64 a collection and its reads take under 512 bytes of stack, whatever the heap's size.
+The roots, the marks, the marker's path and the table are all inside the heap. Beside its n bytes, a heap keeps nine 64-bit words. Nothing recurses, and on x86-64 a collection and its reads take under 512 bytes of stack, whatever the heap's size.
 
 A step follows one link, moves one record, sifts one entry of the table or corrects one link. A read between steps may scan the table once. During marking, reading a link that's being followed walks back along the marker's path, unless it's a root.
 
@@ -85,7 +85,7 @@ The limits on a step or a read count its calls, including the loads, stores and 
 
 ## What's only tested
 - **Other sizes of heap.** The tests use sizes from 4 bytes up. They compare the package with a plain collector after every step, on generated heaps and on thousands of small cases. Full heaps of 64 KB are compared every few thousand steps.
-- **The memory outside the heap.** Stet has no claim about the stack. test/stack.sh builds a collection and its reads for 2 KB and 64 KB, and fails if the compiler reports recursion or more than 512 bytes of stack. Another test checks the eight words, for 64 bytes, 4 KB and 64 KB.
+- **The memory outside the heap.** Stet has no claim about the stack. test/stack.sh builds a collection and its reads for 2 KB and 64 KB, and fails if the compiler reports recursion or more than 512 bytes of stack. Another test checks the nine words, for 64 bytes, 4 KB and 64 KB.
 - **That a step does exactly one thing,** so that a collection takes the number of steps that its records, links and holes call for.
 
 ## What's checked at run time

@@ -24,11 +24,15 @@ import ./model as models { Model }
 // No collection takes more steps than this, for each byte of the heap.
 const most_steps_per_byte = 2
 
+// Tells a program's heaps apart.
+pub type HeapId = Int where 0 <= it <= 65_535
+
 // A heap of n bytes. They're stored in the value itself, so it needs no allocator.
 pub type RecordHeap<n> {
   memory: Memory<n>,
   // The records end here, and the free area begins.
   top: Address,
+  id: u16,
   // The number of collections that have finished.
   generation: Int = 0,
   collector: Collector = :idle,
@@ -36,7 +40,7 @@ pub type RecordHeap<n> {
 
 // Names a record until the next collection finishes. After that, find the record again from a root.
 // Nothing ties a Ref to one heap, so use it only with the heap that it came from.
-pub type Ref { address: u16, generation: Int }
+pub type Ref { address: u16, heap_id: u16, generation: Int }
 
 pub Ref is Equal
 
@@ -72,14 +76,19 @@ pub fn record_size(contents_size: Size, link_count: Size = 0) -> Int {
 }
 
 // Makes an empty heap. Its roots are stored inside it, and take `record_size(0, root_count)` bytes.
-pub fn RecordHeap.new<n>(root_count: Size) -> RecordHeap<n> {
+pub fn RecordHeap.new<n>(root_count: Size, id: HeapId = 0) -> RecordHeap<n> {
   require n <= layout.max_heap_size, n % layout.word_size == 0
   require record_size(0, root_count) <= n
   claim result.holds(models.with_roots(root_count)) and not result.is_collecting()
-  claim result.collections() == 0
+  claim result.collections() == 0 and result.heap_id() == id
   claim damaged never called
 
-  var heap = RecordHeap<n> { memory: Memory { bytes: [0; n] }, top: record_size(0, root_count) }
+  var heap = RecordHeap<n> {
+    memory: Memory { bytes: [0; n] },
+    top: record_size(0, root_count),
+    id: u16(id),
+  }
+
   heap.memory.write_blank(layout.roots, 0, u16(root_count))
   heap
 }
@@ -128,7 +137,7 @@ pub fn RecordHeap.allocate<n>(edit self, size: Size, link_count: Size = 0) -> Re
   record = @top
   @memory.write_blank(record, u16(size), u16(link_count))
   @top += needed
-  Ref { address: u16(record), generation: @generation }
+  @ref_to(u16(record))
 }
 
 // Makes a record with a copy of these contents, and with these links.
@@ -518,7 +527,11 @@ fn RecordHeap.read_link<n>(self, record: Address, index: Int) -> Ref? {
   }
 
   target = to_link(@collector.old_link(@memory, @slot(record, index)))
-  if target == layout.no_record { none } else { Ref { address: target, generation: @generation } }
+  if target == layout.no_record { none } else { @ref_to(target) }
+}
+
+fn RecordHeap.ref_to<n>(self, address: u16) -> Ref {
+  Ref { address, heap_id: @id, generation: @generation }
 }
 
 fn RecordHeap.write_link<n>(edit self, record: Address, index: Int, target: Ref?) {

@@ -122,6 +122,18 @@ test "a Ref from before a collection isn't mistaken for the record that took its
   expect heap == before
 }
 
+test "Refs of different ids are never equal, and a heap's id is 0 unless it's given one" {
+  var plain = RecordHeap<64>.new(root_count: 1), zero = RecordHeap<64>.new(root_count: 1, id: 0)
+  var other = RecordHeap<64>.new(root_count: 1, id: each(1, 256, 65_535))
+  record = plain.add("a")
+  others = other.add("a")
+  expect record == zero.add("a") and record != others
+
+  plain.set_root(0, record)
+  other.set_root(0, others)
+  expect other.root(0) == others and other.root(0) != plain.root(0)
+}
+
 test "an alarm can be read and acknowledged between steps, wherever it is" {
   var heap = RecordHeap<64>.new(root_count: 1)
   _ = heap.add("sent")
@@ -216,10 +228,10 @@ fn size_of_many<T: Owned + Copy>(value: T) -> Int {
 
 fn check_size<n>() {
   size = size_of_many(RecordHeap<n>.new(root_count: 1))
-  expect size == size_of_many([u8(0); n + 64]) and size < size_of_many([u8(0); n + 72])
+  expect size == size_of_many([u8(0); n + 72]) and size < size_of_many([u8(0); n + 80])
 }
 
-test "a heap keeps eight words beside its bytes, whatever its size" {
+test "a heap keeps nine words beside its bytes, whatever its size" {
   check_size<64>()
   check_size<4096>()
   check_size<65536>()

@@ -1,12 +1,12 @@
 // This file is only here for its proofs. Generic code is checked at the sizes that it's called
 // with, so it makes every call on the demo's heap, a typical one and the largest.
-import ./breaktable { RecordHeap, Ref }
+import ./breaktable { HeapId, RecordHeap, Ref }
 import ./layout { damaged }
 import ./model { Model }
 
 // Any call that a user can make, with any arguments.
 pub type Call =
-  | new(Size)
+  | new(Size, HeapId)
   | allocate(Size, Size)
   | add(List<u8>, List<Ref?>)
   | contents(Ref)
@@ -36,8 +36,8 @@ fn use_heap<n>(edit heap: RecordHeap<n>, call: Call) {
   claim if (old heap).collections() < Int.max_value() { breaktable.out_of_generations never called }
 
   match call {
-    :new(root_count) => if breaktable.record_size(0, root_count) <= n {
-      heap = RecordHeap<n>.new(root_count)
+    :new(root_count, id) => if breaktable.record_size(0, root_count) <= n {
+      heap = RecordHeap<n>.new(root_count, id)
     }
     :allocate(size, link_count) => _ = heap.allocate(size, link_count)
     :add(contents, links) => _ = heap.add(contents, links)

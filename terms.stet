@@ -51,6 +51,8 @@ pub spec fn RecordHeap.has_collected<n>(
     and summary.free_start + summary.free_size == n
 }
 
+pub spec fn RecordHeap.heap_id<n>(self) -> Int { @id }
+
 // The number of collections that have finished.
 pub spec fn RecordHeap.collections<n>(self) -> Int { @generation }
 
