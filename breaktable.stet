@@ -37,6 +37,7 @@ pub type RecordHeap<n> {
   generation: Int = 0,
   collector: Collector = :idle,
 } where top <= n
+  claim every method except [contents] { @id == old @id }
 
 // Names a record until the next collection finishes. After that, find the record again from a root.
 // Nothing ties a Ref to one heap, so use it only with the heap that it came from.
@@ -142,7 +143,7 @@ pub fn RecordHeap.allocate<n>(edit self, size: Size, link_count: Size = 0) -> Re
 
 // Makes a record with a copy of these contents, and with these links.
 pub fn RecordHeap.add<n>(edit self, contents: [u8], links: [Ref?] = []) -> Ref fails HeapError {
-  claim if fails { self == old self }
+  claim if fails { self == old self } else { not @is_stale(result) }
 
   spec earlier = old self
   spec is_safe = any model: Model {
@@ -197,7 +198,7 @@ pub fn RecordHeap.add<n>(edit self, contents: [u8], links: [Ref?] = []) -> Ref f
   }
 
   for index, target in links {
-    invariant not @is_collecting() and @generation == earlier.generation
+    invariant not @is_collecting() and @id == earlier.id and @generation == earlier.generation
 
     // So the next link can't be refused.
     invariant half(@memory.bytes, record.address + 2) == 2 * links.size
@@ -325,6 +326,7 @@ pub fn RecordHeap.link_count<n>(self, record: Ref) -> Size fails HeapError {
 pub fn RecordHeap.link<n>(self, record: Ref, index: Int) -> Ref? fails HeapError {
   claim if @accepts(record) { damaged never called }
   claim if @is_stale(record) { fails :stale }
+  claim if succeeds { not @is_stale(result) }
   claim every model: Model {
     i = @number(model, record)
     if @holds(model) and i > 0 {
@@ -377,6 +379,7 @@ pub fn RecordHeap.set_link<n>(edit self, record: Ref, index: Int, target: Ref?) 
 
 pub fn RecordHeap.root<n>(self, index: Int) -> Ref? fails HeapError {
   claim if @is_sound() { damaged never called }
+  claim if succeeds { not @is_stale(result) }
   claim every model: Model {
     if @holds(model) {
       if 0 <= index < model.graph.link_count(0) {
@@ -516,6 +519,7 @@ fn out_of_generations() -> never { panic("the heap has been collected 2^63 times
 fn RecordHeap.read_link<n>(self, record: Address, index: Int) -> Ref? {
   spec has_link = 0 <= index < half(@memory.bytes, record + 2) / 2
   claim if @has_links_at(record, index) { damaged never called }
+  claim if succeeds { not @is_stale(result) }
   claim if not has_link {
     fails HeapError.no_such_link
   } else {

@@ -23,6 +23,19 @@ pub type Call =
   | ask
   | read_alarm(Int, Int)
 
+// The call is given this Ref, as a record or as a target.
+fn Call.names(self, ref: Ref) -> Bool {
+  match self {
+    :contents(record) | :write_contents(record, _) | :address(record) => record == ref
+    :link_count(record) | :link(record, _) => record == ref
+    :add(_, links) => links.has(ref)
+    :set_link(record, _, target) => record == ref or target == ref
+    :set_root(_, target) => target == ref
+    :new(_, _) | :allocate(_, _) | :root(_) | :ask | :read_alarm(_, _) => false
+    :start_collection | :step(_) | :collect => false
+  }
+}
+
 pub fn use_demo_heap(edit heap: RecordHeap<2048>, call: Call) { use_heap(edit heap, call) }
 
 pub fn use_typical_heap(edit heap: RecordHeap<4096>, call: Call) { use_heap(edit heap, call) }
@@ -34,6 +47,9 @@ fn use_heap<n>(edit heap: RecordHeap<n>, call: Call) {
   claim terminates
   claim never panics except [damaged, breaktable.out_of_generations]
   claim if (old heap).collections() < Int.max_value() { breaktable.out_of_generations never called }
+  claim if any record: Ref { call.names(record) and (old heap).is_stale(record) } {
+    fails and heap == old heap
+  }
 
   match call {
     :new(root_count, id) => if breaktable.record_size(0, root_count) <= n {
@@ -115,6 +131,20 @@ fn alarm_reads_the_same<n>(heap: RecordHeap<n>, root: Int, steps: Int) -> Bool {
   _ = later.step(steps)
   found = later.root(root) else return false
   read_contents(later, found) == read_contents(heap, alarm)
+}
+
+// Another harm: a Ref that came from a heap with another id reads or changes this one.
+pub fn takes_foreign_ref(
+  edit heap: RecordHeap<2048>,
+  other: RecordHeap<4096>,
+  root: Int,
+  call: Call,
+) -> Bool {
+  claim if (old heap).heap_id() != other.heap_id() { heap == old heap and (fails or not result) }
+
+  record = other.root(root) else return false
+  if call.names(record) { use_heap(edit heap, call) }
+  call.names(record)
 }
 
 pub type WrongSize {}

@@ -26,6 +26,7 @@ pub spec fn RecordHeap.has_become<n>(
   changed: Model,
 ) -> Bool {
   @holds(changed)
+    and @id == earlier.id
     and @generation == earlier.generation
     and @is_collecting() == earlier.is_collecting()
     and every i in 0..model.graph.count() {
@@ -45,6 +46,7 @@ pub spec fn RecordHeap.has_collected<n>(
 ) -> Bool {
   @holds(model.collected())
     and not @is_collecting()
+    and @id == earlier.id
     and @generation == earlier.generation + 1
     and summary.recovered == model.graph.dead_size()
     and summary.free_start == model.graph.collected().top()
@@ -56,12 +58,13 @@ pub spec fn RecordHeap.heap_id<n>(self) -> Int { @id }
 // The number of collections that have finished.
 pub spec fn RecordHeap.collections<n>(self) -> Int { @generation }
 
+// A Ref of another id counts as stale too.
 pub spec fn RecordHeap.is_stale<n>(self, target: Ref?) -> Bool {
-  target is some(record) and record.generation != @generation
+  target is some(record) and (record.heap_id != @id or record.generation != @generation)
 }
 
 // The number of the record that a Ref names, or 0 for none. It's -1 if the Ref is stale, or if it
-// came from another heap and names no record in this one.
+// came from another heap with the same id and names no record in this one.
 pub spec fn RecordHeap.number<n>(self, model: Model, target: Ref?) -> Int {
   record = target else return 0
   i = model.graph.number_at(record.address)
@@ -77,7 +80,7 @@ pub spec fn RecordHeap.has_all<n>(self, model: Model, links: [Ref?]) -> Bool {
   @holds(model) and every target in links { @number(model, target) >= 0 }
 }
 
-// Every heap is sound until it's given a Ref from another one.
+// Every heap is sound until it's given a Ref from another one with the same id.
 pub spec fn RecordHeap.is_sound<n>(self) -> Bool {
   any model: Model { @holds(model) }
 }

@@ -40,7 +40,7 @@ spec fn RecordHeap.has_links_at<n>(self, record: Int, index: Int) -> Bool {
 spec fn RecordHeap.is_link_at<n>(self, record: Int, index: Int, link: Ref?) -> Bool {
   found = @collector.found_link(@memory.bytes, record + 4 + 2 * index)
   if link is some(target) {
-    found != 0 and target.address == found and target.generation == @generation
+    found != 0 and target.address == found and not @is_stale(target)
   } else {
     found == 0
   }
@@ -114,6 +114,7 @@ pub spec fn RecordHeap.is_rewrite_of<n>(
   earlier.can_read(model, i)
     and contents.size == model.graph.contents_size(i)
     and @top == earlier.top
+    and @id == earlier.id
     and @generation == earlier.generation
     and @collector == earlier.collector
     and stored.differ_within(earlier.memory.bytes, @memory.bytes, start, start + contents.size)
@@ -168,6 +169,7 @@ proof fn blank_is_added<n>(
   require earlier.holds(model),
     not earlier.is_collecting(),
     not heap.is_collecting(),
+    heap.id == earlier.id,
     heap.generation == earlier.generation
   require heap.top == earlier.top + (4 + 2 * link_count + size + 3) / 4 * 4
   require stored.differ_within(before, after, earlier.top, heap.top),
@@ -192,7 +194,7 @@ proof fn link_is_written<n>(
   spec graph = model.graph
 
   require earlier.holds(model), not earlier.is_collecting(), not heap.is_collecting()
-  require heap.generation == earlier.generation, heap.top == earlier.top
+  require heap.id == earlier.id, heap.generation == earlier.generation, heap.top == earlier.top
   require 0 <= index < graph.link_count(i), graph.has(target)
   require heap.memory.bytes == stored.with_half(
     earlier.memory.bytes,
