@@ -30,7 +30,9 @@ fn main() {
 demo/main.stet is a larger example: two days of a vaccine refrigerator's logger, in 2 KB.
 
 ## Calls
-A record has some bytes, and some links to other records. A `Ref` names a record **until the next collection finishes**. After that it fails with `:stale`, and you find the record again from a root. Use a Ref only with the heap that it came from, since that isn't checked. A copy of a heap shares only the Refs that were made before it was copied. So if you replace a heap with a new one, or with a copy that you saved, drop your Refs and start again from the roots.
+A record has some bytes, and some links to other records. A `Ref` names a record **until the next collection finishes**. After that it fails with `:stale`, and you find the record again from a root.
+
+**Give each heap its own id.** A Ref belongs to the id of the heap that gave it, and a heap with another id treats it as stale. Refs of different ids are never equal. Heaps with the same id, including copies, aren't told apart. A copy of a heap shares only the Refs that were made before it was copied. So if you replace a heap with a new one of the same id, or with a copy that you saved, drop your Refs and start again from the roots.
 
 | Call | What it does |
 |-|-|
@@ -65,7 +67,7 @@ These times are from bench/main.stet, on an x86-64 server. Stet has no target fo
 ## What's proved
 These are proved for heaps of 2,048, 4,096 and 65,536 bytes. To add a size, add a line to proved.stet. The claims are on the calls in breaktable.stet and in proved.stet, and they compare the heap with the plain list of records in model.stet.
 
-**For any sequence of calls, as long as each Ref is used with its own heap:**
+**For any sequence of calls, as long as no Ref comes from another heap with the same id:**
 - `add`, `allocate`, `set_link`, `set_root` and a write through `contents` change just what they're asked to. The first four fail with `:collecting` during a collection, or else with `:stale` if a Ref is, or else with `:full` or `:no_such_link` if there's no room or an index is out of range. Otherwise they succeed.
 - A collection keeps just the records that the roots lead to. They have the same contents, links and order as before, and lie end to end below one free area.
 - The recovered bytes equal the dead records' sizes.
@@ -73,12 +75,13 @@ These are proved for heaps of 2,048, 4,096 and 65,536 bytes. To add a size, add 
 - The records below the first hole have the same address before, during and after a collection.
 - A collection of an n-byte heap ends within 2n steps. The table always fits, even in a full heap.
 - A step moves at most one record, or sifts one entry of the table, or changes one link.
-- No call panics, unless it's given a size or a count that isn't allowed, or the heap has been collected 2^63 times.
+- No call panics, unless it's given a size, an id or a count that isn't allowed, or the heap has been collected 2^63 times.
 - Reading a root never walks the marker's path.
 
-**For every call, even with a Ref from another heap:**
+**For every call, even with a Ref from another heap with the same id:**
 - It ends, allocates no memory, and stays inside the heap's bytes.
 - An `add`, `allocate`, `set_link` or `set_root` that's refused changes nothing.
+- A call that's given a Ref from a heap with another id fails, and changes nothing.
 - `step(count)` takes at most `count` steps.
 
 The limits on a step or a read count its calls, including the loads, stores and block moves of layout.stet. They say nothing about time, and would miss a loop that goes straight to the heap's bytes, as the scan of the table does.
@@ -89,4 +92,4 @@ The limits on a step or a read count its calls, including the loads, stores and 
 - **That a step does exactly one thing,** so that a collection takes the number of steps that its records, links and holes call for.
 
 ## What's checked at run time
-A Ref from another heap isn't detected, and may read the wrong bytes or corrupt this heap's live records, with no error. So each index and sum that it could put out of range is still tested, and the call panics if one is. That and the count of collections are the two panics that `stet add` reports.
+A Ref from another heap with the same id isn't detected, and may read the wrong bytes or corrupt this heap's live records, with no error. So each index and sum that it could put out of range is still tested, and the call panics if one is. That and the count of collections are the two panics that `stet add` reports.

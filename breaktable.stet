@@ -24,7 +24,7 @@ import ./model as models { Model }
 // No collection takes more steps than this, for each byte of the heap.
 const most_steps_per_byte = 2
 
-// Tells a program's heaps apart.
+// Give each heap its own, so that it refuses the others' Refs.
 pub type HeapId = Int where 0 <= it <= 65_535
 
 // A heap of n bytes. They're stored in the value itself, so it needs no allocator.
@@ -40,7 +40,7 @@ pub type RecordHeap<n> {
   claim every method except [contents] { @id == old @id }
 
 // Names a record until the next collection finishes. After that, find the record again from a root.
-// Nothing ties a Ref to one heap, so use it only with the heap that it came from.
+// A heap with another id refuses it, but one with the same id can't tell it from its own.
 pub type Ref { address: u16, heap_id: u16, generation: Int }
 
 pub Ref is Equal
@@ -55,7 +55,7 @@ pub type Progress = idle | paused | finished(Summary)
 pub type HeapError =
   | full          // The free area is too small for the record.
   | no_such_link  // The record has fewer links than that, or the heap has fewer roots.
-  | stale         // A collection has finished since the Ref was made.
+  | stale         // The Ref is from a heap with another id, or from before a collection.
   | dead          // The collection that's under way has found that no root leads to the record.
   | collecting    // Records, links and roots can't be added or set until the collection finishes.
 
@@ -64,7 +64,7 @@ HeapError is Shown {
     match self {
       :full => "the heap's free area is too small for the record"
       :no_such_link => "there's no link or root with that index"
-      :stale => "the reference is from before the last collection"
+      :stale => "the reference is from another heap, or from before the last collection"
       :dead => "the record wasn't reachable, and is being collected"
       :collecting => "a collection is under way"
     }
@@ -301,7 +301,7 @@ pub fn RecordHeap.address<n>(self, record: Ref) -> Size fails HeapError {
     }
   }
 
-  if record.generation != @generation { fail HeapError.stale }
+  if record.heap_id != @id or record.generation != @generation { fail HeapError.stale }
   @collector.locate(@memory, record.address) else fail HeapError.dead
 }
 

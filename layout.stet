@@ -20,8 +20,8 @@ pub const max_heap_size = 1 << 16
 // A position in the heap, in bytes. The end of the heap is one too.
 pub type Address = Int where 0 <= it <= max_heap_size
 
-// Only a Ref that came from another heap can lead here. Every index and sum that such a Ref could
-// put out of range is tested, and stops here if it is.
+// Only a Ref that came from another heap with the same id can lead here. Every index and sum that
+// such a Ref could put out of range is tested, and stops here if it is.
 pub fn damaged() -> never { panic("the heap was damaged by a Ref from another heap") }
 
 pub inline fn to_address(position: Int) -> Address { Address.of(position) else damaged() }
