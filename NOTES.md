@@ -11,7 +11,7 @@ There are none.
 5. I get back exactly the dead records' sizes, as part of one unbroken free area.
 6. A collection always ends, and no step keeps me waiting for more than one record's move or one visit to the table.
 7. A call that's refused changes nothing.
-8. A Ref from a heap with another id never reads or changes anything in this heap.
+8. A Ref from before a `clear()`, or from a heap with another id, never reads or changes anything in this heap.
 
 ## Other rules
 - One urgent read may scan the table once, or walk the marker's path once.
@@ -24,7 +24,7 @@ There are none.
 - The roots take `record_size(0, root_count)` bytes at the bottom of the heap.
 - Every finished collection makes all Refs stale, even those of records that didn't move.
 - Records keep their order, so the oldest are lowest.
-- A dead record's bytes aren't erased by a collection, but a new record never shows them.
+- A dropped record's bytes aren't erased by a collection or by `clear()`, but a new record never shows them.
 - `free_size()` doesn't grow until the collection finishes.
 - `start_collection()` does nothing while a collection is under way.
 - A link or a root whose index is out of range fails with `:no_such_link`.

@@ -32,6 +32,8 @@ demo/main.stet is a larger example: two days of a vaccine refrigerator's logger,
 ## Calls
 A record has some bytes, and some links to other records. A `Ref` names a record **until the next collection finishes**. After that it fails with `:stale`, and you find the record again from a root.
 
+**Clear a log by `clear()`,** and not by making its heap anew. Every earlier Ref is then stale for good.
+
 **Give each heap its own id.** A Ref belongs to the id of the heap that gave it, and a heap with another id treats it as stale. Refs of different ids are never equal. Heaps with the same id, including copies, aren't told apart. A copy of a heap shares only the Refs that were made before it was copied. So if you replace a heap with a new one of the same id, or with a copy that you saved, drop your Refs and start again from the roots.
 
 | Call | What it does |
@@ -44,6 +46,7 @@ A record has some bytes, and some links to other records. A `Ref` names a record
 | `root(i)`, `set_root(i, target)` | Read and set the roots. |
 | `start_collection()`, `step(count)`, `is_collecting()` | Collect in steps. `step` returns `:paused`, `:finished(summary)` or `:idle`. |
 | `collect()` | Collects all at once, or finishes the collection that's under way. |
+| `clear()` | Drops every record and empties every root, and keeps the id and the number of roots. It never fails. A collection that's under way ends there, with no summary. |
 | `free_size()`, `address(ref)` | Say how much is free, and where a record is now. |
 | `breaktable.record_size(size, link_count)` | Gives what a record takes: 4 bytes, 2 for each link, and its contents, rounded up to a multiple of 4. |
 
@@ -75,13 +78,14 @@ These are proved for heaps of 2,048, 4,096 and 65,536 bytes. To add a size, add 
 - The records below the first hole have the same address before, during and after a collection.
 - A collection of an n-byte heap ends within 2n steps. The table always fits, even in a full heap.
 - A step moves at most one record, or sifts one entry of the table, or changes one link.
-- No call panics, unless it's given a size, an id or a count that isn't allowed, or the heap has been collected 2^63 times.
+- No call panics, unless it's given a size, an id or a count that isn't allowed, or the heap has been collected or cleared 2^63 times.
 - Reading a root never walks the marker's path.
 
 **For every call, even with a Ref from another heap with the same id:**
 - It ends, allocates no memory, and stays inside the heap's bytes.
 - An `add`, `allocate`, `set_link` or `set_root` that's refused changes nothing.
-- A call that's given a Ref from a heap with another id fails, and changes nothing.
+- A call that's given a Ref from a heap with another id, or from before a `clear()`, fails and changes nothing.
+- `clear()` leaves an empty heap, with the same id and number of roots, as much free as a new one, and no collection under way.
 - `step(count)` takes at most `count` steps.
 
 The limits on a step or a read count its calls, including the loads, stores and block moves of layout.stet. They say nothing about time, and would miss a loop that goes straight to the heap's bytes, as the scan of the table does.
@@ -92,4 +96,4 @@ The limits on a step or a read count its calls, including the loads, stores and 
 - **That a step does exactly one thing,** so that a collection takes the number of steps that its records, links and holes call for.
 
 ## What's checked at run time
-A Ref from another heap with the same id isn't detected, and may read the wrong bytes or corrupt this heap's live records, with no error. So each index and sum that it could put out of range is still tested, and the call panics if one is. That and the count of collections are the two panics that `stet add` reports.
+A Ref from another heap with the same id isn't detected, and may read the wrong bytes or corrupt this heap's live records, with no error. So each index and sum that it could put out of range is still tested, and the call panics if one is. That and the count of collections and clears are the two panics that `stet add` reports.

@@ -33,14 +33,17 @@ pub type RecordHeap<n> {
   // The records end here, and the free area begins.
   top: Address,
   id: u16,
-  // The number of collections that have finished.
+  // The roots' header has this too, but `clear` has to work even if that has been damaged.
+  root_count: u16,
+  // The number of times that the heap has been collected or cleared.
   generation: Int = 0,
   collector: Collector = :idle,
-} where top <= n
-  claim every method except [contents] { @id == old @id }
+} where top <= n and layout.record_size(0, root_count) <= n
+  claim every method except [contents] { @id == old @id and @root_count == old @root_count }
 
-// Names a record until the next collection finishes. After that, find the record again from a root.
-// A heap with another id refuses it, but one with the same id can't tell it from its own.
+// Names a record until the next collection finishes, or the heap is cleared. After a collection,
+// find the record again from a root. A heap with another id refuses it, but one with the same id
+// can't tell it from its own.
 pub type Ref { address: u16, heap_id: u16, generation: Int }
 
 pub Ref is Equal
@@ -55,7 +58,7 @@ pub type Progress = idle | paused | finished(Summary)
 pub type HeapError =
   | full          // The free area is too small for the record.
   | no_such_link  // The record has fewer links than that, or the heap has fewer roots.
-  | stale         // The Ref is from a heap with another id, or from before a collection.
+  | stale         // The Ref is from a heap with another id, or from before a collection or `clear`.
   | dead          // The collection that's under way has found that no root leads to the record.
   | collecting    // Records, links and roots can't be added or set until the collection finishes.
 
@@ -64,7 +67,7 @@ HeapError is Shown {
     match self {
       :full => "the heap's free area is too small for the record"
       :no_such_link => "there's no link or root with that index"
-      :stale => "the reference is from another heap, or from before the last collection"
+      :stale => "the reference is from another heap, or from before the last collection or clear"
       :dead => "the record wasn't reachable, and is being collected"
       :collecting => "a collection is under way"
     }
@@ -81,17 +84,34 @@ pub fn RecordHeap.new<n>(root_count: Size, id: HeapId = 0) -> RecordHeap<n> {
   require n <= layout.max_heap_size, n % layout.word_size == 0
   require record_size(0, root_count) <= n
   claim result.holds(models.with_roots(root_count)) and not result.is_collecting()
-  claim result.collections() == 0 and result.heap_id() == id
+  claim result.collections() == 0
+    and result.heap_id() == id
+    and result.number_of_roots() == root_count
   claim damaged never called
 
   var heap = RecordHeap<n> {
     memory: Memory { bytes: [0; n] },
     top: record_size(0, root_count),
     id: u16(id),
+    root_count: u16(root_count),
   }
 
   heap.memory.write_blank(layout.roots, 0, u16(root_count))
   heap
+}
+
+// Drops every record, empties every root, and makes every earlier Ref stale. If a collection is
+// under way, it ends here.
+pub fn RecordHeap.clear<n>(edit self) {
+  claim @holds(models.with_roots(@number_of_roots())) and not @is_collecting()
+  claim @free_size() == n - record_size(0, @number_of_roots())
+  claim @collections() == (old self).collections() + 1
+  claim damaged never called
+
+  @make_refs_stale()
+  @collector = :idle
+  @top = record_size(0, @root_count)
+  @memory.write_blank(layout.roots, 0, @root_count)
 }
 
 // The size of the free area, which runs from the last record to the end of the heap.
@@ -510,11 +530,15 @@ fn RecordHeap.finish<n>(edit self, new_top: Address) -> Summary {
   if new_top > @top { damaged() }
   recovered = @top - new_top
   @top = new_top
-  @generation = @generation.checked_add(1) else out_of_generations()
+  @make_refs_stale()
   Summary { recovered, free_start: new_top, free_size: @free_size() }
 }
 
-fn out_of_generations() -> never { panic("the heap has been collected 2^63 times") }
+fn RecordHeap.make_refs_stale<n>(edit self) {
+  @generation = @generation.checked_add(1) else out_of_generations()
+}
+
+fn out_of_generations() -> never { panic("the heap has been collected or cleared 2^63 times") }
 
 fn RecordHeap.read_link<n>(self, record: Address, index: Int) -> Ref? {
   spec has_link = 0 <= index < half(@memory.bytes, record + 2) / 2

@@ -221,6 +221,17 @@ test "a step with no collection under way does nothing" {
   expect heap == before
 }
 
+test "a heap can be cleared even if its bytes have been damaged" {
+  root_count = each(0, 1, 30)
+  var heap = RecordHeap<64>.new(root_count)
+  heap.memory.bytes.fill(255)
+  heap.clear()
+  expect heap.free_size() == RecordHeap<64>.new(root_count).free_size()
+  for index in 0..root_count { expect heap.root(index) is none }
+  expect heap.root(root_count) fails :no_such_link
+  expect heap.collect().recovered == 0
+}
+
 // memory_size rounds up as an allocator does, so this measures enough copies for one word to show.
 fn size_of_many<T: Owned + Copy>(value: T) -> Int {
   bytes.memory_size(List.filled(1024, value)) else panic("it holds only numbers")

@@ -7,6 +7,7 @@ import ./model { Model }
 // Any call that a user can make, with any arguments.
 pub type Call =
   | new(Size, HeapId)
+  | clear
   | allocate(Size, Size)
   | add(List<u8>, List<Ref?>)
   | contents(Ref)
@@ -31,7 +32,7 @@ fn Call.names(self, ref: Ref) -> Bool {
     :add(_, links) => links.has(ref)
     :set_link(record, _, target) => record == ref or target == ref
     :set_root(_, target) => target == ref
-    :new(_, _) | :allocate(_, _) | :root(_) | :ask | :read_alarm(_, _) => false
+    :new(_, _) | :clear | :allocate(_, _) | :root(_) | :ask | :read_alarm(_, _) => false
     :start_collection | :step(_) | :collect => false
   }
 }
@@ -51,10 +52,13 @@ fn use_heap<n>(edit heap: RecordHeap<n>, call: Call) {
     fails and heap == old heap
   }
 
+  claim call is :new(_, _) or heap.collections() >= (old heap).collections()
+
   match call {
     :new(root_count, id) => if breaktable.record_size(0, root_count) <= n {
       heap = RecordHeap<n>.new(root_count, id)
     }
+    :clear => heap.clear()
     :allocate(size, link_count) => _ = heap.allocate(size, link_count)
     :add(contents, links) => _ = heap.add(contents, links)
     :contents(record) => _ = read_contents(heap, record)
@@ -143,6 +147,29 @@ pub fn takes_foreign_ref(
   claim if (old heap).heap_id() != other.heap_id() { heap == old heap and (fails or not result) }
 
   record = other.root(root) else return false
+  if call.names(record) { use_heap(edit heap, call) }
+  call.names(record)
+}
+
+// And a third: a Ref from before a `clear` does, whatever calls have come in between.
+pub fn takes_cleared_ref(
+  edit heap: RecordHeap<2048>,
+  root: Int,
+  between: [Call],
+  call: Call,
+) -> Bool {
+  claim fails or not result
+
+  record = heap.root(root) else return false
+  heap.clear()
+  for earlier_call in between {
+    invariant heap.collections() > (old heap).collections()
+
+    if earlier_call is not :new(_, _) {
+      use_heap(edit heap, earlier_call) catch _ {}
+    }
+  }
+
   if call.names(record) { use_heap(edit heap, call) }
   call.names(record)
 }

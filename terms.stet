@@ -55,7 +55,9 @@ pub spec fn RecordHeap.has_collected<n>(
 
 pub spec fn RecordHeap.heap_id<n>(self) -> Int { @id }
 
-// The number of collections that have finished.
+pub spec fn RecordHeap.number_of_roots<n>(self) -> Size { @root_count }
+
+// The number of collections that have finished. A `clear` counts as one.
 pub spec fn RecordHeap.collections<n>(self) -> Int { @generation }
 
 // A Ref of another id counts as stale too.

@@ -42,6 +42,23 @@ fn Pair.set_link<n>(edit self, position: Int, index: Int, target: Int) {
   }
 }
 
+// Clears the heap, either at rest or after this many steps of a collection.
+fn Pair.clear<n>(edit self, steps: Int?) {
+  if steps is some(count) {
+    @heap.start_collection()
+    for _ in 0..count { _ = @heap.step() }
+  }
+
+  @heap.clear()
+  for ref in @refs {
+    if ref is some(record) { expect @heap.contents(record) fails :stale }
+  }
+
+  @records = [Record { contents: [], links: List.filled(@records[0].links.size, 0) }]
+  @refs = [none]
+  _ = @check_record(0)
+}
+
 fn Pair.link<n>(self, position: Int, index: Int) -> Ref? {
   if @refs[position] is some(record) { @heap.link(record, index) } else { @heap.root(index) }
 }
@@ -125,8 +142,9 @@ type Action =
   | add_as_root(Contents, Picks, u8)
   | set_link(u8, u8, u8)
   | collect(u8)
+  | clear(u8?)
 
-test "a small heap agrees with the plain one, however it's filled and collected" (
+test "a small heap agrees with the plain one, however it's filled, collected and cleared" (
   actions: List<Action>,
 ) {
   var pair = Pair<96>.new(root_count: 3)
@@ -147,6 +165,7 @@ test "a small heap agrees with the plain one, however it's filled and collected"
         }
       }
       :collect(burst) => pair.collect(Int(burst) + 1)
+      :clear(steps) => pair.clear(steps.map(pick => Int(pick) % 40))
     }
 
     expect pair.heap.free_size() == 96 - pair.records.sum(record => record.size())

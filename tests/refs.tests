@@ -58,3 +58,65 @@ test "a Ref of another id is refused, however many collections either heap has h
     check_refused(edit first, own, own: newest)
   }
 }
+
+test "a Ref from before a clear can't spoil an alarm" {
+  var heap = RecordHeap<64>.new(root_count: 2)
+  _ = heap.add("")
+  door = heap.add("door open")
+  heap.clear()
+  expect heap.free_size() == 56 and heap.root(0) is none and heap.root(1) is none
+
+  alarm = heap.add([91, 0, 0, 0])
+  heap.set_root(0, alarm)
+  expect heap.set_root(1, door) fails :stale
+  check_refused(edit heap, door, own: alarm)
+  _ = heap.collect()
+  expect heap.contents(rooted(heap)) == [91, 0, 0, 0]
+}
+
+test "a clear ends a collection at any step, and leaves an empty heap" {
+  var paused = RecordHeap<64>.new(root_count: 1)
+  dropped = paused.add("x")
+  reading = paused.add("9.1 C")
+  alarm = paused.add("too warm", links: [reading])
+  paused.set_root(0, alarm)
+
+  paused.start_collection()
+  while paused.is_collecting() {
+    var heap = copy paused
+    heap.clear()
+    expect not heap.is_collecting()
+    expect heap.step() == :idle
+    expect heap.free_size() == 56 and heap.root(0) is none
+    expect heap.root(1) fails :no_such_link
+
+    report = heap.allocate(20, 2)
+    expect heap.address(report) == 8 and heap.contents(report) == [0; 20]
+    expect heap.link(report, 0) is none and heap.link(report, 1) is none
+    for record in [dropped, reading, alarm] { check_refused(edit heap, record, own: report) }
+
+    heap.set_root(0, report)
+    expect heap.collect().recovered == 0
+    expect heap.free_size() == 28
+    _ = paused.step()
+  }
+}
+
+test "a Ref stays refused through more clears than 16 bits can count" {
+  var heap = RecordHeap<64>.new(root_count: 1, id: 7), other = RecordHeap<64>.new(1, id: 8)
+  earlier = heap.add("a")
+  foreign = other.add("a")
+  for _ in 0..70_000 {
+    heap.clear()
+    _ = heap.add("b")
+    expect heap.contents(earlier) fails :stale
+    expect heap.contents(foreign) fails :stale
+  }
+}
+
+test "a cleared heap keeps its id" {
+  var heap = RecordHeap<64>.new(root_count: 1, id: 7), other = RecordHeap<64>.new(root_count: 1)
+  heap.clear()
+  other.clear()
+  check_refused(edit heap, other.add("a"), own: heap.add("a"))
+}
