@@ -1,4 +1,5 @@
 import bytes
+import ./collector/plain
 
 test record_size {
   0, 0 => 4
@@ -123,15 +124,15 @@ test "a Ref from before a collection isn't mistaken for the record that took its
 }
 
 test "Refs of different ids are never equal, and a heap's id is 0 unless it's given one" {
-  var plain = RecordHeap<64>.new(root_count: 1), zero = RecordHeap<64>.new(root_count: 1, id: 0)
+  var unnamed = RecordHeap<64>.new(root_count: 1), zero = RecordHeap<64>.new(root_count: 1, id: 0)
   var other = RecordHeap<64>.new(root_count: 1, id: each(1, 256, 65_535))
-  record = plain.add("a")
+  record = unnamed.add("a")
   others = other.add("a")
   expect record == zero.add("a") and record != others
 
-  plain.set_root(0, record)
+  unnamed.set_root(0, record)
   other.set_root(0, others)
-  expect other.root(0) == others and other.root(0) != plain.root(0)
+  expect other.root(0) == others and other.root(0) != unnamed.root(0)
 }
 
 test "an alarm can be read and acknowledged between steps, wherever it is" {
@@ -230,6 +231,82 @@ test "a heap can be cleared even if its bytes have been damaged" {
   for index in 0..root_count { expect heap.root(index) is none }
   expect heap.root(root_count) fails :no_such_link
   expect heap.collect().recovered == 0
+}
+
+fn RecordHeap.has_old_bytes<n>(self) -> Bool { @memory.bytes[20..=60_011].all(each => each == 255) }
+
+fn collect_and_check_old_bytes<n>(edit heap: RecordHeap<n>) {
+  heap.start_collection()
+  expect heap.has_old_bytes()
+  while heap.is_collecting() {
+    _ = heap.step()
+    expect heap.has_old_bytes()
+  }
+}
+
+test "the bytes that a large record leaves aren't touched by collecting or clearing" {
+  var heap = RecordHeap<65536>.new(root_count: 1)
+  _ = heap.add(List.filled(60_000, u8(255)))
+  collect_and_check_old_bytes(edit heap)
+  heap.set_root(0, heap.add("too warm"))
+  expect heap.has_old_bytes()
+  collect_and_check_old_bytes(edit heap)
+  heap.clear()
+  expect heap.has_old_bytes()
+}
+
+type Count = Int where 0 <= it <= 20
+
+// The addresses of the bytes that differ.
+fn changes<n>(before: RecordHeap<n>, after: RecordHeap<n>) -> List<Int> {
+  var changed = List<Int>()
+  for at, value in before.memory.bytes {
+    if after.memory.bytes[at] != value { changed.push(at) }
+  }
+
+  changed
+}
+
+test "starting, stepping and clearing change only the few bytes that they need to" (
+  seed: Int,
+  count: Count,
+  filler: u8,
+) {
+  records = plain.random_records(seed, count)
+  is_live = plain.reachable(records)
+  image = plain.image(records)
+  var heap = RecordHeap<4096>.new(records[0].links.size), passed = 0
+  heap.memory.bytes.fill(filler)
+  heap.memory.bytes[..image.size].copy_from(image)
+  heap.top = image.size
+
+  resting = heap
+  heap.start_collection()
+  expect changes(resting, heap) == [2]
+
+  while heap.is_collecting() {
+    before = heap
+    _ = heap.step()
+    changed = changes(before, heap)
+    expect changed.all(at => at < image.size)
+    match before.collector {
+      :idle => panic("the collection was under way")
+      :marking(_) => expect changed.size <= 3
+      :sliding(_) => {
+        // A live record takes its mark off and displaces entries, and a dead one gets an entry.
+        expect changed.size <= if is_live[passed] { 2 * records[passed].size() + 1 } else { 4 }
+        passed += 1
+      }
+      :sorting(sorter) =>
+        expect changed.all(at => 0 <= at - sorter.table.start < 4 * sorter.table.count())
+      // The last of these finishes the collection too.
+      :correcting(_) => expect changed.size <= 2
+    }
+
+    var cleared = copy before
+    cleared.clear()
+    expect changes(before, cleared).all(at => at < records[0].size())
+  }
 }
 
 // memory_size rounds up as an allocator does, so this measures enough copies for one word to show.
