@@ -12,6 +12,7 @@ There are none.
 6. A collection always ends, and no step keeps me waiting for more than one record's move or one visit to the table.
 7. A call that's refused changes nothing.
 8. A Ref from before a `clear()`, or from a heap with another id, never reads or changes anything in this heap.
+9. Starting, stepping or clearing never does work that grows with the free area. The work of `clear()` depends only on the number of roots.
 
 ## Other rules
 - One urgent read may scan the table once, or walk the marker's path once.

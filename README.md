@@ -93,6 +93,7 @@ The limits on a step or a read count its calls, including the loads, stores and 
 ## What's only tested
 - **Other sizes of heap.** The tests use sizes from 4 bytes up. They compare the package with a plain collector after every step, on generated heaps and on thousands of small cases. Full heaps of 64 KB are compared every few thousand steps.
 - **The memory outside the heap.** Stet has no claim about the stack. test/stack.sh builds a collection and its reads for 2 KB and 64 KB, and fails if the compiler reports recursion or more than 512 bytes of stack. Another test checks the nine words, for 64 bytes, 4 KB and 64 KB.
+- **That starting, stepping and clearing do no work that grows with the free area,** or with the room that's being recovered. test/work.sh counts the instructions of each call, in three heaps with the same live records and very different amounts of room. It needs valgrind, and is skipped without it. Other tests check which bytes each call changes.
 - **That a step does exactly one thing,** so that a collection takes the number of steps that its records, links and holes call for.
 
 ## What's checked at run time

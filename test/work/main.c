@@ -1,0 +1,36 @@
+// Collects one of logger.stet's heaps a step at a time, and clears a copy of it at every pause.
+// Prints the name of each call that's measured.
+#include "logger.h"
+#include <stdio.h>
+#include <stdlib.h>
+
+static logger_Logger heap, copy;
+
+__attribute__((noinline)) bool measured(logger_Logger *logger, logger_Call call) {
+  return logger_Logger_call(logger, call);
+}
+
+static void clear_a_copy(void) {
+  logger_Logger_duplicate(&heap, &copy);
+  puts("clear");
+  measured(&copy, logger_Call_clear);
+}
+
+int main(int count, char **arguments) {
+  if (count != 2) return 2;
+  logger_Logger_new(atoi(arguments[1]), &heap);
+
+  clear_a_copy();
+  do {
+    // After the first time, this finds a collection under way.
+    puts("start_collection");
+    measured(&heap, logger_Call_start_collection);
+    clear_a_copy();
+    puts("step");
+  } while (measured(&heap, logger_Call_step));
+
+  clear_a_copy();
+  puts("step");
+  measured(&heap, logger_Call_step);
+  return 0;
+}
