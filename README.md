@@ -78,6 +78,7 @@ These are proved for heaps of 2,048, 4,096 and 65,536 bytes. To add a size, add 
 - The records below the first hole have the same address before, during and after a collection.
 - A collection of an n-byte heap ends within 2n steps. The table always fits, even in a full heap.
 - A step moves at most one record, or sifts one entry of the table, or changes one link.
+- No step changes a byte of the free area, even the one that finishes a collection.
 - No call panics, unless it's given a size, an id or a count that isn't allowed, or the heap has been collected or cleared 2^63 times.
 - Reading a root never walks the marker's path.
 
@@ -86,9 +87,10 @@ These are proved for heaps of 2,048, 4,096 and 65,536 bytes. To add a size, add 
 - An `add`, `allocate`, `set_link` or `set_root` that's refused changes nothing.
 - A call that's given a Ref from a heap with another id, or from before a `clear()`, fails and changes nothing.
 - `clear()` leaves an empty heap, with the same id and number of roots, as much free as a new one, and no collection under way.
+- `start_collection()` changes no byte outside the roots' header, and `clear()` none outside the roots and their header.
 - `step(count)` takes at most `count` steps.
 
-The limits on a step or a read count its calls, including the loads, stores and block moves of layout.stet. They say nothing about time, and would miss a loop that goes straight to the heap's bytes, as the scan of the table does.
+The limits on a step or a read count its calls, including the loads, stores and block moves of layout.stet. Those and the limits on which bytes change say nothing about time. They would miss a loop that goes straight to the heap's bytes and only reads them, as the scan of the table does, or that changes only dead records' bytes. For starting, stepping and clearing, such loops are left to the tests below.
 
 ## What's only tested
 - **Other sizes of heap.** The tests use sizes from 4 bytes up. They compare the package with a plain collector after every step, on generated heaps and on thousands of small cases. Full heaps of 64 KB are compared every few thousand steps.

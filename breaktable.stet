@@ -20,6 +20,7 @@ import ./collector/sliding { Slider }
 import ./collector/sorting { Sorter }
 import ./layout { Address, Memory, damaged, to_address, to_link }
 import ./model as models { Model }
+import ./stored { byte, differ_within, half }
 
 // No collection takes more steps than this, for each byte of the heap.
 const most_steps_per_byte = 2
@@ -107,6 +108,9 @@ pub fn RecordHeap.clear<n>(edit self) {
   claim @free_size() == n - record_size(0, @number_of_roots())
   claim @collections() == (old self).collections() + 1
   claim damaged never called
+
+  // It changes only the roots.
+  claim differ_within(old @memory.bytes, @memory.bytes, 0, record_size(0, @number_of_roots()))
 
   @make_refs_stale()
   @collector = :idle
@@ -463,6 +467,9 @@ pub fn RecordHeap.start_collection<n>(edit self) {
   claim @is_collecting() and @generation == old @generation
   claim never uses Marker.step
 
+  // It changes only the roots' tag.
+  claim differ_within(old @memory.bytes, @memory.bytes, 2, 4)
+
   // Firmware may call this between any two steps, and that mustn't set the collection back.
   claim if (old self).is_collecting() { self == old self }
   claim if (old self).is_sound() { damaged never called }
@@ -490,6 +497,9 @@ pub fn RecordHeap.step<n>(edit self, count: Int = 1) -> Progress {
     <= count
   claim never uses Memory.load16 except [Marker.step, Slider.step, Corrector.step]
   claim never uses Memory.load32 except [Slider.step, Sorter.step, Corrector.step]
+
+  // The free area isn't changed.
+  claim if (old self).is_sound() { differ_within(old @memory.bytes, @memory.bytes, 0, old @top) }
 
   claim if result is :finished(summary) {
     summary.recovered == @free_size() - (old self).free_size()
@@ -527,6 +537,8 @@ pub fn RecordHeap.step<n>(edit self, count: Int = 1) -> Progress {
 }
 
 fn RecordHeap.finish<n>(edit self, new_top: Address) -> Summary {
+  claim @memory == old @memory
+
   if new_top > @top { damaged() }
   recovered = @top - new_top
   @top = new_top

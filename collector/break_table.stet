@@ -73,8 +73,11 @@ pub fn BreakTable.add_hole<n>(edit self, edit memory: Memory<n>, record: Address
     if at < @start or at >= record + size { memory.bytes[at] == (old memory).bytes[at] }
   }
 
-  // The table always fits, and gains an entry for the hole.
+  // Only one entry is written, however large the hole is.
   spec before = (old memory).bytes
+  claim differ_within(before, memory.bytes, @end - entry_size, @end)
+
+  // The table always fits, and gains an entry for the hole.
   claim if old @end <= record and record + size <= n { damaged never called }
   claim @start == old @start and @end <= record + size
   claim differ_within(before, memory.bytes, @start, record + size)
@@ -117,6 +120,9 @@ pub fn BreakTable.roll_past<n>(edit self, edit memory: Memory<n>, record: Addres
   claim Memory.store32.calls.size <= size / 2 and Memory.move_block.calls.size <= 2
   claim before Memory.move_block(size: moved) { moved <= size }
 
+  // Nor does it change the room that's left above the table.
+  claim every at in @end..n { memory.bytes[at] == (old memory).bytes[at] }
+
   // The table always fits, and loses no entry.
   spec before = (old memory).bytes
   claim if old @end <= record and record + size <= n { damaged never called }
@@ -152,6 +158,7 @@ pub fn BreakTable.roll_past<n>(edit self, edit memory: Memory<n>, record: Addres
         if at < @start or at >= record + offset { memory.bytes[at] == (old memory).bytes[at] }
       }
 
+      invariant every at in @end + offset..n { memory.bytes[at] == (old memory).bytes[at] }
       invariant is_permutation(
         entries_at(memory.bytes, @start + offset, @count()),
         @entries(before),

@@ -36,12 +36,13 @@ pub fn Corrector.step<n>(edit self, edit memory: Memory<n>) -> Bool {
 
   claim every model: Model {
     if (old self).holds(model, before) {
-      if result {
-        stored.holds(model.collected(), memory.bytes)
-          and @table.start == model.graph.collected().top()
-      } else {
-        @holds(model, memory.bytes) and @steps_left() < (old self).steps_left()
-      }
+      stored.differ_within(before, memory.bytes, 0, model.graph.top())
+        and if result {
+          stored.holds(model.collected(), memory.bytes)
+            and @table.start == model.graph.collected().top()
+        } else {
+          @holds(model, memory.bytes) and @steps_left() < (old self).steps_left()
+        }
     }
   } by {
     corrector_steps_well(model, old self, before, self, memory.bytes)

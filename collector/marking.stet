@@ -9,7 +9,7 @@ part proofs/marking
 
 import ../layout { Address, Memory, damaged, link_size, to_address, to_link }
 import ../model { Model }
-import ../stored { half, holds }
+import ../stored { differ_within, half, holds }
 
 // The roots' header is here, so this is no slot's address.
 const no_slot = 0
@@ -51,7 +51,12 @@ pub fn Marker.step<n>(edit self, edit memory: Memory<n>) -> Bool {
   claim every model: Model {
     every steps: Int {
       if (old self).holds(model, (old memory).bytes, steps) {
-        if result { is_done(model, memory.bytes) } else { @holds(model, memory.bytes, steps - 1) }
+        differ_within((old memory).bytes, memory.bytes, 0, model.graph.top())
+          and if result {
+            is_done(model, memory.bytes)
+          } else {
+            @holds(model, memory.bytes, steps - 1)
+          }
       }
     }
   } by {

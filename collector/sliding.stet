@@ -27,7 +27,9 @@ pub fn Slider.step<n>(edit self, edit memory: Memory<n>, top: Address) -> Bool {
     // It passes just the next record, so no other can move.
     size = model.graph.size(model.graph.number_at((old self).passed()))
     if (old self).holds(model, before) {
-      @passed() == (old self).passed() + size and is_slid(model, @passed(), @table, memory.bytes)
+      @passed() == (old self).passed() + size
+        and is_slid(model, @passed(), @table, memory.bytes)
+        and differ_within(before, memory.bytes, 0, model.graph.top())
     }
   } by {
     next_record_is_whole(model, old self, before)

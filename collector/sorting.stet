@@ -40,7 +40,8 @@ pub fn Sorter.step<n>(edit self, edit memory: Memory<n>) -> Bool {
 
   claim every model: Model {
     if (old self).holds(model, before) {
-      if result { is_done(model, @table, memory.bytes) } else { @holds(model, memory.bytes) }
+      differ_within(before, memory.bytes, 0, model.graph.top())
+        and if result { is_done(model, @table, memory.bytes) } else { @holds(model, memory.bytes) }
     }
   } by {
     sorts_well(model, old self, before, self, memory.bytes)

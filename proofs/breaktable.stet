@@ -2,8 +2,6 @@
 
 part of breaktable
 
-import ../stored { byte, half }
-
 // Record i is inside the heap, with its true header and contents.
 proof fn record_is_whole<n>(heap: RecordHeap<n>, model: Model, i: Int) {
   spec graph = model.graph

@@ -49,7 +49,8 @@ pub spec fn Collector.is_sound(self, top: Int, bytes: [u8]) -> Bool {
   any model: Model { @holds(model, top, bytes) }
 }
 
-// Since it was `earlier`, the collection has come this many steps closer to its end.
+// Since it was `earlier`, the collection has come this many steps closer to its end, and hasn't
+// changed the free area.
 pub spec fn Collector.follows(
   self,
   bytes: [u8],
@@ -63,6 +64,7 @@ pub spec fn Collector.follows(
     every limit: Size {
       if earlier.ends_within(model, top, before, limit) {
         @ends_within(model, top, bytes, limit - taken)
+          and stored.differ_within(before, bytes, 0, top)
       }
     }
   }
@@ -165,12 +167,14 @@ proof fn hands_over(collector: Collector, bytes: [u8]) {
   }
 }
 
-// The collection that was under way in `before` has left these bytes.
+// The collection that was under way in `before` has left these bytes, with the same free area.
 pub spec fn Collector.ends_with(self, bytes: [u8], new_top: Int, before: [u8], top: Int) -> Bool {
   opaque
   every model: Model {
     every limit: Size {
-      if @ends_within(model, top, before, limit) { is_collected(model, bytes, new_top) }
+      if @ends_within(model, top, before, limit) {
+        is_collected(model, bytes, new_top) and stored.differ_within(before, bytes, 0, top)
+      }
     }
   }
 }

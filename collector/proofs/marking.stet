@@ -415,6 +415,7 @@ proof fn enters_well(
   require value % 2 == 0, half(before, value + 2) % 2 == 0
 
   claim next.holds(model, after, trail.steps.sum() - 1)
+  claim differ_within(before, after, 0, graph.top())
 
   cursor_is_in_record(model, trail, marker, before)
   prove trail.is_sound(graph) and fits(graph, before) and has_contents(model, 0, before)
@@ -448,6 +449,7 @@ proof fn leaves_well(
   require half(before, marker.cursor) % 2 == 1
 
   claim next.holds(model, after, trail.steps.sum() - 1)
+  claim differ_within(before, after, 0, graph.top())
 
   cursor_is_in_record(model, trail, marker, before)
   prove trail.is_sound(graph) and fits(graph, before) and has_contents(model, 0, before)
@@ -474,11 +476,16 @@ proof fn steps_well(
   after: [u8],
 ) {
   require marker.steps_to(before, next, after)
-  claim if marker.holds(model, before, steps) { next.holds(model, after, steps - 1) }
+  claim if marker.holds(model, before, steps) {
+    next.holds(model, after, steps - 1) and differ_within(before, after, 0, model.graph.top())
+  }
 
   spec value = half(before, marker.cursor)
   prove every trail: Trail {
-    if marker.is_on(trail, model, before) { next.holds(model, after, trail.steps.sum() - 1) }
+    if marker.is_on(trail, model, before) {
+      next.holds(model, after, trail.steps.sum() - 1)
+        and differ_within(before, after, 0, model.graph.top())
+    }
   } by {
     if value % 2 == 1 { leaves_well(model, trail, marker, before, next, after) }
     if value % 2 == 0 and half(before, value + 2) % 2 == 1 {
