@@ -30,7 +30,7 @@ fn main() {
 demo/main.stet is a larger example: two days of a vaccine refrigerator's logger, in 2 KB.
 
 ## Calls
-A record has some bytes, and some links to other records. A `Ref` names a record **until the next collection finishes**. After that it fails with `:stale`, and you find the record again from a root.
+A record has some bytes, and some links to other records. A `Ref` names a record **until the next collection finishes**, or the heap is cleared. After that it fails with `:stale`, and you find a record that survived again from a root.
 
 **Clear a log by `clear()`,** and not by making its heap anew. Every earlier Ref is then stale for good.
 
@@ -55,7 +55,7 @@ During a collection, every read works and contents can be changed. Adding a reco
 ## Costs
 The roots, the marks, the marker's path and the table are all inside the heap. Beside its n bytes, a heap keeps nine 64-bit words. Nothing recurses, and on x86-64 a collection and its reads take under 512 bytes of stack, whatever the heap's size.
 
-A step follows one link, moves one record, sifts one entry of the table or corrects one link. A read between steps may scan the table once. During marking, reading a link that's being followed walks back along the marker's path, unless it's a root.
+A step follows one link, moves one record, sifts one entry of the table or corrects one link. `clear()` only rewrites the roots, so it doesn't erase the records' bytes. A read between steps may scan the table once. During marking, reading a link that's being followed walks back along the marker's path, unless it's a root.
 
 So reading a whole list in one pause can take time that grows with the square of its length. In a heap that's one long list, at the deepest point of marking, one link takes up to 2 µs in 4 KB and 30 µs in 64 KB, and the whole list 0.4 ms and 100 ms. Finish the collection before a long read.
 

@@ -151,7 +151,7 @@ pub fn takes_foreign_ref(
   call.names(record)
 }
 
-// And a third: a Ref from before a `clear` does, whatever calls have come in between.
+// A third harm: a Ref from before a `clear` reads or changes the heap, after any calls in between.
 pub fn takes_cleared_ref(
   edit heap: RecordHeap<2048>,
   root: Int,
@@ -163,6 +163,7 @@ pub fn takes_cleared_ref(
   record = heap.root(root) else return false
   heap.clear()
   for earlier_call in between {
+    // No call brings back the count that the Ref was made with.
     invariant heap.collections() > (old heap).collections()
 
     if earlier_call is not :new(_, _) {
