@@ -4,6 +4,11 @@
 // A reversed link holds the address of the slot that was followed before it, plus 1. A record's
 // slots are visited from the last to the first, and so end at its tag. The tag of a marked record
 // is odd and a link is even, so no record needs a counter of how far its visit has come.
+//
+// A path starts at a record that's already marked, whose links are never reversed. At first that's
+// the roots. A write can mark a record that the marker hasn't visited, and there's no room for a
+// list of those. So the marker keeps a range of addresses that has them all, and once the roots are
+// done, it sweeps that range and starts a path at each marked record.
 
 part proofs/marking
 
@@ -17,10 +22,13 @@ const no_slot = 0
 pub type Marker {
   // The next slot to visit, or the tag of a record that has none left.
   cursor: Address,
-  // The reversed slot that led to the cursor's record.
-  parent: Address,
-  // Where the reversed root leads. An urgent read starts at a root, and this spares it a search.
-  root_target: Address = layout.no_record,
+  // The reversed slot that led to the cursor's record, if there is one.
+  parent: Address = no_slot,
+  // Where the cursor goes back to in the path's first record, unless it's in that record now.
+  resume: Address = no_slot,
+  // The records that are still to be swept. There are none until a write needs it.
+  sweep_start: Address = 0,
+  sweep_end: Address = 0,
 }
 
 pub fn start<n>(edit memory: Memory<n>) -> Marker {
@@ -33,11 +41,11 @@ pub fn start<n>(edit memory: Memory<n>) -> Marker {
   claim if any model: Model { holds(model, (old memory).bytes) } { damaged never called }
 
   memory.mark(layout.roots)
-  Marker { cursor: last_slot(memory, layout.roots), parent: no_slot }
+  Marker { cursor: last_slot(memory, layout.roots) }
 }
 
-// Visits one link, or goes back along one. Returns true once every reachable record is marked, and
-// by then every link has been put back.
+// Visits one link, goes back along one, or sweeps one record. Returns true once every record that's
+// to be kept is marked, and by then every link has been put back.
 pub fn Marker.step<n>(edit self, edit memory: Memory<n>) -> Bool {
   claim Memory.load16.calls.size <= 4 and Memory.store16.calls.size <= 2
   claim if (old self).can_step((old memory).bytes) { damaged never called }
@@ -68,23 +76,68 @@ pub fn Marker.step<n>(edit self, edit memory: Memory<n>) -> Bool {
 
   value = memory.load16(@cursor)
   if is_odd(value) {
-    if @parent == no_slot { return true }
-    slot = @parent
-    @parent = slot_before(memory, slot)
-    memory.store16(slot, to_link(layout.record_with_tag(@cursor)))
-    @cursor = to_address(slot - link_size)
+    if @parent != no_slot {
+      @go_back(edit memory, layout.record_with_tag(@cursor))
+    } else if @resume != no_slot {
+      @cursor = replace(edit @resume, no_slot)
+    } else if @sweep_start < @sweep_end {
+      @sweep(memory)
+    } else {
+      return true
+    }
   } else if memory.is_marked(value) {
     // This also passes over an empty link, which has the address of the roots.
     @cursor = to_address(@cursor - link_size)
   } else {
-    if @parent == no_slot { @root_target = value }
-    memory.mark(value)
-    memory.store16(@cursor, to_link(@parent + 1))
-    @parent = @cursor
-    @cursor = last_slot(memory, value)
+    @follow(edit memory, value)
   }
 
   false
+}
+
+inline fn Marker.follow<n>(edit self, edit memory: Memory<n>, target: Address) {
+  memory.mark(target)
+  if @resume == no_slot {
+    @resume = to_address(@cursor - link_size)
+  } else {
+    memory.store16(@cursor, to_link(@parent + 1))
+    @parent = @cursor
+  }
+
+  @cursor = last_slot(memory, target)
+}
+
+// Leaves the cursor's record, and puts this link in the reversed slot that led to it.
+inline fn Marker.go_back<n>(edit self, edit memory: Memory<n>, link: Int) {
+  slot = @parent
+  @parent = slot_before(memory, slot)
+  memory.store16(slot, to_link(link))
+  @cursor = to_address(slot - link_size)
+}
+
+// Passes the next record in the range, and starts a path there if it's marked.
+inline fn Marker.sweep<n>(edit self, memory: Memory<n>) {
+  record = @sweep_start
+  link_count = memory.link_count(record)
+  @sweep_start = to_address(record + layout.record_size(memory.contents_size(record), link_count))
+  if memory.is_marked(record) {
+    @cursor = to_address(layout.link_slot(record, link_count) - link_size)
+  }
+}
+
+// Has the collection keep this record, and all that it leads to.
+pub fn Marker.keep<n>(edit self, edit memory: Memory<n>, record: Address) {
+  if memory.is_marked(record) { return }
+  memory.mark(record)
+  @add_to_sweep(record, to_address(record + memory.size_at(record)))
+}
+
+fn Marker.add_to_sweep(edit self, start: Address, end: Address) {
+  if @sweep_start < @sweep_end {
+    (@sweep_start, @sweep_end) = (min(@sweep_start, start), max(@sweep_end, end))
+  } else {
+    (@sweep_start, @sweep_end) = (start, end)
+  }
 }
 
 // Returns the link that belongs in a slot, even while it's reversed.
@@ -93,14 +146,11 @@ pub fn Marker.true_link<n>(self, memory: Memory<n>, slot: Address) -> Address {
   claim if found >= 0 { result == found }
   claim if found >= 0 { damaged never called }
 
-  // The first link on the path is a root, and reading it needs no walk.
-  claim if half(memory.bytes, slot) == no_slot + 1 or half(memory.bytes, slot) % 2 == 0 {
-    Memory.load16.calls.size <= 2
-  }
+  // A root is never reversed, so reading it needs no walk.
+  claim if half(memory.bytes, slot) % 2 == 0 { Memory.load16.calls.size <= 2 }
 
   value = memory.load16(slot)
   if not is_odd(value) { return value }
-  if slot_before(memory, slot) == no_slot { return @root_target }
 
   // The link led to the record that comes after this slot on the path down to the cursor.
   var place = Int(@cursor), parent = @parent, slots_left = n / link_size

@@ -30,9 +30,9 @@ pub fn random_records(seed: Int, count: Size) -> List<Record> {
   records
 }
 
-// Says for each record whether the roots lead to it.
-pub fn reachable(records: [Record]) -> List<Bool> {
-  var is_reached = List.filled(records.size, false), waiting: List<Int> = [0]
+// Says for each record whether the roots or the named records lead to it, or it's one of those.
+pub fn reachable(records: [Record], named: [Int] = []) -> List<Bool> {
+  var is_reached = List.filled(records.size, false), waiting: List<Int> = [0] + named
   while waiting.pop() is some(position) {
     if not is_reached[position] { waiting.extend(records[position].links) }
     is_reached[position] = true

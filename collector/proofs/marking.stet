@@ -131,7 +131,6 @@ spec fn Trail.is_sound(self, graph: Graph) -> Bool {
 spec fn Marker.is_at(self, graph: Graph, trail: Trail) -> Bool {
   @cursor == graph.address(trail.current()) + 2 * trail.left(trail.current())
     and @parent == trail.way_back(graph, trail.last())
-    and (trail.last() == 0 or @root_target == graph.address(trail.at(1)))
 }
 
 spec fn Marker.is_on(self, trail: Trail, model: Model, bytes: [u8]) -> Bool {
@@ -318,17 +317,12 @@ spec fn Marker.steps_to(self, before: [u8], next: Marker, after: [u8]) -> Bool {
       and after == with_half(before, @parent, @cursor - 2)
       and next.cursor == @parent - 2
       and next.parent == half(before, @parent) - 1
-      and next.root_target == @root_target
   } else if half(before, value + 2) % 2 == 1 {
-    after == before
-      and next.cursor == @cursor - 2
-      and next.parent == @parent
-      and next.root_target == @root_target
+    after == before and next.cursor == @cursor - 2 and next.parent == @parent
   } else {
     after == with_half(with_mark(before, value), @cursor, @parent + 1)
       and next.cursor == value + 2 + half(after, value + 2) / 2 * 2
       and next.parent == @cursor
-      and next.root_target == if @parent == 0 { value } else { @root_target }
   }
 }
 
@@ -575,7 +569,6 @@ pub spec fn Marker.found_link(self, bytes: [u8], slot: Int) -> Int {
   value = half(bytes, slot)
   if not (0 <= slot <= bytes.size - 2) { return -1 }
   if value % 2 == 0 { return value }
-  if value == 1 { return @root_target }
   record_around(bytes, climb(bytes, slot, @cursor, @parent, bytes.size / 2))
 }
 
