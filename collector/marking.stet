@@ -9,10 +9,17 @@
 // the roots. A write can mark a record that the marker hasn't visited, and there's no room for a
 // list of those. So the marker keeps a range of addresses that has them all, and once the roots are
 // done, it sweeps that range and starts a path at each marked record.
+//
+// A reversed slot has no room for a new link either, so a write to one first backs the marker out
+// of it. Putting a link back means finding its target's start, which takes a search of that record.
+// So as not to search every record on the path, the write leaves each link *loose*: it holds the
+// address of its target's tag or of one of its slots, which is 2 more than a multiple of 4. The
+// sweep then tightens it, a word in each step. Only unmarked records join the path, so no reversed
+// slot comes between a loose link and its target's tag.
 
 part proofs/marking
 
-import ../layout { Address, Memory, damaged, link_size, to_address, to_link }
+import ../layout { Address, Memory, damaged, link_size, to_address, to_link, word_size }
 import ../model { Model }
 import ../stored { differ_within, half, holds }
 
@@ -44,8 +51,8 @@ pub fn start<n>(edit memory: Memory<n>) -> Marker {
   Marker { cursor: last_slot(memory, layout.roots) }
 }
 
-// Visits one link, goes back along one, or sweeps one record. Returns true once every record that's
-// to be kept is marked, and by then every link has been put back.
+// Visits one link, tightens one, goes back along one, or sweeps one record. Returns true once every
+// record that's to be kept is marked, and by then every link has been put back.
 pub fn Marker.step<n>(edit self, edit memory: Memory<n>) -> Bool {
   claim Memory.load16.calls.size <= 4 and Memory.store16.calls.size <= 2
   claim if (old self).can_step((old memory).bytes) { damaged never called }
@@ -85,6 +92,8 @@ pub fn Marker.step<n>(edit self, edit memory: Memory<n>) -> Bool {
     } else {
       return true
     }
+  } else if is_loose(value) {
+    memory.store16(@cursor, tightened(memory, value))
   } else if memory.is_marked(value) {
     // This also passes over an empty link, which has the address of the roots.
     @cursor = to_address(@cursor - link_size)
@@ -132,6 +141,34 @@ pub fn Marker.keep<n>(edit self, edit memory: Memory<n>, record: Address) {
   @add_to_sweep(record, to_address(record + memory.size_at(record)))
 }
 
+// Sets a link of a record that's being kept. Both its old target and its new one are kept too.
+pub fn Marker.set_link<n>(
+  edit self,
+  edit memory: Memory<n>,
+  top: Address,
+  slot: Address,
+  target: Address,
+) {
+  @keep(edit memory, target)
+  @back_out_of(edit memory, top, slot)
+
+  // The target of a loose link was on the path, so it's marked already.
+  value = memory.load16(slot)
+  if not is_loose(value) { @keep(edit memory, value) }
+  memory.store16(slot, to_link(target))
+}
+
+// Goes back along the path until this slot isn't reversed, and leaves the rest to the sweep.
+fn Marker.back_out_of<n>(edit self, edit memory: Memory<n>, top: Address, slot: Address) {
+  var slots_left = n / link_size
+  while is_odd(memory.load16(slot)) {
+    if slots_left <= 0 { damaged() }
+    slots_left -= 1
+    (@sweep_start, @sweep_end) = (layout.roots, top)
+    @go_back(edit memory, loose_link(@cursor))
+  }
+}
+
 fn Marker.add_to_sweep(edit self, start: Address, end: Address) {
   if @sweep_start < @sweep_end {
     (@sweep_start, @sweep_end) = (min(@sweep_start, start), max(@sweep_end, end))
@@ -140,16 +177,17 @@ fn Marker.add_to_sweep(edit self, start: Address, end: Address) {
   }
 }
 
-// Returns the link that belongs in a slot, even while it's reversed.
+// Returns the link that belongs in a slot, even while it's reversed or loose.
 pub fn Marker.true_link<n>(self, memory: Memory<n>, slot: Address) -> Address {
   spec found = @found_link(memory.bytes, slot)
   claim if found >= 0 { result == found }
   claim if found >= 0 { damaged never called }
 
-  // A root is never reversed, so reading it needs no walk.
-  claim if half(memory.bytes, slot) % 2 == 0 { Memory.load16.calls.size <= 2 }
+  // A root is never reversed or loose, so reading it needs no walk.
+  claim if half(memory.bytes, slot) % 4 == 0 { Memory.load16.calls.size <= 2 }
 
   value = memory.load16(slot)
+  if is_loose(value) { return find_record(memory, value) }
   if not is_odd(value) { return value }
 
   // The link led to the record that comes after this slot on the path down to the cursor.
@@ -166,6 +204,16 @@ pub fn Marker.true_link<n>(self, memory: Memory<n>, slot: Address) -> Address {
     parent = slot_before(memory, parent)
   }
 
+  find_record(memory, place)
+}
+
+// Returns the marked record whose tag or slot is here. None of its slots below may be reversed.
+fn find_record<n>(memory: Memory<n>, start: Int) -> Address {
+  spec found = record_around(memory.bytes, start)
+  claim if found >= 0 { result == found }
+  claim if found >= 0 { damaged never called }
+
+  var place = start
   while not is_odd(memory.load16(place)) {
     invariant found == record_around(memory.bytes, place) or found < 0
 
@@ -173,6 +221,18 @@ pub fn Marker.true_link<n>(self, memory: Memory<n>, slot: Address) -> Address {
   }
 
   to_address(layout.record_with_tag(place))
+}
+
+// A link to the record whose tag or slot is here.
+fn loose_link(place: Address) -> Int {
+  if place % word_size == 0 { place - link_size } else { place }
+}
+
+// Brings a loose link a word closer to its target's tag, or from there to the target itself.
+fn tightened<n>(memory: Memory<n>, link: u16) -> u16 {
+  to_link(
+    if is_odd(memory.load16(link)) { layout.record_with_tag(link) } else { Int(link) - word_size }
+  )
 }
 
 // If the record has no links, this is its tag.
@@ -185,3 +245,5 @@ fn slot_before<n>(memory: Memory<n>, reversed_slot: Address) -> Address {
 }
 
 fn is_odd(value: u16) -> Bool { (value & 1) == 1 }
+
+fn is_loose(value: u16) -> Bool { (value & 3) == 2 }
