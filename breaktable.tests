@@ -297,8 +297,10 @@ test "starting, stepping and clearing change only the few bytes that they need t
         expect changed.size <= if is_live[passed] { 2 * records[passed].size() + 1 } else { 4 }
         passed += 1
       }
-      :sorting(sorter) =>
-        expect changed.all(at => 0 <= at - sorter.table.start < 4 * sorter.table.count())
+      :sorting(sorter) => {
+        table = sorter.slider.table
+        expect changed.all(at => 0 <= at - table.start < 4 * table.count())
+      }
       // The last of these finishes the collection too.
       :correcting(_) => expect changed.size <= 2
     }
@@ -316,10 +318,10 @@ fn size_of_many<T: Owned + Copy>(value: T) -> Int {
 
 fn check_size<n>() {
   size = size_of_many(RecordHeap<n>.new(root_count: 1))
-  expect size == size_of_many([u8(0); n + 72]) and size < size_of_many([u8(0); n + 80])
+  expect size == size_of_many([u8(0); n + 88]) and size < size_of_many([u8(0); n + 96])
 }
 
-test "a heap keeps nine words beside its bytes, whatever its size" {
+test "a heap keeps eleven words beside its bytes, whatever its size" {
   check_size<64>()
   check_size<4096>()
   check_size<65536>()

@@ -134,8 +134,7 @@ pub fn BreakTable.roll_past<n>(edit self, edit memory: Memory<n>, record: Addres
   if @end > record or record + size > n { damaged() }
 
   table_size = @end - @start
-  if size >= long_record_size and record - @end >= size {
-    // There's enough free space that the entries can get out of the way all at once.
+  if @rolls_at_once(record, size) {
     memory.move_block(@start, @start + max(size, table_size), min(size, table_size))
     memory.move_block(record, @start, size)
     proof {
@@ -187,6 +186,18 @@ pub fn BreakTable.roll_past<n>(edit self, edit memory: Memory<n>, record: Addres
   @start += size
 }
 
+// There's enough free space that the entries can get out of a long record's way all at once.
+fn BreakTable.rolls_at_once(self, record: Address, size: Address) -> Bool {
+  size >= long_record_size and record - @end >= size
+}
+
+// Rolling past this record brings the entry with this index to the table's start.
+pub fn BreakTable.turns_to_pass(self, record: Address, size: Address) -> Size {
+  words = size / word_size
+  if @count() == 0 or (@rolls_at_once(record, size) and words >= @count()) { return 0 }
+  words % @count()
+}
+
 // Returns where a record that the table has passed is now, or none if it was in a hole. The entries
 // may be in any order.
 pub simd fn BreakTable.locate<n>(self, memory: Memory<n>, old_address: Address) -> Address? {
@@ -218,30 +229,50 @@ pub simd fn BreakTable.locate<n>(self, memory: Memory<n>, old_address: Address) 
   if word - shift < next_run { to_address(Int(word - shift) * word_size) } else { none }
 }
 
-// The table has to be sorted, and the record live.
-pub fn BreakTable.to_new_address<n>(self, memory: Memory<n>, old_address: Address) -> Address {
+// The record has to be live, and the table in order from its `lowest` entry round to the one
+// before.
+pub fn BreakTable.to_new_address<n>(
+  self,
+  memory: Memory<n>,
+  lowest: Size,
+  old_address: Address,
+) -> Address {
   spec expected = old_address - greatest_shift(@entries(memory.bytes), old_address, false)
-  claim if is_rising(@entries(memory.bytes)) { result == expected }
-  claim if is_rising(@entries(memory.bytes)) and @end <= n and expected >= 0 {
+  claim if is_rising(@entries(memory.bytes), lowest) { result == expected }
+  claim if is_rising(@entries(memory.bytes), lowest) and @end <= n and expected >= 0 {
     damaged never called
   }
 
-  to_address(old_address - @last_shift(memory, entry => old_address_of(entry) <= old_address))
+  to_address(
+    old_address - @last_shift(memory, lowest, entry => old_address_of(entry) <= old_address)
+  )
 }
 
 // The reverse of to_new_address. Records keep their order, so the table is sorted this way too.
-pub fn BreakTable.to_old_address<n>(self, memory: Memory<n>, new_address: Address) -> Address {
+pub fn BreakTable.to_old_address<n>(
+  self,
+  memory: Memory<n>,
+  lowest: Size,
+  new_address: Address,
+) -> Address {
   spec expected = new_address + greatest_shift(@entries(memory.bytes), new_address, true)
-  claim if is_rising(@entries(memory.bytes)) { result == expected }
-  claim if is_rising(@entries(memory.bytes)) and @end <= n and expected <= n {
+  claim if is_rising(@entries(memory.bytes), lowest) { result == expected }
+  claim if is_rising(@entries(memory.bytes), lowest) and @end <= n and expected <= n {
     damaged never called
   }
 
-  to_address(new_address + @last_shift(memory, entry => new_address_of(entry) <= new_address))
+  to_address(
+    new_address + @last_shift(memory, lowest, entry => new_address_of(entry) <= new_address)
+  )
 }
 
 // Searches by halves for the last entry that applies, and returns its shift, or 0 if none does.
-fn BreakTable.last_shift<n>(self, memory: Memory<n>, applies: fn(Entry) -> Bool) -> Size {
+fn BreakTable.last_shift<n>(
+  self,
+  memory: Memory<n>,
+  lowest: Size,
+  applies: fn(Entry) -> Bool,
+) -> Size {
   spec all = @entries(memory.bytes)
   spec is_split = every j in 0..all.size {
     every i in 0..j {
@@ -259,9 +290,14 @@ fn BreakTable.last_shift<n>(self, memory: Memory<n>, applies: fn(Entry) -> Bool)
     }
   }
 
-  if @count() == 0 or not applies(@entry(memory, 0)) { return 0 }
+  // The entries before the lowest come after all the others.
+  var found = Int(lowest), remaining = @count() - lowest
+  if lowest > 0 and applies(@entry(memory, 0)) {
+    (found, remaining) = (0, lowest)
+  } else if remaining <= 0 or not applies(@entry(memory, lowest)) {
+    return 0
+  }
 
-  var found = 0, remaining = @count()
   spec var halvings_left = 16
   while remaining > 1 {
     invariant halvings_left >= 0 and remaining <= 1 << halvings_left

@@ -138,7 +138,7 @@ fn Collector.slide<n>(edit self, edit memory: Memory<n>, top: Address, edit step
       proof step_is_safe(:sliding(slider), top, memory.bytes)
       steps_left -= 1
       if slider.step(edit memory, top) {
-        self = :sorting(sorting.start(slider.table))
+        self = :sorting(sorting.start(slider))
         proof hands_over(self, memory.bytes)
         return
       }
@@ -168,7 +168,7 @@ fn Collector.sort<n>(edit self, edit memory: Memory<n>, top: Address, edit steps
       proof step_is_safe(:sorting(sorter), top, memory.bytes)
       steps_left -= 1
       if sorter.step(edit memory) {
-        self = :correcting(correcting.start(sorter.table))
+        self = :correcting(correcting.start(sorter.slider))
         proof hands_over(self, memory.bytes)
         return
       }
@@ -184,7 +184,7 @@ fn Collector.correct<n>(
 ) -> Address? {
   require steps_left >= 0
   claim 0 <= steps_left <= old steps_left
-  claim Corrector.step.calls.size <= old steps_left - steps_left
+  claim Corrector.step.calls.size + Slider.step.calls.size <= old steps_left - steps_left
   claim if old self is :correcting(_) {
     self is :idle or (self is :correcting(_) and steps_left == 0)
   } else {
@@ -209,8 +209,10 @@ fn Collector.correct<n>(
 
       proof step_is_safe(:correcting(corrector), top, memory.bytes)
       steps_left -= 1
-      if corrector.step(edit memory) {
-        new_top = corrector.table.start
+      if corrector.is_at_table() {
+        corrector.slide_next(edit memory, top)
+      } else if corrector.step(edit memory) and corrector.slider.next_record == top {
+        new_top = corrector.slider.table.start
         self = :idle
         return new_top
       }
@@ -235,19 +237,17 @@ pub fn Collector.locate<n>(self, memory: Memory<n>, old_address: Address) -> Add
     damaged never called
   }
 
-  prove every model: Model {
-    if @holds(model, model.graph.top(), memory.bytes) and model.graph.number_at(old_address) >= 0 {
-      @table_has(model.graph, memory.bytes, old_address)
-    }
-  } by {
-    table_locates(self, model, model.graph.top(), memory.bytes, old_address)
-  }
+  slider = @slider() else return old_address
+  slider.locate(memory, old_address)
+}
 
+// Once marking is over, this knows where every record is.
+fn Collector.slider(self) -> Slider? {
   match self {
-    :idle | :marking(_) => old_address
-    :sliding(slider) => slider.locate(memory, old_address)
-    :sorting(sorter) => sorter.table.locate(memory, old_address)
-    :correcting(corrector) => corrector.table.locate(memory, old_address)
+    :idle | :marking(_) => none
+    :sliding(slider) => slider
+    :sorting(sorter) => sorter.slider
+    :correcting(corrector) => corrector.slider
   }
 }
 

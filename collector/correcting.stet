@@ -1,13 +1,19 @@
 // Changes every link in the packed records from an old address to a new one, by the sorted table.
+//
+// A record that was added after sliding is still above the table. When the corrector gets to the
+// table, it slides that record down too, and corrects it like the others.
 
 part proofs/correcting
 
 import ../layout { Address, Memory, damaged, link_size, to_address, to_link }
 import ../model { Model }
 import ./break_table { BreakTable }
+import ./sliding { Slider }
 
 pub type Corrector {
-  pub readonly table: BreakTable,
+  pub readonly slider: Slider,
+  // Rolling turns the sorted table round, so its order starts at this entry and wraps.
+  lowest: Size,
   // The slots below this one have new addresses, and the rest still have old ones.
   next_slot: Address,
   // Where the links end in the record that's being corrected, and where the record itself ends.
@@ -15,13 +21,26 @@ pub type Corrector {
   next_record: Address,
 }
 
-pub fn start(table: BreakTable) -> Corrector {
-  claim result.table == table and result.is_new()
+pub fn start(slider: Slider) -> Corrector {
+  claim result.slider == slider and result.is_new()
 
-  Corrector { table, next_slot: 0, links_end: 0, next_record: 0 }
+  Corrector { slider, lowest: 0, next_slot: 0, links_end: 0, next_record: 0 }
 }
 
-// Corrects one link, or goes on to the next record. Returns true once every link is correct.
+// Every link below the table is correct.
+pub fn Corrector.is_at_table(self) -> Bool {
+  @next_slot == @links_end and @next_record == @slider.table.start
+}
+
+// Moves one of the records that were added after sliding.
+pub fn Corrector.slide_next<n>(edit self, edit memory: Memory<n>, top: Address) {
+  (table, record) = (@slider.table, @slider.next_record)
+  _ = @slider.step(edit memory, top)
+  turns = table.turns_to_pass(record, to_address(@slider.next_record - record))
+  @lowest = if @lowest >= turns { @lowest - turns } else { @lowest + table.count() - turns }
+}
+
+// Corrects one link, or goes on to the next record. Returns true if that brings it to the table.
 pub fn Corrector.step<n>(edit self, edit memory: Memory<n>) -> Bool {
   // One link, and one search by halves, of a table that has fewer than 2^16 entries.
   claim Memory.store16.calls.size <= 1
@@ -31,7 +50,7 @@ pub fn Corrector.step<n>(edit self, edit memory: Memory<n>) -> Bool {
   spec before = (old memory).bytes
   claim if (old self).can_step(before) { damaged never called }
   claim if (old self).can_step(before) {
-    (old self).steps_to(before, self, memory.bytes) and result == @is_done()
+    (old self).steps_to(before, self, memory.bytes) and result == @is_at_table()
   }
 
   claim every model: Model {
@@ -39,7 +58,7 @@ pub fn Corrector.step<n>(edit self, edit memory: Memory<n>) -> Bool {
       stored.differ_within(before, memory.bytes, 0, model.graph.top())
         and if result {
           stored.holds(model.collected(), memory.bytes)
-            and @table.start == model.graph.collected().top()
+            and @slider.table.start == model.graph.collected().top()
         } else {
           @holds(model, memory.bytes) and @steps_left() < (old self).steps_left()
         }
@@ -51,7 +70,7 @@ pub fn Corrector.step<n>(edit self, edit memory: Memory<n>) -> Bool {
 
   if @next_slot < @links_end {
     // An empty link has the address of the roots, which never move, so it stays empty.
-    target = @table.to_new_address(memory, memory.load16(@next_slot))
+    target = @slider.table.to_new_address(memory, @lowest, memory.load16(@next_slot))
     memory.store16(@next_slot, to_link(target))
     @next_slot += link_size
   } else {
@@ -61,7 +80,7 @@ pub fn Corrector.step<n>(edit self, edit memory: Memory<n>) -> Bool {
     @next_record = to_address(record + memory.size_at(record))
   }
 
-  @next_slot == @links_end and @next_record == @table.start
+  @is_at_table()
 }
 
 // Returns the old address that a slot had, even if it has been corrected.
@@ -71,5 +90,16 @@ pub fn Corrector.old_link<n>(self, memory: Memory<n>, slot: Address) -> Address 
   claim if found >= 0 { damaged never called }
 
   target = memory.load16(slot)
-  if slot < @next_slot { @table.to_old_address(memory, target) } else { target }
+  if slot < @next_slot { @slider.table.to_old_address(memory, @lowest, target) } else { target }
+}
+
+// Sets a link, given its target's old address.
+pub fn Corrector.set_link<n>(self, edit memory: Memory<n>, slot: Address, target: Address) {
+  link = if slot < @next_slot {
+    @slider.table.to_new_address(memory, @lowest, target)
+  } else {
+    target
+  }
+
+  memory.store16(slot, to_link(link))
 }

@@ -63,9 +63,11 @@ pub fn image(records: [Record], marks: [Bool] = []) -> List<u8> {
   memory
 }
 
-// Returns the records that a collection leaves, with their links renumbered.
-pub fn survivors(records: [Record]) -> List<Record> {
-  is_live = reachable(records)
+// Returns the records that a collection with no writes leaves.
+pub fn survivors(records: [Record]) -> List<Record> { only(records, reachable(records)) }
+
+// Returns just the live records, with their links renumbered.
+pub fn only(records: [Record], is_live: [Bool]) -> List<Record> {
   var kept = List<Record>()
   for position, record in records {
     if not is_live[position] { continue }

@@ -9,7 +9,7 @@ import ./break_table { BreakTable }
 
 pub type Slider {
   // Nothing at or above this address has been touched yet.
-  next_record: Address,
+  pub readonly next_record: Address,
   pub readonly table: BreakTable,
 }
 

@@ -6,19 +6,22 @@ part proofs/sorting
 import ../layout { Memory, damaged }
 import ../model { Model }
 import ./break_table { BreakTable, Entry }
+import ./sliding { Slider, is_slid }
 
 pub type Sorter {
-  pub readonly table: BreakTable,
+  // This has the table. A record that's added meanwhile waits above it.
+  pub readonly slider: Slider,
   // The entries before `unsorted` are a tree with the greatest on top, apart from the first
   // `unsifted` of them. The rest are in their final places.
   unsifted: u16,
   unsorted: u16,
 }
 
-pub fn start(table: BreakTable) -> Sorter {
-  claim result.table == table and result.is_new()
+pub fn start(slider: Slider) -> Sorter {
+  claim result.slider == slider and result.is_new()
 
-  Sorter { table, unsifted: u16(table.count() / 2), unsorted: u16(table.count()) }
+  count = slider.table.count()
+  Sorter { slider, unsifted: u16(count / 2), unsorted: u16(count) }
 }
 
 // Sifts one entry down the tree. Returns true once the table is sorted.
@@ -27,21 +30,25 @@ pub fn Sorter.step<n>(edit self, edit memory: Memory<n>) -> Bool {
   claim Memory.store32.calls.size <= 18 and Sorter.sift_down.calls.size <= 1
 
   spec before = (old memory).bytes
-  claim @table == old @table
+  claim @slider == old @slider
     and result == (@unsorted <= 1)
     and (result or @steps_left() < (old self).steps_left())
   claim if (old self).can_step(before) { damaged never called }
   claim if (old self).can_step(before) {
     @can_step(memory.bytes)
-      and differ_within(before, memory.bytes, @table.start, @table.stop())
-      and is_permutation(@table.entries(memory.bytes), @table.entries(before))
+      and differ_within(before, memory.bytes, @slider.table.start, @slider.table.stop())
+      and is_permutation(@slider.table.entries(memory.bytes), @slider.table.entries(before))
       and if (old self).is_partly_sorted(before) { @is_partly_sorted(memory.bytes) }
   }
 
   claim every model: Model {
     if (old self).holds(model, before) {
       differ_within(before, memory.bytes, 0, model.graph.top())
-        and if result { is_done(model, @table, memory.bytes) } else { @holds(model, memory.bytes) }
+        and if result {
+          is_done(model, @slider.table, memory.bytes)
+        } else {
+          @holds(model, memory.bytes)
+        }
     }
   } by {
     sorts_well(model, old self, before, self, memory.bytes)
@@ -49,12 +56,15 @@ pub fn Sorter.step<n>(edit self, edit memory: Memory<n>) -> Bool {
 
   if @unsifted > 0 {
     @unsifted -= 1
-    @sift_down(edit memory, @unsifted, @table.entry(memory, @unsifted))
+    @sift_down(edit memory, @unsifted, @slider.table.entry(memory, @unsifted))
   } else if @unsorted > 1 {
     @unsorted -= 1
-    proof if @unsorted < @table.count() { greatest_is_settled(@table.entries(before), @unsorted) }
-    displaced = @table.entry(memory, @unsorted)
-    @table.set_entry(edit memory, @unsorted, @table.entry(memory, 0))
+    proof if @unsorted < @slider.table.count() {
+      greatest_is_settled(@slider.table.entries(before), @unsorted)
+    }
+
+    displaced = @slider.table.entry(memory, @unsorted)
+    @slider.table.set_entry(edit memory, @unsorted, @slider.table.entry(memory, 0))
     @sift_down(edit memory, 0, displaced)
   }
 
@@ -66,14 +76,14 @@ fn Sorter.sift_down<n>(self, edit memory: Memory<n>, top: u16, entry: Entry) {
   claim Memory.store32.calls.size <= 17
 
   spec before = (old memory).bytes
-  spec is_safe = top < @unsorted <= @table.count() and @table.stop() <= n
-  spec was_tree = is_tree(@table.entries(before), top + 1, @unsorted)
-  spec given = filled(@table.entries(before), top, entry)
+  spec is_safe = top < @unsorted <= @slider.table.count() and @slider.table.stop() <= n
+  spec was_tree = is_tree(@slider.table.entries(before), top + 1, @unsorted)
+  spec given = filled(@slider.table.entries(before), top, entry)
   claim if is_safe { damaged never called }
   claim if is_safe {
-    differ_within(before, memory.bytes, @table.start, @table.stop())
-      and is_reordered(given, @table.entries(memory.bytes), @unsorted)
-      and if was_tree { is_tree(@table.entries(memory.bytes), top, @unsorted) }
+    differ_within(before, memory.bytes, @slider.table.start, @slider.table.stop())
+      and is_reordered(given, @slider.table.entries(memory.bytes), @unsorted)
+      and if was_tree { is_tree(@slider.table.entries(memory.bytes), top, @unsorted) }
   }
 
   var gap = Int(top)
@@ -81,10 +91,11 @@ fn Sorter.sift_down<n>(self, edit memory: Memory<n>, top: u16, entry: Entry) {
   while 2 * gap + 1 < @unsorted {
     invariant 0 <= depth <= 16 and gap + 1 >= 1 << depth
 
-    spec now = filled(@table.entries(memory.bytes), gap, entry)
+    spec now = filled(@slider.table.entries(memory.bytes), gap, entry)
 
     invariant if is_safe {
-      gap < @unsorted and differ_within(before, memory.bytes, @table.start, @table.stop())
+      gap < @unsorted
+        and differ_within(before, memory.bytes, @slider.table.start, @slider.table.stop())
     }
 
     invariant if is_safe { is_reordered(given, now, @unsorted) }
@@ -95,18 +106,18 @@ fn Sorter.sift_down<n>(self, edit memory: Memory<n>, top: u16, entry: Entry) {
     spec depth += 1
     var child = 2 * gap + 1
     if child + 1 < @unsorted {
-      child += Int(@table.entry(memory, child + 1) > @table.entry(memory, child))
+      child += Int(@slider.table.entry(memory, child + 1) > @slider.table.entry(memory, child))
     }
 
-    greater = @table.entry(memory, child)
+    greater = @slider.table.entry(memory, child)
     if greater <= entry { break }
     proof if is_safe {
-      gap_goes_down(@table.entries(memory.bytes), entry, top, gap, child, @unsorted)
+      gap_goes_down(@slider.table.entries(memory.bytes), entry, top, gap, child, @unsorted)
     }
 
-    @table.set_entry(edit memory, gap, greater)
+    @slider.table.set_entry(edit memory, gap, greater)
     gap = child
   }
 
-  @table.set_entry(edit memory, gap, entry)
+  @slider.table.set_entry(edit memory, gap, entry)
 }

@@ -1,4 +1,3 @@
-import ./break_table
 import ./samples { SampleMemory, memory_with }
 
 fn entries_of(table: BreakTable, memory: SampleMemory) -> List<Entry> {
@@ -7,16 +6,15 @@ fn entries_of(table: BreakTable, memory: SampleMemory) -> List<Entry> {
 
 fn check_sorting(entries: [Entry]) {
   // Alternate live and dead words make a table of the right size, to hold these entries.
-  var memory = memory_with([]), table = break_table.empty()
-  for index in 0..entries.size {
-    table.roll_past(edit memory, 8 * index, 4)
-    table.add_hole(edit memory, 8 * index + 4, 4)
-  }
+  var memory = memory_with(List.filled(8 * entries.size, 0)), slider = sliding.start()
+  for index in 0..entries.size { memory.mark(8 * index) }
+  for _ in 0..2 * entries.size { _ = slider.step(edit memory, 8 * entries.size) }
+  table = slider.table
 
   for index, entry in entries { table.set_entry(edit memory, index, entry) }
   before = memory.bytes
 
-  var sorter = start(table), steps = 1
+  var sorter = start(slider), steps = 1
   while not sorter.step(edit memory) {
     expect entries_of(table, memory).sorted() == entries.sorted()
     steps += 1

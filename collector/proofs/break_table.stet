@@ -180,14 +180,24 @@ pub proof fn record_is_located(entries: [Entry], graph: Graph, passed: Int, pack
   }
 }
 
-// The entries are in order by old address, by new address and by shift.
-pub spec fn is_rising(entries: [Entry]) -> Bool {
+// Entry i comes before entry j, going round the table from its lowest.
+spec fn precedes(lowest: Int, i: Int, j: Int) -> Bool {
+  if (i < lowest) == (j < lowest) { i < j } else { j < lowest }
+}
+
+// From the lowest round, the entries are in order by old address, by new address and by shift.
+pub spec fn is_rising(entries: [Entry], lowest: Int) -> Bool {
   opaque
-  every j in 0..entries.size {
-    every i in 0..j {
-      end_of_hole(entries[i]) <= end_of_hole(entries[j])
-        and shift_after(entries[i]) <= shift_after(entries[j])
-        and run_start(entries[i], true) <= run_start(entries[j], true)
+
+  claim if result { 0 <= lowest < max(entries.size, 1) }
+
+  0 <= lowest < max(entries.size, 1) and every j in 0..entries.size {
+    every i in 0..entries.size {
+      if precedes(lowest, i, j) {
+        end_of_hole(entries[i]) <= end_of_hole(entries[j])
+          and shift_after(entries[i]) <= shift_after(entries[j])
+          and run_start(entries[i], true) <= run_start(entries[j], true)
+      }
     }
   }
 }
@@ -198,5 +208,5 @@ pub proof fn sorted_table_rises(entries: [Entry], graph: Graph, passed: Int, pac
     every i in 0..j { entries[i] <= entries[j] }
   }
 
-  claim is_rising(entries)
+  claim is_rising(entries, 0)
 }

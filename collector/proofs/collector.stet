@@ -138,10 +138,11 @@ proof fn hands_over(collector: Collector, bytes: [u8]) {
       :sliding(slider) => if marking.is_done(model, bytes) and slider.is_new() {
         slider.holds(model, bytes)
       }
-      :sorting(sorter) => if sliding.is_slid(model, top, sorter.table, bytes) and sorter.is_new() {
+      :sorting(sorter) => if sliding.is_slid(model, top, sorter.slider.table, bytes)
+          and sorter.is_new() {
         sorter.holds(model, bytes) and sorter.steps_left() <= top / 2
       }
-      :correcting(corrector) => if sorting.is_done(model, corrector.table, bytes)
+      :correcting(corrector) => if sorting.is_done(model, corrector.slider.table, bytes)
           and corrector.is_new() {
         corrector.holds(model, bytes) and corrector.steps_left() <= top / 2
       }
@@ -154,13 +155,13 @@ proof fn hands_over(collector: Collector, bytes: [u8]) {
 
     // Sorting starts from the whole table.
     if collector is :sorting(sorter)
-        and sliding.is_slid(model, model.graph.top(), sorter.table, bytes)
+        and sliding.is_slid(model, model.graph.top(), sorter.slider.table, bytes)
         and sorter.is_new() {
       sorting.sorter_starts_well(model, sorter, bytes)
     }
 
     if collector is :correcting(corrector)
-        and sorting.is_done(model, corrector.table, bytes)
+        and sorting.is_done(model, corrector.slider.table, bytes)
         and corrector.is_new() {
       correcting.corrector_starts_well(model, corrector, bytes)
     }

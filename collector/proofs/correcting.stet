@@ -8,7 +8,6 @@ import ../../stored {
   write_is_apart,
 }
 import ../break_table { entries_are_kept, greatest_shift, is_boundary, is_rising, shift_is_found }
-import ../sliding
 import ../sorting
 
 // Record i is at its new address, and so far just its slots below `next_slot` have been corrected.
@@ -48,38 +47,34 @@ spec fn has_sorted_table(model: Model, table: BreakTable, bytes: [u8]) -> Bool {
     and has_contents(model, graph.top(), bytes)
     and table.start == graph.new_top()
     and table.holds(graph, graph.top(), bytes)
-    and is_rising(table.entries(bytes))
+    and is_rising(table.entries(bytes), 0)
 }
 
 spec fn Corrector.is_sound(self, model: Model, bytes: [u8]) -> Bool {
   opaque
   graph = model.graph
-  has_sorted_table(model, @table, bytes)
+  has_sorted_table(model, @slider.table, bytes)
     and @is_in_a_record(graph)
     and every i in 0..graph.count() {
       if graph.is_live(i) { is_corrected(graph, @next_slot, bytes, i) }
     }
 }
 
-pub spec fn Corrector.is_done(self) -> Bool {
-  @next_slot == @links_end and @next_record == @table.start
-}
-
 // Correcting is under way on this model.
 pub spec fn Corrector.holds(self, model: Model, bytes: [u8]) -> Bool {
-  @is_sound(model, bytes) and not @is_done()
+  @is_sound(model, bytes) and not @is_at_table()
 }
 
-pub spec fn Corrector.steps_left(self) -> Int { (@table.start - @next_slot) / 2 }
+pub spec fn Corrector.steps_left(self) -> Int { (@slider.table.start - @next_slot) / 2 }
 
 pub proof fn corrector_starts_well(model: Model, corrector: Corrector, bytes: [u8]) {
   spec graph = model.graph
 
-  require sorting.is_done(model, corrector.table, bytes), corrector.is_new()
+  require sorting.is_done(model, corrector.slider.table, bytes), corrector.is_new()
 
   claim corrector.holds(model, bytes) and corrector.steps_left() <= graph.top() / 2
 
-  sliding.slid_heap_is_readable(model, graph.top(), corrector.table, bytes)
+  sliding.slid_heap_is_readable(model, graph.top(), corrector.slider.table, bytes)
   prove fits(graph, bytes) and has_contents(model, graph.top(), bytes)
   roots_are_live(graph)
   break_table.boundaries_rise(
@@ -87,7 +82,7 @@ pub proof fn corrector_starts_well(model: Model, corrector: Corrector, bytes: [u
     graph.top(),
     graph.new_top(),
     graph.top(),
-    corrector.table.start,
+    corrector.slider.table.start,
   )
 }
 
@@ -107,14 +102,15 @@ proof fn link_is_translated(model: Model, table: BreakTable, bytes: [u8], i: Int
 }
 
 spec fn Corrector.new_link(self, bytes: [u8]) -> Int {
-  half(bytes, @next_slot) - greatest_shift(@table.entries(bytes), half(bytes, @next_slot), false)
+  half(bytes, @next_slot)
+    - greatest_shift(@slider.table.entries(bytes), half(bytes, @next_slot), false)
 }
 
 // Every place that `step` uses is inside the heap.
 pub spec fn Corrector.can_step(self, bytes: [u8]) -> Bool {
   size = (4 + half(bytes, @next_record + 2) / 2 * 2 + half(bytes, @next_record) + 3) / 4 * 4
-  is_rising(@table.entries(bytes))
-    and @table.stop() <= bytes.size
+  is_rising(@slider.table.entries(bytes), @lowest)
+    and @slider.table.stop() <= bytes.size
     and if @next_slot < @links_end {
       @next_slot + 2 <= bytes.size and @new_link(bytes) >= 0
     } else {
@@ -125,7 +121,8 @@ pub spec fn Corrector.can_step(self, bytes: [u8]) -> Bool {
 // What `step` does.
 spec fn Corrector.steps_to(self, before: [u8], next: Corrector, after: [u8]) -> Bool {
   links_end = @next_record + 4 + half(before, @next_record + 2) / 2 * 2
-  next.table == @table
+  next.slider == @slider
+    and next.lowest == @lowest
     and if @next_slot < @links_end {
       after == with_half(before, @next_slot, @new_link(before))
         and next.next_slot == @next_slot + 2
@@ -157,13 +154,21 @@ proof fn corrects_well(
   claim if corrector.steps_to(before, next, after) { next.is_sound(model, after) }
 
   spec k = (slot - graph.new_address(i) - 4) / 2
-  prove has_sorted_table(model, corrector.table, before) and is_corrected(graph, slot, before, i)
+  prove has_sorted_table(model, corrector.slider.table, before)
+    and is_corrected(graph, slot, before, i)
   prove graph.new_address(i) + graph.size(i) <= graph.new_top()
-  link_is_translated(model, corrector.table, before, i, k)
+  link_is_translated(model, corrector.slider.table, before, i, k)
   prove corrector.new_link(before) == graph.new_address(graph.link(i, k))
   if corrector.steps_to(before, next, after) {
     write_is_apart(model, graph.top(), before, i, slot, corrector.new_link(before))
-    entries_are_kept(before, after, slot, slot + 2, next.table.start, next.table.count())
+    entries_are_kept(
+      before,
+      after,
+      slot,
+      slot + 2,
+      next.slider.table.start,
+      next.slider.table.count(),
+    )
     prove every j in 0..graph.count() {
       if graph.is_live(j) { is_corrected(graph, slot + 2, after, j) }
     } by {
@@ -216,7 +221,7 @@ proof fn goes_on_well(
   }
 
   spec i = next_live(graph, from)
-  prove has_sorted_table(model, corrector.table, bytes)
+  prove has_sorted_table(model, corrector.slider.table, bytes)
   prove graph.is_live(i) and graph.new_address(i) + graph.size(i) <= graph.new_top()
   prove is_corrected(graph, corrector.next_slot, bytes, i)
     and has_header(graph, i, bytes, corrector.next_record, false)
@@ -262,11 +267,12 @@ pub proof fn corrector_steps_well(
 proof fn ends_well(model: Model, corrector: Corrector, bytes: [u8]) {
   spec graph = model.graph
 
-  require corrector.is_sound(model, bytes), corrector.is_done()
+  require corrector.is_sound(model, bytes), corrector.is_at_table()
 
-  claim stored.holds(model.collected(), bytes) and corrector.table.start == graph.collected().top()
+  claim stored.holds(model.collected(), bytes)
+    and corrector.slider.table.start == graph.collected().top()
 
-  prove has_sorted_table(model, corrector.table, bytes) and corrector.is_in_a_record(graph)
+  prove has_sorted_table(model, corrector.slider.table, bytes) and corrector.is_in_a_record(graph)
   collected_keeps_live_records(graph)
 
   prove every i in 0..graph.count() {
@@ -282,13 +288,13 @@ pub spec fn Corrector.found_link(self, bytes: [u8], slot: Int) -> Int {
   opaque
   target = half(bytes, slot)
   if not (0 <= slot <= bytes.size - 2
-      and @table.stop() <= bytes.size
-      and is_rising(@table.entries(bytes))) {
+      and @slider.table.stop() <= bytes.size
+      and is_rising(@slider.table.entries(bytes), @lowest)) {
     return -1
   }
 
   found = if slot < @next_slot {
-    target + greatest_shift(@table.entries(bytes), target, true)
+    target + greatest_shift(@slider.table.entries(bytes), target, true)
   } else {
     target
   }
@@ -301,7 +307,8 @@ pub proof fn corrector_can_read(model: Model, corrector: Corrector, bytes: [u8])
 
   require corrector.holds(model, bytes)
 
-  claim is_readable(model, graph.top(), bytes) and corrector.table.holds(graph, graph.top(), bytes)
+  claim is_readable(model, graph.top(), bytes)
+    and corrector.slider.table.holds(graph, graph.top(), bytes)
   claim every i in 0..graph.count() {
     every k in 0..graph.link_count(i) {
       if graph.is_live(i) {
@@ -310,9 +317,9 @@ pub proof fn corrector_can_read(model: Model, corrector: Corrector, bytes: [u8])
       }
     }
   } by {
-    prove has_sorted_table(model, corrector.table, bytes)
+    prove has_sorted_table(model, corrector.slider.table, bytes)
       and is_corrected(graph, corrector.next_slot, bytes, i)
-    link_is_translated(model, corrector.table, bytes, i, k)
+    link_is_translated(model, corrector.slider.table, bytes, i, k)
   }
 }
 
@@ -325,7 +332,7 @@ pub proof fn corrector_allows_rewrite(
   contents: [u8],
 ) {
   spec graph = model.graph
-  spec table = corrector.table
+  spec table = corrector.slider.table
   spec start = graph.new_address(i) + 4 + 2 * graph.link_count(i)
 
   require corrector.holds(model, before),

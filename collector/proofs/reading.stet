@@ -32,44 +32,6 @@ pub proof fn heap_is_readable(collector: Collector, model: Model, top: Int, byte
   }
 }
 
-// Once sliding is over, the table says where every record is.
-spec fn Collector.finished_table(self) -> break_table.BreakTable? {
-  match self {
-    :idle | :marking(_) | :sliding(_) => none
-    :sorting(sorter) => sorter.table
-    :correcting(corrector) => corrector.table
-  }
-}
-
-spec fn Collector.table_has(self, graph: Graph, bytes: [u8], address: Int) -> Bool {
-  i = graph.number_at(address)
-  table = @finished_table() else return true
-  address < graph.top()
-    and table.can_locate(bytes, address)
-    and break_table.located(table.entries(bytes), address, table.start)
-      == if graph.is_live(i) { some(graph.new_address(i)) } else { none }
-}
-
-proof fn table_locates(collector: Collector, model: Model, top: Int, bytes: [u8], address: Int) {
-  spec graph = model.graph
-  spec i = graph.number_at(address)
-
-  require collector.holds(model, top, bytes), i >= 0
-
-  claim collector.table_has(graph, bytes, address)
-
-  if collector is :correcting(corrector) {
-    correcting.corrector_can_read(model, corrector, bytes)
-    break_table.record_is_located(
-      corrector.table.entries(bytes),
-      graph,
-      top,
-      corrector.table.start,
-      i,
-    )
-  }
-}
-
 // What `old_link` returns, or -1 if it would find the heap damaged.
 pub spec fn Collector.found_link(self, bytes: [u8], slot: Int) -> Int {
   opaque
@@ -118,7 +80,7 @@ pub proof fn link_is_found(
   }
 
   if collector is :sorting(sorter) {
-    sliding.slid_heap_is_readable(model, top, sorter.table, bytes)
+    sliding.slid_heap_is_readable(model, top, sorter.slider.table, bytes)
   }
 
   if collector is :correcting(corrector) { correcting.corrector_can_read(model, corrector, bytes) }
@@ -165,7 +127,7 @@ pub proof fn contents_can_change(
   }
 
   if collector is :sorting(sorter) {
-    sliding.slid_heap_allows_rewrite(model, top, sorter.table, i, before, after, contents)
+    sliding.slid_heap_allows_rewrite(model, top, sorter.slider.table, i, before, after, contents)
   }
 
   if collector is :correcting(corrector) {

@@ -3,7 +3,6 @@
 part of sorting
 
 import ../../stored { differ_within }
-import ../sliding { is_slid }
 
 // Each entry from `from` on is at least as great as its children below `unsorted`.
 spec fn is_tree(entries: [Entry], from: Int, unsorted: Int) -> Bool {
@@ -97,32 +96,34 @@ proof fn greatest_is_settled(entries: [Entry], last: Int) {
 
 // The counts are in range, and the table is inside the heap.
 pub spec fn Sorter.can_step(self, bytes: [u8]) -> Bool {
-  2 * @unsifted <= @unsorted <= @table.count()
-    and (@unsifted == 0 or @unsorted == @table.count())
-    and @table.stop() <= bytes.size
+  2 * @unsifted <= @unsorted <= @slider.table.count()
+    and (@unsifted == 0 or @unsorted == @slider.table.count())
+    and @slider.table.stop() <= bytes.size
 }
 
 pub spec fn Sorter.is_partly_sorted(self, bytes: [u8]) -> Bool {
-  is_tree(@table.entries(bytes), @unsifted, @unsorted)
-    and is_settled(@table.entries(bytes), @unsorted)
+  is_tree(@slider.table.entries(bytes), @unsifted, @unsorted)
+    and is_settled(@slider.table.entries(bytes), @unsorted)
 }
 
 pub spec fn Sorter.steps_left(self) -> Int { @unsifted + @unsorted + 1 }
 
 // Sorting is under way on this model.
 pub spec fn Sorter.holds(self, model: Model, bytes: [u8]) -> Bool {
-  is_slid(model, model.graph.top(), @table, bytes) and @can_step(bytes) and @is_partly_sorted(bytes)
+  is_slid(model, model.graph.top(), @slider.table, bytes)
+    and @can_step(bytes)
+    and @is_partly_sorted(bytes)
 }
 
 pub spec fn is_done(model: Model, table: BreakTable, bytes: [u8]) -> Bool {
-  is_slid(model, model.graph.top(), table, bytes) and break_table.is_rising(table.entries(bytes))
+  is_slid(model, model.graph.top(), table, bytes) and break_table.is_rising(table.entries(bytes), 0)
 }
 
 proof fn sorts_well(model: Model, sorter: Sorter, before: [u8], next: Sorter, after: [u8]) {
-  spec table = sorter.table
+  spec table = sorter.slider.table
 
   require sorter.holds(model, before),
-    next.table == table,
+    next.slider == sorter.slider,
     next.can_step(after),
     next.is_partly_sorted(after)
   require differ_within(before, after, table.start, table.stop()),
@@ -143,10 +144,10 @@ proof fn sorts_well(model: Model, sorter: Sorter, before: [u8], next: Sorter, af
 }
 
 pub spec fn Sorter.is_new(self) -> Bool {
-  @unsorted == @table.count() and @unsifted == @table.count() / 2
+  @unsorted == @slider.table.count() and @unsifted == @slider.table.count() / 2
 }
 
 pub proof fn sorter_starts_well(model: Model, sorter: Sorter, bytes: [u8]) {
-  require is_slid(model, model.graph.top(), sorter.table, bytes), sorter.is_new()
+  require is_slid(model, model.graph.top(), sorter.slider.table, bytes), sorter.is_new()
   claim sorter.holds(model, bytes) and sorter.steps_left() <= model.graph.top() / 2
 }
