@@ -10,7 +10,9 @@ part proofs/model
 // Each link is the number of its target, or 0 for none.
 pub spec data Record { contents_size: Int, links: List<Int>, is_dropped: Bool = false }
 
-pub spec data Graph { records: List<Record> }
+// `named` has the records that writes have added or named since the collection that's under way
+// started. Once there are any, `at_start` has the records as they were then.
+pub spec data Graph { records: List<Record>, named: List<Int> = [], at_start: List<Record> = [] }
 
 // contents[i] is the contents of record i.
 pub spec data Model { graph: Graph, contents: List<List<u8>> }
@@ -50,14 +52,34 @@ pub spec fn Graph.link(self, i: Int, k: Int) -> Int {
   if 0 <= k < @link_count(i) { @records[i].links[k] } else { 0 }
 }
 
-// The roots are there, and no link dangles.
+pub spec fn Graph.is_named(self, i: Int) -> Bool {
+  opaque
+  @named.has(i)
+}
+
+// Where a link led when the collection started. A record that's been added since led nowhere.
+pub spec fn Graph.start_link(self, i: Int, k: Int) -> Int {
+  opaque
+  if @named.is_empty() { return @link(i, k) }
+  if 0 <= i < @at_start.size and 0 <= k < @at_start[i].links.size {
+    @at_start[i].links[k]
+  } else {
+    0
+  }
+}
+
+// The roots are there, no link dangles, and a link that has changed leads to a named record.
 pub spec fn Graph.is_valid(self) -> Bool {
   opaque
 
-  claim if result { @has(0) }
+  claim if result { @has(0) and @at_start.size <= @count() }
 
-  @has(0) and every i in 0..@count() {
-    every k in 0..@link_count(i) { @has(@link(i, k)) }
+  @has(0) and @at_start.size <= @count() and every i in 0..@count() {
+    every k in 0..@link_count(i) {
+      @has(@link(i, k))
+        and @has(@start_link(i, k))
+        and (@link(i, k) == @start_link(i, k) or @is_named(@link(i, k)))
+    }
   }
 }
 
@@ -109,7 +131,7 @@ pub spec fn Model.with_record(self, contents: [u8], links: [Int]) -> Model {
 
 pub spec fn Graph.with_record(self, contents_size: Int, links: [Int]) -> Graph {
   opaque
-  Graph { records: @records + [Record { contents_size, links }] }
+  Graph { ..self, records: @records + [Record { contents_size, links }] }
 }
 
 // Adds a record of zeros, whose links lead nowhere.
@@ -133,7 +155,21 @@ pub spec fn Graph.with_link(self, i: Int, k: Int, target: Int) -> Graph {
   opaque
   if not (0 <= k < @link_count(i)) { return self }
   linked = Record { ..@records[i], links: @records[i].links.with_item_at(k, target) }
-  Graph { records: @records.with_item_at(i, linked) }
+  Graph { ..self, records: @records.with_item_at(i, linked) }
+}
+
+// Notes that a write during a collection is about to add or name these records.
+pub spec fn Model.naming(self, names: [Int]) -> Model {
+  Model { ..self, graph: @graph.naming(names) }
+}
+
+pub spec fn Graph.naming(self, names: [Int]) -> Graph {
+  opaque
+  Graph {
+    ..self,
+    named: @named + names,
+    at_start: if @named.is_empty() { @records } else { @at_start },
+  }
 }
 
 // Record i has the same size, and the same number of links, in both.
@@ -157,17 +193,22 @@ pub spec data Group { members: List<Bool> }
 
 pub spec fn Group.has(self, i: Int) -> Bool { 0 <= i < @members.size and @members[i] }
 
-// The group has the roots, and no link leads out of it.
+// The group has the roots and the named records, and no link led out of it at the start.
 pub spec fn Graph.is_closed(self, group: Group) -> Bool {
   opaque
-  group.has(0) and every i in 0..@count() {
-    every k in 0..@link_count(i) {
-      if group.has(i) { group.has(@link(i, k)) }
+  group.has(0)
+    and (every i in 0..@count() {
+      if @has(i) and @is_named(i) { group.has(i) }
+    })
+    and every i in 0..@count() {
+      every k in 0..@link_count(i) {
+        if group.has(i) { group.has(@start_link(i, k)) }
+      }
     }
-  }
 }
 
-// The roots lead to a record if it's in every closed group.
+// A collection keeps the records that are in every closed group. Those are the named ones, and the
+// ones that they or the roots led to when it started.
 pub spec fn Graph.is_live(self, i: Int) -> Bool {
   opaque
 
@@ -193,7 +234,7 @@ pub spec fn Graph.new_address(self, i: Int) -> Int {
 
 pub spec fn Graph.new_top(self) -> Int { @new_address(@count()) }
 
-// A collection drops the records that aren't live, and changes nothing else.
+// A collection drops the records that aren't live, forgets the names, and changes nothing else.
 pub spec fn Model.collected(self) -> Model { Model { ..self, graph: @graph.collected() } }
 
 pub spec fn Graph.collected(self) -> Graph {
