@@ -2,7 +2,7 @@
 //
 // A collection keeps the records that the roots lead to, and slides them together. It records its
 // moves inside the holes that it's closing, so it works even when the heap is full. It can be
-// run a step at a time, and every record can be read between the steps.
+// run a step at a time, and records can be read, added and linked between the steps.
 //
 // The claims use the words of terms.stet and model.stet. `stet doc FILE --code` hides them.
 
@@ -22,8 +22,8 @@ import ./layout { Address, Memory, damaged, to_address, to_link }
 import ./model as models { Model }
 import ./stored { byte, differ_within, half }
 
-// No collection takes more steps than this, for each byte of the heap.
-const most_steps_per_byte = 2
+// After its last write, no collection takes more steps than this, for each byte of the heap.
+const most_steps_per_byte = 3
 
 // Give each heap its own, so that it refuses the others' Refs.
 pub type HeapId = Int where 0 <= it <= 65_535
@@ -60,8 +60,7 @@ pub type HeapError =
   | full          // The free area is too small for the record.
   | no_such_link  // The record has fewer links than that, or the heap has fewer roots.
   | stale         // The Ref is from a heap with another id, or from before a collection or `clear`.
-  | dead          // The collection that's under way has found that no root leads to the record.
-  | collecting    // Records, links and roots can't be added or set until the collection finishes.
+  | dead          // The collection that's under way is dropping the record.
 
 HeapError is Shown {
   fn text(self) -> Text {
@@ -70,7 +69,6 @@ HeapError is Shown {
       :no_such_link => "there's no link or root with that index"
       :stale => "the reference is from another heap, or from before the last collection or clear"
       :dead => "the record wasn't reachable, and is being collected"
-      :collecting => "a collection is under way"
     }
   }
 }
@@ -129,14 +127,9 @@ pub fn RecordHeap.free_size<n>(self) -> Size {
 }
 
 // Makes a record whose contents are zeros, for filling in place, and whose links lead nowhere.
+// A collection that's under way keeps it.
 pub fn RecordHeap.allocate<n>(edit self, size: Size, link_count: Size = 0) -> Ref fails HeapError {
-  claim if (old self).is_collecting() {
-    fails :collecting
-  } else if record_size(size, link_count) > (old self).free_size() {
-    fails :full
-  } else {
-    succeeds
-  }
+  claim if record_size(size, link_count) > (old self).free_size() { fails :full } else { succeeds }
 
   claim if fails { self == old self } else { @top == old @top + record_size(size, link_count) }
   claim if succeeds {
@@ -145,7 +138,7 @@ pub fn RecordHeap.allocate<n>(edit self, size: Size, link_count: Size = 0) -> Re
 
   claim damaged never called
   claim every model: Model {
-    grown = model.with_blank(size, link_count)
+    grown = (old self).naming(model, [model.graph.count()]).with_blank(size, link_count)
     if (old self).holds(model) and succeeds {
       @has_become(old self, model, grown) and @number(grown, result) == model.graph.count()
     }
@@ -155,17 +148,18 @@ pub fn RecordHeap.allocate<n>(edit self, size: Size, link_count: Size = 0) -> Re
     }
   }
 
-  if @is_collecting() { fail HeapError.collecting }
   needed = record_size(size, link_count)
   if needed > @free_size() { fail HeapError.full }
 
   record = @top
   @memory.write_blank(record, u16(size), u16(link_count))
+  @collector.keep_new(edit @memory, record)
   @top += needed
   @ref_to(u16(record))
 }
 
-// Makes a record with a copy of these contents, and with these links.
+// Makes a record with a copy of these contents, and with these links. A collection that's under way
+// keeps it and their targets.
 pub fn RecordHeap.add<n>(edit self, contents: [u8], links: [Ref?] = []) -> Ref fails HeapError {
   claim if fails { self == old self } else { not @is_stale(result) }
 
@@ -175,23 +169,25 @@ pub fn RecordHeap.add<n>(edit self, contents: [u8], links: [Ref?] = []) -> Ref f
   }
 
   claim if is_safe { damaged never called }
-  claim if earlier.is_collecting() {
-    fails :collecting and Collector.locate never called
-  } else if any target in links { earlier.is_stale(target) } {
+  claim if any target in links { earlier.is_stale(target) } {
     fails :stale
   } else {
-    succeeds or fails :full
+    succeeds or fails :dead or fails :full
   }
 
   claim every model: Model {
-    grown = model.with_record(contents, earlier.numbers(model, links))
+    targets = earlier.numbers(model, links)
+    grown = earlier.naming(model, [model.graph.count()] + targets).with_record(contents, targets)
     if earlier.has_all(model, links) {
-      succeeds
-          == (not earlier.is_collecting()
-            and record_size(contents.size, links.size) <= earlier.free_size())
-        and if succeeds {
-          @has_become(earlier, model, grown) and @number(grown, result) == model.graph.count()
-        }
+      if any target in links { earlier.is_dead(model, target) } {
+        fails :dead
+      } else if record_size(contents.size, links.size) > earlier.free_size() {
+        fails :full
+      } else {
+        succeeds
+          and @has_become(earlier, model, grown)
+          and @number(grown, result) == model.graph.count()
+      }
     }
   } by {
     if succeeds and earlier.has_all(model, links) {
@@ -199,15 +195,9 @@ pub fn RecordHeap.add<n>(edit self, contents: [u8], links: [Ref?] = []) -> Ref f
     }
   }
 
-  if @is_collecting() { fail HeapError.collecting }
-
   // Nothing may fail once the record is made.
-  for index, target in links {
-    invariant every checked in links[..index] { not @is_stale(checked) }
-    invariant if is_safe { damaged never called }
-
-    _ = @link_to(target)
-  }
+  for target in links { @refuse_stale(target) }
+  for target in links { @refuse_dead(target) }
 
   record = @allocate(contents.size, links.size)
   spec blank = self
@@ -235,7 +225,7 @@ pub fn RecordHeap.add<n>(edit self, contents: [u8], links: [Ref?] = []) -> Ref f
 
     spec between = self
     proof next_links_are_ready(earlier, self, record, contents, links, index)
-    @write_link(record.address, index, target)
+    @write_link(to_address(layout.link_slot(record.address, index)), target)
     prove every model: Model {
       if earlier.has_all(model, links) {
         @is_adding(earlier, model, record, contents, links, index + 1)
@@ -325,7 +315,7 @@ pub fn RecordHeap.address<n>(self, record: Ref) -> Size fails HeapError {
     }
   }
 
-  if record.heap_id != @id or record.generation != @generation { fail HeapError.stale }
+  @refuse_stale(record)
   @collector.locate(@memory, record.address) else fail HeapError.dead
 }
 
@@ -372,6 +362,7 @@ pub fn RecordHeap.link<n>(self, record: Ref, index: Int) -> Ref? fails HeapError
   @read_link(@address(record), index)
 }
 
+// A collection that's under way keeps both records, and still keeps what the link led to before.
 pub fn RecordHeap.set_link<n>(edit self, record: Ref, index: Int, target: Ref?) fails HeapError {
   claim if fails { self == old self }
   claim if any model: Model {
@@ -380,25 +371,33 @@ pub fn RecordHeap.set_link<n>(edit self, record: Ref, index: Int, target: Ref?) 
     damaged never called
   }
 
-  claim if (old self).is_collecting() {
-    fails :collecting
-  } else if (old self).is_stale(record) or (old self).is_stale(target) {
+  claim if (old self).is_stale(record) or (old self).is_stale(target) {
     fails :stale
   } else {
-    succeeds or fails :no_such_link
+    succeeds or fails :dead or fails :no_such_link
   }
 
   claim every model: Model {
     i = (old self).number(model, record)
     j = (old self).number(model, target)
     if (old self).holds(model) and i > 0 and j >= 0 {
-      succeeds == (not (old self).is_collecting() and 0 <= index < model.graph.link_count(i))
-        and if succeeds { @has_become(old self, model, model.with_link(i, index, j)) }
+      if (old self).is_dead(model, record) or (old self).is_dead(model, target) {
+        fails :dead
+      } else if 0 <= index < model.graph.link_count(i) {
+        succeeds
+          and @has_become(old self, model, (old self).naming(model, [i, j]).with_link(i, index, j))
+      } else {
+        fails :no_such_link
+      }
     }
   }
 
-  if @is_collecting() { fail HeapError.collecting }
-  @write_link(@address(record), index, target)
+  @refuse_stale(target)
+  address = @address(record)
+  @refuse_dead(target)
+  slot = @slot(address, index)
+  @collector.keep(edit @memory, record.address)
+  @write_link(slot, target)
 }
 
 pub fn RecordHeap.root<n>(self, index: Int) -> Ref? fails HeapError {
@@ -426,31 +425,37 @@ pub fn RecordHeap.root<n>(self, index: Int) -> Ref? fails HeapError {
   @read_link(layout.roots, index)
 }
 
+// A collection that's under way keeps the target, and still keeps what the root led to before.
 pub fn RecordHeap.set_root<n>(edit self, index: Int, target: Ref?) fails HeapError {
   claim if fails { self == old self }
   claim if (old self).accepts(target) { damaged never called }
-  claim if (old self).is_collecting() {
-    fails :collecting
-  } else if (old self).is_stale(target) {
+  claim if (old self).is_stale(target) {
     fails :stale
   } else {
-    succeeds or fails :no_such_link
+    succeeds or fails :dead or fails :no_such_link
   }
 
   claim every model: Model {
     j = (old self).number(model, target)
     if (old self).holds(model) and j >= 0 {
-      succeeds == (not (old self).is_collecting() and 0 <= index < model.graph.link_count(0))
-        and if succeeds { @has_become(old self, model, model.with_link(0, index, j)) }
+      if (old self).is_dead(model, target) {
+        fails :dead
+      } else if 0 <= index < model.graph.link_count(0) {
+        succeeds
+          and @has_become(old self, model, (old self).naming(model, [j]).with_link(0, index, j))
+      } else {
+        fails :no_such_link
+      }
     }
   }
 
-  if @is_collecting() { fail HeapError.collecting }
-  @write_link(layout.roots, index, target)
+  @refuse_stale(target)
+  @refuse_dead(target)
+  @write_link(@slot(layout.roots, index), target)
 }
 
 // Drops every record that the roots don't lead to, and packs the rest. If a collection is already
-// under way, this finishes that one.
+// under way, this finishes that one, which also keeps what the writes during it called for.
 pub fn RecordHeap.collect<n>(edit self) -> Summary {
   claim if (old self).is_sound() { damaged never called }
   claim every model: Model {
@@ -574,69 +579,17 @@ fn RecordHeap.ref_to<n>(self, address: u16) -> Ref {
   Ref { address, heap_id: @id, generation: @generation }
 }
 
-fn RecordHeap.write_link<n>(edit self, record: Address, index: Int, target: Ref?) {
-  require not @is_collecting()
-  claim if fails { self == old self }
-  claim if (old self).is_stale(target) {
-    fails HeapError.stale
-  } else {
-    succeeds or fails HeapError.no_such_link
-  }
-
-  spec tag = half((old self).memory.bytes, record + 2)
-  claim half(@memory.bytes, record + 2) == tag
-    and @generation == old @generation
-    and @collector == old @collector
-  claim if not (old self).is_stale(target) and 0 <= index < tag / 2 { succeeds }
-  claim if any model: Model {
-    (old self).holds(model)
-      and model.graph.number_at(record) >= 0
-      and (old self).knows(model, target)
-  } {
-    damaged never called
-  }
-
-  claim every model: Model {
-    i = model.graph.number_at(record)
-    j = (old self).number(model, target)
-    if (old self).holds(model) and i >= 0 and j >= 0 {
-      succeeds == (0 <= index < model.graph.link_count(i))
-        and if succeeds { @has_become(old self, model, model.with_link(i, index, j)) }
-    }
-  } by {
-    if succeeds
-        and (old self).holds(model)
-        and model.graph.number_at(record) >= 0
-        and (old self).number(model, target) >= 0 {
-      link_is_written(
-        old self,
-        self,
-        model,
-        model.graph.number_at(record),
-        index,
-        (old self).number(model, target),
-      )
-    }
-  }
-
-  proof resting_records_are_whole(self, record)
-  link = @link_to(target)
-  @memory.store16(@slot(record, index), link)
+fn RecordHeap.write_link<n>(edit self, slot: Address, target: Ref?) {
+  @collector.set_link(edit @memory, @top, slot, target?.address else layout.no_record)
 }
 
-fn RecordHeap.link_to<n>(self, target: Ref?) -> u16 {
-  claim if @accepts(target) { damaged never called }
-  claim if @is_stale(target) { fails HeapError.stale } else if not @is_collecting() { succeeds }
-  claim every model: Model {
-    j = @number(model, target)
-    if @holds(model) and not @is_collecting() and j >= 0 {
-      succeeds and model.graph.has(j) and result == model.graph.address(j)
-    }
-  }
+fn RecordHeap.refuse_stale<n>(self, target: Ref?) {
+  record = target else return
+  if record.heap_id != @id or record.generation != @generation { fail HeapError.stale }
+}
 
-  proof roots_are_at_zero(self)
-  proof if target is some(record) { records_are_whole(self, record, 0) }
-  if target is some(record) { to_link(@address(record)) } else { layout.no_record }
+fn RecordHeap.refuse_dead<n>(self, target: Ref?) {
+  if target is some(record) { _ = @address(record) }
 }
 
 fn RecordHeap.slot<n>(self, record: Address, index: Int) -> Address {

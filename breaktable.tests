@@ -174,18 +174,13 @@ test "a dead record reads true until marking is over, and is then reported dead"
   }
 }
 
-test "records, links and roots are left alone until the collection finishes" {
+test "a collection that's under way isn't started again, and can be finished all at once" {
   var heap = RecordHeap<64>.new(root_count: 1)
   _ = heap.add("old")
-  record = heap.add("new", links: [none])
-  heap.set_root(0, record)
+  heap.set_root(0, heap.add("new", links: [none]))
   heap.start_collection()
   while heap.is_collecting() {
     before = heap
-    expect heap.allocate(0) fails :collecting
-    expect heap.add("x") fails :collecting
-    expect heap.set_link(record, 0, record) fails :collecting
-    expect heap.set_root(0, none) fails :collecting
     heap.start_collection()
     expect heap == before
 
@@ -195,7 +190,7 @@ test "records, links and roots are left alone until the collection finishes" {
   }
 }
 
-test "a write during a collection is refused for that reason, whichever records it names" {
+test "a write fails as stale, or else as dead, or else for its size or index, and changes nothing" {
   var heap = RecordHeap<64>.new(root_count: 1)
   stale = heap.add("old", links: [none])
   _ = heap.collect()
@@ -203,14 +198,60 @@ test "a write during a collection is refused for that reason, whichever records 
   live = heap.add("new", links: [none])
   heap.set_root(0, live)
 
-  record = each(live, unrooted, stale)
   heap.start_collection()
   while heap.is_collecting() {
-    expect heap.add("too warm", links: [record]) fails :collecting
-    expect heap.set_link(record, 0, live) fails :collecting
-    expect heap.set_link(live, 0, record) fails :collecting
-    expect heap.set_root(0, record) fails :collecting
+    before = heap
+    for other in [live, unrooted, stale] {
+      expect heap.add([0; 64], links: [other, stale]) fails :stale
+      expect heap.add([0; 64], links: [stale, other]) fails :stale
+      expect heap.set_link(other, 1, stale) fails :stale
+      expect heap.set_link(stale, 1, other) fails :stale
+    }
+
+    expect heap.set_root(1, stale) fails :stale
+
+    is_dead = heap.collector is not :marking(_)
+    for record in [live, unrooted] {
+      is_refused_as_dead = is_dead and record == unrooted
+      too_large: HeapError = if is_refused_as_dead { :dead } else { :full }
+      too_far: HeapError = if is_refused_as_dead { :dead } else { :no_such_link }
+      expect heap.add([0; 64], links: [live, record]) fails too_large
+      expect heap.set_link(record, 1, live) fails too_far
+      expect heap.set_link(live, 1, record) fails too_far
+      expect heap.set_root(1, record) fails too_far
+    }
+
+    if is_dead {
+      expect heap.add("too warm", links: [unrooted]) fails :dead
+      expect heap.set_link(unrooted, 0, live) fails :dead
+      expect heap.set_link(live, 0, unrooted) fails :dead
+      expect heap.set_root(0, unrooted) fails :dead
+    }
+
+    expect heap == before
     _ = heap.step()
+  }
+}
+
+test "a write is read at once, at any step, and outlasts the collection" {
+  var paused = RecordHeap<64>.new(root_count: 1)
+  _ = paused.add("old")
+  reading = paused.add("9.1", links: [none])
+  paused.set_root(0, reading)
+
+  paused.start_collection()
+  while paused.is_collecting() {
+    var heap = copy paused
+    alarm = heap.add("too warm", links: [reading])
+    heap.set_link(reading, 0, alarm)
+    heap.set_root(0, alarm)
+    expect heap.root(0) == alarm and heap.link(alarm, 0) == reading
+    expect heap.link(reading, 0) == alarm and heap.contents(alarm) == "too warm"
+
+    expect heap.collect() == Summary { recovered: 8, free_start: 36, free_size: 28 }
+    moved = heap.link(heap.rooted(0), 0) else panic("the link is set")
+    expect heap.contents(moved) == "9.1" and heap.link(moved, 0) == heap.root(0)
+    _ = paused.step()
   }
 }
 

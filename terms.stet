@@ -5,7 +5,7 @@
 
 part of breaktable
 
-// While a collection is under way, the heap goes on holding the model that it started with.
+// No step changes which model the heap holds, but the one that finishes a collection.
 pub spec fn RecordHeap.holds<n>(self, model: Model) -> Bool {
   @collector.holds(model, @top, @memory.bytes)
 }
@@ -15,6 +15,11 @@ pub spec fn RecordHeap.ends_within<n>(self, model: Model, steps: Int) -> Bool {
   claim if steps == most_steps_per_byte * n { result == @holds(model) }
 
   @collector.ends_within(model, @top, @memory.bytes, steps)
+}
+
+// A write only has to note the records that it adds or names while a collection is under way.
+pub spec fn RecordHeap.naming<n>(self, model: Model, names: [Int]) -> Model {
+  if @is_collecting() { model.naming(names) } else { model }
 }
 
 // The heap held `model` when it was `earlier`, and now holds `changed`. Every Ref still names the
@@ -94,6 +99,11 @@ pub spec fn RecordHeap.accepts<n>(self, target: Ref?) -> Bool {
 
 pub spec fn RecordHeap.knows<n>(self, model: Model, target: Ref?) -> Bool {
   @is_stale(target) or @number(model, target) >= 0
+}
+
+// The Ref names a record that the collection has found to be dead.
+pub spec fn RecordHeap.is_dead<n>(self, model: Model, target: Ref?) -> Bool {
+  @number(model, target) > 0 and not @can_read(model, @number(model, target))
 }
 
 // A live record can always be read, and a dead one can until a collection has finished marking.

@@ -1,10 +1,11 @@
-// Runs a collection's four phases in order, and reads the heap while they're paused.
+// Runs a collection's four phases in order, and reads and writes the heap while they're paused.
 //
-// Until the collection is over, callers name each record by the address that it had at the start.
+// Until the collection is over, callers name each record by the address that it had at the start,
+// or that it was added at.
 
 part proofs/collector, proofs/reading
 
-import ../layout { Address, Memory, damaged }
+import ../layout { Address, Memory, damaged, to_link }
 import ../model { Model }
 import ../stored
 import ./break_table
@@ -264,5 +265,32 @@ pub fn Collector.old_link<n>(self, memory: Memory<n>, slot: Address) -> Address 
     :idle | :sliding(_) | :sorting(_) => memory.load16(slot)
     :marking(marker) => marker.true_link(memory, slot)
     :correcting(corrector) => corrector.old_link(memory, slot)
+  }
+}
+
+// Has any collection that's under way keep a record that's just been added above the others. It's
+// marked in every phase, since the slider has yet to pass it.
+pub fn Collector.keep_new<n>(self, edit memory: Memory<n>, record: Address) {
+  if self is not :idle { memory.mark(record) }
+}
+
+// Has it keep a record that can still be read. Once marking is over, all of those are kept anyway.
+pub fn Collector.keep<n>(edit self, edit memory: Memory<n>, old_address: Address) {
+  if edit self is :marking(marker) { marker.keep(edit memory, old_address) }
+}
+
+// Given where a kept record's slot is now, links it to a record that can still be read, and keeps
+// that one too.
+pub fn Collector.set_link<n>(
+  edit self,
+  edit memory: Memory<n>,
+  top: Address,
+  slot: Address,
+  target: Address,
+) {
+  match edit self {
+    :idle | :sliding(_) | :sorting(_) => memory.store16(slot, to_link(target))
+    :marking(marker) => marker.set_link(edit memory, top, slot, target)
+    :correcting(corrector) => corrector.set_link(edit memory, slot, target)
   }
 }

@@ -11,11 +11,10 @@ fn check_refused<n>(edit heap: RecordHeap<n>, record: Ref, own: Ref) {
   expect heap.link_count(record) fails :stale
   expect heap.link(record, 0) fails :stale
 
-  refusal: breaktable.HeapError = if heap.is_collecting() { :collecting } else { :stale }
-  expect heap.set_root(0, record) fails refusal
-  expect heap.set_link(record, 0, own) fails refusal
-  expect heap.set_link(own, 0, record) fails refusal
-  expect heap.add("x", links: [own, record]) fails refusal
+  expect heap.set_root(0, record) fails :stale
+  expect heap.set_link(record, 0, own) fails :stale
+  expect heap.set_link(own, 0, record) fails :stale
+  expect heap.add("x", links: [own, record]) fails :stale
   expect heap == before
 }
 
@@ -46,7 +45,7 @@ test "a Ref of another id is refused, however many collections either heap has h
 
   second.start_collection()
   expect second.contents(firsts) fails :stale
-  expect second.set_root(0, firsts) fails :collecting
+  expect second.set_root(0, firsts) fails :stale
   check_refused(edit second, firsts, own: seconds)
 
   _ = second.collect()
