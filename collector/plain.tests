@@ -41,6 +41,14 @@ pub fn reachable(records: [Record], named: [Int] = []) -> List<Bool> {
   is_reached
 }
 
+// Says for each of `count` records whether a collection keeps it. It started with the first of
+// them, the rest were added during it, and its writes named these.
+pub fn kept(at_start: [Record], named: [Int], count: Size) -> List<Bool> {
+  var is_kept = reachable(at_start, named.filter(position => position < at_start.size))
+  is_kept.grow_to(count, true)
+  is_kept
+}
+
 // Returns each record's address when they're laid end to end, and then the address of the end.
 pub fn addresses(records: [Record]) -> List<Int> {
   var starts: List<Int> = [0]
@@ -79,8 +87,7 @@ pub fn only(records: [Record], is_live: [Bool]) -> List<Record> {
 }
 
 // Returns each record's address after a collection, or none if it's dead.
-pub fn new_addresses(records: [Record]) -> List<Int?> {
-  is_live = reachable(records)
+pub fn new_addresses(records: [Record], is_live: [Bool]) -> List<Int?> {
   var moved = List<Int?>(), next = 0
   for position, record in records {
     moved.push(if is_live[position] { next } else { none })

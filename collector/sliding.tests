@@ -7,7 +7,7 @@ type Count = Int where 0 <= it <= 30
 fn check_sliding(records: [Record]) {
   is_live = plain.reachable(records)
   before = plain.addresses(records)
-  after = plain.new_addresses(records)
+  after = plain.new_addresses(records, is_live)
   unmarked = plain.image(records)
   var memory = memory_with(plain.image(records, marks: is_live)), slider = start()
   for latest in 0..records.size {

@@ -1,4 +1,5 @@
 // Compares the package with the plain collector, through the calls that a user has.
+import random
 import ../breaktable { RecordHeap, Ref, Summary }
 import ../collector/plain { Record }
 
@@ -26,7 +27,9 @@ fn Pair.of_records<n>(records: [Record]) -> Pair<n> {
 
 fn Pair.add<n>(edit self, record: Record) {
   links = record.links.map(link => @refs[link])
-  if @records.sum(each => each.size()) + record.size() > n {
+  if record.links.any(link => @is_dead(link)) {
+    expect @heap.add(record.contents, links) fails :dead
+  } else if @records.sum(each => each.size()) + record.size() > n {
     expect @heap.add(record.contents, links) fails :full
   } else {
     @refs.push(@heap.add(record.contents, links))
@@ -35,11 +38,12 @@ fn Pair.add<n>(edit self, record: Record) {
 }
 
 fn Pair.set_link<n>(edit self, position: Int, index: Int, target: Int) {
-  @records[position].links[index] = target
   match @refs[position] {
     some(record) => @heap.set_link(record, index, @refs[target])
     none => @heap.set_root(index, @refs[target])
   }
+
+  @records[position].links[index] = target
 }
 
 // Clears the heap, either at rest or after this many steps of a collection.
@@ -76,39 +80,101 @@ fn Pair.check_record<n>(self, position: Int) -> Int {
   address
 }
 
-// Collects in bursts of this many steps, and reads every record between the bursts.
-fn Pair.collect<n>(edit self, burst: Int) {
-  before = plain.addresses(@records)
-  after = plain.new_addresses(@records)
-  first_hole = after.find(none) else @records.size
+fn Pair.is_dead<n>(self, position: Int) -> Bool {
+  _ = @check_record(position) catch :dead { return true }
+  false
+}
+
+fn Pair.addresses<n>(self) -> List<Int?> {
+  List.filled_by(@records.size, position => if @is_dead(position) {
+    none
+  } else {
+    @check_record(position)
+  })
+}
+
+// Adds a record, or sets a link or a root, and returns the records that this named.
+fn Pair.write_at_random<n>(edit self, edit rng: random.Rng) -> List<Int> {
+  before = @heap
+  places = @addresses()
+  count = @records.size
+  var named = List.filled_by(rng.below(4), _ => rng.below(count))
+  {
+    if rng.chance(0.4) {
+      contents = rng.bytes(rng.below(if rng.chance(0.1) { 100 } else { 6 }))
+      @add(Record { contents, links: named })
+      if @records.size == count {
+        expect @heap == before
+        return []
+      }
+    } else {
+      named = [if rng.chance(0.2) { 0 } else { rng.below(count) }, rng.below(count)]
+      link_count = @records[named[0]].links.size
+      if link_count == 0 { return [] }
+      @set_link(named[0], rng.below(link_count), named[1])
+    }
+  } catch :dead {
+    expect named.any(position => places[position] is none) and @heap == before
+    return []
+  }
+
+  // No write names a dead record, moves any record or finishes the collection.
+  expect named.all(position => places[position] is not none)
+  expect @addresses()[..count] == places and @heap.is_collecting()
+  expect @heap.free_size() == n - @records.sum(record => record.size())
+  named
+}
+
+// Collects in bursts of this many steps, and reads every record between the bursts. If it's given
+// a seed, it also writes between them.
+fn Pair.collect<n>(edit self, burst: Int, seed: Int? = none) {
+  at_start = @records
+  var named = List<Int>(), rng = random.new(seed else 0)
+  write_chance = if seed is none { 0.0 } else { [0.03, 0.15, 0.5][rng.below(3)] }
 
   @heap.start_collection()
   var progress = breaktable.Progress.paused
   while progress is :paused {
-    for position in 0..@records.size {
-      address = @check_record(position) catch :dead {
-        expect after[position] is none
-        continue
-      }
-
-      expect address == before[position] or (position > first_hole and address == after[position])
+    while @records.size < at_start.size + 16 and rng.chance(write_chance) {
+      named.extend(@write_at_random(edit rng))
     }
 
+    @check_pause(plain.kept(at_start, named, @records.size))
     progress = @heap.step(burst)
   }
 
+  is_kept = plain.kept(at_start, named, @records.size)
   var recovered = 0
   for position, record in @records {
-    if after[position] is none { recovered += record.size() }
+    if not is_kept[position] { recovered += record.size() }
+    if is_kept[position] { expect record.links.all(link => is_kept[link]) }
   }
 
-  free_start = before[@records.size] - recovered
+  free_start = @records.sum(record => record.size()) - recovered
   expect progress == :finished(Summary { recovered, free_start, free_size: n - free_start })
 
-  @records = plain.survivors(@records)
+  @records = plain.only(@records, is_kept)
   @find_records_again()
   starts = plain.addresses(@records)
-  for position in 0..@records.size { expect @check_record(position) == starts[position] }
+  for position, is_found in plain.reachable(@records) {
+    if is_found { expect @check_record(position) == starts[position] }
+  }
+}
+
+fn Pair.check_pause<n>(self, is_kept: [Bool]) {
+  before = plain.addresses(@records)
+  after = plain.new_addresses(@records, is_kept)
+  first_hole = after.find(none) else @records.size
+  for position in 0..@records.size {
+    // A record that only a write kept through the last collection can't be found again.
+    if position > 0 and @refs[position] is none { continue }
+    address = @check_record(position) catch :dead {
+      expect after[position] is none
+      continue
+    }
+
+    expect address == before[position] or (position > first_hole and address == after[position])
+  }
 }
 
 fn Pair.find_records_again<n>(edit self) {
@@ -133,6 +199,15 @@ test "every read between steps is true, and the result is the plain collector's"
   pair.collect(burst: 1)
 }
 
+test "no write between steps is lost, and just the right records are kept" (
+  seed: Int,
+  count: Count,
+) {
+  var pair = Pair<4096>.of_records(plain.random_records(seed, count))
+  pair.collect(burst: 1, seed: ~seed)
+  pair.collect(burst: 1)
+}
+
 type Contents = List<u8> where it.size <= 12
 type Picks = List<u8> where it.size <= 3
 
@@ -142,6 +217,7 @@ type Action =
   | add_as_root(Contents, Picks, u8)
   | set_link(u8, u8, u8)
   | collect(u8)
+  | collect_and_write(u8, Int)
   | clear(u8?)
 
 test "a small heap agrees with the plain one, however it's filled, collected and cleared" (
@@ -165,6 +241,10 @@ test "a small heap agrees with the plain one, however it's filled, collected and
         }
       }
       :collect(burst) => pair.collect(Int(burst) + 1)
+      :collect_and_write(burst, seed) => {
+        pair.collect(Int(burst) % 3 + 1, seed)
+        pair.collect(burst: 1)
+      }
       :clear(steps) => pair.clear(steps.map(pick => Int(pick) % 40))
     }
 

@@ -66,3 +66,50 @@ test "step(count) takes just that many steps" (seed: Int, count: Count, burst: B
     expect heap == singly
   }
 }
+
+fn steps_to_finish<n>(edit heap: RecordHeap<n>) -> Int {
+  var steps = 1
+  while heap.step() is :paused { steps += 1 }
+  steps
+}
+
+test "a record that's added at any pause takes two more steps, and one for each link" (
+  seed: Int,
+  count: Count,
+  link_count: Count,
+) {
+  records = plain.random_records(seed, count)
+  (started, _) = started_heap(records)
+  var paused = copy started, steps_left = expected_steps(records)
+  while paused.is_collecting() {
+    var heap = copy paused
+    _ = heap.allocate(1, link_count)
+    expect steps_to_finish(edit heap) == steps_left + 2 + link_count
+    _ = paused.step()
+    steps_left -= 1
+  }
+}
+
+// Each write names the two unreachable records that are furthest apart, just before marking would
+// be over, so that the marker has to sweep all that's between them.
+test "writes that each set the marker back as far as they can don't put off the end forever" {
+  var heap = RecordHeap<1024>.new(root_count: 2), steps = 0
+  records = List.filled_by(127, _ => heap.allocate(0, link_count: 2))
+  heap.start_collection()
+  for outer in 0..64 {
+    loop {
+      var ahead = copy heap
+      _ = ahead.step()
+      _ = ahead.address(records[63]) catch :dead { break }
+      heap = copy ahead
+      steps += 1
+    }
+
+    heap.set_root(0, records[outer])
+    heap.set_root(1, records[126 - outer])
+  }
+
+  steps += steps_to_finish(edit heap)
+  expect 2 * 1024 < steps <= 2 * 1024 + 1024 * 1024 / 8
+  expect heap.free_size() == 0
+}
