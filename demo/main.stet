@@ -1,6 +1,6 @@
 // A vaccine refrigerator's logger with 2 KB of memory. It takes a reading every ten minutes, and
-// keeps the latest alarm and the reports that it hasn't sent. While the heap is being collected,
-// the front panel goes on reading the alarm.
+// keeps the latest alarm and the reports that it hasn't sent. It starts collecting while there's
+// still room, and goes on logging between the steps, as the front panel goes on reading the alarm.
 import breaktable { RecordHeap }
 
 type Heap2K = RecordHeap<2048>
@@ -13,6 +13,11 @@ const latest_alarm = 2
 const readings_per_hour = 6
 const warmest_safe = 80  // in tenths of a degree
 
+// A collection here takes under 400 steps, and so spans at most 20 readings. Those take 160 bytes,
+// four hours' reports take 224, and that leaves room for six alarms.
+const steps_per_reading = 20
+const room_to_leave = 512
+
 // The door is left open for a while in the morning.
 fn temperature(tick: Int) -> u8 {
   u8(40 + tick * 7 % 11 + if 55 <= tick < 58 { 45 } else { 0 })
@@ -20,27 +25,50 @@ fn temperature(tick: Int) -> u8 {
 
 fn degrees(tenths: u8) -> Text { "{tenths / 10}.{tenths % 10} C" }
 
-// A collection makes every Ref stale, so this comes before the Refs for a new record are fetched.
-fn make_room(edit heap: Heap2K, contents_size: Size) {
-  if heap.free_size() >= breaktable.record_size(contents_size, link_count: 1) { return }
+// What the logger has shown about the collection that's under way.
+type Panel { steps: Int = 0, readings: Int = 0, alarm_address: Int = 0 }
 
-  Console.print("Collecting, with {heap.free_size()} bytes free")
-  var shown_address = 0, steps = 0
-  heap.start_collection()
-  loop {
-    if heap.root(latest_alarm) is some(alarm) and heap.address(alarm) != shown_address {
-      shown_address = heap.address(alarm)
-      text = heap.contents(alarm).utf8_lossy()
-      Console.print("  after {steps} steps, the panel reads \"{text}\" at address {shown_address}")
-    }
+// Takes a few steps between two readings, if a collection is under way or one is due.
+fn collect_a_little(edit heap: Heap2K, edit panel: Panel) {
+  if heap.is_collecting() {
+    panel.readings += 1
+  } else if heap.free_size() < room_to_leave {
+    Console.print("Collecting, with {heap.free_size()} bytes free")
+    panel = Panel {}
+    heap.start_collection()
+  } else {
+    return
+  }
 
-    steps += 1
+  for _ in 0..steps_per_reading {
+    show_alarm(heap, edit panel)
+    panel.steps += 1
     if heap.step() is :finished(summary) {
-      Console.print("  after {steps} steps, {summary.recovered} bytes are recovered")
+      Console.print(
+        "  after {panel.steps} steps and {panel.readings} more readings, {summary.recovered} bytes are recovered"
+      )
       Console.print("  {summary.free_size} bytes are free, from address {summary.free_start}")
       return
     }
   }
+}
+
+fn show_alarm(heap: Heap2K, edit panel: Panel) {
+  if heap.root(latest_alarm) is some(alarm) and heap.address(alarm) != panel.alarm_address {
+    panel.alarm_address = heap.address(alarm)
+    text = heap.contents(alarm).utf8_lossy()
+    Console.print(
+      "  after {panel.steps} steps, the panel reads \"{text}\" at address {panel.alarm_address}"
+    )
+  }
+}
+
+// If the room that was left runs out, a long pause is better than a lost reading. A collection
+// makes every Ref stale, so this comes before the Refs for a new record are fetched.
+fn make_room(edit heap: Heap2K, contents_size: Size) {
+  if heap.free_size() >= breaktable.record_size(contents_size, link_count: 1) { return }
+  Console.print("Out of room, so waiting for the collection")
+  _ = heap.collect()
 }
 
 fn push(edit heap: Heap2K, list: Int, contents: [u8]) {
@@ -66,7 +94,7 @@ fn report_hour(edit heap: Heap2K, hour: Int) {
 }
 
 fn main() {
-  var heap = Heap2K.new(root_count: 3)
+  var heap = Heap2K.new(root_count: 3), panel = Panel {}
   for tick in 0..48 * readings_per_hour {
     tenths = temperature(tick)
     push(edit heap, readings, [tenths])
@@ -79,5 +107,7 @@ fn main() {
       // The radio sends the reports twice a day.
       if hour % 12 == 11 { heap.set_root(unsent_reports, none) }
     }
+
+    collect_a_little(edit heap, edit panel)
   }
 }

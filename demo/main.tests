@@ -1,18 +1,30 @@
 import system { FakeLog, FakeStdout }
 
-test "the panel reads the alarm before and after it moves" {
+test "logging goes on during each collection, and the panel reads the alarm before and after it moves" {
   var stdout = FakeStdout.new()
   code = with Console = edit stdout, Log = FakeLog.new() { main() }
   expect code == 0
   expect stdout.out.utf8_lossy().lines() == [
-    "Collecting, with 16 bytes free",
+    "Collecting, with 464 bytes free",
     `  after 0 steps, the panel reads "too warm: 8.8 C" at address 992`,
-    `  after 111 steps, the panel reads "too warm: 8.8 C" at address 44`,
-    "  after 237 steps, 1552 bytes are recovered",
-    "  1568 bytes are free, from address 480",
-    "Collecting, with 0 bytes free",
+    `  after 91 steps, the panel reads "too warm: 8.8 C" at address 44`,
+    "  after 187 steps and 9 more readings, 1360 bytes are recovered",
+    "  1700 bytes are free, from address 348",
+    "Collecting, with 508 bytes free",
     `  after 0 steps, the panel reads "too warm: 8.8 C" at address 44`,
-    "  after 222 steps, 1392 bytes are recovered",
-    "  1392 bytes are free, from address 656",
+    "  after 189 steps and 9 more readings, 1248 bytes are recovered",
+    "  1632 bytes are free, from address 416",
+    "Collecting, with 472 bytes free",
+    `  after 0 steps, the panel reads "too warm: 8.8 C" at address 44`,
+    "  after 185 steps and 9 more readings, 1248 bytes are recovered",
+    "  1596 bytes are free, from address 452",
   ]
+}
+
+test "a reading isn't lost if the room runs out before the collection is over" {
+  var heap = Heap2K.new(root_count: 3), stdout = FakeStdout.new()
+  _ = heap.allocate(heap.free_size() - 4)
+  heap.start_collection()
+  with Console = edit stdout { push(edit heap, readings, [41]) }
+  expect heap.root(readings) is some(reading) and heap.contents(reading) == [41]
 }
