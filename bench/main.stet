@@ -1,4 +1,4 @@
-// Times collections of full heaps, and the reads between their steps.
+// Times collections of full heaps, and the reads and writes between their steps.
 import breaktable { RecordHeap, Ref }
 import random
 import extra/timing
@@ -73,7 +73,39 @@ fn report<n>(load: Load) {
   Console.print("{n} bytes, {load.title}\n{times.text()}")
 }
 
+// A write waits longest when the marker's path is deepest, and it sets the first link on the path.
+fn report_deep_write<n>(link_count: Size) {
+  var heap = RecordHeap<n>.new(root_count: 1), depth = 0
+  while heap.free_size() >= breaktable.record_size(0, link_count) {
+    record = heap.allocate(0, link_count)
+    heap.set_link(record, link_count - 1, heap.root(0))
+    heap.set_root(0, record)
+    depth += 1
+  }
+
+  heap.start_collection()
+  _ = heap.step(depth)
+  first = heap.root(0) else panic("the list isn't empty")
+  paused = timing.inputs([heap])
+  times = timing.run(timing.Options { time_per_case: 300ms, rounds: 30 }, (edit bench) => {
+    bench.time("copy the heap (part of the write)", paused, each => copy each)
+    bench.time("read the first link", paused, each => each.link(first, link_count - 1))
+    bench.time("set the first link", paused, each => {
+      var written = copy each
+      written.set_link(first, link_count - 1, none)
+      written
+    })
+  })
+
+  Console.print("{n} bytes, a path of {depth} records with {link_count} links\n{times.text()}")
+}
+
 fn main() {
+  for link_count in [2, 180] {
+    report_deep_write<4096>(link_count)
+    report_deep_write<65536>(link_count)
+  }
+
   for load in Load.all {
     report<4096>(load)
     report<65536>(load)

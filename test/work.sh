@@ -1,6 +1,6 @@
 #!/bin/sh
-# Starting, stepping and clearing never do work that grows with the free area, or with the room
-# that's being recovered. A claim can't see a loop that only reads the heap's bytes, or that writes
+# Starting, stepping, writing and clearing never do work that grows with the free area, or with the
+# room that's being recovered. A claim can't see a loop that only reads the heap's bytes, or that writes
 # what was there already. So this counts each call's instructions, in heaps that have the same live
 # records and very different amounts of room.
 set -eu

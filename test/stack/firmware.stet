@@ -1,4 +1,5 @@
-// A collection and the reads between its steps, as a C library whose stack ../stack.sh measures.
+// A collection and the reads and writes between its steps, as a C library whose stack ../stack.sh
+// measures.
 import ../../breaktable { RecordHeap }
 
 pub type Small { heap: RecordHeap<2048> }
@@ -13,6 +14,7 @@ fn collect_and_read<n>(edit heap: RecordHeap<n>, count: Int) -> Int? {
   heap.start_collection()
   _ = heap.step(count)
   read = read_alarm(heap) catch _ { none }
+  raise_alarm(edit heap) catch _ { return none }
   recovered = heap.collect().recovered
   (try read) + recovered
 }
@@ -21,4 +23,10 @@ fn read_alarm<n>(heap: RecordHeap<n>) -> Int? {
   alarm = try heap.root(0)
   reading = try heap.link(alarm, 0)
   heap.link_count(alarm) + heap.address(alarm) + heap.contents(reading).size
+}
+
+fn raise_alarm<n>(edit heap: RecordHeap<n>) {
+  alarm = heap.add("too warm", links: [heap.root(0)])
+  if heap.root(0) is some(earlier) { heap.set_link(earlier, 0, none) }
+  heap.set_root(0, alarm)
 }

@@ -4,7 +4,7 @@ import ../../breaktable { RecordHeap }
 // The second has far more free than the first, and the third has far more to recover.
 pub type Room = little | much_free | much_dead
 
-pub type Call = start_collection | step | clear
+pub type Call = start_collection | step | clear | set_link | add | set_root
 
 type AnyHeap = small(RecordHeap<2048>) | large(RecordHeap<65536>)
 
@@ -35,9 +35,18 @@ fn make_call<n>(edit heap: RecordHeap<n>, call: Call) -> Bool {
     :start_collection => heap.start_collection()
     :step => _ = heap.step()
     :clear => heap.clear()
+    :set_link | :add | :set_root => write(edit heap, call) catch _ { panic("the write is allowed") }
   }
 
   heap.is_collecting()
+}
+
+// At some pauses, the link that this sets is being followed.
+fn write<n>(edit heap: RecordHeap<n>, call: Call) {
+  newest = heap.root(0) else panic("the root is set")
+  if call is :set_link { heap.set_link(newest, 0, none) }
+  if call is :add { _ = heap.add([1], links: [newest]) }
+  if call is :set_root { heap.set_root(1, newest) }
 }
 
 // Collecting these records takes every kind of step. There are new and empty links to mark, holes

@@ -1,5 +1,5 @@
-// Collects one of logger.stet's heaps a step at a time, and clears a copy of it at every pause.
-// Prints the name of each call that's measured.
+// Collects one of logger.stet's heaps a step at a time, and at every pause clears one copy of it
+// and writes to another. Prints the name of each call that's measured.
 #include "logger.h"
 #include <stdio.h>
 #include <stdlib.h>
@@ -16,6 +16,19 @@ static void clear_a_copy(void) {
   measured(&copy, logger_Call_clear);
 }
 
+// The steps after a write are measured too.
+static void write_to_a_copy(void) {
+  logger_Logger_duplicate(&heap, &copy);
+  puts("set_link");
+  measured(&copy, logger_Call_set_link);
+  puts("add");
+  measured(&copy, logger_Call_add);
+  puts("set_root");
+  measured(&copy, logger_Call_set_root);
+  do puts("step");
+  while (measured(&copy, logger_Call_step));
+}
+
 int main(int count, char **arguments) {
   if (count != 2) return 2;
   logger_Logger_new(atoi(arguments[1]), &heap);
@@ -26,6 +39,7 @@ int main(int count, char **arguments) {
     puts("start_collection");
     measured(&heap, logger_Call_start_collection);
     clear_a_copy();
+    write_to_a_copy();
     puts("step");
   } while (measured(&heap, logger_Call_step));
 
