@@ -65,7 +65,12 @@ pub fn BreakTable.set_entry<n>(self, edit memory: Memory<n>, index: Size, entry:
 }
 
 // Notes that the next record is dead. This may overwrite it.
-pub fn BreakTable.add_hole<n>(edit self, edit memory: Memory<n>, record: Address, size: Address) {
+pub inline fn BreakTable.add_hole<n>(
+  edit self,
+  edit memory: Memory<n>,
+  record: Address,
+  size: Address,
+) {
   require size >= entry_size
 
   // No live record is touched.
@@ -102,7 +107,12 @@ pub fn BreakTable.add_hole<n>(edit self, edit memory: Memory<n>, record: Address
 // Moves the next record down to the table's start. Each entry that's in its way goes to the table's
 // end, so the cost depends only on the record's size, and the entries lose their order. A record
 // below the first hole is already in its place, and isn't touched.
-pub fn BreakTable.roll_past<n>(edit self, edit memory: Memory<n>, record: Address, size: Address) {
+pub inline fn BreakTable.roll_past<n>(
+  edit self,
+  edit memory: Memory<n>,
+  record: Address,
+  size: Address,
+) {
   require size % word_size == 0
 
   // The record arrives whole, and no other record is touched.
@@ -231,7 +241,7 @@ pub simd fn BreakTable.locate<n>(self, memory: Memory<n>, old_address: Address) 
 
 // The record has to be live, and the table in order from its `lowest` entry round to the one
 // before.
-pub fn BreakTable.to_new_address<n>(
+pub inline fn BreakTable.to_new_address<n>(
   self,
   memory: Memory<n>,
   lowest: Size,
@@ -267,7 +277,7 @@ pub fn BreakTable.to_old_address<n>(
 }
 
 // Searches by halves for the last entry that applies, and returns its shift, or 0 if none does.
-fn BreakTable.last_shift<n>(
+inline fn BreakTable.last_shift<n>(
   self,
   memory: Memory<n>,
   lowest: Size,

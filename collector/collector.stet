@@ -5,6 +5,7 @@
 
 part proofs/collector, proofs/reading
 
+import hint
 import ../layout { Address, Memory, damaged, to_link }
 import ../model { Model }
 import ../stored
@@ -211,6 +212,7 @@ fn Collector.correct<n>(
       proof step_is_safe(:correcting(corrector), top, memory.bytes)
       steps_left -= 1
       if corrector.is_at_table() {
+        hint.cold_path()
         corrector.slide_next(edit memory, top)
       } else if corrector.step(edit memory) and corrector.slider.next_record == top {
         new_top = corrector.slider.table.start

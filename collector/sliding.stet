@@ -16,7 +16,7 @@ pub type Slider {
 pub fn start() -> Slider { Slider { next_record: 0, table: break_table.empty() } }
 
 // Moves one record, or adds it to a hole. Returns true if it was the last one below `top`.
-pub fn Slider.step<n>(edit self, edit memory: Memory<n>, top: Address) -> Bool {
+pub inline fn Slider.step<n>(edit self, edit memory: Memory<n>, top: Address) -> Bool {
   claim BreakTable.roll_past.calls.size + BreakTable.add_hole.calls.size <= 1
   claim never uses Memory.load32 except [BreakTable.roll_past, BreakTable.add_hole]
 

@@ -1,6 +1,6 @@
 // A collection and the reads and writes between its steps, as a C library whose stack ../stack.sh
 // measures.
-import ../../breaktable { RecordHeap }
+import ../../breaktable { HeapError, RecordHeap }
 
 pub type Small { heap: RecordHeap<2048> }
 pub type Large { heap: RecordHeap<65536> }
@@ -9,12 +9,15 @@ export fn Small.collect(edit self, count: Int) -> Int? { collect_and_read(edit @
 
 export fn Large.collect(edit self, count: Int) -> Int? { collect_and_read(edit @heap, count) }
 
+export fn Small.write(edit self) fails HeapError { raise_alarm(edit @heap) }
+
+export fn Large.write(edit self) fails HeapError { raise_alarm(edit @heap) }
+
 // Every read goes into the result, so that the optimizer can't leave one out.
 fn collect_and_read<n>(edit heap: RecordHeap<n>, count: Int) -> Int? {
   heap.start_collection()
   _ = heap.step(count)
   read = read_alarm(heap) catch _ { none }
-  raise_alarm(edit heap) catch _ { return none }
   recovered = heap.collect().recovered
   (try read) + recovered
 }
