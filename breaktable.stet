@@ -10,7 +10,7 @@ pub module
 
 must only panic explicitly
 
-part terms, proofs/breaktable
+part terms, proofs/breaktable, proofs/writes
 
 import ./collector/break_table { BreakTable }
 import ./collector/collector { Collector }
@@ -19,7 +19,7 @@ import ./collector/marking { Marker }
 import ./collector/sliding { Slider }
 import ./collector/sorting { Sorter }
 import ./layout { Address, Memory, damaged, to_address, to_link }
-import ./model as models { Model }
+import ./model as models { Model, Write }
 import ./stored { byte, differ_within, half }
 
 // After its last write, no collection takes more steps than this, for each byte of the heap.
@@ -131,20 +131,22 @@ pub fn RecordHeap.free_size<n>(self) -> Size {
 pub fn RecordHeap.allocate<n>(edit self, size: Size, link_count: Size = 0) -> Ref fails HeapError {
   claim if record_size(size, link_count) > (old self).free_size() { fails :full } else { succeeds }
 
-  claim if fails { self == old self } else { @top == old @top + record_size(size, link_count) }
-  claim if succeeds {
-    not @is_stale(result) and half(@memory.bytes, result.address + 2) == 2 * link_count
+  claim if fails {
+    identical(self, old self)
+  } else {
+    @top == old @top + record_size(size, link_count)
   }
+
+  claim if succeeds { not @is_stale(result) and result.address == old @top }
+  claim identical(@collector, old @collector)
 
   claim damaged never called
   claim every model: Model {
     grown = (old self).naming(model, [model.graph.count()]).with_blank(size, link_count)
     if (old self).holds(model) and succeeds {
-      @has_become(old self, model, grown) and @number(grown, result) == model.graph.count()
-    }
-  } by {
-    if (old self).holds(model) and succeeds {
-      blank_is_added(old self, self, model, size, link_count)
+      @has_become(old self, model, grown)
+        and @number(grown, result) == model.graph.count()
+        and @keeps_pace(old self)
     }
   }
 
@@ -153,15 +155,17 @@ pub fn RecordHeap.allocate<n>(edit self, size: Size, link_count: Size = 0) -> Re
 
   record = @top
   @memory.write_blank(record, u16(size), u16(link_count))
+  spec blank = @memory.bytes
   @collector.keep_new(edit @memory, record)
   @top += needed
+  proof blank_is_added(old self, blank, self, size, link_count)
   @ref_to(u16(record))
 }
 
 // Makes a record with a copy of these contents, and with these links. A collection that's under way
 // keeps it and their targets.
 pub fn RecordHeap.add<n>(edit self, contents: [u8], links: [Ref?] = []) -> Ref fails HeapError {
-  claim if fails { self == old self } else { not @is_stale(result) }
+  claim if fails { identical(self, old self) } else { not @is_stale(result) }
 
   spec earlier = old self
   spec is_safe = any model: Model {
@@ -187,55 +191,70 @@ pub fn RecordHeap.add<n>(edit self, contents: [u8], links: [Ref?] = []) -> Ref f
         succeeds
           and @has_become(earlier, model, grown)
           and @number(grown, result) == model.graph.count()
+          and @keeps_pace(earlier)
       }
-    }
-  } by {
-    if succeeds and earlier.has_all(model, links) {
-      record_is_added(earlier, self, model, result, contents, links)
     }
   }
 
   // Nothing may fail once the record is made.
-  for target in links { @refuse_stale(target) }
-  for target in links { @refuse_dead(target) }
-
+  @refuse_links(links)
   record = @allocate(contents.size, links.size)
   spec blank = self
-  proof blank_is_ready(earlier, contents.size, links.size)
-  (start, end) = @find_contents(record)
-  if end - start != contents.size { damaged() }
-  @memory.bytes[start..end].copy_from(contents)
-  prove every model: Model {
-    if earlier.holds(model) { @is_adding(earlier, model, record, contents, links, 0) }
-  } by {
-    contents_are_added(earlier, blank, self, model, record, contents, links)
+  start = layout.link_slot(record.address, links.size)
+  @memory.bytes[start..start + contents.size].copy_from(contents)
+  spec adding = Adding { earlier, record, contents, links }
+  proof contents_are_added(adding, blank, self)
+
+  for index, target in links {
+    invariant @id == earlier.id and @generation == earlier.generation and @top == blank.top
+    invariant @collector.keeps_pace(earlier.collector) and adding.has_set(self, index)
+    invariant if is_safe { damaged never called }
+
+    spec between = self
+    proof next_link_is_ready(adding, self, index)
+    @write_link(to_address(layout.link_slot(record.address, index)), target)
+    proof next_link_is_added(adding, between, self, index)
+  }
+
+  proof record_is_added(adding, self)
+  record
+}
+
+// A stale Ref is reported before a dead one, wherever it is among the links.
+fn RecordHeap.refuse_links<n>(self, links: [Ref?]) {
+  spec is_safe = any model: Model {
+    @holds(model) and every target in links { @knows(model, target) }
+  }
+
+  claim if is_safe { damaged never called }
+  claim if any target in links { @is_stale(target) } {
+    fails HeapError.stale
+  } else {
+    succeeds or fails HeapError.dead
+  }
+
+  claim every model: Model {
+    if @has_all(model, links) {
+      fails == any target in links { @is_dead(model, target) }
+    }
   }
 
   for index, target in links {
-    invariant not @is_collecting() and @id == earlier.id and @generation == earlier.generation
+    invariant every checked in links[..index] { not @is_stale(checked) }
 
-    // So the next link can't be refused.
-    invariant half(@memory.bytes, record.address + 2) == 2 * links.size
-    invariant if is_safe { damaged never called }
-    invariant every model: Model {
-      if earlier.has_all(model, links) {
-        @is_adding(earlier, model, record, contents, links, index)
-      }
-    }
-
-    spec between = self
-    proof next_links_are_ready(earlier, self, record, contents, links, index)
-    @write_link(to_address(layout.link_slot(record.address, index)), target)
-    prove every model: Model {
-      if earlier.has_all(model, links) {
-        @is_adding(earlier, model, record, contents, links, index + 1)
-      }
-    } by {
-      next_link_is_added(earlier, between, self, model, record, contents, links, index)
-    }
+    @refuse_stale(target)
   }
 
-  record
+  for index, target in links {
+    invariant if is_safe { damaged never called }
+    invariant every model: Model {
+      if @has_all(model, links) {
+        every checked in links[..index] { not @is_dead(model, checked) }
+      }
+    }
+
+    @refuse_dead(target)
+  }
 }
 
 // Returns the record's own bytes and not a copy, so they can also be changed in place, even
@@ -249,10 +268,6 @@ pub fn RecordHeap.contents<n>(self, record: Ref) -> edit [u8] fails HeapError {
 // proved.stet.
 fn RecordHeap.find_contents<n>(self, record: Ref) -> (Address, Address) {
   claim if succeeds { result.0 <= result.1 <= n }
-  claim if not @is_collecting() and not @is_stale(record) {
-    succeeds and result.0 == record.address + 4 + half(@memory.bytes, record.address + 2) / 2 * 2
-  }
-
   claim if @accepts(record) { damaged never called }
   claim if @is_stale(record) { fails HeapError.stale }
   claim every model: Model {
@@ -287,7 +302,7 @@ pub fn RecordHeap.address<n>(self, record: Ref) -> Size fails HeapError {
   claim BreakTable.locate.calls.size <= 1
 
   claim if @accepts(record) { damaged never called }
-  claim if @is_stale(record) { fails :stale }
+  claim if @is_stale(record) { fails :stale } else { succeeds or fails :dead }
   claim every model: Model {
     i = @number(model, record)
     if @holds(model) and i > 0 {
@@ -364,7 +379,7 @@ pub fn RecordHeap.link<n>(self, record: Ref, index: Int) -> Ref? fails HeapError
 
 // A collection that's under way keeps both records, and still keeps what the link led to before.
 pub fn RecordHeap.set_link<n>(edit self, record: Ref, index: Int, target: Ref?) fails HeapError {
-  claim if fails { self == old self }
+  claim if fails { identical(self, old self) }
   claim if any model: Model {
     (old self).holds(model) and (old self).knows(model, record) and (old self).knows(model, target)
   } {
@@ -386,6 +401,7 @@ pub fn RecordHeap.set_link<n>(edit self, record: Ref, index: Int, target: Ref?) 
       } else if 0 <= index < model.graph.link_count(i) {
         succeeds
           and @has_become(old self, model, (old self).naming(model, [i, j]).with_link(i, index, j))
+          and @keeps_pace(old self)
       } else {
         fails :no_such_link
       }
@@ -395,9 +411,13 @@ pub fn RecordHeap.set_link<n>(edit self, record: Ref, index: Int, target: Ref?) 
   @refuse_stale(target)
   address = @address(record)
   @refuse_dead(target)
+  proof records_are_whole(self, record, index)
   slot = @slot(address, index)
   @collector.keep(edit @memory, record.address)
+  spec kept = self
+  proof link_is_ready(old self, kept, record, index, slot, target)
   @write_link(slot, target)
+  proof link_is_set(old self, kept, self, record, index, slot, target)
 }
 
 pub fn RecordHeap.root<n>(self, index: Int) -> Ref? fails HeapError {
@@ -427,7 +447,7 @@ pub fn RecordHeap.root<n>(self, index: Int) -> Ref? fails HeapError {
 
 // A collection that's under way keeps the target, and still keeps what the root led to before.
 pub fn RecordHeap.set_root<n>(edit self, index: Int, target: Ref?) fails HeapError {
-  claim if fails { self == old self }
+  claim if fails { identical(self, old self) }
   claim if (old self).accepts(target) { damaged never called }
   claim if (old self).is_stale(target) {
     fails :stale
@@ -443,6 +463,7 @@ pub fn RecordHeap.set_root<n>(edit self, index: Int, target: Ref?) fails HeapErr
       } else if 0 <= index < model.graph.link_count(0) {
         succeeds
           and @has_become(old self, model, (old self).naming(model, [j]).with_link(0, index, j))
+          and @keeps_pace(old self)
       } else {
         fails :no_such_link
       }
@@ -451,7 +472,11 @@ pub fn RecordHeap.set_root<n>(edit self, index: Int, target: Ref?) fails HeapErr
 
   @refuse_stale(target)
   @refuse_dead(target)
-  @write_link(@slot(layout.roots, index), target)
+  proof roots_are_at_hand(self, index)
+  slot = @slot(layout.roots, index)
+  proof root_is_ready(self, index, target)
+  @write_link(slot, target)
+  proof root_is_set(old self, self, index, target)
 }
 
 // Drops every record that the roots don't lead to, and packs the rest. If a collection is already
@@ -463,6 +488,7 @@ pub fn RecordHeap.collect<n>(edit self) -> Summary {
   }
 
   @start_collection()
+  proof steps_are_limited(self)
   :finished(summary) = @step(most_steps_per_byte * n) else damaged()
   summary
 }
@@ -471,12 +497,15 @@ pub fn RecordHeap.collect<n>(edit self) -> Summary {
 pub fn RecordHeap.start_collection<n>(edit self) {
   claim @is_collecting() and @generation == old @generation
   claim never uses Marker.step
+  claim if not (old self).is_collecting() {
+    @steps_left() <= 2 * n and @most_steps_left() <= 2 * n + n * n / 8
+  }
 
   // It changes only the roots' tag.
   claim differ_within(old @memory.bytes, @memory.bytes, 2, 4)
 
   // Firmware may call this between any two steps, and that mustn't set the collection back.
-  claim if (old self).is_collecting() { self == old self }
+  claim if (old self).is_collecting() { identical(self, old self) }
   claim if (old self).is_sound() { damaged never called }
   claim every model: Model {
     if (old self).holds(model) { @holds(model) }
@@ -527,13 +556,12 @@ pub fn RecordHeap.step<n>(edit self, count: Int = 1) -> Progress {
     models.dead_size_is_recovered(model.graph)
   }
 
-  // Each step brings the end closer, and `ends_within` needs at least one step to be left.
-  claim every model: Model {
-    every steps: Size {
-      if (old self).ends_within(model, steps) and result is :paused {
-        steps > count and @ends_within(model, steps - count)
-      }
-    }
+  // Each step brings the end closer, and a collection that's paused has at least one left.
+  claim if (old self).is_sound() and result is :paused {
+    0 < @steps_left() <= (old self).steps_left() - count
+      and @steps_left() <= @most_steps_left() <= (old self).most_steps_left() - count
+  } by {
+    steps_are_limited(self)
   }
 
   if not @is_collecting() { return :idle }
@@ -580,6 +608,9 @@ fn RecordHeap.ref_to<n>(self, address: u16) -> Ref {
 }
 
 fn RecordHeap.write_link<n>(edit self, slot: Address, target: Ref?) {
+  claim if (old self).can_write_link(slot, target) { damaged never called }
+  claim @has_written_link(old self, slot, target)
+
   @collector.set_link(edit @memory, @top, slot, target?.address else layout.no_record)
 }
 
@@ -589,6 +620,12 @@ fn RecordHeap.refuse_stale<n>(self, target: Ref?) {
 }
 
 fn RecordHeap.refuse_dead<n>(self, target: Ref?) {
+  claim if @accepts(target) { damaged never called }
+  claim if not @is_stale(target) { succeeds or fails HeapError.dead }
+  claim every model: Model {
+    if @holds(model) and @number(model, target) >= 0 { fails == @is_dead(model, target) }
+  }
+
   if target is some(record) { _ = @address(record) }
 }
 

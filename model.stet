@@ -3,7 +3,7 @@
 
 pub module
 
-part proofs/model
+part proofs/model, proofs/writing
 
 // A record is known by its number, which is the order that it was made in. It keeps that number
 // wherever it moves, and even after a collection has dropped it. Record 0 holds the roots.

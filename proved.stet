@@ -49,7 +49,7 @@ fn use_heap<n>(edit heap: RecordHeap<n>, call: Call) {
   claim never panics except [damaged, breaktable.out_of_generations]
   claim if (old heap).collections() < Int.max_value() { breaktable.out_of_generations never called }
   claim if any record: Ref { call.names(record) and (old heap).is_stale(record) } {
-    fails and heap == old heap
+    fails and identical(heap, old heap)
   }
 
   claim call is :new(_, _) or heap.collections() >= (old heap).collections()
@@ -103,19 +103,11 @@ fn write_contents<n>(edit heap: RecordHeap<n>, record: Ref, contents: [u8]) {
       heap.has_become(old heap, model, model.with_contents(i, contents))
     }
   } by {
-    breaktable.rewrite_changes_one_record(old heap, heap, record, contents, model, 0)
+    breaktable.rewrite_changes_one_record(old heap, heap, record, contents, model)
   }
 
-  claim every model: Model {
-    every steps: Size {
-      i = (old heap).number(model, record)
-      if (old heap).holds(model) and (old heap).ends_within(model, steps) and i > 0 and succeeds {
-        heap.ends_within(model.with_contents(i, contents), steps)
-      }
-    }
-  } by {
-    breaktable.rewrite_changes_one_record(old heap, heap, record, contents, model, steps)
-  }
+  claim heap.steps_left() == (old heap).steps_left()
+    and heap.most_steps_left() == (old heap).most_steps_left()
 
   edit space = heap.contents(record)
   if space.size != contents.size { fail WrongSize {} }
@@ -144,7 +136,9 @@ pub fn takes_foreign_ref(
   root: Int,
   call: Call,
 ) -> Bool {
-  claim if (old heap).heap_id() != other.heap_id() { heap == old heap and (fails or not result) }
+  claim if (old heap).heap_id() != other.heap_id() {
+    identical(heap, old heap) and (fails or not result)
+  }
 
   record = other.root(root) else return false
   if call.names(record) { use_heap(edit heap, call) }

@@ -3,7 +3,10 @@
 
 part proofs/stored
 
-import ./model { Graph, Model, no_links, with_link_changes_one_link, with_record_adds_one }
+import ./model {
+  Graph, Model, blank_is_valid, empty, late_blank_keeps_plan, no_links, with_link_changes_one_link,
+  with_record_adds_one,
+}
 
 pub spec fn half(bytes: [u8], at: Int) -> Int {
   opaque
@@ -70,6 +73,22 @@ pub spec fn is_blank(bytes: [u8], at: Int, contents_size: Int, link_count: Int) 
     and every zero in at + 4..at + 4 + 2 * link_count + contents_size { byte(bytes, zero) == 0 }
 }
 
+// `after` is `before` with such a record at `at`, except that it's marked.
+pub spec fn is_marked_blank(
+  before: [u8],
+  after: [u8],
+  at: Int,
+  contents_size: Int,
+  link_count: Int,
+) -> Bool {
+  end = at + (4 + 2 * link_count + contents_size + 3) / 4 * 4
+  end <= before.size
+    and differ_within(before, after, at, end)
+    and half(after, at) == contents_size
+    and half(after, at + 2) == 2 * link_count + 1
+    and every zero in at + 4..at + 4 + 2 * link_count + contents_size { byte(after, zero) == 0 }
+}
+
 pub spec fn has_header(graph: Graph, i: Int, bytes: [u8], at: Int, is_marked: Bool) -> Bool {
   half(bytes, at) == graph.contents_size(i)
     and half(bytes, at + 2) == 2 * graph.link_count(i) + Int(is_marked)
@@ -123,7 +142,10 @@ pub spec fn is_at_rest(graph: Graph, bytes: [u8]) -> Bool {
 
 pub spec fn holds(model: Model, bytes: [u8]) -> Bool {
   opaque
-  fits(model.graph, bytes) and is_at_rest(model.graph, bytes) and has_contents(model, 0, bytes)
+  model.graph.named.is_empty()
+    and fits(model.graph, bytes)
+    and is_at_rest(model.graph, bytes)
+    and has_contents(model, 0, bytes)
 }
 
 // `after` is `before` with other contents in record i.

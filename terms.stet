@@ -10,20 +10,30 @@ pub spec fn RecordHeap.holds<n>(self, model: Model) -> Bool {
   @collector.holds(model, @top, @memory.bytes)
 }
 
-// The heap holds this model, and any collection that's under way will end within this many steps.
-pub spec fn RecordHeap.ends_within<n>(self, model: Model, steps: Int) -> Bool {
-  claim if steps == most_steps_per_byte * n { result == @holds(model) }
+// If there are no more writes, any collection that's under way will end within this many steps.
+pub spec fn RecordHeap.steps_left<n>(self) -> Int { @collector.steps_left(@top) }
 
-  @collector.ends_within(model, @top, @memory.bytes, steps)
+// Whatever writes come, it will end within this many. They can fill the free area, and can set the
+// marker back only so many times.
+pub spec fn RecordHeap.most_steps_left<n>(self) -> Int {
+  if not @is_collecting() { return 0 }
+  @steps_left() + 5 * (@free_size() / 4) + @collector.setbacks_left() * (n / 2)
+}
+
+// A write has added a limited number of steps, and hasn't put off the collection's latest end.
+pub spec fn RecordHeap.keeps_pace<n>(self, earlier: RecordHeap<n>) -> Bool {
+  @steps_left() <= earlier.steps_left() + n / 2 + 5 * ((earlier.free_size() - @free_size()) / 4)
+    and @most_steps_left() <= earlier.most_steps_left()
 }
 
 // A write only has to note the records that it adds or names while a collection is under way.
 pub spec fn RecordHeap.naming<n>(self, model: Model, names: [Int]) -> Model {
-  if @is_collecting() { model.naming(names) } else { model }
+  @collector.naming(model, names)
 }
 
 // The heap held `model` when it was `earlier`, and now holds `changed`. Every Ref still names the
-// same record, and no collection has started or finished.
+// same record, and can be read if it could before. No record has been slid, and no collection has
+// started or finished.
 pub spec fn RecordHeap.has_become<n>(
   self,
   earlier: RecordHeap<n>,
@@ -34,9 +44,12 @@ pub spec fn RecordHeap.has_become<n>(
     and @id == earlier.id
     and @generation == earlier.generation
     and @is_collecting() == earlier.is_collecting()
+    and @collector.passed() == earlier.collector.passed()
     and every i in 0..model.graph.count() {
       if model.graph.has(i) {
-        changed.graph.has(i) and changed.graph.address(i) == model.graph.address(i)
+        changed.graph.has(i)
+          and changed.graph.address(i) == model.graph.address(i)
+          and (@can_read(changed, i) or not earlier.can_read(model, i))
       }
     }
 }

@@ -17,6 +17,9 @@ pub type Entry = u32
 
 const entry_size = 4
 
+// The index of an entry.
+pub type Index = Int where 0 <= it <= layout.max_heap_size / entry_size
+
 // A record that's shorter than this moves faster a word at a time than as a block.
 const long_record_size = 64
 
@@ -138,6 +141,11 @@ pub inline fn BreakTable.roll_past<n>(
   claim if old @end <= record and record + size <= n { damaged never called }
   claim @start == old @start + size and @end == old @end + size
   claim is_permutation(@entries(memory.bytes), (old self).entries(before))
+  claim is_turned(
+    (old self).entries(before),
+    @entries(memory.bytes),
+    (old self).turns_to_pass(record, size),
+  )
   claim is_moved(before, memory.bytes, record, old @start, size)
   claim differ_within(before, memory.bytes, old @start, record + size)
 
@@ -173,6 +181,11 @@ pub inline fn BreakTable.roll_past<n>(
         @entries(before),
       )
 
+      invariant is_turned(
+        @entries(before),
+        entries_at(memory.bytes, @start + offset, @count()),
+        offset / 4 % max(@count(), 1),
+      )
       invariant Memory.store32.calls.size <= offset / 2
 
       spec earlier = memory.bytes
@@ -188,6 +201,12 @@ pub inline fn BreakTable.roll_past<n>(
         @start + offset + 4,
         @count(),
         min(1, @count()),
+      )
+      proof turns_once_more(
+        @entries(before),
+        entries_at(earlier, @start + offset, @count()),
+        entries_at(memory.bytes, @start + offset + 4, @count()),
+        offset / 4,
       )
     }
   }
@@ -244,7 +263,7 @@ pub simd fn BreakTable.locate<n>(self, memory: Memory<n>, old_address: Address) 
 pub inline fn BreakTable.to_new_address<n>(
   self,
   memory: Memory<n>,
-  lowest: Size,
+  lowest: Index,
   old_address: Address,
 ) -> Address {
   spec expected = old_address - greatest_shift(@entries(memory.bytes), old_address, false)
@@ -262,7 +281,7 @@ pub inline fn BreakTable.to_new_address<n>(
 pub fn BreakTable.to_old_address<n>(
   self,
   memory: Memory<n>,
-  lowest: Size,
+  lowest: Index,
   new_address: Address,
 ) -> Address {
   spec expected = new_address + greatest_shift(@entries(memory.bytes), new_address, true)
@@ -280,23 +299,23 @@ pub fn BreakTable.to_old_address<n>(
 inline fn BreakTable.last_shift<n>(
   self,
   memory: Memory<n>,
-  lowest: Size,
+  lowest: Index,
   applies: fn(Entry) -> Bool,
 ) -> Size {
   spec all = @entries(memory.bytes)
-  spec is_split = every j in 0..all.size {
-    every i in 0..j {
-      if applies(all[j]) { applies(all[i]) }
+  spec is_split = lowest < max(all.size, 1) and every j in 0..all.size {
+    every i in 0..all.size {
+      if precedes(lowest, i, j) and applies(all[j]) { applies(all[i]) }
     }
   }
 
   claim Memory.load32.calls.size <= 18
-  claim if @end <= n { damaged never called }
+  claim if @end <= n and lowest < max(all.size, 1) { damaged never called }
   claim if is_split {
     (result == 0 and every entry in all { not applies(entry) }) or any last in 0..all.size {
-      result == shift_after(all[last])
-        and applies(all[last])
-        and every later in last + 1..all.size { not applies(all[later]) }
+      result == shift_after(all[last]) and applies(all[last]) and every later in 0..all.size {
+        if precedes(lowest, last, later) { not applies(all[later]) }
+      }
     }
   }
 
@@ -308,15 +327,15 @@ inline fn BreakTable.last_shift<n>(
     return 0
   }
 
-  spec var halvings_left = 16
+  spec var halvings_left = 15
   while remaining > 1 {
     invariant halvings_left >= 0 and remaining <= 1 << halvings_left
-    invariant remaining >= 1
-      and found >= 0
-      and found + remaining <= all.size
-      and applies(all[found])
+    invariant remaining >= 1 and found >= 0
+    invariant if lowest < max(all.size, 1) { found + remaining <= all.size and applies(all[found]) }
     invariant if is_split {
-      every later in found + remaining..all.size { not applies(all[later]) }
+      (found >= lowest or found + remaining <= lowest) and every later in 0..all.size {
+        if precedes(lowest, found + remaining - 1, later) { not applies(all[later]) }
+      }
     }
 
     invariant Memory.load32.calls.size <= 17 - halvings_left

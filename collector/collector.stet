@@ -3,7 +3,7 @@
 // Until the collection is over, callers name each record by the address that it had at the start,
 // or that it was added at.
 
-part proofs/collector, proofs/reading
+part proofs/collector, proofs/reading, proofs/writing
 
 import hint
 import ../layout { Address, Memory, damaged, to_link }
@@ -24,7 +24,9 @@ pub type Collector =
   | correcting(Corrector)
 
 pub fn start<n>(edit memory: Memory<n>) -> Collector {
-  claim result is :marking(_)
+  claim result is :marking(marker)
+    and marker.steps_left() == n / 2
+    and marker.setbacks_left() == n / 4
   claim every model: Model {
     if stored.holds(model, (old memory).bytes) {
       result.holds(model, model.graph.top(), memory.bytes)
@@ -95,7 +97,7 @@ fn Collector.mark<n>(edit self, edit memory: Memory<n>, top: Address, edit steps
   claim if old self is :marking(_) {
     self is :sliding(_) or (self is :marking(_) and steps_left == 0)
   } else {
-    self == old self
+    identical(self, old self)
   }
 
   spec before = (old memory).bytes
@@ -125,7 +127,7 @@ fn Collector.slide<n>(edit self, edit memory: Memory<n>, top: Address, edit step
   claim if old self is :sliding(_) {
     self is :sorting(_) or (self is :sliding(_) and steps_left == 0)
   } else {
-    self == old self
+    identical(self, old self)
   }
 
   spec before = (old memory).bytes
@@ -155,7 +157,7 @@ fn Collector.sort<n>(edit self, edit memory: Memory<n>, top: Address, edit steps
   claim if old self is :sorting(_) {
     self is :correcting(_) or (self is :sorting(_) and steps_left == 0)
   } else {
-    self == old self
+    identical(self, old self)
   }
 
   spec before = (old memory).bytes
@@ -190,7 +192,7 @@ fn Collector.correct<n>(
   claim if old self is :correcting(_) {
     self is :idle or (self is :correcting(_) and steps_left == 0)
   } else {
-    self == old self
+    identical(self, old self)
   }
 
   claim (result is not none) == (self is :idle and old self is not :idle)
@@ -240,6 +242,7 @@ pub fn Collector.locate<n>(self, memory: Memory<n>, old_address: Address) -> Add
     damaged never called
   }
 
+  proof records_are_found(self, memory.bytes, old_address)
   slider = @slider() else return old_address
   slider.locate(memory, old_address)
 }
@@ -278,6 +281,28 @@ pub fn Collector.keep_new<n>(self, edit memory: Memory<n>, record: Address) {
 
 // Has it keep a record that can still be read. Once marking is over, all of those are kept anyway.
 pub fn Collector.keep<n>(edit self, edit memory: Memory<n>, old_address: Address) {
+  spec before = (old memory).bytes
+  claim @keeps_pace(old self)
+  claim if any model: Model {
+    (old self).holds(model, model.graph.top(), before) and model.graph.number_at(old_address) >= 0
+  } {
+    damaged never called
+  }
+
+  claim every model: Model {
+    x = model.graph.number_at(old_address)
+    if (old self).holds(model, model.graph.top(), before) and (old self).can_read(model.graph, x) {
+      @holds(@naming(model, [x]), model.graph.top(), memory.bytes)
+    }
+  } by {
+    steps_are_limited(old self, model, model.graph.top(), before)
+    naming_keeps_more(model.graph, model.graph.number_at(old_address))
+    if (old self).slider() is not none {
+      late_name_is_free(old self, model, before, model.graph.number_at(old_address))
+    }
+  }
+
+  proof record_can_be_kept(self, before, old_address)
   if edit self is :marking(marker) { marker.keep(edit memory, old_address) }
 }
 
@@ -290,6 +315,11 @@ pub fn Collector.set_link<n>(
   slot: Address,
   target: Address,
 ) {
+  spec before = (old memory).bytes
+  claim if (old self).can_link(before, top, slot, target) { damaged never called }
+  claim (old self).links_to(before, self, memory.bytes, top, slot, target) and @keeps_pace(old self)
+
+  proof link_is_safe(self, before, top, slot, target)
   match edit self {
     :idle | :sliding(_) | :sorting(_) => memory.store16(slot, to_link(target))
     :marking(marker) => marker.set_link(edit memory, top, slot, target)

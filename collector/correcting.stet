@@ -7,13 +7,13 @@ part proofs/correcting
 
 import ../layout { Address, Memory, damaged, link_size, to_address, to_link }
 import ../model { Model }
-import ./break_table { BreakTable }
+import ./break_table { Index }
 import ./sliding { Slider }
 
 pub type Corrector {
   pub readonly slider: Slider,
   // Rolling turns the sorted table round, so its order starts at this entry and wraps.
-  lowest: Size,
+  lowest: Index,
   // The slots below this one have new addresses, and the rest still have old ones.
   next_slot: Address,
   // Where the links end in the record that's being corrected, and where the record itself ends.
@@ -34,6 +34,22 @@ pub fn Corrector.is_at_table(self) -> Bool {
 
 // Moves one of the records that were added after sliding.
 pub fn Corrector.slide_next<n>(edit self, edit memory: Memory<n>, top: Address) {
+  claim Slider.step.calls.size <= 1
+
+  spec before = (old memory).bytes
+  claim if (old @slider).can_step(before) { damaged never called }
+  claim every model: Model {
+    top_now = model.graph.top()
+    if (old self).holds(model, before) and (old self).is_at_table() {
+      @holds(model, memory.bytes)
+        and @steps_left(top_now) < (old self).steps_left(top_now)
+        and stored.differ_within(before, memory.bytes, 0, top_now)
+    }
+  } by {
+    corrector_can_slide(model, old self, before)
+    slides_well(model, old self, before, self, memory.bytes)
+  }
+
   (table, record) = (@slider.table, @slider.next_record)
   _ = @slider.step(edit memory, top)
   turns = table.turns_to_pass(record, to_address(@slider.next_record - record))
@@ -54,18 +70,19 @@ pub fn Corrector.step<n>(edit self, edit memory: Memory<n>) -> Bool {
   }
 
   claim every model: Model {
-    if (old self).holds(model, before) {
-      stored.differ_within(before, memory.bytes, 0, model.graph.top())
-        and if result {
+    top = model.graph.top()
+    if (old self).holds(model, before) and not (old self).is_at_table() {
+      stored.differ_within(before, memory.bytes, 0, top)
+        and if result and @slider.next_record == top {
           stored.holds(model.collected(), memory.bytes)
             and @slider.table.start == model.graph.collected().top()
         } else {
-          @holds(model, memory.bytes) and @steps_left() < (old self).steps_left()
+          @holds(model, memory.bytes) and @steps_left(top) < (old self).steps_left(top)
         }
     }
   } by {
     corrector_steps_well(model, old self, before, self, memory.bytes)
-    if result { ends_well(model, self, memory.bytes) }
+    if result and @slider.next_record == model.graph.top() { ends_well(model, self, memory.bytes) }
   }
 
   if @next_slot < @links_end {
@@ -95,6 +112,10 @@ pub fn Corrector.old_link<n>(self, memory: Memory<n>, slot: Address) -> Address 
 
 // Sets a link, given its target's old address.
 pub fn Corrector.set_link<n>(self, edit memory: Memory<n>, slot: Address, target: Address) {
+  spec wanted = @link_to((old memory).bytes, slot, target)
+  claim if wanted >= 0 { memory.bytes == with_half((old memory).bytes, slot, wanted) }
+  claim if 0 <= wanted < 65536 and slot <= n - 2 { damaged never called }
+
   link = if slot < @next_slot {
     @slider.table.to_new_address(memory, @lowest, target)
   } else {

@@ -17,7 +17,7 @@
 // sweep then tightens it, a word in each step. Only unmarked records join the path, so no reversed
 // slot comes between a loose link and its target's tag.
 
-part proofs/marking
+part proofs/trail, proofs/marking, proofs/keeping
 
 import ../layout { Address, Memory, damaged, link_size, to_address, to_link, word_size }
 import ../model { Model }
@@ -36,19 +36,24 @@ pub type Marker {
   // The records that are still to be swept. There are none until a write needs it.
   sweep_start: Address = 0,
   sweep_end: Address = 0,
+  for_proofs: ForProofs,
 }
 
 pub fn start<n>(edit memory: Memory<n>) -> Marker {
   claim every model: Model {
-    if holds(model, (old memory).bytes) { result.holds(model, memory.bytes, model.graph.top() / 2) }
+    if holds(model, (old memory).bytes) { result.holds(model, memory.bytes) }
   } by {
     starts_well(model, (old memory).bytes, result, memory.bytes)
   }
 
+  claim result.steps_left() == n / 2 and result.setbacks_left() == n / 4
   claim if any model: Model { holds(model, (old memory).bytes) } { damaged never called }
 
   memory.mark(layout.roots)
-  Marker { cursor: last_slot(memory, layout.roots) }
+  Marker {
+    cursor: last_slot(memory, layout.roots),
+    for_proofs: ForProofs { limits: proof_only(first_limits(n)) },
+  }
 }
 
 // Visits one link, tightens one, goes back along one, or sweeps one record. Returns true once every
@@ -56,31 +61,28 @@ pub fn start<n>(edit memory: Memory<n>) -> Marker {
 pub fn Marker.step<n>(edit self, edit memory: Memory<n>) -> Bool {
   claim Memory.load16.calls.size <= 4 and Memory.store16.calls.size <= 2
   claim if (old self).can_step((old memory).bytes) { damaged never called }
-  claim result == (half((old memory).bytes, old @cursor) % 2 == 1 and old @parent == no_slot)
+  claim result == (old self).is_over((old memory).bytes)
   claim if result {
     memory == old memory
   } else {
     (old self).steps_to((old memory).bytes, self, memory.bytes)
   }
 
+  claim result
+    or (@steps_left() < (old self).steps_left() and @setbacks_left() == (old self).setbacks_left())
   claim every model: Model {
-    every steps: Int {
-      if (old self).holds(model, (old memory).bytes, steps) {
-        differ_within((old memory).bytes, memory.bytes, 0, model.graph.top())
-          and if result {
-            is_done(model, memory.bytes)
-          } else {
-            @holds(model, memory.bytes, steps - 1)
-          }
-      }
+    if (old self).holds(model, (old memory).bytes) {
+      differ_within((old memory).bytes, memory.bytes, 0, model.graph.top())
+        and if result { is_done(model, memory.bytes) } else { @holds(model, memory.bytes) }
     }
   } by {
-    marker_can_step(model, steps, old self, (old memory).bytes)
+    marker_can_step(model, old self, (old memory).bytes)
     if not result {
-      steps_well(model, steps, old self, (old memory).bytes, self, memory.bytes)
+      steps_well(model, old self, (old memory).bytes, self, memory.bytes)
     }
   }
 
+  @for_proofs.limits = proof_only(@limits_after_step(memory.bytes))
   value = memory.load16(@cursor)
   if is_odd(value) {
     if @parent != no_slot {
@@ -136,9 +138,20 @@ inline fn Marker.sweep<n>(edit self, memory: Memory<n>) {
 
 // Has the collection keep this record, and all that it leads to.
 pub fn Marker.keep<n>(edit self, edit memory: Memory<n>, record: Address) {
+  spec before = (old memory).bytes
+  claim Memory.load16.calls.size <= 4 and Memory.store16.calls.size <= 1
+  claim if can_keep(before, record) { damaged never called }
+  claim (old self).keeps(before, self, memory.bytes, record) and @keeps_pace(old self)
+  claim every model: Model {
+    x = model.graph.number_at(record)
+    if (old self).holds(model, before) and x >= 0 { @holds(model.naming([x]), memory.bytes) }
+  } by {
+    keeps_well(model, old self, before, self, memory.bytes, model.graph.number_at(record))
+  }
+
   if memory.is_marked(record) { return }
-  memory.mark(record)
   @add_to_sweep(record, to_address(record + memory.size_at(record)))
+  memory.mark(record)
 }
 
 // Sets a link of a record that's being kept. Both its old target and its new one are kept too.
@@ -149,27 +162,64 @@ pub fn Marker.set_link<n>(
   slot: Address,
   target: Address,
 ) {
+  // It goes back along the path at most once, and searches no record on the way.
+  claim if succeeds {
+    Memory.load16.calls.size <= 2 * Marker.go_back.calls.size + 10
+  }
+
+  claim @keeps_pace(old self)
+
+  spec before = (old memory).bytes
+  claim if (old self).can_link(before, top, slot, target) { damaged never called }
+  claim (old self).links_to(before, self, memory.bytes, top, slot, target)
+
+  proof marker_can_link(self, before, top, slot, target)
   @keep(edit memory, target)
+  spec named = Pause { marker: self, bytes: memory.bytes }
+  proof can_back_out(old self, before, named, top, slot, target)
   @back_out_of(edit memory, top, slot)
+  spec backed = Pause { marker: self, bytes: memory.bytes }
+  proof can_keep_old_target(old self, before, named, backed, top, slot, target)
 
   // The target of a loose link was on the path, so it's marked already.
   value = memory.load16(slot)
   if not is_loose(value) { @keep(edit memory, value) }
+  spec kept = Pause { marker: self, bytes: memory.bytes }
   memory.store16(slot, to_link(target))
+  proof sets_well(old self, before, named, backed, kept, memory.bytes, top, slot, target)
 }
 
 // Goes back along the path until this slot isn't reversed, and leaves the rest to the sweep.
 fn Marker.back_out_of<n>(edit self, edit memory: Memory<n>, top: Address, slot: Address) {
+  claim if succeeds {
+    Memory.load16.calls.size <= 2 * Marker.go_back.calls.size + 1
+  }
+
+  claim half(memory.bytes, slot) % 2 == 0 and @keeps_pace(old self)
+
+  spec before = (old memory).bytes
+  spec is_safe = any model: Model { (old self).has_slot(model, before, top, slot) }
+  claim if is_safe { damaged never called }
+  claim (old self).stays_on(before, self, memory.bytes, top, slot)
+
   var slots_left = n / link_size
   while is_odd(memory.load16(slot)) {
+    invariant Memory.load16.calls.size <= 2 * Marker.go_back.calls.size
+    invariant @keeps_pace(old self) and (old self).stays_on(before, self, memory.bytes, top, slot)
+    invariant if is_safe { damaged never called and slots_left >= @setbacks_left() }
+
+    spec earlier = Pause { marker: self, bytes: memory.bytes }
+    proof can_go_back(old self, before, earlier, top, slot)
     if slots_left <= 0 { damaged() }
     slots_left -= 1
-    (@sweep_start, @sweep_end) = (layout.roots, top)
+    @add_to_sweep(layout.roots, top)
     @go_back(edit memory, loose_link(@cursor))
+    proof goes_back_well(old self, before, earlier, self, memory.bytes, top, slot)
   }
 }
 
 fn Marker.add_to_sweep(edit self, start: Address, end: Address) {
+  @for_proofs.limits = proof_only(@limits().set_back())
   if @sweep_start < @sweep_end {
     (@sweep_start, @sweep_end) = (min(@sweep_start, start), max(@sweep_end, end))
   } else {

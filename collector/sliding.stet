@@ -23,18 +23,22 @@ pub inline fn Slider.step<n>(edit self, edit memory: Memory<n>, top: Address) ->
   spec before = (old memory).bytes
   claim if (old self).can_step(before) { damaged never called }
   claim @passed() >= (old self).passed() + layout.word_size and result == (@passed() == top)
+  claim if half(before, (old self).passed() + 2) % 2 == 1 {
+    (old self).moves(before, self, memory.bytes)
+  }
+
   claim every model: Model {
     // It passes just the next record, so no other can move.
     size = model.graph.size(model.graph.number_at((old self).passed()))
     if (old self).holds(model, before) {
       @passed() == (old self).passed() + size
-        and is_slid(model, @passed(), @table, memory.bytes)
+        and @is_slid(model, 0, memory.bytes)
         and differ_within(before, memory.bytes, 0, model.graph.top())
     }
   } by {
-    next_record_is_whole(model, old self, before)
+    next_record_is_whole(model, old self, 0, before)
     if model.graph.is_live(model.graph.number_at(old @next_record)) {
-      moves_well(model, old self, before, self, memory.bytes)
+      moves_well(model, 0, old self, before, self, memory.bytes)
     } else {
       drops_well(model, old self, before, self, memory.bytes)
     }
@@ -55,35 +59,15 @@ pub inline fn Slider.step<n>(edit self, edit memory: Memory<n>, top: Address) ->
 
 // Returns where a record is now, or none if it's dead.
 pub fn Slider.locate<n>(self, memory: Memory<n>, old_address: Address) -> Address? {
-  claim every model: Model {
-    i = model.graph.number_at(old_address)
-    if @holds(model, memory.bytes) and i >= 0 {
-      result == if model.graph.is_live(i) { some(place(model.graph, @passed(), i)) } else { none }
-    }
-  } by {
-    slid_heap_is_readable(model, @passed(), @table, memory.bytes)
-    if old_address < @next_record {
-      passed_record_is_located(model, @passed(), @table, memory.bytes, old_address)
+  claim every graph: Graph {
+    i = graph.number_at(old_address)
+    if @can_locate(graph, memory.bytes, old_address) and i >= 0 {
+      result == if graph.is_live(i) { some(place(graph, @passed(), i)) } else { none }
     }
   }
 
-  claim if any model: Model {
-    @holds(model, memory.bytes) and model.graph.number_at(old_address) >= 0
-  } {
+  claim if any graph: Graph { @can_locate(graph, memory.bytes, old_address) } {
     damaged never called
-  }
-
-  prove every model: Model {
-    if @holds(model, memory.bytes) and model.graph.number_at(old_address) >= 0 {
-      old_address + 4 <= n
-        and (old_address >= @next_record or @table.can_locate(memory.bytes, old_address))
-    }
-  } by {
-    // A record that's still to come is where it was, and the table has any other.
-    slid_heap_is_readable(model, @passed(), @table, memory.bytes)
-    if old_address < @next_record {
-      passed_record_is_located(model, @passed(), @table, memory.bytes, old_address)
-    }
   }
 
   if old_address < @next_record { return @table.locate(memory, old_address) }

@@ -6,7 +6,7 @@ part proofs/sorting
 import ../layout { Memory, damaged }
 import ../model { Model }
 import ./break_table { BreakTable, Entry }
-import ./sliding { Slider, is_slid }
+import ./sliding { Slider }
 
 pub type Sorter {
   // This has the table. A record that's added meanwhile waits above it.
@@ -44,11 +44,7 @@ pub fn Sorter.step<n>(edit self, edit memory: Memory<n>) -> Bool {
   claim every model: Model {
     if (old self).holds(model, before) {
       differ_within(before, memory.bytes, 0, model.graph.top())
-        and if result {
-          is_done(model, @slider.table, memory.bytes)
-        } else {
-          @holds(model, memory.bytes)
-        }
+        and if result { is_done(model, @slider, memory.bytes) } else { @holds(model, memory.bytes) }
     }
   } by {
     sorts_well(model, old self, before, self, memory.bytes)

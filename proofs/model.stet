@@ -6,6 +6,7 @@ pub proof fn with_link_changes_one_link(graph: Graph, i: Int, k: Int, target: In
   spec linked = graph.with_link(i, k, target)
 
   require graph.is_valid(), 0 <= k < graph.link_count(i), graph.has(target)
+  require graph.named.is_empty() or graph.is_named(target)
 
   claim linked.count() == graph.count()
   claim every j in 0..graph.count() { has_same_shape(linked, graph, j) }
@@ -16,6 +17,14 @@ pub proof fn with_link_changes_one_link(graph: Graph, i: Int, k: Int, target: In
   }
 
   claim every j in 0..=graph.count() { linked.address(j) == graph.address(j) }
+
+  claim linked.named == graph.named
+    and every j in 0..graph.count() { linked.is_named(j) == graph.is_named(j) }
+  claim if graph.is_named(target) {
+    every j in 0..graph.count() {
+      every m in 0..graph.link_count(j) { linked.start_link(j, m) == graph.start_link(j, m) }
+    }
+  }
 
   claim linked.is_valid()
 }
@@ -123,7 +132,7 @@ pub proof fn collected_keeps_live_records(graph: Graph) {
     collected_address(graph, i)
   }
 
-  claim collected.is_valid()
+  claim collected.is_valid() and collected.named.is_empty()
 }
 
 proof fn shift_is_dead_size(graph: Graph, count: Int) {
@@ -163,7 +172,7 @@ pub proof fn last_record_is_linked(
 
 // A record that nothing else links to is dead, so `is_live` isn't just always true.
 pub proof fn unlinked_record_is_dead(graph: Graph, i: Int) {
-  require graph.is_valid(), i > 0
+  require graph.is_valid(), graph.named.is_empty(), i > 0
   require every j in 0..graph.count() {
     every k in 0..graph.link_count(j) { j == i or graph.link(j, k) != i }
   }
@@ -173,4 +182,57 @@ pub proof fn unlinked_record_is_dead(graph: Graph, i: Int) {
   spec others = Group { members: range_list(0, graph.count()).map(j => j != i) }
   prove every j in 0..graph.count() { others.has(j) == (j != i) }
   prove graph.is_closed(others) and not others.has(i)
+}
+
+// A record starts here, or else the last one ends here.
+pub spec fn Graph.is_edge(self, address: Int) -> Bool {
+  opaque
+
+  claim if result { 0 <= address <= @top() and address % 4 == 0 }
+
+  any i in 0..=@count() { @address(i) == address }
+}
+
+proof fn record_is_next(graph: Graph, i: Int) {
+  require 0 <= i <= graph.count(), graph.address(i) < graph.top()
+  decreases graph.count() - i
+  claim graph.number_at(graph.address(i)) >= 0
+
+  if not graph.has(i) { record_is_next(graph, i + 1) }
+}
+
+pub proof fn record_is_at_edge(graph: Graph, address: Int, later_edge: Int) {
+  require graph.is_edge(address), graph.is_edge(later_edge), address < later_edge
+  claim graph.number_at(address) >= 0
+    and address + graph.size(graph.number_at(address)) <= later_edge
+
+  prove every i in 0..=graph.count() {
+    if graph.address(i) == address { graph.number_at(address) >= 0 }
+  } by {
+    record_is_next(graph, i)
+  }
+}
+
+pub proof fn record_has_edges(graph: Graph, i: Int) {
+  require graph.has(i)
+  claim graph.is_edge(graph.address(i)) and graph.is_edge(graph.address(i) + graph.size(i))
+  claim graph.is_edge(0) and graph.is_edge(graph.top())
+
+  prove graph.address(i + 1) == graph.address(i) + graph.size(i) and graph.address(0) == 0
+}
+
+// No record from this address on is dead.
+pub spec fn Graph.has_no_hole_from(self, address: Int) -> Bool {
+  opaque
+  every i in 0..@count() {
+    if @has(i) and @address(i) >= address { @is_live(i) }
+  }
+}
+
+pub proof fn shift_is_level(graph: Graph, from: Int, i: Int) {
+  require 0 <= from <= i <= graph.count(), graph.has_no_hole_from(graph.address(from))
+  decreases i
+  claim graph.address(i) - graph.new_address(i) == graph.address(from) - graph.new_address(from)
+
+  if i > from { shift_is_level(graph, from, i - 1) }
 }

@@ -49,7 +49,7 @@ pub proof fn blank_is_added(
   spec top = model.graph.top()
   spec end = top + (4 + 2 * link_count + contents_size + 3) / 4 * 4
 
-  require holds(model, before) or (model.graph.count() == 0 and model.contents.size == 0)
+  require holds(model, before) or model == empty()
   require end <= before.size <= 65536, differ_within(before, after, top, end)
   require is_blank(after, top, contents_size, link_count)
 
@@ -57,6 +57,7 @@ pub proof fn blank_is_added(
 
   spec last = model.graph.count()
   with_record_adds_one(model.graph, contents_size, no_links(link_count))
+  blank_is_valid(model.graph, contents_size, link_count)
   prove grown.graph.top() == end
   prove fits(grown.graph, after)
 
@@ -67,6 +68,37 @@ pub proof fn blank_is_added(
   }
 
   prove has_contents(grown, 0, after)
+}
+
+// A record that's added during a collection has its contents, and leaves the others' alone.
+pub proof fn late_blank_has_contents(
+  model: Model,
+  passed: Int,
+  before: [u8],
+  after: [u8],
+  contents_size: Size,
+  link_count: Size,
+) {
+  spec graph = model.graph
+  spec grown = model.with_blank(contents_size, link_count)
+  spec top = graph.top()
+
+  require fits(graph, before), has_contents(model, passed, before), passed <= top
+  require graph.is_named(graph.count()),
+    is_marked_blank(before, after, top, contents_size, link_count)
+
+  claim has_contents(grown, passed, after) and fits(grown.graph, after)
+  claim differ_within(before, after, top, grown.graph.top())
+  claim grown.graph.top() == top + (4 + 2 * link_count + contents_size + 3) / 4 * 4
+  claim every k in 0..link_count { half(after, top + 4 + 2 * k) == 0 }
+
+  with_record_adds_one(graph, contents_size, no_links(link_count))
+  blank_is_valid(graph, contents_size, link_count)
+  late_blank_keeps_plan(graph, contents_size, link_count)
+  prove every i in 0..graph.count() {
+    is_kept(grown.graph, passed, i) == is_kept(graph, passed, i)
+      and place(grown.graph, passed, i) == place(graph, passed, i)
+  }
 }
 
 pub proof fn contents_are_rewritten(
@@ -95,6 +127,30 @@ pub proof fn write_is_apart(model: Model, passed: Int, bytes: [u8], i: Int, at: 
   require start <= at <= start + 2 + 2 * model.graph.link_count(i)
 
   claim has_contents(model, passed, with_half(bytes, at, value))
+}
+
+// A write to one record's link leaves every other link alone.
+pub proof fn other_links_are_kept(
+  graph: Graph,
+  passed: Int,
+  before: [u8],
+  after: [u8],
+  i: Int,
+  k: Int,
+) {
+  spec slot = place(graph, passed, i) + 4 + 2 * k
+
+  require is_kept(graph, passed, i), 0 <= k < graph.link_count(i)
+  require differ_within(before, after, slot, slot + 2)
+
+  claim every j in 0..graph.count() {
+    every m in 0..graph.link_count(j) {
+      at = place(graph, passed, j) + 4 + 2 * m
+      if is_kept(graph, passed, j) and (j != i or m != k) {
+        at != slot and half(after, at) == half(before, at)
+      }
+    }
+  }
 }
 
 pub proof fn byte_is_moved(before: [u8], after: [u8], from: Int, to: Int, size: Int, at: Int) {

@@ -2,7 +2,7 @@
 
 part of break_table
 
-import ../../model { Graph }
+import ../../model { Graph, has_same_plan, shift_is_level }
 import ../../stored { differ_within, is_moved, word_at }
 
 // These read an entry as the code does, but in plain arithmetic.
@@ -159,10 +159,21 @@ pub spec fn BreakTable.can_locate(self, bytes: [u8], address: Int) -> Bool {
 pub proof fn shift_is_found(entries: [Entry], graph: Graph, passed: Int, packed: Int, i: Int) {
   spec shift = graph.address(i) - graph.new_address(i)
 
-  require describes(entries, graph, passed, packed), graph.is_live(i), graph.address(i) < passed
+  require describes(entries, graph, passed, packed), graph.is_live(i)
+  require graph.address(i) < passed or graph.has_no_hole_from(passed)
 
   claim greatest_shift(entries, graph.address(i), false) == shift
   claim greatest_shift(entries, graph.new_address(i), true) == shift
+
+  if graph.address(i) >= passed {
+    prove every j in 0..=graph.count() {
+      if graph.address(j) == passed and graph.new_address(j) == packed { shift == passed - packed }
+    } by {
+      if j <= i { shift_is_level(graph, j, i) }
+    }
+
+    prove has_shift(entries, passed, shift)
+  }
 
   prove has_shift(entries, graph.address(i), shift)
 }
@@ -209,4 +220,27 @@ pub proof fn sorted_table_rises(entries: [Entry], graph: Graph, passed: Int, pac
   }
 
   claim is_rising(entries, 0)
+}
+
+proof fn boundary_stays(graph: Graph, later: Graph, from: Int, to: Int) {
+  require is_boundary(graph, from, to), has_same_plan(graph, later)
+  claim is_boundary(later, from, to) and from <= graph.top()
+}
+
+pub proof fn table_stays_true(
+  entries: [Entry],
+  graph: Graph,
+  later: Graph,
+  passed: Int,
+  packed: Int,
+) {
+  require describes(entries, graph, passed, packed), has_same_plan(graph, later)
+  claim describes(entries, later, passed, packed)
+
+  boundary_stays(graph, later, passed, packed)
+  prove every entry in entries { is_true(later, entry) } by {
+    boundary_stays(graph, later, end_of_hole(entry), end_of_hole(entry) - shift_after(entry))
+  }
+
+  prove every i in graph.count()..later.count() { later.address(i) >= passed }
 }

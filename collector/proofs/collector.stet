@@ -10,38 +10,47 @@ spec fn steps_to_sort(top: Int) -> Int { top / 2 + steps_to_correct(top) }
 
 spec fn steps_to_correct(top: Int) -> Int { top / 2 }
 
-// The bytes hold this model, and any collection that's under way will end within this many steps.
-pub spec fn Collector.ends_within(self, model: Model, top: Int, bytes: [u8], steps: Int) -> Bool {
+// The bytes hold this model, whether or not a collection is under way.
+pub spec fn Collector.holds(self, model: Model, top: Int, bytes: [u8]) -> Bool {
   opaque
 
-  claim if result { top == model.graph.top() and steps > 0 }
+  claim if result { top == model.graph.top() }
 
-  top == model.graph.top() and steps > 0 and match self {
+  top == model.graph.top() and match self {
     :idle => stored.holds(model, bytes)
-    :marking(marker) => marker.holds(model, bytes, steps - steps_to_slide(top))
-    :sliding(slider) =>
-      slider.holds(model, bytes) and (top - slider.passed()) / 4 + steps_to_sort(top) <= steps
-    :sorting(sorter) =>
-      sorter.holds(model, bytes) and sorter.steps_left() + steps_to_correct(top) <= steps
-    :correcting(corrector) => corrector.holds(model, bytes) and corrector.steps_left() <= steps
+    :marking(marker) => marker.holds(model, bytes)
+    :sliding(slider) => slider.holds(model, bytes)
+    :sorting(sorter) => sorter.holds(model, bytes)
+    :correcting(corrector) => corrector.holds(model, bytes)
   }
 }
 
-pub proof fn more_steps_are_enough(
-  collector: Collector,
-  model: Model,
-  top: Int,
-  bytes: [u8],
-  steps: Int,
-  more: Int,
-) {
-  require collector.ends_within(model, top, bytes, steps), steps <= more
-  claim collector.ends_within(model, top, bytes, more)
+// If there are no more writes, the collection will end within this many steps.
+pub spec fn Collector.steps_left(self, top: Int) -> Int {
+  match self {
+    :idle => 0
+    :marking(marker) => marker.steps_left() + steps_to_slide(top)
+    :sliding(slider) => (top - slider.passed()) / 4 + steps_to_sort(top)
+    :sorting(sorter) =>
+      sorter.steps_left() + (top - sorter.slider.passed()) / 4 + steps_to_correct(top)
+    :correcting(corrector) => corrector.steps_left(top)
+  }
 }
 
-// The bytes hold this model. No collection takes more than two steps for each of them.
-pub spec fn Collector.holds(self, model: Model, top: Int, bytes: [u8]) -> Bool {
-  @ends_within(model, top, bytes, 2 * bytes.size)
+// No more writes than this can give the marker more to sweep.
+pub spec fn Collector.setbacks_left(self) -> Int {
+  if self is :marking(marker) { marker.setbacks_left() } else { 0 }
+}
+
+pub proof fn steps_are_limited(collector: Collector, model: Model, top: Int, bytes: [u8]) {
+  require collector.holds(model, top, bytes)
+  claim stored.fits(model.graph, bytes)
+    and collector.passed() <= top
+    and collector.setbacks_left() >= 0
+  claim collector is :idle or 0 < collector.steps_left(top) <= 3 * bytes.size
+
+  if collector is :marking(marker) { marking.marker_has_steps(model, marker, bytes) }
+  if collector is :correcting(corrector) { correcting.corrector_has_steps(model, corrector, bytes) }
 }
 
 pub spec fn Collector.is_sound(self, top: Int, bytes: [u8]) -> Bool {
@@ -61,11 +70,11 @@ pub spec fn Collector.follows(
 ) -> Bool {
   opaque
   every model: Model {
-    every limit: Size {
-      if earlier.ends_within(model, top, before, limit) {
-        @ends_within(model, top, bytes, limit - taken)
-          and stored.differ_within(before, bytes, 0, top)
-      }
+    if earlier.holds(model, top, before) {
+      @holds(model, top, bytes)
+        and @steps_left(top) <= earlier.steps_left(top) - taken
+        and @setbacks_left() <= earlier.setbacks_left()
+        and stored.differ_within(before, bytes, 0, top)
     }
   }
 }
@@ -78,23 +87,10 @@ pub proof fn stays_sound(
   top: Int,
   taken: Int,
 ) {
-  require later.follows(bytes, earlier, before, top, taken),
-    taken >= 0,
-    bytes.size == before.size,
-    bytes.size <= 65536
+  require later.follows(bytes, earlier, before, top, taken)
 
   about later.follows(bytes, earlier, before, top, taken)
   claim if earlier.is_sound(top, before) { later.is_sound(top, bytes) }
-  claim every model: Model {
-    if earlier.holds(model, top, before) { later.holds(model, top, bytes) }
-  }
-
-  // What ends within fewer steps also ends within more.
-  prove every model: Model {
-    if earlier.holds(model, top, before) { later.holds(model, top, bytes) }
-  } by {
-    more_steps_are_enough(later, model, top, bytes, 2 * bytes.size - taken, 2 * bytes.size)
-  }
 }
 
 // The bytes hold what a collection of this model leaves, which ends at `new_top`.
@@ -108,7 +104,11 @@ spec fn Collector.can_step(self, bytes: [u8]) -> Bool {
     :marking(marker) => marker.can_step(bytes)
     :sliding(slider) => slider.can_step(bytes)
     :sorting(sorter) => sorter.can_step(bytes)
-    :correcting(corrector) => corrector.can_step(bytes)
+    :correcting(corrector) => if corrector.is_at_table() {
+      corrector.slider.can_step(bytes)
+    } else {
+      corrector.can_step(bytes)
+    }
   }
 }
 
@@ -118,13 +118,14 @@ proof fn step_is_safe(collector: Collector, top: Int, bytes: [u8]) {
   prove every model: Model {
     if collector.holds(model, top, bytes) { collector.can_step(bytes) }
   } by {
-    if collector is :marking(marker) {
-      marking.marker_can_step(model, 2 * bytes.size - steps_to_slide(top), marker, bytes)
-    }
-
-    if collector is :sliding(slider) { sliding.slider_can_step(model, slider, bytes) }
+    if collector is :marking(marker) { marking.marker_can_step(model, marker, bytes) }
+    if collector is :sliding(slider) { sliding.next_record_is_whole(model, slider, 0, bytes) }
     if collector is :correcting(corrector) {
-      correcting.corrector_steps_well(model, corrector, bytes, corrector, bytes)
+      if corrector.is_at_table() {
+        correcting.corrector_can_slide(model, corrector, bytes)
+      } else {
+        correcting.corrector_steps_well(model, corrector, bytes, corrector, bytes)
+      }
     }
   }
 }
@@ -138,13 +139,15 @@ proof fn hands_over(collector: Collector, bytes: [u8]) {
       :sliding(slider) => if marking.is_done(model, bytes) and slider.is_new() {
         slider.holds(model, bytes)
       }
-      :sorting(sorter) => if sliding.is_slid(model, top, sorter.slider.table, bytes)
+      :sorting(sorter) => if sorter.slider.is_slid(model, 0, bytes)
+          and sorter.slider.passed() == top
           and sorter.is_new() {
         sorter.holds(model, bytes) and sorter.steps_left() <= top / 2
       }
-      :correcting(corrector) => if sorting.is_done(model, corrector.slider.table, bytes)
+      :correcting(corrector) => if sorting.is_done(model, corrector.slider, bytes)
           and corrector.is_new() {
-        corrector.holds(model, bytes) and corrector.steps_left() <= top / 2
+        corrector.holds(model, bytes)
+          and corrector.steps_left(top) <= top / 2 + (top - corrector.slider.passed()) / 4
       }
     }
   } by {
@@ -155,13 +158,14 @@ proof fn hands_over(collector: Collector, bytes: [u8]) {
 
     // Sorting starts from the whole table.
     if collector is :sorting(sorter)
-        and sliding.is_slid(model, model.graph.top(), sorter.slider.table, bytes)
+        and sorter.slider.is_slid(model, 0, bytes)
+        and sorter.slider.passed() == model.graph.top()
         and sorter.is_new() {
       sorting.sorter_starts_well(model, sorter, bytes)
     }
 
     if collector is :correcting(corrector)
-        and sorting.is_done(model, corrector.slider.table, bytes)
+        and sorting.is_done(model, corrector.slider, bytes)
         and corrector.is_new() {
       correcting.corrector_starts_well(model, corrector, bytes)
     }
@@ -172,10 +176,8 @@ proof fn hands_over(collector: Collector, bytes: [u8]) {
 pub spec fn Collector.ends_with(self, bytes: [u8], new_top: Int, before: [u8], top: Int) -> Bool {
   opaque
   every model: Model {
-    every limit: Size {
-      if @ends_within(model, top, before, limit) {
-        is_collected(model, bytes, new_top) and stored.differ_within(before, bytes, 0, top)
-      }
+    if @holds(model, top, before) {
+      is_collected(model, bytes, new_top) and stored.differ_within(before, bytes, 0, top)
     }
   }
 }

@@ -4,25 +4,14 @@ part of correcting
 
 import ../../model { Graph, collected_keeps_live_records, links_are_live, roots_are_live }
 import ../../stored {
-  fits, half, has_contents, has_header, has_old_links, is_at_rest, is_readable, with_half,
-  write_is_apart,
+  half, has_contents, has_header, has_old_links, is_kept, with_half, write_is_apart,
 }
-import ../break_table { entries_are_kept, greatest_shift, is_boundary, is_rising, shift_is_found }
+import ../break_table { entries_are_kept, greatest_shift, is_rising, shift_is_found }
+import ../sliding { is_in_place, stored_link }
 import ../sorting
 
-// Record i is at its new address, and so far just its slots below `next_slot` have been corrected.
-spec fn is_corrected(graph: Graph, next_slot: Int, bytes: [u8], i: Int) -> Bool {
-  opaque
-  has_header(graph, i, bytes, graph.new_address(i), false) and every k in 0..graph.link_count(i) {
-    slot = graph.new_address(i) + 4 + 2 * k
-    half(bytes, slot)
-      == if slot < next_slot {
-        graph.new_address(graph.link(i, k))
-      } else {
-        graph.address(graph.link(i, k))
-      }
-  }
-}
+// The slots below this one have new addresses.
+pub spec fn Corrector.corrected(self) -> Int { @next_slot }
 
 spec fn Corrector.is_in(self, graph: Graph, i: Int) -> Bool {
   graph.is_live(i)
@@ -33,72 +22,59 @@ spec fn Corrector.is_in(self, graph: Graph, i: Int) -> Bool {
 }
 
 pub spec fn Corrector.is_new(self) -> Bool {
-  @next_slot == 0 and @links_end == 0 and @next_record == 0
+  @lowest == 0 and @next_slot == 0 and @links_end == 0 and @next_record == 0
 }
 
 spec fn Corrector.is_in_a_record(self, graph: Graph) -> Bool {
   opaque
-  @is_new() or any i in 0..graph.count() { @is_in(graph, i) }
-}
-
-spec fn has_sorted_table(model: Model, table: BreakTable, bytes: [u8]) -> Bool {
-  graph = model.graph
-  fits(graph, bytes)
-    and has_contents(model, graph.top(), bytes)
-    and table.start == graph.new_top()
-    and table.holds(graph, graph.top(), bytes)
-    and is_rising(table.entries(bytes), 0)
+  (@next_slot == 0 and @links_end == 0 and @next_record == 0)
+    or any i in 0..graph.count() { @is_in(graph, i) }
 }
 
 spec fn Corrector.is_sound(self, model: Model, bytes: [u8]) -> Bool {
-  opaque
-  graph = model.graph
-  has_sorted_table(model, @slider.table, bytes)
-    and @is_in_a_record(graph)
-    and every i in 0..graph.count() {
-      if graph.is_live(i) { is_corrected(graph, @next_slot, bytes, i) }
-    }
+  @slider.is_done(model, @next_slot, bytes)
+    and is_rising(@slider.table.entries(bytes), @lowest)
+    and @next_slot <= @links_end <= @next_record <= @slider.table.start
+    and @is_in_a_record(model.graph)
 }
 
 // Correcting is under way on this model.
 pub spec fn Corrector.holds(self, model: Model, bytes: [u8]) -> Bool {
-  @is_sound(model, bytes) and not @is_at_table()
+  @is_sound(model, bytes) and not (@is_at_table() and @slider.next_record == model.graph.top())
 }
 
-pub spec fn Corrector.steps_left(self) -> Int { (@slider.table.start - @next_slot) / 2 }
+// A record that's above the table has to be moved as well.
+pub spec fn Corrector.steps_left(self, top: Int) -> Int {
+  (@slider.table.start - @next_slot) / 2 + 3 * ((top - @slider.next_record) / 4)
+}
 
 pub proof fn corrector_starts_well(model: Model, corrector: Corrector, bytes: [u8]) {
   spec graph = model.graph
+  spec slider = corrector.slider
 
-  require sorting.is_done(model, corrector.slider.table, bytes), corrector.is_new()
+  require sorting.is_done(model, slider, bytes), corrector.is_new()
 
-  claim corrector.holds(model, bytes) and corrector.steps_left() <= graph.top() / 2
+  claim corrector.holds(model, bytes)
+  claim corrector.steps_left(graph.top())
+    <= graph.top() / 2 + (graph.top() - slider.next_record) / 4
 
-  sliding.slid_heap_is_readable(model, graph.top(), corrector.slider.table, bytes)
-  prove fits(graph, bytes) and has_contents(model, graph.top(), bytes)
   roots_are_live(graph)
-  break_table.boundaries_rise(
-    graph,
-    graph.top(),
-    graph.new_top(),
-    graph.top(),
-    corrector.slider.table.start,
-  )
+  prove break_table.is_boundary(graph, slider.next_record, slider.table.start)
 }
 
 // The table turns a live record's old address into its new one, and back.
-proof fn link_is_translated(model: Model, table: BreakTable, bytes: [u8], i: Int, k: Int) {
+proof fn link_is_translated(model: Model, corrector: Corrector, bytes: [u8], j: Int) {
   spec graph = model.graph
-  spec from = graph.address(graph.link(i, k))
-  spec to = graph.new_address(graph.link(i, k))
+  spec table = corrector.slider.table
+  spec (from, to) = (graph.address(j), graph.new_address(j))
 
-  require has_sorted_table(model, table, bytes), graph.is_live(i), 0 <= k < graph.link_count(i)
+  require corrector.is_sound(model, bytes), graph.is_live(j)
 
   claim greatest_shift(table.entries(bytes), from, false) == from - to
   claim greatest_shift(table.entries(bytes), to, true) == from - to
   claim from < graph.top()
 
-  shift_is_found(table.entries(bytes), graph, graph.top(), table.start, graph.link(i, k))
+  shift_is_found(table.entries(bytes), graph, corrector.slider.next_record, table.start, j)
 }
 
 spec fn Corrector.new_link(self, bytes: [u8]) -> Int {
@@ -147,34 +123,30 @@ proof fn corrects_well(
 ) {
   spec graph = model.graph
   spec slot = corrector.next_slot
+  spec (table, passed) = (corrector.slider.table, corrector.slider.next_record)
 
   require corrector.holds(model, before), corrector.is_in(graph, i), slot < corrector.links_end
 
-  claim corrector.can_step(before) and corrector.steps_left() > 0
+  claim corrector.can_step(before) and slot + 2 <= table.start
   claim if corrector.steps_to(before, next, after) { next.is_sound(model, after) }
 
   spec k = (slot - graph.new_address(i) - 4) / 2
-  prove has_sorted_table(model, corrector.slider.table, before)
-    and is_corrected(graph, slot, before, i)
-  prove graph.new_address(i) + graph.size(i) <= graph.new_top()
-  link_is_translated(model, corrector.slider.table, before, i, k)
+  prove break_table.is_boundary(graph, passed, table.start)
+  prove graph.address(i) < passed
+  sliding.link_is_in_place(model, corrector.slider, slot, before, i, k)
+  links_are_live(graph, i, k)
+  link_is_translated(model, corrector, before, graph.link(i, k))
   prove corrector.new_link(before) == graph.new_address(graph.link(i, k))
   if corrector.steps_to(before, next, after) {
-    write_is_apart(model, graph.top(), before, i, slot, corrector.new_link(before))
-    entries_are_kept(
-      before,
-      after,
-      slot,
-      slot + 2,
-      next.slider.table.start,
-      next.slider.table.count(),
-    )
+    write_is_apart(model, passed, before, i, slot, corrector.new_link(before))
+    entries_are_kept(before, after, slot, slot + 2, table.start, table.count())
     prove every j in 0..graph.count() {
-      if graph.is_live(j) { is_corrected(graph, slot + 2, after, j) }
+      if is_kept(graph, passed, j) { is_in_place(graph, passed, slot + 2, after, j) }
     } by {
-      prove is_corrected(graph, slot, before, j)
+      prove is_in_place(graph, passed, slot, before, j)
     }
 
+    prove next.slider.is_slid(model, slot + 2, after)
     prove next.is_in(graph, i) and next.is_in_a_record(graph)
   }
 }
@@ -212,25 +184,33 @@ proof fn goes_on_well(
   from: Int,
 ) {
   spec graph = model.graph
+  spec (table, passed) = (corrector.slider.table, corrector.slider.next_record)
 
-  require corrector.holds(model, bytes), corrector.is_before(graph, from)
+  require corrector.holds(model, bytes),
+    corrector.is_before(graph, from),
+    not corrector.is_at_table()
 
-  claim corrector.can_step(bytes) and corrector.steps_left() > 0
+  claim corrector.can_step(bytes)
   claim if corrector.steps_to(bytes, next, after) {
     next.is_sound(model, after) and next.next_slot >= corrector.next_slot + 2
   }
 
   spec i = next_live(graph, from)
-  prove has_sorted_table(model, corrector.slider.table, bytes)
-  prove graph.is_live(i) and graph.new_address(i) + graph.size(i) <= graph.new_top()
-  prove is_corrected(graph, corrector.next_slot, bytes, i)
+  prove break_table.is_boundary(graph, passed, table.start)
+  prove table.start <= graph.new_top()
+  prove graph.is_live(i) and graph.address(i) < passed
+  prove graph.new_address(i) + graph.size(i) <= table.start
+  prove is_in_place(graph, passed, corrector.next_slot, bytes, i)
     and has_header(graph, i, bytes, corrector.next_record, false)
   if corrector.steps_to(bytes, next, after) {
     prove every j in 0..graph.count() {
-      if graph.is_live(j) { is_corrected(graph, next.next_slot, bytes, j) }
+      if is_kept(graph, passed, j) { is_in_place(graph, passed, next.next_slot, bytes, j) }
     } by {
-      prove is_corrected(graph, corrector.next_slot, bytes, j)
+      prove is_in_place(graph, passed, corrector.next_slot, bytes, j)
     }
+
+    prove next.slider.is_slid(model, next.next_slot, bytes)
+    prove next.is_in(graph, i) and next.is_in_a_record(graph)
   }
 }
 
@@ -243,16 +223,15 @@ pub proof fn corrector_steps_well(
 ) {
   spec graph = model.graph
   spec is_well = corrector.can_step(before)
-    and corrector.steps_left() > 0
     and if corrector.steps_to(before, next, after) {
-      next.is_sound(model, after) and next.steps_left() < corrector.steps_left()
+      next.is_sound(model, after) and next.next_slot >= corrector.next_slot + 2
     }
 
-  require corrector.holds(model, before)
+  require corrector.holds(model, before), not corrector.is_at_table()
 
   claim is_well
 
-  if corrector.is_new() { goes_on_well(model, corrector, before, next, after, 0) }
+  if corrector.next_record == 0 { goes_on_well(model, corrector, before, next, after, 0) }
   prove every i in 0..graph.count() {
     if corrector.is_in(graph, i) { is_well }
   } by {
@@ -264,15 +243,82 @@ pub proof fn corrector_steps_well(
   }
 }
 
+pub proof fn corrector_has_steps(model: Model, corrector: Corrector, bytes: [u8]) {
+  require corrector.holds(model, bytes)
+  claim 0 < corrector.steps_left(model.graph.top()) <= model.graph.top()
+
+  prove break_table.is_boundary(
+    model.graph, corrector.slider.next_record, corrector.slider.table.start,
+  )
+  prove corrector.next_slot % 2 == 0
+}
+
+// The record after the table is live, and so can be moved.
+pub proof fn corrector_can_slide(model: Model, corrector: Corrector, bytes: [u8]) {
+  spec slider = corrector.slider
+
+  require corrector.holds(model, bytes), corrector.is_at_table()
+
+  claim slider.can_step(bytes) and half(bytes, slider.next_record + 2) % 2 == 1
+  claim model.graph.is_live(model.graph.number_at(slider.next_record))
+
+  sliding.next_record_is_whole(model, slider, corrector.next_slot, bytes)
+}
+
+// What `slide_next` does.
+spec fn Corrector.slides_to(self, before: [u8], next: Corrector, after: [u8]) -> Bool {
+  table = @slider.table
+  @slider.moves(before, next.slider, after)
+    and next.next_slot == @next_slot
+    and next.links_end == @links_end
+    and next.next_record == @next_record
+    and next.lowest == break_table.turned_index(
+      @lowest,
+      table.turns_to_pass(@slider.next_record, next.slider.next_record - @slider.next_record),
+      table.count(),
+    )
+}
+
+proof fn slides_well(
+  model: Model,
+  corrector: Corrector,
+  before: [u8],
+  next: Corrector,
+  after: [u8],
+) {
+  spec graph = model.graph
+  spec slider = corrector.slider
+
+  require corrector.holds(model, before),
+    corrector.is_at_table(),
+    corrector.slides_to(before, next, after)
+
+  claim next.holds(model, after) and stored.differ_within(before, after, 0, graph.top())
+  claim next.steps_left(graph.top()) < corrector.steps_left(graph.top())
+
+  corrector_can_slide(model, corrector, before)
+  sliding.moves_well(model, corrector.next_slot, slider, before, next.slider, after)
+  break_table.turned_table_rises(
+    slider.table.entries(before),
+    next.slider.table.entries(after),
+    corrector.lowest,
+    slider.table.turns_to_pass(slider.next_record, next.slider.next_record - slider.next_record),
+  )
+  prove graph.has_no_hole_from(next.slider.next_record)
+  prove next.is_in_a_record(graph)
+}
+
 proof fn ends_well(model: Model, corrector: Corrector, bytes: [u8]) {
   spec graph = model.graph
+  spec table = corrector.slider.table
 
   require corrector.is_sound(model, bytes), corrector.is_at_table()
+  require corrector.slider.next_record == graph.top()
 
-  claim stored.holds(model.collected(), bytes)
-    and corrector.slider.table.start == graph.collected().top()
+  claim stored.holds(model.collected(), bytes) and table.start == graph.collected().top()
 
-  prove has_sorted_table(model, corrector.slider.table, bytes) and corrector.is_in_a_record(graph)
+  break_table.boundaries_rise(graph, graph.top(), graph.new_top(), graph.top(), table.start)
+  prove table.start == graph.new_top() and has_contents(model, graph.top(), bytes)
   collected_keeps_live_records(graph)
 
   prove every i in 0..graph.count() {
@@ -280,6 +326,9 @@ proof fn ends_well(model: Model, corrector: Corrector, bytes: [u8]) {
       has_header(graph.collected(), i, bytes, graph.new_address(i), false)
         and has_old_links(graph.collected(), i, bytes, graph.new_address(i))
     }
+  } by {
+    prove is_in_place(graph, graph.top(), corrector.next_slot, bytes, i)
+    prove graph.new_address(i) + 4 + 2 * graph.link_count(i) <= corrector.next_slot
   }
 }
 
@@ -302,47 +351,59 @@ pub spec fn Corrector.found_link(self, bytes: [u8], slot: Int) -> Int {
   if found <= bytes.size { found } else { -1 }
 }
 
-pub proof fn corrector_can_read(model: Model, corrector: Corrector, bytes: [u8]) {
+pub proof fn corrector_can_read(model: Model, corrector: Corrector, bytes: [u8], i: Int, k: Int) {
   spec graph = model.graph
+  spec slot = stored.place(graph, corrector.slider.next_record, i) + 4 + 2 * k
 
-  require corrector.holds(model, bytes)
+  require corrector.holds(model, bytes), graph.is_live(i), 0 <= k < graph.link_count(i)
 
-  claim is_readable(model, graph.top(), bytes)
-    and corrector.slider.table.holds(graph, graph.top(), bytes)
-  claim every i in 0..graph.count() {
-    every k in 0..graph.link_count(i) {
-      if graph.is_live(i) {
-        corrector.found_link(bytes, graph.new_address(i) + 4 + 2 * k)
-          == graph.address(graph.link(i, k))
-      }
-    }
-  } by {
-    prove has_sorted_table(model, corrector.slider.table, bytes)
-      and is_corrected(graph, corrector.next_slot, bytes, i)
-    link_is_translated(model, corrector.slider.table, bytes, i, k)
-  }
+  claim corrector.found_link(bytes, slot) == graph.address(graph.link(i, k))
+
+  sliding.link_is_in_place(model, corrector.slider, corrector.next_slot, bytes, i, k)
+  links_are_live(graph, i, k)
+  link_is_translated(model, corrector, bytes, graph.link(i, k))
 }
 
-pub proof fn corrector_allows_rewrite(
+// What `set_link` stores, or -1 if it would find the heap damaged.
+pub spec fn Corrector.link_to(self, bytes: [u8], slot: Int, target: Int) -> Int {
+  entries = @slider.table.entries(bytes)
+  if not (@slider.table.stop() <= bytes.size and is_rising(entries, @lowest)) { return -1 }
+  if slot < @next_slot { target - greatest_shift(entries, target, false) } else { target }
+}
+
+pub proof fn corrector_can_link(
   model: Model,
   corrector: Corrector,
-  i: Int,
-  before: [u8],
-  after: [u8],
-  contents: [u8],
+  bytes: [u8],
+  slot: Int,
+  j: Int,
 ) {
   spec graph = model.graph
-  spec table = corrector.slider.table
-  spec start = graph.new_address(i) + 4 + 2 * graph.link_count(i)
 
+  require corrector.holds(model, bytes), graph.is_live(j)
+
+  claim corrector.link_to(bytes, slot, graph.address(j))
+    == stored_link(graph, corrector.next_slot, slot, j)
+
+  link_is_translated(model, corrector, bytes, j)
+}
+
+pub proof fn corrector_still_holds(
+  corrector: Corrector,
+  model: Model,
+  before: [u8],
+  later: Model,
+  after: [u8],
+) {
   require corrector.holds(model, before),
-    stored.is_rewritten(graph, graph.top(), i, before, after, contents)
+    corrector.slider.carries_over(corrector.next_slot, model, before, later, after)
 
-  claim corrector.holds(model.with_contents(i, contents), after)
+  claim corrector.holds(later, after)
 
-  entries_are_kept(before, after, start, start + contents.size, table.start, table.count())
-  stored.contents_are_rewritten(model, graph.top(), i, before, after, contents)
-  prove every j in 0..graph.count() {
-    if graph.is_live(j) { is_corrected(graph, corrector.next_slot, after, j) }
+  sliding.slider_stays_done(corrector.slider, corrector.next_slot, model, before, later, after)
+  prove every i in 0..model.graph.count() {
+    if corrector.is_in(model.graph, i) { corrector.is_in(later.graph, i) }
   }
+
+  prove corrector.is_in_a_record(later.graph)
 }

@@ -2,101 +2,55 @@
 
 part of marking
 
-import ../../model { Graph, Group, links_are_live, roots_are_live }
 import ../../stored {
   fits, has_contents, has_header, has_old_links, is_readable, with_half, with_mark, write_is_apart,
 }
 
-// Where the marker is, by the records' numbers.
-spec data Trail {
-  // The records that it has entered and not yet left, from the roots down.
-  path: List<Int>,
-  // Each record's place in the path, or -1.
-  depths: List<Int>,
-  // The steps that each record still needs: one for each link to visit, and one to leave it.
-  steps: List<Int>,
+// Limits on the marker's work, which only the proofs keep.
+spec data Limits {
+  // The steps that it needs, apart from those that the sweep will call for.
+  visits: Int,
+  // How many more times a write can give it more to sweep. Each time takes a record that's unmarked
+  // or on the path, and leaves it marked and off the path for good.
+  setbacks: Int,
 }
 
-spec fn Trail.last(self) -> Int { @path.size - 1 }
+// This lets markers be compared, by their other fields.
+type ForProofs { limits: ProofOnly<Limits> }
 
-spec fn Trail.at(self, depth: Int) -> Int {
-  opaque
-  if 0 <= depth < @path.size { @path[depth] } else { -1 }
+ForProofs is Equal {
+  fn equals(self, _other: ForProofs) -> Bool { true }
 }
 
-spec fn Trail.depth(self, i: Int) -> Int {
-  opaque
-  if 0 <= i < @depths.size { @depths[i] } else { -1 }
+spec fn Marker.limits(self) -> Limits { @for_proofs.limits }
+
+spec fn first_limits(heap_size: Int) -> Limits {
+  Limits { visits: heap_size / 2, setbacks: heap_size / 4 }
 }
 
-spec fn Trail.left(self, i: Int) -> Int {
-  opaque
-  if 0 <= i < @steps.size { @steps[i] } else { 0 }
+spec fn Limits.set_back(self) -> Limits { Limits { ..self, setbacks: @setbacks - 1 } }
+
+// The cursor is at the end of the path's only record.
+spec fn Marker.is_between_paths(self, bytes: [u8]) -> Bool {
+  half(bytes, @cursor) % 2 == 1 and @parent == 0 and @resume == 0
 }
 
-spec fn Trail.current(self) -> Int { @at(@last()) }
-
-spec fn Trail.has_marked(self, i: Int) -> Bool { @depth(i) >= 0 or @left(i) == 0 }
-
-// Link k of record i is being followed.
-spec fn Trail.follows(self, i: Int, k: Int) -> Bool {
-  0 <= @depth(i) < @last() and k == @left(i) - 1
+spec fn Marker.is_over(self, bytes: [u8]) -> Bool {
+  @is_between_paths(bytes) and @sweep_start >= @sweep_end
 }
 
-// The slot that led to the record at this depth.
-spec fn Trail.way_back(self, graph: Graph, depth: Int) -> Int {
-  if depth <= 0 {
-    0
-  } else {
-    graph.address(@at(depth - 1)) + 2 * @left(@at(depth - 1)) + 2
-  }
+spec fn Marker.limits_after_step(self, bytes: [u8]) -> Limits {
+  tag = half(bytes, @sweep_start + 2)
+  change = if not @is_between_paths(bytes) { -1 } else if tag % 2 == 1 { tag / 2 } else { 0 }
+  Limits { visits: @limits().visits + change, setbacks: @limits().setbacks }
 }
 
-spec fn Trail.is_path(self, graph: Graph) -> Bool {
-  opaque
+// A record takes fewer steps than half its size.
+pub spec fn Marker.sweep_steps(self) -> Int { (@sweep_end - @sweep_start) / 2 }
 
-  claim if result {
-    @last() >= 0 and @at(0) == 0 and @depths.size == graph.count() and @steps.size == graph.count()
-  }
+pub spec fn Marker.steps_left(self) -> Int { @limits().visits + @sweep_steps() }
 
-  @last() >= 0
-    and @at(0) == 0
-    and @depths.size == graph.count()
-    and @steps.size == graph.count()
-    and (every d in 0..=@last() { graph.has(@at(d)) and @depth(@at(d)) == d })
-    and every i in 0..graph.count() {
-      if @depth(i) >= 0 {
-        @depth(i) <= @last()
-          and @at(@depth(i)) == i
-          and 1 <= @left(i) <= graph.link_count(i) + Int(@depth(i) == @last())
-      } else {
-        @left(i) == 0 or (graph.has(i) and @left(i) == graph.link_count(i) + 1)
-      }
-    }
-}
-
-// Each link that's being followed leads to the next record on the path.
-spec fn Trail.is_linked(self, graph: Graph) -> Bool {
-  opaque
-  every i in 0..graph.count() {
-    every k in 0..graph.link_count(i) {
-      if @follows(i, k) { @depth(graph.link(i, k)) == @depth(i) + 1 }
-    }
-  }
-}
-
-// Only live records are marked, and every link that has been visited leads to a marked one.
-spec fn Trail.is_thorough(self, graph: Graph) -> Bool {
-  opaque
-  (every i in 0..graph.count() {
-    if graph.has(i) and @has_marked(i) { graph.is_live(i) }
-  })
-    and every i in 0..graph.count() {
-      every k in 0..graph.link_count(i) {
-        if k >= @left(i) - 1 { @has_marked(graph.link(i, k)) }
-      }
-    }
-}
+pub spec fn Marker.setbacks_left(self) -> Int { @limits().setbacks }
 
 spec fn Trail.has_headers(self, graph: Graph, bytes: [u8]) -> Bool {
   opaque
@@ -107,49 +61,58 @@ spec fn Trail.has_headers(self, graph: Graph, bytes: [u8]) -> Bool {
   }
 }
 
-spec fn Trail.has_links(self, graph: Graph, bytes: [u8]) -> Bool {
-  opaque
-  every i in 0..graph.count() {
-    every k in 0..graph.link_count(i) {
-      half(bytes, graph.address(i) + 4 + 2 * k)
-        == if @follows(i, k) {
-          @way_back(graph, @depth(i)) + 1
-        } else {
-          graph.address(graph.link(i, k))
-        }
-    }
+// What the slot of link k of record i holds.
+spec fn Trail.value(self, graph: Graph, i: Int, k: Int) -> Int {
+  if @follows(i, k) {
+    @way_back(graph, @depth(i)) + 1
+  } else {
+    graph.address(graph.link(i, k)) + 2 * @slack(graph, i, k)
   }
 }
 
-spec fn Trail.is_sound(self, graph: Graph) -> Bool {
-  @is_path(graph)
-    and @is_linked(graph)
-    and @is_thorough(graph)
-    and @last() + @steps.sum() <= graph.top() / 2
+spec fn Trail.has_links(self, graph: Graph, bytes: [u8]) -> Bool {
+  opaque
+  every i in 0..graph.count() {
+    every k in 0..graph.link_count(i) { half(bytes, slot_of(graph, i, k)) == @value(graph, i, k) }
+  }
 }
 
 spec fn Marker.is_at(self, graph: Graph, trail: Trail) -> Bool {
-  @cursor == graph.address(trail.current()) + 2 * trail.left(trail.current())
+  @cursor == trail.reached(graph, trail.last())
     and @parent == trail.way_back(graph, trail.last())
+    and @resume == (if trail.last() == 0 { 0 } else { trail.reached(graph, 0) })
+    and @sweep_start <= @sweep_end
+    and graph.is_edge(@sweep_start)
+    and graph.is_edge(@sweep_end)
 }
 
-spec fn Marker.is_on(self, trail: Trail, model: Model, bytes: [u8]) -> Bool {
-  opaque
+spec fn Marker.is_within_limits(self, trail: Trail, heap_size: Int) -> Bool {
+  trail.work() <= @limits().visits <= heap_size / 2 + trail.left(trail.at(0))
+    and trail.last() + trail.unmarked() <= @limits().setbacks <= heap_size / 4
+}
+
+spec fn Marker.is_on_trail(self, trail: Trail, model: Model, bytes: [u8]) -> Bool {
   fits(model.graph, bytes)
     and has_contents(model, 0, bytes)
-    and trail.is_sound(model.graph)
+    and trail.is_sound(model.graph, @sweep_start, @sweep_end)
     and @is_at(model.graph, trail)
+    and @is_within_limits(trail, bytes.size)
     and trail.has_headers(model.graph, bytes)
     and trail.has_links(model.graph, bytes)
 }
 
-// Marking is under way on this model, and will be over within this many steps.
-pub spec fn Marker.holds(self, model: Model, bytes: [u8], steps: Int) -> Bool {
+spec fn Marker.is_on(self, trail: Trail, model: Model, bytes: [u8]) -> Bool {
   opaque
-  any trail: Trail { @is_on(trail, model, bytes) and trail.steps.sum() <= steps }
+  @is_on_trail(trail, model, bytes)
 }
 
-// Just the live records are marked, and every link is as it was.
+// Marking is under way on this model.
+pub spec fn Marker.holds(self, model: Model, bytes: [u8]) -> Bool {
+  opaque
+  any trail: Trail { @is_on(trail, model, bytes) }
+}
+
+// Just the live records are marked, and every link is as it was last set.
 pub spec fn is_done(model: Model, bytes: [u8]) -> Bool {
   opaque
   graph = model.graph
@@ -161,114 +124,59 @@ pub spec fn is_done(model: Model, bytes: [u8]) -> Bool {
   }
 }
 
-spec fn steps_for(graph: Graph, count: Int) -> [Int] {
-  opaque
-
-  require count >= 0
-  claim result.size == count and 2 * result.sum() <= graph.address(count)
-  claim every i in 0..count {
-    result[i] == if graph.has(i) { graph.link_count(i) + 1 } else { 0 }
-  }
-
-  if count == 0 { return [] }
-  steps_for(graph, count - 1)
-    + [if graph.has(count - 1) { graph.link_count(count - 1) + 1 } else { 0 }]
-}
-
-spec fn first_trail(graph: Graph) -> Trail {
-  opaque
-
-  require graph.count() > 0
-  claim result.last() == 0 and result.at(0) == 0 and 2 * result.steps.sum() <= graph.top()
-  claim result.depths.size == graph.count() and result.steps.size == graph.count()
-  claim every i in 0..graph.count() {
-    result.depth(i) == if i == 0 { 0 } else { -1 }
-  }
-
-  claim every i in 0..graph.count() {
-    result.left(i) == if graph.has(i) { graph.link_count(i) + 1 } else { 0 }
-  }
-
-  Trail {
-    path: [0],
-    depths: range_list(0, graph.count()).map(i => if i == 0 { 0 } else { -1 }),
-    steps: steps_for(graph, graph.count()),
-  }
-}
-
-// `next` has taken one of the current record's steps.
-spec fn Trail.is_followed_by(self, next: Trail) -> Bool {
-  next.depths.size == @depths.size
-    and next.steps.size == @steps.size
-    and next.steps.sum() == @steps.sum() - 1
-    and (every i in 0..@steps.size { next.left(i) == @left(i) - Int(i == @current()) })
-    and every d in 0..=min(@last(), next.last()) { next.at(d) == @at(d) }
-}
-
-spec fn Trail.passing(self) -> Trail {
-  opaque
-
-  require 0 <= @current() < @steps.size
-  claim @is_followed_by(result) and result.last() == @last()
-  claim every i in 0..@depths.size { result.depth(i) == @depth(i) }
-
-  Trail { ..self, steps: @steps.with_item_at(@current(), @left(@current()) - 1) }
-}
-
-spec fn Trail.entering(self, target: Int) -> Trail {
-  opaque
-
-  require 0 <= @current() < @steps.size, 0 <= target < @depths.size
-  claim @is_followed_by(result) and result.last() == @last() + 1 and result.current() == target
-  claim every i in 0..@depths.size {
-    result.depth(i) == if i == target { @last() + 1 } else { @depth(i) }
-  }
-
-  Trail {
-    path: @path + [target],
-    depths: @depths.with_item_at(target, @last() + 1),
-    steps: @passing().steps,
-  }
-}
-
-spec fn Trail.leaving(self) -> Trail {
-  opaque
-
-  require 0 <= @current() < @steps.size, @steps.size == @depths.size
-  claim @is_followed_by(result) and result.last() == @last() - 1
-  claim every i in 0..@depths.size {
-    result.depth(i) == if i == @current() { -1 } else { @depth(i) }
-  }
-
-  Trail {
-    path: @path[..@last()],
-    depths: @depths.with_item_at(@current(), -1),
-    steps: @passing().steps,
-  }
+proof fn trail_is_found(model: Model, trail: Trail, marker: Marker, bytes: [u8]) {
+  require marker.is_on_trail(trail, model, bytes)
+  claim marker.is_on(trail, model, bytes) and marker.holds(model, bytes)
 }
 
 // What `start` does.
 spec fn is_start(before: [u8], marker: Marker, after: [u8]) -> Bool {
   after == with_mark(before, 0)
-    and marker.parent == 0
     and marker.cursor == 2 + half(before, 2) / 2 * 2
+    and marker.parent == 0
+    and marker.resume == 0
+    and marker.sweep_start == 0
+    and marker.sweep_end == 0
+    and marker.limits() == first_limits(before.size)
 }
 
 proof fn starts_well(model: Model, before: [u8], marker: Marker, after: [u8]) {
   require holds(model, before), is_start(before, marker, after)
-  claim marker.holds(model, after, model.graph.top() / 2)
+  claim marker.holds(model, after)
 
   spec graph = model.graph
   prove fits(graph, before) and has_header(graph, 0, before, graph.address(0), false)
   spec trail = first_trail(graph)
-  roots_are_live(graph)
-  prove trail.is_path(graph)
-  prove trail.is_linked(graph)
-  prove trail.is_thorough(graph)
+  first_is_sound(graph)
+  record_has_edges(graph, 0)
   prove trail.has_headers(graph, after)
   prove trail.has_links(graph, after)
   prove has_contents(model, 0, after)
-  prove marker.is_on(trail, model, after)
+  trail_is_found(model, trail, marker, after)
+}
+
+// What a slot holds says whether its link is reversed, loose or tight.
+proof fn slot_tells(model: Model, trail: Trail, marker: Marker, bytes: [u8], i: Int, k: Int) {
+  spec graph = model.graph
+  spec value = half(bytes, slot_of(graph, i, k))
+  spec (j, slack) = (graph.link(i, k), trail.slack(graph, i, k))
+
+  require marker.is_on(trail, model, bytes), 0 <= k < graph.link_count(i)
+
+  claim (value % 2 == 1) == trail.follows(i, k)
+    and (value % 4 == 0) == (slack == 0 and not trail.follows(i, k))
+  claim trail.follows(i, k) or value == graph.address(j) + 2 * slack
+  claim graph.has(j) and has_header(graph, j, bytes, graph.address(j), trail.has_marked(j))
+  claim slack == 0
+    or (i > 0
+      and trail.has_marked(i)
+      and slack % 2 == 1
+      and 1 <= slack <= graph.link_count(j) + 1
+      and trail.has_marked(j)
+      and trail.depth(j) <= 0
+      and not trail.follows(i, k))
+
+  prove marker.is_on_trail(trail, model, bytes)
 }
 
 // The cursor is at the current record's tag or at one of its links, and the value says which.
@@ -276,23 +184,19 @@ proof fn cursor_is_in_record(model: Model, trail: Trail, marker: Marker, bytes: 
   spec graph = model.graph
   spec i = trail.current()
   spec k = trail.left(i) - 2
-  spec value = half(bytes, marker.cursor)
 
   require marker.is_on(trail, model, bytes)
 
+  claim marker.is_on_trail(trail, model, bytes)
   claim graph.has(i) and trail.depth(i) == trail.last() and -1 <= k < graph.link_count(i)
-  claim (value % 2 == 1) == (k == -1)
-  claim if k >= 0 {
-    value == graph.address(graph.link(i, k))
-      and has_header(graph, graph.link(i, k), bytes, value, trail.has_marked(graph.link(i, k)))
-  }
+  claim (half(bytes, marker.cursor) % 2 == 1) == (k == -1)
+  claim (marker.parent == 0) == (trail.last() <= 1) and (marker.resume == 0) == (trail.last() == 0)
+  claim graph.has(trail.at(0)) and trail.depth(trail.at(0)) == 0
+  claim 1 <= trail.left(trail.at(0)) <= graph.link_count(trail.at(0)) + 1 and trail.work() >= 1
 
-  claim (marker.parent == 0) == (trail.last() == 0)
-    and marker.parent % 2 == 0
-    and marker.parent + 2 <= bytes.size
-  claim trail.steps.sum() >= 1
-
-  prove trail.is_path(graph) and trail.has_headers(graph, bytes) and trail.has_links(graph, bytes)
+  current_has_work(graph, trail)
+  if k >= 0 { slot_tells(model, trail, marker, bytes, i, k) }
+  if trail.last() > 1 { prove trail.left(trail.at(trail.last() - 1)) >= 1 }
 }
 
 proof fn slot_is_reversed(model: Model, trail: Trail, marker: Marker, bytes: [u8], depth: Int) {
@@ -300,82 +204,88 @@ proof fn slot_is_reversed(model: Model, trail: Trail, marker: Marker, bytes: [u8
   spec i = trail.at(depth)
   spec k = trail.left(i) - 1
 
-  require marker.is_on(trail, model, bytes), 0 <= depth < trail.last()
+  require marker.is_on(trail, model, bytes), 0 < depth < trail.last()
 
   claim graph.has(i) and trail.depth(i) == depth and 0 <= k < graph.link_count(i)
-  claim graph.link(i, k) == trail.at(depth + 1)
+  claim graph.link(i, k) == trail.at(depth + 1) and trail.slack(graph, i, k) == 0
   claim half(bytes, trail.way_back(graph, depth + 1)) == trail.way_back(graph, depth) + 1
 
-  prove trail.is_path(graph) and trail.is_linked(graph) and trail.has_links(graph, bytes)
+  prove marker.is_on_trail(trail, model, bytes)
+  prove graph.has(i) and trail.depth(i) == depth and 0 <= k < graph.link_count(i)
+  prove trail.follows(i, k)
+  prove half(bytes, slot_of(graph, i, k)) == trail.way_back(graph, depth) + 1
+}
+
+spec fn Marker.has_same_path(self, next: Marker) -> Bool {
+  next.parent == @parent and next.resume == @resume
+}
+
+spec fn Marker.has_same_sweep(self, next: Marker) -> Bool {
+  next.sweep_start == @sweep_start and next.sweep_end == @sweep_end
+}
+
+// What `go_back` does.
+spec fn Marker.goes_back(self, before: [u8], next: Marker, after: [u8], link: Int) -> Bool {
+  after == with_half(before, @parent, link)
+    and next.cursor == @parent - 2
+    and next.parent == half(before, @parent) - 1
+    and next.resume == @resume
+}
+
+// What `sweep` does.
+spec fn Marker.sweeps(self, bytes: [u8], next: Marker) -> Bool {
+  tag = half(bytes, @sweep_start + 2)
+  @has_same_path(next)
+    and @sweep_start < @sweep_end
+    and next.sweep_start == @sweep_start + size_at(bytes, @sweep_start)
+    and next.sweep_end == @sweep_end
+    and next.cursor == if tag % 2 == 1 { @sweep_start + 2 + tag / 2 * 2 } else { @cursor }
+}
+
+spec fn size_at(bytes: [u8], record: Int) -> Int {
+  (4 + half(bytes, record + 2) / 2 * 2 + half(bytes, record) + 3) / 4 * 4
 }
 
 // What `step` does, unless marking is over.
 spec fn Marker.steps_to(self, before: [u8], next: Marker, after: [u8]) -> Bool {
   value = half(before, @cursor)
-  if value % 2 == 1 {
-    @parent != 0
-      and after == with_half(before, @parent, @cursor - 2)
-      and next.cursor == @parent - 2
-      and next.parent == half(before, @parent) - 1
-  } else if half(before, value + 2) % 2 == 1 {
-    after == before and next.cursor == @cursor - 2 and next.parent == @parent
-  } else {
-    after == with_half(with_mark(before, value), @cursor, @parent + 1)
-      and next.cursor == value + 2 + half(after, value + 2) / 2 * 2
-      and next.parent == @cursor
-  }
+  next.limits() == @limits_after_step(before)
+    and if @is_between_paths(before) {
+      after == before and @sweeps(before, next)
+    } else {
+      @has_same_sweep(next)
+        and if value % 2 == 1 and @parent != 0 {
+          @goes_back(before, next, after, @cursor - 2)
+        } else if value % 2 == 1 {
+          after == before and next.cursor == @resume and next.parent == 0 and next.resume == 0
+        } else if value % 4 == 2 {
+          after == with_half(
+            before,
+            @cursor,
+            value - if half(before, value) % 2 == 1 { 2 } else { 4 },
+          )
+            and next.cursor == @cursor
+            and @has_same_path(next)
+        } else if half(before, value + 2) % 2 == 1 {
+          after == before and next.cursor == @cursor - 2 and @has_same_path(next)
+        } else {
+          next.cursor == value + 2 + half(after, value + 2) / 2 * 2
+            and if @resume == 0 {
+              after == with_mark(before, value)
+                and next.parent == @parent
+                and next.resume == @cursor - 2
+            } else {
+              after == with_half(with_mark(before, value), @cursor, @parent + 1)
+                and next.parent == @cursor
+                and next.resume == @resume
+            }
+        }
+    }
 }
 
-proof fn passing_is_sound(graph: Graph, trail: Trail) {
-  spec i = trail.current()
-
-  require graph.is_valid(),
-    trail.is_sound(graph),
-    graph.has(i),
-    trail.depth(i) == trail.last(),
-    trail.left(i) >= 2
-  require trail.has_marked(graph.link(i, trail.left(i) - 2))
-
-  claim trail.passing().is_sound(graph)
-
-  spec next = trail.passing()
-  prove next.is_linked(graph)
-}
-
-proof fn entering_is_sound(graph: Graph, trail: Trail, target: Int) {
-  spec i = trail.current()
-
-  require graph.is_valid(),
-    trail.is_sound(graph),
-    graph.has(i),
-    trail.depth(i) == trail.last(),
-    2 <= trail.left(i) <= graph.link_count(i) + 1
-  require target == graph.link(i, trail.left(i) - 2),
-    graph.has(target),
-    not trail.has_marked(target)
-
-  claim trail.entering(target).is_sound(graph)
-
-  spec next = trail.entering(target)
-  prove next.is_path(graph)
-  prove next.is_thorough(graph)
-}
-
-proof fn leaving_is_sound(graph: Graph, trail: Trail) {
-  spec i = trail.current()
-
-  require graph.is_valid(),
-    trail.is_sound(graph),
-    graph.has(i),
-    trail.depth(i) == trail.last(),
-    trail.left(i) == 1,
-    trail.last() > 0
-
-  claim trail.leaving().is_sound(graph)
-
-  spec next = trail.leaving()
-  prove next.is_path(graph)
-  prove next.is_thorough(graph)
+// The marker is still on this model, and hasn't changed the free area.
+spec fn Marker.goes_on(self, model: Model, before: [u8], after: [u8]) -> Bool {
+  @holds(model, after) and differ_within(before, after, 0, model.graph.top())
 }
 
 proof fn passes_well(model: Model, trail: Trail, marker: Marker, bytes: [u8], next: Marker) {
@@ -383,15 +293,50 @@ proof fn passes_well(model: Model, trail: Trail, marker: Marker, bytes: [u8], ne
   spec value = half(bytes, marker.cursor)
 
   require marker.is_on(trail, model, bytes), marker.steps_to(bytes, next, bytes)
-  require value % 2 == 0, half(bytes, value + 2) % 2 == 1
+  require value % 4 == 0, half(bytes, value + 2) % 2 == 1
 
-  claim next.holds(model, bytes, trail.steps.sum() - 1)
+  claim next.goes_on(model, bytes, bytes)
 
   cursor_is_in_record(model, trail, marker, bytes)
-  passing_is_sound(graph, trail)
+  slot_tells(model, trail, marker, bytes, trail.current(), trail.left(trail.current()) - 2)
+  passing_is_sound(graph, trail, marker.sweep_start, marker.sweep_end)
   spec later = trail.passing()
   prove every d in 0..=trail.last() { later.way_back(graph, d) == trail.way_back(graph, d) }
-  prove next.is_on(later, model, bytes)
+  prove later.has_headers(graph, bytes)
+  prove later.has_links(graph, bytes)
+  trail_is_found(model, later, next, bytes)
+}
+
+proof fn tightens_well(
+  model: Model,
+  trail: Trail,
+  marker: Marker,
+  before: [u8],
+  next: Marker,
+  after: [u8],
+) {
+  spec graph = model.graph
+  spec value = half(before, marker.cursor)
+
+  require marker.is_on(trail, model, before), marker.steps_to(before, next, after), value % 4 == 2
+
+  claim next.goes_on(model, before, after) and next.steps_left() < marker.steps_left()
+
+  cursor_is_in_record(model, trail, marker, before)
+  spec i = trail.current()
+  spec k = trail.left(i) - 2
+  spec (j, slack) = (graph.link(i, k), trail.slack(graph, i, k))
+  slot_tells(model, trail, marker, before, i, k)
+  if slack > 1 { slot_tells(model, trail, marker, before, j, slack - 2) }
+  spec tighter = max(slack - 2, 0)
+  prove after == with_half(before, marker.cursor, graph.address(j) + 2 * tighter)
+  tightening_is_sound(graph, trail, marker.sweep_start, marker.sweep_end, i, k, tighter)
+  spec later = trail.loosening(marker.cursor, tighter)
+  write_is_apart(model, 0, before, i, marker.cursor, graph.address(j) + 2 * tighter)
+  prove every d in 0..=trail.last() { later.way_back(graph, d) == trail.way_back(graph, d) }
+  prove later.has_headers(graph, after)
+  prove later.has_links(graph, after)
+  trail_is_found(model, later, next, after)
 }
 
 proof fn enters_well(
@@ -406,27 +351,42 @@ proof fn enters_well(
   spec value = half(before, marker.cursor)
 
   require marker.is_on(trail, model, before), marker.steps_to(before, next, after)
-  require value % 2 == 0, half(before, value + 2) % 2 == 0
+  require value % 4 == 0, half(before, value + 2) % 2 == 0
 
-  claim next.holds(model, after, trail.steps.sum() - 1)
-  claim differ_within(before, after, 0, graph.top())
+  claim next.goes_on(model, before, after)
 
   cursor_is_in_record(model, trail, marker, before)
-  prove trail.is_sound(graph) and fits(graph, before) and has_contents(model, 0, before)
-  prove trail.has_headers(graph, before)
-    and trail.has_links(graph, before)
-    and marker.is_at(graph, trail)
   spec i = trail.current()
   spec target = graph.link(i, trail.left(i) - 2)
-  entering_is_sound(graph, trail, target)
+  slot_tells(model, trail, marker, before, i, trail.left(i) - 2)
+  entering_is_sound(graph, trail, marker.sweep_start, marker.sweep_end, target)
+  prove trail.depth(target) < 0 and trail.left(target) == graph.link_count(target) + 1
   spec later = trail.entering(target)
   spec marked = with_mark(before, value)
+  write_is_apart(model, 0, before, target, value + 2, half(before, value + 2) + 1)
   write_is_apart(model, 0, marked, i, marker.cursor, marker.parent + 1)
   prove every d in 0..=trail.last() { later.way_back(graph, d) == trail.way_back(graph, d) }
   prove later.has_headers(graph, after)
+  prove trail.has_links(graph, marked)
+  spec k = trail.left(i) - 2
+  prove differ_within(marked, after, marker.cursor, marker.cursor + 2)
+  stored.other_links_are_kept(graph, 0, marked, after, i, k)
+  prove half(after, marker.cursor) == later.value(graph, i, k)
+  prove every j in 0..graph.count() {
+    every m in 0..graph.link_count(j) {
+      half(after, slot_of(graph, j, m)) == later.value(graph, j, m)
+    }
+  } by {
+    if j != i or m != k {
+      prove later.follows(j, m) == trail.follows(j, m)
+      prove later.value(graph, j, m) == trail.value(graph, j, m)
+      prove half(after, slot_of(graph, j, m)) == half(marked, slot_of(graph, j, m))
+    }
+  }
+
   prove later.has_links(graph, after)
   prove next.is_at(graph, later)
-  prove next.is_on(later, model, after)
+  trail_is_found(model, later, next, after)
 }
 
 proof fn leaves_well(
@@ -440,53 +400,68 @@ proof fn leaves_well(
   spec graph = model.graph
 
   require marker.is_on(trail, model, before), marker.steps_to(before, next, after)
-  require half(before, marker.cursor) % 2 == 1
+  require half(before, marker.cursor) % 2 == 1, not marker.is_between_paths(before)
 
-  claim next.holds(model, after, trail.steps.sum() - 1)
-  claim differ_within(before, after, 0, graph.top())
+  claim next.goes_on(model, before, after)
 
   cursor_is_in_record(model, trail, marker, before)
-  prove trail.is_sound(graph) and fits(graph, before) and has_contents(model, 0, before)
-  prove trail.has_headers(graph, before)
-    and trail.has_links(graph, before)
-    and marker.is_at(graph, trail)
-  slot_is_reversed(model, trail, marker, before, trail.last() - 1)
-  leaving_is_sound(graph, trail)
-  spec later = trail.leaving()
-  write_is_apart(model, 0, before, later.current(), marker.parent, marker.cursor - 2)
+  leaving_is_sound(graph, trail, marker.sweep_start, marker.sweep_end)
+  spec later = trail.leaving(trail.slacks)
+  if trail.last() > 1 {
+    slot_is_reversed(model, trail, marker, before, trail.last() - 1)
+    write_is_apart(model, 0, before, later.current(), marker.parent, marker.cursor - 2)
+  }
+
   prove every d in 0..=later.last() { later.way_back(graph, d) == trail.way_back(graph, d) }
   prove later.has_headers(graph, after)
   prove later.has_links(graph, after)
   prove next.is_at(graph, later)
-  prove next.is_on(later, model, after)
+  trail_is_found(model, later, next, after)
 }
 
-proof fn steps_well(
-  model: Model,
-  steps: Int,
-  marker: Marker,
-  before: [u8],
-  next: Marker,
-  after: [u8],
-) {
-  require marker.steps_to(before, next, after)
-  claim if marker.holds(model, before, steps) {
-    next.holds(model, after, steps - 1) and differ_within(before, after, 0, model.graph.top())
+proof fn sweeps_well(model: Model, trail: Trail, marker: Marker, bytes: [u8], next: Marker) {
+  spec graph = model.graph
+
+  require marker.is_on(trail, model, bytes),
+    marker.steps_to(bytes, next, bytes),
+    marker.is_between_paths(bytes)
+
+  claim next.goes_on(model, bytes, bytes)
+
+  cursor_is_in_record(model, trail, marker, bytes)
+  record_is_at_edge(graph, marker.sweep_start, marker.sweep_end)
+  spec x = graph.number_at(marker.sweep_start)
+  record_has_edges(graph, x)
+  prove has_header(graph, x, bytes, marker.sweep_start, trail.has_marked(x))
+  prove next.sweep_start == graph.address(x) + graph.size(x)
+  sweeping_is_sound(graph, trail, marker.sweep_end, x)
+  if trail.has_marked(x) {
+    spec later = trail.opening(x, graph.link_count(x) + 1)
+    prove later.has_headers(graph, bytes)
+    prove later.has_links(graph, bytes)
+    trail_is_found(model, later, next, bytes)
+  } else {
+    trail_is_found(model, trail, next, bytes)
   }
+}
+
+proof fn steps_well(model: Model, marker: Marker, before: [u8], next: Marker, after: [u8]) {
+  require marker.steps_to(before, next, after), marker.holds(model, before)
+  claim next.goes_on(model, before, after)
 
   spec value = half(before, marker.cursor)
   prove every trail: Trail {
-    if marker.is_on(trail, model, before) {
-      next.holds(model, after, trail.steps.sum() - 1)
-        and differ_within(before, after, 0, model.graph.top())
-    }
+    if marker.is_on(trail, model, before) { next.goes_on(model, before, after) }
   } by {
-    if value % 2 == 1 { leaves_well(model, trail, marker, before, next, after) }
-    if value % 2 == 0 and half(before, value + 2) % 2 == 1 {
+    if marker.is_between_paths(before) {
+      sweeps_well(model, trail, marker, before, next)
+    } else if value % 2 == 1 {
+      leaves_well(model, trail, marker, before, next, after)
+    } else if value % 4 == 2 {
+      tightens_well(model, trail, marker, before, next, after)
+    } else if half(before, value + 2) % 2 == 1 {
       passes_well(model, trail, marker, before, next)
-    }
-
-    if value % 2 == 0 and half(before, value + 2) % 2 == 0 {
+    } else {
       enters_well(model, trail, marker, before, next, after)
     }
   }
@@ -496,14 +471,33 @@ proof fn steps_well(
 proof fn ends_well(model: Model, trail: Trail, marker: Marker, bytes: [u8]) {
   spec graph = model.graph
 
-  require marker.is_on(trail, model, bytes), half(bytes, marker.cursor) % 2 == 1, marker.parent == 0
+  require marker.is_on(trail, model, bytes), marker.is_over(bytes)
 
   claim is_done(model, bytes)
 
   cursor_is_in_record(model, trail, marker, bytes)
-  spec group = Group { members: range_list(0, graph.count()).map(i => trail.has_marked(i)) }
+  spec group = Group { members: trail.marks }
+  prove every i in 0..graph.count() { group.has(i) == trail.has_marked(i) }
+  prove every i in 0..graph.count() {
+    every k in 0..graph.link_count(i) {
+      if trail.has_marked(i) {
+        trail.has_marked(graph.link(i, k)) and trail.slack(graph, i, k) == 0
+      }
+    }
+  }
 
   prove graph.is_closed(group)
+  prove every i in 0..graph.count() {
+    if graph.has(i) { trail.has_marked(i) == graph.is_live(i) }
+  }
+
+  prove every i in 0..graph.count() {
+    every k in 0..graph.link_count(i) {
+      half(bytes, slot_of(graph, i, k)) == graph.address(graph.link(i, k))
+    }
+  } by {
+    slot_tells(model, trail, marker, bytes, i, k)
+  }
 }
 
 // Every place that `step` uses is inside the heap.
@@ -511,42 +505,62 @@ pub spec fn Marker.can_step(self, bytes: [u8]) -> Bool {
   value = half(bytes, @cursor)
   2 <= @cursor <= bytes.size - 2
     and @parent <= bytes.size - 2
-    and if value % 2 == 1 {
+    and if @is_between_paths(bytes) {
+      @sweep_start >= @sweep_end or @sweep_start + size_at(bytes, @sweep_start) <= bytes.size
+    } else if value % 2 == 1 {
       @parent == 0 or (@parent >= 2 and half(bytes, @parent) >= 1)
+    } else if value % 4 == 2 {
+      value + 2 <= bytes.size and (value >= 4 or half(bytes, value) % 2 == 1)
     } else {
       value + 4 + half(bytes, value + 2) / 2 * 2 <= bytes.size
         and @cursor != value + 2
-        and value % 2 == 0
         and @cursor % 2 == 0
     }
 }
 
-pub proof fn marker_can_step(model: Model, steps: Int, marker: Marker, bytes: [u8]) {
-  require marker.holds(model, bytes, steps)
-  claim marker.can_step(bytes) and steps > 0
-  claim if half(bytes, marker.cursor) % 2 == 1 and marker.parent == 0 { is_done(model, bytes) }
+pub proof fn marker_can_step(model: Model, marker: Marker, bytes: [u8]) {
+  require marker.holds(model, bytes)
+  claim marker.can_step(bytes) and if marker.is_over(bytes) { is_done(model, bytes) }
 
   prove every trail: Trail {
     if marker.is_on(trail, model, bytes) {
-      marker.can_step(bytes)
-        and trail.steps.sum() > 0
-        and (if half(bytes, marker.cursor) % 2 == 1 and marker.parent == 0 {
-          is_done(model, bytes)
-        })
+      marker.can_step(bytes) and if marker.is_over(bytes) { is_done(model, bytes) }
     }
   } by {
     cursor_is_in_record(model, trail, marker, bytes)
-    if trail.last() > 0 {
+    spec k = trail.left(trail.current()) - 2
+    if k >= 0 { slot_tells(model, trail, marker, bytes, trail.current(), k) }
+    if trail.last() > 1 {
       slot_is_reversed(model, trail, marker, bytes, trail.last() - 1)
     }
 
-    if half(bytes, marker.cursor) % 2 == 1 and marker.parent == 0 {
-      ends_well(model, trail, marker, bytes)
+    if marker.sweep_start < marker.sweep_end {
+      record_is_at_edge(model.graph, marker.sweep_start, marker.sweep_end)
+      prove marker.sweep_start + size_at(bytes, marker.sweep_start) <= bytes.size
     }
+
+    if marker.is_over(bytes) { ends_well(model, trail, marker, bytes) }
   }
 }
 
-// Where `true_link`'s first loop leaves `place`, or -1 if it would find the heap damaged.
+pub proof fn marker_has_steps(model: Model, marker: Marker, bytes: [u8]) {
+  spec is_limited = 0 < marker.steps_left() <= 3 * bytes.size / 2
+    and 0 <= marker.sweep_steps() <= bytes.size / 2
+    and 0 <= marker.setbacks_left() <= bytes.size / 4
+
+  require marker.holds(model, bytes)
+
+  about marker.holds(model, bytes)
+  claim is_limited and fits(model.graph, bytes)
+
+  prove every trail: Trail {
+    if marker.is_on(trail, model, bytes) { is_limited and fits(model.graph, bytes) }
+  } by {
+    cursor_is_in_record(model, trail, marker, bytes)
+  }
+}
+
+// Where `true_link`'s loop leaves `place`, or -1 if it would find the heap damaged.
 spec fn climb(bytes: [u8], slot: Int, from: Int, parent: Int, slots_left: Int) -> Int {
   decreases max(slots_left, 0)
 
@@ -555,7 +569,7 @@ spec fn climb(bytes: [u8], slot: Int, from: Int, parent: Int, slots_left: Int) -
   climb(bytes, slot, parent - 2, half(bytes, parent) - 1, slots_left - 1)
 }
 
-// What `true_link`'s second loop finds, or -1 if it would find the heap damaged.
+// What `find_record` returns, or -1 if it would find the heap damaged.
 spec fn record_around(bytes: [u8], at: Int) -> Int {
   decreases max(at, 0)
 
@@ -568,32 +582,26 @@ pub spec fn Marker.found_link(self, bytes: [u8], slot: Int) -> Int {
   opaque
   value = half(bytes, slot)
   if not (0 <= slot <= bytes.size - 2) { return -1 }
-  if value % 2 == 0 { return value }
+  if value % 4 == 0 { return value }
+  if value % 4 == 2 { return record_around(bytes, value) }
   record_around(bytes, climb(bytes, slot, @cursor, @parent, bytes.size / 2))
 }
 
-// Below the place that a record's visit has reached, the first odd value is its tag.
+// Below a marked record's reversed slot, if it has one, the first odd value is its tag.
 proof fn finds_tag(model: Model, trail: Trail, marker: Marker, bytes: [u8], i: Int, left: Int) {
   spec graph = model.graph
 
-  require marker.is_on(trail, model, bytes),
-    graph.has(i),
-    trail.depth(i) >= 0,
-    1 <= left <= trail.left(i)
+  require marker.is_on(trail, model, bytes), graph.has(i), trail.has_marked(i)
+  require 1 <= left <= graph.link_count(i) + 1, trail.depth(i) <= 0 or left <= trail.left(i)
   decreases left
 
   claim record_around(bytes, graph.address(i) + 2 * left) == graph.address(i)
 
-  prove fits(graph, bytes)
-    and trail.is_path(graph)
-    and trail.has_headers(graph, bytes)
-    and trail.has_links(graph, bytes)
-  if left > 1 { finds_tag(model, trail, marker, bytes, i, left - 1) }
-}
-
-// The place that the visit has reached in the record at this depth.
-spec fn Trail.reached(self, graph: Graph, depth: Int) -> Int {
-  graph.address(@at(depth)) + 2 * @left(@at(depth))
+  prove fits(graph, bytes) and trail.has_headers(graph, bytes)
+  if left > 1 {
+    slot_tells(model, trail, marker, bytes, i, left - 2)
+    finds_tag(model, trail, marker, bytes, i, left - 1)
+  }
 }
 
 proof fn climbs_path(
@@ -608,7 +616,7 @@ proof fn climbs_path(
   spec graph = model.graph
 
   require marker.is_on(trail, model, bytes),
-    0 < goal <= depth <= trail.last(),
+    1 < goal <= depth <= trail.last(),
     slots_left >= depth - goal
   decreases depth
 
@@ -627,45 +635,39 @@ proof fn climbs_path(
   }
 }
 
+// A root can be read at once, and any other link by a walk.
+pub spec fn Marker.can_read(self, graph: Graph, bytes: [u8], i: Int, k: Int) -> Bool {
+  slot = slot_of(graph, i, k)
+  @found_link(bytes, slot) == graph.address(graph.link(i, k))
+    and (if i == 0 { half(bytes, slot) % 4 == 0 })
+}
+
 proof fn finds_link(model: Model, trail: Trail, marker: Marker, bytes: [u8], i: Int, k: Int) {
   spec graph = model.graph
-  spec slot = graph.address(i) + 4 + 2 * k
+  spec target = graph.link(i, k)
 
   require marker.is_on(trail, model, bytes), 0 <= k < graph.link_count(i)
 
-  claim marker.found_link(bytes, slot) == graph.address(graph.link(i, k))
-  claim if i == 0 { half(bytes, slot) == 1 or half(bytes, slot) % 2 == 0 }
+  claim marker.can_read(graph, bytes, i, k)
 
-  prove fits(graph, bytes)
-    and trail.is_sound(graph)
-    and trail.has_links(graph, bytes)
-    and marker.is_at(graph, trail)
-  prove trail.depth(0) == 0
+  cursor_is_in_record(model, trail, marker, bytes)
+  slot_tells(model, trail, marker, bytes, i, k)
   if trail.follows(i, k) {
     spec depth = trail.depth(i)
     prove trail.at(depth) == i
     slot_is_reversed(model, trail, marker, bytes, depth)
-    if depth > 0 {
-      slot_is_reversed(model, trail, marker, bytes, depth - 1)
-      cursor_is_in_record(model, trail, marker, bytes)
-      climbs_path(model, trail, marker, bytes, depth + 1, trail.last(), bytes.size / 2)
-      spec target = trail.at(depth + 1)
-      finds_tag(model, trail, marker, bytes, target, trail.left(target))
-    }
+    climbs_path(model, trail, marker, bytes, depth + 1, trail.last(), bytes.size / 2)
+    prove trail.depth(target) == depth + 1
+    finds_tag(model, trail, marker, bytes, target, trail.left(target))
+  } else if trail.slack(graph, i, k) != 0 {
+    finds_tag(model, trail, marker, bytes, target, trail.slack(graph, i, k))
   }
 }
 
-// A root can be read at once, and any other link by a walk.
-pub spec fn Marker.can_read(self, graph: Graph, bytes: [u8], i: Int, k: Int) -> Bool {
-  slot = graph.address(i) + 4 + 2 * k
-  @found_link(bytes, slot) == graph.address(graph.link(i, k))
-    and (if i == 0 { half(bytes, slot) == 1 or half(bytes, slot) % 2 == 0 })
-}
-
-pub proof fn marker_can_read(model: Model, steps: Int, marker: Marker, bytes: [u8]) {
+pub proof fn marker_can_read(model: Model, marker: Marker, bytes: [u8]) {
   spec graph = model.graph
 
-  require marker.holds(model, bytes, steps)
+  require marker.holds(model, bytes)
 
   claim is_readable(model, 0, bytes)
   claim every i in 0..graph.count() {
@@ -676,36 +678,5 @@ pub proof fn marker_can_read(model: Model, steps: Int, marker: Marker, bytes: [u
     } by {
       finds_link(model, trail, marker, bytes, i, k)
     }
-  }
-}
-
-pub proof fn marker_has_steps(model: Model, steps: Int, marker: Marker, bytes: [u8]) {
-  require marker.holds(model, bytes, steps)
-
-  about marker.holds(model, bytes, steps)
-  claim steps > 0
-
-  marker_can_step(model, steps, marker, bytes)
-}
-
-pub proof fn marker_allows_rewrite(
-  model: Model,
-  steps: Int,
-  marker: Marker,
-  i: Int,
-  before: [u8],
-  after: [u8],
-  contents: [u8],
-) {
-  spec graph = model.graph
-  spec edited = model.with_contents(i, contents)
-
-  require marker.holds(model, before, steps),
-    stored.is_rewritten(graph, 0, i, before, after, contents)
-
-  claim marker.holds(edited, after, steps)
-
-  prove every trail: Trail {
-    if marker.is_on(trail, model, before) { marker.is_on(trail, edited, after) }
   }
 }

@@ -2,16 +2,19 @@
 
 part of collector
 
-import ../../model { Graph }
+import ../../model {
+  Graph, Write, naming_keeps_more, no_links, with_link_changes_one_link, with_record_adds_one,
+}
 import ../../stored { half, is_readable, place }
 
 // The records whose old addresses are below this have been moved or dropped.
-pub spec fn Collector.passed(self, top: Int) -> Int {
-  match self {
-    :idle | :marking(_) => 0
-    :sliding(slider) => slider.passed()
-    :sorting(_) | :correcting(_) => top
-  }
+pub spec fn Collector.passed(self) -> Int {
+  if @slider() is some(slider) { slider.passed() } else { 0 }
+}
+
+// The slots below this have new addresses.
+spec fn Collector.corrected(self) -> Int {
+  if self is :correcting(corrector) { corrector.corrected() } else { 0 }
 }
 
 // A dead record can be read until marking is over.
@@ -19,16 +22,29 @@ pub spec fn Collector.can_read(self, graph: Graph, i: Int) -> Bool {
   graph.is_live(i) or (graph.has(i) and self is :idle | :marking(_))
 }
 
-pub spec fn Collector.place(self, graph: Graph, i: Int) -> Int {
-  place(graph, @passed(graph.top()), i)
-}
+pub spec fn Collector.place(self, graph: Graph, i: Int) -> Int { place(graph, @passed(), i) }
 
 pub proof fn heap_is_readable(collector: Collector, model: Model, top: Int, bytes: [u8]) {
   require collector.holds(model, top, bytes)
-  claim is_readable(model, collector.passed(top), bytes)
+  claim is_readable(model, collector.passed(), bytes)
 
-  if collector is :marking(marker) {
-    marking.marker_can_read(model, 2 * bytes.size - steps_to_slide(top), marker, bytes)
+  if collector is :marking(marker) { marking.marker_can_read(model, marker, bytes) }
+  if collector.slider() is some(slider) {
+    sliding.slid_heap_is_readable(model, slider, collector.corrected(), bytes)
+  }
+}
+
+proof fn records_are_found(collector: Collector, bytes: [u8], address: Int) {
+  claim every model: Model {
+    if collector.holds(model, model.graph.top(), bytes)
+        and model.graph.number_at(address) >= 0
+        and collector.slider() is some(slider) {
+      slider.can_locate(model.graph, bytes, address)
+    }
+  } by {
+    if collector.slider() is some(found) {
+      sliding.record_is_found(model, found, collector.corrected(), bytes, address)
+    }
   }
 }
 
@@ -48,7 +64,7 @@ pub spec fn Collector.found_link(self, bytes: [u8], slot: Int) -> Int {
 
 // Reading this slot needs no walk along the marker's path.
 pub spec fn Collector.is_at_hand(self, bytes: [u8], slot: Int) -> Bool {
-  self is not :marking(_) or half(bytes, slot) == 1 or half(bytes, slot) % 2 == 0
+  self is not :marking(_) or half(bytes, slot) % 4 == 0
 }
 
 pub proof fn link_is_found(
@@ -71,66 +87,12 @@ pub proof fn link_is_found(
 
   heap_is_readable(collector, model, top, bytes)
   if collector is :idle { prove stored.is_at_rest(graph, bytes) }
-  if collector is :marking(marker) {
-    marking.marker_can_read(model, 2 * bytes.size - steps_to_slide(top), marker, bytes)
-  }
-
-  if collector is :sliding(slider) {
-    sliding.slid_heap_is_readable(model, slider.passed(), slider.table, bytes)
-  }
-
-  if collector is :sorting(sorter) {
-    sliding.slid_heap_is_readable(model, top, sorter.slider.table, bytes)
-  }
-
-  if collector is :correcting(corrector) { correcting.corrector_can_read(model, corrector, bytes) }
-}
-
-// A record's contents can be changed in any phase.
-pub proof fn contents_can_change(
-  collector: Collector,
-  model: Model,
-  top: Int,
-  steps: Int,
-  i: Int,
-  before: [u8],
-  after: [u8],
-  contents: [u8],
-) {
-  require collector.ends_within(model, top, before, steps)
-  require stored.is_rewritten(model.graph, collector.passed(top), i, before, after, contents)
-  claim collector.ends_within(model.with_contents(i, contents), top, after, steps)
-
-  if collector is :idle { stored.holds_rewritten(model, i, before, after, contents) }
-  if collector is :marking(marker) {
-    marking.marker_allows_rewrite(
-      model,
-      steps - steps_to_slide(top),
-      marker,
-      i,
-      before,
-      after,
-      contents,
-    )
-  }
-
-  if collector is :sliding(slider) {
-    sliding.slid_heap_allows_rewrite(
-      model,
-      slider.passed(),
-      slider.table,
-      i,
-      before,
-      after,
-      contents,
-    )
-  }
-
-  if collector is :sorting(sorter) {
-    sliding.slid_heap_allows_rewrite(model, top, sorter.slider.table, i, before, after, contents)
+  if collector is :marking(marker) { marking.marker_can_read(model, marker, bytes) }
+  if collector.slider() is some(slider) {
+    sliding.link_is_in_place(model, slider, collector.corrected(), bytes, i, k)
   }
 
   if collector is :correcting(corrector) {
-    correcting.corrector_allows_rewrite(model, corrector, i, before, after, contents)
+    correcting.corrector_can_read(model, corrector, bytes, i, k)
   }
 }

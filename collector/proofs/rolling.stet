@@ -38,9 +38,51 @@ proof fn rolls_entries(
   }
 
   claim is_permutation(entries_at(after, new_start, count), entries_at(before, start, count))
+  claim is_turned(
+    entries_at(before, start, count),
+    entries_at(after, new_start, count),
+    wrapped(moved, count),
+  )
 
   spec was = entries_at(before, start, count)
   prove entries_at(after, new_start, count) == was[moved..] + was[..moved]
+}
+
+// This index, counted round a table with this many entries.
+spec fn wrapped(index: Int, count: Int) -> Int {
+  if index < count { index } else { index - count }
+}
+
+// `later` has the same entries in the same order round the table, but starts at this one.
+pub spec fn is_turned(entries: [Entry], later: [Entry], turns: Int) -> Bool {
+  opaque
+  later.size == entries.size
+    and 0 <= turns < max(entries.size, 1)
+    and every index in 0..entries.size {
+      later[index] == entries[wrapped(index + turns, entries.size)]
+    }
+}
+
+proof fn turns_once_more(first: [Entry], entries: [Entry], later: [Entry], words: Int) {
+  spec count = max(first.size, 1)
+
+  require words >= 0,
+    is_turned(first, entries, words % count),
+    is_turned(entries, later, wrapped(1, count))
+
+  claim is_turned(first, later, (words + 1) % count)
+
+  prove (words + 1) % count == wrapped(words % count + 1, count)
+}
+
+// Where an entry is after the table has been turned.
+pub spec fn turned_index(index: Int, turns: Int, count: Int) -> Int {
+  if index >= turns { index - turns } else { index + count - turns }
+}
+
+pub proof fn turned_table_rises(entries: [Entry], later: [Entry], lowest: Int, turns: Int) {
+  require is_rising(entries, lowest), is_turned(entries, later, turns)
+  claim is_rising(later, turned_index(lowest, turns, entries.size))
 }
 
 pub proof fn order_is_ignored(

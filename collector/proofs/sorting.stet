@@ -110,13 +110,11 @@ pub spec fn Sorter.steps_left(self) -> Int { @unsifted + @unsorted + 1 }
 
 // Sorting is under way on this model.
 pub spec fn Sorter.holds(self, model: Model, bytes: [u8]) -> Bool {
-  is_slid(model, model.graph.top(), @slider.table, bytes)
-    and @can_step(bytes)
-    and @is_partly_sorted(bytes)
+  @slider.is_done(model, 0, bytes) and @can_step(bytes) and @is_partly_sorted(bytes)
 }
 
-pub spec fn is_done(model: Model, table: BreakTable, bytes: [u8]) -> Bool {
-  is_slid(model, model.graph.top(), table, bytes) and break_table.is_rising(table.entries(bytes), 0)
+pub spec fn is_done(model: Model, slider: Slider, bytes: [u8]) -> Bool {
+  slider.is_done(model, 0, bytes) and break_table.is_rising(slider.table.entries(bytes), 0)
 }
 
 proof fn sorts_well(model: Model, sorter: Sorter, before: [u8], next: Sorter, after: [u8]) {
@@ -130,14 +128,14 @@ proof fn sorts_well(model: Model, sorter: Sorter, before: [u8], next: Sorter, af
     is_permutation(table.entries(after), table.entries(before))
 
   claim next.holds(model, after)
-  claim if next.unsorted <= 1 { is_done(model, table, after) }
+  claim if next.unsorted <= 1 { is_done(model, sorter.slider, after) }
 
-  sliding.table_is_reordered(model, table, before, after)
+  sliding.table_is_reordered(model, sorter.slider, before, after)
   if next.unsorted <= 1 {
     break_table.sorted_table_rises(
       table.entries(after),
       model.graph,
-      model.graph.top(),
+      sorter.slider.next_record,
       table.start,
     )
   }
@@ -148,6 +146,6 @@ pub spec fn Sorter.is_new(self) -> Bool {
 }
 
 pub proof fn sorter_starts_well(model: Model, sorter: Sorter, bytes: [u8]) {
-  require is_slid(model, model.graph.top(), sorter.slider.table, bytes), sorter.is_new()
+  require sorter.slider.is_done(model, 0, bytes), sorter.is_new()
   claim sorter.holds(model, bytes) and sorter.steps_left() <= model.graph.top() / 2
 }
