@@ -167,6 +167,10 @@ pub fn RecordHeap.allocate<n>(edit self, size: Size, link_count: Size = 0) -> Re
 pub fn RecordHeap.add<n>(edit self, contents: [u8], links: [Ref?] = []) -> Ref fails HeapError {
   claim if fails { identical(self, old self) } else { not @is_stale(result) }
 
+  // It takes none of the collection's steps, and scans the table at most once for each link.
+  claim never uses Collector.advance
+  claim BreakTable.locate.calls.size <= links.size
+
   spec earlier = old self
   spec is_safe = any model: Model {
     earlier.holds(model) and every target in links { earlier.knows(model, target) }
@@ -226,6 +230,7 @@ fn RecordHeap.refuse_links<n>(self, links: [Ref?]) {
     @holds(model) and every target in links { @knows(model, target) }
   }
 
+  claim BreakTable.locate.calls.size <= links.size
   claim if is_safe { damaged never called }
   claim if any target in links { @is_stale(target) } {
     fails HeapError.stale
@@ -246,6 +251,7 @@ fn RecordHeap.refuse_links<n>(self, links: [Ref?]) {
   }
 
   for index, target in links {
+    invariant BreakTable.locate.calls.size <= index
     invariant if is_safe { damaged never called }
     invariant every model: Model {
       if @has_all(model, links) {
@@ -380,6 +386,8 @@ pub fn RecordHeap.link<n>(self, record: Ref, index: Int) -> Ref? fails HeapError
 // A collection that's under way keeps both records, and still keeps what the link led to before.
 pub fn RecordHeap.set_link<n>(edit self, record: Ref, index: Int, target: Ref?) fails HeapError {
   claim if fails { identical(self, old self) }
+  claim never uses Collector.advance
+  claim BreakTable.locate.calls.size <= 2 and Marker.set_link.calls.size <= 1
   claim if any model: Model {
     (old self).holds(model) and (old self).knows(model, record) and (old self).knows(model, target)
   } {
@@ -448,6 +456,8 @@ pub fn RecordHeap.root<n>(self, index: Int) -> Ref? fails HeapError {
 // A collection that's under way keeps the target, and still keeps what the root led to before.
 pub fn RecordHeap.set_root<n>(edit self, index: Int, target: Ref?) fails HeapError {
   claim if fails { identical(self, old self) }
+  claim never uses Collector.advance
+  claim BreakTable.locate.calls.size <= 1 and Marker.set_link.calls.size <= 1
   claim if (old self).accepts(target) { damaged never called }
   claim if (old self).is_stale(target) {
     fails :stale

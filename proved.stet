@@ -23,6 +23,7 @@ pub type Call =
   | collect
   | ask
   | read_alarm(Int, Int)
+  | raise_alarm(Int, List<u8>, Int)
 
 // The call is given this Ref, as a record or as a target.
 fn Call.names(self, ref: Ref) -> Bool {
@@ -33,7 +34,7 @@ fn Call.names(self, ref: Ref) -> Bool {
     :set_link(record, _, target) => record == ref or target == ref
     :set_root(_, target) => target == ref
     :new(_, _) | :clear | :allocate(_, _) | :root(_) | :ask | :read_alarm(_, _) => false
-    :start_collection | :step(_) | :collect => false
+    :start_collection | :step(_) | :collect | :raise_alarm(_, _, _) => false
   }
 }
 
@@ -74,6 +75,9 @@ fn use_heap<n>(edit heap: RecordHeap<n>, call: Call) {
     :collect => _ = heap.collect()
     :ask => _ = (heap.is_collecting(), heap.free_size())
     :read_alarm(root, steps) => if steps > 0 { _ = alarm_reads_the_same(heap, root, steps) }
+    :raise_alarm(root, text, steps) => if steps > 0 {
+      _ = new_alarm_is_kept(heap, root, text, steps)
+    }
   }
 }
 
@@ -127,6 +131,53 @@ fn alarm_reads_the_same<n>(heap: RecordHeap<n>, root: Int, steps: Int) -> Bool {
   _ = later.step(steps)
   found = later.root(root) else return false
   read_contents(later, found) == read_contents(heap, alarm)
+}
+
+// Nor may an alarm that's accepted at any pause be lost, later in that collection or after it.
+fn new_alarm_is_kept<n>(heap: RecordHeap<n>, root: Int, text: [u8], steps: Int) -> Bool {
+  require steps > 0
+  claim if heap.is_sound() { succeeds and result }
+
+  var later = copy heap
+  alarm = later.add(text) catch :full { return true }
+  spec added = later
+  later.set_root(root, alarm) catch :no_such_link { return true }
+  prove if heap.is_sound() { later.has_at_root(root, text) } by {
+    breaktable.new_record_is_rooted(heap, added, later, alarm, root, text)
+  }
+
+  proof breaktable.roots_survive(later, root)
+  _ = later.step(steps)
+  found = later.root(root) else return false
+  read_contents(later, found) == text
+}
+
+// Nor may a logger that writes after every step keep a collection from ending.
+pub fn ends_while_logging(edit heap: RecordHeap<4096>, root: Int) -> Bool {
+  claim if (old heap).is_sound() and not (old heap).is_collecting() { result }
+
+  spec is_fresh = heap.is_sound() and not heap.is_collecting()
+  limit = 2 * 4096 + 4096 * 4096 / 8
+  heap.start_collection()
+  for steps in 0..=limit {
+    invariant if is_fresh { heap.is_sound() and heap.most_steps_left() <= limit - steps }
+
+    if heap.step() is not :paused { return true }
+    log_reading(edit heap, root) catch _ {}
+  }
+
+  false
+}
+
+fn log_reading(edit heap: RecordHeap<4096>, root: Int) {
+  claim if (old heap).is_sound() {
+    heap.is_sound() and heap.most_steps_left() <= (old heap).most_steps_left()
+  }
+
+  earlier = heap.root(root)
+  newest = heap.allocate(1, link_count: 1)
+  heap.set_link(newest, 0, earlier)
+  heap.set_root(root, newest)
 }
 
 // Another harm: a Ref that came from a heap with another id reads or changes this one.

@@ -32,8 +32,7 @@ pub spec fn RecordHeap.naming<n>(self, model: Model, names: [Int]) -> Model {
 }
 
 // The heap held `model` when it was `earlier`, and now holds `changed`. Every Ref still names the
-// same record, and can be read if it could before. No record has been slid, and no collection has
-// started or finished.
+// same record, which hasn't moved or died, and no collection has started or finished.
 pub spec fn RecordHeap.has_become<n>(
   self,
   earlier: RecordHeap<n>,
@@ -49,7 +48,10 @@ pub spec fn RecordHeap.has_become<n>(
       if model.graph.has(i) {
         changed.graph.has(i)
           and changed.graph.address(i) == model.graph.address(i)
-          and (@can_read(changed, i) or not earlier.can_read(model, i))
+          and if earlier.can_read(model, i) {
+            @can_read(changed, i)
+              and @collector.place(changed.graph, i) == earlier.collector.place(model.graph, i)
+          }
       }
     }
 }

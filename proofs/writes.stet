@@ -511,3 +511,56 @@ proof fn record_is_added<n>(adding: Adding<n>, heap: RecordHeap<n>) {
     pace_is_kept(earlier, model, heap, adding.grown(model, links.size))
   }
 }
+
+// This root leads to a record with these contents.
+pub spec fn RecordHeap.has_at_root<n>(self, root: Int, contents: [u8]) -> Bool {
+  any model: Model {
+    @holds(model)
+      and 0 <= root < model.graph.link_count(0)
+      and model.graph.link(0, root) > 0
+      and model.contents_of(model.graph.link(0, root)) == contents
+  }
+}
+
+// What `add` with no links and then `set_root` claim, when both succeed.
+pub proof fn new_record_is_rooted<n>(
+  earlier: RecordHeap<n>,
+  added: RecordHeap<n>,
+  heap: RecordHeap<n>,
+  record: Ref,
+  root: Int,
+  contents: [u8],
+) {
+  require every model: Model {
+    grown = earlier.naming(model, [model.graph.count()]).with_record(contents, [])
+    if earlier.holds(model) {
+      added.holds(grown) and added.number(grown, record) == model.graph.count()
+    }
+  }
+
+  require every model: Model {
+    j = added.number(model, record)
+    if added.holds(model) and j >= 0 {
+      0 <= root < model.graph.link_count(0)
+        and heap.holds(added.naming(model, [j]).with_link(0, root, j))
+    }
+  }
+
+  claim if earlier.is_sound() { heap.has_at_root(root, contents) }
+
+  prove every model: Model {
+    if earlier.holds(model) { heap.has_at_root(root, contents) }
+  } by {
+    spec last = model.graph.count()
+    spec grown = earlier.naming(model, [last]).with_record(contents, [])
+    spec named = added.naming(grown, [last])
+    roots_are_whole(earlier, model)
+    collector.heap_is_readable(earlier.collector, model, earlier.top, earlier.memory.bytes)
+    roots_are_whole(added, grown)
+    models.naming_keeps_more(grown.graph, last)
+    if not added.is_collecting() { prove grown.graph.named.is_empty() }
+    models.with_link_changes_one_link(named.graph, 0, root, last)
+    prove heap.holds(named.with_link(0, root, last))
+    prove named.with_link(0, root, last).contents_of(last) == contents
+  }
+}
