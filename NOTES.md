@@ -16,7 +16,7 @@ There are none.
 10. A write that's accepted between steps is never lost. At every later pause, and after the collection, my records, links and roots read as I last set them, and no root or kept record leads to a dropped one.
 
 ## Other rules
-- One urgent read may scan the table once, or walk the marker's path once.
+- One urgent read may scan the table once, or walk the marker's path once and look through one record's links.
 - A step moves a whole record, so the longest pause grows with the largest record.
 - A record's size includes its header, links and padding.
 - A write is adding a record, or setting a link or a root. It works between any two steps, and so does changing a record's bytes in place.

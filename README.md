@@ -1,5 +1,5 @@
 # breaktable
-A compacting heap for a device with a few kilobytes, and none to spare for collecting them. A collection marks the records that your roots lead to and slides them down, rolling a table of old addresses and shifts through the holes that it's closing. It then sorts that table in place and corrects every link. You can run it a step at a time, read any record between the steps, and get one unbroken free area at the end.
+A compacting heap for a device with a few kilobytes, and none to spare for collecting them. A collection marks the records that your roots lead to and slides them down, rolling a table of old addresses and shifts through the holes that it's closing. It then sorts that table in place and corrects every link. You can run it a step at a time, go on reading, adding and linking records between the steps, and get one unbroken free area at the end.
 
 Add it to a program with `stet add PATH/TO/THIS/FOLDER local/breaktable`.
 
@@ -27,7 +27,7 @@ fn main() {
 }
 ```
 
-demo/main.stet is a larger example: two days of a vaccine refrigerator's logger, in 2 KB.
+demo/main.stet is a larger example: two days of a vaccine refrigerator's logger, in 2 KB. It starts collecting while there's still room, and takes its readings between the steps.
 
 ## Calls
 A record has some bytes, and some links to other records. A `Ref` names a record **until the next collection finishes**, or the heap is cleared. After that it fails with `:stale`, and you find a record that survived again from a root.
@@ -50,12 +50,43 @@ A record has some bytes, and some links to other records. A `Ref` names a record
 | `free_size()`, `address(ref)` | Say how much is free, and where a record is now. |
 | `breaktable.record_size(size, link_count)` | Gives what a record takes: 4 bytes, 2 for each link, and its contents, rounded up to a multiple of 4. |
 
-During a collection, every read works and contents can be changed. Adding a record or setting a link or a root fails with `:collecting`. Once marking is over, reading an unreachable record fails with `:dead`.
+## Writing during a collection
+A *write* adds a record, or sets a link or a root. Every read and write works between any two steps, and reads show a write at once. A new record takes its room from the free area, and the recovered room isn't free until the collection finishes. New records come after the older ones, and their Refs go stale with all the others.
+
+**A collection keeps exactly these:**
+- every record that's added during it, even if nothing leads to it
+- every record that a successful write names during it, as a target or as the record whose link is set
+- every record that the roots, or those named records, led to when it started
+
+So a record that you unlink lasts until the next collection. Reading a record, or changing its bytes in place, doesn't keep it. Once marking is over, a record that isn't being kept fails with `:dead`, whether you read it or name it in a write.
+
+A write fails with `:stale` if any of its Refs is, or else with `:dead` if any names a dead record, or else with `:full` or `:no_such_link`. It then changes nothing, and keeps nothing.
+
+### How many steps it takes
+**With no writes,** a collection takes one step for each record, two more for each live record and each of its links, and about one and a half for each hole. The roots count as a record. In a heap of n bytes that's at most 2n.
+
+**Writes add steps in two ways:**
+- A new record adds two, and one for each of its links.
+- During marking, a write that names or unlinks a record that the marker hasn't reached, or sets a link that it's following, is a *setback*. The marker then has to go over part of the heap again, at about one step for each record and link there. That's at most n/2 steps, and there can be at most n/4 setbacks, since each uses up one of the old records.
+
+**So at worst a collection takes 2n + n²/8 steps,** whatever you write. That's 2,105,344 in 4 KB, though only writes that keep reviving old records at both ends of the heap make it grow with n². After its last write, a collection always ends within 3n steps.
+
+### How much room to leave
+Leave room for all that you'll add before the collection finishes.
+1. Count the steps with no writes, for a full heap. Add a pass over its records and links for each setback that you expect. Putting a new record on the front of a rooted list can only be one the first time for each list, and with just one list it costs a few steps.
+2. Take the steps that you run between two new records, and subtract the steps that each one adds. Divide the first count by this, and round up. That's how many records will arrive.
+3. Multiply by their `record_size`, and start collecting before `free_size()` is less than that.
+
+For example, 510 readings in a list take 2,556 steps in 4 KB. A new one takes 8 bytes and adds 3 steps. At 50 steps between readings, 2,556 / 47 gives 55 readings, and one more may come before the first step, so leave 448 bytes.
+
+If you run no more steps between new records than each one adds, the collection may not finish until the heap is full. If `add` does fail with `:full`, `collect()` finishes the collection in one pause.
 
 ## Costs
-The roots, the marks, the marker's path and the table are all inside the heap. Beside its n bytes, a heap keeps nine 64-bit words. Nothing recurses, and on x86-64 a collection and its reads take under 512 bytes of stack, whatever the heap's size.
+The roots, the marks, the marker's path and the table are all inside the heap. Beside its n bytes, a heap keeps eleven 64-bit words, however many writes there are. Nothing recurses, and on x86-64 a collection and its reads and writes take under 512 bytes of stack, whatever the heap's size.
 
-A step follows one link, moves one record, sifts one entry of the table or corrects one link. `clear()` only rewrites the roots, so it doesn't erase the records' bytes. A read between steps may scan the table once. During marking, reading a link that's being followed walks back along the marker's path, unless it's a root.
+A step follows one link, passes one record, moves one record, sifts one entry of the table or corrects one link. `clear()` only rewrites the roots, so it doesn't erase the records' bytes. A read between steps may scan the table once. During marking, reading a link that's being followed walks back along the marker's path, unless it's a root.
+
+A write never moves a record or takes a step. It may scan the table once for each Ref that it's given, and search it by halves once for each link that it sets. Setting a link that's being followed walks back along the marker's path once, which takes about as long as reading that link, however many links the records on the way have.
 
 So reading a whole list in one pause can take time that grows with the square of its length. In a heap that's one long list, at the deepest point of marking, one link takes up to 2 µs in 4 KB and 30 µs in 64 KB, and the whole list 0.4 ms and 100 ms. Finish the collection before a long read.
 
@@ -71,13 +102,14 @@ These times are from bench/main.stet, on an x86-64 server. Stet has no target fo
 These are proved for heaps of 2,048, 4,096 and 65,536 bytes. To add a size, add a line to proved.stet. The claims are on the calls in breaktable.stet and in proved.stet, and they compare the heap with the plain list of records in model.stet.
 
 **For any sequence of calls, as long as no Ref comes from another heap with the same id:**
-- `add`, `allocate`, `set_link`, `set_root` and a write through `contents` change just what they're asked to. The first four fail with `:collecting` during a collection, or else with `:stale` if a Ref is, or else with `:full` or `:no_such_link` if there's no room or an index is out of range. Otherwise they succeed.
-- A collection keeps just the records that the roots lead to. They have the same contents, links and order as before, and lie end to end below one free area.
+- `add`, `allocate`, `set_link`, `set_root` and a write through `contents` change just what they're asked to. That holds between any two steps too. The first four fail with `:stale` if a Ref is, or else with `:dead` just if reading one of their records would, or else with `:full` or `:no_such_link` if there's no room or an index is out of range. Otherwise they succeed.
+- A collection keeps just the records that were added or named during it, and those that they or the roots led to when it started. They have the contents and links that were last set, keep their order, and lie end to end below one free area. No root or link leads to a dropped record.
 - The recovered bytes equal the dead records' sizes.
-- Between any two steps, a reachable record's contents and links, and the roots, read true. Reading any other record either does too, or fails with `:dead` or `:stale`.
+- Between any two steps, the roots, and the contents and links of a record that's being kept, read as they were last set. Reading any other record either does too, or fails with `:dead` or `:stale`.
 - The records below the first hole have the same address before, during and after a collection.
-- A collection of an n-byte heap ends within 2n steps. The table always fits, even in a full heap.
+- A collection of an n-byte heap ends within 2n steps if there are no writes, and within 2n + n²/8 whatever writes come. It ends within 3n of its last write. The table always fits, even in a full heap.
 - A step moves at most one record, or sifts one entry of the table, or changes one link.
+- No write moves a record or finishes the collection.
 - No step changes a byte of the free area, even the one that finishes a collection.
 - No call panics, unless it's given a size, an id or a count that isn't allowed, or the heap has been collected or cleared 2^63 times.
 - Reading a root never walks the marker's path.
@@ -89,14 +121,15 @@ These are proved for heaps of 2,048, 4,096 and 65,536 bytes. To add a size, add 
 - `clear()` leaves an empty heap, with the same id and number of roots, as much free as a new one, and no collection under way.
 - `start_collection()` changes no byte outside the roots' header, and `clear()` none outside the roots and their header.
 - `step(count)` takes at most `count` steps.
+- `add`, `set_link` and `set_root` take no step, and scan the table at most once for each Ref. Setting a link during marking makes at most ten loads, and two for each link of the path that it goes back along.
 
-The limits on a step or a read count its calls, including the loads, stores and block moves of layout.stet. Those and the limits on which bytes change say nothing about time. They would miss a loop that goes straight to the heap's bytes and only reads them, as the scan of the table does, or that changes only dead records' bytes. For starting, stepping and clearing, such loops are left to the tests below.
+The limits on a step, a read or a write count its calls, including the loads, stores and block moves of layout.stet. Those and the limits on which bytes change say nothing about time. They would miss a loop that goes straight to the heap's bytes and only reads them, as the scan of the table does, or that changes only dead records' bytes. For starting, stepping, writing and clearing, such loops are left to the tests below.
 
 ## What's only tested
-- **Other sizes of heap.** The tests use sizes from 4 bytes up. They compare the package with a plain collector after every step, on generated heaps and on thousands of small cases. Full heaps of 64 KB are compared every few thousand steps.
-- **The memory outside the heap.** Stet has no claim about the stack. test/stack.sh builds a collection and its reads for 2 KB and 64 KB, and fails if the compiler reports recursion or more than 512 bytes of stack. Another test checks the nine words, for 64 bytes, 4 KB and 64 KB.
-- **That starting, stepping and clearing do no work that grows with the free area,** or with the room that's being recovered. test/work.sh counts the instructions of each call, in three heaps with the same live records and very different amounts of room. It needs valgrind, and is skipped without it. Other tests check which bytes each call changes.
-- **That a step does exactly one thing,** so that a collection takes the number of steps that its records, links and holes call for.
+- **Other sizes of heap.** The tests use sizes from 4 bytes up. They compare the package with a plain collector after every step, on generated heaps with and without writes, and on thousands of small cases. Full heaps of 64 KB are compared every few thousand steps.
+- **The memory outside the heap.** Stet has no claim about the stack. test/stack.sh builds a collection and its reads and writes for 2 KB and 64 KB, and fails if the compiler reports recursion or more than 512 bytes of stack. Another test checks the eleven words, for 64 bytes, 4 KB and 64 KB.
+- **That starting, stepping, writing and clearing do no work that grows with the free area,** or with the room that's being recovered. test/work.sh counts the instructions of each call, in three heaps with the same live records and very different amounts of room. It needs valgrind, and is skipped without it. Other tests check which bytes each call changes.
+- **That a step does exactly one thing,** so that a collection takes the number of steps that its records, links and holes call for, and a new record adds two and one for each link. The advice on how much room to leave is tested on its example.
 
 ## What's checked at run time
 A Ref from another heap with the same id isn't detected, and may read the wrong bytes or corrupt this heap's live records, with no error. So each index and sum that it could put out of range is still tested, and the call panics if one is. That and the count of collections and clears are the two panics that `stet add` reports.

@@ -526,8 +526,8 @@ pub fn RecordHeap.start_collection<n>(edit self) {
 
 pub fn RecordHeap.is_collecting<n>(self) -> Bool { @collector is not :idle }
 
-// Takes up to `count` steps of the collection. A step follows one link, moves one record, sifts one
-// entry of the table or corrects one link.
+// Takes up to `count` steps of the collection. A step follows one link, passes or moves one record,
+// sifts one entry of the table or corrects one link.
 pub fn RecordHeap.step<n>(edit self, count: Int = 1) -> Progress {
   require count > 0
 

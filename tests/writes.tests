@@ -162,9 +162,21 @@ test "a new record takes its room from the free area, and is kept though nothing
   }
 }
 
-fn log_reading(edit heap: RecordHeap<4096>, edit count: Int) {
+fn log_reading<n>(edit heap: RecordHeap<n>, edit count: Int) {
   heap.set_root(0, heap.add([u8.wrap(count)], links: [heap.root(0)]))
   count += 1
+}
+
+// Root 0 leads to every reading, newest first.
+fn check_readings<n>(heap: RecordHeap<n>, count: Int) {
+  var next = heap.root(0)
+  for earlier in reverse 0..count {
+    reading = next else panic("a reading was lost")
+    expect heap.contents(reading) == [u8.wrap(earlier)]
+    next = heap.link(reading, 0)
+  }
+
+  expect next is none
 }
 
 test "a logger takes a reading after every tenth step, and loses none" {
@@ -185,14 +197,7 @@ test "a logger takes a reading after every tenth step, and loses none" {
 
   expect progress is :finished(summary) and summary.recovered == 1200
   expect count > 150 and heap.free_size() == 4088 - 8 * count
-  var next = heap.root(0)
-  for earlier in reverse 0..count {
-    reading = next else panic("a reading was lost")
-    expect heap.contents(reading) == [u8.wrap(earlier)]
-    next = heap.link(reading, 0)
-  }
-
-  expect next is none
+  check_readings(heap, count)
 }
 
 test "a collection ends though a ring is turned round after every step" {
@@ -234,4 +239,28 @@ test "the largest heap can be filled to its last byte at any pause" {
     expect heap.collect().recovered == 60_004
     expect heap.address(rooted(heap)) == 8 and heap.contents(rooted(heap)) == sevens
   }
+}
+
+test "the largest list loses no reading if its first link is set at the deepest point of marking" {
+  var heap = RecordHeap<65536>.new(root_count: 1), count = 0
+  _ = heap.add("")
+  while heap.free_size() >= 8 { log_reading(edit heap, edit count) }
+
+  heap.start_collection()
+  expect heap.step(count) == :paused
+  newest = rooted(heap)
+  heap.set_link(newest, 0, linked(heap, newest))
+  expect heap.collect().recovered == 4
+  check_readings(heap, count)
+}
+
+// This is README.md's example of judging the room to leave.
+test "448 bytes are enough for a reading after every fiftieth step, however many readings there are" {
+  var heap = RecordHeap<4096>.new(root_count: 1), count = 0
+  while heap.free_size() > 448 { log_reading(edit heap, edit count) }
+
+  heap.start_collection()
+  log_reading(edit heap, edit count)
+  while heap.step(50) is :paused { log_reading(edit heap, edit count) }
+  check_readings(heap, count)
 }
