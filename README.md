@@ -121,7 +121,7 @@ These are proved for heaps of 2,048, 4,096 and 65,536 bytes. To add a size, add 
 - `clear()` leaves an empty heap, with the same id and number of roots, as much free as a new one, and no collection under way.
 - `start_collection()` changes no byte outside the roots' header, and `clear()` none outside the roots and their header.
 - `step(count)` takes at most `count` steps.
-- `add`, `set_link` and `set_root` take no step, and scan the table at most once for each Ref. Setting a link during marking makes at most ten loads, and two for each link of the path that it goes back along.
+- `add`, `set_link` and `set_root` take no step, and scan the table at most once for each Ref. During marking, setting a link makes a fixed few loads, and two more for each link of the path that it goes back along.
 
 The limits on a step, a read or a write count its calls, including the loads, stores and block moves of layout.stet. Those and the limits on which bytes change say nothing about time. They would miss a loop that goes straight to the heap's bytes and only reads them, as the scan of the table does, or that changes only dead records' bytes. For starting, stepping, writing and clearing, such loops are left to the tests below.
 

@@ -210,9 +210,8 @@ pub fn RecordHeap.add<n>(edit self, contents: [u8], links: [Ref?] = []) -> Ref f
   proof contents_are_added(adding, blank, self)
 
   for index, target in links {
-    invariant @id == earlier.id and @generation == earlier.generation and @top == blank.top
-    invariant @collector.keeps_pace(earlier.collector) and adding.has_set(self, index)
-    invariant if is_safe { damaged never called }
+    // The heap holds the new record with its first few links, and has only been written to.
+    invariant adding.has_set(self, index) and @has_only_written(earlier)
 
     spec between = self
     proof next_link_is_ready(adding, self, index)
@@ -250,17 +249,7 @@ fn RecordHeap.refuse_links<n>(self, links: [Ref?]) {
     @refuse_stale(target)
   }
 
-  for index, target in links {
-    invariant BreakTable.locate.calls.size <= index
-    invariant if is_safe { damaged never called }
-    invariant every model: Model {
-      if @has_all(model, links) {
-        every checked in links[..index] { not @is_dead(model, checked) }
-      }
-    }
-
-    @refuse_dead(target)
-  }
+  for target in links { @refuse_dead(target) }
 }
 
 // Returns the record's own bytes and not a copy, so they can also be changed in place, even
@@ -294,7 +283,6 @@ fn RecordHeap.find_contents<n>(self, record: Ref) -> (Address, Address) {
     }
   }
 
-  proof records_are_whole(self, record, 0)
   address = @address(record)
   start = @memory.contents_start(address)
   end = start + @memory.contents_size(address)

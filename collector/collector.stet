@@ -295,7 +295,6 @@ pub fn Collector.keep<n>(edit self, edit memory: Memory<n>, old_address: Address
       @holds(@naming(model, [x]), model.graph.top(), memory.bytes)
     }
   } by {
-    steps_are_limited(old self, model, model.graph.top(), before)
     naming_keeps_more(model.graph, model.graph.number_at(old_address))
     if (old self).slider() is not none {
       late_name_is_free(old self, model, before, model.graph.number_at(old_address))

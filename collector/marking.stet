@@ -205,6 +205,8 @@ fn Marker.back_out_of<n>(edit self, edit memory: Memory<n>, top: Address, slot: 
   var slots_left = n / link_size
   while is_odd(memory.load16(slot)) {
     invariant Memory.load16.calls.size <= 2 * Marker.go_back.calls.size
+
+    // The marker is sound after each link that it goes back along.
     invariant @keeps_pace(old self) and (old self).stays_on(before, self, memory.bytes, top, slot)
     invariant if is_safe { damaged never called and slots_left >= @setbacks_left() }
 

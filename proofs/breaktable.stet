@@ -24,9 +24,6 @@ proof fn roots_are_whole<n>(heap: RecordHeap<n>, model: Model) {
     and heap.collector.place(model.graph, 0) == 0
     and stored.fits(model.graph, heap.memory.bytes)
     and heap.collector.passed() <= heap.top
-
-  collector.steps_are_limited(heap.collector, model, heap.top, heap.memory.bytes)
-  models.roots_are_live(model.graph)
 }
 
 // `read_link` can read any link of the record that's here.
@@ -65,7 +62,6 @@ proof fn link_is_true<n>(heap: RecordHeap<n>, model: Model, i: Int, index: Int) 
   }
 
   record_is_whole(heap, model, i)
-  roots_are_whole(heap, model)
   if 0 <= index < graph.link_count(i) {
     collector.link_is_found(heap.collector, model, heap.top, heap.memory.bytes, i, index)
   }
@@ -84,7 +80,6 @@ proof fn records_are_whole<n>(heap: RecordHeap<n>, record: Ref, index: Int) {
     }
   } by {
     if heap.holds(model) and heap.can_read(model, heap.number(model, record)) {
-      record_is_whole(heap, model, heap.number(model, record))
       link_is_true(heap, model, heap.number(model, record), index)
     }
   }

@@ -158,18 +158,6 @@ pub proof fn nothing_moves_below_first_hole(graph: Graph, i: Int) {
   if i > 0 { nothing_moves_below_first_hole(graph, i - 1) }
 }
 
-pub proof fn last_record_is_linked(
-  model: Model,
-  contents: [u8],
-  links: [Int],
-  k: Int,
-  target: Int,
-) {
-  require 0 <= k < links.size
-  claim model.with_record(contents, links).with_link(model.graph.count(), k, target)
-    == model.with_record(contents, links.with_item_at(k, target))
-}
-
 // A record that nothing else links to is dead, so `is_live` isn't just always true.
 pub proof fn unlinked_record_is_dead(graph: Graph, i: Int) {
   require graph.is_valid(), graph.named.is_empty(), i > 0
@@ -180,7 +168,6 @@ pub proof fn unlinked_record_is_dead(graph: Graph, i: Int) {
   claim not graph.is_live(i)
 
   spec others = Group { members: range_list(0, graph.count()).map(j => j != i) }
-  prove every j in 0..graph.count() { others.has(j) == (j != i) }
   prove graph.is_closed(others) and not others.has(i)
 }
 
@@ -217,8 +204,6 @@ pub proof fn record_has_edges(graph: Graph, i: Int) {
   require graph.has(i)
   claim graph.is_edge(graph.address(i)) and graph.is_edge(graph.address(i) + graph.size(i))
   claim graph.is_edge(0) and graph.is_edge(graph.top())
-
-  prove graph.address(i + 1) == graph.address(i) + graph.size(i) and graph.address(0) == 0
 }
 
 // No record from this address on is dead.

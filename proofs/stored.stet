@@ -58,7 +58,6 @@ pub proof fn blank_is_added(
   spec last = model.graph.count()
   with_record_adds_one(model.graph, contents_size, no_links(link_count))
   blank_is_valid(model.graph, contents_size, link_count)
-  prove grown.graph.top() == end
   prove fits(grown.graph, after)
 
   prove has_old_links(grown.graph, last, after, top)

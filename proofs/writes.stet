@@ -55,20 +55,9 @@ proof fn pace_is_kept<n>(
   require earlier.holds(model), heap.holds(changed), heap.has_only_written(earlier)
   claim heap.keeps_pace(earlier)
 
+  // Each setback that's used up pays for the steps that it adds.
   spec (before, after) = (earlier.memory.bytes, heap.memory.bytes)
   collector.pace_limits_steps(earlier.collector, model, before, heap.collector, changed, after)
-}
-
-proof fn changes_add_up<n>(
-  earlier: RecordHeap<n>,
-  model: Model,
-  between: RecordHeap<n>,
-  middle: Model,
-  heap: RecordHeap<n>,
-  changed: Model,
-) {
-  require between.has_become(earlier, model, middle), heap.has_become(between, middle, changed)
-  claim heap.has_become(earlier, model, changed)
 }
 
 // What `allocate` does, when it succeeds.
@@ -100,7 +89,6 @@ proof fn blank_is_added<n>(
   } by {
     spec named = earlier.naming(model, [model.graph.count()])
     collector.blank_can_be_added(earlier.collector, model, before, blank, after, size, link_count)
-    roots_are_whole(earlier, model)
     models.naming_keeps_more(model.graph, model.graph.count())
     models.with_record_adds_one(named.graph, size, models.no_links(link_count))
     if earlier.is_collecting() { models.late_blank_keeps_plan(named.graph, size, link_count) }
@@ -177,9 +165,7 @@ proof fn link_is_written<n>(
     slot,
     old_address_of(target),
   )
-  roots_are_whole(earlier, model)
   models.naming_keeps_more(model.graph, j)
-  if not earlier.is_collecting() { prove model.graph.named.is_empty() }
   models.with_link_changes_one_link(named.graph, i, index, j)
   if earlier.is_collecting() { models.late_link_keeps_plan(named.graph, i, index, j) }
 }
@@ -197,8 +183,6 @@ proof fn target_is_readable<n>(heap: RecordHeap<n>, model: Model, target: Ref?) 
   claim heap.can_read(model, j)
     and model.graph.has(j)
     and old_address_of(target) == model.graph.address(j)
-
-  roots_are_whole(heap, model)
 }
 
 spec fn RecordHeap.can_set_root<n>(self, model: Model, index: Int, target: Ref?) -> Bool {
@@ -211,11 +195,6 @@ proof fn root_is_ready<n>(heap: RecordHeap<n>, index: Int, target: Ref?) {
       heap.is_given(model, 0, index, heap.number(model, target), 4 + 2 * index, target)
         and heap.can_write_link(4 + 2 * index, target)
     }
-  } by {
-    roots_are_whole(heap, model)
-    models.roots_are_live(model.graph)
-    target_is_readable(heap, model, target)
-    prove heap.is_given(model, 0, index, heap.number(model, target), 4 + 2 * index, target)
   }
 }
 
@@ -229,9 +208,7 @@ proof fn root_is_set<n>(earlier: RecordHeap<n>, heap: RecordHeap<n>, index: Int,
     }
   } by {
     spec number = earlier.number(model, target)
-    root_is_ready(earlier, index, target)
     link_is_written(earlier, heap, model, 0, index, number, 4 + 2 * index, target)
-    pace_is_kept(earlier, model, heap, earlier.naming(model, [number]).with_link(0, index, number))
   }
 }
 
@@ -276,14 +253,6 @@ proof fn link_is_ready<n>(
     roots_are_whole(earlier, model)
     target_is_readable(earlier, model, target)
     models.naming_keeps_more(model.graph, number)
-    prove kept.is_given(
-      earlier.naming(model, [number]),
-      number,
-      index,
-      earlier.number(model, target),
-      slot,
-      target,
-    )
   }
 }
 
@@ -310,9 +279,7 @@ proof fn link_is_set<n>(
     link_is_ready(earlier, kept, record, index, slot, target)
     link_is_written(kept, heap, named, from, index, to, slot, target)
     models.names_add_up(model, [from], [to])
-    prove [from] + [to] == [from, to]
     prove kept.naming(named, [to]) == earlier.naming(model, [from, to])
-    changes_add_up(earlier, model, kept, named, heap, linked)
     pace_is_kept(earlier, model, heap, linked)
   }
 }
@@ -369,7 +336,6 @@ proof fn new_record_is_last<n>(adding: Adding<n>, model: Model, done: Int) {
   claim (graph.is_live(last) or not earlier.is_collecting())
     and earlier.collector.passed() <= earlier.top
 
-  roots_are_whole(earlier, model)
   spec numbers = earlier.numbers_so_far(model, adding.links, done)
   models.with_record_adds_one(
     earlier.naming(model, adding.names(model, done)).graph,
@@ -412,13 +378,9 @@ proof fn contents_are_added<n>(adding: Adding<n>, blank: RecordHeap<n>, heap: Re
     spec grown = named.with_blank(contents.size, links.size)
     new_record_is_last(adding, model, 0)
     collector.heap_is_readable(earlier.collector, model, earlier.top, earlier.memory.bytes)
-    prove adding.names(model, 0) == [last]
     prove earlier.numbers_so_far(model, links, 0) == models.no_links(links.size)
-    prove grown.graph == adding.grown(model, 0).graph
     prove grown.with_contents(last, contents) == adding.grown(model, 0)
-    prove blank.has_become(earlier, model, grown) and blank.number(grown, adding.record) == last
     rewrite_changes_one_record(blank, heap, adding.record, contents, grown)
-    changes_add_up(earlier, model, blank, grown, heap, adding.grown(model, 0))
   }
 }
 
@@ -440,16 +402,6 @@ proof fn next_link_is_ready<n>(adding: Adding<n>, heap: RecordHeap<n>, done: Int
     }
   } by {
     new_record_is_last(adding, model, done)
-    target_is_readable(adding.earlier, model, target)
-    prove heap.has_become(adding.earlier, model, adding.grown(model, done))
-    prove heap.is_given(
-      adding.grown(model, done),
-      model.graph.count(),
-      done,
-      adding.earlier.number(model, target),
-      slot,
-      target,
-    )
   }
 }
 
@@ -480,11 +432,7 @@ proof fn next_link_is_added<n>(
     prove between.has_become(earlier, model, grown)
     link_is_written(between, heap, grown, last, done, j, slot, links[done])
     prove numbers.with_item_at(done, j) == earlier.numbers_so_far(model, links, done + 1)
-    prove names + [j] == adding.names(model, done + 1)
-    models.last_record_is_linked(model, adding.contents, numbers, done, j)
     models.late_record_is_linked(model, names, adding.contents, numbers, done, j)
-    prove between.naming(grown, [j]).with_link(last, done, j) == adding.grown(model, done + 1)
-    changes_add_up(earlier, model, between, grown, heap, adding.grown(model, done + 1))
   }
 }
 
@@ -505,10 +453,8 @@ proof fn record_is_added<n>(adding: Adding<n>, heap: RecordHeap<n>) {
         and heap.keeps_pace(earlier)
     }
   } by {
-    prove earlier.numbers_so_far(model, links, links.size) == earlier.numbers(model, links)
     prove adding.names(model, links.size) == [model.graph.count()] + earlier.numbers(model, links)
     new_record_is_last(adding, model, links.size)
-    pace_is_kept(earlier, model, heap, adding.grown(model, links.size))
   }
 }
 

@@ -61,7 +61,6 @@ pub proof fn late_link_keeps_plan(graph: Graph, i: Int, k: Int, target: Int) {
 
   with_link_changes_one_link(graph, i, k, target)
   prove every group: Group { linked.is_closed(group) == graph.is_closed(group) }
-  plans_agree(graph, linked)
 }
 
 // `later` has the same records and links. At most it has named x as well.
@@ -106,8 +105,6 @@ proof fn naming_keeps_records(graph: Graph, x: Int) {
 
   claim every i in 0..=graph.count() { later.address(i) == graph.address(i) }
   claim later.is_valid()
-
-  prove later.records == graph.records
 }
 
 pub proof fn naming_keeps_more(graph: Graph, x: Int) {
@@ -126,14 +123,7 @@ pub proof fn naming_keeps_more(graph: Graph, x: Int) {
     later.is_closed(group) == (graph.is_closed(group) and (group.has(x) or not graph.has(x)))
   }
 
-  prove every i in 0..graph.count() {
-    if graph.is_live(i) { later.is_live(i) }
-  }
-
-  if graph.is_live(x) or not graph.has(x) {
-    prove every group: Group { later.is_closed(group) == graph.is_closed(group) }
-    plans_agree(graph, later)
-  }
+  if graph.is_live(x) or not graph.has(x) { plans_agree(graph, later) }
 }
 
 pub proof fn names_add_up(model: Model, first: [Int], second: [Int]) {
@@ -150,7 +140,6 @@ pub proof fn late_blank_keeps_plan(graph: Graph, contents_size: Size, link_count
 
   claim has_same_plan(graph, grown)
 
-  with_record_adds_one(graph, contents_size, no_links(link_count))
   blank_is_valid(graph, contents_size, link_count)
   prove every group: Group {
     if grown.is_closed(group) { graph.is_closed(group) }
@@ -168,7 +157,6 @@ pub proof fn late_blank_keeps_plan(graph: Graph, contents_size: Size, link_count
     }
   }
 
-  prove grown.is_live(last)
   plans_agree(graph, grown)
 }
 
@@ -186,8 +174,6 @@ pub proof fn blank_is_valid(graph: Graph, contents_size: Size, link_count: Size)
   }
 
   claim grown.is_valid()
-
-  with_record_adds_one(graph, contents_size, no_links(link_count))
 }
 
 // A link to set, by the model's numbers.
@@ -204,11 +190,6 @@ pub proof fn named_record_is_added(graph: Graph, names: [Int], contents_size: In
 
   claim named.count() == graph.count() and named.top() == graph.top()
   claim named.with_record(contents_size, links).is_live(graph.count())
-
-  prove named.records == graph.records
-  prove every i in 0..=graph.count() { named.address(i) == graph.address(i) }
-  with_record_adds_one(named, contents_size, links)
-  prove named.with_record(contents_size, links).is_named(graph.count())
 }
 
 pub proof fn late_record_is_linked(
@@ -225,9 +206,4 @@ pub proof fn late_record_is_linked(
       .naming([target])
       .with_link(model.graph.count(), k, target)
     == model.naming(names + [target]).with_record(contents, links.with_item_at(k, target))
-
-  prove model.naming(names).with_record(contents, links).naming([target])
-    == model.naming(names + [target]).with_record(contents, links)
-
-  last_record_is_linked(model.naming(names + [target]), contents, links, k, target)
 }

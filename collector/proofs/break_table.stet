@@ -169,10 +169,9 @@ pub proof fn shift_is_found(entries: [Entry], graph: Graph, passed: Int, packed:
     prove every j in 0..=graph.count() {
       if graph.address(j) == passed and graph.new_address(j) == packed { shift == passed - packed }
     } by {
+      // A record that the table hasn't passed moves by the size of all the holes.
       if j <= i { shift_is_level(graph, j, i) }
     }
-
-    prove has_shift(entries, passed, shift)
   }
 
   prove has_shift(entries, graph.address(i), shift)
@@ -238,9 +237,4 @@ pub proof fn table_stays_true(
   claim describes(entries, later, passed, packed)
 
   boundary_stays(graph, later, passed, packed)
-  prove every entry in entries { is_true(later, entry) } by {
-    boundary_stays(graph, later, end_of_hole(entry), end_of_hole(entry) - shift_after(entry))
-  }
-
-  prove every i in graph.count()..later.count() { later.address(i) >= passed }
 }

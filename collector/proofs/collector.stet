@@ -49,6 +49,7 @@ pub proof fn steps_are_limited(collector: Collector, model: Model, top: Int, byt
     and collector.setbacks_left() >= 0
   claim collector is :idle or 0 < collector.steps_left(top) <= 3 * bytes.size
 
+  // The other phases' counts are plainly in range.
   if collector is :marking(marker) { marking.marker_has_steps(model, marker, bytes) }
   if collector is :correcting(corrector) { correcting.corrector_has_steps(model, corrector, bytes) }
 }
@@ -164,6 +165,7 @@ proof fn hands_over(collector: Collector, bytes: [u8]) {
       sorting.sorter_starts_well(model, sorter, bytes)
     }
 
+    // Correcting starts from the sorted one.
     if collector is :correcting(corrector)
         and sorting.is_done(model, corrector.slider, bytes)
         and corrector.is_new() {

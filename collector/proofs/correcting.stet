@@ -57,9 +57,6 @@ pub proof fn corrector_starts_well(model: Model, corrector: Corrector, bytes: [u
   claim corrector.holds(model, bytes)
   claim corrector.steps_left(graph.top())
     <= graph.top() / 2 + (graph.top() - slider.next_record) / 4
-
-  roots_are_live(graph)
-  prove break_table.is_boundary(graph, slider.next_record, slider.table.start)
 }
 
 // The table turns a live record's old address into its new one, and back.
@@ -131,7 +128,6 @@ proof fn corrects_well(
   claim if corrector.steps_to(before, next, after) { next.is_sound(model, after) }
 
   spec k = (slot - graph.new_address(i) - 4) / 2
-  prove break_table.is_boundary(graph, passed, table.start)
   prove graph.address(i) < passed
   sliding.link_is_in_place(model, corrector.slider, slot, before, i, k)
   links_are_live(graph, i, k)
@@ -145,9 +141,6 @@ proof fn corrects_well(
     } by {
       prove is_in_place(graph, passed, slot, before, j)
     }
-
-    prove next.slider.is_slid(model, slot + 2, after)
-    prove next.is_in(graph, i) and next.is_in_a_record(graph)
   }
 }
 
@@ -210,7 +203,6 @@ proof fn goes_on_well(
     }
 
     prove next.slider.is_slid(model, next.next_slot, bytes)
-    prove next.is_in(graph, i) and next.is_in_a_record(graph)
   }
 }
 
@@ -246,11 +238,6 @@ pub proof fn corrector_steps_well(
 pub proof fn corrector_has_steps(model: Model, corrector: Corrector, bytes: [u8]) {
   require corrector.holds(model, bytes)
   claim 0 < corrector.steps_left(model.graph.top()) <= model.graph.top()
-
-  prove break_table.is_boundary(
-    model.graph, corrector.slider.next_record, corrector.slider.table.start,
-  )
-  prove corrector.next_slot % 2 == 0
 }
 
 // The record after the table is live, and so can be moved.
@@ -304,7 +291,6 @@ proof fn slides_well(
     corrector.lowest,
     slider.table.turns_to_pass(slider.next_record, next.slider.next_record - slider.next_record),
   )
-  prove graph.has_no_hole_from(next.slider.next_record)
   prove next.is_in_a_record(graph)
 }
 
@@ -404,6 +390,4 @@ pub proof fn corrector_still_holds(
   prove every i in 0..model.graph.count() {
     if corrector.is_in(model.graph, i) { corrector.is_in(later.graph, i) }
   }
-
-  prove corrector.is_in_a_record(later.graph)
 }

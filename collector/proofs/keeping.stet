@@ -27,11 +27,9 @@ pub proof fn marker_allows_rewrite(
   prove every trail: Trail {
     if marker.is_on(trail, model, before) { marker.holds(edited, after) }
   } by {
-    prove marker.is_on_trail(trail, model, before)
     stored.contents_are_rewritten(model, 0, i, before, after, contents)
     prove trail.has_headers(graph, after)
     prove trail.has_links(graph, after)
-    trail_is_found(edited, trail, marker, after)
   }
 }
 
@@ -53,7 +51,6 @@ proof fn names_are_not_stored(
   claim has_contents(later, 0, bytes) and marker.is_at(later.graph, trail)
   claim trail.has_headers(later.graph, bytes) and trail.has_links(later.graph, bytes)
 
-  prove every d in 0..=trail.last() { trail.reached(later.graph, d) == trail.reached(graph, d) }
   prove every d in 0..=trail.last() { trail.way_back(later.graph, d) == trail.way_back(graph, d) }
 }
 
@@ -75,7 +72,6 @@ pub proof fn marker_allows_naming(model: Model, marker: Marker, bytes: [u8], x: 
     naming_is_sound(graph, later.graph, trail, marker.sweep_start, marker.sweep_end, x)
     prove has_true_marks(trail.marks, later.graph)
     names_are_not_stored(model, later, trail, marker, bytes, x)
-    trail_is_found(later, trail, marker, bytes)
   }
 }
 
@@ -127,7 +123,6 @@ proof fn marks_well(
     prove every d in 0..=trail.last() { kept.reached(graph, d) == trail.reached(graph, d) }
     prove every d in 0..=trail.last() { kept.way_back(graph, d) == trail.way_back(graph, d) }
     prove kept.has_headers(graph, after)
-    prove kept.has_links(graph, after)
     names_are_not_stored(model, later, kept, next, after, x)
     trail_is_found(later, kept, next, after)
   }
@@ -147,7 +142,6 @@ proof fn keeps_well(model: Model, marker: Marker, before: [u8], next: Marker, af
     marker_allows_naming(model, marker, before, x)
   } else {
     marks_well(model, model.naming([x]), marker, before, next, after, x)
-    prove is_naming(graph, graph, x)
     if graph.is_live(x) { marks_well(model, model, marker, before, next, after, x) }
   }
 }
@@ -160,8 +154,6 @@ pub spec fn can_keep(bytes: [u8], record: Int) -> Bool {
 pub proof fn marker_can_keep(model: Model, marker: Marker, bytes: [u8], x: Int) {
   require marker.holds(model, bytes), model.graph.has(x)
   claim can_keep(bytes, model.graph.address(x))
-
-  marker_can_read(model, marker, bytes)
 }
 
 // This is one of the graph's slots.
@@ -273,7 +265,6 @@ proof fn tight_link_is_true(model: Model, marker: Marker, bytes: [u8], i: Int, k
   claim if half(bytes, slot) % 4 == 0 { half(bytes, slot) == graph.address(graph.link(i, k)) }
 
   marker_can_read(model, marker, bytes)
-  links_are_live(graph, i, k)
 }
 
 proof fn links_well(
@@ -429,7 +420,6 @@ proof fn goes_back_well(
   prove every model: Model {
     if first.has_slot(model, before, top, slot) { next.holds(model, after) }
   } by {
-    marker_can_back_out(model, now.marker, now.bytes, slot)
     backs_out_well(model, now.marker, now.bytes, next, after)
   }
 }
@@ -480,8 +470,6 @@ proof fn marker_can_link(marker: Marker, bytes: [u8], top: Int, slot: Int, targe
 
   prove every write: Write {
     if marker.is_given(bytes, write, top, slot, target) { is_inside }
-  } by {
-    marker_can_keep(write.model, marker, bytes, write.target)
   }
 }
 
@@ -592,7 +580,6 @@ proof fn sets_well(
         kept.bytes,
         model.graph.link(write.record, write.index),
       )
-      prove half(kept.bytes, slot) == value and half(kept.bytes, value + 2) % 2 == 1
     }
 
     links_well(model, kept.marker, kept.bytes, after, write.record, write.index, write.target)

@@ -196,7 +196,6 @@ proof fn cursor_is_in_record(model: Model, trail: Trail, marker: Marker, bytes: 
 
   current_has_work(graph, trail)
   if k >= 0 { slot_tells(model, trail, marker, bytes, i, k) }
-  if trail.last() > 1 { prove trail.left(trail.at(trail.last() - 1)) >= 1 }
 }
 
 proof fn slot_is_reversed(model: Model, trail: Trail, marker: Marker, bytes: [u8], depth: Int) {
@@ -487,9 +486,6 @@ proof fn ends_well(model: Model, trail: Trail, marker: Marker, bytes: [u8]) {
   }
 
   prove graph.is_closed(group)
-  prove every i in 0..graph.count() {
-    if graph.has(i) { trail.has_marked(i) == graph.is_live(i) }
-  }
 
   prove every i in 0..graph.count() {
     every k in 0..graph.link_count(i) {
@@ -597,7 +593,6 @@ proof fn finds_tag(model: Model, trail: Trail, marker: Marker, bytes: [u8], i: I
 
   claim record_around(bytes, graph.address(i) + 2 * left) == graph.address(i)
 
-  prove fits(graph, bytes) and trail.has_headers(graph, bytes)
   if left > 1 {
     slot_tells(model, trail, marker, bytes, i, left - 2)
     finds_tag(model, trail, marker, bytes, i, left - 1)
@@ -657,7 +652,6 @@ proof fn finds_link(model: Model, trail: Trail, marker: Marker, bytes: [u8], i: 
     prove trail.at(depth) == i
     slot_is_reversed(model, trail, marker, bytes, depth)
     climbs_path(model, trail, marker, bytes, depth + 1, trail.last(), bytes.size / 2)
-    prove trail.depth(target) == depth + 1
     finds_tag(model, trail, marker, bytes, target, trail.left(target))
   } else if trail.slack(graph, i, k) != 0 {
     finds_tag(model, trail, marker, bytes, target, trail.slack(graph, i, k))

@@ -28,7 +28,6 @@ pub proof fn heap_is_readable(collector: Collector, model: Model, top: Int, byte
   require collector.holds(model, top, bytes)
   claim is_readable(model, collector.passed(), bytes)
 
-  if collector is :marking(marker) { marking.marker_can_read(model, marker, bytes) }
   if collector.slider() is some(slider) {
     sliding.slid_heap_is_readable(model, slider, collector.corrected(), bytes)
   }
@@ -85,7 +84,6 @@ pub proof fn link_is_found(
   claim collector.found_link(bytes, slot) == graph.address(graph.link(i, k))
   claim if i == 0 { collector.is_at_hand(bytes, slot) }
 
-  heap_is_readable(collector, model, top, bytes)
   if collector is :idle { prove stored.is_at_rest(graph, bytes) }
   if collector is :marking(marker) { marking.marker_can_read(model, marker, bytes) }
   if collector.slider() is some(slider) {

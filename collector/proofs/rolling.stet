@@ -71,8 +71,6 @@ proof fn turns_once_more(first: [Entry], entries: [Entry], later: [Entry], words
     is_turned(entries, later, wrapped(1, count))
 
   claim is_turned(first, later, (words + 1) % count)
-
-  prove (words + 1) % count == wrapped(words % count + 1, count)
 }
 
 // Where an entry is after the table has been turned.

@@ -73,8 +73,6 @@ pub spec fn Slider.is_done(self, model: Model, corrected: Int, bytes: [u8]) -> B
 pub proof fn slider_starts_well(model: Model, bytes: [u8], slider: Slider) {
   require marking.is_done(model, bytes), slider.is_new()
   claim slider.holds(model, bytes)
-
-  break_table.empty_table_is_true(model.graph, slider.table.entries(bytes))
 }
 
 pub proof fn next_record_is_whole(model: Model, slider: Slider, corrected: Int, bytes: [u8]) {
@@ -139,7 +137,6 @@ proof fn drops_well(model: Model, slider: Slider, before: [u8], next: Slider, af
   next_record_is_whole(model, slider, 0, before)
   dead_record_is_passed(slider.table.entries(before), next.table.entries(after), graph, i)
   prove has_contents(model, slider.next_record, before)
-  prove has_contents(model, passed, after)
   prove every j in 0..graph.count() {
     if is_kept(graph, passed, j) { is_in_place(graph, passed, 0, after, j) }
   } by {
@@ -214,7 +211,6 @@ pub proof fn moves_well(
   prove differ_within(before, after, slider.table.start, passed)
   prove has_contents(model, record, before) and is_in_place(graph, record, corrected, before, i)
   prove has_contents(model, passed, after)
-  prove is_in_place(graph, passed, corrected, after, i)
   prove every j in 0..graph.count() {
     if is_kept(graph, passed, j) { is_in_place(graph, passed, corrected, after, j) }
   } by {
@@ -256,8 +252,6 @@ pub proof fn record_is_found(
 
   if address < slider.next_record {
     record_is_located(slider.table.entries(bytes), graph, slider.next_record, slider.table.start, i)
-  } else {
-    prove is_in_place(graph, slider.next_record, corrected, bytes, i)
   }
 }
 
@@ -281,8 +275,6 @@ pub proof fn link_is_in_place(
 
   claim half(bytes, slot) == stored_link(graph, corrected, slot, graph.link(i, k))
   claim slot + 2 <= graph.top() and (slot + 2 <= slider.table.start or slot >= slider.next_record)
-
-  prove is_in_place(graph, slider.next_record, corrected, bytes, i)
 }
 
 pub proof fn table_is_reordered(model: Model, slider: Slider, before: [u8], after: [u8]) {
@@ -295,13 +287,6 @@ pub proof fn table_is_reordered(model: Model, slider: Slider, before: [u8], afte
   claim slider.is_slid(model, 0, after)
 
   order_is_ignored(table.entries(before), table.entries(after), graph, passed, table.start)
-  prove has_contents(model, passed, before)
-  prove has_contents(model, passed, after)
-  prove every j in 0..graph.count() {
-    if is_kept(graph, passed, j) { is_in_place(graph, passed, 0, after, j) }
-  } by {
-    prove is_in_place(graph, passed, 0, before, j)
-  }
 }
 
 // A change between two steps has left the table as it was, and still true of the `later` model.
@@ -339,11 +324,8 @@ pub proof fn slid_heap_allows_rewrite(
 
   entries_are_kept(before, after, start, start + contents.size, table.start, table.count())
   stored.contents_are_rewritten(model, passed, i, before, after, contents)
-  prove has_same_plan(graph, graph)
   prove every j in 0..graph.count() {
     if is_kept(graph, passed, j) { is_in_place(graph, passed, corrected, after, j) }
-  } by {
-    prove is_in_place(graph, passed, corrected, before, j)
   }
 }
 
@@ -442,7 +424,6 @@ pub proof fn slid_heap_allows_blank(
   claim slider.carries_over(corrected, model, before, later, after)
 
   with_record_adds_one(graph, contents_size, no_links(link_count))
-  blank_is_valid(graph, contents_size, link_count)
   late_blank_keeps_plan(graph, contents_size, link_count)
   stored.late_blank_has_contents(model, passed, before, after, contents_size, link_count)
   entries_are_kept(before, after, graph.top(), later.graph.top(), table.start, table.count())

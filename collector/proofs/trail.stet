@@ -181,11 +181,6 @@ proof fn current_has_work(graph: Graph, trail: Trail) {
   claim 1 <= trail.left(i) <= graph.link_count(i) + 1 and trail.left(i) <= trail.work()
   claim graph.has(trail.at(0)) and trail.depth(trail.at(0)) == 0
   claim 1 <= trail.left(trail.at(0)) <= graph.link_count(trail.at(0)) + 1
-
-  prove every j in 0..trail.steps.size { trail.steps[j] >= 0 } by { prove trail.left(j) >= 0 }
-  prove every at in 0..trail.slacks.size { trail.slacks[at] >= 0 } by {
-    prove slack_in(trail.slacks, at) >= 0
-  }
 }
 
 spec fn steps_for(graph: Graph, count: Int) -> [Int] {
@@ -255,11 +250,6 @@ proof fn first_is_sound(graph: Graph) {
   claim trail.is_sound(graph, 0, 0)
 
   roots_are_live(graph)
-  prove trail.is_path(graph)
-  prove trail.is_linked(graph)
-  prove has_true_marks(trail.marks, graph)
-  prove trail.is_thorough(graph, 0, 0)
-  prove trail.has_slacks(graph)
 }
 
 // `next` has this many steps left for record x, and the same number as before for the others.
@@ -427,7 +417,6 @@ proof fn passing_is_sound(graph: Graph, trail: Trail, from: Int, to: Int) {
   spec next = trail.passing()
   prove next.is_path(graph)
   prove next.is_linked(graph)
-  prove next.is_thorough(graph, from, to)
   prove next.has_slacks(graph)
 }
 
@@ -464,8 +453,6 @@ proof fn leaving_keeps_path(graph: Graph, trail: Trail, slacks: [Int]) {
   require slacks.size == graph.top()
 
   claim trail.leaving(slacks).is_path(graph) and trail.leaving(slacks).is_linked(graph)
-
-  prove trail.depth(i) == trail.last() and trail.has_marked(i)
 }
 
 proof fn leaving_is_sound(graph: Graph, trail: Trail, from: Int, to: Int) {
@@ -505,7 +492,6 @@ proof fn backing_is_sound(
   prove trail.has_marked(j)
     and trail.left(j) <= graph.link_count(j) + 1
     and trail.slack(graph, i, k) == 0
-  prove next.is_thorough(graph, 0, graph.top())
   prove next.has_slacks(graph)
 }
 
@@ -526,7 +512,6 @@ proof fn tightening_is_sound(
   claim next.is_sound(graph, from, to)
 
   prove next.is_path(graph)
-  prove next.is_linked(graph)
   prove next.is_thorough(graph, from, to)
   prove next.has_slacks(graph)
 }
@@ -551,17 +536,11 @@ proof fn sweeping_is_sound(graph: Graph, trail: Trail, to: Int, x: Int) {
     trail.is_sound(graph, past, to)
   }
 
-  prove trail.depth(i) == 0 and trail.has_marked(i)
   if trail.has_marked(x) {
-    prove x == i or trail.left(x) == 0
     spec next = trail.opening(x, graph.link_count(x) + 1)
     prove next.is_path(graph)
-    prove next.is_linked(graph)
     prove next.is_thorough(graph, past, to)
     prove next.has_slacks(graph)
-  } else {
-    prove trail.left(x) == graph.link_count(x) + 1
-    prove trail.is_thorough(graph, past, to)
   }
 }
 
@@ -599,11 +578,8 @@ proof fn keeping_is_sound(
   spec next = trail.keeping(x)
   claim next.is_sound(later, later_from, later_to) and trail.depth(x) < 0 and trail.left(x) > 0
 
-  prove trail.depth(x) < 0
   prove next.is_path(graph)
-  prove next.is_linked(graph)
   prove next.is_thorough(graph, later_from, later_to)
-  prove next.has_slacks(graph)
   naming_is_sound(graph, later, next, later_from, later_to, x)
   prove has_true_marks(next.marks, later)
 }
@@ -622,10 +598,7 @@ proof fn linking_is_sound(graph: Graph, trail: Trail, from: Int, to: Int, i: Int
 
   with_link_changes_one_link(graph, i, k, j)
   late_link_keeps_plan(graph, i, k, j)
-  prove trail.has_marked(j)
   prove trail.is_path(later)
-  prove trail.is_linked(later)
-  prove has_true_marks(trail.marks, later)
   prove trail.is_thorough(later, from, to)
   prove trail.has_slacks(later)
 }

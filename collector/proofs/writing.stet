@@ -48,8 +48,6 @@ proof fn phase_carries_over(
   require slider.carries_over(collector.corrected(), model, before, later, after)
   claim collector.holds(later, later.graph.top(), after)
 
-  prove later.graph.top() >= model.graph.top()
-
   if collector is :sorting(_) {
     sliding.slider_stays_done(slider, 0, model, before, later, after)
   }
@@ -91,7 +89,6 @@ pub proof fn contents_can_change(
       after,
       contents,
     )
-    phase_carries_over(collector, slider, model, before, later, after)
   }
 }
 
@@ -104,8 +101,6 @@ proof fn late_name_is_free(collector: Collector, model: Model, bytes: [u8], x: I
 
   claim collector.holds(model.naming([x]), top, bytes)
 
-  steps_are_limited(collector, model, top, bytes)
-  naming_keeps_more(model.graph, x)
   if collector is :marking(marker) { marking.marker_allows_naming(model, marker, bytes, x) }
   if collector.slider() is some(slider) {
     sliding.slid_heap_allows_naming(model, slider, collector.corrected(), bytes, x)
@@ -149,15 +144,11 @@ pub proof fn blank_can_be_added(
 
   claim collector.holds(later, end, after)
 
-  steps_are_limited(collector, model, top, before)
-  naming_keeps_more(model.graph, model.graph.count())
   with_record_adds_one(named.graph, contents_size, no_links(link_count))
-  prove later.graph.top() == end
   if collector is :idle {
     stored.blank_is_added(model, before, after, contents_size, link_count)
   } else {
     late_name_is_free(collector, model, before, model.graph.count())
-    prove stored.is_marked_blank(before, after, top, contents_size, link_count)
   }
 
   if collector is :marking(marker) {
@@ -240,8 +231,6 @@ proof fn link_is_safe(collector: Collector, bytes: [u8], top: Int, slot: Int, ta
   prove every write: Write {
     if collector.is_given(bytes, write, top, slot, target) { is_safe }
   } by {
-    steps_are_limited(collector, write.model, top, bytes)
-    if collector is :marking(marker) { prove marker.is_given(bytes, write, top, slot, target) }
     if collector is :correcting(corrector) {
       correcting.corrector_can_link(write.model, corrector, bytes, slot, write.target)
     }
