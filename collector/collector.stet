@@ -5,7 +5,6 @@
 
 part proofs/collector, proofs/reading, proofs/writing
 
-import hint
 import ../layout { Address, Memory, damaged, to_link }
 import ../model { Model }
 import ../stored
@@ -40,7 +39,7 @@ pub fn start<n>(edit memory: Memory<n>) -> Collector {
 
 // Takes up to this many steps on the records below `top`. If that ends the collection, it returns
 // where the live records now end.
-pub fn Collector.advance<n>(
+pub inline fn Collector.advance<n>(
   edit self,
   edit memory: Memory<n>,
   top: Address,
@@ -90,7 +89,8 @@ pub fn Collector.advance<n>(
 }
 
 // Each of these takes steps if it's that phase's turn, and starts the next phase if it finishes.
-fn Collector.mark<n>(edit self, edit memory: Memory<n>, top: Address, edit steps_left: Int) {
+// They're inline, as is what they call, so that a single step doesn't pay for several calls.
+inline fn Collector.mark<n>(edit self, edit memory: Memory<n>, top: Address, edit steps_left: Int) {
   require steps_left >= 0
   claim 0 <= steps_left <= old steps_left
   claim Marker.step.calls.size <= old steps_left - steps_left
@@ -120,7 +120,12 @@ fn Collector.mark<n>(edit self, edit memory: Memory<n>, top: Address, edit steps
   }
 }
 
-fn Collector.slide<n>(edit self, edit memory: Memory<n>, top: Address, edit steps_left: Int) {
+inline fn Collector.slide<n>(
+  edit self,
+  edit memory: Memory<n>,
+  top: Address,
+  edit steps_left: Int,
+) {
   require steps_left >= 0
   claim 0 <= steps_left <= old steps_left
   claim Slider.step.calls.size <= old steps_left - steps_left
@@ -150,7 +155,7 @@ fn Collector.slide<n>(edit self, edit memory: Memory<n>, top: Address, edit step
   }
 }
 
-fn Collector.sort<n>(edit self, edit memory: Memory<n>, top: Address, edit steps_left: Int) {
+inline fn Collector.sort<n>(edit self, edit memory: Memory<n>, top: Address, edit steps_left: Int) {
   require steps_left >= 0
   claim 0 <= steps_left <= old steps_left
   claim Sorter.step.calls.size <= old steps_left - steps_left
@@ -180,7 +185,7 @@ fn Collector.sort<n>(edit self, edit memory: Memory<n>, top: Address, edit steps
   }
 }
 
-fn Collector.correct<n>(
+inline fn Collector.correct<n>(
   edit self,
   edit memory: Memory<n>,
   top: Address,
@@ -214,7 +219,6 @@ fn Collector.correct<n>(
       proof step_is_safe(:correcting(corrector), top, memory.bytes)
       steps_left -= 1
       if corrector.is_at_table() {
-        hint.cold_path()
         corrector.slide_next(edit memory, top)
       } else if corrector.step(edit memory) and corrector.slider.next_record == top {
         new_top = corrector.slider.table.start

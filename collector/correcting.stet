@@ -33,7 +33,7 @@ pub fn Corrector.is_at_table(self) -> Bool {
 }
 
 // Moves one of the records that were added after sliding.
-pub fn Corrector.slide_next<n>(edit self, edit memory: Memory<n>, top: Address) {
+pub inline fn Corrector.slide_next<n>(edit self, edit memory: Memory<n>, top: Address) {
   claim Slider.step.calls.size <= 1
 
   spec before = (old memory).bytes

@@ -190,7 +190,7 @@ pub fn Marker.set_link<n>(
 }
 
 // Goes back along the path until this slot isn't reversed, and leaves the rest to the sweep.
-fn Marker.back_out_of<n>(edit self, edit memory: Memory<n>, top: Address, slot: Address) {
+inline fn Marker.back_out_of<n>(edit self, edit memory: Memory<n>, top: Address, slot: Address) {
   claim if succeeds {
     Memory.load16.calls.size <= 2 * Marker.go_back.calls.size + 1
   }
