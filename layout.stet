@@ -126,3 +126,43 @@ pub fn Memory.write_blank<n>(edit self, record: Address, contents_size: u16, lin
   @store16(record, contents_size)
   @store16(tag_of(record), link_count << 1)
 }
+
+// The whole words that have been cut off the end of a record. They get a header of their own, and
+// so look like a record with no links, which nothing leads to.
+pub data Offcut {
+  start: Address,
+  // Where it would be if a collection hadn't moved its record.
+  old_start: Address,
+  size: Address,
+  // The free area comes next.
+  is_last: Bool,
+} where size >= word_size
+
+pub fn Offcut.end(self) -> Int { @start + @size }
+
+pub fn Offcut.old_end(self) -> Int { @old_start + @size }
+
+// Gives a record less contents, and returns its offcut if that saves any words. Its old address
+// and `top` are those that callers know.
+pub fn Memory.shorten<n>(
+  edit self,
+  record: Address,
+  contents_size: u16,
+  old_address: Address,
+  top: Address,
+) -> Offcut? {
+  was = @size_at(record)
+  kept = record_size(contents_size, @link_count(record))
+  @store16(record, contents_size)
+  if was - kept < word_size { return none }
+
+  start = to_address(record + kept)
+  @store16(start, to_link(was - kept - header_size))
+  @store16(tag_of(start), 0)
+  Offcut {
+    start,
+    old_start: to_address(old_address + kept),
+    size: to_address(was - kept),
+    is_last: old_address + was == top,
+  }
+}

@@ -9,7 +9,7 @@
 
 part proofs/break_table, proofs/rolling
 
-import ../layout { Address, Memory, damaged, to_address, word_size }
+import ../layout { Address, Memory, Offcut, damaged, to_address, word_size }
 
 // The old address is in the high half, so entries compare as their old addresses do. Both halves
 // count words, since the end of the largest heap wouldn't fit in 16 bits as bytes.
@@ -213,6 +213,24 @@ pub inline fn BreakTable.roll_past<n>(
 
   @end += size
   @start += size
+}
+
+// Moves the table down over the offcut of the last packed record, and keeps the entries' order. If
+// a hole came after that record, what follows the hole now has that much further to move.
+pub fn BreakTable.close_up<n>(edit self, edit memory: Memory<n>, offcut: Offcut) {
+  require offcut.end() == @start
+
+  for index in 0..@count() {
+    var entry = @entry(memory, index)
+    if old_address_of(entry) > offcut.old_start {
+      entry =
+        make_entry(to_address(old_address_of(entry)), to_address(shift_of(entry) + offcut.size))
+    }
+
+    memory.store32(offcut.start + index * entry_size, entry)
+  }
+
+  self = BreakTable { start: offcut.start, end: @end - offcut.size }
 }
 
 // There's enough free space that the entries can get out of a long record's way all at once.

@@ -1,9 +1,13 @@
 // Slides the marked records down over the dead ones, and clears their marks. Their links still
 // have the old addresses afterward.
+//
+// If a record is shortened before it has moved, its offcut is just one more dead record. Among the
+// packed records, an offcut has to wait for the next collection. But one that's left at their end
+// could come between the last record and the free area, so the table moves down over that.
 
 part proofs/sliding
 
-import ../layout { Address, Memory, damaged, to_address }
+import ../layout { Address, Memory, Offcut, damaged, to_address }
 import ../model { Model }
 import ./break_table { BreakTable }
 
@@ -55,6 +59,15 @@ pub inline fn Slider.step<n>(edit self, edit memory: Memory<n>, top: Address) ->
 
   @next_record = to_address(record + size)
   @next_record == top
+}
+
+// Deals with a live record's offcut between two steps.
+pub fn Slider.cut_off<n>(edit self, edit memory: Memory<n>, offcut: Offcut) {
+  if offcut.end() != @table.start { return }
+  @table.close_up(edit memory, offcut)
+  if offcut.old_end() == @next_record {
+    @table.add_hole(edit memory, offcut.old_start, offcut.size)
+  }
 }
 
 // Returns where a record is now, or none if it's dead.

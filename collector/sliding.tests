@@ -1,3 +1,4 @@
+import random
 import ./plain { Record }
 import ./samples { memory_with }
 
@@ -68,4 +69,39 @@ test "a long record passes a shorter or longer table, with just enough room or t
   }
 
   check_sliding(records)
+}
+
+test "an offcut is dropped, unless a record has been packed after it" (seed: Int, count: Count) {
+  records = plain.random_records(seed, count)
+  is_live = plain.reachable(records)
+  before = plain.addresses(records)
+  top = before[records.size]
+  var rng = random.new(~seed)
+
+  // The heap frees the last record's offcut itself.
+  for shortened in 0..records.size - 1 {
+    if not is_live[shortened] { continue }
+    (steps, size) = (rng.below(records.size), rng.between(0, records[shortened].contents.size))
+    var memory = memory_with(plain.image(records, marks: is_live)), slider = start()
+    for _ in 0..steps { _ = slider.step(edit memory, top) }
+
+    address = slider.locate(memory, before[shortened]) else panic("the record is live")
+    offcut = memory.shorten(address, u16(size), before[shortened], top) else continue
+    slider.cut_off(edit memory, offcut)
+    while not slider.step(edit memory, top) {}
+
+    var expected = copy records, packed = 0
+    expected[shortened].contents.truncate(size)
+    waits = steps > shortened and is_live[shortened + 1..steps].has(true)
+    for position, record in expected {
+      found = slider.locate(memory, before[position])
+      expect found == if is_live[position] { some(packed) } else { none }
+      if not is_live[position] { continue }
+      expect memory.contents_size(packed) == record.contents.size
+      expect memory.bytes[memory.contents_start(packed)..].starts_with(record.contents)
+      packed += if waits { records[position].size() } else { record.size() }
+    }
+
+    expect slider.table.start == packed
+  }
 }
