@@ -5,7 +5,7 @@
 
 part proofs/correcting
 
-import ../layout { Address, Memory, damaged, link_size, to_address, to_link }
+import ../layout { Address, Memory, Offcut, damaged, link_size, to_address, to_link }
 import ../model { Model }
 import ./break_table { Index }
 import ./sliding { Slider }
@@ -123,4 +123,10 @@ pub fn Corrector.set_link<n>(self, edit memory: Memory<n>, slot: Address, target
   }
 
   memory.store16(slot, to_link(link))
+}
+
+// Deals with a live record's offcut. It may be from the record that's being corrected.
+pub fn Corrector.cut_off<n>(edit self, edit memory: Memory<n>, offcut: Offcut) {
+  if @next_record == offcut.end() { @next_record = offcut.start }
+  @slider.cut_off_late(edit memory, offcut)
 }

@@ -90,3 +90,50 @@ test "a sorted table can still be searched after long records have passed it" {
 
   check_correcting(records, added: 3, write_chance: 0.5, seed: 1)
 }
+
+// The records are 12 bytes each: the roots, a dead one, two that are live, perhaps another dead
+// one, and perhaps two that were added after sliding.
+test "a record can be shortened at any step, and only an offcut below another record is left" {
+  (hole_count, added) = (each(0, 1), each(0, 2))
+  var records = List.filled(4 + hole_count + added, Record { contents: [7; 6], links: [2] })
+  records[0].links = [3]
+  is_live = plain.reachable(records, named: List.filled_by(added, index => 4 + hole_count + index))
+  shortened = each(2..records.size)
+  if not is_live[shortened] { return }
+
+  for pause in 0..14 {
+    var memory = memory_with(plain.image(records, marks: is_live)), top = 12 * records.size
+    var corrector = start(slide_and_sort(edit memory, top - 12 * added)), steps = 0
+    while not (corrector.is_at_table() and corrector.slider.next_record == top) {
+      if steps == pause {
+        address = corrector.slider.locate(memory, 12 * shortened) else panic("the record is live")
+        offcut = memory.shorten(address, 1, 12 * shortened, top) else panic("a word is saved")
+        corrector.cut_off(edit memory, offcut)
+        if offcut.is_last { top -= 4 }
+      }
+
+      if corrector.is_at_table() {
+        corrector.slide_next(edit memory, top)
+      } else {
+        _ = corrector.step(edit memory)
+      }
+
+      steps += 1
+    }
+
+    if steps <= pause { break }
+    is_before_hole = shortened == 3 and hole_count == 1
+    is_moved_past = pause > 6 and added > 0
+    is_dropped = shortened == records.size - 1 or (is_before_hole and not is_moved_past)
+    var packed = 0
+    for position in 0..records.size {
+      if not is_live[position] { continue }
+      expect corrector.slider.locate(memory, 12 * position) == packed
+      expect memory.contents_size(packed) == if position == shortened { 1 } else { 6 }
+      expect memory.load16(packed + 4) == if position == 0 { 24 } else { 12 }
+      packed += if position == shortened and is_dropped { 8 } else { 12 }
+    }
+
+    expect corrector.slider.table.start == packed
+  }
+}

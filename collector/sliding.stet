@@ -70,6 +70,17 @@ pub fn Slider.cut_off<n>(edit self, edit memory: Memory<n>, offcut: Offcut) {
   }
 }
 
+// The same, once sliding is over and the table can't take another hole. An offcut that would need
+// one is below a record that's been added since, so it can wait for the next collection.
+pub fn Slider.cut_off_late<n>(edit self, edit memory: Memory<n>, offcut: Offcut) {
+  if offcut.old_start >= @next_record {
+    if not offcut.is_last { memory.mark(offcut.start) }
+  } else if offcut.end() == @table.start and (offcut.is_last or offcut.old_end() < @next_record) {
+    @table.close_up(edit memory, offcut)
+    if offcut.is_last { @next_record = offcut.old_start }
+  }
+}
+
 // Returns where a record is now, or none if it's dead.
 pub fn Slider.locate<n>(self, memory: Memory<n>, old_address: Address) -> Address? {
   claim every graph: Graph {
