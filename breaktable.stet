@@ -2,7 +2,7 @@
 //
 // A collection keeps the records that the roots lead to, and slides them together. It records its
 // moves inside the holes that it's closing, so it works even when the heap is full. It can be
-// run a step at a time, and records can be read, added and linked between the steps.
+// run a step at a time, and records can be read, added, linked and shortened between the steps.
 //
 // The claims use the words of terms.stet and model.stet. `stet doc FILE --code` hides them.
 
@@ -61,6 +61,7 @@ pub type HeapError =
   | no_such_link  // The record has fewer links than that, or the heap has fewer roots.
   | stale         // The Ref is from a heap with another id, or from before a collection or `clear`.
   | dead          // The collection that's under way is dropping the record.
+  | too_long      // The record has fewer bytes than it was to be shortened to.
 
 HeapError is Shown {
   fn text(self) -> Text {
@@ -69,6 +70,7 @@ HeapError is Shown {
       :no_such_link => "there's no link or root with that index"
       :stale => "the reference is from another heap, or from before the last collection or clear"
       :dead => "the record wasn't reachable, and is being collected"
+      :too_long => "the length is too long, since the record has fewer bytes than that"
     }
   }
 }
@@ -288,6 +290,18 @@ fn RecordHeap.find_contents<n>(self, record: Ref) -> (Address, Address) {
   end = start + @memory.contents_size(address)
   if end > n { damaged() }
   (start, end)
+}
+
+// Keeps just the record's first `size` bytes, and all of its links. If it's the last record, the
+// room that's cut off is free at once. Otherwise a collection recovers it, at the latest the first
+// that starts afterward.
+pub fn RecordHeap.shorten<n>(edit self, record: Ref, size: Size) fails HeapError {
+  address = @address(record)
+  if size > @memory.contents_size(address) { fail HeapError.too_long }
+
+  offcut = @memory.shorten(address, u16(size), record.address, @top) else return
+  @collector.cut_off(edit @memory, offcut)
+  if offcut.is_last { @top = offcut.old_start }
 }
 
 // Where the record is now, in bytes from the start of the heap.

@@ -5,7 +5,7 @@
 
 part proofs/collector, proofs/reading, proofs/writing
 
-import ../layout { Address, Memory, damaged, to_link }
+import ../layout { Address, Memory, Offcut, damaged, to_link }
 import ../model { Model }
 import ../stored
 import ./break_table
@@ -327,5 +327,17 @@ pub fn Collector.set_link<n>(
     :idle | :sliding(_) | :sorting(_) => memory.store16(slot, to_link(target))
     :marking(marker) => marker.set_link(edit memory, top, slot, target)
     :correcting(corrector) => corrector.set_link(edit memory, slot, target)
+  }
+}
+
+// Tells any collection that's under way about the offcut of a record that can still be read. If
+// that's the last record, the caller then lowers `top`.
+pub fn Collector.cut_off<n>(edit self, edit memory: Memory<n>, offcut: Offcut) {
+  match edit self {
+    :idle => {}
+    :marking(marker) => marker.cut_off(offcut)
+    :sliding(slider) => slider.cut_off(edit memory, offcut)
+    :sorting(sorter) => sorter.cut_off(edit memory, offcut)
+    :correcting(corrector) => corrector.cut_off(edit memory, offcut)
   }
 }

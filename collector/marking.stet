@@ -19,7 +19,7 @@
 
 part proofs/trail, proofs/marking, proofs/keeping
 
-import ../layout { Address, Memory, damaged, link_size, to_address, to_link, word_size }
+import ../layout { Address, Memory, Offcut, damaged, link_size, to_address, to_link, word_size }
 import ../model { Model }
 import ../stored { differ_within, half, holds }
 
@@ -227,6 +227,14 @@ fn Marker.add_to_sweep(edit self, start: Address, end: Address) {
   } else {
     (@sweep_start, @sweep_end) = (start, end)
   }
+}
+
+// An offcut is unmarked, and nothing leads to it. It only matters if it joins the free area, which
+// mustn't be swept.
+pub fn Marker.cut_off(edit self, offcut: Offcut) {
+  if not offcut.is_last { return }
+  @sweep_start = min(@sweep_start, offcut.start)
+  @sweep_end = min(@sweep_end, offcut.start)
 }
 
 // Returns the link that belongs in a slot, even while it's reversed or loose.

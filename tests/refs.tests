@@ -15,6 +15,7 @@ fn check_refused<n>(edit heap: RecordHeap<n>, record: Ref, own: Ref) {
   expect heap.set_link(record, 0, own) fails :stale
   expect heap.set_link(own, 0, record) fails :stale
   expect heap.add("x", links: [own, record]) fails :stale
+  expect heap.shorten(record, 0) fails :stale
   expect heap == before
 }
 
