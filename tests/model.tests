@@ -4,7 +4,10 @@ import ../breaktable { RecordHeap, Ref, Summary }
 import ../collector/plain { Record }
 
 // The heap, and what it should hold. refs[i] names records[i], and is none for the roots.
-type Pair<n> { heap: RecordHeap<n>, records: List<Record>, refs: List<Ref?> }
+// `owed` is the room that has been cut off and hasn't come back yet.
+type Pair<n> { heap: RecordHeap<n>, records: List<Record>, refs: List<Ref?>, owed: Int = 0 }
+
+fn Pair.free_size<n>(self) -> Int { n - @records.sum(record => record.size()) - @owed }
 
 fn Pair.new<n>(root_count: Size) -> Pair<n> {
   roots = Record { contents: [], links: List.filled(root_count, 0) }
@@ -29,7 +32,7 @@ fn Pair.add<n>(edit self, record: Record) {
   links = record.links.map(link => @refs[link])
   if record.links.any(link => @is_dead(link)) {
     expect @heap.add(record.contents, links) fails :dead
-  } else if @records.sum(each => each.size()) + record.size() > n {
+  } else if record.size() > @free_size() {
     expect @heap.add(record.contents, links) fails :full
   } else {
     @refs.push(@heap.add(record.contents, links))
@@ -85,8 +88,11 @@ fn Pair.is_dead<n>(self, position: Int) -> Bool {
   false
 }
 
+// A record that only a write kept through the last collection can't be found again.
+fn Pair.is_lost<n>(self, position: Int) -> Bool { position > 0 and @refs[position] is none }
+
 fn Pair.addresses<n>(self) -> List<Int?> {
-  List.filled_by(@records.size, position => if @is_dead(position) {
+  List.filled_by(@records.size, position => if @is_lost(position) or @is_dead(position) {
     none
   } else {
     @check_record(position)
@@ -121,7 +127,7 @@ fn Pair.write_at_random<n>(edit self, edit rng: random.Rng) -> List<Int> {
   // No write names a dead record, moves any record or finishes the collection.
   expect named.all(position => places[position] is not none)
   expect @addresses()[..count] == places and @heap.is_collecting()
-  expect @heap.free_size() == n - @records.sum(record => record.size())
+  expect @heap.free_size() == @free_size()
   named
 }
 
@@ -166,8 +172,7 @@ fn Pair.check_pause<n>(self, is_kept: [Bool]) {
   after = plain.new_addresses(@records, is_kept)
   first_hole = after.find(none) else @records.size
   for position in 0..@records.size {
-    // A record that only a write kept through the last collection can't be found again.
-    if position > 0 and @refs[position] is none { continue }
+    if @is_lost(position) { continue }
     address = @check_record(position) catch :dead {
       expect after[position] is none
       continue
@@ -175,6 +180,75 @@ fn Pair.check_pause<n>(self, is_kept: [Bool]) {
 
     expect address == before[position] or (position > first_hole and address == after[position])
   }
+}
+
+// Tries to shorten a record, and checks that nothing else changes.
+fn Pair.shorten_at_random<n>(edit self, edit rng: random.Rng) {
+  count = @records.size
+  position = if rng.chance(0.3) { count - 1 } else { rng.below(count) }
+  record = @refs[position] else return
+  (before, places, was) = (@heap, @addresses(), @records[position])
+  size = rng.below(was.contents.size + 2)
+  if places[position] is none or size > was.contents.size {
+    refusal: breaktable.HeapError = if places[position] is none { :dead } else { :too_long }
+    expect @heap.shorten(record, size) fails refusal
+    expect @heap == before
+    return
+  }
+
+  @heap.shorten(record, size)
+  @records[position].contents.truncate(size)
+  if position < count - 1 { @owed += was.size() - @records[position].size() }
+  expect @addresses() == places and @heap.is_collecting() == before.is_collecting()
+  expect @heap.free_size() == @free_size()
+}
+
+// Collects a step at a time, and shortens records before it and between the steps.
+fn Pair.collect_and_shorten<n>(edit self, edit rng: random.Rng, chance: F64, write_chance: F64) {
+  while rng.chance(chance) { @shorten_at_random(edit rng) }
+  (at_start, owed_at_start) = (@records, @owed)
+  var named = List<Int>(), progress = breaktable.Progress.paused
+  @heap.start_collection()
+  while progress is :paused {
+    while @records.size < at_start.size + 8 and rng.chance(write_chance) {
+      named.extend(@write_at_random(edit rng))
+    }
+
+    while rng.chance(chance) { @shorten_at_random(edit rng) }
+    is_kept = plain.kept(at_start, named, @records.size)
+    for position, place in @addresses() {
+      if place is none and not @is_lost(position) { expect not is_kept[position] }
+    }
+
+    progress = @heap.step()
+  }
+
+  // What was cut off before the collection has to come back, and what was cut during it may.
+  :finished(summary) = progress else panic("the collection was under way")
+  was_free = @free_size()
+  @records = plain.only(@records, plain.kept(at_start, named, @records.size))
+  repaid = summary.recovered - (@free_size() - was_free)
+  expect owed_at_start <= repaid <= @owed
+  @owed -= repaid
+  expect summary.free_size == @free_size() and @heap.free_size() == @free_size()
+
+  // No offcut comes between the last record and the free area.
+  @find_records_again()
+  last = @records.size - 1
+  if @addresses()[last] is some(address) {
+    expect address + @records[last].size() == summary.free_start
+  }
+}
+
+// Afterward nothing is owed, and the records are just where the plain collector has them.
+fn Pair.shorten_through_collections<n>(edit self, seed: Int) {
+  var rng = random.new(seed)
+  chance = [0.03, 0.15, 0.5][rng.below(3)]
+  @collect_and_shorten(edit rng, chance, write_chance: [0.0, 0.05, 0.3][rng.below(3)])
+  @collect_and_shorten(edit rng, chance, write_chance: 0.0)
+  @collect_and_shorten(edit rng, chance: 0.0, write_chance: 0.0)
+  expect @owed == 0
+  @collect(burst: 100)
 }
 
 fn Pair.find_records_again<n>(edit self) {
@@ -208,6 +282,14 @@ test "no write between steps is lost, and just the right records are kept" (
   pair.collect(burst: 1)
 }
 
+test "shortening at any pause changes nothing else, and its room comes back just once" (
+  seed: Int,
+  count: Count,
+) {
+  var pair = Pair<4096>.of_records(plain.random_records(seed, count))
+  pair.shorten_through_collections(~seed)
+}
+
 type Contents = List<u8> where it.size <= 12
 type Picks = List<u8> where it.size <= 3
 
@@ -218,6 +300,7 @@ type Action =
   | set_link(u8, u8, u8)
   | collect(u8)
   | collect_and_write(u8, Int)
+  | collect_and_shorten(Int)
   | clear(u8?)
 
 test "a small heap agrees with the plain one, however it's filled, collected and cleared" (
@@ -245,6 +328,7 @@ test "a small heap agrees with the plain one, however it's filled, collected and
         pair.collect(Int(burst) % 3 + 1, seed)
         pair.collect(burst: 1)
       }
+      :collect_and_shorten(seed) => pair.shorten_through_collections(seed)
       :clear(steps) => pair.clear(steps.map(pick => Int(pick) % 40))
     }
 
