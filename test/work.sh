@@ -1,8 +1,8 @@
 #!/bin/sh
-# Starting, stepping, writing and clearing never do work that grows with the free area, or with the
-# room that's being recovered. A claim can't see a loop that only reads the heap's bytes, or that writes
-# what was there already. So this counts each call's instructions, in heaps that have the same live
-# records and very different amounts of room.
+# Starting, stepping, writing, shortening and clearing never do work that grows with the free area,
+# or with the room that's being recovered. A claim can't see a loop that only reads the heap's bytes,
+# or that writes what was there already. So this counts each call's instructions, in heaps that have
+# the same live records and very different amounts of room.
 set -eu
 
 # The two sizes of heap have their own machine code, which differs by a few instructions.

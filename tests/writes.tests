@@ -264,3 +264,114 @@ test "448 bytes are enough for a reading after every fiftieth step, however many
   while heap.step(50) is :paused { log_reading(edit heap, edit count) }
   check_readings(heap, count)
 }
+
+test "a report that's last gives back its room at any pause, and an alarm can use it" {
+  var resting = RecordHeap<64>.new(root_count: 2)
+  _ = resting.add("sent")
+  report = resting.add([1; 44])
+  resting.set_root(0, report)
+
+  for paused in pauses(resting) {
+    var heap = copy paused
+    expect heap.free_size() == 0
+    heap.shorten(report, 3)
+    expect heap.free_size() == 40
+    alarm = heap.add([2; 34], links: [report])
+    heap.set_root(1, alarm)
+
+    summary = finish(edit heap, later => {
+      expect later.contents(report) == [1; 3] and later.contents(alarm) == [2; 34]
+      expect later.link(alarm, 0) == report and later.free_size() == 0
+    })
+
+    expect summary == Summary { recovered: 8, free_start: 56, free_size: 8 }
+    expect heap.contents(linked(heap, rooted(heap, 1))) == [1; 3]
+    expect heap.collect().recovered == 0
+  }
+}
+
+test "a record that's left last by a collection gives back its room, whenever it was shortened" {
+  var resting = RecordHeap<64>.new(root_count: 1)
+  report = resting.add([1; 32])
+  resting.set_root(0, report)
+  _ = (resting.add("sent"), resting.add("sent"))
+
+  for paused in pauses(resting) {
+    var heap = copy paused
+    heap.shorten(report, 16)
+    expect heap.free_size() == 4 and heap.collect().recovered == 32
+    heap.shorten(rooted(heap), 4)
+    expect heap.free_size() == 48 and heap.contents(rooted(heap)) == [1; 4]
+  }
+}
+
+test "an unreachable record can be shortened for as long as it can be read, and isn't kept" {
+  (resting, alarm) = unrooted_alarm()
+  for paused in pauses(resting) {
+    var heap = copy paused
+    if is_dead(heap, alarm) {
+      for size in [1, 100] { expect heap.shorten(alarm, size) fails :dead }
+      expect heap == paused
+    } else {
+      heap.shorten(alarm, 1)
+      expect heap.contents(alarm) == "t" and heap.contents(linked(heap, alarm)) == "9.1 C"
+    }
+
+    expect heap.collect() == Summary { recovered: 36, free_start: 8, free_size: 56 }
+  }
+}
+
+test "a record that's been revived can be shortened before the marker sweeps it" {
+  var heap = RecordHeap<64>.new(root_count: 1)
+  report = heap.add([255; 40])
+  heap.start_collection()
+  heap.set_root(0, report)
+  heap.shorten(report, 1)
+  expect heap.collect() == Summary { recovered: 0, free_start: 16, free_size: 48 }
+  expect heap.contents(rooted(heap)) == [255]
+}
+
+// Each report takes all that's free, and is cut down once the collection has had time to move it.
+test "a collection ends though the same room is taken and given back again and again" {
+  var heap = RecordHeap<1024>.new(root_count: 1), steps = 0
+  _ = heap.add("sent")
+  burst = each(1..=4)
+  heap.start_collection()
+  _ = heap.step(each(1..=6))
+  while heap.is_collecting() {
+    report = heap.allocate(max(heap.free_size() - 4, 0)) catch :full { break }
+    steps += burst
+    if heap.step(burst) is :paused { heap.shorten(report, 0) }
+  }
+
+  while heap.step() is :paused { steps += 1 }
+  expect steps <= 2 * 1024 + 1024 * 1024 / 8
+  expect heap.collect().free_size == 1016
+}
+
+test "the largest table moves down over an offcut, while it's being made, sorted and used" {
+  var heap = RecordHeap<65536>.new(root_count: 1), count = 0
+  while heap.free_size() > 1200 {
+    _ = heap.add("")
+    log_reading(edit heap, edit count)
+  }
+
+  report = heap.add([9; 1000], links: [heap.root(0)])
+  heap.set_root(0, report)
+  has_hole_after = each(false, true)
+  if has_hole_after { _ = heap.add("") }
+
+  var size = 1000
+  was_free = heap.free_size()
+  heap.start_collection()
+  while heap.step(500) is :paused {
+    size -= 4
+    heap.shorten(report, size)
+    expect heap.free_size() == was_free + if has_hole_after { 0 } else { 1000 - size }
+  }
+
+  expect size < 700 and heap.free_size() == 65536 - 8 - 8 * count - (8 + size)
+  expect heap.contents(rooted(heap)) == List.filled(size, u8(9))
+  heap.set_root(0, linked(heap, rooted(heap)))
+  check_readings(heap, count)
+}

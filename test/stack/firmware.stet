@@ -32,4 +32,5 @@ fn raise_alarm<n>(edit heap: RecordHeap<n>) {
   alarm = heap.add("too warm", links: [heap.root(0)])
   if heap.root(0) is some(earlier) { heap.set_link(earlier, 0, none) }
   heap.set_root(0, alarm)
+  heap.shorten(alarm, 3)
 }

@@ -4,7 +4,7 @@ import ../../breaktable { RecordHeap }
 // The second has far more free than the first, and the third has far more to recover.
 pub type Room = little | much_free | much_dead
 
-pub type Call = start_collection | step | clear | set_link | add | set_root
+pub type Call = start_collection | step | clear | set_link | add | set_root | shorten
 
 type AnyHeap = small(RecordHeap<2048>) | large(RecordHeap<65536>)
 
@@ -35,7 +35,9 @@ fn make_call<n>(edit heap: RecordHeap<n>, call: Call) -> Bool {
     :start_collection => heap.start_collection()
     :step => _ = heap.step()
     :clear => heap.clear()
-    :set_link | :add | :set_root => write(edit heap, call) catch _ { panic("the write is allowed") }
+    :set_link | :add | :set_root | :shorten => write(edit heap, call) catch _ {
+      panic("the write is allowed")
+    }
   }
 
   heap.is_collecting()
@@ -47,6 +49,7 @@ fn write<n>(edit heap: RecordHeap<n>, call: Call) {
   if call is :set_link { heap.set_link(newest, 0, none) }
   if call is :add { _ = heap.add([1], links: [newest]) }
   if call is :set_root { heap.set_root(1, newest) }
+  if call is :shorten { heap.shorten(newest, 1) }
 }
 
 // Collecting these records takes every kind of step. There are new and empty links to mark, holes

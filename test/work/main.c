@@ -19,6 +19,8 @@ static void clear_a_copy(void) {
 // The steps after a write are measured too.
 static void write_to_a_copy(void) {
   logger_Logger_duplicate(&heap, &copy);
+  puts("shorten");
+  measured(&copy, logger_Call_shorten);
   puts("set_link");
   measured(&copy, logger_Call_set_link);
   puts("add");
