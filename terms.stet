@@ -17,7 +17,7 @@ pub spec fn RecordHeap.steps_left<n>(self) -> Int { @collector.steps_left(@top) 
 // marker back only so many times.
 pub spec fn RecordHeap.most_steps_left<n>(self) -> Int {
   if not @is_collecting() { return 0 }
-  @steps_left() + 5 * (@free_size() / 4) + @collector.setbacks_left() * (n / 2)
+  @steps_left() + @collector.steps_to_fill(@free_size()) + @collector.setbacks_left() * (n / 2)
 }
 
 // A write has added a limited number of steps, and hasn't put off the collection's latest end.

@@ -8,7 +8,7 @@ spec fn steps_to_slide(top: Int) -> Int { top / 4 + steps_to_sort(top) }
 
 spec fn steps_to_sort(top: Int) -> Int { top / 2 + steps_to_correct(top) }
 
-spec fn steps_to_correct(top: Int) -> Int { top / 2 }
+spec fn steps_to_correct(top: Int) -> Int { top / 2 + 1 }
 
 // The bytes hold this model, whether or not a collection is under way.
 pub spec fn Collector.holds(self, model: Model, top: Int, bytes: [u8]) -> Bool {
@@ -31,9 +31,17 @@ pub spec fn Collector.steps_left(self, top: Int) -> Int {
     :idle => 0
     :marking(marker) => marker.steps_left() + steps_to_slide(top)
     :sliding(slider) => (top - slider.passed()) / 4 + steps_to_sort(top)
-    :sorting(sorter) =>
-      sorter.steps_left() + (top - sorter.slider.passed()) / 4 + steps_to_correct(top)
+    :sorting(sorter) => sorter.steps_left() + steps_to_correct(top)
     :correcting(corrector) => corrector.steps_left(top)
+  }
+}
+
+// The steps that new records could add, if they filled this much room.
+pub spec fn Collector.steps_to_fill(self, room: Int) -> Int {
+  match self {
+    :idle => 0
+    :marking(_) | :sliding(_) => 5 * (room / 4)
+    :sorting(_) | :correcting(_) => 2 * (room / 4)
   }
 }
 
@@ -74,6 +82,7 @@ pub spec fn Collector.follows(
     if earlier.holds(model, top, before) {
       @holds(model, top, bytes)
         and @steps_left(top) <= earlier.steps_left(top) - taken
+        and @steps_to_fill(before.size - top) <= earlier.steps_to_fill(before.size - top)
         and @setbacks_left() <= earlier.setbacks_left()
         and stored.differ_within(before, bytes, 0, top)
     }
@@ -147,8 +156,7 @@ proof fn hands_over(collector: Collector, bytes: [u8]) {
       }
       :correcting(corrector) => if sorting.is_done(model, corrector.slider, bytes)
           and corrector.is_new() {
-        corrector.holds(model, bytes)
-          and corrector.steps_left(top) <= top / 2 + (top - corrector.slider.passed()) / 4
+        corrector.holds(model, bytes) and corrector.steps_left(top) <= steps_to_correct(top)
       }
     }
   } by {

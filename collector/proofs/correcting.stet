@@ -43,20 +43,16 @@ pub spec fn Corrector.holds(self, model: Model, bytes: [u8]) -> Bool {
   @is_sound(model, bytes) and not (@is_at_table() and @slider.next_record == model.graph.top())
 }
 
-// A record that's above the table has to be moved as well.
+// A header takes one step and counts as two, which leaves one for moving the record after it. So
+// this doesn't depend on the sizes of the records that have been moved, which may yet be shortened.
 pub spec fn Corrector.steps_left(self, top: Int) -> Int {
-  (@slider.table.start - @next_slot) / 2 + 3 * ((top - @slider.next_record) / 4)
+  (top - @next_slot) / 2 + Int(@next_record == @slider.table.start)
 }
 
 pub proof fn corrector_starts_well(model: Model, corrector: Corrector, bytes: [u8]) {
-  spec graph = model.graph
-  spec slider = corrector.slider
-
-  require sorting.is_done(model, slider, bytes), corrector.is_new()
-
+  require sorting.is_done(model, corrector.slider, bytes), corrector.is_new()
   claim corrector.holds(model, bytes)
-  claim corrector.steps_left(graph.top())
-    <= graph.top() / 2 + (graph.top() - slider.next_record) / 4
+    and corrector.steps_left(model.graph.top()) <= model.graph.top() / 2 + 1
 }
 
 // The table turns a live record's old address into its new one, and back.

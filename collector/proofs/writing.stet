@@ -26,7 +26,8 @@ pub proof fn pace_limits_steps(
   after: [u8],
 ) {
   spec (was, top) = (model.graph.top(), later.graph.top())
-  spec delay = collector.steps_left(top) - earlier.steps_left(was) - 5 * ((top - was) / 4)
+  spec delay =
+    collector.steps_left(top) - earlier.steps_left(was) - earlier.steps_to_fill(top - was)
 
   require earlier.holds(model, was, before), collector.holds(later, top, after)
   require collector.keeps_pace(earlier), top >= was
