@@ -221,3 +221,29 @@ pub proof fn shift_is_level(graph: Graph, from: Int, i: Int) {
 
   if i > from { shift_is_level(graph, from, i - 1) }
 }
+
+// The bytes that the headers and links of this many records take, which shortening can't give back.
+pub spec fn Graph.bare_size(self, count: Int) -> Int {
+  opaque
+
+  claim 0 <= result <= @address(count)
+
+  if count <= 0 { return 0 }
+  @bare_size(count - 1) + if @has(count - 1) { 4 + 2 * @link_count(count - 1) } else { 0 }
+}
+
+// No more records or offcuts than this can be made before a collection finishes.
+pub spec fn Graph.most_to_come(self, heap_size: Int) -> Int {
+  (heap_size - @bare_size(@count())) / 4
+}
+
+pub proof fn bare_sizes_agree(graph: Graph, later: Graph, count: Int) {
+  require every i in 0..count {
+    later.has(i) == graph.has(i) and later.link_count(i) == graph.link_count(i)
+  }
+
+  decreases max(count, 0)
+  claim later.bare_size(count) == graph.bare_size(count)
+
+  if count > 0 { bare_sizes_agree(graph, later, count - 1) }
+}

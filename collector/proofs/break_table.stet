@@ -44,8 +44,17 @@ pub spec fn is_boundary(graph: Graph, from: Int, to: Int) -> Bool {
   any i in 0..=graph.count() { graph.address(i) == from and graph.new_address(i) == to }
 }
 
+// A dead record ends here.
+spec fn ends_hole(graph: Graph, address: Int) -> Bool {
+  opaque
+  any i in 0..graph.count() {
+    graph.has(i) and not graph.is_live(i) and graph.address(i) + graph.size(i) == address
+  }
+}
+
 pub spec fn is_true(graph: Graph, entry: Entry) -> Bool {
   is_boundary(graph, end_of_hole(entry), end_of_hole(entry) - shift_after(entry))
+    and ends_hole(graph, end_of_hole(entry))
 }
 
 // There's an entry at or below this address with this shift, unless the shift is 0.
@@ -237,4 +246,7 @@ pub proof fn table_stays_true(
   claim describes(entries, later, passed, packed)
 
   boundary_stays(graph, later, passed, packed)
+  prove every entry in entries { ends_hole(later, end_of_hole(entry)) } by {
+    prove ends_hole(graph, end_of_hole(entry))
+  }
 }

@@ -50,7 +50,9 @@ proof fn names_are_not_stored(
 
   claim has_contents(later, 0, bytes) and marker.is_at(later.graph, trail)
   claim trail.has_headers(later.graph, bytes) and trail.has_links(later.graph, bytes)
+  claim later.graph.most_to_come(bytes.size) == graph.most_to_come(bytes.size)
 
+  bare_sizes_agree(graph, later.graph, graph.count())
   prove every d in 0..=trail.last() { trail.way_back(later.graph, d) == trail.way_back(graph, d) }
 }
 
@@ -288,6 +290,7 @@ proof fn links_well(
   claim marker.holds(later, after)
 
   with_link_changes_one_link(graph, i, k, j)
+  bare_sizes_agree(graph, later.graph, graph.count())
   prove every trail: Trail {
     if marker.is_on(trail, model, before) { marker.holds(later, after) }
   } by {
@@ -340,6 +343,8 @@ pub proof fn marker_allows_blank(
   claim marker.holds(later, after)
 
   with_record_adds_one(graph, contents_size, no_links(link_count))
+  bare_sizes_agree(graph, later.graph, graph.count())
+  prove later.graph.most_to_come(before.size) <= graph.most_to_come(before.size)
   prove every trail: Trail {
     if marker.is_on(trail, model, before) { marker.holds(later, after) }
   } by {

@@ -86,9 +86,11 @@ spec fn Marker.is_at(self, graph: Graph, trail: Trail) -> Bool {
     and graph.is_edge(@sweep_end)
 }
 
-spec fn Marker.is_within_limits(self, trail: Trail, heap_size: Int) -> Bool {
-  trail.work() <= @limits().visits <= heap_size / 2 + trail.left(trail.at(0))
-    and trail.last() + trail.unmarked() <= @limits().setbacks <= heap_size / 4
+// An offcut counts as one more unmarked record, so the limits allow for those that may come.
+spec fn Marker.is_within_limits(self, trail: Trail, to_come: Int, heap_size: Int) -> Bool {
+  to_come >= 0
+    and trail.work() + to_come <= @limits().visits <= heap_size / 2 + trail.left(trail.at(0))
+    and trail.last() + trail.unmarked() + to_come <= @limits().setbacks <= heap_size / 4
 }
 
 spec fn Marker.is_on_trail(self, trail: Trail, model: Model, bytes: [u8]) -> Bool {
@@ -96,7 +98,7 @@ spec fn Marker.is_on_trail(self, trail: Trail, model: Model, bytes: [u8]) -> Boo
     and has_contents(model, 0, bytes)
     and trail.is_sound(model.graph, @sweep_start, @sweep_end)
     and @is_at(model.graph, trail)
-    and @is_within_limits(trail, bytes.size)
+    and @is_within_limits(trail, model.graph.most_to_come(bytes.size), bytes.size)
     and trail.has_headers(model.graph, bytes)
     and trail.has_links(model.graph, bytes)
 }

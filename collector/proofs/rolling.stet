@@ -159,6 +159,7 @@ pub proof fn dead_record_is_passed(entries: [Entry], grown: [Entry], graph: Grap
   claim describes(grown, graph, passed, packed)
 
   next_boundary(graph, i)
+  prove ends_hole(graph, passed)
 
   // An entry is only replaced if its hole ends at this record, and then the new one has its run.
   prove every index, entry in entries {

@@ -3,9 +3,9 @@
 part of marking
 
 import ../../model {
-  Graph, Group, Write, blank_is_valid, is_naming, late_blank_keeps_plan, late_link_keeps_plan,
-  links_are_live, naming_keeps_more, no_links, record_has_edges, record_is_at_edge, roots_are_live,
-  with_link_changes_one_link, with_record_adds_one,
+  Graph, Group, Write, bare_sizes_agree, blank_is_valid, is_naming, late_blank_keeps_plan,
+  late_link_keeps_plan, links_are_live, naming_keeps_more, no_links, record_has_edges,
+  record_is_at_edge, roots_are_live, with_link_changes_one_link, with_record_adds_one,
 }
 
 spec data Trail {
@@ -187,7 +187,7 @@ spec fn steps_for(graph: Graph, count: Int) -> [Int] {
   opaque
 
   require count >= 0
-  claim result.size == count and 2 * result.sum() <= graph.address(count)
+  claim result.size == count and 2 * result.sum() <= graph.bare_size(count)
   claim every i in 0..count {
     result[i] == if graph.has(i) { graph.link_count(i) + 1 } else { 0 }
   }
@@ -203,7 +203,7 @@ spec fn marks_for(graph: Graph, count: Int) -> [Bool] {
 
   require count >= 0
   claim result.size == count
-    and 4 * result.count(is_marked => not is_marked) <= graph.address(count)
+    and 4 * result.count(is_marked => not is_marked) <= graph.bare_size(count)
   claim every i in 0..count { result[i] == (i == 0 or not graph.has(i)) }
 
   if count == 0 { return [] }
@@ -224,7 +224,8 @@ spec fn first_trail(graph: Graph) -> Trail {
 
   require graph.count() > 0
   claim result.last() == 0 and result.at(0) == 0 and result.has_sizes(graph)
-  claim 2 * result.work() <= graph.top() and 4 * result.unmarked() <= graph.top()
+  claim 2 * result.work() <= graph.bare_size(graph.count())
+  claim 4 * result.unmarked() <= graph.bare_size(graph.count())
   claim every i in 0..graph.count() {
     result.depth(i) == (if i == 0 { 0 } else { -1 })
       and result.has_marked(i) == (i == 0 or not graph.has(i))
