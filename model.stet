@@ -3,11 +3,11 @@
 
 pub module
 
-part proofs/model, proofs/writing
+part proofs/model, proofs/writing, proofs/shortening
 
 // A record is known by its number, which is the order that it was made in. It keeps that number
-// wherever it moves, and even after a collection has dropped it. Record 0 holds the roots.
-// Each link is the number of its target, or 0 for none.
+// wherever it moves, and even after a collection has dropped it, unless an offcut is numbered
+// before it. Record 0 holds the roots. Each link is the number of its target, or 0 for none.
 pub spec data Record { contents_size: Int, links: List<Int>, is_dropped: Bool = false }
 
 // `named` has the records that writes have added or named since the collection that's under way
@@ -186,6 +186,45 @@ pub spec fn Model.with_contents(self, i: Int, contents: [u8]) -> Model {
   } else {
     self
   }
+}
+
+// An offcut is a record with no links, and is numbered just after the record that it's cut from.
+// This frees that number, by putting a dropped record there and renumbering the later ones.
+pub spec fn Model.with_gap(self, i: Int) -> Model {
+  Model { graph: @graph.with_gap(i), contents: with_item_after(@contents, i, []) }
+}
+
+pub spec fn Graph.with_gap(self, i: Int) -> Graph {
+  opaque
+  Graph {
+    records: with_gap_in(@records, i),
+    named: @named.map(j => renumbered(i, j)),
+    at_start: with_gap_in(@at_start, i),
+  }
+}
+
+spec fn with_gap_in(records: [Record], i: Int) -> [Record] {
+  with_item_after(
+    records.map(record => Record { ..record, links: record.links.map(j => renumbered(i, j)) }),
+    i,
+    Record { contents_size: 0, links: [], is_dropped: true },
+  )
+}
+
+// The number that record j has, once there's a gap after record i.
+pub spec fn renumbered(i: Int, j: Int) -> Int {
+  if j > i { j + 1 } else { j }
+}
+
+pub spec fn with_item_after<T: Exact>(items: [T], i: Int, item: T) -> [T] {
+  opaque
+
+  claim result.size == items.size + Int(0 <= i < items.size)
+  claim every j in 0..result.size {
+    result[j] == if j <= i or i < 0 { items[j] } else if j == i + 1 { item } else { items[j - 1] }
+  }
+
+  if 0 <= i < items.size { items[..i + 1] + [item] + items[i + 1..] } else { items }
 }
 
 // A set of records, by their numbers.

@@ -2,7 +2,10 @@
 
 part of correcting
 
-import ../../model { Graph, collected_keeps_live_records, links_are_live, roots_are_live }
+import ../../model {
+  Graph, collected_keeps_live_records, links_are_live, record_is_renumbered, renumbered,
+  roots_are_live,
+}
 import ../../stored {
   half, has_contents, has_header, has_old_links, is_kept, with_half, write_is_apart,
 }
@@ -385,5 +388,21 @@ pub proof fn corrector_still_holds(
   sliding.slider_stays_done(corrector.slider, corrector.next_slot, model, before, later, after)
   prove every i in 0..model.graph.count() {
     if corrector.is_in(model.graph, i) { corrector.is_in(later.graph, i) }
+  }
+}
+
+pub proof fn corrector_allows_gap(model: Model, corrector: Corrector, bytes: [u8], i: Int) {
+  spec (graph, later) = (model.graph, model.graph.with_gap(i))
+
+  require corrector.holds(model, bytes), graph.has(i)
+
+  claim corrector.holds(model.with_gap(i), bytes)
+
+  sliding.slid_heap_allows_gap(model, corrector.slider, corrector.next_slot, bytes, i)
+  prove every x in 0..graph.count() {
+    if corrector.is_in(graph, x) { corrector.is_in_a_record(later) }
+  } by {
+    record_is_renumbered(graph, i, renumbered(i, x))
+    prove corrector.is_in(later, renumbered(i, x))
   }
 }
