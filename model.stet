@@ -227,6 +227,34 @@ pub spec fn with_item_after<T: Exact>(items: [T], i: Int, item: T) -> [T] {
   if 0 <= i < items.size { items[..i + 1] + [item] + items[i + 1..] } else { items }
 }
 
+// The room that record i would save with this many bytes of contents.
+pub spec fn Graph.cut_size(self, i: Int, contents_size: Int) -> Int {
+  @size(i) - (4 + 2 * @link_count(i) + contents_size + 3) / 4 * 4
+}
+
+pub spec fn Graph.is_last(self, i: Int) -> Bool { @address(i) + @size(i) == @top() }
+
+// Record i keeps its first few bytes, and the gap after it becomes its offcut, whose contents are
+// whatever was left there. The last record's offcut is dropped at once, and so is an empty one.
+pub spec fn Model.with_cut(self, i: Int, contents_size: Int, leftovers: [u8]) -> Model {
+  if not (0 <= i < @contents.size - 1 and 0 <= contents_size <= @contents[i].size) { return self }
+  Model {
+    graph: @graph.with_cut(i, contents_size),
+    contents: @contents
+      .with_item_at(i, @contents[i][..contents_size])
+      .with_item_at(i + 1, leftovers),
+  }
+}
+
+pub spec fn Graph.with_cut(self, i: Int, contents_size: Int) -> Graph {
+  opaque
+  if not (0 <= i < @count() - 1) { return self }
+  cut = @cut_size(i, contents_size)
+  offcut = Record { contents_size: cut - 4, links: [], is_dropped: cut == 0 or @is_last(i) }
+  shorter = Record { ..@records[i], contents_size }
+  Graph { ..self, records: @records.with_item_at(i, shorter).with_item_at(i + 1, offcut) }
+}
+
 // A set of records, by their numbers.
 pub spec data Group { members: List<Bool> }
 

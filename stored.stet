@@ -25,6 +25,14 @@ pub spec fn byte(bytes: [u8], at: Int) -> Int {
   if 0 <= at < bytes.size { bytes[at] } else { 0 }
 }
 
+pub spec fn bytes_at(bytes: [u8], from: Int, count: Int) -> [u8] {
+  opaque
+
+  claim result.size == max(count, 0) and every k in 0..count { result[k] == byte(bytes, from + k) }
+
+  range_list(0, max(count, 0)).map(k => u8(byte(bytes, from + k)))
+}
+
 // Nothing outside from..to differs.
 pub spec fn differ_within(before: [u8], after: [u8], from: Int, to: Int) -> Bool {
   opaque

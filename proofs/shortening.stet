@@ -244,3 +244,235 @@ pub proof fn gap_keeps_edge(graph: Graph, i: Int, address: Int) {
     record_is_renumbered(graph, i, renumbered(i, x))
   }
 }
+
+// Record i has a gap after it, and at least this many bytes.
+pub spec fn Graph.can_cut(self, i: Int, contents_size: Int) -> Bool {
+  @is_valid()
+    and i > 0
+    and @has(i)
+    and i + 1 < @count()
+    and not @has(i + 1)
+    and 0 <= contents_size <= @contents_size(i)
+}
+
+// `later` has the same records and links, but for the size of record i and its offcut.
+pub spec fn has_cut_records(graph: Graph, later: Graph, i: Int) -> Bool {
+  cut = graph.size(i) - later.size(i)
+  later.count() == graph.count()
+    and later.named == graph.named
+    and cut >= 0
+    and later.has(i + 1) == (cut > 0 and not graph.is_last(i))
+    and later.size(i + 1) == (if later.has(i + 1) { cut } else { 0 })
+    and later.contents_size(i + 1) == (if later.has(i + 1) { cut - 4 } else { 0 })
+    and (every j in 0..graph.count() {
+      later.link_count(j) == graph.link_count(j)
+        and later.is_named(j) == graph.is_named(j)
+        and (j == i + 1 or later.has(j) == graph.has(j))
+        and (j == i + 1 or j == i or has_same_shape(later, graph, j))
+    })
+    and every j in 0..graph.count() {
+      every k in 0..graph.link_count(j) {
+        later.link(j, k) == graph.link(j, k) and later.start_link(j, k) == graph.start_link(j, k)
+      }
+    }
+}
+
+proof fn cut_keeps_records(graph: Graph, i: Int, contents_size: Int) {
+  spec later = graph.with_cut(i, contents_size)
+
+  require graph.can_cut(i, contents_size)
+
+  claim later.contents_size(i) == contents_size and has_cut_records(graph, later, i)
+  claim later.is_valid()
+
+  prove later.has(i) and later.link_count(i) == graph.link_count(i)
+  prove later.size(i) == graph.size(i) - graph.cut_size(i, contents_size)
+  prove later.at_start == graph.at_start
+}
+
+// Nothing leads to an offcut, so it's only kept if it's named, and it makes no difference to the
+// others.
+proof fn cut_keeps_life(graph: Graph, later: Graph, i: Int, j: Int) {
+  require graph.is_valid(), i > 0, i + 1 < graph.count(), not graph.has(i + 1)
+  require has_cut_records(graph, later, i)
+  claim later.is_live(j)
+    == if j == i + 1 { later.has(j) and graph.is_named(j) } else { graph.is_live(j) }
+
+  prove every group: Group {
+    later.is_closed(group)
+      == (graph.is_closed(group)
+        and (group.has(i + 1) or not later.has(i + 1) or not graph.is_named(i + 1)))
+  }
+
+  if j == i + 1 {
+    spec others = Group { members: range_list(0, graph.count()).map(x => x != j) }
+    prove every x in 0..graph.count() { others.has(x) == (x != j) }
+    prove graph.is_closed(others)
+  } else if later.is_live(j) {
+    prove every group: Group {
+      if graph.is_closed(group) { group.has(j) }
+    } by {
+      spec larger = Group {
+        members: range_list(0, graph.count()).map(x => x == i + 1 or group.has(x)),
+      }
+
+      prove every x in 0..graph.count() { larger.has(x) == (x == i + 1 or group.has(x)) }
+      prove graph.is_closed(larger)
+    }
+  }
+}
+
+// The room that cutting record i frees at once.
+pub spec fn freed(graph: Graph, later: Graph, i: Int) -> Int {
+  if graph.is_last(i) { graph.size(i) - later.size(i) } else { 0 }
+}
+
+// How much less the records that a collection keeps now take.
+pub spec fn saved(graph: Graph, later: Graph, i: Int) -> Int {
+  (if graph.is_live(i) { graph.size(i) - later.size(i) } else { 0 })
+    - if later.is_live(i + 1) { later.size(i + 1) } else { 0 }
+}
+
+spec fn has_cut_place(graph: Graph, later: Graph, i: Int, j: Int) -> Bool {
+  if j <= i {
+    later.address(j) == graph.address(j) and later.new_address(j) == graph.new_address(j)
+  } else if j == i + 1 {
+    later.address(j) == graph.address(i) + later.size(i)
+      and later.new_address(j)
+        == graph.new_address(i) + if graph.is_live(i) { later.size(i) } else { 0 }
+  } else {
+    later.address(j) == graph.address(j) - freed(graph, later, i)
+      and later.new_address(j) == graph.new_address(j) - saved(graph, later, i)
+  }
+}
+
+proof fn cut_keeps_place(graph: Graph, later: Graph, i: Int, j: Int) {
+  require graph.is_valid(), i > 0, i + 1 < graph.count(), not graph.has(i + 1)
+  require has_cut_records(graph, later, i), j <= graph.count()
+  decreases max(j, 0)
+
+  claim has_cut_place(graph, later, i, j)
+  claim later.bare_size(j)
+    == graph.bare_size(j) + if j > i + 1 and later.has(i + 1) { 4 } else { 0 }
+
+  if j > 0 {
+    cut_keeps_place(graph, later, i, j - 1)
+    cut_keeps_life(graph, later, i, j - 1)
+  }
+}
+
+// `later` is what cutting record i leaves.
+pub spec fn is_cut(graph: Graph, later: Graph, i: Int) -> Bool {
+  opaque
+
+  claim if result {
+    graph.can_cut(i, later.contents_size(i))
+      and later.is_valid()
+      and later.has(i)
+      and later.count() == graph.count()
+      and later.top() == graph.top() - freed(graph, later, i)
+      and later.is_live(i + 1) == (later.has(i + 1) and graph.is_named(i + 1))
+  }
+
+  graph.can_cut(i, later.contents_size(i))
+    and later.is_valid()
+    and has_cut_records(graph, later, i)
+    and later.is_live(i + 1) == (later.has(i + 1) and graph.is_named(i + 1))
+    and (every j in 0..graph.count() { j == i + 1 or later.is_live(j) == graph.is_live(j) })
+    and (every j in 0..=graph.count() { has_cut_place(graph, later, i, j) })
+    and later.bare_size(graph.count()) == graph.bare_size(graph.count()) + 4 * Int(later.has(i + 1))
+}
+
+pub proof fn cut_is_made(graph: Graph, i: Int, contents_size: Int) {
+  spec later = graph.with_cut(i, contents_size)
+
+  require graph.can_cut(i, contents_size)
+
+  claim is_cut(graph, later, i) and later.contents_size(i) == contents_size
+  claim later.size(i) == graph.size(i) - graph.cut_size(i, contents_size)
+
+  cut_keeps_records(graph, i, contents_size)
+  cut_keeps_life(graph, later, i, i + 1)
+  cut_keeps_place(graph, later, i, graph.count())
+  prove every j in 0..graph.count() { j == i + 1 or later.is_live(j) == graph.is_live(j) } by {
+    cut_keeps_life(graph, later, i, j)
+  }
+
+  prove every j in 0..=graph.count() { has_cut_place(graph, later, i, j) } by {
+    cut_keeps_place(graph, later, i, j)
+  }
+}
+
+// What a cut leaves of the offcut, and of the graph as a whole.
+pub proof fn offcut_is_made(graph: Graph, later: Graph, i: Int) {
+  spec cut = graph.size(i) - later.size(i)
+
+  require is_cut(graph, later, i)
+
+  claim cut >= 0 and later.has(i + 1) == (cut > 0 and not graph.is_last(i))
+  claim later.link_count(i) == graph.link_count(i) and later.link_count(i + 1) == 0
+  claim if later.has(i + 1) {
+    later.size(i + 1) == cut and later.contents_size(i + 1) == cut - 4
+  }
+
+  claim has_cut_place(graph, later, i, i) and has_cut_place(graph, later, i, i + 1)
+  claim later.is_live(i) == graph.is_live(i) and later.named == graph.named
+  claim later.is_named(i + 1) == graph.is_named(i + 1)
+  claim later.new_top() == graph.new_top() - saved(graph, later, i)
+  claim later.bare_size(later.count()) == graph.bare_size(graph.count()) + 4 * Int(later.has(i + 1))
+}
+
+// And what it leaves of any other record, or of the one that's cut.
+pub proof fn record_outlasts_cut(graph: Graph, later: Graph, i: Int, j: Int) {
+  require is_cut(graph, later, i), 0 <= j < graph.count(), j != i + 1
+
+  claim later.has(j) == graph.has(j) and later.link_count(j) == graph.link_count(j)
+  claim later.is_live(j) == graph.is_live(j) and later.is_named(j) == graph.is_named(j)
+  claim j == i or has_same_shape(later, graph, j)
+  claim if graph.has(j) { later.address(j) == graph.address(j) }
+  claim later.new_address(j)
+    == graph.new_address(j) - if j > i { saved(graph, later, i) } else { 0 }
+}
+
+pub proof fn link_outlasts_cut(graph: Graph, later: Graph, i: Int, j: Int, k: Int) {
+  require is_cut(graph, later, i), 0 <= k < later.link_count(j)
+
+  spec target = graph.link(j, k)
+  claim j != i + 1
+    and later.link_count(j) == graph.link_count(j)
+    and later.address(j) == graph.address(j)
+  claim later.link(j, k) == target and later.start_link(j, k) == graph.start_link(j, k)
+  claim graph.has(target) and graph.has(graph.start_link(j, k))
+  claim later.address(target) == graph.address(target)
+    and later.link_count(target) == graph.link_count(target)
+
+  offcut_is_made(graph, later, i)
+  record_outlasts_cut(graph, later, i, j)
+  record_outlasts_cut(graph, later, i, target)
+}
+
+pub proof fn cut_keeps_edge(graph: Graph, later: Graph, i: Int, address: Int) {
+  spec edge = min(address, later.top())
+
+  require is_cut(graph, later, i), graph.is_edge(address)
+
+  claim later.is_edge(edge)
+
+  prove every x in 0..=graph.count() {
+    if graph.address(x) == address { later.is_edge(edge) }
+  } by {
+    spec y = if x == i + 1 { i + 2 } else { x }
+    prove graph.address(y) == address and has_cut_place(graph, later, i, y)
+    prove later.address(y) == edge
+  }
+}
+
+// A record to shorten, in a model that has a gap after it.
+pub spec data Cut { model: Model, record: Int, contents_size: Int, leftovers: List<u8> }
+
+pub spec fn Cut.done(self) -> Model { @model.with_cut(@record, @contents_size, @leftovers) }
+
+// The graph that it leaves.
+pub spec fn Cut.graph(self) -> Graph { @model.graph.with_cut(@record, @contents_size) }
+
+pub spec fn Cut.size(self) -> Int { @model.graph.cut_size(@record, @contents_size) }
