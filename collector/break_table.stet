@@ -220,8 +220,35 @@ pub inline fn BreakTable.roll_past<n>(
 pub fn BreakTable.close_up<n>(edit self, edit memory: Memory<n>, offcut: Offcut) {
   require offcut.end() == @start
 
+  // It visits each entry once, however large the offcut is.
+  claim if succeeds { Memory.store32.calls.size == @count() }
+
+  spec before = (old memory).bytes
+  spec entries = (old self).entries(before)
+  spec is_safe = old @end <= n and can_close_up(entries, offcut.old_start, offcut.size)
+  claim if is_safe { damaged never called }
+  claim @start == offcut.start and @end == old @end - offcut.size
+  claim differ_within(before, memory.bytes, @start, @end)
+  claim if is_safe {
+    is_closed_up(entries, @entries(memory.bytes), offcut.old_start, offcut.size)
+  }
+
   for index in 0..@count() {
+    invariant Memory.store32.calls.size == index
+    invariant differ_within(before, memory.bytes, offcut.start, offcut.start + 4 * index)
+    invariant if is_safe {
+      damaged never called and every done in 0..index {
+        has_gained(
+          entries[done],
+          word_at(memory.bytes, offcut.start + 4 * done),
+          offcut.old_start,
+          offcut.size,
+        )
+      }
+    }
+
     var entry = @entry(memory, index)
+    prove entry == entries[index]
     if old_address_of(entry) > offcut.old_start {
       entry =
         make_entry(to_address(old_address_of(entry)), to_address(shift_of(entry) + offcut.size))

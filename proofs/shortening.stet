@@ -333,7 +333,7 @@ pub spec fn saved(graph: Graph, later: Graph, i: Int) -> Int {
     - if later.is_live(i + 1) { later.size(i + 1) } else { 0 }
 }
 
-spec fn has_cut_place(graph: Graph, later: Graph, i: Int, j: Int) -> Bool {
+pub spec fn has_cut_place(graph: Graph, later: Graph, i: Int, j: Int) -> Bool {
   if j <= i {
     later.address(j) == graph.address(j) and later.new_address(j) == graph.new_address(j)
   } else if j == i + 1 {
