@@ -300,7 +300,7 @@ pub fn RecordHeap.shorten<n>(edit self, record: Ref, size: Size) fails HeapError
   if size > @memory.contents_size(address) { fail HeapError.too_long }
 
   offcut = @memory.shorten(address, u16(size), record.address, @top) else return
-  @collector.cut_off(edit @memory, offcut)
+  @collector.cut_off(edit @memory, @top, offcut)
   if offcut.is_last { @top = offcut.old_start }
 }
 

@@ -332,12 +332,12 @@ pub fn Collector.set_link<n>(
 
 // Tells any collection that's under way about the offcut of a record that can still be read. If
 // that's the last record, the caller then lowers `top`.
-pub fn Collector.cut_off<n>(edit self, edit memory: Memory<n>, offcut: Offcut) {
+pub fn Collector.cut_off<n>(edit self, edit memory: Memory<n>, top: Address, offcut: Offcut) {
   match edit self {
     :idle => {}
     :marking(marker) => marker.cut_off(offcut)
     :sliding(slider) => slider.cut_off(edit memory, offcut)
-    :sorting(sorter) => sorter.cut_off(edit memory, offcut)
-    :correcting(corrector) => corrector.cut_off(edit memory, offcut)
+    :sorting(sorter) => sorter.cut_off(edit memory, top, offcut)
+    :correcting(corrector) => corrector.cut_off(edit memory, top, offcut)
   }
 }

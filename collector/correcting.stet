@@ -126,7 +126,7 @@ pub fn Corrector.set_link<n>(self, edit memory: Memory<n>, slot: Address, target
 }
 
 // Deals with a live record's offcut. It may be from the record that's being corrected.
-pub fn Corrector.cut_off<n>(edit self, edit memory: Memory<n>, offcut: Offcut) {
+pub fn Corrector.cut_off<n>(edit self, edit memory: Memory<n>, top: Address, offcut: Offcut) {
   if @next_record == offcut.end() { @next_record = offcut.start }
-  @slider.cut_off_late(edit memory, offcut)
+  @slider.cut_off_late(edit memory, top, offcut)
 }

@@ -108,7 +108,7 @@ test "a record can be shortened at any step, and only an offcut below another re
       if steps == pause {
         address = corrector.slider.locate(memory, 12 * shortened) else panic("the record is live")
         offcut = memory.shorten(address, 1, 12 * shortened, top) else panic("a word is saved")
-        corrector.cut_off(edit memory, offcut)
+        corrector.cut_off(edit memory, top, offcut)
         if offcut.is_last { top -= 4 }
       }
 
@@ -122,9 +122,7 @@ test "a record can be shortened at any step, and only an offcut below another re
     }
 
     if steps <= pause { break }
-    is_before_hole = shortened == 3 and hole_count == 1
-    is_moved_past = pause > 6 and added > 0
-    is_dropped = shortened == records.size - 1 or (is_before_hole and not is_moved_past)
+    is_dropped = not is_live[shortened + 1..].has(true)
     var packed = 0
     for position in 0..records.size {
       if not is_live[position] { continue }

@@ -70,12 +70,12 @@ pub fn Slider.cut_off<n>(edit self, edit memory: Memory<n>, offcut: Offcut) {
   }
 }
 
-// The same, once sliding is over and the table can't take another hole. An offcut that would need
-// one is below a record that's been added since, so it can wait for the next collection.
-pub fn Slider.cut_off_late<n>(edit self, edit memory: Memory<n>, offcut: Offcut) {
+// The same, once sliding is over. If any records have been added since, the offcut has to wait,
+// since a link may already have one's new address. But then it isn't left at the end either.
+pub fn Slider.cut_off_late<n>(edit self, edit memory: Memory<n>, top: Address, offcut: Offcut) {
   if offcut.old_start >= @next_record {
     if not offcut.is_last { memory.mark(offcut.start) }
-  } else if offcut.end() == @table.start and (offcut.is_last or offcut.old_end() < @next_record) {
+  } else if offcut.end() == @table.start and @next_record == top {
     @table.close_up(edit memory, offcut)
     if offcut.is_last { @next_record = offcut.old_start }
   }

@@ -3,7 +3,7 @@
 
 part proofs/sorting
 
-import ../layout { Memory, Offcut, damaged }
+import ../layout { Address, Memory, Offcut, damaged }
 import ../model { Model }
 import ./break_table { BreakTable, Entry }
 import ./sliding { Slider }
@@ -68,8 +68,8 @@ pub fn Sorter.step<n>(edit self, edit memory: Memory<n>) -> Bool {
 }
 
 // Deals with a live record's offcut. The entries still compare as they did, so the sort goes on.
-pub fn Sorter.cut_off<n>(edit self, edit memory: Memory<n>, offcut: Offcut) {
-  @slider.cut_off_late(edit memory, offcut)
+pub fn Sorter.cut_off<n>(edit self, edit memory: Memory<n>, top: Address, offcut: Offcut) {
+  @slider.cut_off_late(edit memory, top, offcut)
 }
 
 // Puts an entry into the gap at `top` or below it, and moves greater ones up.

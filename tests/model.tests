@@ -209,18 +209,24 @@ fn Pair.collect_and_shorten<n>(edit self, edit rng: random.Rng, chance: F64, wri
   (at_start, owed_at_start) = (@records, @owed)
   var named = List<Int>(), progress = breaktable.Progress.paused
   @heap.start_collection()
+
+  // Each starts at a random pause, or the records and their bytes would run out while marking.
+  var unhurried = copy @heap, pauses = 1, steps = 0
+  while unhurried.step() is :paused { pauses += 1 }
+  (first_write, first_cut) = (rng.below(pauses), rng.below(pauses))
   while progress is :paused {
-    while @records.size < at_start.size + 8 and rng.chance(write_chance) {
+    while steps >= first_write and @records.size < at_start.size + 8 and rng.chance(write_chance) {
       named.extend(@write_at_random(edit rng))
     }
 
-    while rng.chance(chance) { @shorten_at_random(edit rng) }
+    while steps >= first_cut and rng.chance(chance) { @shorten_at_random(edit rng) }
     is_kept = plain.kept(at_start, named, @records.size)
     for position, place in @addresses() {
       if place is none and not @is_lost(position) { expect not is_kept[position] }
     }
 
     progress = @heap.step()
+    steps += 1
   }
 
   // What was cut off before the collection has to come back, and what was cut during it may.
@@ -288,6 +294,14 @@ test "shortening at any pause changes nothing else, and its room comes back just
 ) {
   var pair = Pair<4096>.of_records(plain.random_records(seed, count))
   pair.shorten_through_collections(~seed)
+}
+
+// Most of the ways to cut need a record to be the last that's live, which is likelier with few.
+test "thousands of small heaps are shortened and written to during their collections" {
+  for seed in 0..4000 {
+    var pair = Pair<1024>.of_records(plain.random_records(seed, count: 1 + seed % 4))
+    pair.shorten_through_collections(~seed)
+  }
 }
 
 type Contents = List<u8> where it.size <= 12

@@ -375,3 +375,19 @@ test "the largest table moves down over an offcut, while it's being made, sorted
   heap.set_root(0, linked(heap, rooted(heap)))
   check_readings(heap, count)
 }
+
+test "a link to a new record stays true when a record below a hole is then shortened" {
+  var resting = RecordHeap<64>.new(root_count: 2)
+  report = resting.add([1; 20])
+  resting.set_root(0, report)
+  _ = resting.add("sent")
+
+  for paused in pauses(resting) {
+    var heap = copy paused
+    heap.set_root(1, heap.add("too warm"))
+    heap.shorten(report, 4)
+    first = finish(edit heap, later => { expect later.contents(rooted(later, 1)) == "too warm" })
+    expect heap.contents(rooted(heap)) == [1; 4] and heap.contents(rooted(heap, 1)) == "too warm"
+    expect first.recovered + heap.collect().recovered == 24
+  }
+}
