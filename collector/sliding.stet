@@ -63,6 +63,12 @@ pub inline fn Slider.step<n>(edit self, edit memory: Memory<n>, top: Address) ->
 
 // Deals with a live record's offcut between two steps.
 pub fn Slider.cut_off<n>(edit self, edit memory: Memory<n>, offcut: Offcut) {
+  spec before = (old memory).bytes
+  claim if (old self).can_cut(before, offcut) { damaged never called }
+  claim if (old self).can_cut(before, offcut) {
+    (old self).cuts(before, self, memory.bytes, 0, offcut, false)
+  }
+
   if offcut.end() != @table.start { return }
   @table.close_up(edit memory, offcut)
   if offcut.old_end() == @next_record {
@@ -73,6 +79,12 @@ pub fn Slider.cut_off<n>(edit self, edit memory: Memory<n>, offcut: Offcut) {
 // The same, once sliding is over. If any records have been added since, the offcut has to wait,
 // since a link may already have one's new address. But then it isn't left at the end either.
 pub fn Slider.cut_off_late<n>(edit self, edit memory: Memory<n>, top: Address, offcut: Offcut) {
+  spec before = (old memory).bytes
+  claim if (old self).can_cut(before, offcut) { damaged never called }
+  claim if (old self).can_cut(before, offcut) and offcut.is_last == (offcut.old_end() == top) {
+    (old self).cuts(before, self, memory.bytes, top, offcut, true)
+  }
+
   if offcut.old_start >= @next_record {
     if not offcut.is_last { memory.mark(offcut.start) }
   } else if offcut.end() == @table.start and @next_record == top {

@@ -111,7 +111,7 @@ pub proof fn empty_table_is_true(graph: Graph, entries: [Entry]) {
   claim describes(entries, graph, 0, 0)
 }
 
-proof fn next_boundary(graph: Graph, i: Int) {
+pub proof fn next_boundary(graph: Graph, i: Int) {
   require graph.has(i)
   claim is_boundary(
     graph,
