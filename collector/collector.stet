@@ -333,6 +333,12 @@ pub fn Collector.set_link<n>(
 // Tells any collection that's under way about the offcut of a record that can still be read. If
 // that's the last record, the caller then lowers `top`.
 pub fn Collector.cut_off<n>(edit self, edit memory: Memory<n>, top: Address, offcut: Offcut) {
+  spec before = (old memory).bytes
+  claim if (old self).can_cut(before, top, offcut) { damaged never called }
+  claim if (old self).can_cut(before, top, offcut) {
+    (old self).cuts(before, self, memory.bytes, top, offcut)
+  }
+
   match edit self {
     :idle => {}
     :marking(marker) => marker.cut_off(offcut)

@@ -159,7 +159,6 @@ pub spec fn is_last_packed(graph: Graph, later: Graph, passed: Int, packed: Int,
     and graph.address(i) < passed
     and packed == graph.new_address(i) + graph.size(i)
     and later.size(i) < graph.size(i)
-    and not later.is_live(i + 1)
 }
 
 pub proof fn table_can_close_up(
@@ -256,7 +255,7 @@ pub proof fn table_is_closed_up(
   spec now = if from + size == passed { from } else { passed }
 
   require describes(entries, graph, passed, packed), is_last_packed(graph, later, passed, packed, i)
-  require is_closed_up(entries, closed, from, size)
+  require is_closed_up(entries, closed, from, size), not later.is_live(i + 1)
 
   claim describes(closed, later, now, packed - size)
 

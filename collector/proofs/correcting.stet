@@ -3,7 +3,7 @@
 part of correcting
 
 import ../../model {
-  Graph, collected_keeps_live_records, links_are_live, record_is_renumbered, renumbered,
+  Cut, Graph, collected_keeps_live_records, links_are_live, record_is_renumbered, renumbered,
   roots_are_live,
 }
 import ../../stored {
@@ -405,4 +405,69 @@ pub proof fn corrector_allows_gap(model: Model, corrector: Corrector, bytes: [u8
     record_is_renumbered(graph, i, renumbered(i, x))
     prove corrector.is_in(later, renumbered(i, x))
   }
+}
+
+// What `cut_off` does with an offcut from `start` to `end`, apart from what it leaves to the
+// slider.
+pub spec fn Corrector.cuts(self, next: Corrector, start: Int, end: Int) -> Bool {
+  next.lowest == @lowest
+    and next.next_slot == @next_slot
+    and next.links_end == @links_end
+    and next.next_record == if @next_record == end { start } else { @next_record }
+}
+
+pub proof fn corrector_allows_cut(
+  cut: Cut,
+  corrector: Corrector,
+  before: [u8],
+  resized: [u8],
+  next: Corrector,
+  after: [u8],
+  found: Offcut?,
+) {
+  spec (graph, later, i) = (cut.model.graph, cut.graph(), cut.record)
+  spec (slider, table) = (corrector.slider, corrector.slider.table)
+  spec start = stored.offcut_start(cut, slider.next_record)
+  spec end = start + cut.size()
+
+  require corrector.holds(cut.model, before), corrector.cuts(next, start, end)
+  require slider.is_cutting(cut, corrector.next_slot, before, resized)
+  require slider.finishes_cut(cut, resized, next.slider, after, found, true)
+
+  claim next.holds(cut.done(), after)
+  claim (next.next_record == next.slider.table.start) == (corrector.next_record == table.start)
+    or next.next_record < next.slider.table.start
+
+  model.cut_is_made(graph, i, cut.contents_size)
+  model.offcut_is_made(graph, later, i)
+  sliding.cut_is_beside_table(cut, slider, corrector.next_slot, before, resized)
+
+  // The corrector is in this record, or wholly before or after it.
+  spec is_beside = corrector.next_record <= start - later.size(i)
+    or (corrector.next_record >= end
+      and (corrector.links_end <= start or corrector.next_slot > end))
+  prove every x in 0..graph.count() {
+    if corrector.is_in(graph, x) { is_beside }
+  }
+
+  prove is_beside
+  sliding.slid_heap_allows_cut(
+    cut, slider, corrector.next_slot, before, resized, next.slider, after, found, true,
+  )
+  break_table.same_order_rises(
+    table.entries(before),
+    next.slider.table.entries(after),
+    corrector.lowest,
+    later,
+    next.slider.next_record,
+    next.slider.table.start,
+  )
+  prove every x in 0..graph.count() {
+    if corrector.is_in(graph, x) { next.is_in_a_record(later) }
+  } by {
+    model.record_outlasts_cut(graph, later, i, x)
+    prove next.is_in(later, x)
+  }
+
+  prove next.is_in_a_record(later)
 }

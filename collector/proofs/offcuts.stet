@@ -170,7 +170,6 @@ pub proof fn slider_can_cut(
   spec (table, passed) = (slider.table, slider.next_record)
 
   require slider.is_cutting(cut, corrected, before, resized), is_offcut(offcut, cut, passed)
-  require offcut.end() != table.start or not graph.is_named(i + 1)
 
   claim slider.can_cut(resized, offcut)
 

@@ -149,3 +149,29 @@ pub proof fn sorter_starts_well(model: Model, sorter: Sorter, bytes: [u8]) {
   require sorter.slider.is_done(model, 0, bytes), sorter.is_new()
   claim sorter.holds(model, bytes) and sorter.steps_left() <= model.graph.top() / 2
 }
+
+// What `cut_off` does, apart from what it leaves to the slider.
+pub spec fn Sorter.has_same_counts(self, next: Sorter) -> Bool {
+  next.unsifted == @unsifted and next.unsorted == @unsorted
+}
+
+pub proof fn sorter_allows_cut(
+  model: Model,
+  sorter: Sorter,
+  before: [u8],
+  later: Model,
+  next: Sorter,
+  after: [u8],
+) {
+  require sorter.holds(model, before),
+    next.slider.is_done(later, 0, after),
+    sorter.has_same_counts(next)
+  require break_table.has_same_order(
+    sorter.slider.table.entries(before),
+    next.slider.table.entries(after),
+  )
+  claim next.holds(later, after)
+
+  prove is_tree(next.slider.table.entries(after), next.unsifted, next.unsorted)
+  prove is_settled(next.slider.table.entries(after), next.unsorted)
+}
