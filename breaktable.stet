@@ -10,7 +10,7 @@ pub module
 
 must only panic explicitly
 
-part terms, proofs/breaktable, proofs/writes
+part terms, proofs/breaktable, proofs/writes, proofs/shorten
 
 import ./collector/break_table { BreakTable }
 import ./collector/collector { Collector }
@@ -18,7 +18,7 @@ import ./collector/correcting { Corrector }
 import ./collector/marking { Marker }
 import ./collector/sliding { Slider }
 import ./collector/sorting { Sorter }
-import ./layout { Address, Memory, damaged, to_address, to_link }
+import ./layout { Address, Memory, Offcut, damaged, to_address, to_link }
 import ./model as models { Model, Write }
 import ./stored { byte, differ_within, half }
 
@@ -296,12 +296,57 @@ fn RecordHeap.find_contents<n>(self, record: Ref) -> (Address, Address) {
 // room that's cut off is free at once. Otherwise a collection recovers it, at the latest the first
 // that starts afterward.
 pub fn RecordHeap.shorten<n>(edit self, record: Ref, size: Size) fails HeapError {
+  claim if fails { identical(self, old self) }
+
+  // It takes none of the collection's steps. It scans the table at most once, and moves it at most
+  // once.
+  claim never uses Collector.advance
+  claim BreakTable.locate.calls.size <= 1 and BreakTable.close_up.calls.size <= 1
+
+  claim if (old self).accepts(record) { damaged never called }
+  claim if (old self).is_stale(record) {
+    fails :stale
+  } else {
+    succeeds or fails :dead or fails :too_long
+  }
+
+  claim every model: Model {
+    i = (old self).number(model, record)
+    if (old self).holds(model) and i > 0 {
+      if not (old self).can_read(model, i) {
+        fails :dead
+      } else if size > model.graph.contents_size(i) {
+        fails :too_long
+      } else {
+        succeeds
+          and @has_shortened(old self, model, i, size)
+          and @steps_left() <= (old self).steps_left()
+          and @most_steps_left() <= (old self).most_steps_left()
+      }
+    }
+  }
+
   address = @address(record)
+  proof records_are_whole(self, record, 0)
   if size > @memory.contents_size(address) { fail HeapError.too_long }
 
-  offcut = @memory.shorten(address, u16(size), record.address, @top) else return
-  @collector.cut_off(edit @memory, @top, offcut)
-  if offcut.is_last { @top = offcut.old_start }
+  found = @memory.shorten(address, u16(size), record.address, @top)
+  spec shortening = Shortening {
+    earlier: old self,
+    record,
+    address,
+    size,
+    resized: @memory.bytes,
+    found,
+  }
+
+  if found is some(offcut) {
+    proof offcut_is_ready(shortening, offcut)
+    @collector.cut_off(edit @memory, @top, offcut)
+    if offcut.is_last { @top = offcut.old_start }
+  }
+
+  proof record_is_shortened(shortening, self)
 }
 
 // Where the record is now, in bytes from the start of the heap.

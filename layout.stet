@@ -151,6 +151,11 @@ pub fn Memory.shorten<n>(
   old_address: Address,
   top: Address,
 ) -> Offcut? {
+  spec before = old @bytes
+  spec size = stored.size_with(before, record, half(before, record))
+  claim stored.is_shortened(before, @bytes, result, record, contents_size, old_address, top)
+  claim if record + size <= n and old_address + size <= n { damaged never called }
+
   was = @size_at(record)
   kept = record_size(contents_size, @link_count(record))
   @store16(record, contents_size)

@@ -255,6 +255,53 @@ pub spec fn Graph.with_cut(self, i: Int, contents_size: Int) -> Graph {
   Graph { ..self, records: @records.with_item_at(i, shorter).with_item_at(i + 1, offcut) }
 }
 
+// By their new numbers, `later` has the same records in the same places, with the same links and
+// contents, and a collection would keep the same ones. Only record i has just its first few bytes.
+pub spec fn is_shortening(model: Model, later: Model, i: Int, contents_size: Int) -> Bool {
+  opaque
+  later.graph.count() == model.graph.count() + 1
+    and every j in 0..model.graph.count() { outlasts_shortening(model, later, i, contents_size, j) }
+}
+
+pub spec fn outlasts_shortening(
+  model: Model,
+  later: Model,
+  i: Int,
+  contents_size: Int,
+  j: Int,
+) -> Bool {
+  (graph, x, contents) = (model.graph, renumbered(i, j), model.contents_of(j))
+  later.graph.has(x) == graph.has(j)
+    and later.graph.is_live(x) == graph.is_live(j)
+    and later.graph.link_count(x) == graph.link_count(j)
+    and (every k in 0..graph.link_count(j) {
+      later.graph.link(x, k) == renumbered(i, graph.link(j, k))
+    })
+    and (if graph.has(j) { later.graph.address(x) == graph.address(j) })
+    and if j == i {
+      0 <= contents_size <= contents.size
+        and later.contents_of(x) == contents[..contents_size]
+        and later.graph.contents_size(x) == contents_size
+    } else {
+      later.contents_of(x) == contents and later.graph.contents_size(x) == graph.contents_size(j)
+    }
+}
+
+// The room that's cut off record i is free at once if that's the last record, and is an offcut of
+// just that size otherwise. An offcut is dead, or else it's kept below a live record, and is dead
+// in the collection after. Nothing else is added to what a collection recovers, or taken from it.
+pub spec fn returns_room_once(graph: Graph, later: Graph, i: Int, cut: Int) -> Bool {
+  opaque
+  at_once = if graph.is_last(i) { cut } else { 0 }
+  waiting = if later.is_live(i + 1) { cut } else { 0 }
+  later.top() == graph.top() - at_once
+    and later.size(i + 1) == cut - at_once
+    and at_once + later.dead_size() + waiting
+      == graph.dead_size() + (if graph.is_live(i) { cut } else { 0 })
+    and (waiting == 0 or graph.new_address(i) + graph.size(i) < graph.new_top())
+    and not later.collected().is_live(i + 1)
+}
+
 // A set of records, by their numbers.
 pub spec data Group { members: List<Bool> }
 

@@ -12,6 +12,7 @@ pub type Call =
   | add(List<u8>, List<Ref?>)
   | contents(Ref)
   | write_contents(Ref, List<u8>)
+  | shorten(Ref, Size)
   | address(Ref)
   | link_count(Ref)
   | link(Ref, Int)
@@ -29,7 +30,7 @@ pub type Call =
 fn Call.names(self, ref: Ref) -> Bool {
   match self {
     :contents(record) | :write_contents(record, _) | :address(record) => record == ref
-    :link_count(record) | :link(record, _) => record == ref
+    :shorten(record, _) | :link_count(record) | :link(record, _) => record == ref
     :add(_, links) => links.has(ref)
     :set_link(record, _, target) => record == ref or target == ref
     :set_root(_, target) => target == ref
@@ -64,6 +65,7 @@ fn use_heap<n>(edit heap: RecordHeap<n>, call: Call) {
     :add(contents, links) => _ = heap.add(contents, links)
     :contents(record) => _ = read_contents(heap, record)
     :write_contents(record, contents) => write_contents(edit heap, record, contents)
+    :shorten(record, size) => heap.shorten(record, size)
     :address(record) => _ = heap.address(record)
     :link_count(record) => _ = heap.link_count(record)
     :link(record, index) => _ = heap.link(record, index)

@@ -56,6 +56,38 @@ pub spec fn RecordHeap.has_become<n>(
     }
 }
 
+// What the heap would hold if record i were shortened. Its offcut is record i + 1.
+pub spec fn RecordHeap.shortened<n>(self, model: Model, i: Int, size: Int) -> Model {
+  @collector.cut(model, @memory.bytes, i, size).done()
+}
+
+// Since it was `earlier`, record i of the model that it held has been shortened. Every Ref still
+// names the same record, which hasn't moved or died, and no collection has started or finished.
+// Only one that's under way may leave the offcut for the next.
+pub spec fn RecordHeap.has_shortened<n>(
+  self,
+  earlier: RecordHeap<n>,
+  model: Model,
+  i: Int,
+  size: Int,
+) -> Bool {
+  later = earlier.shortened(model, i, size)
+  @holds(later)
+    and models.is_shortening(model, later, i, size)
+    and models.returns_room_once(model.graph, later.graph, i, model.graph.cut_size(i, size))
+    and (earlier.is_collecting() or not later.graph.is_live(i + 1))
+    and @id == earlier.id
+    and @generation == earlier.generation
+    and @is_collecting() == earlier.is_collecting()
+    and every j in 0..model.graph.count() {
+      x = models.renumbered(i, j)
+      @can_read(later, x) == earlier.can_read(model, j)
+        and if earlier.can_read(model, j) {
+          @collector.place(later.graph, x) == earlier.collector.place(model.graph, j)
+        }
+    }
+}
+
 // Since it was `earlier`, the heap has dropped just the dead records of the model that it held, and
 // packed the rest. Their sizes have been added to the free area, and every earlier Ref is stale.
 pub spec fn RecordHeap.has_collected<n>(

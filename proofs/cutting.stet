@@ -2,6 +2,7 @@
 
 part of stored
 
+import ../layout { Offcut }
 import ../model {
   Cut, cut_is_made, former, gap_keeps_graph, link_is_renumbered, link_outlasts_cut, offcut_is_made,
   record_is_renumbered, record_outlasts_cut, saved,
@@ -59,6 +60,34 @@ pub proof fn holds_with_gap(model: Model, bytes: [u8], i: Int) {
   }
 
   prove is_at_rest(later, bytes)
+}
+
+// The size that the record here would have with this much contents.
+pub spec fn size_with(bytes: [u8], record: Int, contents_size: Int) -> Int {
+  (4 + half(bytes, record + 2) / 2 * 2 + contents_size + 3) / 4 * 4
+}
+
+// What `Memory.shorten` does.
+pub spec fn is_shortened(
+  before: [u8],
+  after: [u8],
+  found: Offcut?,
+  record: Int,
+  contents_size: Int,
+  old_address: Int,
+  top: Int,
+) -> Bool {
+  (was, kept) =
+    (size_with(before, record, half(before, record)), size_with(before, record, contents_size))
+  resized = with_half(before, record, contents_size)
+  offcut = found else return was <= kept and after == resized
+  offcut.start == record + kept
+    and offcut.old_start == old_address + kept
+    and offcut.size == was - kept
+    and offcut.is_last == (old_address + was == top)
+    and differ_within(resized, after, offcut.start, offcut.start + 4)
+    and half(after, offcut.start) == offcut.size - 4
+    and half(after, offcut.start + 2) == 0
 }
 
 // Where the record that's being cut is now, and where its offcut starts.

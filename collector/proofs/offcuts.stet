@@ -4,7 +4,7 @@ part of sliding
 
 import ../../model {
   Cut, cut_is_made, former, gap_keeps_graph, link_is_renumbered, link_outlasts_cut, offcut_is_made,
-  record_is_renumbered, record_outlasts_cut, saved,
+  record_has_edges, record_is_at_edge, record_is_renumbered, record_outlasts_cut, saved,
 }
 import ../../stored { is_clear, is_split, is_trimmed, offcut_start, with_mark }
 import ../break_table { can_close_up, describes, end_of_hole, has_same_order, is_closed_up }
@@ -398,5 +398,37 @@ pub proof fn slid_heap_allows_cut(
     } by {
       if j != i + 1 { record_outlasts_cut(graph, later, i, j) }
     }
+  }
+}
+
+// An offcut only waits if some live record comes after it.
+pub proof fn offcut_is_not_left_last(
+  model: Model,
+  slider: Slider,
+  corrected: Int,
+  bytes: [u8],
+  i: Int,
+  is_late: Bool,
+) {
+  spec (graph, passed) = (model.graph, slider.next_record)
+  spec (end, old_end) = (place(graph, passed, i) + graph.size(i), graph.address(i) + graph.size(i))
+
+  require slider.is_slid(model, corrected, bytes), graph.is_live(i)
+  require slider.leaves_offcut(end, old_end, graph.top(), is_late),
+    not is_late or graph.has_no_hole_from(passed)
+
+  claim graph.new_address(i) + graph.size(i) < graph.new_top()
+
+  prove break_table.is_boundary(graph, passed, slider.table.start)
+  if graph.address(i) < passed and end < slider.table.start {
+    prove break_table.is_boundary(graph, graph.top(), graph.new_top())
+    break_table.boundaries_rise(graph, passed, slider.table.start, graph.top(), graph.new_top())
+  } else {
+    // A record has been added since sliding.
+    spec added = max(passed, old_end)
+    record_has_edges(graph, i)
+    prove graph.is_edge(passed)
+    record_is_at_edge(graph, added, graph.top())
+    prove graph.is_live(graph.number_at(added)) and graph.number_at(added) > i
   }
 }

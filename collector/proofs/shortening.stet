@@ -3,8 +3,8 @@
 part of collector
 
 import ../../model {
-  Cut, cut_is_made, gap_keeps_graph, has_same_plan, has_same_shape, offcut_is_made,
-  record_is_renumbered,
+  Cut, cut_is_made, cut_is_shortening, cut_returns_room_once, is_shortening, returns_room_once,
+  saved, gap_keeps_graph, has_same_plan, has_same_shape, offcut_is_made, record_is_renumbered,
 }
 import ../../stored { is_split, offcut_start }
 
@@ -215,5 +215,68 @@ pub proof fn cut_can_be_made(
 
   if collector is :correcting(corrector) and next is :correcting(later) {
     correcting.corrector_allows_cut(cut, corrector, before, resized, later, after, found)
+  }
+}
+
+// What a user sees of a cut, apart from where the records are.
+pub proof fn cut_is_as_asked(
+  collector: Collector,
+  model: Model,
+  bytes: [u8],
+  i: Int,
+  contents_size: Int,
+) {
+  spec cut = collector.cut(model, bytes, i, contents_size)
+  spec graph = model.graph
+
+  require collector.can_shorten(model, bytes, i, contents_size)
+
+  claim cut.is_from(model) and is_shortening(model, cut.done(), i, contents_size)
+  claim returns_room_once(graph, cut.graph(), i, graph.cut_size(i, contents_size))
+  claim if cut.graph().is_live(i + 1) { collector is not :idle }
+
+  cut_is_ready(collector, model, bytes, i, contents_size)
+  heap_is_readable(collector, model, graph.top(), bytes)
+  prove stored.has_contents(model, collector.passed(), bytes)
+  prove cut.is_from(model)
+  if collector.leaves_offcut(graph, i, contents_size) and collector.slider() is some(slider) {
+    sliding.offcut_is_not_left_last(
+      model,
+      slider,
+      collector.corrected(),
+      bytes,
+      i,
+      collector is not :sliding(_),
+    )
+  }
+
+  cut_is_shortening(model, cut)
+  cut_returns_room_once(model, cut)
+}
+
+// If a later record has been packed, the offcut waits, so that record has no further to move.
+pub proof fn packed_records_stay(
+  collector: Collector,
+  model: Model,
+  bytes: [u8],
+  i: Int,
+  contents_size: Int,
+  j: Int,
+) {
+  spec cut = collector.cut(model, bytes, i, contents_size)
+  spec graph = model.graph
+
+  require collector.can_shorten(model, bytes, i, contents_size)
+  require j > i, graph.is_live(j), graph.address(j) < collector.passed()
+
+  claim saved(cut.model.graph, cut.graph(), i) == 0
+
+  cut_is_ready(collector, model, bytes, i, contents_size)
+  cut_is_made(cut.model.graph, i, contents_size)
+  offcut_is_made(cut.model.graph, cut.graph(), i)
+  if collector.slider() is some(slider) {
+    prove slider.is_slid(model, collector.corrected(), bytes)
+    prove break_table.is_boundary(graph, slider.passed(), slider.table.start)
+    prove graph.new_address(i) + graph.size(i) < slider.table.start
   }
 }
