@@ -182,6 +182,44 @@ fn log_reading(edit heap: RecordHeap<4096>, root: Int) {
   heap.set_root(root, newest)
 }
 
+// Nor may shortening a record, at any pause, spoil or move that record or any other.
+pub fn shortening_spoils_nothing(
+  heap: RecordHeap<4096>,
+  record: Ref,
+  size: Size,
+  other: Ref,
+  index: Int,
+) -> Bool {
+  claim if any model: Model { heap.has_all(model, [record, other]) } { succeeds and result }
+
+  contents = read_contents(heap, other) catch _ { return true }
+  var later = copy heap
+  later.shorten(record, size) catch _ { return true }
+  proof breaktable.refs_outlast_shortening(heap, later, record, size, other, index)
+  if read_contents(later, other)
+      != if other == record { contents.first_items(size) } else { contents } {
+    return false
+  }
+
+  if later.address(other) != heap.address(other) { return false }
+  if later.link_count(other) != heap.link_count(other) { return false }
+  not (0 <= index < heap.link_count(other)) or later.link(other, index) == heap.link(other, index)
+}
+
+// Nor may the room that's cut off a report be lost, or be given back twice.
+pub fn room_comes_back_once(heap: RecordHeap<4096>, root: Int, size: Size) -> Bool {
+  claim if heap.is_sound() and not heap.is_collecting() { succeeds and result }
+
+  proof breaktable.roots_survive(heap, root)
+  report = (heap.root(root) catch :no_such_link { none }) else return true
+  (was, link_count) = (read_contents(heap, report).size, heap.link_count(report))
+  var shortened = copy heap, untouched = copy heap
+  shortened.shorten(report, size) catch :too_long { return size > was }
+  proof breaktable.room_is_collected(heap, shortened, report, size)
+  cut = breaktable.record_size(was, link_count) - breaktable.record_size(size, link_count)
+  shortened.collect().free_size == untouched.collect().free_size + cut
+}
+
 // Another harm: a Ref that came from a heap with another id reads or changes this one.
 pub fn takes_foreign_ref(
   edit heap: RecordHeap<2048>,
