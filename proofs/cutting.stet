@@ -22,7 +22,6 @@ pub proof fn gap_keeps_contents(model: Model, passed: Int, bytes: [u8], i: Int) 
     record_is_renumbered(model.graph, i, j)
     prove is_kept(model.graph, passed, former(i, j))
     prove has_contents_of(model, passed, bytes, former(i, j))
-    prove later.contents[j] == model.contents[former(i, j)]
   }
 }
 
@@ -41,7 +40,6 @@ pub proof fn holds_with_gap(model: Model, bytes: [u8], i: Int) {
 
   claim holds(model.with_gap(i), bytes)
 
-  gap_keeps_graph(graph, i)
   gap_keeps_contents(model, 0, bytes, i)
   prove every j in 0..later.count() {
     if later.has(j) {
@@ -58,8 +56,6 @@ pub proof fn holds_with_gap(model: Model, bytes: [u8], i: Int) {
       link_is_renumbered(graph, i, j, k)
     }
   }
-
-  prove is_at_rest(later, bytes)
 }
 
 // The size that the record here would have with this much contents.
@@ -156,7 +152,6 @@ pub proof fn record_is_left(cut: Cut, passed: Int, before: [u8], after: [u8], en
   cut_is_made(graph, i, cut.contents_size)
   offcut_is_made(graph, later, i)
   record_outlasts_cut(graph, later, i, j)
-  prove is_kept(graph, passed, j) and place(later, now, j) == at
   prove j == i
     or at + graph.size(j) <= cut_place(cut, passed)
     or (at >= end and at >= cut_place(cut, passed) + graph.size(i))
@@ -183,7 +178,6 @@ pub proof fn contents_are_cut(cut: Cut, passed: Int, before: [u8], after: [u8], 
       prove cut.done().contents[j] == cut.leftovers
     } else {
       record_is_left(cut, passed, before, after, end, j)
-      prove has_contents_of(cut.model, passed, before, j)
     }
   }
 }
@@ -200,8 +194,6 @@ pub proof fn split_is_clear(cut: Cut, before: [u8], after: [u8]) {
   claim if later.has(i + 1) { has_header(later, i + 1, after, later.address(i + 1), false) }
 
   cut_is_made(graph, i, cut.contents_size)
-  offcut_is_made(graph, later, i)
-  prove is_clear(cut, 0, end)
   contents_are_cut(cut, 0, before, after, end)
 }
 
@@ -213,7 +205,6 @@ pub proof fn holds_cut(cut: Cut, before: [u8], after: [u8]) {
   claim holds(cut.done(), after)
 
   cut_is_made(graph, i, cut.contents_size)
-  offcut_is_made(graph, later, i)
   split_is_clear(cut, before, after)
   prove every j in 0..later.count() {
     if later.has(j) {
@@ -232,6 +223,4 @@ pub proof fn holds_cut(cut: Cut, before: [u8], after: [u8]) {
       }
     }
   }
-
-  prove is_at_rest(later, after)
 }

@@ -56,8 +56,6 @@ proof fn gap_is_valid(graph: Graph, i: Int) {
 
   claim later.is_valid()
 
-  gap_keeps_record(graph, i, 0)
-  prove later.at_start.size <= later.count()
   prove every j in 0..later.count() {
     every k in 0..later.link_count(j) {
       later.has(later.link(j, k))
@@ -68,7 +66,6 @@ proof fn gap_is_valid(graph: Graph, i: Int) {
     gap_keeps_record(graph, i, j)
     prove graph.has(graph.link(former(i, j), k)) and graph.has(graph.start_link(former(i, j), k))
     gap_keeps_record(graph, i, later.link(j, k))
-    gap_keeps_record(graph, i, later.start_link(j, k))
   }
 }
 
@@ -84,14 +81,12 @@ proof fn gap_keeps_groups(graph: Graph, i: Int, group: Group, later_group: Group
 
   claim later.is_closed(later_group) == graph.is_closed(group)
 
-  gap_keeps_record(graph, i, 0)
   prove later_group.has(0) == group.has(0)
   if graph.is_closed(group) {
     prove every j in 0..later.count() {
       if later.has(j) and later.is_named(j) { later_group.has(j) }
     } by {
       gap_keeps_record(graph, i, j)
-      prove group.has(former(i, j))
     }
 
     prove every j in 0..later.count() {
@@ -101,20 +96,10 @@ proof fn gap_keeps_groups(graph: Graph, i: Int, group: Group, later_group: Group
     } by {
       gap_keeps_record(graph, i, j)
       prove group.has(former(i, j)) == later_group.has(j)
-      prove graph.has(graph.start_link(former(i, j), k))
-      prove group.has(graph.start_link(former(i, j), k)) == later_group.has(later.start_link(j, k))
     }
-
-    prove later.is_closed(later_group)
   }
 
   if later.is_closed(later_group) {
-    prove every x in 0..graph.count() {
-      if graph.has(x) and graph.is_named(x) { group.has(x) }
-    } by {
-      gap_keeps_record(graph, i, renumbered(i, x))
-    }
-
     prove every x in 0..graph.count() {
       every k in 0..graph.link_count(x) {
         if group.has(x) { group.has(graph.start_link(x, k)) }
@@ -122,11 +107,7 @@ proof fn gap_keeps_groups(graph: Graph, i: Int, group: Group, later_group: Group
     } by {
       gap_keeps_record(graph, i, renumbered(i, x))
       prove graph.has(graph.start_link(x, k))
-      prove group.has(graph.start_link(x, k))
-        == later_group.has(later.start_link(renumbered(i, x), k))
     }
-
-    prove graph.is_closed(group)
   }
 }
 
@@ -138,7 +119,6 @@ proof fn gap_keeps_life(graph: Graph, i: Int, x: Int) {
 
   claim later.is_live(j) == graph.is_live(x)
 
-  gap_keeps_record(graph, i, j)
   if graph.is_live(x) {
     prove every group: Group {
       if later.is_closed(group) { group.has(j) }
@@ -186,8 +166,6 @@ pub proof fn gap_keeps_graph(graph: Graph, i: Int) {
   claim later.has(i) and not later.has(i + 1) and not later.is_named(i + 1)
 
   gap_is_valid(graph, i)
-  gap_keeps_record(graph, i, i)
-  gap_keeps_record(graph, i, i + 1)
   gap_keeps_address(graph, i, later.count())
   gap_keeps_new_address(graph, i, later.count())
 }
@@ -208,7 +186,6 @@ pub proof fn record_is_renumbered(graph: Graph, i: Int, j: Int) {
 
   gap_keeps_record(graph, i, j)
   gap_keeps_address(graph, i, j)
-  gap_keeps_new_address(graph, i, j)
   gap_keeps_life(graph, i, x)
 }
 
@@ -237,7 +214,6 @@ pub proof fn gap_keeps_edge(graph: Graph, i: Int, address: Int) {
 
   claim later.is_edge(address)
 
-  gap_keeps_graph(graph, i)
   prove every x in 0..=graph.count() {
     if graph.address(x) == address { later.is_edge(address) }
   } by {
@@ -394,9 +370,6 @@ pub proof fn cut_is_made(graph: Graph, i: Int, contents_size: Int) {
   cut_keeps_records(graph, i, contents_size)
   cut_keeps_life(graph, later, i, i + 1)
   cut_keeps_place(graph, later, i, graph.count())
-  prove every j in 0..graph.count() { j == i + 1 or later.is_live(j) == graph.is_live(j) } by {
-    cut_keeps_life(graph, later, i, j)
-  }
 
   prove every j in 0..=graph.count() { has_cut_place(graph, later, i, j) } by {
     cut_keeps_place(graph, later, i, j)
@@ -446,7 +419,6 @@ pub proof fn link_outlasts_cut(graph: Graph, later: Graph, i: Int, j: Int, k: In
   claim later.address(target) == graph.address(target)
     and later.link_count(target) == graph.link_count(target)
 
-  offcut_is_made(graph, later, i)
   record_outlasts_cut(graph, later, i, j)
   record_outlasts_cut(graph, later, i, target)
 }
@@ -520,10 +492,6 @@ pub proof fn cut_is_shortening(model: Model, cut: Cut) {
   require cut.is_from(model)
   claim is_shortening(model, cut.done(), cut.record, cut.contents_size)
 
-  gap_keeps_graph(model.graph, cut.record)
-  naming_keeps_more(model.graph.with_gap(cut.record), cut.record + 1)
-  cut_is_made(cut.model.graph, cut.record, cut.contents_size)
-  record_outlasts_shortening(model, cut, cut.record)
   prove every j in 0..model.graph.count() {
     outlasts_shortening(model, cut.done(), cut.record, cut.contents_size, j)
   } by {
@@ -541,7 +509,6 @@ proof fn offcut_dies(graph: Graph, later: Graph, i: Int) {
     every k in 0..collected.link_count(j) { collected.link(j, k) != i + 1 }
   } by {
     collected_record(later, j)
-    link_outlasts_cut(graph, later, i, j, k)
   }
 
   unlinked_record_is_dead(collected, i + 1)

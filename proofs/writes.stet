@@ -279,7 +279,6 @@ proof fn link_is_set<n>(
     link_is_ready(earlier, kept, record, index, slot, target)
     link_is_written(kept, heap, named, from, index, to, slot, target)
     models.names_add_up(model, [from], [to])
-    prove kept.naming(named, [to]) == earlier.naming(model, [from, to])
     pace_is_kept(earlier, model, heap, linked)
   }
 }

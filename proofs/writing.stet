@@ -152,7 +152,6 @@ pub proof fn late_blank_keeps_plan(graph: Graph, contents_size: Size, link_count
       if graph.is_closed(group) { group.has(i) }
     } by {
       spec larger = Group { members: range_list(0, last + 1).map(j => j == last or group.has(j)) }
-      prove every j in 0..=last { larger.has(j) == (j == last or group.has(j)) }
       prove grown.is_closed(larger)
     }
   }

@@ -14,7 +14,6 @@ proof fn gap_keeps_boundary(graph: Graph, i: Int, from: Int, to: Int) {
 
   claim is_boundary(later, from, to) and if ends_hole(graph, from) { ends_hole(later, from) }
 
-  gap_keeps_graph(graph, i)
   prove every x in 0..=graph.count() {
     if graph.address(x) == from and graph.new_address(x) == to { is_boundary(later, from, to) }
   } by {
@@ -47,16 +46,11 @@ pub proof fn table_allows_gap(entries: [Entry], graph: Graph, passed: Int, packe
   claim describes(entries, later, passed, packed)
 
   gap_keeps_boundary(graph, i, passed, packed)
-  prove every entry in entries { is_true(later, entry) and end_of_hole(entry) <= passed } by {
-    prove is_true(graph, entry)
-    gap_keeps_boundary(graph, i, end_of_hole(entry), end_of_hole(entry) - shift_after(entry))
-  }
 
   prove every j in 0..later.count() {
     if later.has(j) and later.address(j) < passed { accounts_for(entries, later, j) }
   } by {
     record_is_renumbered(graph, i, j)
-    prove accounts_for(entries, graph, former(i, j))
   }
 }
 
@@ -89,8 +83,6 @@ proof fn cut_keeps_boundary(graph: Graph, later: Graph, i: Int, from: Int, to: I
       ends_hole(later, from)
         and (from <= graph.address(i) or graph.address(i) + graph.size(i) < from <= graph.top())
     }
-  } by {
-    record_outlasts_cut(graph, later, i, x)
   }
 }
 
@@ -112,7 +104,6 @@ pub proof fn table_allows_cut(
   offcut_is_made(graph, later, i)
   cut_keeps_boundary(graph, later, i, passed, packed)
   prove every entry in entries { is_true(later, entry) and end_of_hole(entry) <= passed } by {
-    prove is_true(graph, entry) and end_of_hole(entry) <= passed
     cut_keeps_boundary(graph, later, i, end_of_hole(entry), end_of_hole(entry) - shift_after(entry))
   }
 
@@ -121,9 +112,6 @@ pub proof fn table_allows_cut(
   } by {
     if j == i + 1 {
       prove has_shift(entries, graph.address(i), graph.address(i) - graph.new_address(i))
-    } else {
-      record_outlasts_cut(graph, later, i, j)
-      prove accounts_for(entries, graph, j)
     }
   }
 }
@@ -184,7 +172,6 @@ pub proof fn table_can_close_up(
       or (from + size < end_of_hole(entry) <= passed and shift_after(entry) + size <= passed)
   } by {
     prove is_true(graph, entry) and end_of_hole(entry) <= passed
-    cut_keeps_boundary(graph, later, i, end_of_hole(entry), end_of_hole(entry) - shift_after(entry))
   }
 }
 
@@ -200,14 +187,6 @@ proof fn closing_keeps_shift(
     has_shift(entries, address, shift),
     address <= from
   claim has_shift(closed, address, shift)
-
-  prove every index in 0..entries.size {
-    if end_of_hole(entries[index]) <= address and shift_after(entries[index]) == shift {
-      has_shift(closed, address, shift)
-    }
-  } by {
-    prove closed[index] == entries[index]
-  }
 }
 
 // A run that starts below the cut record stays, and one that starts after it comes down.
@@ -234,9 +213,6 @@ proof fn closing_keeps_run(
     if end_of_hole(entries[index]) > address and run_start(entries[index], true) == to {
       has_run(closed, address, later_to)
     }
-  } by {
-    prove is_true(graph, entries[index]) and has_gained(entries[index], closed[index], from, size)
-    prove end_of_hole(closed[index]) > address and run_start(closed[index], true) == later_to
   }
 }
 
@@ -268,16 +244,11 @@ pub proof fn table_is_closed_up(
   } by {
     spec entry = entries[index]
     prove is_true(graph, entry) and end_of_hole(entry) <= passed
-    prove has_gained(entry, closed[index], from, size)
     cut_keeps_boundary(graph, later, i, end_of_hole(entry), end_of_hole(entry) - shift_after(entry))
   }
 
-  if now == from {
-    prove accounts_for(entries, graph, i)
-    closing_keeps_shift(entries, closed, from, size, graph.address(i), passed - packed)
-    prove has_shift(closed, now, passed - packed)
-  } else {
-    prove has_shift(entries, passed, passed - packed)
+  // The last hole comes after the record, so its entry has gained the shift.
+  if now != from {
     prove every index in 0..entries.size {
       if end_of_hole(entries[index]) <= passed and shift_after(entries[index]) == passed - packed {
         has_shift(closed, passed, passed - packed + size)
@@ -300,14 +271,11 @@ pub proof fn table_is_closed_up(
       spec next = graph.number_at(from + size)
       next_boundary(graph, i)
       prove graph.new_address(next) == packed and not graph.is_live(next)
-      prove has_run(entries, from + size, packed)
       closing_keeps_run(entries, closed, graph, later, passed, packed, i, from + size, packed)
       prove has_run(closed, from, packed - size)
     } else {
       record_outlasts_cut(graph, later, i, j)
-      prove accounts_for(entries, graph, j)
       if graph.is_live(j) {
-        prove j <= i
         closing_keeps_shift(
           entries,
           closed,
@@ -348,29 +316,9 @@ pub spec fn has_same_order(entries: [Entry], later: [Entry]) -> Bool {
     }
 }
 
-proof fn gain_keeps_order(
-  a: Entry,
-  b: Entry,
-  later_a: Entry,
-  later_b: Entry,
-  from: Int,
-  size: Int,
-) {
-  require has_gained(a, later_a, from, size), has_gained(b, later_b, from, size), a <= b
-  claim later_a <= later_b
-}
-
 pub proof fn closing_keeps_order(entries: [Entry], closed: [Entry], from: Int, size: Int) {
   require is_closed_up(entries, closed, from, size)
   claim has_same_order(entries, closed)
-
-  prove every j in 0..entries.size {
-    every i in 0..entries.size {
-      if entries[i] <= entries[j] { closed[i] <= closed[j] }
-    }
-  } by {
-    gain_keeps_order(entries[i], entries[j], closed[i], closed[j], from, size)
-  }
 }
 
 pub proof fn same_order_rises(
@@ -384,24 +332,4 @@ pub proof fn same_order_rises(
   require is_rising(entries, lowest), has_same_order(entries, closed)
   require describes(closed, later, passed, packed)
   claim is_rising(closed, lowest)
-
-  prove every j in 0..closed.size {
-    every i in 0..closed.size {
-      if precedes(lowest, i, j) {
-        end_of_hole(closed[i]) <= end_of_hole(closed[j])
-          and shift_after(closed[i]) <= shift_after(closed[j])
-          and run_start(closed[i], true) <= run_start(closed[j], true)
-      }
-    }
-  } by {
-    prove is_true(later, closed[i]) and is_true(later, closed[j])
-    prove end_of_hole(entries[i]) <= end_of_hole(entries[j])
-    boundaries_rise(
-      later,
-      end_of_hole(closed[i]),
-      run_start(closed[i], true),
-      end_of_hole(closed[j]),
-      run_start(closed[j], true),
-    )
-  }
 }

@@ -43,13 +43,11 @@ proof fn gap_keeps_path(graph: Graph, trail: Trail, i: Int) {
     next.reached(later, d) == trail.reached(graph, d)
       and next.left(next.at(d)) == trail.left(trail.at(d))
   } by {
-    prove graph.has(trail.at(d))
     record_is_renumbered(graph, i, next.at(d))
   }
 
   gap_keeps_graph(graph, i)
   prove every d in 0..=next.last() { later.has(next.at(d)) and next.depth(next.at(d)) == d } by {
-    prove graph.has(trail.at(d)) and trail.depth(trail.at(d)) == d
     record_is_renumbered(graph, i, next.at(d))
   }
 
@@ -103,7 +101,6 @@ proof fn gap_is_sound(graph: Graph, trail: Trail, from: Int, to: Int, i: Int) {
     }
   } by {
     record_is_renumbered(graph, i, j)
-    prove next.has_marked(j) == trail.has_marked(former(i, j))
   }
 
   prove every j in 0..later.count() {
@@ -114,11 +111,6 @@ proof fn gap_is_sound(graph: Graph, trail: Trail, from: Int, to: Int, i: Int) {
     prove graph.has(graph.link(x, k)) and graph.has(graph.start_link(x, k))
     prove trail.is_true_of_link(graph, from, to, x, k)
   }
-
-  prove next.is_linked(later)
-  prove has_true_marks(next.marks, later)
-  prove next.is_thorough(later, from, to)
-  prove next.has_slacks(later)
 }
 
 proof fn trail_allows_gap(model: Model, trail: Trail, marker: Marker, bytes: [u8], i: Int) {
@@ -135,14 +127,12 @@ proof fn trail_allows_gap(model: Model, trail: Trail, marker: Marker, bytes: [u8
   gap_keeps_edge(graph, i, marker.sweep_start)
   gap_keeps_edge(graph, i, marker.sweep_end)
   stored.gap_keeps_contents(model, 0, bytes, i)
-  prove every d in 0..=trail.last() { next.way_back(later, d) == trail.way_back(graph, d) }
   prove every j in 0..later.count() {
     if later.has(j) {
       has_header(later, j, bytes, later.address(j), next.has_marked(j))
     }
   } by {
     record_is_renumbered(graph, i, j)
-    prove has_header(graph, former(i, j), bytes, later.address(j), trail.has_marked(former(i, j)))
   }
 
   prove every j in 0..later.count() {
@@ -196,8 +186,6 @@ spec fn Trail.cutting(self, x: Int, is_offcut: Bool, top: Int) -> Trail {
 proof fn fewer_slacks_are_less(slacks: [Int], top: Int) {
   require 0 <= top <= slacks.size, every slot in 0..slacks.size { slack_in(slacks, slot) >= 0 }
   claim slacks[..top].sum() <= slacks.sum()
-
-  prove every slot in 0..slacks.size { slacks[slot] >= 0 } by { prove slack_in(slacks, slot) >= 0 }
 }
 
 proof fn cut_is_sound(graph: Graph, later: Graph, trail: Trail, from: Int, to: Int, i: Int) {
@@ -211,30 +199,18 @@ proof fn cut_is_sound(graph: Graph, later: Graph, trail: Trail, from: Int, to: I
   claim every d in 0..=trail.last() {
     next.reached(later, d) == trail.reached(graph, d)
       and next.left(next.at(d)) == trail.left(trail.at(d))
-  } by {
-    prove graph.has(trail.at(d))
-    record_outlasts_cut(graph, later, i, trail.at(d))
   }
 
   offcut_is_made(graph, later, i)
   fewer_slacks_are_less(trail.slacks, later.top())
-  prove trail.is_true_of(graph, i + 1)
   prove trail.depth(i + 1) < 0 and trail.left(i + 1) == 0
-  prove every d in 0..=next.last() { later.has(next.at(d)) and next.depth(next.at(d)) == d } by {
-    prove graph.has(trail.at(d)) and trail.depth(trail.at(d)) == d
-    record_outlasts_cut(graph, later, i, next.at(d))
-  }
+  prove every d in 0..=next.last() { later.has(next.at(d)) and next.depth(next.at(d)) == d }
 
   prove every j in 0..later.count() {
     next.is_true_of(later, j)
       and if later.has(j) {
         if next.has_marked(j) { later.is_live(j) } else { not later.is_named(j) }
       }
-  } by {
-    if j != i + 1 {
-      record_outlasts_cut(graph, later, i, j)
-      prove trail.is_true_of(graph, j) and next.has_marked(j) == trail.has_marked(j)
-    }
   }
 
   prove every j in 0..later.count() {
@@ -246,10 +222,7 @@ proof fn cut_is_sound(graph: Graph, later: Graph, trail: Trail, from: Int, to: I
   }
 
   prove next.is_path(later)
-  prove next.is_linked(later)
   prove has_true_marks(next.marks, later)
-  prove next.is_thorough(later, later_from, later_to)
-  prove next.has_slacks(later)
 }
 
 // What `cut_off` does, if the records then end at `top`.
@@ -331,7 +304,6 @@ pub proof fn marker_allows_cut(cut: Cut, marker: Marker, before: [u8], next: Mar
   prove every trail: Trail {
     if marker.is_on(trail, cut.model, before) { is_well }
   } by {
-    prove marker.is_on_trail(trail, cut.model, before)
     trail_allows_cut(cut, trail, marker, before, next, after)
   }
 }

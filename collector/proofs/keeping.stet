@@ -69,7 +69,6 @@ pub proof fn marker_allows_naming(model: Model, marker: Marker, bytes: [u8], x: 
   prove every trail: Trail {
     if marker.is_on(trail, model, bytes) { marker.holds(later, bytes) }
   } by {
-    prove marker.is_on_trail(trail, model, bytes)
     prove not graph.has(x) or trail.has_marked(x)
     naming_is_sound(graph, later.graph, trail, marker.sweep_start, marker.sweep_end, x)
     prove has_true_marks(trail.marks, later.graph)
@@ -237,7 +236,6 @@ proof fn backs_out_well(model: Model, marker: Marker, before: [u8], next: Marker
     record_has_edges(graph, i)
     prove every d in 0..=later.last() { later.way_back(graph, d) == trail.way_back(graph, d) }
     prove later.has_headers(graph, after)
-    stored.other_links_are_kept(graph, 0, before, after, i, trail.left(i) - 1)
     prove every x in 0..graph.count() {
       every m in 0..graph.link_count(x) {
         half(after, slot_of(graph, x, m)) == later.value(graph, x, m)
@@ -250,7 +248,6 @@ proof fn backs_out_well(model: Model, marker: Marker, before: [u8], next: Marker
       }
     }
 
-    prove later.has_links(graph, after)
     prove next.is_at(graph, later)
     trail_is_found(model, later, next, after)
   }

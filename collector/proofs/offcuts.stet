@@ -146,16 +146,7 @@ pub proof fn cut_is_beside_table(
 
   claim if graph.address(i) < passed and graph.is_last(i) { at + graph.size(i) == table.start }
 
-  cut_is_made(graph, i, cut.contents_size)
   prove describes(table.entries(before), graph, passed, table.start)
-  if graph.address(i) < passed and graph.is_last(i) {
-    break_table.next_boundary(graph, i)
-    break_table.boundaries_rise(graph, passed, table.start, graph.top(), at + graph.size(i))
-  }
-
-  spec sized = with_half(before, at, cut.contents_size)
-  entries_are_kept(before, sized, at, at + 2, table.start, table.count())
-  entries_are_kept(sized, resized, start, start + min(cut.size(), 4), table.start, table.count())
 }
 
 pub proof fn slider_can_cut(
@@ -235,10 +226,7 @@ proof fn cut_is_slid(
         record_outlasts_cut(graph, later, i, graph.link(j, k))
         prove half(before, at + 4 + 2 * k)
           == stored_link(graph, corrected, at + 4 + 2 * k, graph.link(j, k))
-        if at + 4 + 2 * k < corrected {
-          prove graph.is_live(j)
-          model.links_are_live(graph, j, k)
-        }
+        if at + 4 + 2 * k < corrected { model.links_are_live(graph, j, k) }
       }
     }
   }
@@ -420,15 +408,9 @@ pub proof fn offcut_is_not_left_last(
   claim graph.new_address(i) + graph.size(i) < graph.new_top()
 
   prove break_table.is_boundary(graph, passed, slider.table.start)
-  if graph.address(i) < passed and end < slider.table.start {
-    prove break_table.is_boundary(graph, graph.top(), graph.new_top())
-    break_table.boundaries_rise(graph, passed, slider.table.start, graph.top(), graph.new_top())
-  } else {
+  if graph.address(i) >= passed or end >= slider.table.start {
     // A record has been added since sliding.
     spec added = max(passed, old_end)
-    record_has_edges(graph, i)
-    prove graph.is_edge(passed)
     record_is_at_edge(graph, added, graph.top())
-    prove graph.is_live(graph.number_at(added)) and graph.number_at(added) > i
   }
 }

@@ -84,7 +84,6 @@ pub proof fn link_is_found(
   claim collector.found_link(bytes, slot) == graph.address(graph.link(i, k))
   claim if i == 0 { collector.is_at_hand(bytes, slot) }
 
-  if collector is :idle { prove stored.is_at_rest(graph, bytes) }
   if collector is :marking(marker) { marking.marker_can_read(model, marker, bytes) }
   if collector.slider() is some(slider) {
     sliding.link_is_in_place(model, slider, collector.corrected(), bytes, i, k)

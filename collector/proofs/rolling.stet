@@ -111,7 +111,7 @@ pub proof fn empty_table_is_true(graph: Graph, entries: [Entry]) {
   claim describes(entries, graph, 0, 0)
 }
 
-pub proof fn next_boundary(graph: Graph, i: Int) {
+proof fn next_boundary(graph: Graph, i: Int) {
   require graph.has(i)
   claim is_boundary(
     graph,
@@ -159,7 +159,6 @@ pub proof fn dead_record_is_passed(entries: [Entry], grown: [Entry], graph: Grap
   claim describes(grown, graph, passed, packed)
 
   next_boundary(graph, i)
-  prove ends_hole(graph, passed)
 
   // An entry is only replaced if its hole ends at this record, and then the new one has its run.
   prove every index, entry in entries {

@@ -13,7 +13,6 @@ pub proof fn gap_can_be_made(collector: Collector, model: Model, top: Int, bytes
   require collector.holds(model, top, bytes), model.graph.has(i)
   claim collector.holds(model.with_gap(i), top, bytes)
 
-  steps_are_limited(collector, model, top, bytes)
   gap_keeps_graph(model.graph, i)
   match collector {
     :idle => stored.holds_with_gap(model, bytes, i)
@@ -154,7 +153,6 @@ pub proof fn cut_is_safe(
   claim collector.can_cut(resized, cut.model.graph.top(), offcut)
 
   if collector.slider() is some(slider) {
-    prove slider.is_cutting(cut, collector.corrected(), before, resized)
     sliding.slider_can_cut(cut, slider, collector.corrected(), before, resized, offcut)
   }
 }
@@ -237,8 +235,6 @@ pub proof fn cut_is_as_asked(
 
   cut_is_ready(collector, model, bytes, i, contents_size)
   heap_is_readable(collector, model, graph.top(), bytes)
-  prove stored.has_contents(model, collector.passed(), bytes)
-  prove cut.is_from(model)
   if collector.leaves_offcut(graph, i, contents_size) and collector.slider() is some(slider) {
     sliding.offcut_is_not_left_last(
       model,
@@ -275,7 +271,6 @@ pub proof fn packed_records_stay(
   cut_is_made(cut.model.graph, i, contents_size)
   offcut_is_made(cut.model.graph, cut.graph(), i)
   if collector.slider() is some(slider) {
-    prove slider.is_slid(model, collector.corrected(), bytes)
     prove break_table.is_boundary(graph, slider.passed(), slider.table.start)
     prove graph.new_address(i) + graph.size(i) < slider.table.start
   }

@@ -171,7 +171,4 @@ pub proof fn sorter_allows_cut(
     next.slider.table.entries(after),
   )
   claim next.holds(later, after)
-
-  prove is_tree(next.slider.table.entries(after), next.unsifted, next.unsorted)
-  prove is_settled(next.slider.table.entries(after), next.unsorted)
 }

@@ -49,10 +49,6 @@ proof fn phase_carries_over(
   require slider.carries_over(collector.corrected(), model, before, later, after)
   claim collector.holds(later, later.graph.top(), after)
 
-  if collector is :sorting(_) {
-    sliding.slider_stays_done(slider, 0, model, before, later, after)
-  }
-
   if collector is :correcting(corrector) {
     correcting.corrector_still_holds(corrector, model, before, later, after)
   }
