@@ -100,7 +100,36 @@ fn report_deep_write<n>(link_count: Size) {
   Console.print("{n} bytes, a path of {depth} records with {link_count} links\n{times.text()}")
 }
 
+// Shortening waits longest when it moves the largest table, which lies just above the last record.
+fn report_shortening<n>() {
+  var heap = RecordHeap<n>.new(root_count: 1)
+  while heap.free_size() >= 40 {
+    _ = heap.allocate(0)
+    heap.set_root(0, heap.add([], [heap.root(0)]))
+  }
+
+  last = heap.add([1; 20], [heap.root(0)])
+  heap.set_root(0, last)
+  heap.start_collection()
+  place = heap.address(last)
+  while heap.address(last) == place { _ = heap.step() }
+
+  paused = timing.inputs([heap])
+  times = timing.run(timing.Options { time_per_case: 300ms, rounds: 30 }, (edit bench) => {
+    bench.time("copy the heap (part of the next)", paused, each => copy each)
+    bench.time("shorten the last record", paused, each => {
+      var shortened = copy each
+      shortened.shorten(last, 1)
+      shortened
+    })
+  })
+
+  Console.print("{n} bytes, with the most holes, just after sliding\n{times.text()}")
+}
+
 fn main() {
+  report_shortening<4096>()
+  report_shortening<65536>()
   for link_count in [2, 180] {
     report_deep_write<4096>(link_count)
     report_deep_write<65536>(link_count)
