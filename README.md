@@ -1,5 +1,5 @@
 # breaktable
-A compacting heap for a device with a few kilobytes, and none to spare for collecting them. A collection marks the records that your roots lead to and slides them down, rolling a table of old addresses and shifts through the holes that it's closing. It then sorts that table in place and corrects every link. You can run it a step at a time, go on reading, adding and linking records between the steps, and get one unbroken free area at the end.
+A compacting heap for a device with a few kilobytes, and none to spare for collecting them. A collection marks the records that your roots lead to and slides them down, rolling a table of old addresses and shifts through the holes that it's closing. It then sorts that table in place and corrects every link. You can run it a step at a time, go on reading, adding, linking and shortening records between the steps, and get one unbroken free area at the end.
 
 Add it to a program with `stet add PATH/TO/THIS/FOLDER local/breaktable`.
 
@@ -42,6 +42,7 @@ A record has some bytes, and some links to other records. A `Ref` names a record
 | `add(contents, links)` | Makes a record. It fails with `:full` if there's no room, and never starts a collection by itself. |
 | `allocate(size, link_count)` | Makes a record of zeros, to fill in place. |
 | `contents(ref)` | Lends the record's bytes, to read or change. |
+| `shorten(ref, size)` | Keeps just the record's first `size` bytes, and all of its links. It fails as reading the record would, or else with `:too_long` if the record has fewer bytes than that. |
 | `link(ref, i)`, `set_link(ref, i, target)`, `link_count(ref)` | Read and set a record's links, which may be none. |
 | `root(i)`, `set_root(i, target)` | Read and set the roots. |
 | `start_collection()`, `step(count)`, `is_collecting()` | Collect in steps. `step` returns `:paused`, `:finished(summary)` or `:idle`. |
@@ -49,6 +50,21 @@ A record has some bytes, and some links to other records. A `Ref` names a record
 | `clear()` | Drops every record and empties every root, and keeps the id and the number of roots. It never fails. A collection that's under way ends there, with no summary. |
 | `free_size()`, `address(ref)` | Say how much is free, and where a record is now. |
 | `breaktable.record_size(size, link_count)` | Gives what a record takes: 4 bytes, 2 for each link, and its contents, rounded up to a multiple of 4. |
+
+## Shortening a record
+If you don't know a record's length until you've written it, ask for the most that it could need, and then cut it down:
+
+```stet
+report = heap.allocate(200)
+heap.contents(report)[..13].copy_from("hour 3: 4.1 C")
+heap.shorten(report, 13)  // It now takes 20 bytes, and not 204.
+```
+
+The record then takes the same room as one that was added with that length. Shortening works in a full heap, and between any two steps of a collection. It moves no record, leaves every Ref good, and doesn't keep a record that nothing leads to.
+
+The room that's cut off, the *offcut*, comes back once:
+- **If it's the last record in the heap,** the offcut is free at once, even during a collection. So shorten a record before you add the next.
+- **Otherwise it's a hole,** and part of a collection's `recovered`. That's the collection that's under way, or at the latest the first that starts afterward. A dead record counts as being in the heap until its collection finishes.
 
 ## Writing during a collection
 A *write* adds a record, or sets a link or a root. Every read and write works between any two steps, and reads show a write at once. A new record takes its room from the free area, and the recovered room isn't free until the collection finishes. New records come after the older ones, and their Refs go stale with all the others.
@@ -58,12 +74,12 @@ A *write* adds a record, or sets a link or a root. Every read and write works be
 - every record that a successful write names during it, as a target or as the record whose link is set
 - every record that the roots, or those named records, led to when it started
 
-So a record that you unlink lasts until the next collection. Reading a record, or changing its bytes in place, doesn't keep it. Once marking is over, a record that isn't being kept fails with `:dead`, whether you read it or name it in a write.
+So a record that you unlink lasts until the next collection. Reading a record, changing its bytes in place or shortening it doesn't keep it. Once marking is over, a record that isn't being kept fails with `:dead`, whether you read it or name it in a write.
 
 A write fails with `:stale` if any of its Refs is, or else with `:dead` if any names a dead record, or else with `:full` or `:no_such_link`. It then changes nothing, and keeps nothing.
 
 ### How many steps it takes
-**With no writes,** a collection takes one step for each record, two more for each live record and each of its links, and about one and a half for each hole. The roots count as a record. In a heap of n bytes that's at most 2n.
+**With no writes,** a collection takes one step for each record, two more for each live record and each of its links, and about one and a half for each hole. The roots count as a record, and so does an offcut. In a heap of n bytes that's at most 2n, whatever you shorten meanwhile.
 
 **Writes add steps in two ways:**
 - A new record adds two, and one for each of its links.
@@ -88,6 +104,8 @@ A step follows one link, passes one record, moves one record, sifts one entry of
 
 A write never moves a record or takes a step. It may scan the table once for each Ref that it's given, and search it by halves once for each link that it sets. Setting a link that's being followed walks back along the marker's path once, which takes about as long as reading that link, however many links the records on the way have.
 
+Shortening takes no step either, and its work doesn't depend on how much is cut off. It may scan the table once. If the record lies just below the table, it may also move the table down over the offcut, which takes up to 0.3 µs in 4 KB and 5 µs in 64 KB.
+
 So reading a whole list in one pause can take time that grows with the square of its length. In a heap that's one long list, at the deepest point of marking, one link takes up to 2 µs in 4 KB and 30 µs in 64 KB, and the whole list 0.4 ms and 100 ms. Finish the collection before a long read.
 
 These times are from bench/main.stet, on an x86-64 server. Stet has no target for a microcontroller yet.
@@ -103,11 +121,13 @@ These are proved for heaps of 2,048, 4,096 and 65,536 bytes. To add a size, add 
 
 **For any sequence of calls, as long as no Ref comes from another heap with the same id:**
 - `add`, `allocate`, `set_link`, `set_root` and a write through `contents` change just what they're asked to. That holds between any two steps too. The first four fail with `:stale` if a Ref is, or else with `:dead` just if reading one of their records would, or else with `:full` or `:no_such_link` if there's no room or an index is out of range. Otherwise they succeed.
+- `shorten` fails with `:stale` or `:dead` just if reading the record would, or else with `:too_long`, and otherwise succeeds, in any phase. It changes only that record's length. Every record keeps its address and its links, and the same ones are kept.
+- An offcut comes back exactly once. The last record's is free at once. Any other is a dead record of just that size, unless a collection that's under way keeps it, below a live record. Nothing leads to it, so it's then dead for the next collection.
 - A collection keeps just the records that were added or named during it, and those that they or the roots led to when it started. They have the contents and links that were last set, keep their order, and lie end to end below one free area. No root or link leads to a dropped record.
-- The recovered bytes equal the dead records' sizes.
+- The recovered bytes equal the dead records' sizes. Here and below, an offcut counts as a record.
 - Between any two steps, the roots, and the contents and links of a record that's being kept, read as they were last set. Reading any other record either does too, or fails with `:dead` or `:stale`.
 - The records below the first hole have the same address before, during and after a collection.
-- A collection of an n-byte heap ends within 2n steps if there are no writes, and within 2n + n²/8 whatever writes come. It ends within 3n of its last write. The table always fits, even in a full heap.
+- A collection of an n-byte heap ends within 2n steps if there are no writes, and within 2n + n²/8 whatever writes come. It ends within 3n of its last write. Shortening adds nothing to these limits. The table always fits, even in a full heap.
 - A step moves at most one record, or sifts one entry of the table, or changes one link.
 - No write moves a record or finishes the collection.
 - No step changes a byte of the free area, even the one that finishes a collection.
@@ -116,19 +136,21 @@ These are proved for heaps of 2,048, 4,096 and 65,536 bytes. To add a size, add 
 
 **For every call, even with a Ref from another heap with the same id:**
 - It ends, allocates no memory, and stays inside the heap's bytes.
-- An `add`, `allocate`, `set_link` or `set_root` that's refused changes nothing.
+- An `add`, `allocate`, `set_link`, `set_root` or `shorten` that's refused changes nothing.
 - A call that's given a Ref from a heap with another id, or from before a `clear()`, fails and changes nothing.
 - `clear()` leaves an empty heap, with the same id and number of roots, as much free as a new one, and no collection under way.
 - `start_collection()` changes no byte outside the roots' header, and `clear()` none outside the roots and their header.
 - `step(count)` takes at most `count` steps.
 - `add`, `set_link` and `set_root` take no step, and scan the table at most once for each Ref. During marking, setting a link makes a fixed few loads, and two more for each link of the path that it goes back along.
+- `shorten` takes no step, scans the table at most once, and moves it at most once.
 
-The limits on a step, a read or a write count its calls, including the loads, stores and block moves of layout.stet. Those and the limits on which bytes change say nothing about time. They would miss a loop that goes straight to the heap's bytes and only reads them, as the scan of the table does, or that changes only dead records' bytes. For starting, stepping, writing and clearing, such loops are left to the tests below.
+The limits on a step, a read or a write count its calls, including the loads, stores and block moves of layout.stet. Those and the limits on which bytes change say nothing about time. They would miss a loop that goes straight to the heap's bytes and only reads them, as the scan of the table does, or that changes only dead records' bytes. For starting, stepping, writing, shortening and clearing, such loops are left to the tests below.
 
 ## What's only tested
-- **Other sizes of heap.** The tests use sizes from 4 bytes up. They compare the package with a plain collector after every step, on generated heaps with and without writes, and on thousands of small cases. Full heaps of 64 KB are compared every few thousand steps.
+- **Other sizes of heap.** The tests use sizes from 4 bytes up. They compare the package with a plain collector after every step, on generated heaps with and without writes and shortening, and on thousands of small cases. Full heaps of 64 KB are compared every few thousand steps.
 - **The memory outside the heap.** Stet has no claim about the stack. test/stack.sh builds a collection and its reads and writes for 2 KB and 64 KB, and fails if the compiler reports recursion or more than 512 bytes of stack. Another test checks the eleven words, for 64 bytes, 4 KB and 64 KB.
-- **That starting, stepping, writing and clearing do no work that grows with the free area,** or with the room that's being recovered. test/work.sh counts the instructions of each call, in three heaps with the same live records and very different amounts of room. It needs valgrind, and is skipped without it. Other tests check which bytes each call changes.
+- **That starting, stepping, writing, shortening and clearing do no work that grows with the free area,** or with the room that's being recovered. test/work.sh counts the instructions of each call, in three heaps with the same live records and very different amounts of room. It needs valgrind, and is skipped without it. Other tests check which bytes each call changes.
+- **That an offcut which waits stays dead, and never ends the heap,** whatever calls follow. The model doesn't tell an offcut from a record, so it allows for a Ref to one, though no call gives you that.
 - **That a step does exactly one thing,** so that a collection takes the number of steps that its records, links and holes call for, and a new record adds two and one for each link. The advice on how much room to leave is tested on its example.
 
 ## What's checked at run time
