@@ -295,6 +295,9 @@ proof fn links_well(
     slot_tells(model, trail, marker, before, i, k)
     tightening_is_sound(graph, trail, marker.sweep_start, marker.sweep_end, i, k, 0)
     spec tight = trail.loosening(slot, 0)
+
+    // The link is now tight, which leaves the marker no more work than it had.
+    prove marker.is_within_limits(tight, graph.most_to_come(before.size), before.size)
     linking_is_sound(graph, tight, marker.sweep_start, marker.sweep_end, i, k, j)
     write_is_apart(model, 0, before, i, slot, graph.address(j))
     prove half(after, slot) == graph.address(j)
@@ -319,6 +322,9 @@ proof fn links_well(
 
     prove tight.has_links(later.graph, after)
     prove marker.is_at(later.graph, tight)
+
+    // A link makes no difference to how many records may come.
+    prove marker.is_within_limits(tight, later.graph.most_to_come(after.size), after.size)
     trail_is_found(later, tight, marker, after)
   }
 }
