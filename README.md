@@ -119,12 +119,15 @@ These times are from bench/main.stet, on an x86-64 server. Stet has no target fo
 ## What's proved
 These are proved for heaps of 2,048, 4,096 and 65,536 bytes. To add a size, add a line to proved.stet. The claims are on the calls in breaktable.stet and in proved.stet, and they compare the heap with the plain list of records in model.stet.
 
-**For any sequence of calls, as long as no Ref comes from another heap with the same id:**
-- `add`, `allocate`, `set_link`, `set_root` and a write through `contents` change just what they're asked to. That holds between any two steps too. The first four fail with `:stale` if a Ref is, or else with `:dead` just if reading one of their records would, or else with `:full` or `:no_such_link` if there's no room or an index is out of range. Otherwise they succeed.
-- `shorten` fails with `:stale` or `:dead` just if reading the record would, or else with `:too_long`, and otherwise succeeds, in any phase. It changes only that record's length. Every record keeps its address and its links, and the same ones are kept.
-- An offcut comes back exactly once. The last record's is free at once. Any other is a dead record of just that size, unless a collection that's under way keeps it, below a live record. Nothing leads to it, so it's then dead for the next collection.
+**These rules count an offcut as a record.** It's usually a dead one. But a collection that's already under way may keep it, and then leaves a gap of that size among your records until the next collection.
+
+**For any sequence of calls, as long as no Ref comes from another heap with the same id** (copies share an id, and so do heaps that are made without one):
+- `add`, `allocate`, `set_link`, `set_root` and a write through `contents` change just what they're asked to, even between two steps.
+- `add`, `allocate`, `set_link` and `set_root` fail with `:stale` or `:dead` if reading one of their records would. Otherwise they succeed, unless there's no room (`:full`) or an index is out of range (`:no_such_link`).
+- `shorten` fails with `:stale` or `:dead` if reading the record would. Otherwise it succeeds, even between two steps, unless the record has fewer bytes than that (`:too_long`). It changes only that record's length. Every record keeps its address and its links, and a collection keeps the same ones.
+- An offcut comes back exactly once. What's proved is that it's free at once if it ended the heap, and otherwise becomes a record of just its size that nothing leads to. That no later call keeps it from being recovered is only tested.
 - A collection keeps just the records that were added or named during it, and those that they or the roots led to when it started. They have the contents and links that were last set, keep their order, and lie end to end below one free area. No root or link leads to a dropped record.
-- The recovered bytes equal the dead records' sizes. Here and below, an offcut counts as a record.
+- The recovered bytes equal the dead records' sizes.
 - Between any two steps, the roots, and the contents and links of a record that's being kept, read as they were last set. Reading any other record either does too, or fails with `:dead` or `:stale`.
 - The records below the first hole have the same address before, during and after a collection.
 - A collection of an n-byte heap ends within 2n steps if there are no writes, and within 2n + n²/8 whatever writes come. It ends within 3n of its last write. Shortening adds nothing to these limits. The table always fits, even in a full heap.
@@ -135,7 +138,7 @@ These are proved for heaps of 2,048, 4,096 and 65,536 bytes. To add a size, add 
 - Reading a root never walks the marker's path.
 
 **For every call, even with a Ref from another heap with the same id:**
-- It ends, allocates no memory, and stays inside the heap's bytes.
+- It allocates no memory. It also ends, and stays inside the heap's bytes, but only because those are checked on every call: after such a Ref, a call may panic.
 - An `add`, `allocate`, `set_link`, `set_root` or `shorten` that's refused changes nothing.
 - A call that's given a Ref from a heap with another id, or from before a `clear()`, fails and changes nothing.
 - `clear()` leaves an empty heap, with the same id and number of roots, as much free as a new one, and no collection under way.
@@ -144,13 +147,13 @@ These are proved for heaps of 2,048, 4,096 and 65,536 bytes. To add a size, add 
 - `add`, `set_link` and `set_root` take no step, and scan the table at most once for each Ref. During marking, setting a link makes a fixed few loads, and two more for each link of the path that it goes back along.
 - `shorten` takes no step, scans the table at most once, and moves it at most once.
 
-The limits on a step, a read or a write count its calls, including the loads, stores and block moves of layout.stet. Those and the limits on which bytes change say nothing about time. They would miss a loop that goes straight to the heap's bytes and only reads them, as the scan of the table does, or that changes only dead records' bytes. For starting, stepping, writing, shortening and clearing, such loops are left to the tests below.
+**How long a call takes isn't proved.** The limits above count a call's steps, scans, loads, stores and moves, or say which bytes it may change. They would miss an extra loop that reads the heap's bytes directly, or that changes only dead records. The tests below check that the work doesn't grow with the free area.
 
 ## What's only tested
 - **Other sizes of heap.** The tests use sizes from 4 bytes up. They compare the package with a plain collector after every step, on generated heaps with and without writes and shortening, and on thousands of small cases. Full heaps of 64 KB are compared every few thousand steps.
 - **The memory outside the heap.** Stet has no claim about the stack. test/stack.sh builds a collection and its reads and writes for 2 KB and 64 KB, and fails if the compiler reports recursion or more than 512 bytes of stack. Another test checks the eleven words, for 64 bytes, 4 KB and 64 KB.
 - **That starting, stepping, writing, shortening and clearing do no work that grows with the free area,** or with the room that's being recovered. test/work.sh counts the instructions of each call, in three heaps with the same live records and very different amounts of room. It needs valgrind, and is skipped without it. Other tests check which bytes each call changes.
-- **That an offcut which waits stays dead, and never ends the heap,** whatever calls follow. The model doesn't tell an offcut from a record, so it allows for a Ref to one, though no call gives you that.
+- **That an offcut is recovered whatever calls follow,** at the latest by the first collection that starts afterward, and that one is never left between your last record and the free area. The proofs don't tell an offcut from a record, so they allow for a write that names one, though no call gives you such a Ref.
 - **That a step does exactly one thing,** so that a collection takes the number of steps that its records, links and holes call for, and a new record adds two and one for each link. The advice on how much room to leave is tested on its example.
 
 ## What's checked at run time
