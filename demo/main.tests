@@ -28,3 +28,33 @@ test "a reading isn't lost if the room runs out before the collection is over" {
   with Console = edit stdout { push(edit heap, readings, [41]) }
   expect heap.root(readings) is some(reading) and heap.contents(reading) == [41]
 }
+
+// A collection has just started, and an unsent report has all of the heap's room.
+fn full_of_a_report() -> Heap2K {
+  var heap = Heap2K.new(root_count: 3)
+  heap.set_root(unsent_reports, heap.allocate(2032))
+  expect heap.free_size() == 0
+  heap.start_collection()
+  heap
+}
+
+test "a reading takes the room of a report that was sent during the collection" {
+  var heap = full_of_a_report(), stdout = FakeStdout.new()
+  heap.set_root(unsent_reports, none)
+  with Console = edit stdout { push(edit heap, readings, [41]) }
+  expect heap.root(readings) is some(reading) and heap.contents(reading) == [41]
+  expect heap.free_size() == 2028
+}
+
+test "the logger gives up within two collections if a reading can't fit beside an unsent report" {
+  var heap = full_of_a_report(), once = copy heap, stdout = FakeStdout.new()
+  _ = once.collect()
+  var twice = copy once
+  _ = twice.collect()
+
+  with Console = edit stdout { expect push(edit heap, readings, [41]) fails :full }
+
+  // A heap counts its collections, so it would differ after a third.
+  expect heap == once or heap == twice
+  expect heap.root(unsent_reports) is some(report) and heap.contents(report) == [0; 2032]
+}

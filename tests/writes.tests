@@ -90,6 +90,18 @@ test "a record that's unlinked during a collection lasts until the next one" {
   }
 }
 
+test "a full heap may need a second collection to make room for one byte" {
+  var heap = RecordHeap<64>.new(root_count: 1)
+  heap.set_root(0, heap.allocate(52))
+  heap.start_collection()
+  heap.set_root(0, none)
+  expect heap.add([1]) fails :full
+  expect heap.collect().recovered == 0
+  expect heap.collect().recovered == 56
+  _ = heap.add([1])
+  expect heap.free_size() == 48
+}
+
 // Returns a heap with nothing rooted, and its alarm.
 fn unrooted_alarm() -> (RecordHeap<64>, Ref) {
   var heap = RecordHeap<64>.new(root_count: 1)
