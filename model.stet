@@ -367,6 +367,9 @@ pub spec fn Graph.dead_size(self) -> Int {
   range_list(0, @count()).sum(i => if @is_live(i) { 0 } else { @size(i) })
 }
 
+// The sizes of the roots and of the records that they lead to now, whatever writes have named.
+pub spec fn Graph.reachable_size(self) -> Int { Graph { records: @records }.new_top() }
+
 // No record at or below this one is dead.
 pub spec fn Graph.is_below_first_hole(self, i: Int) -> Bool {
   i >= 0 and every j in 0..=i { @is_live(j) or not @has(j) }

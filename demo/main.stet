@@ -2,6 +2,7 @@
 // keeps the latest alarm and the reports that it hasn't sent. It starts collecting while there's
 // still room, and goes on logging between the steps, as the front panel goes on reading the alarm.
 import breaktable { RecordHeap }
+import ../model { Model }
 
 type Heap2K = RecordHeap<2048>
 
@@ -66,6 +67,16 @@ fn show_alarm(heap: Heap2K, edit panel: Panel) {
 // If the room that was left runs out, a long pause is better than a lost reading. A collection
 // makes every Ref stale, so this comes before the Refs for a new record are fetched.
 fn make_room(edit heap: Heap2K, contents_size: Size) {
+  // It only leaves too little room if the record can't fit beside the reachable ones.
+  claim every model: Model {
+    size = breaktable.record_size(contents_size, link_count: 1)
+    if (old heap).holds(model) and model.graph.reachable_size() + size <= 2048 {
+      heap.free_size() >= size
+    }
+  }
+
+  claim heap.collections() <= (old heap).collections() + 2
+
   if heap.free_size() >= breaktable.record_size(contents_size, link_count: 1) { return }
   Console.print("Out of room, so waiting for the collection")
   _ = heap.collect()

@@ -58,3 +58,40 @@ test "the logger gives up within two collections if a reading can't fit beside a
   expect heap == once or heap == twice
   expect heap.root(unsent_reports) is some(report) and heap.contents(report) == [0; 2032]
 }
+
+type Root = Int where 0 <= it <= 2
+type ContentsSize = Int where 0 <= it <= 2048
+type Steps = Int where 1 <= it <= 12
+
+// The logger's own calls, and a collection's steps between them.
+type Action = push(Root, ContentsSize) | empty(Root) | collect(Steps)
+
+test "a record is refused just when it can't fit beside those that the roots lead to" (
+  actions: List<Action>,
+) {
+  var heap = Heap2K.new(root_count: 3), stdout = FakeStdout.new(), list_sizes = [0; 3]
+  room = heap.free_size()
+  for action in actions {
+    match action {
+      :push(list, contents_size) => with Console = edit stdout {
+        contents = List.filled(contents_size, u8(7))
+        size = breaktable.record_size(contents_size, link_count: 1)
+        if list_sizes.sum() + size > room {
+          expect push(edit heap, list, contents) fails :full
+        } else {
+          push(edit heap, list, contents)
+          expect heap.root(list) is some(record) and heap.contents(record) == contents
+          list_sizes[list] += size
+        }
+      }
+      :empty(list) => {
+        heap.set_root(list, none)
+        list_sizes[list] = 0
+      }
+      :collect(steps) => {
+        heap.start_collection()
+        _ = heap.step(steps)
+      }
+    }
+  }
+}
