@@ -95,7 +95,22 @@ Leave room for all that you'll add before the collection finishes.
 
 For example, 510 readings in a list take 2,556 steps in 4 KB. A new one takes 8 bytes and adds 3 steps. At 50 steps between readings, 2,556 / 47 gives 55 readings, and one more may come before the first step, so leave 448 bytes.
 
-If you run no more steps between new records than each one adds, the collection may not finish until the heap is full. If `add` does fail with `:full`, `collect()` finishes the collection in one pause.
+If you run no more steps between new records than each one adds, the collection may not finish until the heap is full.
+
+## When the heap is full
+If `add` or `allocate` fails with `:full`, call `collect()`, and **if there's still no room, call it once more.** The first call may only finish a collection that was under way, and that keeps the records that you've unlinked since it started. The second leaves only what your roots lead to, so a third would recover nothing.
+
+```stet
+needed = breaktable.record_size(reading.size, link_count: 1)
+for _ in 0..2 {
+  if heap.free_size() < needed { _ = heap.collect() }
+}
+
+// This only fails with :full if the reading can't fit beside the records that the roots lead to.
+heap.set_root(0, heap.add(reading, links: [heap.root(0)]))
+```
+
+Collecting makes every Ref stale, so fetch the new record's links afterward. It also drops a record that you haven't linked yet. So if you add several that belong together, such as a reading and its alarm, make room for all of them before you add the first.
 
 ## Costs
 The roots, the marks, the marker's path and the table are all inside the heap. Beside its n bytes, a heap keeps eleven 64-bit words, however many writes there are. Nothing recurses, and on x86-64 a collection and its reads and writes take under 512 bytes of stack, whatever the heap's size.
@@ -136,6 +151,7 @@ These are proved for heaps of 2,048, 4,096 and 65,536 bytes. To add a size, add 
 - No step changes a byte of the free area, even the one that finishes a collection.
 - No call panics, unless it's given a size, an id or a count that isn't allowed, or the heap has been collected or cleared 2^63 times.
 - Reading a root never walks the marker's path.
+- The demo's `make_room` collects at most twice, and leaves room for any record that can fit beside those that the roots lead to. That's proved in demo/main.stet, for its 2,048 bytes.
 
 **For every call, even with a Ref from another heap with the same id:**
 - It allocates no memory. It also ends, and stays inside the heap's bytes, but only because those are checked on every call: after such a Ref, a call may panic.

@@ -2,7 +2,7 @@
 // keeps the latest alarm and the reports that it hasn't sent. It starts collecting while there's
 // still room, and goes on logging between the steps, as the front panel goes on reading the alarm.
 import breaktable { RecordHeap }
-import ../model { Model }
+import ../model as models { Model }
 
 type Heap2K = RecordHeap<2048>
 
@@ -73,13 +73,19 @@ fn make_room(edit heap: Heap2K, contents_size: Size) {
     if (old heap).holds(model) and model.graph.reachable_size() + size <= 2048 {
       heap.free_size() >= size
     }
+  } by {
+    models.two_collections_leave_the_reachable(model.graph)
   }
 
   claim heap.collections() <= (old heap).collections() + 2
 
-  if heap.free_size() >= breaktable.record_size(contents_size, link_count: 1) { return }
+  needed = breaktable.record_size(contents_size, link_count: 1)
+  if heap.free_size() >= needed { return }
   Console.print("Out of room, so waiting for the collection")
   _ = heap.collect()
+
+  // If that one was under way, it kept the records that have been unlinked since it started.
+  if heap.free_size() < needed { _ = heap.collect() }
 }
 
 fn push(edit heap: Heap2K, list: Int, contents: [u8]) {

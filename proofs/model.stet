@@ -135,6 +135,43 @@ pub proof fn collected_keeps_live_records(graph: Graph) {
   claim collected.is_valid() and collected.named.is_empty()
 }
 
+// Of the records that a collection leaves, the next keeps only those that the roots lead to.
+proof fn survivor_is_reachable(graph: Graph, i: Int) {
+  spec collected = graph.collected()
+  spec unnamed = Graph { records: graph.records }
+
+  require graph.is_valid(), collected.is_live(i)
+
+  claim unnamed.is_live(i) and unnamed.size(i) == collected.size(i)
+
+  collected_keeps_live_records(graph)
+  prove every group: Group {
+    if unnamed.is_closed(group) { collected.is_closed(group) }
+  }
+}
+
+proof fn survivors_are_packed(graph: Graph, count: Int) {
+  require graph.is_valid()
+  decreases max(count, 0)
+  claim graph.collected().new_address(count) <= Graph { records: graph.records }.new_address(count)
+
+  if count > 0 {
+    survivors_are_packed(graph, count - 1)
+    if graph.collected().is_live(count - 1) { survivor_is_reachable(graph, count - 1) }
+  }
+}
+
+pub proof fn two_collections_leave_the_reachable(graph: Graph) {
+  claim if graph.is_valid() {
+    graph.collected().collected().top() <= graph.reachable_size()
+  }
+
+  if graph.is_valid() {
+    survivors_are_packed(graph, graph.count())
+    collected_address(graph.collected(), graph.count())
+  }
+}
+
 proof fn shift_is_dead_size(graph: Graph, count: Int) {
   require count >= 0
   claim graph.address(count) - graph.new_address(count)
