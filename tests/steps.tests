@@ -1,5 +1,13 @@
 // Checks what README.md says of the steps that a collection with writes takes.
+import random
 import ../breaktable { RecordHeap, Ref }
+import ../collector/plain { Record }
+
+// README.md's limit, for a heap that has this many records and links, and a collection that has to
+// go over them again this many times.
+pub fn most_steps(records: Int, links: Int, passes: Int) -> Int {
+  3 * records + 2 * links + 1 + passes * (records + links)
+}
 
 // Takes up to this many steps, and adds those that it took to `steps`.
 fn take_steps<n>(edit heap: RecordHeap<n>, count: Int, edit steps: Int) {
@@ -44,4 +52,89 @@ fn steps_while_rewriting_links<n>() -> Int {
 test "setting links to what they already are takes no more steps than README.md says" {
   // Nothing is revived, so twice the heap shouldn't take four times the steps.
   expect steps_while_rewriting_links<4096>() <= 3 * steps_while_rewriting_links<2048>()
+}
+
+// A caller who keeps count of what it does during a collection. records[i] is what refs[i] names,
+// which is none for the roots, and the first `old_count` of them were there at the start.
+type Caller {
+  heap: RecordHeap<8192>,
+  records: List<Record>,
+  refs: List<Ref?>,
+  old_count: Int,
+  offcuts: Int = 0,
+  touched: Set<Int> = Set(),
+}
+
+fn Caller.new(records: [Record]) -> Caller {
+  var heap = RecordHeap<8192>.new(records[0].links.size), refs: List<Ref?> = [none]
+  for record in records[1..] {
+    refs.push(heap.allocate(record.contents.size, record.links.size))
+  }
+
+  var caller = Caller { heap, records, refs, old_count: records.size }
+  for position, record in records {
+    for index, link in record.links { caller.set_link(position, index, link) }
+  }
+
+  caller.touched.clear()
+  caller
+}
+
+fn Caller.touch(edit self, positions: [Int]) {
+  @touched.extend(positions.filter(position => 0 < position < @old_count))
+}
+
+fn Caller.set_link(edit self, position: Int, index: Int, target: Int) {
+  match @refs[position] {
+    some(record) => @heap.set_link(record, index, @refs[target])
+    none => @heap.set_root(index, @refs[target])
+  }
+
+  unlinked = replace(edit @records[position].links[index], target)
+  @touch([position, target, unlinked])
+}
+
+// Adds a record, shortens one, or sets a link or a root.
+fn Caller.call_at_random(edit self, edit rng: random.Rng) {
+  (position, target) = (rng.below(@records.size), rng.below(@records.size))
+  links = @records[position].links
+  if rng.chance(0.2) {
+    added = Record { contents: rng.bytes(rng.below(12)), links: List.filled(rng.below(3), target) }
+    @refs.push(@heap.add(added.contents, added.links.map(link => @refs[link])))
+    @records.push(added)
+    @touch(added.links)
+  } else if rng.chance(0.2) and @refs[position] is some(record) {
+    @heap.shorten(record, @heap.contents(record).size / 2)
+    @offcuts += 1
+  } else if not links.is_empty() {
+    index = rng.below(links.size)
+    @set_link(position, index, [target, links[index], 0][rng.below(3)])
+  }
+}
+
+test "no calls between its steps make a collection take more than README.md says" {
+  for seed in 0..10_000 {
+    var rng = random.new(~seed), records = plain.random_records(seed, count: 1 + seed % 24)
+
+    // The limit is tightest if no record is dead, so most of these heaps have a list through them.
+    if rng.chance(0.8) {
+      for position, edit record in records {
+        record.links.insert(rng.below(record.links.size + 1), (position + 1) % (2 + seed % 24))
+      }
+    }
+
+    var caller = Caller.new(records), steps = 0
+    caller.heap.start_collection()
+    for _ in 0..rng.between(1, 12) {
+      take_steps(edit caller.heap, rng.below(4 * records.size), edit steps)
+      if not caller.heap.is_collecting() { break }
+      caller.call_at_random(edit rng) catch :dead {}
+    }
+
+    take_steps(edit caller.heap, Int.max_value(), edit steps)
+    links = caller.records.sum(record => record.links.size)
+    is_reachable = plain.reachable(records)
+    revived = caller.touched.count(position => not is_reachable[position])
+    expect steps <= most_steps(caller.records.size + caller.offcuts, links, passes: revived)
+  }
 }
