@@ -27,7 +27,7 @@ There are none.
 - A write may name a record that was unreachable at the start for just as long as that record can be read.
 - A write fails with `:stale` if any of its Refs is, or else with `:dead` if any names a dead record, or else with `:full` or `:no_such_link`.
 - A write never moves a record, finishes the collection or walks the whole heap. Beyond filling in its own record, it costs at most a few urgent reads for each link or root that it sets.
-- Writes may make a collection take more steps, but not longer ones.
+- Writes may make a collection take more steps, but not longer ones, and never more than README.md lets me work out from my own calls.
 - Shortening fails with `:stale` or `:dead` just as reading would, or else with `:too_long`. A negative length is a caller's mistake, as a negative size is.
 - Shortening the last record frees its offcut at once, even during a collection. That room is no part of any collection's recovered bytes. A dead record counts as being in the heap until its collection finishes.
 - Any other offcut is a hole. The collection that's under way may leave it for the next one, but only below a record that it keeps, so the heap never ends in an offcut.

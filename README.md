@@ -83,9 +83,22 @@ A write fails with `:stale` if any of its Refs is, or else with `:dead` if any n
 
 **Writes add steps in two ways:**
 - A new record adds two, and one for each of its links.
-- During marking, a write that names or unlinks a record that the marker hasn't reached, or sets a link that it's following, is a *setback*. The marker then has to go over part of the heap again, at about one step for each record and link there. That's at most n/2 steps, and there can be at most n/4 setbacks, since each uses up one of the old records.
+- A write that *touches* an *old* record can make the marker go over the heap again. An old record is one that was there when the collection started.
 
-**So at worst a collection takes 2n + n²/8 steps,** whatever you write. That's 2,105,344 in 4 KB, though only writes that keep reviving old records at both ends of the heap make it grow with n². After its last write, a collection always ends within 3n steps.
+| This write | Touches |
+|-|-|
+| `allocate(size, link_count)` | nothing |
+| `add(contents, links)` | the records in `links` |
+| `set_root(i, target)` | `target`, and the record that the root led to before |
+| `set_link(ref, i, target)` | `ref`, `target`, and the record that the link led to before |
+
+A write touches those even if they're all reachable, and even if it sets a link to what it already is. Reading a record, changing its bytes in place or shortening it doesn't touch it.
+
+**Count the different old records that your writes touch. The first is free, and each other one may cost a pass over the heap.** If the heap has r records and l links, counting the dead and the new ones, a collection takes at most **3r + 2l + 1 steps, and r + l more for each pass.** The roots count as a record with a link for each root, and an offcut as one with none. If you can't tell r and l, those are never more than n steps, and n/2 for a pass.
+
+**So any writes that keep touching more old records can make the steps grow with n².** That includes taking records off a list, emptying their links, and linking old records again. A list of 511 readings fills 4 KB, and takes 2,561 steps with no writes. If your writes touch them all, allow for 510 passes, or 524,801 steps in all. Just setting their links to what they already are has taken 69,114.
+
+**Whatever you write, a collection takes at most 2n + n²/8 steps,** which is 2,105,344 in 4 KB. After its last write, it always ends within 3n.
 
 ### How much room to leave
 Leave room for all that you'll add before the collection finishes.
@@ -170,7 +183,8 @@ These are proved for heaps of 2,048, 4,096 and 65,536 bytes. To add a size, add 
 - **The memory outside the heap.** Stet has no claim about the stack. test/stack.sh builds a collection and its reads and writes for 2 KB and 64 KB, and fails if the compiler reports recursion or more than 512 bytes of stack. Another test checks the eleven words, for 64 bytes, 4 KB and 64 KB.
 - **That starting, stepping, writing, shortening and clearing do no work that grows with the free area,** or with the room that's being recovered. test/work.sh counts the instructions of each call, in three heaps with the same live records and very different amounts of room. It needs valgrind, and is skipped without it. Other tests check which bytes each call changes.
 - **That an offcut is recovered whatever calls follow,** at the latest by the first collection that starts afterward, and that one is never left between your last record and the free area. The proofs don't tell an offcut from a record, so they allow for a write that names one, though no call gives you such a Ref.
-- **That a step does exactly one thing,** so that a collection takes the number of steps that its records, links and holes call for, and a new record adds two and one for each link. The advice on how much room to leave is tested on its example.
+- **That a step does exactly one thing,** so that a collection takes the number of steps that its records, links and holes call for, and a new record adds two and one for each link.
+- **That each old record that's touched, after the first, costs at most one pass.** It's tested on ten thousand drawn heaps and calls. The advice on how much room to leave is tested on its example.
 
 ## What's checked at run time
 A Ref from another heap with the same id isn't detected, and may read the wrong bytes or corrupt this heap's live records, with no error. So each index and sum that it could put out of range is still tested, and the call panics if one is. That and the count of collections and clears are the two panics that `stet add` reports.

@@ -3,10 +3,10 @@ import random
 import ../breaktable { RecordHeap, Ref }
 import ../collector/plain { Record }
 
-// README.md's limit, for a heap that has this many records and links, and a collection that has to
-// go over them again this many times.
-pub fn most_steps(records: Int, links: Int, passes: Int) -> Int {
-  3 * records + 2 * links + 1 + passes * (records + links)
+// README.md's limit, for a heap of this many records and links, if the writes during the collection
+// touch this many old records.
+pub fn most_steps(records: Int, links: Int, touched: Int) -> Int {
+  3 * records + 2 * links + 1 + max(touched - 1, 0) * (records + links)
 }
 
 // Takes up to this many steps, and adds those that it took to `steps`.
@@ -50,9 +50,13 @@ fn steps_while_rewriting_links<n>() -> Int {
 }
 
 test "setting links to what they already are takes no more steps than README.md says" {
-  // Nothing is revived, so twice the heap shouldn't take four times the steps.
-  expect steps_while_rewriting_links<4096>() <= 3 * steps_while_rewriting_links<2048>()
+  // The roots count as a record, and the writes touch all the rest.
+  expect steps_while_rewriting_links<2048>() <= most_steps(256, 256, touched: 255)
+  expect steps_while_rewriting_links<4096>() <= most_steps(512, 512, touched: 511)
+  expect steps_while_rewriting_links<65536>() <= most_steps(8192, 8192, touched: 8191)
 }
+
+expect most_steps(512, 512, touched: 0) == 2561 and most_steps(512, 512, touched: 511) == 524_801
 
 // A caller who keeps count of what it does during a collection. records[i] is what refs[i] names,
 // which is none for the roots, and the first `old_count` of them were there at the start.
@@ -133,8 +137,6 @@ test "no calls between its steps make a collection take more than README.md says
 
     take_steps(edit caller.heap, Int.max_value(), edit steps)
     links = caller.records.sum(record => record.links.size)
-    is_reachable = plain.reachable(records)
-    revived = caller.touched.count(position => not is_reachable[position])
-    expect steps <= most_steps(caller.records.size + caller.offcuts, links, passes: revived)
+    expect steps <= most_steps(caller.records.size + caller.offcuts, links, caller.touched.size)
   }
 }
