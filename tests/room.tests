@@ -1,6 +1,8 @@
 // Checks that no add fails during a collection, for a logger that follows README.md's advice on how
 // much room to leave.
-import ../breaktable { RecordHeap, Ref }
+import random
+import ../breaktable { RecordHeap }
+import ./steps { most_steps }
 
 type Heap4K = RecordHeap<4096>
 
@@ -24,39 +26,80 @@ fn check_list(heap: Heap4K, list: Int, count: Int) {
 }
 
 fn unlink_newest(edit heap: Heap4K, empties_link: Bool) {
-  newest = heap.root(unsent) else return
+  newest = heap.root(unsent) else panic("a reading is unsent")
   heap.set_root(unsent, heap.link(newest, 0))
   if empties_link { heap.set_link(newest, 0, none) }
 }
 
-// Has 455 unsent readings and 448 bytes free, and has just started a collection.
-fn heap_with_backlog() -> Heap4K {
-  var heap = Heap4K.new(root_count: 2)
-  for number in 0..455 { push(edit heap, unsent, number) }
-  expect heap.free_size() == 448
-  heap.start_collection()
-  heap
+// It adds one-byte readings to each of its lists in turn, from root 1 up.
+type Logger { lists: Int, steps_per_reading: Int, steps_per_send: Int, empties_links: Bool }
+
+// README.md's rule. The only setbacks that a caller can expect are the first for each list.
+fn Logger.room_to_leave(self) -> Int {
+  root_count = 1 + @lists
+  readings = (4096 - breaktable.record_size(0, root_count)) / 8
+  steps = most_steps(1 + readings, root_count + readings, touched: @lists)
+  (steps.ceil_div(@steps_per_reading - 3) + 1) * 8
 }
 
-fn log_and_send(steps_per_send: Int, empties_links: Bool) {
-  var heap = heap_with_backlog(), steps = 0, logged = 0
-  while heap.step() is :paused {
-    steps += 1
-    if steps % 50 == 0 {
-      push(edit heap, 1, logged)
-      logged += 1
-    }
-
-    if steps % steps_per_send == 0 { unlink_newest(edit heap, empties_links) }
+// Fills a heap until just the room to leave is free, and then logs and sends through a collection.
+// Each old reading goes to the root that `choose_list` returns.
+fn Logger.run(self, choose_list: fn() -> Int) {
+  var heap = Heap4K.new(root_count: 1 + @lists), counts = List.filled(1 + @lists, 0), steps = 0
+  while heap.free_size() - 8 >= @room_to_leave() {
+    list = choose_list()
+    push(edit heap, list, counts[list])
+    counts[list] += 1
   }
 
-  check_list(heap, 1, logged)
+  heap.start_collection()
+  while heap.step() is :paused {
+    steps += 1
+    if steps % @steps_per_reading == 0 {
+      list = 1 + steps / @steps_per_reading % @lists
+      push(edit heap, list, counts[list])
+      counts[list] += 1
+    }
+
+    if steps % @steps_per_send == 0 and counts[unsent] > 0 {
+      unlink_newest(edit heap, @empties_links)
+      counts[unsent] -= 1
+    }
+  }
+
+  for list, count in counts { check_list(heap, list, count) }
 }
 
 test "448 bytes are enough for a logger that unlinks a reading after every tenth step" {
-  log_and_send(steps_per_send: 10, empties_links: false)
+  logger = Logger { lists: 1, steps_per_reading: 50, steps_per_send: 10, empties_links: false }
+  expect logger.room_to_leave() == 448
+  logger.run(() => unsent)
 }
 
 test "a logger that follows the advice loses no reading, however it sends them" {
-  log_and_send(steps_per_send: each(1, 10, 50), empties_links: each(false, true))
+  (steps_per_send, empties_links) = (each(1, 10, 50), each(false, true))
+  Logger { lists: 1, steps_per_reading: 50, steps_per_send, empties_links }.run(() => unsent)
+}
+
+test "no add fails for any logger that follows the advice" {
+  for seed in 0..500 {
+    var rng = random.new(seed)
+    logger = Logger {
+      lists: rng.between(1, 6),
+      steps_per_reading: rng.between(10, 200),
+      steps_per_send: rng.between(1, [3, 30, 1000][rng.below(3)]),
+      empties_links: rng.chance(0.5),
+    }
+
+    // If the room is more than the heap has, the advice is to run more steps or to collect at once.
+    if logger.room_to_leave() > 4000 { continue }
+
+    // The lists may be mixed together, or lie in long runs.
+    switch_chance = [0.005, 0.05, 1.0][rng.below(3)]
+    var list = unsent
+    logger.run(() => {
+      if rng.chance(switch_chance) { list = rng.below(1 + logger.lists) }
+      list
+    })
+  }
 }
