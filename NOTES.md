@@ -17,6 +17,7 @@ There are none.
 11. Shortening changes only that record's length. Its first bytes, its links and every other record read as before.
 12. The room that's cut off comes back to me exactly once: at once, or at the latest by the first collection that starts afterward.
 13. If I follow README.md after an add fails as full, I lose a reading only when it can't fit beside the records that my roots lead to. That takes at most two collections, and so does the demo.
+14. If I follow README.md's advice on room to leave, no add fails before the collection finishes. I can work that room out from my own calls alone.
 
 ## Other rules
 - One urgent read may scan the table once, or walk the marker's path once and look through one record's links.

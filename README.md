@@ -101,14 +101,20 @@ A write touches those even if they're all reachable, and even if it sets a link 
 **Whatever you write, a collection takes at most 2n + n²/8 steps,** which is 2,105,344 in 4 KB. After its last write, it always ends within 3n.
 
 ### How much room to leave
-Leave room for all that you'll add before the collection finishes.
-1. Count the steps with no writes, for a full heap. Add a pass over its records and links for each setback that you expect. Putting a new record on the front of a rooted list can only be one the first time for each list, and with just one list it costs a few steps.
-2. Take the steps that you run between two new records, and subtract the steps that each one adds. Divide the first count by this, and round up. That's how many records will arrive.
-3. Multiply by their `record_size`, and start collecting before `free_size()` is less than that.
+Decide how many old records your writes may touch during a collection, and keep to that. Then no add fails before it finishes, if you leave this much room:
+1. Count the steps as above, with the most records and links that a full heap of yours can have: 3r + 2l + 1, and r + l for each old record that you'll touch after the first.
+2. Take the fewest steps that you run between two new records, and subtract the most that one of them adds. Divide the first count by this, and round up. That's how many records may arrive. Add one that may come before the first step.
+3. Multiply by the largest `record_size` that you'll ask for, and start collecting before `free_size()` is less than that.
 
-For example, 510 readings in a list take 2,556 steps in 4 KB. A new one takes 8 bytes and adds 3 steps. At 50 steps between readings, 2,556 / 47 gives 55 readings, and one more may come before the first step, so leave 448 bytes.
+If you add several records in one pause, treat them as one in the last two of those, and add up their steps and their sizes.
 
-If you run no more steps between new records than each one adds, the collection may not finish until the heap is full.
+For example, 4 KB holds one root and 511 readings in a list, so r and l are 512, and that's 2,561 steps. Putting new readings on the front touches only one old record, the one that was first, so there's no pass. A new reading takes 8 bytes and adds 3 steps. At 50 steps between readings, 2,561 / 47 gives 55 readings, and one more makes 56, so leave 448 bytes. Adding to a second list too would cost a pass, and take 624.
+
+**A collection may not keep up with a logger that unlinks its readings as it sends them,** whether or not it empties their links. Each send touches one more old record, and a pass in 4 KB is over 1,000 steps. Do one of these instead, for any write that would touch more records than you've allowed for:
+- **Put it off until `is_collecting()` is false.** That costs no room, since the collection would have kept what you unlink anyway. Reads are free, so you can go on sending, count the readings that you've sent, and unlink them before the next collection starts.
+- **If it can't wait, call `collect()` first,** which finishes the collection in one pause. Then fetch the write's Refs again.
+
+If you run no more steps between new records than each one adds, or can't spare the room that the rule asks for, run more steps or collect all at once.
 
 ## When the heap is full
 If `add` or `allocate` fails with `:full`, call `collect()`, and **if there's still no room, call it once more.** The first call may only finish a collection that was under way, and that keeps the records that you've unlinked since it started. The second leaves only what your roots lead to, so a third would recover nothing.
@@ -184,7 +190,7 @@ These are proved for heaps of 2,048, 4,096 and 65,536 bytes. To add a size, add 
 - **That starting, stepping, writing, shortening and clearing do no work that grows with the free area,** or with the room that's being recovered. test/work.sh counts the instructions of each call, in three heaps with the same live records and very different amounts of room. It needs valgrind, and is skipped without it. Other tests check which bytes each call changes.
 - **That an offcut is recovered whatever calls follow,** at the latest by the first collection that starts afterward, and that one is never left between your last record and the free area. The proofs don't tell an offcut from a record, so they allow for a write that names one, though no call gives you such a Ref.
 - **That a step does exactly one thing,** so that a collection takes the number of steps that its records, links and holes call for, and a new record adds two and one for each link.
-- **That each old record that's touched, after the first, costs at most one pass.** It's tested on ten thousand drawn heaps and calls. The advice on how much room to leave is tested on its example.
+- **That each old record that's touched, after the first, costs at most one pass.** It's tested on ten thousand drawn heaps and calls. The advice on how much room to leave follows from that, and is tested on its example and on hundreds of drawn loggers.
 
 ## What's checked at run time
 A Ref from another heap with the same id isn't detected, and may read the wrong bytes or corrupt this heap's live records, with no error. So each index and sum that it could put out of range is still tested, and the call panics if one is. That and the count of collections and clears are the two panics that `stet add` reports.

@@ -15,7 +15,8 @@ const readings_per_hour = 6
 const warmest_safe = 80  // in tenths of a degree
 
 // A collection here takes under 400 steps, and so spans at most 20 readings. Those take 160 bytes,
-// four hours' reports take 224, and that leaves room for six alarms.
+// four hours' reports take 224, and that leaves room for six alarms. That's measured, and is less
+// than README.md's rule would leave, so this relies on `make_room` if the room runs out.
 const steps_per_reading = 20
 const room_to_leave = 512
 
