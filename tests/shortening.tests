@@ -151,3 +151,12 @@ test "the largest record can be shortened to a byte, and a new record doesn't sh
   blank = heap.allocate(65_516)
   expect heap.address(blank) == 16 and heap.contents(blank) == List.filled(65_516, u8(0))
 }
+
+test "a report that isn't linked before the collection's steps is dropped, though it was shortened" {
+  var heap = RecordHeap<256>.new(root_count: 1)
+  report = heap.allocate(200)
+  heap.start_collection()
+  heap.shorten(report, 13)
+  _ = heap.step(2)
+  expect heap.set_root(0, report) fails :dead
+}
