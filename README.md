@@ -32,6 +32,8 @@ demo/main.stet is a larger example: two days of a vaccine refrigerator's logger,
 ## Calls
 A record has some bytes, and some links to other records. A `Ref` names a record **until the next collection finishes**, or the heap is cleared. After that it fails with `:stale`, and you find a record that survived again from a root.
 
+**Link a new record before your next call of `step` or `collect`,** even if you haven't filled it in yet. That means setting a root to it, or a link of a record that the roots lead to. Holding its Ref doesn't keep it, and nor does writing its bytes or shortening it. If you wait any longer, linking it may fail with `:dead` or `:stale`, and the record is lost.
+
 **Clear a log by `clear()`,** and not by making its heap anew. Every earlier Ref is then stale for good.
 
 **Give each heap its own id.** A Ref belongs to the id of the heap that gave it, and a heap with another id treats it as stale. Refs of different ids are never equal. Heaps with the same id, including copies, aren't told apart. A copy of a heap shares only the Refs that were made before it was copied. So if you replace a heap with a new one of the same id, or with a copy that you saved, drop your Refs and start again from the roots.
@@ -55,7 +57,11 @@ A record has some bytes, and some links to other records. A `Ref` names a record
 If you don't know a record's length until you've written it, ask for the most that it could need, and then cut it down:
 
 ```stet
-report = heap.allocate(200)
+// Link it at once, or a collection that starts while you're writing will drop it.
+heap.set_root(0, heap.allocate(200))
+
+// If a collection finishes before you're done, this Ref goes stale, so fetch it again.
+report = heap.root(0) else panic("the report is linked")
 heap.contents(report)[..13].copy_from("hour 3: 4.1 C")
 heap.shorten(report, 13)  // It now takes 20 bytes, and not 204.
 ```
@@ -186,6 +192,7 @@ These are proved for heaps of 2,048, 4,096 and 65,536 bytes. To add a size, add 
 
 ## What's only tested
 - **Other sizes of heap.** The tests use sizes from 4 bytes up. They compare the package with a plain collector after every step, on generated heaps with and without writes and shortening, and on thousands of small cases. Full heaps of 64 KB are compared every few thousand steps.
+- **The examples of shortening and of a full heap.** test/readme.sh runs them as they're written here, at the pauses of a collection.
 - **The memory outside the heap.** Stet has no claim about the stack. test/stack.sh builds a collection and its reads and writes for 2 KB and 64 KB, and fails if the compiler reports recursion or more than 512 bytes of stack. Another test checks the eleven words, for 64 bytes, 4 KB and 64 KB.
 - **That starting, stepping, writing, shortening and clearing do no work that grows with the free area,** or with the room that's being recovered. test/work.sh counts the instructions of each call, in three heaps with the same live records and very different amounts of room. It needs valgrind, and is skipped without it. Other tests check which bytes each call changes.
 - **That an offcut is recovered whatever calls follow,** at the latest by the first collection that starts afterward, and that one is never left between your last record and the free area. The proofs don't tell an offcut from a record, so they allow for a write that names one, though no call gives you such a Ref.
