@@ -4,16 +4,27 @@
 set -eu
 limit=512
 
-library=$(mktemp -d)
-trap 'rm -rf "$library"' EXIT
-stet build test/stack/firmware.stet --lib c -o "$library"
+libraries=$(mktemp -d)
+trap 'rm -rf "$libraries"' EXIT
+status=0
 
-# The frames' total leaves out recursion.
-if ! grep -q '^#define firmware_stet_tests_stack 0$' "$library/firmware_rt.h"; then
-  echo "The collector recurses, so its stack has no fixed size."
-  exit 1
-fi
+# Builds the library with these options.
+check() {
+  library=$(mktemp -d "$libraries/XXXXXX")
+  stet build test/stack/firmware.stet --lib c --target x86_64-linux-gnu "$@" -o "$library"
 
-stack=$(sed -n 's/^#define firmware_stet_own_stack //p' "$library/firmware.h")
-echo "A collection takes $stack bytes of stack, and may take $limit."
-[ "$stack" -le "$limit" ]
+  # The frames' total leaves out recursion.
+  if ! grep -q '^#define firmware_stet_tests_stack 0$' "$library/firmware_rt.h"; then
+    echo "The collector recurses, so its stack has no fixed size."
+    exit 1
+  fi
+
+  stack=$(sed -n 's/^#define firmware_stet_own_stack //p' "$library/firmware.h")
+  echo "With ${*:-no options}, a collection takes $stack bytes of stack. The limit is $limit."
+  [ "$stack" -lt "$limit" ] || status=1
+}
+
+check
+check --min
+check --dev
+exit $status
