@@ -4,6 +4,9 @@
 set -eu
 limit=512
 
+# slow/release_stack.sh passes "release".
+command=${1:-build}
+
 libraries=$(mktemp -d)
 trap 'rm -rf "$libraries"' EXIT
 status=0
@@ -11,7 +14,7 @@ status=0
 # Builds the library with these options.
 check() {
   library=$(mktemp -d "$libraries/XXXXXX")
-  stet build test/stack/firmware.stet --lib c --target x86_64-linux-gnu "$@" -o "$library"
+  stet "$command" test/stack/firmware.stet --lib c --target x86_64-linux-gnu "$@" -o "$library"
 
   # The frames' total leaves out recursion.
   if ! grep -q '^#define firmware_stet_tests_stack 0$' "$library/firmware_rt.h"; then
@@ -24,7 +27,14 @@ check() {
   [ "$stack" -lt "$limit" ] || status=1
 }
 
-check
-check --min
-check --dev
+# These are the builds that README.md gives its figure for.
+for size in "" --min; do
+  for host in "" --freestanding --shared --cancelable; do check $size $host; done
+done
+
+if [ "$command" = build ]; then
+  check --dev
+  check --debug
+fi
+
 exit $status
