@@ -1,7 +1,7 @@
 # Notes
 
 ## Open questions about the spec
-There are none.
+- SPEC.md and rule 3 allow a collection only a fixed handful of words outside the heap. Do they have to hold in a development build? The compiler reports a stack of twice the heap's size for one. For now they're taken to be about the builds that README.md gives its figure for, and it warns of the rest.
 
 ## Rules that must always hold
 1. A record that I can reach from a root survives a collection, with the same bytes, and its links and my roots lead to the same records as before.

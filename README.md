@@ -138,7 +138,14 @@ heap.set_root(0, heap.add(reading, links: [heap.root(0)]))
 Collecting makes every Ref stale, so fetch the new record's links afterward. It also drops a record that you haven't linked yet. So if you add several that belong together, such as a reading and its alarm, make room for all of them before you add the first.
 
 ## Costs
-The roots, the marks, the marker's path and the table are all inside the heap. Beside its n bytes, a heap keeps eleven 64-bit words, however many writes there are. Nothing recurses, and on x86-64 a collection and its reads and writes take under 512 bytes of stack, whatever the heap's size.
+The roots, the marks, the marker's path and the table are all inside the heap. Beside its n bytes, a heap keeps eleven 64-bit words, however many writes there are. Nothing recurses, but **the stack depends on the build.** This is what the compiler reports for a collection and its reads and writes, as a C library for x86-64 Linux:
+
+| Build | Stack |
+|-|-|
+| `stet build` or `stet release`, with no other options or with `--min`, `--freestanding` or both | At most 512 bytes, whatever the heap's size |
+| A development build, with `--dev` or `--debug` | **It may be larger than the heap, by two or three times.** With `--dev`, it's 131,408 bytes for a heap of 64 KB. |
+
+The 512 bytes don't hold for any other target or option, and `--cancelable` and `--shared` both take more. Nor do they include your own code, the C around the library, or a heap that you keep in a local variable. So size a device's stack from `NAME_stet_own_stack` in the header of the library that you ship, and add what your C takes.
 
 A step follows one link, passes one record, moves one record, sifts one entry of the table or corrects one link. `clear()` only rewrites the roots, so it doesn't erase the records' bytes. A read between steps may scan the table once. During marking, reading a link that's being followed walks back along the marker's path, unless it's a root.
 
@@ -193,7 +200,7 @@ These are proved for heaps of 2,048, 4,096 and 65,536 bytes. To add a size, add 
 ## What's only tested
 - **Other sizes of heap.** The tests use sizes from 4 bytes up. They compare the package with a plain collector after every step, on generated heaps with and without writes and shortening, and on thousands of small cases. Full heaps of 64 KB are compared every few thousand steps.
 - **The examples of shortening and of a full heap.** test/readme.sh runs them as they're written here, at the pauses of a collection.
-- **The memory outside the heap.** Stet has no claim about the stack. test/stack.sh builds a collection and its reads and writes for 2 KB and 64 KB, and fails if the compiler reports recursion or more than 512 bytes of stack. Another test checks the eleven words, for 64 bytes, 4 KB and 64 KB.
+- **The memory outside the heap.** Stet has no claim about the stack. test/stack.sh builds a collection and its reads and writes for 2 KB and 64 KB, in each way that the 512 bytes are given for, and fails if the compiler reports recursion or more stack than that. slow/release_stack.sh does the same for releases, and is run by hand. Another test checks the eleven words, for 64 bytes, 4 KB and 64 KB.
 - **That starting, stepping, writing, shortening and clearing do no work that grows with the free area,** or with the room that's being recovered. test/work.sh counts the instructions of each call, in three heaps with the same live records and very different amounts of room. It needs valgrind, and is skipped without it. Other tests check which bytes each call changes.
 - **That an offcut is recovered whatever calls follow,** at the latest by the first collection that starts afterward, and that one is never left between your last record and the free area. The proofs don't tell an offcut from a record, so they allow for a write that names one, though no call gives you such a Ref.
 - **That a step does exactly one thing,** so that a collection takes the number of steps that its records, links and holes call for, and a new record adds two and one for each link.

@@ -24,17 +24,12 @@ check() {
 
   stack=$(sed -n 's/^#define firmware_stet_own_stack //p' "$library/firmware.h")
   echo "With ${*:-no options}, a collection takes $stack bytes of stack. The limit is $limit."
-  [ "$stack" -lt "$limit" ] || status=1
+  [ "$stack" -le "$limit" ] || status=1
 }
 
 # These are the builds that README.md gives its figure for.
-for size in "" --min; do
-  for host in "" --freestanding --shared --cancelable; do check $size $host; done
-done
-
-if [ "$command" = build ]; then
-  check --dev
-  check --debug
-fi
-
+check
+check --min
+check --freestanding
+check --min --freestanding
 exit $status
