@@ -183,7 +183,7 @@ These are proved for heaps of 2,048, 4,096 and 65,536 bytes. To add a size, add 
 - No step changes a byte of the free area, even the one that finishes a collection.
 - No call panics, unless it's given a size, an id or a count that isn't allowed, or the heap has been collected or cleared 2^63 times.
 - Reading a root never walks the marker's path.
-- The demo's `make_room` collects at most twice, and leaves room for any record that can fit beside those that the roots lead to. That's proved in demo/main.stet, for its 2,048 bytes.
+- The demo's `make_room` collects at most twice, and leaves room for its new record whenever that can fit beside those that the roots lead to. That's proved in demo/main.stet, for its 2,048 bytes.
 
 **For every call, even with a Ref from another heap with the same id:**
 - It allocates no memory. It also ends, and stays inside the heap's bytes, but only because those are checked on every call: after such a Ref, a call may panic.

@@ -144,7 +144,6 @@ proof fn survivor_is_reachable(graph: Graph, i: Int) {
 
   claim unnamed.is_live(i) and unnamed.size(i) == collected.size(i)
 
-  collected_keeps_live_records(graph)
   prove every group: Group {
     if unnamed.is_closed(group) { collected.is_closed(group) }
   }
