@@ -16,7 +16,7 @@
 10. A write that's accepted between steps is never lost. At every later pause, and after the collection, my records, links and roots read as I last set them, and no root or kept record leads to a dropped one.
 11. Shortening changes only that record's length. Its first bytes, its links and every other record read as before.
 12. The room that's cut off comes back to me exactly once: at once, or at the latest by the first collection that starts afterward.
-13. If I follow README.md after an add fails as full, I lose a reading only when it can't fit beside the records that my roots lead to. That takes at most two collections, and so does the demo.
+13. If I follow README.md after an add fails as full, I lose a reading only when it can't fit beside the records that my roots lead to. That takes at most two collections. The same goes for the demo.
 14. If I follow README.md's advice on room to leave, no add fails before the collection finishes. I can work that room out from my own calls alone.
 
 ## Other rules

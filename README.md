@@ -100,7 +100,7 @@ A write fails with `:stale` if any of its Refs is, or else with `:dead` if any n
 
 A write touches those even if they're all reachable, and even if it sets a link to what it already is. Reading a record, changing its bytes in place or shortening it doesn't touch it.
 
-**Count the different old records that your writes touch. The first is free, and each other one may cost a pass over the heap.** If the heap has r records and l links, counting the dead and the new ones, a collection takes at most **3r + 2l + 1 steps, and r + l more for each pass.** The roots count as a record with a link for each root, and an offcut as one with none. If you can't tell r and l, those are never more than n steps, and n/2 for a pass.
+**Count the different old records that your writes touch. The first is free, and each other one may cost a pass over the heap.** If the heap has r records and l links, counting the dead and the new ones, a collection takes at most **3r + 2l + 1 steps, and r + l more for each pass.** The roots count as a record with a link for each root, and an offcut as one with none. If you can't tell r and l, allow n steps, and n/2 more for each pass, which is enough for any heap.
 
 **So any writes that keep touching more old records can make the steps grow with n².** That includes taking records off a list, emptying their links, and linking old records again. A list of 511 readings fills 4 KB, and takes 2,561 steps with no writes. If your writes touch them all, allow for 510 passes, or 524,801 steps in all. Just setting their links to what they already are has taken 69,114.
 
@@ -143,7 +143,7 @@ The roots, the marks, the marker's path and the table are all inside the heap. B
 | Build | Stack |
 |-|-|
 | `stet build` or `stet release`, with no other options or with `--min`, `--freestanding` or both | At most 512 bytes, whatever the heap's size |
-| A development build, with `--dev` or `--debug` | **It may be larger than the heap, by two or three times.** With `--dev`, it's 131,408 bytes for a heap of 64 KB. |
+| A development build, with `--dev` or `--debug` | **It may be two or three times as large as the heap.** With `--dev`, it's 131,408 bytes for a heap of 64 KB. |
 
 The 512 bytes don't hold for any other target or option, and `--cancelable` and `--shared` both take more. Nor do they include your own code, the C around the library, or a heap that you keep in a local variable. So size a device's stack from `NAME_stet_own_stack` in the header of the library that you ship, and add what your C takes.
 
