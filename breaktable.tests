@@ -67,6 +67,16 @@ test "a link or a root that doesn't exist is refused" {
   expect heap == before
 }
 
+test "each error says what went wrong" {
+  expect "{HeapError.full}" == "the heap's free area is too small for the record"
+  expect "{HeapError.no_such_link}" == "there's no link or root with that index"
+  expect "{HeapError.stale}"
+    == "the reference is from another heap, or from before the last collection or clear"
+  expect "{HeapError.dead}" == "the record wasn't reachable, and is being collected"
+  expect "{HeapError.too_long}"
+    == "the length is too long, since the record has fewer bytes than that"
+}
+
 fn RecordHeap.rooted<n>(self, index: Int) -> Ref { @root(index) else panic("the root is set") }
 
 test "a full heap gives back its dead records as one free area" {
@@ -172,6 +182,22 @@ test "a dead record reads true until marking is over, and is then reported dead"
     expect heap.contents(dropped) fails :dead
     _ = heap.step()
   }
+}
+
+test "a link that doesn't exist is reported only while its record can be read" {
+  var heap = RecordHeap<64>.new(root_count: 1)
+  dropped = heap.add("old", links: [none])
+  heap.start_collection()
+  expect heap.link(dropped, 5) fails :no_such_link
+
+  _ = heap.step(2)
+  expect heap.address(dropped) fails :dead
+  expect heap.link_count(dropped) fails :dead
+  expect heap.link(dropped, 0) fails :dead
+  expect heap.link(dropped, 5) fails :dead
+
+  expect heap.collect().recovered == 12
+  expect heap.link(dropped, 5) fails :stale
 }
 
 test "a collection that's under way isn't started again, and can be finished all at once" {

@@ -85,6 +85,21 @@ test "a dead record that was shortened twice is recovered once" {
   expect heap.collect().recovered == 0
 }
 
+test "a clear takes back an offcut, and a new record doesn't show it" {
+  var heap = RecordHeap<64>.new(root_count: 1)
+  report = heap.add([1; 24])
+  heap.set_root(0, report)
+  _ = heap.add("x")
+  expect heap.free_size() == 20
+  heap.shorten(report, 4)
+  expect heap.free_size() == 20
+
+  heap.clear()
+  expect heap.free_size() == 56 and heap.collect().recovered == 0
+  blank = heap.allocate(52)
+  expect heap.free_size() == 0 and heap.contents(blank) == [0; 52]
+}
+
 test "a stale Ref can't shorten a record, and is reported before the length" {
   size = each(3, 100)
   var heap = RecordHeap<64>.new(root_count: 1), other = RecordHeap<64>.new(root_count: 1, id: 1)

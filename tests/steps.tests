@@ -1,6 +1,6 @@
 // Checks what README.md says of the steps that a collection with writes takes.
 import random
-import ../breaktable { RecordHeap, Ref }
+import ../breaktable { RecordHeap, Ref, Summary }
 import ../collector/plain { Record }
 
 // README.md's limit, for a heap of this many records and links, if the writes during the collection
@@ -139,4 +139,54 @@ test "no calls between its steps make a collection take more than README.md says
     links = caller.records.sum(record => record.links.size)
     expect steps <= most_steps(caller.records.size + caller.offcuts, links, caller.touched.size)
   }
+}
+
+test "a heap that's all roots is collected in 64 steps, and no fewer" {
+  var heap = RecordHeap<64>.new(root_count: 30)
+  expect heap.free_size() == 0
+  expect heap.add("") fails :full
+
+  heap.start_collection()
+  expect heap.step(63) == :paused
+  expect heap.step() == :finished(Summary { recovered: 0, free_start: 64, free_size: 0 })
+  expect heap.step() == :idle
+}
+
+test "steps that are left over when a collection finishes don't start another" {
+  var heap = RecordHeap<64>.new(root_count: 2)
+  _ = heap.add("sent")
+  door = heap.add("door", links: [none, none])
+  for index in 0..2 {
+    heap.set_link(door, index, door)
+    heap.set_root(index, door)
+  }
+
+  expect heap.address(door) == 16
+
+  heap.start_collection()
+  expect heap.step(1000) == :finished(Summary { recovered: 8, free_start: 20, free_size: 44 })
+  expect not heap.is_collecting()
+
+  moved = heap.root(0) else panic("the root is set")
+  expect heap.root(1) == moved and heap.link(moved, 0) == moved and heap.link(moved, 1) == moved
+  expect heap.contents(moved) == "door" and heap.address(moved) == 8
+}
+
+test "seven readings take 41 steps, or 52 if a link is set while it's being followed" {
+  var heap = RecordHeap<64>.new(root_count: 1)
+  for number in 0..7 {
+    heap.set_root(0, heap.add([u8(number)], links: [heap.root(0)]))
+  }
+
+  newest = heap.root(0) else panic("the root is set")
+  second = heap.link(newest, 0) else panic("the link is set")
+
+  heap.start_collection()
+  expect heap.step(4) == :paused
+  sets_link = each(false, true)
+  if sets_link { heap.set_link(second, 0, heap.link(second, 0)) }
+
+  steps = if sets_link { 52 } else { 41 }
+  expect heap.step(steps - 5) == :paused
+  expect heap.step() is :finished(summary) and summary.recovered == 0
 }

@@ -174,6 +174,18 @@ test "a new record takes its room from the free area, and is kept though nothing
   }
 }
 
+test "a heap with no roots keeps a new record and its target, until the next collection" {
+  var heap = RecordHeap<64>.new(root_count: 0)
+  expect heap.free_size() == 60
+  expect heap.root(0) fails :no_such_link
+
+  x = heap.add("x")
+  heap.start_collection()
+  _ = heap.add("y", links: [x])
+  expect heap.collect() == Summary { recovered: 0, free_start: 20, free_size: 44 }
+  expect heap.collect() == Summary { recovered: 16, free_start: 4, free_size: 60 }
+}
+
 fn log_reading<n>(edit heap: RecordHeap<n>, edit count: Int) {
   heap.set_root(0, heap.add([u8.wrap(count)], links: [heap.root(0)]))
   count += 1
