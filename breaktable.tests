@@ -1,5 +1,6 @@
 import bytes
 import ./collector/plain
+import ./tests/helpers { linked, rooted }
 
 test record_size {
   0, 0 => 4
@@ -77,8 +78,6 @@ test "each error says what went wrong" {
     == "the length is too long, since the record has fewer bytes than that"
 }
 
-fn RecordHeap.rooted<n>(self, index: Int) -> Ref { @root(index) else panic("the root is set") }
-
 test "a full heap gives back its dead records as one free area" {
   var heap = RecordHeap<64>.new(root_count: 2)
   heap.set_root(0, heap.add("setup"))                       // 12 bytes
@@ -90,9 +89,9 @@ test "a full heap gives back its dead records as one free area" {
   expect heap.free_size() == 0
 
   expect heap.collect() == Summary { recovered: 20, free_start: 44, free_size: 20 }
-  expect heap.address(heap.rooted(0)) == 8 and heap.contents(heap.rooted(0)) == "setup"
-  expect heap.address(heap.rooted(1)) == 28 and heap.contents(heap.rooted(1)) == "too warm"
-  expect heap.link(heap.rooted(1), 0) is some(moved) and heap.contents(moved) == "9.1"
+  expect heap.address(rooted(heap)) == 8 and heap.contents(rooted(heap)) == "setup"
+  expect heap.address(rooted(heap, 1)) == 28 and heap.contents(rooted(heap, 1)) == "too warm"
+  expect heap.link(rooted(heap, 1), 0) is some(moved) and heap.contents(moved) == "9.1"
 
   // The table was in this space, and none of it shows through.
   report = heap.allocate(14, link_count: 1)
@@ -122,7 +121,7 @@ test "a Ref from before a collection isn't mistaken for the record that took its
   _ = heap.collect()
 
   before = heap
-  kept = heap.rooted(0)
+  kept = rooted(heap)
   expect heap.contents(dropped) fails :stale
   expect heap.link(dropped, 0) fails :stale
   expect heap.link_count(dropped) fails :stale
@@ -164,7 +163,7 @@ test "an alarm can be read and acknowledged between steps, wherever it is" {
   }
 
   expect places == [28, 16]
-  expect heap.contents(heap.rooted(0))[0] == steps
+  expect heap.contents(rooted(heap))[0] == steps
   expect heap.contents(alarm) fails :stale
 }
 
@@ -275,7 +274,7 @@ test "a write is read at once, at any step, and outlasts the collection" {
     expect heap.link(reading, 0) == alarm and heap.contents(alarm) == "too warm"
 
     expect heap.collect() == Summary { recovered: 8, free_start: 36, free_size: 28 }
-    moved = heap.link(heap.rooted(0), 0) else panic("the link is set")
+    moved = linked(heap, rooted(heap))
     expect heap.contents(moved) == "9.1" and heap.link(moved, 0) == heap.root(0)
     _ = paused.step()
   }

@@ -2,6 +2,7 @@
 import random
 import ../breaktable { RecordHeap, Ref, Summary }
 import ../collector/plain { Record }
+import ./helpers { heap_of, set_link_or_root }
 
 // The heap, and what it should hold. refs[i] names records[i], and is none for the roots.
 // `owed` is the room that has been cut off and hasn't come back yet.
@@ -9,23 +10,9 @@ type Pair<n> { heap: RecordHeap<n>, records: List<Record>, refs: List<Ref?>, owe
 
 fn Pair.free_size<n>(self) -> Int { n - @records.sum(record => record.size()) - @owed }
 
-fn Pair.new<n>(root_count: Size) -> Pair<n> {
-  roots = Record { contents: [], links: List.filled(root_count, 0) }
-  Pair { heap: RecordHeap<n>.new(root_count), records: [roots], refs: [none] }
-}
-
-fn Pair.of_records<n>(records: [Record]) -> Pair<n> {
-  var pair = Pair<n>.new(records[0].links.size)
-  for record in records[1..] {
-    pair.refs.push(pair.heap.add(record.contents, List.filled(record.links.size, none)))
-    pair.records.push(record)
-  }
-
-  for position, record in records {
-    for index, link in record.links { pair.set_link(position, index, link) }
-  }
-
-  pair
+fn Pair.new<n>(records: [Record]) -> Pair<n> {
+  (heap, refs) = heap_of<n>(records)
+  Pair { heap, records, refs }
 }
 
 fn Pair.add<n>(edit self, record: Record) {
@@ -41,11 +28,7 @@ fn Pair.add<n>(edit self, record: Record) {
 }
 
 fn Pair.set_link<n>(edit self, position: Int, index: Int, target: Int) {
-  match @refs[position] {
-    some(record) => @heap.set_link(record, index, @refs[target])
-    none => @heap.set_root(index, @refs[target])
-  }
-
+  set_link_or_root(edit @heap, @refs[position], index, @refs[target])
   @records[position].links[index] = target
 }
 
@@ -275,7 +258,7 @@ test "every read between steps is true, and the result is the plain collector's"
   seed: Int,
   count: Count,
 ) {
-  var pair = Pair<4096>.of_records(plain.random_records(seed, count))
+  var pair = Pair<4096>.new(plain.random_records(seed, count))
   pair.collect(burst: 1)
 }
 
@@ -283,7 +266,7 @@ test "no write between steps is lost, and just the right records are kept" (
   seed: Int,
   count: Count,
 ) {
-  var pair = Pair<4096>.of_records(plain.random_records(seed, count))
+  var pair = Pair<4096>.new(plain.random_records(seed, count))
   pair.collect(burst: 1, seed: ~seed)
   pair.collect(burst: 1)
 }
@@ -292,14 +275,14 @@ test "shortening at any pause changes nothing else, and its room comes back just
   seed: Int,
   count: Count,
 ) {
-  var pair = Pair<4096>.of_records(plain.random_records(seed, count))
+  var pair = Pair<4096>.new(plain.random_records(seed, count))
   pair.shorten_through_collections(~seed)
 }
 
 // Most of the ways to cut need a record to be the last that's live, which is likelier with few.
 test "thousands of small heaps are shortened and written to during their collections" {
   for seed in 0..4000 {
-    var pair = Pair<1024>.of_records(plain.random_records(seed, count: 1 + seed % 4))
+    var pair = Pair<1024>.new(plain.random_records(seed, count: 1 + seed % 4))
     pair.shorten_through_collections(~seed)
   }
 }
@@ -320,7 +303,7 @@ type Action =
 test "a small heap agrees with the plain one, however it's filled, collected and cleared" (
   actions: List<Action>,
 ) {
-  var pair = Pair<96>.new(root_count: 3)
+  var pair = Pair<96>.new([Record { contents: [], links: [0, 0, 0] }])
   for action in actions {
     count = pair.records.size
     match action {
@@ -356,7 +339,7 @@ test "a small heap agrees with the plain one, however it's filled, collected and
 const largest = 65536
 
 fn collect_largest(records: [Record], burst: Int) {
-  var pair = Pair<largest>.of_records(records)
+  var pair = Pair<largest>.new(records)
   expect pair.heap.free_size() == 0
   pair.collect(burst)
 }

@@ -1,27 +1,15 @@
 // Checks that a call of `step` does no more than it was asked to.
 import ../breaktable { RecordHeap, Ref }
 import ../collector/plain { Record }
+import ./helpers { heap_of }
 
 type Count = Int where 0 <= it <= 24
 type Burst = Int where 1 <= it <= 40
 
 // Returns a heap of these records whose collection has just started, and a Ref to each live one.
 fn started_heap(records: [Record]) -> (RecordHeap<4096>, List<Ref>) {
-  var heap = RecordHeap<4096>.new(records[0].links.size), refs: List<Ref?> = [none]
-  for record in records[1..] {
-    refs.push(heap.allocate(record.contents.size, record.links.size))
-  }
-
-  for position, record in records {
-    for index, link in record.links {
-      match refs[position] {
-        some(from) => heap.set_link(from, index, refs[link])
-        none => heap.set_root(index, refs[link])
-      }
-    }
-  }
-
-  var live = List<Ref>()
+  (resting, refs) = heap_of<4096>(records)
+  var heap = copy resting, live = List<Ref>()
   for position, is_live in plain.reachable(records) {
     if is_live and refs[position] is some(record) { live.push(record) }
   }

@@ -1,7 +1,6 @@
 // Checks that a Ref which isn't a heap's own never reads or changes anything in it.
 import ../breaktable { RecordHeap, Ref }
-
-fn rooted<n>(heap: RecordHeap<n>) -> Ref { heap.root(0) else panic("the root is set") }
+import ./helpers { rooted }
 
 // Gives the Ref to every call that takes one. `own` is one of the heap's own records.
 fn check_refused<n>(edit heap: RecordHeap<n>, record: Ref, own: Ref) {

@@ -2,6 +2,7 @@
 // much room to leave.
 import random
 import ../breaktable { RecordHeap }
+import ./helpers { check_readings, log_reading, rooted }
 import ./steps { most_steps }
 
 type Heap4K = RecordHeap<4096>
@@ -9,24 +10,8 @@ type Heap4K = RecordHeap<4096>
 // The readings that are waiting to be sent. New ones go to the other roots.
 const unsent = 0
 
-fn push(edit heap: Heap4K, list: Int, number: Int) {
-  heap.set_root(list, heap.add([u8.wrap(number)], links: [heap.root(list)]))
-}
-
-// The list has just this many readings, newest first.
-fn check_list(heap: Heap4K, list: Int, count: Int) {
-  var next = heap.root(list)
-  for number in reverse 0..count {
-    reading = next else panic("a reading was lost")
-    expect heap.contents(reading) == [u8.wrap(number)]
-    next = heap.link(reading, 0)
-  }
-
-  expect next is none
-}
-
 fn unlink_newest(edit heap: Heap4K, empties_link: Bool) {
-  newest = heap.root(unsent) else panic("a reading is unsent")
+  newest = rooted(heap, unsent)
   heap.set_root(unsent, heap.link(newest, 0))
   if empties_link { heap.set_link(newest, 0, none) }
 }
@@ -60,8 +45,7 @@ fn Logger.run(self, room: Int, choose_list: fn() -> Int) {
   var heap = Heap4K.new(root_count: 1 + @lists), counts = List.filled(1 + @lists, 0)
   while heap.free_size() - 8 >= room {
     list = choose_list()
-    push(edit heap, list, counts[list])
-    counts[list] += 1
+    log_reading(edit heap, edit counts[list], list)
   }
 
   var steps = 0, unlinked = 0, put_off = 0
@@ -70,8 +54,7 @@ fn Logger.run(self, room: Int, choose_list: fn() -> Int) {
     steps += 1
     if steps % @steps_per_reading == 0 {
       list = 1 + steps / @steps_per_reading % @lists
-      push(edit heap, list, counts[list])
-      counts[list] += 1
+      log_reading(edit heap, edit counts[list], list)
     }
 
     if steps % @steps_per_send != 0 or counts[unsent] == 0 { continue }
@@ -86,7 +69,7 @@ fn Logger.run(self, room: Int, choose_list: fn() -> Int) {
   }
 
   for _ in 0..put_off { unlink_newest(edit heap, @empties_links) }
-  for list, count in counts { check_list(heap, list, count) }
+  for list, count in counts { check_readings(heap, count, list) }
 }
 
 // This is less room than README.md's rule asks for, which is cautious.

@@ -1,13 +1,6 @@
 // Checks that a record can be cut down to the length that was used.
 import ../breaktable { RecordHeap, Ref, Summary }
-
-fn rooted<n>(heap: RecordHeap<n>, index: Int = 0) -> Ref {
-  heap.root(index) else panic("the root is set")
-}
-
-fn linked<n>(heap: RecordHeap<n>, record: Ref, index: Int = 0) -> Ref {
-  heap.link(record, index) else panic("the link is set")
-}
+import ./helpers { check_list, linked, rooted }
 
 test "a report that's written into a blank record gives back the room that it didn't use" {
   var heap = RecordHeap<256>.new(root_count: 1)
@@ -122,17 +115,6 @@ test "a stale Ref can't shorten a record, and is reported before the length" {
 
 fn reading(index: Int) -> List<u8> { [u8(index / 256), u8(index % 256), 255, 255, 255, 255] }
 
-fn check_shortened_readings<n>(heap: RecordHeap<n>, count: Int) {
-  var next = heap.root(0)
-  for index in reverse 0..count {
-    record = next else panic("a reading was lost")
-    expect heap.contents(record) == reading(index)[..2]
-    next = heap.link(record, 0)
-  }
-
-  expect next is none
-}
-
 test "every reading in a full heap can be shortened, and each leaves the smallest hole" {
   var heap = RecordHeap<4096>.new(root_count: 1), readings = List<Ref>()
   for index in 0..340 {
@@ -143,17 +125,18 @@ test "every reading in a full heap can be shortened, and each leaves the smalles
   _ = heap.add("x")
   expect heap.free_size() == 0
   for record in readings { heap.shorten(record, 2) }
+  shortened = List.filled_by(340, index => copy reading(index)[..2])
   expect heap.free_size() == 0
 
   heap.start_collection()
   var progress = breaktable.Progress.paused
   while progress is :paused {
-    check_shortened_readings(heap, 340)
+    check_list(heap, shortened)
     progress = heap.step()
   }
 
   expect progress is :finished(summary) and summary.recovered == 1368
-  check_shortened_readings(heap, 340)
+  check_list(heap, shortened)
 }
 
 test "the largest record can be shortened to a byte, and a new record doesn't show the rest" {

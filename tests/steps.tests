@@ -2,6 +2,7 @@
 import random
 import ../breaktable { RecordHeap, Ref, Summary }
 import ../collector/plain { Record }
+import ./helpers { check_readings, heap_of, linked, log_reading, rooted, set_link_or_root }
 
 // README.md's limit, for a heap of this many records and links, if the writes during the collection
 // touch this many old records.
@@ -20,16 +21,15 @@ fn take_steps<n>(edit heap: RecordHeap<n>, count: Int, edit steps: Int) {
 // Fills a heap with one list, and collects it. Each write sets a link to what it already is, just
 // as the marker is following that link. Returns the number of steps.
 fn steps_while_rewriting_links<n>() -> Int {
-  var heap = RecordHeap<n>.new(root_count: 1), readings = List<Ref>(), steps = 0
+  var heap = RecordHeap<n>.new(root_count: 1), readings = List<Ref>(), count = 0, steps = 0
   while heap.free_size() > 0 {
-    reading = heap.add([u8.wrap(readings.size)], links: [heap.root(0)])
-    heap.set_root(0, reading)
-    readings.push(reading)
+    log_reading(edit heap, edit count)
+    readings.push(rooted(heap))
   }
 
   heap.start_collection()
   take_steps(edit heap, 2, edit steps)
-  var i = readings.size - 1
+  var i = count - 1
   while i >= 0 and heap.is_collecting() {
     heap.set_link(readings[i], 0, heap.link(readings[i], 0))
     take_steps(edit heap, i + 5, edit steps)
@@ -38,14 +38,7 @@ fn steps_while_rewriting_links<n>() -> Int {
 
   take_steps(edit heap, Int.max_value(), edit steps)
   expect heap.free_size() == 0
-
-  var next = heap.root(0)
-  for number in reverse 0..readings.size {
-    reading = next else panic("a reading was lost")
-    expect heap.contents(reading) == [u8.wrap(number)]
-    next = heap.link(reading, 0)
-  }
-
+  check_readings(heap, count)
   steps
 }
 
@@ -70,18 +63,8 @@ type Caller {
 }
 
 fn Caller.new(records: [Record]) -> Caller {
-  var heap = RecordHeap<8192>.new(records[0].links.size), refs: List<Ref?> = [none]
-  for record in records[1..] {
-    refs.push(heap.allocate(record.contents.size, record.links.size))
-  }
-
-  var caller = Caller { heap, records, refs, old_count: records.size }
-  for position, record in records {
-    for index, link in record.links { caller.set_link(position, index, link) }
-  }
-
-  caller.touched.clear()
-  caller
+  (heap, refs) = heap_of<8192>(records)
+  Caller { heap, records, refs, old_count: records.size }
 }
 
 fn Caller.touch(edit self, positions: [Int]) {
@@ -89,11 +72,7 @@ fn Caller.touch(edit self, positions: [Int]) {
 }
 
 fn Caller.set_link(edit self, position: Int, index: Int, target: Int) {
-  match @refs[position] {
-    some(record) => @heap.set_link(record, index, @refs[target])
-    none => @heap.set_root(index, @refs[target])
-  }
-
+  set_link_or_root(edit @heap, @refs[position], index, @refs[target])
   unlinked = replace(edit @records[position].links[index], target)
   @touch([position, target, unlinked])
 }
@@ -167,19 +146,15 @@ test "steps that are left over when a collection finishes don't start another" {
   expect heap.step(1000) == :finished(Summary { recovered: 8, free_start: 20, free_size: 44 })
   expect not heap.is_collecting()
 
-  moved = heap.root(0) else panic("the root is set")
+  moved = rooted(heap)
   expect heap.root(1) == moved and heap.link(moved, 0) == moved and heap.link(moved, 1) == moved
   expect heap.contents(moved) == "door" and heap.address(moved) == 8
 }
 
 test "seven readings take 41 steps, or 52 if a link is set while it's being followed" {
-  var heap = RecordHeap<64>.new(root_count: 1)
-  for number in 0..7 {
-    heap.set_root(0, heap.add([u8(number)], links: [heap.root(0)]))
-  }
-
-  newest = heap.root(0) else panic("the root is set")
-  second = heap.link(newest, 0) else panic("the link is set")
+  var heap = RecordHeap<64>.new(root_count: 1), count = 0
+  while count < 7 { log_reading(edit heap, edit count) }
+  second = linked(heap, rooted(heap))
 
   heap.start_collection()
   expect heap.step(4) == :paused

@@ -1,13 +1,6 @@
 // Checks that firmware can go on logging while a collection is under way.
 import ../breaktable { RecordHeap, Ref, Summary }
-
-fn rooted<n>(heap: RecordHeap<n>, index: Int = 0) -> Ref {
-  heap.root(index) else panic("the root is set")
-}
-
-fn linked<n>(heap: RecordHeap<n>, record: Ref) -> Ref {
-  heap.link(record, 0) else panic("the link is set")
-}
+import ./helpers { check_readings, linked, log_reading, rooted }
 
 fn is_dead<n>(heap: RecordHeap<n>, record: Ref) -> Bool {
   _ = heap.contents(record) catch :dead { return true }
@@ -184,23 +177,6 @@ test "a heap with no roots keeps a new record and its target, until the next col
   _ = heap.add("y", links: [x])
   expect heap.collect() == Summary { recovered: 0, free_start: 20, free_size: 44 }
   expect heap.collect() == Summary { recovered: 16, free_start: 4, free_size: 60 }
-}
-
-fn log_reading<n>(edit heap: RecordHeap<n>, edit count: Int) {
-  heap.set_root(0, heap.add([u8.wrap(count)], links: [heap.root(0)]))
-  count += 1
-}
-
-// Root 0 leads to every reading, newest first.
-fn check_readings<n>(heap: RecordHeap<n>, count: Int) {
-  var next = heap.root(0)
-  for earlier in reverse 0..count {
-    reading = next else panic("a reading was lost")
-    expect heap.contents(reading) == [u8.wrap(earlier)]
-    next = heap.link(reading, 0)
-  }
-
-  expect next is none
 }
 
 test "a logger takes a reading after every tenth step, and loses none" {
