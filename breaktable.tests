@@ -1,6 +1,6 @@
 import bytes
 import ./collector/plain
-import ./tests/helpers { linked, rooted }
+import ./tests/helpers { finish, linked, pauses, rooted }
 
 test record_size {
   0, 0 => 4
@@ -171,15 +171,15 @@ test "a dead record reads true until marking is over, and is then reported dead"
   var heap = RecordHeap<64>.new(root_count: 1)
   dropped = heap.add("old")
   heap.set_root(0, heap.add("new"))
-  heap.start_collection()
-  while heap.collector is :marking(_) {
-    expect heap.contents(dropped) == "old"
-    _ = heap.step()
-  }
 
-  while heap.is_collecting() {
-    expect heap.contents(dropped) fails :dead
-    _ = heap.step()
+  var is_marking = true
+  for paused in pauses(heap) {
+    if paused.collector is not :marking(_) { is_marking = false }
+    if is_marking {
+      expect paused.contents(dropped) == "old"
+    } else {
+      expect paused.contents(dropped) fails :dead
+    }
   }
 }
 
@@ -200,32 +200,28 @@ test "a link that doesn't exist is reported only while its record can be read" {
 }
 
 test "a collection that's under way isn't started again, and can be finished all at once" {
-  var heap = RecordHeap<64>.new(root_count: 1)
-  _ = heap.add("old")
-  heap.set_root(0, heap.add("new", links: [none]))
-  heap.start_collection()
-  while heap.is_collecting() {
-    before = heap
-    heap.start_collection()
-    expect heap == before
+  var resting = RecordHeap<64>.new(root_count: 1)
+  _ = resting.add("old")
+  resting.set_root(0, resting.add("new", links: [none]))
 
-    var hurried = copy heap
-    expect hurried.collect() == Summary { recovered: 8, free_start: 20, free_size: 44 }
-    _ = heap.step()
+  for paused in pauses(resting) {
+    var heap = copy paused
+    heap.start_collection()
+    expect heap == paused
+    expect heap.collect() == Summary { recovered: 8, free_start: 20, free_size: 44 }
   }
 }
 
 test "a write fails as stale, or else as dead, or else for its size or index, and changes nothing" {
-  var heap = RecordHeap<64>.new(root_count: 1)
-  stale = heap.add("old", links: [none])
-  _ = heap.collect()
-  unrooted = heap.add("9.1", links: [none])
-  live = heap.add("new", links: [none])
-  heap.set_root(0, live)
+  var resting = RecordHeap<64>.new(root_count: 1)
+  stale = resting.add("old", links: [none])
+  _ = resting.collect()
+  unrooted = resting.add("9.1", links: [none])
+  live = resting.add("new", links: [none])
+  resting.set_root(0, live)
 
-  heap.start_collection()
-  while heap.is_collecting() {
-    before = heap
+  for paused in pauses(resting) {
+    var heap = copy paused
     for other in [live, unrooted, stale] {
       expect heap.add([0; 64], links: [other, stale]) fails :stale
       expect heap.add([0; 64], links: [stale, other]) fails :stale
@@ -253,19 +249,17 @@ test "a write fails as stale, or else as dead, or else for its size or index, an
       expect heap.set_root(0, unrooted) fails :dead
     }
 
-    expect heap == before
-    _ = heap.step()
+    expect heap == paused
   }
 }
 
 test "a write is read at once, at any step, and outlasts the collection" {
-  var paused = RecordHeap<64>.new(root_count: 1)
-  _ = paused.add("old")
-  reading = paused.add("9.1", links: [none])
-  paused.set_root(0, reading)
+  var resting = RecordHeap<64>.new(root_count: 1)
+  _ = resting.add("old")
+  reading = resting.add("9.1", links: [none])
+  resting.set_root(0, reading)
 
-  paused.start_collection()
-  while paused.is_collecting() {
+  for paused in pauses(resting) {
     var heap = copy paused
     alarm = heap.add("too warm", links: [reading])
     heap.set_link(reading, 0, alarm)
@@ -276,7 +270,6 @@ test "a write is read at once, at any step, and outlasts the collection" {
     expect heap.collect() == Summary { recovered: 8, free_start: 36, free_size: 28 }
     moved = linked(heap, rooted(heap))
     expect heap.contents(moved) == "9.1" and heap.link(moved, 0) == heap.root(0)
-    _ = paused.step()
   }
 }
 
@@ -303,11 +296,8 @@ fn RecordHeap.has_old_bytes<n>(self) -> Bool { @memory.bytes[20..=60_011].all(ea
 
 fn collect_and_check_old_bytes<n>(edit heap: RecordHeap<n>) {
   heap.start_collection()
+  _ = finish(edit heap, paused => { expect paused.has_old_bytes() })
   expect heap.has_old_bytes()
-  while heap.is_collecting() {
-    _ = heap.step()
-    expect heap.has_old_bytes()
-  }
 }
 
 test "the bytes that a large record leaves aren't touched by collecting or clearing" {

@@ -1,5 +1,5 @@
 // What the tests of a whole heap share. These make only the calls that a user has.
-import ../breaktable { RecordHeap, Ref }
+import ../breaktable { RecordHeap, Ref, Summary }
 import ../collector/plain { Record }
 
 pub fn rooted<n>(heap: RecordHeap<n>, index: Int = 0) -> Ref {
@@ -8,6 +8,34 @@ pub fn rooted<n>(heap: RecordHeap<n>, index: Int = 0) -> Ref {
 
 pub fn linked<n>(heap: RecordHeap<n>, record: Ref, index: Int = 0) -> Ref {
   heap.link(record, index) else panic("the link is set")
+}
+
+// Returns the heap as it is before each step of a collection, which this starts if it has to.
+pub fn pauses<n>(heap: RecordHeap<n>) -> List<RecordHeap<n>> {
+  var paused = copy heap, all = List<RecordHeap<n>>()
+  paused.start_collection()
+  while paused.is_collecting() {
+    all.push(paused)
+    _ = paused.step()
+  }
+
+  all
+}
+
+// Finishes the collection a step at a time, and makes this check at every pause.
+pub fn finish<n, E>(edit heap: RecordHeap<n>, check: fn(RecordHeap<n>) fails E) -> Summary {
+  loop {
+    expect heap.is_collecting()
+    check(heap)
+    if heap.step() is :finished(summary) { return summary }
+  }
+}
+
+// Finishes the collection, and returns the number of steps that it took.
+pub fn steps_to_finish<n>(edit heap: RecordHeap<n>) -> Int {
+  var steps = 0
+  _ = finish(edit heap, _ => { steps += 1 })
+  steps
 }
 
 // Returns a heap of these plain records, and a Ref to each. The roots are the first, and have none.

@@ -2,7 +2,7 @@
 import random
 import ../breaktable { RecordHeap, Ref, Summary }
 import ../collector/plain { Record }
-import ./helpers { heap_of, set_link_or_root }
+import ./helpers { heap_of, set_link_or_root, steps_to_finish }
 
 // The heap, and what it should hold. refs[i] names records[i], and is none for the roots.
 // `owed` is the room that has been cut off and hasn't come back yet.
@@ -194,8 +194,8 @@ fn Pair.collect_and_shorten<n>(edit self, edit rng: random.Rng, chance: F64, wri
   @heap.start_collection()
 
   // Each starts at a random pause, or the records and their bytes would run out while marking.
-  var unhurried = copy @heap, pauses = 1, steps = 0
-  while unhurried.step() is :paused { pauses += 1 }
+  var unhurried = copy @heap, steps = 0
+  pauses = steps_to_finish(edit unhurried)
   (first_write, first_cut) = (rng.below(pauses), rng.below(pauses))
   while progress is :paused {
     while steps >= first_write and @records.size < at_start.size + 8 and rng.chance(write_chance) {

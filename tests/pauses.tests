@@ -1,22 +1,10 @@
 // Checks that a call of `step` does no more than it was asked to.
 import ../breaktable { RecordHeap, Ref }
 import ../collector/plain { Record }
-import ./helpers { heap_of }
+import ./helpers { heap_of, pauses, steps_to_finish }
 
 type Count = Int where 0 <= it <= 24
 type Burst = Int where 1 <= it <= 40
-
-// Returns a heap of these records whose collection has just started, and a Ref to each live one.
-fn started_heap(records: [Record]) -> (RecordHeap<4096>, List<Ref>) {
-  (resting, refs) = heap_of<4096>(records)
-  var heap = copy resting, live = List<Ref>()
-  for position, is_live in plain.reachable(records) {
-    if is_live and refs[position] is some(record) { live.push(record) }
-  }
-
-  heap.start_collection()
-  (heap, live)
-}
 
 // The number of steps in a collection, if each does just the one thing that README.md says.
 fn expected_steps(records: [Record]) -> Int {
@@ -30,8 +18,13 @@ fn expected_steps(records: [Record]) -> Int {
 
 test "no step moves two records, or does the work of two steps" (seed: Int, count: Count) {
   records = plain.random_records(seed, count)
-  (started, live) = started_heap(records)
-  var heap = copy started
+  (resting, refs) = heap_of<4096>(records)
+  var heap = copy resting, live = List<Ref>()
+  for position, is_live in plain.reachable(records) {
+    if is_live and refs[position] is some(record) { live.push(record) }
+  }
+
+  heap.start_collection()
   for _ in 1..expected_steps(records) {
     before = heap
     expect heap.step() == :paused
@@ -42,8 +35,9 @@ test "no step moves two records, or does the work of two steps" (seed: Int, coun
 }
 
 test "step(count) takes just that many steps" (seed: Int, count: Count, burst: Burst) {
-  (started, _) = started_heap(plain.random_records(seed, count))
-  var heap = copy started
+  (resting, _) = heap_of<4096>(plain.random_records(seed, count))
+  var heap = copy resting
+  heap.start_collection()
   while heap.is_collecting() {
     var singly = copy heap, progress = breaktable.Progress.paused
     for _ in 0..burst {
@@ -55,26 +49,18 @@ test "step(count) takes just that many steps" (seed: Int, count: Count, burst: B
   }
 }
 
-fn steps_to_finish<n>(edit heap: RecordHeap<n>) -> Int {
-  var steps = 1
-  while heap.step() is :paused { steps += 1 }
-  steps
-}
-
 test "a record that's added at any pause takes two more steps, and one for each link" (
   seed: Int,
   count: Count,
   link_count: Count,
 ) {
   records = plain.random_records(seed, count)
-  (started, _) = started_heap(records)
-  var paused = copy started, steps_left = expected_steps(records)
-  while paused.is_collecting() {
+  (resting, _) = heap_of<4096>(records)
+  steps = expected_steps(records)
+  for taken, paused in pauses(resting) {
     var heap = copy paused
     _ = heap.allocate(1, link_count)
-    expect steps_to_finish(edit heap) == steps_left + 2 + link_count
-    _ = paused.step()
-    steps_left -= 1
+    expect steps_to_finish(edit heap) == steps - taken + 2 + link_count
   }
 }
 

@@ -1,6 +1,6 @@
 // Checks that a Ref which isn't a heap's own never reads or changes anything in it.
 import ../breaktable { RecordHeap, Ref }
-import ./helpers { rooted }
+import ./helpers { pauses, rooted }
 
 // Gives the Ref to every call that takes one. `own` is one of the heap's own records.
 fn check_refused<n>(edit heap: RecordHeap<n>, record: Ref, own: Ref) {
@@ -74,14 +74,13 @@ test "a Ref from before a clear can't spoil an alarm" {
 }
 
 test "a clear ends a collection at any step, and leaves an empty heap" {
-  var paused = RecordHeap<64>.new(root_count: 1)
-  dropped = paused.add("x")
-  reading = paused.add("9.1 C")
-  alarm = paused.add("too warm", links: [reading])
-  paused.set_root(0, alarm)
+  var resting = RecordHeap<64>.new(root_count: 1)
+  dropped = resting.add("x")
+  reading = resting.add("9.1 C")
+  alarm = resting.add("too warm", links: [reading])
+  resting.set_root(0, alarm)
 
-  paused.start_collection()
-  while paused.is_collecting() {
+  for paused in pauses(resting) {
     var heap = copy paused
     heap.clear()
     expect not heap.is_collecting()
@@ -97,7 +96,6 @@ test "a clear ends a collection at any step, and leaves an empty heap" {
     heap.set_root(0, report)
     expect heap.collect().recovered == 0
     expect heap.free_size() == 28
-    _ = paused.step()
   }
 }
 

@@ -1,6 +1,6 @@
 // Checks that a record can be cut down to the length that was used.
 import ../breaktable { RecordHeap, Ref, Summary }
-import ./helpers { check_list, linked, rooted }
+import ./helpers { check_list, finish, linked, rooted }
 
 test "a report that's written into a blank record gives back the room that it didn't use" {
   var heap = RecordHeap<256>.new(root_count: 1)
@@ -129,13 +129,7 @@ test "every reading in a full heap can be shortened, and each leaves the smalles
   expect heap.free_size() == 0
 
   heap.start_collection()
-  var progress = breaktable.Progress.paused
-  while progress is :paused {
-    check_list(heap, shortened)
-    progress = heap.step()
-  }
-
-  expect progress is :finished(summary) and summary.recovered == 1368
+  expect finish(edit heap, paused => check_list(paused, shortened)).recovered == 1368
   check_list(heap, shortened)
 }
 

@@ -1,31 +1,10 @@
 // Checks that firmware can go on logging while a collection is under way.
 import ../breaktable { RecordHeap, Ref, Summary }
-import ./helpers { check_readings, linked, log_reading, rooted }
+import ./helpers { check_readings, finish, linked, log_reading, pauses, rooted }
 
 fn is_dead<n>(heap: RecordHeap<n>, record: Ref) -> Bool {
   _ = heap.contents(record) catch :dead { return true }
   false
-}
-
-// Returns the heap as it is before each step of a collection.
-fn pauses<n>(heap: RecordHeap<n>) -> List<RecordHeap<n>> {
-  var paused = copy heap, all = List<RecordHeap<n>>()
-  paused.start_collection()
-  while paused.is_collecting() {
-    all.push(paused)
-    _ = paused.step()
-  }
-
-  all
-}
-
-// Finishes the collection a step at a time, and makes this check at every pause.
-fn finish<n, E>(edit heap: RecordHeap<n>, check: fn(RecordHeap<n>) fails E) -> Summary {
-  loop {
-    expect heap.is_collecting()
-    check(heap)
-    if heap.step() is :finished(summary) { return summary }
-  }
 }
 
 test "an alarm that's raised at any pause can be read from then on" {
