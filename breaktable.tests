@@ -1,6 +1,6 @@
 import bytes
 import ./collector/plain
-import ./tests/helpers { finish, linked, pauses, rooted }
+import ./tests/helpers { finish, pauses, rooted }
 
 test record_size {
   0, 0 => 4
@@ -114,36 +114,6 @@ test "the smallest heap can be collected" {
   expect heap.collect() == Summary { recovered: 0, free_start: 4, free_size: 0 }
 }
 
-test "a Ref from before a collection isn't mistaken for the record that took its place" {
-  var heap = RecordHeap<64>.new(root_count: 1)
-  dropped = heap.add("old", links: [none])
-  heap.set_root(0, heap.add("new", links: [none]))
-  _ = heap.collect()
-
-  before = heap
-  kept = rooted(heap)
-  expect heap.contents(dropped) fails :stale
-  expect heap.link(dropped, 0) fails :stale
-  expect heap.link_count(dropped) fails :stale
-  expect heap.set_link(dropped, 0, kept) fails :stale
-  expect heap.set_link(kept, 0, dropped) fails :stale
-  expect heap.set_root(0, dropped) fails :stale
-  expect heap.add("x", links: [kept, dropped]) fails :stale
-  expect heap == before
-}
-
-test "Refs of different ids are never equal, and a heap's id is 0 unless it's given one" {
-  var unnamed = RecordHeap<64>.new(root_count: 1), zero = RecordHeap<64>.new(root_count: 1, id: 0)
-  var other = RecordHeap<64>.new(root_count: 1, id: each(1, 256, 65_535))
-  record = unnamed.add("a")
-  others = other.add("a")
-  expect record == zero.add("a") and record != others
-
-  unnamed.set_root(0, record)
-  other.set_root(0, others)
-  expect other.root(0) == others and other.root(0) != unnamed.root(0)
-}
-
 test "an alarm can be read and acknowledged between steps, wherever it is" {
   var heap = RecordHeap<64>.new(root_count: 1)
   _ = heap.add("sent")
@@ -250,26 +220,6 @@ test "a write fails as stale, or else as dead, or else for its size or index, an
     }
 
     expect heap == paused
-  }
-}
-
-test "a write is read at once, at any step, and outlasts the collection" {
-  var resting = RecordHeap<64>.new(root_count: 1)
-  _ = resting.add("old")
-  reading = resting.add("9.1", links: [none])
-  resting.set_root(0, reading)
-
-  for paused in pauses(resting) {
-    var heap = copy paused
-    alarm = heap.add("too warm", links: [reading])
-    heap.set_link(reading, 0, alarm)
-    heap.set_root(0, alarm)
-    expect heap.root(0) == alarm and heap.link(alarm, 0) == reading
-    expect heap.link(reading, 0) == alarm and heap.contents(alarm) == "too warm"
-
-    expect heap.collect() == Summary { recovered: 8, free_start: 36, free_size: 28 }
-    moved = linked(heap, rooted(heap))
-    expect heap.contents(moved) == "9.1" and heap.link(moved, 0) == heap.root(0)
   }
 }
 

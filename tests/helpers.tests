@@ -10,6 +10,11 @@ pub fn linked<n>(heap: RecordHeap<n>, record: Ref, index: Int = 0) -> Ref {
   heap.link(record, index) else panic("the link is set")
 }
 
+pub fn is_dead<n>(heap: RecordHeap<n>, record: Ref) -> Bool {
+  _ = heap.contents(record) catch :dead { return true }
+  false
+}
+
 // Returns the heap as it is before each step of a collection, which this starts if it has to.
 pub fn pauses<n>(heap: RecordHeap<n>) -> List<RecordHeap<n>> {
   var paused = copy heap, all = List<RecordHeap<n>>()
@@ -36,6 +41,15 @@ pub fn steps_to_finish<n>(edit heap: RecordHeap<n>) -> Int {
   var steps = 0
   _ = finish(edit heap, _ => { steps += 1 })
   steps
+}
+
+// Returns a heap with nothing rooted, and its alarm.
+pub fn unrooted_alarm() -> (RecordHeap<64>, Ref) {
+  var heap = RecordHeap<64>.new(root_count: 1)
+  reading = heap.add("9.1 C")
+  alarm = heap.add("too warm", links: [reading])
+  _ = heap.add("x")
+  (heap, alarm)
 }
 
 // Returns a heap of these plain records, and a Ref to each. The roots are the first, and have none.

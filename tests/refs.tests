@@ -18,6 +18,36 @@ fn check_refused<n>(edit heap: RecordHeap<n>, record: Ref, own: Ref) {
   expect heap == before
 }
 
+test "a Ref from before a collection isn't mistaken for the record that took its place" {
+  var heap = RecordHeap<64>.new(root_count: 1)
+  dropped = heap.add("old", links: [none])
+  heap.set_root(0, heap.add("new", links: [none]))
+  _ = heap.collect()
+
+  before = heap
+  kept = rooted(heap)
+  expect heap.contents(dropped) fails :stale
+  expect heap.link(dropped, 0) fails :stale
+  expect heap.link_count(dropped) fails :stale
+  expect heap.set_link(dropped, 0, kept) fails :stale
+  expect heap.set_link(kept, 0, dropped) fails :stale
+  expect heap.set_root(0, dropped) fails :stale
+  expect heap.add("x", links: [kept, dropped]) fails :stale
+  expect heap == before
+}
+
+test "Refs of different ids are never equal, and a heap's id is 0 unless it's given one" {
+  var unnamed = RecordHeap<64>.new(root_count: 1), zero = RecordHeap<64>.new(root_count: 1, id: 0)
+  var other = RecordHeap<64>.new(root_count: 1, id: each(1, 256, 65_535))
+  record = unnamed.add("a")
+  others = other.add("a")
+  expect record == zero.add("a") and record != others
+
+  unnamed.set_root(0, record)
+  other.set_root(0, others)
+  expect other.root(0) == others and other.root(0) != unnamed.root(0)
+}
+
 test "a Ref from another heap can't spoil an alarm" {
   var first = RecordHeap<64>.new(root_count: 2, id: 1)
   _ = first.add("")

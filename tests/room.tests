@@ -1,5 +1,5 @@
-// Checks that no add fails during a collection, for a logger that follows README.md's advice on how
-// much room to leave.
+// Checks README.md's advice on room: how much to leave so that no add fails during a collection,
+// and how to make more when the heap is full.
 import random
 import ../breaktable { RecordHeap }
 import ./helpers { check_readings, log_reading, rooted }
@@ -72,6 +72,17 @@ fn Logger.run(self, room: Int, choose_list: fn() -> Int) {
   for list, count in counts { check_readings(heap, count, list) }
 }
 
+// This is README.md's example of judging the room to leave.
+test "448 bytes are enough for a reading after every fiftieth step, however many readings there are" {
+  var heap = RecordHeap<4096>.new(root_count: 1), count = 0
+  while heap.free_size() > 448 { log_reading(edit heap, edit count) }
+
+  heap.start_collection()
+  log_reading(edit heap, edit count)
+  while heap.step(50) is :paused { log_reading(edit heap, edit count) }
+  check_readings(heap, count)
+}
+
 // This is less room than README.md's rule asks for, which is cautious.
 test "448 bytes are enough for a logger that unlinks a reading after every tenth step" {
   logger = Logger {
@@ -126,4 +137,16 @@ test "no add fails for any logger that follows the advice" {
       list
     })
   }
+}
+
+test "a full heap may need a second collection to make room for one byte" {
+  var heap = RecordHeap<64>.new(root_count: 1)
+  heap.set_root(0, heap.allocate(52))
+  heap.start_collection()
+  heap.set_root(0, none)
+  expect heap.add([1]) fails :full
+  expect heap.collect().recovered == 0
+  expect heap.collect().recovered == 56
+  _ = heap.add([1])
+  expect heap.free_size() == 48
 }

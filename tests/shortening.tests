@@ -1,6 +1,8 @@
-// Checks that a record can be cut down to the length that was used.
+// Checks that a record can be cut down to the length that was used, even during a collection.
 import ../breaktable { RecordHeap, Ref, Summary }
-import ./helpers { check_list, finish, linked, rooted }
+import ./helpers {
+  check_list, check_readings, finish, is_dead, linked, log_reading, pauses, rooted, unrooted_alarm,
+}
 
 test "a report that's written into a blank record gives back the room that it didn't use" {
   var heap = RecordHeap<256>.new(root_count: 1)
@@ -151,4 +153,131 @@ test "a report that isn't linked before the collection's steps is dropped, thoug
   heap.shorten(report, 13)
   _ = heap.step(2)
   expect heap.set_root(0, report) fails :dead
+}
+
+test "a report that's last gives back its room at any pause, and an alarm can use it" {
+  var resting = RecordHeap<64>.new(root_count: 2)
+  _ = resting.add("sent")
+  report = resting.add([1; 44])
+  resting.set_root(0, report)
+
+  for paused in pauses(resting) {
+    var heap = copy paused
+    expect heap.free_size() == 0
+    heap.shorten(report, 3)
+    expect heap.free_size() == 40
+    alarm = heap.add([2; 34], links: [report])
+    heap.set_root(1, alarm)
+
+    summary = finish(edit heap, later => {
+      expect later.contents(report) == [1; 3] and later.contents(alarm) == [2; 34]
+      expect later.link(alarm, 0) == report and later.free_size() == 0
+    })
+
+    expect summary == Summary { recovered: 8, free_start: 56, free_size: 8 }
+    expect heap.contents(linked(heap, rooted(heap, 1))) == [1; 3]
+    expect heap.collect().recovered == 0
+  }
+}
+
+test "a record that's left last by a collection gives back its room, whenever it was shortened" {
+  var resting = RecordHeap<64>.new(root_count: 1)
+  report = resting.add([1; 32])
+  resting.set_root(0, report)
+  _ = (resting.add("sent"), resting.add("sent"))
+
+  for paused in pauses(resting) {
+    var heap = copy paused
+    heap.shorten(report, 16)
+    expect heap.free_size() == 4 and heap.collect().recovered == 32
+    heap.shorten(rooted(heap), 4)
+    expect heap.free_size() == 48 and heap.contents(rooted(heap)) == [1; 4]
+  }
+}
+
+test "an unreachable record can be shortened for as long as it can be read, and isn't kept" {
+  (resting, alarm) = unrooted_alarm()
+  for paused in pauses(resting) {
+    var heap = copy paused
+    if is_dead(heap, alarm) {
+      for size in [1, 100] { expect heap.shorten(alarm, size) fails :dead }
+      expect heap == paused
+    } else {
+      heap.shorten(alarm, 1)
+      expect heap.contents(alarm) == "t" and heap.contents(linked(heap, alarm)) == "9.1 C"
+    }
+
+    expect heap.collect() == Summary { recovered: 36, free_start: 8, free_size: 56 }
+  }
+}
+
+test "a record that's been revived can be shortened before the marker sweeps it" {
+  var heap = RecordHeap<64>.new(root_count: 1)
+  report = heap.add([255; 40])
+  heap.start_collection()
+  heap.set_root(0, report)
+  heap.shorten(report, 1)
+  expect heap.collect() == Summary { recovered: 0, free_start: 16, free_size: 48 }
+  expect heap.contents(rooted(heap)) == [255]
+}
+
+// Each report takes all that's free, and is cut down once the collection has had time to move it.
+test "a collection ends though the same room is taken and given back again and again" {
+  var heap = RecordHeap<1024>.new(root_count: 1), steps = 0
+  _ = heap.add("sent")
+  burst = each(1..=4)
+  heap.start_collection()
+  _ = heap.step(each(1..=6))
+  while heap.is_collecting() {
+    report = heap.allocate(max(heap.free_size() - 4, 0)) catch :full { break }
+    steps += burst
+    if heap.step(burst) is :paused { heap.shorten(report, 0) }
+  }
+
+  while heap.step() is :paused { steps += 1 }
+  expect steps <= 2 * 1024 + 1024 * 1024 / 8
+  expect heap.collect().free_size == 1016
+}
+
+test "the largest table moves down over an offcut, while it's being made, sorted and used" {
+  var heap = RecordHeap<65536>.new(root_count: 1), count = 0
+  while heap.free_size() > 1200 {
+    _ = heap.add("")
+    log_reading(edit heap, edit count)
+  }
+
+  report = heap.add([9; 1000], links: [heap.root(0)])
+  heap.set_root(0, report)
+  has_hole_after = each(false, true)
+  if has_hole_after { _ = heap.add("") }
+
+  var size = 1000
+  was_free = heap.free_size()
+  heap.start_collection()
+  while heap.step(500) is :paused {
+    size -= 4
+    heap.shorten(report, size)
+    expect heap.free_size() == was_free + if has_hole_after { 0 } else { 1000 - size }
+  }
+
+  expect size < 700 and heap.free_size() == 65536 - 8 - 8 * count - (8 + size)
+  expect heap.contents(rooted(heap)) == List.filled(size, u8(9))
+  heap.set_root(0, linked(heap, rooted(heap)))
+  check_readings(heap, count)
+}
+
+test "a link to a new record stays true when a record below a hole is then shortened" {
+  var resting = RecordHeap<64>.new(root_count: 2)
+  report = resting.add([1; 20])
+  resting.set_root(0, report)
+  _ = resting.add("sent")
+
+  for paused in pauses(resting) {
+    var heap = copy paused
+    heap.set_root(1, heap.add("too warm"))
+    heap.shorten(report, 4)
+    first = finish(edit heap, later => { expect later.contents(rooted(later, 1)) == "too warm" })
+    expect heap.contents(rooted(heap)) == [1; 4] and heap.contents(rooted(heap, 1)) == "too warm"
+    expect first.recovered + heap.collect().recovered == 24
+  }
 }

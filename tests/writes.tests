@@ -1,10 +1,7 @@
 // Checks that firmware can go on logging while a collection is under way.
 import ../breaktable { RecordHeap, Ref, Summary }
-import ./helpers { check_readings, finish, linked, log_reading, pauses, rooted }
-
-fn is_dead<n>(heap: RecordHeap<n>, record: Ref) -> Bool {
-  _ = heap.contents(record) catch :dead { return true }
-  false
+import ./helpers {
+  check_readings, finish, is_dead, linked, log_reading, pauses, rooted, unrooted_alarm,
 }
 
 test "an alarm that's raised at any pause can be read from then on" {
@@ -37,6 +34,26 @@ test "an alarm that's raised at any pause can be read from then on" {
   }
 }
 
+test "a write is read at once, at any step, and outlasts the collection" {
+  var resting = RecordHeap<64>.new(root_count: 1)
+  _ = resting.add("old")
+  reading = resting.add("9.1", links: [none])
+  resting.set_root(0, reading)
+
+  for paused in pauses(resting) {
+    var heap = copy paused
+    alarm = heap.add("too warm", links: [reading])
+    heap.set_link(reading, 0, alarm)
+    heap.set_root(0, alarm)
+    expect heap.root(0) == alarm and heap.link(alarm, 0) == reading
+    expect heap.link(reading, 0) == alarm and heap.contents(alarm) == "too warm"
+
+    expect heap.collect() == Summary { recovered: 8, free_start: 36, free_size: 28 }
+    moved = linked(heap, rooted(heap))
+    expect heap.contents(moved) == "9.1" and heap.link(moved, 0) == heap.root(0)
+  }
+}
+
 test "a record that's unlinked during a collection lasts until the next one" {
   first = each(0, 1)
   second = 1 - first
@@ -60,27 +77,6 @@ test "a record that's unlinked during a collection lasts until the next one" {
     expect heap.root(first) is none and heap.contents(rooted(heap, second)) == "c"
     expect heap.collect() == Summary { recovered: 16, free_start: 16, free_size: 48 }
   }
-}
-
-test "a full heap may need a second collection to make room for one byte" {
-  var heap = RecordHeap<64>.new(root_count: 1)
-  heap.set_root(0, heap.allocate(52))
-  heap.start_collection()
-  heap.set_root(0, none)
-  expect heap.add([1]) fails :full
-  expect heap.collect().recovered == 0
-  expect heap.collect().recovered == 56
-  _ = heap.add([1])
-  expect heap.free_size() == 48
-}
-
-// Returns a heap with nothing rooted, and its alarm.
-fn unrooted_alarm() -> (RecordHeap<64>, Ref) {
-  var heap = RecordHeap<64>.new(root_count: 1)
-  reading = heap.add("9.1 C")
-  alarm = heap.add("too warm", links: [reading])
-  _ = heap.add("x")
-  (heap, alarm)
 }
 
 test "an unreachable record can be rooted for just as long as it can be read" {
@@ -231,142 +227,4 @@ test "the largest list loses no reading if its first link is set at the deepest 
   heap.set_link(newest, 0, linked(heap, newest))
   expect heap.collect().recovered == 4
   check_readings(heap, count)
-}
-
-// This is README.md's example of judging the room to leave.
-test "448 bytes are enough for a reading after every fiftieth step, however many readings there are" {
-  var heap = RecordHeap<4096>.new(root_count: 1), count = 0
-  while heap.free_size() > 448 { log_reading(edit heap, edit count) }
-
-  heap.start_collection()
-  log_reading(edit heap, edit count)
-  while heap.step(50) is :paused { log_reading(edit heap, edit count) }
-  check_readings(heap, count)
-}
-
-test "a report that's last gives back its room at any pause, and an alarm can use it" {
-  var resting = RecordHeap<64>.new(root_count: 2)
-  _ = resting.add("sent")
-  report = resting.add([1; 44])
-  resting.set_root(0, report)
-
-  for paused in pauses(resting) {
-    var heap = copy paused
-    expect heap.free_size() == 0
-    heap.shorten(report, 3)
-    expect heap.free_size() == 40
-    alarm = heap.add([2; 34], links: [report])
-    heap.set_root(1, alarm)
-
-    summary = finish(edit heap, later => {
-      expect later.contents(report) == [1; 3] and later.contents(alarm) == [2; 34]
-      expect later.link(alarm, 0) == report and later.free_size() == 0
-    })
-
-    expect summary == Summary { recovered: 8, free_start: 56, free_size: 8 }
-    expect heap.contents(linked(heap, rooted(heap, 1))) == [1; 3]
-    expect heap.collect().recovered == 0
-  }
-}
-
-test "a record that's left last by a collection gives back its room, whenever it was shortened" {
-  var resting = RecordHeap<64>.new(root_count: 1)
-  report = resting.add([1; 32])
-  resting.set_root(0, report)
-  _ = (resting.add("sent"), resting.add("sent"))
-
-  for paused in pauses(resting) {
-    var heap = copy paused
-    heap.shorten(report, 16)
-    expect heap.free_size() == 4 and heap.collect().recovered == 32
-    heap.shorten(rooted(heap), 4)
-    expect heap.free_size() == 48 and heap.contents(rooted(heap)) == [1; 4]
-  }
-}
-
-test "an unreachable record can be shortened for as long as it can be read, and isn't kept" {
-  (resting, alarm) = unrooted_alarm()
-  for paused in pauses(resting) {
-    var heap = copy paused
-    if is_dead(heap, alarm) {
-      for size in [1, 100] { expect heap.shorten(alarm, size) fails :dead }
-      expect heap == paused
-    } else {
-      heap.shorten(alarm, 1)
-      expect heap.contents(alarm) == "t" and heap.contents(linked(heap, alarm)) == "9.1 C"
-    }
-
-    expect heap.collect() == Summary { recovered: 36, free_start: 8, free_size: 56 }
-  }
-}
-
-test "a record that's been revived can be shortened before the marker sweeps it" {
-  var heap = RecordHeap<64>.new(root_count: 1)
-  report = heap.add([255; 40])
-  heap.start_collection()
-  heap.set_root(0, report)
-  heap.shorten(report, 1)
-  expect heap.collect() == Summary { recovered: 0, free_start: 16, free_size: 48 }
-  expect heap.contents(rooted(heap)) == [255]
-}
-
-// Each report takes all that's free, and is cut down once the collection has had time to move it.
-test "a collection ends though the same room is taken and given back again and again" {
-  var heap = RecordHeap<1024>.new(root_count: 1), steps = 0
-  _ = heap.add("sent")
-  burst = each(1..=4)
-  heap.start_collection()
-  _ = heap.step(each(1..=6))
-  while heap.is_collecting() {
-    report = heap.allocate(max(heap.free_size() - 4, 0)) catch :full { break }
-    steps += burst
-    if heap.step(burst) is :paused { heap.shorten(report, 0) }
-  }
-
-  while heap.step() is :paused { steps += 1 }
-  expect steps <= 2 * 1024 + 1024 * 1024 / 8
-  expect heap.collect().free_size == 1016
-}
-
-test "the largest table moves down over an offcut, while it's being made, sorted and used" {
-  var heap = RecordHeap<65536>.new(root_count: 1), count = 0
-  while heap.free_size() > 1200 {
-    _ = heap.add("")
-    log_reading(edit heap, edit count)
-  }
-
-  report = heap.add([9; 1000], links: [heap.root(0)])
-  heap.set_root(0, report)
-  has_hole_after = each(false, true)
-  if has_hole_after { _ = heap.add("") }
-
-  var size = 1000
-  was_free = heap.free_size()
-  heap.start_collection()
-  while heap.step(500) is :paused {
-    size -= 4
-    heap.shorten(report, size)
-    expect heap.free_size() == was_free + if has_hole_after { 0 } else { 1000 - size }
-  }
-
-  expect size < 700 and heap.free_size() == 65536 - 8 - 8 * count - (8 + size)
-  expect heap.contents(rooted(heap)) == List.filled(size, u8(9))
-  heap.set_root(0, linked(heap, rooted(heap)))
-  check_readings(heap, count)
-}
-
-test "a link to a new record stays true when a record below a hole is then shortened" {
-  var resting = RecordHeap<64>.new(root_count: 2)
-  report = resting.add([1; 20])
-  resting.set_root(0, report)
-  _ = resting.add("sent")
-
-  for paused in pauses(resting) {
-    var heap = copy paused
-    heap.set_root(1, heap.add("too warm"))
-    heap.shorten(report, 4)
-    first = finish(edit heap, later => { expect later.contents(rooted(later, 1)) == "too warm" })
-    expect heap.contents(rooted(heap)) == [1; 4] and heap.contents(rooted(heap, 1)) == "too warm"
-    expect first.recovered + heap.collect().recovered == 24
-  }
 }
