@@ -1,8 +1,142 @@
-// Checks what README.md says of the steps that a collection with writes takes.
+// Checks how many steps a collection takes, first with no writes and then with them, and that a
+// call of `step` does no more than it was asked to.
 import random
 import ../breaktable { RecordHeap, Ref, Summary }
 import ../collector/plain { Record }
-import ./helpers { check_readings, heap_of, linked, log_reading, rooted, set_link_or_root }
+import ./helpers {
+  check_readings, heap_of, linked, log_reading, pauses, rooted, set_link_or_root, steps_to_finish,
+}
+
+type Count = Int where 0 <= it <= 24
+type Burst = Int where 1 <= it <= 40
+
+// The number of steps in a collection, if each does just the one thing that README.md says.
+fn expected_steps(records: [Record]) -> Int {
+  links_and_records = plain.survivors(records).sum(record => record.links.size + 1)
+  holes = plain.reachable(records).chunks_by(live => live).count(run => not run[0])
+  sifts = max(1, holes / 2 + holes - 1)
+
+  // Marking and correcting each visit every live record and link, and sliding visits every record.
+  2 * links_and_records + records.size + sifts
+}
+
+test "no step moves two records, or does the work of two steps" (seed: Int, count: Count) {
+  records = plain.random_records(seed, count)
+  (resting, refs) = heap_of<4096>(records)
+  var heap = copy resting, live = List<Ref>()
+  for position, is_live in plain.reachable(records) {
+    if is_live and refs[position] is some(record) { live.push(record) }
+  }
+
+  heap.start_collection()
+  for _ in 1..expected_steps(records) {
+    before = heap
+    expect heap.step() == :paused
+    expect live.count(record => heap.address(record) != before.address(record)) <= 1
+  }
+
+  expect heap.step() is :finished(_)
+}
+
+test "step(count) takes just that many steps" (seed: Int, count: Count, burst: Burst) {
+  (resting, _) = heap_of<4096>(plain.random_records(seed, count))
+  var heap = copy resting
+  heap.start_collection()
+  while heap.is_collecting() {
+    var singly = copy heap, progress = breaktable.Progress.paused
+    for _ in 0..burst {
+      if progress is :paused { progress = singly.step() }
+    }
+
+    expect heap.step(burst) == progress
+    expect heap == singly
+  }
+}
+
+test "a heap that's all roots is collected in 64 steps, and no fewer" {
+  var heap = RecordHeap<64>.new(root_count: 30)
+  expect heap.free_size() == 0
+  expect heap.add("") fails :full
+
+  heap.start_collection()
+  expect heap.step(63) == :paused
+  expect heap.step() == :finished(Summary { recovered: 0, free_start: 64, free_size: 0 })
+  expect heap.step() == :idle
+}
+
+test "steps that are left over when a collection finishes don't start another" {
+  var heap = RecordHeap<64>.new(root_count: 2)
+  _ = heap.add("sent")
+  door = heap.add("door", links: [none, none])
+  for index in 0..2 {
+    heap.set_link(door, index, door)
+    heap.set_root(index, door)
+  }
+
+  expect heap.address(door) == 16
+
+  heap.start_collection()
+  expect heap.step(1000) == :finished(Summary { recovered: 8, free_start: 20, free_size: 44 })
+  expect not heap.is_collecting()
+
+  moved = rooted(heap)
+  expect heap.root(1) == moved and heap.link(moved, 0) == moved and heap.link(moved, 1) == moved
+  expect heap.contents(moved) == "door" and heap.address(moved) == 8
+}
+
+test "a record that's added at any pause takes two more steps, and one for each link" (
+  seed: Int,
+  count: Count,
+  link_count: Count,
+) {
+  records = plain.random_records(seed, count)
+  (resting, _) = heap_of<4096>(records)
+  steps = expected_steps(records)
+  for taken, paused in pauses(resting) {
+    var heap = copy paused
+    _ = heap.allocate(1, link_count)
+    expect steps_to_finish(edit heap) == steps - taken + 2 + link_count
+  }
+}
+
+test "seven readings take 41 steps, or 52 if a link is set while it's being followed" {
+  var heap = RecordHeap<64>.new(root_count: 1), count = 0
+  while count < 7 { log_reading(edit heap, edit count) }
+  second = linked(heap, rooted(heap))
+
+  heap.start_collection()
+  expect heap.step(4) == :paused
+  sets_link = each(false, true)
+  if sets_link { heap.set_link(second, 0, heap.link(second, 0)) }
+
+  steps = if sets_link { 52 } else { 41 }
+  expect heap.step(steps - 5) == :paused
+  expect heap.step() is :finished(summary) and summary.recovered == 0
+}
+
+// Each write names the two unreachable records that are furthest apart, just before marking would
+// be over, so that the marker has to sweep all that's between them.
+test "writes that each set the marker back as far as they can don't put off the end forever" {
+  var heap = RecordHeap<1024>.new(root_count: 2), steps = 0
+  records = List.filled_by(127, _ => heap.allocate(0, link_count: 2))
+  heap.start_collection()
+  for outer in 0..64 {
+    loop {
+      var ahead = copy heap
+      _ = ahead.step()
+      _ = ahead.address(records[63]) catch :dead { break }
+      heap = copy ahead
+      steps += 1
+    }
+
+    heap.set_root(0, records[outer])
+    heap.set_root(1, records[126 - outer])
+  }
+
+  steps += steps_to_finish(edit heap)
+  expect 2 * 1024 < steps <= 2 * 1024 + 1024 * 1024 / 8
+  expect heap.free_size() == 0
+}
 
 // README.md's limit, for a heap of this many records and links, if the writes during the collection
 // touch this many old records.
@@ -118,50 +252,4 @@ test "no calls between its steps make a collection take more than README.md says
     links = caller.records.sum(record => record.links.size)
     expect steps <= most_steps(caller.records.size + caller.offcuts, links, caller.touched.size)
   }
-}
-
-test "a heap that's all roots is collected in 64 steps, and no fewer" {
-  var heap = RecordHeap<64>.new(root_count: 30)
-  expect heap.free_size() == 0
-  expect heap.add("") fails :full
-
-  heap.start_collection()
-  expect heap.step(63) == :paused
-  expect heap.step() == :finished(Summary { recovered: 0, free_start: 64, free_size: 0 })
-  expect heap.step() == :idle
-}
-
-test "steps that are left over when a collection finishes don't start another" {
-  var heap = RecordHeap<64>.new(root_count: 2)
-  _ = heap.add("sent")
-  door = heap.add("door", links: [none, none])
-  for index in 0..2 {
-    heap.set_link(door, index, door)
-    heap.set_root(index, door)
-  }
-
-  expect heap.address(door) == 16
-
-  heap.start_collection()
-  expect heap.step(1000) == :finished(Summary { recovered: 8, free_start: 20, free_size: 44 })
-  expect not heap.is_collecting()
-
-  moved = rooted(heap)
-  expect heap.root(1) == moved and heap.link(moved, 0) == moved and heap.link(moved, 1) == moved
-  expect heap.contents(moved) == "door" and heap.address(moved) == 8
-}
-
-test "seven readings take 41 steps, or 52 if a link is set while it's being followed" {
-  var heap = RecordHeap<64>.new(root_count: 1), count = 0
-  while count < 7 { log_reading(edit heap, edit count) }
-  second = linked(heap, rooted(heap))
-
-  heap.start_collection()
-  expect heap.step(4) == :paused
-  sets_link = each(false, true)
-  if sets_link { heap.set_link(second, 0, heap.link(second, 0)) }
-
-  steps = if sets_link { 52 } else { 41 }
-  expect heap.step(steps - 5) == :paused
-  expect heap.step() is :finished(summary) and summary.recovered == 0
 }
