@@ -1,6 +1,6 @@
 // Compares the package with the plain collector, through the calls that a user has.
 import random
-import ../breaktable { RecordHeap, Ref, Summary }
+import ../breaktable { Progress, RecordHeap, Ref, Summary }
 import ../collector/plain { Record }
 import ./helpers { heap_of, set_link_or_root, steps_to_finish }
 
@@ -114,57 +114,6 @@ fn Pair.write_at_random<n>(edit self, edit rng: random.Rng) -> List<Int> {
   named
 }
 
-// Collects in bursts of this many steps, and reads every record between the bursts. If it's given
-// a seed, it also writes between them.
-fn Pair.collect<n>(edit self, burst: Int, seed: Int? = none) {
-  at_start = @records
-  var named = List<Int>(), rng = random.new(seed else 0)
-  write_chance = if seed is none { 0.0 } else { [0.03, 0.15, 0.5][rng.below(3)] }
-
-  @heap.start_collection()
-  var progress = breaktable.Progress.paused
-  while progress is :paused {
-    while @records.size < at_start.size + 16 and rng.chance(write_chance) {
-      named.extend(@write_at_random(edit rng))
-    }
-
-    @check_pause(plain.kept(at_start, named, @records.size))
-    progress = @heap.step(burst)
-  }
-
-  is_kept = plain.kept(at_start, named, @records.size)
-  var recovered = 0
-  for position, record in @records {
-    if not is_kept[position] { recovered += record.size() }
-    if is_kept[position] { expect record.links.all(link => is_kept[link]) }
-  }
-
-  free_start = @records.sum(record => record.size()) - recovered
-  expect progress == :finished(Summary { recovered, free_start, free_size: n - free_start })
-
-  @records = plain.only(@records, is_kept)
-  @find_records_again()
-  starts = plain.addresses(@records)
-  for position, is_found in plain.reachable(@records) {
-    if is_found { expect @check_record(position) == starts[position] }
-  }
-}
-
-fn Pair.check_pause<n>(self, is_kept: [Bool]) {
-  before = plain.addresses(@records)
-  after = plain.new_addresses(@records, is_kept)
-  first_hole = after.find(none) else @records.size
-  for position in 0..@records.size {
-    if @is_lost(position) { continue }
-    address = @check_record(position) catch :dead {
-      expect after[position] is none
-      continue
-    }
-
-    expect address == before[position] or (position > first_hole and address == after[position])
-  }
-}
-
 // Tries to shorten a record, and checks that nothing else changes.
 fn Pair.shorten_at_random<n>(edit self, edit rng: random.Rng) {
   count = @records.size
@@ -186,58 +135,78 @@ fn Pair.shorten_at_random<n>(edit self, edit rng: random.Rng) {
   expect @heap.free_size() == @free_size()
 }
 
-// Collects a step at a time, and shortens records before it and between the steps.
-fn Pair.collect_and_shorten<n>(edit self, edit rng: random.Rng, chance: F64, write_chance: F64) {
-  while rng.chance(chance) { @shorten_at_random(edit rng) }
-  (at_start, owed_at_start) = (@records, @owed)
-  var named = List<Int>(), progress = breaktable.Progress.paused
-  @heap.start_collection()
+// How a collection is run. Records are written to and shortened between its bursts of steps, each
+// with its own chance, once the first few bursts are over.
+data Plan {
+  burst: Int = 1,
+  write_chance: F64 = 0.0,
+  bursts_before_writes: Int = 0,
+  most_added: Int = 0,
+  cut_chance: F64 = 0.0,
+  bursts_before_cuts: Int = 0,
+}
 
-  // Each starts at a random pause, or the records and their bytes would run out while marking.
-  var unhurried = copy @heap, steps = 0
-  pauses = steps_to_finish(edit unhurried)
-  (first_write, first_cut) = (rng.below(pauses), rng.below(pauses))
+// Runs a collection, and checks every record at each pause and at the end.
+fn Pair.follow_plan<n>(edit self, plan: Plan, edit rng: random.Rng) {
+  (at_start, owed_at_start) = (@records, @owed)
+  var named = List<Int>(), progress = Progress.paused, bursts = 0
+  @heap.start_collection()
   while progress is :paused {
-    while steps >= first_write and @records.size < at_start.size + 8 and rng.chance(write_chance) {
+    while bursts >= plan.bursts_before_writes
+        and @records.size < at_start.size + plan.most_added
+        and rng.chance(plan.write_chance) {
       named.extend(@write_at_random(edit rng))
     }
 
-    while steps >= first_cut and rng.chance(chance) { @shorten_at_random(edit rng) }
-    is_kept = plain.kept(at_start, named, @records.size)
-    for position, place in @addresses() {
-      if place is none and not @is_lost(position) { expect not is_kept[position] }
+    while bursts >= plan.bursts_before_cuts and rng.chance(plan.cut_chance) {
+      @shorten_at_random(edit rng)
     }
 
-    progress = @heap.step()
-    steps += 1
+    @check_pause(plain.kept(at_start, named, @records.size))
+    progress = @heap.step(plan.burst)
+    bursts += 1
   }
 
-  // What was cut off before the collection has to come back, and what was cut during it may.
   :finished(summary) = progress else panic("the collection was under way")
-  was_free = @free_size()
-  @records = plain.only(@records, plain.kept(at_start, named, @records.size))
-  repaid = summary.recovered - (@free_size() - was_free)
-  expect owed_at_start <= repaid <= @owed
-  @owed -= repaid
-  expect summary.free_size == @free_size() and @heap.free_size() == @free_size()
+  @drop_dead_records(plain.kept(at_start, named, @records.size), summary.recovered, owed_at_start)
+  @check_packing(summary)
+}
 
-  // No offcut comes between the last record and the free area.
-  @find_records_again()
-  last = @records.size - 1
-  if @addresses()[last] is some(address) {
-    expect address + @records[last].size() == summary.free_start
+// Only a record that isn't being kept may be dead. The plain collector has no offcuts, so it can
+// only say where the others are while nothing is owed.
+fn Pair.check_pause<n>(self, is_kept: [Bool]) {
+  before = plain.addresses(@records)
+  after = plain.new_addresses(@records, is_kept)
+  first_hole = after.find(none) else @records.size
+  for position in 0..@records.size {
+    if @is_lost(position) { continue }
+    address = @check_record(position) catch :dead {
+      expect not is_kept[position]
+      continue
+    }
+
+    if @owed == 0 {
+      expect address == before[position] or (position > first_hole and address == after[position])
+    }
   }
 }
 
-// Afterward nothing is owed, and the records are just where the plain collector has them.
-fn Pair.shorten_through_collections<n>(edit self, seed: Int) {
-  var rng = random.new(seed)
-  chance = [0.03, 0.15, 0.5][rng.below(3)]
-  @collect_and_shorten(edit rng, chance, write_chance: [0.0, 0.05, 0.3][rng.below(3)])
-  @collect_and_shorten(edit rng, chance, write_chance: 0.0)
-  @collect_and_shorten(edit rng, chance: 0.0, write_chance: 0.0)
-  expect @owed == 0
-  @collect(burst: 100)
+// Drops what a collection should have. Anything more that it recovered must have been owed. What
+// was cut off before it started has to come back, and what was cut during it may.
+fn Pair.drop_dead_records<n>(edit self, is_kept: [Bool], recovered: Int, owed_at_start: Int) {
+  var repaid = recovered
+  for position, record in @records {
+    if is_kept[position] {
+      expect record.links.all(link => is_kept[link])
+    } else {
+      repaid -= record.size()
+    }
+  }
+
+  expect owed_at_start <= repaid <= @owed
+  @owed -= repaid
+  @records = plain.only(@records, is_kept)
+  @find_records_again()
 }
 
 fn Pair.find_records_again<n>(edit self) {
@@ -250,6 +219,62 @@ fn Pair.find_records_again<n>(edit self) {
       waiting.push(link)
     }
   }
+}
+
+// The records lie end to end unless an offcut is left, and none is left just below the free area.
+fn Pair.check_packing<n>(self, summary: Summary) {
+  expect summary.free_size == @free_size() and @heap.free_size() == @free_size()
+  expect summary.free_start == n - @free_size()
+
+  starts = plain.addresses(@records)
+  for position, is_found in plain.reachable(@records) {
+    if not is_found { continue }
+    address = @check_record(position)
+    if @owed == 0 { expect address == starts[position] }
+    if position == @records.size - 1 {
+      expect address + @records[position].size() == summary.free_start
+    }
+  }
+}
+
+fn Pair.collect<n>(edit self, burst: Int) {
+  var unused = random.new(0)
+  @follow_plan(Plan { burst }, edit unused)
+}
+
+fn Pair.collect_and_write<n>(edit self, burst: Int, seed: Int) {
+  var rng = random.new(seed)
+  write_chance = [0.03, 0.15, 0.5][rng.below(3)]
+  @follow_plan(Plan { burst, write_chance, most_added: 16 }, edit rng)
+}
+
+// Collects a step at a time, and shortens records before it and between the steps.
+fn Pair.collect_and_shorten<n>(
+  edit self,
+  edit rng: random.Rng,
+  cut_chance: F64,
+  write_chance: F64,
+) {
+  while rng.chance(cut_chance) { @shorten_at_random(edit rng) }
+
+  // Each starts at a random pause, or the records and their bytes would run out while marking.
+  var unhurried = copy @heap
+  unhurried.start_collection()
+  steps = steps_to_finish(edit unhurried)
+  (bursts_before_writes, bursts_before_cuts) = (rng.below(steps), rng.below(steps))
+  plan = Plan { write_chance, bursts_before_writes, most_added: 8, cut_chance, bursts_before_cuts }
+  @follow_plan(plan, edit rng)
+}
+
+// Afterward nothing is owed, and the records are just where the plain collector has them.
+fn Pair.shorten_through_collections<n>(edit self, seed: Int) {
+  var rng = random.new(seed)
+  cut_chance = [0.03, 0.15, 0.5][rng.below(3)]
+  @collect_and_shorten(edit rng, cut_chance, write_chance: [0.0, 0.05, 0.3][rng.below(3)])
+  @collect_and_shorten(edit rng, cut_chance, write_chance: 0.0)
+  @collect_and_shorten(edit rng, cut_chance: 0.0, write_chance: 0.0)
+  expect @owed == 0
+  @collect(burst: 100)
 }
 
 type Count = Int where 0 <= it <= 24
@@ -267,7 +292,7 @@ test "no write between steps is lost, and just the right records are kept" (
   count: Count,
 ) {
   var pair = Pair<4096>.new(plain.random_records(seed, count))
-  pair.collect(burst: 1, seed: ~seed)
+  pair.collect_and_write(burst: 1, seed: ~seed)
   pair.collect(burst: 1)
 }
 
@@ -322,7 +347,7 @@ test "a small heap agrees with the plain one, however it's filled, collected and
       }
       :collect(burst) => pair.collect(Int(burst) + 1)
       :collect_and_write(burst, seed) => {
-        pair.collect(Int(burst) % 3 + 1, seed)
+        pair.collect_and_write(Int(burst) % 3 + 1, seed)
         pair.collect(burst: 1)
       }
       :collect_and_shorten(seed) => pair.shorten_through_collections(seed)
