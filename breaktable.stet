@@ -10,7 +10,7 @@ pub module
 
 must only panic explicitly
 
-part terms, proofs/breaktable, proofs/writes, proofs/shorten
+part terms, proofs/breaktable, proofs/breaktable_writes, proofs/breaktable_shortening
 
 import ./collector/break_table { BreakTable }
 import ./collector/collector { Collector }

@@ -3,7 +3,7 @@
 
 pub module
 
-part proofs/model, proofs/writing, proofs/shortening
+part proofs/model, proofs/model_writes, proofs/model_shortening
 
 // A record is known by its number, which is the order that it was made in. It keeps that number
 // wherever it moves, and even after a collection has dropped it, unless an offcut is numbered

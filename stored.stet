@@ -1,7 +1,7 @@
 // What it means for a heap's bytes to hold a model. This describes the layout again, so that a slip
 // in layout.stet can't change the claims too.
 
-part proofs/stored, proofs/cutting
+part proofs/stored_writes, proofs/stored_shortening
 
 import ./model {
   Graph, Model, blank_is_valid, empty, late_blank_keeps_plan, no_links, with_link_changes_one_link,

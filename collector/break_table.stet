@@ -7,7 +7,7 @@
 //
 //     | records that have been packed | table | free | records that haven't been looked at |
 
-part proofs/break_table, proofs/rolling, proofs/closing
+part proofs/break_table, proofs/break_table_rolling, proofs/break_table_shortening
 
 import ../layout { Address, Memory, Offcut, damaged, to_address, word_size }
 

@@ -3,7 +3,7 @@
 // Until the collection is over, callers name each record by the address that it had at the start,
 // or that it was added at.
 
-part proofs/collector, proofs/reading, proofs/writing, proofs/shortening
+part proofs/collector, proofs/collector_reads, proofs/collector_writes, proofs/collector_shortening
 
 import ../layout { Address, Memory, Offcut, damaged, to_link }
 import ../model { Model }

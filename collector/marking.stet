@@ -17,7 +17,7 @@
 // sweep then tightens it, a word in each step. Only unmarked records join the path, so no reversed
 // slot comes between a loose link and its target's tag.
 
-part proofs/trail, proofs/marking, proofs/keeping, proofs/cutting
+part proofs/marking_trail, proofs/marking, proofs/marking_writes, proofs/marking_shortening
 
 import ../layout { Address, Memory, Offcut, damaged, link_size, to_address, to_link, word_size }
 import ../model { Model }

@@ -5,7 +5,7 @@
 // packed records, an offcut has to wait for the next collection. But one that's left at their end
 // could come between the last record and the free area, so the table moves down over that.
 
-part proofs/sliding, proofs/offcuts
+part proofs/sliding, proofs/sliding_shortening
 
 import ../layout { Address, Memory, Offcut, damaged, to_address }
 import ../model { Model }
