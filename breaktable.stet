@@ -327,7 +327,7 @@ pub fn RecordHeap.shorten<n>(edit self, record: Ref, size: Size) fails HeapError
   }
 
   address = @address(record)
-  proof records_are_whole(self, record, 0)
+  proof ref_has_header(self, record)
   if size > @memory.contents_size(address) { fail HeapError.too_long }
 
   found = @memory.shorten(address, u16(size), record.address, @top)
@@ -401,7 +401,7 @@ pub fn RecordHeap.link_count<n>(self, record: Ref) -> Size fails HeapError {
     }
   }
 
-  proof records_are_whole(self, record, 0)
+  proof ref_has_header(self, record)
   @memory.link_count(@address(record))
 }
 
@@ -426,7 +426,7 @@ pub fn RecordHeap.link<n>(self, record: Ref, index: Int) -> Ref? fails HeapError
     }
   }
 
-  proof records_are_whole(self, record, index)
+  proof ref_has_link(self, record, index)
   @read_link(@address(record), index)
 }
 
@@ -466,7 +466,7 @@ pub fn RecordHeap.set_link<n>(edit self, record: Ref, index: Int, target: Ref?) 
   @refuse_stale(target)
   address = @address(record)
   @refuse_dead(target)
-  proof records_are_whole(self, record, index)
+  proof ref_has_link(self, record, index)
   slot = @slot(address, index)
   @collector.keep(edit @memory, record.address)
   spec kept = self

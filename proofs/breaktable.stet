@@ -67,15 +67,31 @@ proof fn link_is_true<n>(heap: RecordHeap<n>, model: Model, i: Int, index: Int) 
   }
 }
 
-// The record that a Ref names has its header, links and contents inside the heap.
-proof fn records_are_whole<n>(heap: RecordHeap<n>, record: Ref, index: Int) {
+// If the record that a Ref names can be read, it's inside the heap and has its true header.
+proof fn ref_has_header<n>(heap: RecordHeap<n>, record: Ref) {
+  claim every model: Model {
+    i = heap.number(model, record)
+    at = heap.collector.place(model.graph, i)
+    if heap.holds(model) and i > 0 and heap.can_read(model, i) {
+      0 <= at
+        and at + model.graph.size(i) <= n
+        and half(heap.memory.bytes, at) == model.graph.contents_size(i)
+        and half(heap.memory.bytes, at + 2) / 2 == model.graph.link_count(i)
+    }
+  } by {
+    if heap.holds(model) and heap.can_read(model, heap.number(model, record)) {
+      record_is_whole(heap, model, heap.number(model, record))
+    }
+  }
+}
+
+// Its link with this index can be read too, if it has one.
+proof fn ref_has_link<n>(heap: RecordHeap<n>, record: Ref, index: Int) {
   claim every model: Model {
     i = heap.number(model, record)
     at = heap.collector.place(model.graph, i)
     if heap.holds(model) and i > 0 and heap.can_read(model, i) {
       heap.has_links_at(at, index)
-        and at + model.graph.size(i) <= n
-        and half(heap.memory.bytes, at) == model.graph.contents_size(i)
         and half(heap.memory.bytes, at + 2) / 2 == model.graph.link_count(i)
     }
   } by {
