@@ -656,7 +656,7 @@ fn RecordHeap.read_link<n>(self, record: Address, index: Int) -> Ref? {
     Memory.load16.calls.size <= 3 and Memory.load32.calls.size <= 18
   }
 
-  target = to_link(@collector.old_link(@memory, @slot(record, index)))
+  target = to_link(@collector.true_link(@memory, @slot(record, index)))
   if target == layout.no_record { none } else { @ref_to(target) }
 }
 

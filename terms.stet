@@ -14,7 +14,13 @@ pub spec fn RecordHeap.holds<n>(self, model: Model) -> Bool {
 pub spec fn RecordHeap.steps_left<n>(self) -> Int { @collector.steps_left(@top) }
 
 // Whatever writes come, it will end within this many. They can fill the free area, and can set the
-// marker back only so many times.
+// marker back only n/4 times.
+//
+// A *setback* gives the marker more to sweep. A write causes one for each old record that it
+// marks, and one for each record that it backs the marker out of. Each costs at most one of
+// README.md's *passes* over the heap, which is n/2 steps, and several may share a pass. A caller
+// can't see setbacks, so README.md counts passes by the old records that writes touch. Only the
+// count by setbacks is proved.
 pub spec fn RecordHeap.most_steps_left<n>(self) -> Int {
   if not @is_collecting() { return 0 }
   @steps_left() + @collector.steps_to_fill(@free_size()) + @collector.setbacks_left() * (n / 2)

@@ -1,7 +1,7 @@
 // Runs a collection's four phases in order, and reads and writes the heap while they're paused.
 //
 // Until the collection is over, callers name each record by the address that it had at the start,
-// or that it was added at.
+// or that it was added at. That's its *old* address, and its *new* one is where it's packed.
 
 part proofs/collector, proofs/collector_reads, proofs/collector_writes, proofs/collector_shortening
 
@@ -261,8 +261,8 @@ fn Collector.slider(self) -> Slider? {
   }
 }
 
-// Given where a slot is now, returns the link that it had when the collection started.
-pub fn Collector.old_link<n>(self, memory: Memory<n>, slot: Address) -> Address {
+// Given where a slot is now, returns its link as it was last set, by its target's old address.
+pub fn Collector.true_link<n>(self, memory: Memory<n>, slot: Address) -> Address {
   spec found = @found_link(memory.bytes, slot)
   claim if found >= 0 { result == found }
   claim if found >= 0 { damaged never called }
@@ -273,7 +273,7 @@ pub fn Collector.old_link<n>(self, memory: Memory<n>, slot: Address) -> Address 
   match self {
     :idle | :sliding(_) | :sorting(_) => memory.load16(slot)
     :marking(marker) => marker.true_link(memory, slot)
-    :correcting(corrector) => corrector.old_link(memory, slot)
+    :correcting(corrector) => corrector.true_link(memory, slot)
   }
 }
 

@@ -14,22 +14,23 @@ pub type Corrector {
   pub readonly slider: Slider,
   // Rolling turns the sorted table round, so its order starts at this entry and wraps.
   lowest: Index,
-  // The slots below this one have new addresses, and the rest still have old ones.
+  // The slots below this one hold their targets' new addresses, and the rest still hold old ones.
   next_slot: Address,
   // Where the links end in the record that's being corrected, and where the record itself ends.
+  // That record has been packed, so these are new addresses, as `next_slot` is.
   links_end: Address,
-  next_record: Address,
+  record_end: Address,
 }
 
 pub fn start(slider: Slider) -> Corrector {
   claim result.slider == slider and result.is_new()
 
-  Corrector { slider, lowest: 0, next_slot: 0, links_end: 0, next_record: 0 }
+  Corrector { slider, lowest: 0, next_slot: 0, links_end: 0, record_end: 0 }
 }
 
 // Every link below the table is correct.
 pub fn Corrector.is_at_table(self) -> Bool {
-  @next_slot == @links_end and @next_record == @slider.table.start
+  @next_slot == @links_end and @record_end == @slider.table.start
 }
 
 // Moves one of the records that were added after sliding.
@@ -91,17 +92,17 @@ pub fn Corrector.step<n>(edit self, edit memory: Memory<n>) -> Bool {
     memory.store16(@next_slot, to_link(target))
     @next_slot += link_size
   } else {
-    record = @next_record
+    record = @record_end
     @next_slot = to_address(layout.link_slot(record, 0))
     @links_end = to_address(memory.contents_start(record))
-    @next_record = to_address(record + memory.size_at(record))
+    @record_end = to_address(record + memory.size_at(record))
   }
 
   @is_at_table()
 }
 
-// Returns the old address that a slot had, even if it has been corrected.
-pub fn Corrector.old_link<n>(self, memory: Memory<n>, slot: Address) -> Address {
+// Returns the old address of a slot's target, even if the slot has been corrected.
+pub fn Corrector.true_link<n>(self, memory: Memory<n>, slot: Address) -> Address {
   spec found = @found_link(memory.bytes, slot)
   claim if found >= 0 { result == found }
   claim if found >= 0 { damaged never called }
@@ -127,6 +128,6 @@ pub fn Corrector.set_link<n>(self, edit memory: Memory<n>, slot: Address, target
 
 // Deals with a live record's offcut. It may be from the record that's being corrected.
 pub fn Corrector.cut_off<n>(edit self, edit memory: Memory<n>, top: Address, offcut: Offcut) {
-  if @next_record == offcut.end() { @next_record = offcut.start }
+  if @record_end == offcut.end() { @record_end = offcut.start }
   @slider.cut_off_late(edit memory, top, offcut)
 }

@@ -44,7 +44,7 @@ fn check_correcting(at_start: [Record], added: Size, write_chance: F64, seed: In
     for position in live {
       for index, link in records[position].links {
         slot = corrector.slot(memory, before[position], index)
-        expect corrector.old_link(memory, slot) == before[link]
+        expect corrector.true_link(memory, slot) == before[link]
       }
     }
   }

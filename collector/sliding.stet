@@ -12,7 +12,8 @@ import ../model { Model }
 import ./break_table { BreakTable }
 
 pub type Slider {
-  // Nothing at or above this address has been touched yet.
+  // The old address of the next record to pass. None from here up has moved yet, though they may
+  // have been marked, linked or shortened.
   pub readonly next_record: Address,
   pub readonly table: BreakTable,
 }

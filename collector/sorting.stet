@@ -11,8 +11,8 @@ import ./sliding { Slider }
 pub type Sorter {
   // This has the table. A record that's added meanwhile waits above it.
   pub readonly slider: Slider,
-  // The entries before `unsorted` are a tree with the greatest on top, apart from the first
-  // `unsifted` of them. The rest are in their final places.
+  // The entries before `unsorted` are a tree in which no child is greater than its parent, apart
+  // from the first `unsifted` of them. The rest are in their final places.
   unsifted: u16,
   unsorted: u16,
 }
@@ -72,22 +72,24 @@ pub fn Sorter.cut_off<n>(edit self, edit memory: Memory<n>, top: Address, offcut
   @slider.cut_off_late(edit memory, top, offcut)
 }
 
-// Puts an entry into the gap at `top` or below it, and moves greater ones up.
-fn Sorter.sift_down<n>(self, edit memory: Memory<n>, top: u16, entry: Entry) {
+// Puts an entry into the gap with this index, or further down the tree, and moves greater ones up.
+fn Sorter.sift_down<n>(self, edit memory: Memory<n>, first_gap: u16, entry: Entry) {
   claim Memory.store32.calls.size <= 17
 
   spec before = (old memory).bytes
-  spec is_safe = top < @unsorted <= @slider.table.count() and @slider.table.stop() <= n
-  spec was_tree = is_tree(@slider.table.entries(before), top + 1, @unsorted)
-  spec given = filled(@slider.table.entries(before), top, entry)
+  spec is_safe = first_gap < @unsorted <= @slider.table.count() and @slider.table.stop() <= n
+  spec was_tree = is_tree(@slider.table.entries(before), first_gap + 1, @unsorted)
+  spec given = filled(@slider.table.entries(before), first_gap, entry)
   claim if is_safe { damaged never called }
   claim if is_safe {
     differ_within(before, memory.bytes, @slider.table.start, @slider.table.stop())
       and is_reordered(given, @slider.table.entries(memory.bytes), @unsorted)
-      and if was_tree { is_tree(@slider.table.entries(memory.bytes), top, @unsorted) }
+      and if was_tree {
+        is_tree(@slider.table.entries(memory.bytes), first_gap, @unsorted)
+      }
   }
 
-  var gap = Int(top)
+  var gap = Int(first_gap)
   spec var depth = 0
   while 2 * gap + 1 < @unsorted {
     invariant 0 <= depth <= 16 and gap + 1 >= 1 << depth
@@ -100,7 +102,7 @@ fn Sorter.sift_down<n>(self, edit memory: Memory<n>, top: u16, entry: Entry) {
     }
 
     invariant if is_safe { is_reordered(given, now, @unsorted) }
-    invariant if is_safe and was_tree { is_sifting(now, top, gap, @unsorted) }
+    invariant if is_safe and was_tree { is_sifting(now, first_gap, gap, @unsorted) }
     invariant Memory.store32.calls.size <= depth
     decreases 16 - depth
 
@@ -113,7 +115,7 @@ fn Sorter.sift_down<n>(self, edit memory: Memory<n>, top: u16, entry: Entry) {
     greater = @slider.table.entry(memory, child)
     if greater <= entry { break }
     proof if is_safe {
-      gap_goes_down(@slider.table.entries(memory.bytes), entry, top, gap, child, @unsorted)
+      gap_goes_down(@slider.table.entries(memory.bytes), entry, first_gap, gap, child, @unsorted)
     }
 
     @slider.table.set_entry(edit memory, gap, greater)

@@ -45,7 +45,7 @@ pub spec fn Collector.steps_to_fill(self, room: Int) -> Int {
   }
 }
 
-// No more writes than this can give the marker more to sweep.
+// How many more times writes can give the marker more to sweep. terms.stet says what each costs.
 pub spec fn Collector.setbacks_left(self) -> Int {
   if self is :marking(marker) { marker.setbacks_left() } else { 0 }
 }

@@ -47,7 +47,7 @@ proof fn records_are_found(collector: Collector, bytes: [u8], address: Int) {
   }
 }
 
-// What `old_link` returns, or -1 if it would find the heap damaged.
+// What `true_link` returns, or -1 if it would find the heap damaged.
 pub spec fn Collector.found_link(self, bytes: [u8], slot: Int) -> Int {
   opaque
   match self {

@@ -21,23 +21,23 @@ spec fn Corrector.is_in(self, graph: Graph, i: Int) -> Bool {
     and graph.new_address(i) + 4 <= @next_slot <= @links_end
     and @next_slot % 2 == 0
     and @links_end == graph.new_address(i) + 4 + 2 * graph.link_count(i)
-    and @next_record == graph.new_address(i) + graph.size(i)
+    and @record_end == graph.new_address(i) + graph.size(i)
 }
 
 pub spec fn Corrector.is_new(self) -> Bool {
-  @lowest == 0 and @next_slot == 0 and @links_end == 0 and @next_record == 0
+  @lowest == 0 and @next_slot == 0 and @links_end == 0 and @record_end == 0
 }
 
 spec fn Corrector.is_in_a_record(self, graph: Graph) -> Bool {
   opaque
-  (@next_slot == 0 and @links_end == 0 and @next_record == 0)
+  (@next_slot == 0 and @links_end == 0 and @record_end == 0)
     or any i in 0..graph.count() { @is_in(graph, i) }
 }
 
 spec fn Corrector.is_sound(self, model: Model, bytes: [u8]) -> Bool {
   @slider.is_done(model, @next_slot, bytes)
     and is_rising(@slider.table.entries(bytes), @lowest)
-    and @next_slot <= @links_end <= @next_record <= @slider.table.start
+    and @next_slot <= @links_end <= @record_end <= @slider.table.start
     and @is_in_a_record(model.graph)
 }
 
@@ -49,7 +49,7 @@ pub spec fn Corrector.holds(self, model: Model, bytes: [u8]) -> Bool {
 // A header takes one step and counts as two, which leaves one for moving the record after it. So
 // this doesn't depend on the sizes of the records that have been moved, which may yet be shortened.
 pub spec fn Corrector.steps_left(self, top: Int) -> Int {
-  (top - @next_slot) / 2 + Int(@next_record == @slider.table.start)
+  (top - @next_slot) / 2 + Int(@record_end == @slider.table.start)
 }
 
 pub proof fn corrector_starts_well(model: Model, corrector: Corrector, bytes: [u8]) {
@@ -80,32 +80,32 @@ spec fn Corrector.new_link(self, bytes: [u8]) -> Int {
 
 // Every place that `step` uses is inside the heap.
 pub spec fn Corrector.can_step(self, bytes: [u8]) -> Bool {
-  size = (4 + half(bytes, @next_record + 2) / 2 * 2 + half(bytes, @next_record) + 3) / 4 * 4
+  size = (4 + half(bytes, @record_end + 2) / 2 * 2 + half(bytes, @record_end) + 3) / 4 * 4
   is_rising(@slider.table.entries(bytes), @lowest)
     and @slider.table.stop() <= bytes.size
     and if @next_slot < @links_end {
       @next_slot + 2 <= bytes.size and @new_link(bytes) >= 0
     } else {
-      @next_record + size <= bytes.size
+      @record_end + size <= bytes.size
     }
 }
 
 // What `step` does.
 spec fn Corrector.steps_to(self, before: [u8], next: Corrector, after: [u8]) -> Bool {
-  links_end = @next_record + 4 + half(before, @next_record + 2) / 2 * 2
+  links_end = @record_end + 4 + half(before, @record_end + 2) / 2 * 2
   next.slider == @slider
     and next.lowest == @lowest
     and if @next_slot < @links_end {
       after == with_half(before, @next_slot, @new_link(before))
         and next.next_slot == @next_slot + 2
         and next.links_end == @links_end
-        and next.next_record == @next_record
+        and next.record_end == @record_end
     } else {
       after == before
-        and next.next_slot == @next_record + 4
+        and next.next_slot == @record_end + 4
         and next.links_end == links_end
-        and next.next_record
-          == @next_record + (links_end - @next_record + half(before, @next_record) + 3) / 4 * 4
+        and next.record_end
+          == @record_end + (links_end - @record_end + half(before, @record_end) + 3) / 4 * 4
     }
 }
 
@@ -158,10 +158,10 @@ spec fn next_live(graph: Graph, i: Int) -> Int {
 // The corrector has dealt with every link of the records before i.
 spec fn Corrector.is_before(self, graph: Graph, i: Int) -> Bool {
   0 <= i <= graph.count()
-    and @next_record == graph.new_address(i)
-    and @next_slot == @links_end <= @next_record
+    and @record_end == graph.new_address(i)
+    and @next_slot == @links_end <= @record_end
     and every j in 0..graph.count() {
-      if graph.is_live(j) and graph.new_address(j) < @next_record {
+      if graph.is_live(j) and graph.new_address(j) < @record_end {
         graph.new_address(j) + 4 + 2 * graph.link_count(j) <= @next_slot
       }
     }
@@ -193,7 +193,7 @@ proof fn goes_on_well(
   prove graph.is_live(i) and graph.address(i) < passed
   prove graph.new_address(i) + graph.size(i) <= table.start
   prove is_in_place(graph, passed, corrector.next_slot, bytes, i)
-    and has_header(graph, i, bytes, corrector.next_record, false)
+    and has_header(graph, i, bytes, corrector.record_end, false)
   if corrector.steps_to(bytes, next, after) {
     prove every j in 0..graph.count() {
       if is_kept(graph, passed, j) { is_in_place(graph, passed, next.next_slot, bytes, j) }
@@ -222,7 +222,7 @@ pub proof fn corrector_steps_well(
 
   claim is_well
 
-  if corrector.next_record == 0 { goes_on_well(model, corrector, before, next, after, 0) }
+  if corrector.record_end == 0 { goes_on_well(model, corrector, before, next, after, 0) }
   prove every i in 0..graph.count() {
     if corrector.is_in(graph, i) { is_well }
   } by {
@@ -257,7 +257,7 @@ spec fn Corrector.slides_to(self, before: [u8], next: Corrector, after: [u8]) ->
   @slider.moves(before, next.slider, after)
     and next.next_slot == @next_slot
     and next.links_end == @links_end
-    and next.next_record == @next_record
+    and next.record_end == @record_end
     and next.lowest == break_table.turned_index(
       @lowest,
       table.turns_to_pass(@slider.next_record, next.slider.next_record - @slider.next_record),
@@ -317,7 +317,7 @@ proof fn ends_well(model: Model, corrector: Corrector, bytes: [u8]) {
   }
 }
 
-// What `old_link` returns, or -1 if it would find the heap damaged.
+// What `true_link` returns, or -1 if it would find the heap damaged.
 pub spec fn Corrector.found_link(self, bytes: [u8], slot: Int) -> Int {
   opaque
   target = half(bytes, slot)
@@ -412,7 +412,7 @@ pub spec fn Corrector.cuts(self, next: Corrector, start: Int, end: Int) -> Bool 
   next.lowest == @lowest
     and next.next_slot == @next_slot
     and next.links_end == @links_end
-    and next.next_record == if @next_record == end { start } else { @next_record }
+    and next.record_end == if @record_end == end { start } else { @record_end }
 }
 
 pub proof fn corrector_allows_cut(
@@ -434,17 +434,16 @@ pub proof fn corrector_allows_cut(
   require slider.finishes_cut(cut, resized, next.slider, after, found, true)
 
   claim next.holds(cut.done(), after)
-  claim (next.next_record == next.slider.table.start) == (corrector.next_record == table.start)
-    or next.next_record < next.slider.table.start
+  claim (next.record_end == next.slider.table.start) == (corrector.record_end == table.start)
+    or next.record_end < next.slider.table.start
 
   model.cut_is_made(graph, i, cut.contents_size)
   model.offcut_is_made(graph, later, i)
   sliding.cut_is_beside_table(cut, slider, corrector.next_slot, before, resized)
 
   // The corrector is in this record, or wholly before or after it.
-  spec is_beside = corrector.next_record <= start - later.size(i)
-    or (corrector.next_record >= end
-      and (corrector.links_end <= start or corrector.next_slot > end))
+  spec is_beside = corrector.record_end <= start - later.size(i)
+    or (corrector.record_end >= end and (corrector.links_end <= start or corrector.next_slot > end))
 
   prove is_beside
   sliding.slid_heap_allows_cut(

@@ -197,7 +197,7 @@ proof fn marker_can_back_out(model: Model, marker: Marker, bytes: [u8], slot: In
   }
 }
 
-// What each pass of `back_out_of` does.
+// What each turn of `back_out_of`'s loop does.
 spec fn Marker.backs_out(self, before: [u8], next: Marker, after: [u8], top: Int) -> Bool {
   @goes_back(before, next, after, if @cursor % 4 == 0 { @cursor - 2 } else { @cursor })
     and next.sweep_start == 0

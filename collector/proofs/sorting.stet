@@ -69,12 +69,12 @@ proof fn gap_goes_down(
   claim if is_sifting(before, from, gap, unsorted) { is_sifting(after, from, child, unsorted) }
 }
 
-proof fn top_is_greatest(entries: [Entry], unsorted: Int, i: Int) {
+proof fn first_is_greatest(entries: [Entry], unsorted: Int, i: Int) {
   require is_tree(entries, 0, unsorted), 0 <= i < unsorted <= entries.size
   decreases i
   claim entries[i] <= entries[0]
 
-  if i > 0 { top_is_greatest(entries, unsorted, (i - 1) / 2) }
+  if i > 0 { first_is_greatest(entries, unsorted, (i - 1) / 2) }
 }
 
 proof fn greatest_is_settled(entries: [Entry], last: Int) {
@@ -89,7 +89,7 @@ proof fn greatest_is_settled(entries: [Entry], last: Int) {
 
   if is_tree(entries, 0, last + 1) {
     prove every i in 0..=last { entries[i] <= entries[0] } by {
-      top_is_greatest(entries, last + 1, i)
+      first_is_greatest(entries, last + 1, i)
     }
   }
 }
