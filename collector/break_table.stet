@@ -272,6 +272,18 @@ pub fn BreakTable.turns_to_pass(self, record: Address, size: Address) -> Size {
   words % @count()
 }
 
+// Returns where the entry with this index will be, once the table has rolled past this record. Each
+// turn takes the first entry round to the end, and brings the others one closer to the start.
+pub inline fn BreakTable.index_after_passing(
+  self,
+  index: Index,
+  record: Address,
+  size: Address,
+) -> Int {
+  turns = @turns_to_pass(record, size)
+  if index >= turns { index - turns } else { index + @count() - turns }
+}
+
 // Returns where a record that the table has passed is now, or none if it was in a hole. The entries
 // may be in any order.
 pub simd fn BreakTable.locate<n>(self, memory: Memory<n>, old_address: Address) -> Address? {

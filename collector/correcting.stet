@@ -53,8 +53,7 @@ pub inline fn Corrector.slide_next<n>(edit self, edit memory: Memory<n>, top: Ad
 
   (table, record) = (@slider.table, @slider.next_record)
   _ = @slider.step(edit memory, top)
-  turns = table.turns_to_pass(record, to_address(@slider.next_record - record))
-  @lowest = if @lowest >= turns { @lowest - turns } else { @lowest + table.count() - turns }
+  @lowest = table.index_after_passing(@lowest, record, to_address(@slider.next_record - record))
 }
 
 // Corrects one link, or goes on to the next record. Returns true if that brings it to the table.

@@ -129,6 +129,8 @@ inline fn Marker.go_back<n>(edit self, edit memory: Memory<n>, link: Int) {
 // Passes the next record in the range, and starts a path there if it's marked.
 inline fn Marker.sweep<n>(edit self, memory: Memory<n>) {
   record = @sweep_start
+
+  // `size_at` and `last_slot` would each load this, which is one load more than `step` may make.
   link_count = memory.link_count(record)
   @sweep_start = to_address(record + layout.record_size(memory.contents_size(record), link_count))
   if memory.is_marked(record) {
@@ -214,6 +216,10 @@ inline fn Marker.back_out_of<n>(edit self, edit memory: Memory<n>, top: Address,
     proof can_go_back(old self, before, earlier, top, slot)
     if slots_left <= 0 { damaged() }
     slots_left -= 1
+
+    // Finding where the cursor's record starts would take a search, so the whole heap is swept.
+    // Only the first turn changes the range, and a write that takes no turn mustn't change it. But
+    // every turn uses up a setback here, which is how the proof shows that `slots_left` is enough.
     @add_to_sweep(layout.roots, top)
     @go_back(edit memory, loose_link(@cursor))
     proof goes_back_well(old self, before, earlier, self, memory.bytes, top, slot)

@@ -87,6 +87,9 @@ pub fn Slider.cut_off_late<n>(edit self, edit memory: Memory<n>, top: Address, o
   }
 
   if offcut.old_start >= @next_record {
+    // Its record was added after sliding, and the corrector has yet to move it. An unmarked offcut
+    // would then make a hole, which would add to the sorted table and change the new addresses of
+    // the records above. So it's marked, though nothing leads to it, and moves along with them.
     if not offcut.is_last { memory.mark(offcut.start) }
   } else if offcut.end() == @table.start and @next_record == top {
     @table.close_up(edit memory, offcut)
