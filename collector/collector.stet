@@ -185,6 +185,10 @@ inline fn Collector.sort<n>(edit self, edit memory: Memory<n>, top: Address, edi
   }
 }
 
+// Unlike the other phases, this has two kinds of step. The corrector's own step only says that it
+// has reached the table, and records that were added after sliding may still be waiting above that.
+// So the phase is only over once the slider has reached `top` too. One method of the corrector
+// could do both kinds and decide this, but a step then takes more instructions in a C library.
 inline fn Collector.correct<n>(
   edit self,
   edit memory: Memory<n>,
