@@ -174,11 +174,7 @@ pub fn RecordHeap.add<n>(edit self, contents: [u8], links: [Ref?] = []) -> Ref f
   claim BreakTable.locate.calls.size <= links.size
 
   spec earlier = old self
-  spec is_safe = any model: Model {
-    earlier.holds(model) and every target in links { earlier.knows(model, target) }
-  }
-
-  claim if is_safe { damaged never called }
+  claim if earlier.accepts_all(links) { damaged never called }
   claim if any target in links { earlier.is_stale(target) } {
     fails :stale
   } else {
@@ -227,12 +223,8 @@ pub fn RecordHeap.add<n>(edit self, contents: [u8], links: [Ref?] = []) -> Ref f
 
 // A stale Ref is reported before a dead one, wherever it is among the links.
 fn RecordHeap.refuse_links<n>(self, links: [Ref?]) {
-  spec is_safe = any model: Model {
-    @holds(model) and every target in links { @knows(model, target) }
-  }
-
   claim BreakTable.locate.calls.size <= links.size
-  claim if is_safe { damaged never called }
+  claim if @accepts_all(links) { damaged never called }
   claim if any target in links { @is_stale(target) } {
     fails HeapError.stale
   } else {
@@ -435,12 +427,7 @@ pub fn RecordHeap.set_link<n>(edit self, record: Ref, index: Int, target: Ref?) 
   claim if fails { identical(self, old self) }
   claim never uses Collector.advance
   claim BreakTable.locate.calls.size <= 2 and Marker.set_link.calls.size <= 1
-  claim if any model: Model {
-    (old self).holds(model) and (old self).knows(model, record) and (old self).knows(model, target)
-  } {
-    damaged never called
-  }
-
+  claim if (old self).accepts_all([record, target]) { damaged never called }
   claim if (old self).is_stale(record) or (old self).is_stale(target) {
     fails :stale
   } else {

@@ -150,6 +150,13 @@ pub spec fn RecordHeap.accepts<n>(self, target: Ref?) -> Bool {
   any model: Model { @holds(model) and @knows(model, target) }
 }
 
+// The same, for several Refs at once.
+pub spec fn RecordHeap.accepts_all<n>(self, targets: [Ref?]) -> Bool {
+  any model: Model {
+    @holds(model) and every target in targets { @knows(model, target) }
+  }
+}
+
 pub spec fn RecordHeap.knows<n>(self, model: Model, target: Ref?) -> Bool {
   @is_stale(target) or @number(model, target) >= 0
 }
