@@ -1,5 +1,6 @@
 // This file is only here for its proofs. Generic code is checked at the sizes that it's called
-// with, so it makes every call on the demo's heap, a typical one and the largest.
+// with, so it makes every call on the demo's heap, a typical one and the largest. Then it tries to
+// bring about each harm that must never happen, and claims that it can't.
 import ./breaktable { HeapId, RecordHeap, Ref }
 import ./layout { damaged }
 import ./model { Model }
@@ -23,8 +24,6 @@ pub type Call =
   | step(Int)
   | collect
   | ask
-  | read_alarm(Int, Int)
-  | raise_alarm(Int, List<u8>, Int)
 
 // The call is given this Ref, as a record or as a target.
 fn Call.names(self, ref: Ref) -> Bool {
@@ -34,16 +33,34 @@ fn Call.names(self, ref: Ref) -> Bool {
     :add(_, links) => links.has(ref)
     :set_link(record, _, target) => record == ref or target == ref
     :set_root(_, target) => target == ref
-    :new(_, _) | :clear | :allocate(_, _) | :root(_) | :ask | :read_alarm(_, _) => false
-    :start_collection | :step(_) | :collect | :raise_alarm(_, _, _) => false
+    :new(_, _) | :clear | :allocate(_, _) | :root(_) | :ask => false
+    :start_collection | :step(_) | :collect => false
   }
 }
 
-pub fn use_demo_heap(edit heap: RecordHeap<2048>, call: Call) { use_heap(edit heap, call) }
+// What's tried on each size of heap: a user's call, or one of the two harms to an alarm.
+pub type Trial = call(Call) | read_alarm(Int, Int) | raise_alarm(Int, List<u8>, Int)
 
-pub fn use_typical_heap(edit heap: RecordHeap<4096>, call: Call) { use_heap(edit heap, call) }
+pub fn try_demo_heap(edit heap: RecordHeap<2048>, trial: Trial) { try_heap(edit heap, trial) }
 
-pub fn use_largest_heap(edit heap: RecordHeap<65536>, call: Call) { use_heap(edit heap, call) }
+pub fn try_typical_heap(edit heap: RecordHeap<4096>, trial: Trial) { try_heap(edit heap, trial) }
+
+pub fn try_largest_heap(edit heap: RecordHeap<65536>, trial: Trial) { try_heap(edit heap, trial) }
+
+fn try_heap<n>(edit heap: RecordHeap<n>, trial: Trial) {
+  claim never allocates
+  claim terminates
+  claim never panics except [damaged, breaktable.out_of_generations]
+  claim if (old heap).collections() < Int.max_value() { breaktable.out_of_generations never called }
+
+  match trial {
+    :call(call) => use_heap(edit heap, call)
+    :read_alarm(root, steps) => if steps > 0 { _ = alarm_reads_the_same(heap, root, steps) }
+    :raise_alarm(root, text, steps) => if steps > 0 {
+      _ = new_alarm_is_kept(heap, root, text, steps)
+    }
+  }
+}
 
 fn use_heap<n>(edit heap: RecordHeap<n>, call: Call) {
   claim never allocates
@@ -76,10 +93,6 @@ fn use_heap<n>(edit heap: RecordHeap<n>, call: Call) {
     :step(count) => if count > 0 { _ = heap.step(count) }
     :collect => _ = heap.collect()
     :ask => _ = (heap.is_collecting(), heap.free_size())
-    :read_alarm(root, steps) => if steps > 0 { _ = alarm_reads_the_same(heap, root, steps) }
-    :raise_alarm(root, text, steps) => if steps > 0 {
-      _ = new_alarm_is_kept(heap, root, text, steps)
-    }
   }
 }
 
@@ -101,6 +114,8 @@ fn read_contents<n>(heap: RecordHeap<n>, record: Ref) -> [u8] {
   heap.contents(record)
 }
 
+pub type WrongSize {}
+
 // A write in place changes just that record's contents, and doesn't hold up a collection.
 fn write_contents<n>(edit heap: RecordHeap<n>, record: Ref, contents: [u8]) {
   claim every model: Model {
@@ -120,8 +135,10 @@ fn write_contents<n>(edit heap: RecordHeap<n>, record: Ref, contents: [u8]) {
   space.copy_from(contents)
 }
 
-// The harm that must never happen, said without the model: an alarm that a root leads to is lost or
-// reads differently, at some point in a collection or after it.
+// The rest are the harms that must never happen. Each is said by the calls that a user would see
+// it with, and not by what the model says that they do.
+
+// An alarm that a root leads to is never lost or changed, at any point in a collection or after it.
 fn alarm_reads_the_same<n>(heap: RecordHeap<n>, root: Int, steps: Int) -> Bool {
   require steps > 0
   claim if heap.is_sound() { succeeds and result }
@@ -135,7 +152,7 @@ fn alarm_reads_the_same<n>(heap: RecordHeap<n>, root: Int, steps: Int) -> Bool {
   read_contents(later, found) == read_contents(heap, alarm)
 }
 
-// Nor may an alarm that's accepted at any pause be lost, later in that collection or after it.
+// An alarm that's accepted at any pause is never lost, later in that collection or after it.
 fn new_alarm_is_kept<n>(heap: RecordHeap<n>, root: Int, text: [u8], steps: Int) -> Bool {
   require steps > 0
   claim if heap.is_sound() { succeeds and result }
@@ -154,7 +171,7 @@ fn new_alarm_is_kept<n>(heap: RecordHeap<n>, root: Int, text: [u8], steps: Int) 
   read_contents(later, found) == text
 }
 
-// Nor may a logger that writes after every step keep a collection from ending.
+// A logger that writes after every step never keeps a collection from ending.
 pub fn ends_while_logging(edit heap: RecordHeap<4096>, root: Int) -> Bool {
   claim if (old heap).is_sound() and not (old heap).is_collecting() { result }
 
@@ -182,7 +199,7 @@ fn log_reading(edit heap: RecordHeap<4096>, root: Int) {
   heap.set_root(root, newest)
 }
 
-// Nor may shortening a record, at any pause, spoil or move that record or any other.
+// Shortening a record, at any pause, never spoils or moves that record or any other.
 pub fn shortening_spoils_nothing(
   heap: RecordHeap<4096>,
   record: Ref,
@@ -206,7 +223,7 @@ pub fn shortening_spoils_nothing(
   not (0 <= index < heap.link_count(other)) or later.link(other, index) == heap.link(other, index)
 }
 
-// Nor may the room that's cut off a report be lost, or be given back twice.
+// The room that's cut off a report is never lost, or given back twice.
 pub fn room_comes_back_once(heap: RecordHeap<4096>, root: Int, size: Size) -> Bool {
   claim if heap.is_sound() and not heap.is_collecting() { succeeds and result }
 
@@ -220,7 +237,7 @@ pub fn room_comes_back_once(heap: RecordHeap<4096>, root: Int, size: Size) -> Bo
   shortened.collect().free_size == untouched.collect().free_size + cut
 }
 
-// Another harm: a Ref that came from a heap with another id reads or changes this one.
+// A Ref that came from a heap with another id never reads or changes this one.
 pub fn takes_foreign_ref(
   edit heap: RecordHeap<2048>,
   other: RecordHeap<4096>,
@@ -236,7 +253,7 @@ pub fn takes_foreign_ref(
   call.names(record)
 }
 
-// A third harm: a Ref from before a `clear` reads or changes the heap, after any calls in between.
+// A Ref from before a `clear` never reads or changes the heap, whatever calls come in between.
 pub fn takes_cleared_ref(
   edit heap: RecordHeap<2048>,
   root: Int,
@@ -259,5 +276,3 @@ pub fn takes_cleared_ref(
   if call.names(record) { use_heap(edit heap, call) }
   call.names(record)
 }
-
-pub type WrongSize {}
