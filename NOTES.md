@@ -17,8 +17,6 @@
 ## Other rules
 - A step moves a whole record, so the longest pause grows with the largest record.
 - Reading a link during marking may look through one record's links, as well as walk the marker's path.
-- `start_collection()` does nothing while a collection is under way.
-- Reading a link or a root whose index is out of range fails with `:no_such_link`.
 - The roots take `record_size(0, root_count)` bytes at the bottom of the heap.
 - A dropped record's bytes aren't erased by a collection, nor an offcut's by shortening, but a new record never shows them.
 - A caller's mistake panics. That's a negative size or length, a count of steps below 1, or more roots than fit in a new heap.

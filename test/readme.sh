@@ -1,15 +1,28 @@
 #!/bin/sh
-# Callers copy README.md's examples, so this copies them into tests, and runs those.
+# Callers copy README.md's examples, so this copies them into a program and into tests, and runs
+# those.
 set -eu
 
 mkdir -p tmp
 folder=$(mktemp -d tmp/readme_XXXXXX)
 trap 'rm -rf "$folder"' EXIT
 
-# Prints the example that's under this heading.
-example() {
-  sed -n "/^## $1\$/,/^## /p" README.md | sed '1,/^```stet$/d; /^```$/,$d; s/^./  &/'
+# Prints the block that's under this heading, and in this language.
+block() {
+  sed -n "/^## $1\$/,/^## /p" README.md | sed '1,/^```'"$2"'$/d; /^```$/,$d'
 }
+
+# Prints the example that's under this heading, indented to go in a function.
+example() {
+  block "$1" stet | sed 's/^./  &/'
+}
+
+# The main example is a whole program. Inside the package, it imports the package by its own name.
+heading='Logging and reading during a collection'
+block "$heading" stet | sed 's|^import local/|import |' > "$folder/main.stet"
+stet run "$folder/main.stet" > "$folder/printed"
+[ -s "$folder/printed" ]
+block "$heading" text | diff - "$folder/printed"
 
 # Puts a pause before each statement. Until the example names a Ref, a collection may finish there.
 with_pauses() {
